@@ -3,10 +3,9 @@ import server/auth
 import server/config
 import server/http
 import server/verbs
+import ./roles
 
-pub const admin_role = 2
-
-pub type Admin = verbs.HasRole<Text, 2>
+pub type Admin = verbs.HasRole<Text, roles.admin>
 
 pub data StaffTokens { admins: config.Tokens }
 
@@ -15,5 +14,5 @@ pub fn staff_tokens_from_env() -> StaffTokens {
 }
 
 pub fn sign_in(staff: StaffTokens, request: http.SignInRequest) -> auth.SignIn<Text> {
-  auth.by_proof(auth.verify_token(request.bearer(), staff.admins), admin_role)
+  auth.by_proof(auth.verify_token(request.bearer(), staff.admins), roles.admin)
 }

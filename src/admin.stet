@@ -8,9 +8,25 @@ import server/verbs { Verbs }
 import ./access { Admin }
 import ./account { Account, Token }
 import ./name { Name }
+import ./policy { Policy }
 import ./state { database }
 
-pub fn add_routes(edit router: http.Router<Text>) { router.write("POST /accounts", create_account) }
+pub fn add_routes(edit router: http.Router<Text>) {
+  router.read("GET /policy", show_policy)
+
+  // allow(mass-assignment): every field of the policy is the administrator's to set.
+  router.write("PUT /policy", set_policy)
+  router.write("POST /accounts", create_account)
+}
+
+fn show_policy(_: Admin) -> Policy { database.state().policy }
+
+fn set_policy(admin: Admin, request: Request, policy: Policy) -> Response {
+  database.write(request, admin.caller, (state, _) => {
+    state.policy = policy
+    http.json_of(200, policy)
+  })
+}
 
 data NewAccount is Json { name: Name }
 

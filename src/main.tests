@@ -31,3 +31,35 @@ test "an administrator creates each account once, and its token isn't stored" {
     expect refusal(root().post("/accounts", `{"name":"ann"}`)) == "409 taken"
   })
 }
+
+const policy = """
+  \{"strength_needed":100,"wait_seconds":86400,"max_failures":3,"lockout_seconds":3600,"proofs":[
+    \{"name":"code","method":"backup_code","strength":60,"devices":["sheet"]},
+    \{"name":"call","method":"desk","strength":50,"devices":["phone"]},
+    \{"name":"video","method":"colleague","strength":50,"devices":["phone"]},
+    \{"name":"vouch","method":"colleague","strength":40,"devices":[]},
+    \{"name":"visit","method":"desk","strength":45,"devices":["badge"]}]}
+  """
+
+test "a policy is kept, and one that makes no sense is refused" {
+  with_server(() => {
+    expect root().get("/policy").int_at("proofs.size") == 0
+    expect root().put("/policy", policy).status() == 200
+    for (good, bad) in [
+      (`"video"`, `"call"`),
+      (`["sheet"]`, `[]`),
+      (`["badge"]`, `["Phone"]`),
+      (`"desk"`, `"backup_code"`),
+      (`"strength":60`, `"strength":0`),
+      (`"strength_needed":100`, `"strength_needed":0`),
+      (`"wait_seconds":86400`, `"wait_seconds":0`),
+      (`,"devices":[]`, ""),
+    ] {
+      expect root().put("/policy", policy.replace(good, bad)).status() == 400
+    }
+
+    kill()
+    start([])
+    expect root().get("/policy").text_at("proofs.2.name") == "video"
+  })
+}

@@ -1,0 +1,2 @@
+// The callers' roles. A higher role includes the lower ones.
+pub const admin = 2
