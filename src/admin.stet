@@ -10,6 +10,7 @@ import ./account { Account, Token }
 import ./name { Name }
 import ./policy { Policy }
 import ./state { database }
+import ./weighing
 
 pub fn add_routes(edit router: http.Router<Text>) {
   router.read("GET /policy", show_policy)
@@ -22,6 +23,10 @@ pub fn add_routes(edit router: http.Router<Text>) {
 fn show_policy(_: Admin) -> Policy { database.state().policy }
 
 fn set_policy(admin: Admin, request: Request, policy: Policy) -> Response {
+  if weighing.strength(policy.proofs) < policy.strength_needed {
+    fail error.bad_request("These proofs can't add up to strength_needed.", code: "unreachable")
+  }
+
   database.write(request, admin.caller, (state, _) => {
     state.policy = policy
     http.json_of(200, policy)

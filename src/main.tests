@@ -52,6 +52,7 @@ test "a policy is kept, and one that makes no sense is refused" {
       (`"desk"`, `"backup_code"`),
       (`"strength":60`, `"strength":0`),
       (`"strength_needed":100`, `"strength_needed":0`),
+      (`"strength_needed":100`, `"strength_needed":196`),  // The phone counts only once.
       (`"wait_seconds":86400`, `"wait_seconds":0`),
       (`,"devices":[]`, ""),
     ] {
