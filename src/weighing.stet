@@ -39,3 +39,14 @@ pub fn counted(proofs: [Proof]) -> List<Proof> {
 }
 
 pub fn strength(proofs: [Proof]) -> Int { total(counted(proofs)) }
+
+// Chooses the proof to request: of those that can be part of enough evidence, the one that adds the
+// most to what has passed, and the earliest on a tie. Returns none if no proof leads to `needed`.
+pub fn next_proof(passed: [Proof], available: [Proof], needed: Int) -> Proof? {
+  claim if result is some(proof) { available.has(proof) }
+
+  usable = passed + available
+  available
+    .filter(proof => proof.strength + strength(independent_of(proof, usable)) >= needed)
+    .min_by(proof => -strength(passed + [proof]))
+}

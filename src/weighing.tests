@@ -49,3 +49,37 @@ test "the strength is that of the best independent subset" (sketches: Sketches) 
   totals = independent_subsets(proofs).map(subset => subset.sum(proof => proof.strength))
   expect totals.max() == some(strength(proofs))
 }
+
+test "the next proof is the one that adds the most, and not the strongest" {
+  (call, app) = (desk("call", 60, ["phone"]), desk("app", 70, ["phone"]))
+  (visit, vouch) = (desk("visit", 40, []), desk("vouch", 40, []))
+  expect next_proof([], [call, app, visit], 100) == some(app)
+  expect next_proof([call], [app, visit, vouch], 100) == some(visit)
+}
+
+test "a strong proof that leads nowhere isn't requested" {
+  both = desk("both", 90, ["phone", "laptop"])
+  (call, mail) = (desk("call", 50, ["phone"]), desk("mail", 50, ["laptop"]))
+  expect next_proof([], [both, call, mail], 100) == some(call)
+  expect next_proof([both], [call, mail], 100) == some(call)
+  expect next_proof([], [both, call], 100) is none
+}
+
+type SmallNeed = Int where 1 <= it <= 20
+
+test "a claimant who gives what's requested gets in whenever that's possible" (
+  sketches: Sketches,
+  needed: SmallNeed,
+) {
+  proofs = proofs_from(sketches)
+  is_possible =
+    independent_subsets(proofs).any(subset => subset.sum(proof => proof.strength) >= needed)
+  var passed = List<Proof>()
+  while strength(passed) < needed {
+    next = next_proof(passed, proofs.filter(proof => not passed.has(proof)), needed) else break
+    expect is_possible
+    passed.push(next)
+  }
+
+  expect (strength(passed) >= needed) == is_possible
+}
