@@ -1,11 +1,12 @@
-// Who is calling.
+// Who is calling. Each route's first parameter is one of the types here.
+import codec
+import error
 import server/auth
 import server/config
-import server/http
-import server/verbs
+import server/http { SignedIn }
+import server/verbs { NoDatabase }
 import ./roles
-
-pub type Admin = verbs.HasRole<Text, roles.admin>
+import ./state { State, database }
 
 pub data StaffTokens { admins: config.Tokens }
 
@@ -14,5 +15,38 @@ pub fn staff_tokens_from_env() -> StaffTokens {
 }
 
 pub fn sign_in(staff: StaffTokens, request: http.SignInRequest) -> auth.SignIn<Text> {
-  auth.by_proof(auth.verify_token(request.bearer(), staff.admins), roles.admin)
+  if auth.verify_token(request.bearer(), staff.admins) is some(proof) {
+    return auth.by_proof(proof, roles.admin)
+  }
+
+  auth.by_hash(request.bearer(), hash => {
+    id = holder_of(database.state(), codec.hex(hash)) else return :unknown
+    :found(id, roles.not_staff)
+  })
+}
+
+// All callers share one set of ids, so those who aren't staff have a prefix.
+const employee_prefix = "employee:"
+
+// Returns the id of the caller who holds this token, if it still works.
+pub fn holder_of(state: State, token_hash: Str) -> Text? {
+  (name, _) = try state.accounts.find(it => it.token, token_hash)
+  "{employee_prefix}{name}"
+}
+
+fn id_after(prefix: Str, caller: SignedIn<Text>) -> Text {
+  if caller.role != roles.not_staff { fail error.forbidden() }
+  caller.id.strip_prefix(prefix) else fail error.forbidden()
+}
+
+pub type Admin = verbs.HasRole<Text, roles.admin>
+
+// Someone who holds an account's own token.
+pub check Employee { pub name: Text, pub caller: SignedIn<Text> }
+
+pub Employee is verbs.Caller<Text> {
+  checks = ["employee"]
+  fn admit(take by: SignedIn<Text>, _given: (), edit _tx: NoDatabase) -> Employee {
+    Employee { name: id_after(employee_prefix, by), caller: by }
+  }
 }

@@ -6,10 +6,11 @@ import server/auth
 import server/http { Request, Response }
 import server/verbs { Verbs }
 import ./access { Admin }
-import ./account { Account, Token }
+import ./account { Account, Colleagues, Token }
 import ./name { Name }
 import ./policy { Policy }
 import ./state { database }
+import ./views { AccountView }
 import ./weighing
 
 pub fn add_routes(edit router: http.Router<Text>) {
@@ -18,6 +19,9 @@ pub fn add_routes(edit router: http.Router<Text>) {
   // allow(mass-assignment): every field of the policy is the administrator's to set.
   router.write("PUT /policy", set_policy)
   router.write("POST /accounts", create_account)
+  router.read("GET /accounts/:name", show_account)
+  router.write("PUT /accounts/:name/colleagues", set_colleagues)
+  router.write("DELETE /accounts/:name/token", revoke_token)
 }
 
 fn show_policy(_: Admin) -> Policy { database.state().policy }
@@ -44,4 +48,32 @@ fn create_account(admin: Admin, request: Request, new: NewAccount) -> Response {
       http.json_of(201, new)
     })
     .with_token("token", token)
+}
+
+fn show_account(_: Admin, name: Name) -> AccountView {
+  views.of_account(name, error.found(database.state().accounts.get(name)))
+}
+
+data NewColleagues is Json { colleagues: Colleagues }
+
+fn set_colleagues(admin: Admin, request: Request, name: Name, new: NewColleagues) -> Response {
+  database.write(request, admin.caller, (state, _) => {
+    var account = error.found(state.accounts.get(name))
+    error.check(not new.colleagues.has(name), "Nobody can vouch for themselves.")
+    error.check(new.colleagues.all(it => state.accounts.has(it)), "A colleague has no account.")
+    account.colleagues = new.colleagues
+    state.accounts.put(name, account)
+    http.json_of(200, views.of_account(name, account))
+  })
+}
+
+// For a token that was on a stolen phone. Its holder could otherwise cancel every recovery.
+fn revoke_token(admin: Admin, request: Request, name: Name) -> Response {
+  database.write(request, admin.caller, (state, tx) => {
+    tx.allow_when_full()
+    var account = error.found(state.accounts.get(name))
+    account.token = none
+    state.accounts.put(name, account)
+    http.empty(204)
+  })
 }

@@ -7,10 +7,12 @@ import server/http
 import server/saved_state
 import ./access
 import ./admin
+import ./owner
 import ./state { database }
 
 fn add_routes(edit router: http.Router<Text>) {
   admin.add_routes(edit router)
+  owner.add_routes(edit router)
   router.health("/healthz", () => true)
 }
 

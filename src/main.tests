@@ -1,4 +1,5 @@
 // These tests run the real server on a simulated network, disk and clock.
+import json
 import server/scenarios { Reply, TestClient, anonymous, as_user, kill, start }
 
 with scenarios
@@ -62,5 +63,34 @@ test "a policy is kept, and one that makes no sense is refused" {
     kill()
     start([])
     expect root().get("/policy").text_at("proofs.2.name") == "video"
+  })
+}
+
+fn hire(name: Str) -> TestClient {
+  holding(name, root().post("/accounts", json.object().put("name", name).finish()).text_at("token"))
+}
+
+fn set_colleagues(name: Str, colleagues: List<Text>) -> Reply {
+  root().put("/accounts/{name}/colleagues", json.object().put("colleagues", colleagues).finish())
+}
+
+test "an account's token works until it's revoked, and isn't an administrator's" {
+  with_server(() => {
+    ann = hire("ann")
+    expect ann.get("/me").text_at("name") == "ann"
+    expect ann.get("/accounts/ann").status() == 403 and root().get("/me").status() == 403
+    expect root().delete("/accounts/ann/token").status() == 204
+    expect ann.get("/me").status() == 401
+  })
+}
+
+test "colleagues are other people who have accounts" {
+  with_server(() => {
+    (ann, _) = (hire("ann"), hire("bo"))
+    expect set_colleagues("ann", ["ann"]).status() == 400
+    expect set_colleagues("ann", ["zed"]).status() == 400
+    expect set_colleagues("zed", ["bo"]).status() == 404
+    expect set_colleagues("ann", ["bo"]).status() == 200
+    expect ann.get("/me").json_at("colleagues") == `["bo"]`
   })
 }

@@ -1,2 +1,3 @@
 // The callers' roles. A higher role includes the lower ones.
+pub const not_staff = 0
 pub const admin = 2
