@@ -20,18 +20,23 @@ pub fn sign_in(staff: StaffTokens, request: http.SignInRequest) -> auth.SignIn<T
   }
 
   auth.by_hash(request.bearer(), hash => {
-    id = holder_of(database.state(), codec.hex(hash)) else return :unknown
+    id = holder_of(database.state(), codec.hex(hash), Clock.now()) else return :unknown
     :found(id, roles.not_staff)
   })
 }
 
 // All callers share one set of ids, so those who aren't staff have a prefix.
 const employee_prefix = "employee:"
+const claimant_prefix = "claimant:"
 
 // Returns the id of the caller who holds this token, if it still works.
-pub fn holder_of(state: State, token_hash: Str) -> Text? {
-  (name, _) = try state.accounts.find(it => it.token, token_hash)
-  "{employee_prefix}{name}"
+pub fn holder_of(state: State, token_hash: Str, now: Moment) -> Text? {
+  if state.accounts.find(it => it.token, token_hash) is some((name, _)) {
+    return "{employee_prefix}{name}"
+  }
+
+  (id, recovery) = try state.recoveries.find(it => it.token, token_hash)
+  if now < recovery.expires { "{claimant_prefix}{id}" } else { none }
 }
 
 fn id_after(prefix: Str, caller: SignedIn<Text>) -> Text {
@@ -48,5 +53,15 @@ pub Employee is verbs.Caller<Text> {
   checks = ["employee"]
   fn admit(take by: SignedIn<Text>, _given: (), edit _tx: NoDatabase) -> Employee {
     Employee { name: id_after(employee_prefix, by), caller: by }
+  }
+}
+
+// Someone who holds the limited token of one recovery.
+pub check Claimant { pub recovery: Text, pub caller: SignedIn<Text> }
+
+pub Claimant is verbs.Caller<Text> {
+  checks = ["claimant"]
+  fn admit(take by: SignedIn<Text>, _given: (), edit _tx: NoDatabase) -> Claimant {
+    Claimant { recovery: id_after(claimant_prefix, by), caller: by }
   }
 }

@@ -4,16 +4,26 @@ import settings
 import system
 import server/config
 import server/http
+import server/jobs
 import server/saved_state
 import ./access
 import ./admin
+import ./claimant
 import ./owner
 import ./state { database }
 
 fn add_routes(edit router: http.Router<Text>) {
   admin.add_routes(edit router)
   owner.add_routes(edit router)
+  claimant.add_routes(edit router)
   router.health("/healthz", () => true)
+  router.background(() => {
+    jobs.when_due(
+      database,
+      state => state.recoveries.times(it => it.expires),
+      (state, _, id) => state.recoveries.remove(id),
+    )
+  })
 }
 
 fn main() {

@@ -1,6 +1,8 @@
 // These tests run the real server on a simulated network, disk and clock.
 import json
-import server/scenarios { Reply, TestClient, anonymous, as_user, kill, start }
+import server/scenarios {
+  Reply, TestClient, anonymous, as_user, becomes_true, kill, move_clock, start,
+}
 
 with scenarios
 
@@ -92,5 +94,66 @@ test "colleagues are other people who have accounts" {
     expect set_colleagues("zed", ["bo"]).status() == 404
     expect set_colleagues("ann", ["bo"]).status() == 200
     expect ann.get("/me").json_at("colleagues") == `["bo"]`
+  })
+}
+
+// Sets the policy, and makes Ann's account, for which Bo and Cy may vouch.
+data Office { ann: TestClient, bo: TestClient, cy: TestClient }
+
+fn in_office(scene: fn(Office)) {
+  with_server(() => {
+    expect root().put("/policy", policy).status() == 200
+    office = Office { ann: hire("ann"), bo: hire("bo"), cy: hire("cy") }
+    expect set_colleagues("ann", ["bo", "cy"]).status() == 200
+    scene(office)
+  })
+}
+
+data Claim { id: Text, client: TestClient }
+
+fn start_recovery(account: Str = "ann") -> Claim {
+  reply = anonymous().post("/recoveries", json.object().put("account", account).finish())
+  Claim { id: reply.text_at("id"), client: holding("claimant", reply.text_at("token")) }
+}
+
+fn Claim.view(self) -> Reply { @client.get("/recovery") }
+
+fn Claim.skip(self, proof: Str) -> Reply {
+  @client.post("/recovery/skip", json.object().put("proof", proof).finish())
+}
+
+test "a claimant is asked for an available proof, and for another if they skip it" {
+  in_office(_ => {
+    expect anonymous().post("/recoveries", `{"account":"zed"}`).status() == 404
+    mine = start_recovery()
+    expect mine.view().text_at("proofs.0.status") == "not_set_up"
+    expect mine.view().text_at("next.name") == "call"
+    expect mine.skip("call").text_at("next.name") == "video"
+    expect mine.skip("video").json_at("next") == "null"
+    expect refusal(mine.skip("dance")) == "400 unknown_proof"
+
+    // Nobody may vouch for Bo, and the desk alone isn't enough.
+    expect start_recovery("bo").view().json_at("next") == "null"
+  })
+}
+
+test "a claimant's token opens nothing else, and ends after a week" {
+  in_office(office => {
+    mine = start_recovery()
+    for path in ["/me", "/policy", "/accounts/ann"] { expect mine.client.get(path).status() == 403 }
+    expect office.ann.get("/recovery").status() == 403
+
+    move_clock(167h)
+    expect mine.view().status() == 200
+    move_clock(1h)
+    expect mine.view().status() == 401
+    expect becomes_true(10s, () => scenarios.stored_rows("recoveries").is_empty())
+  })
+}
+
+test "one address can start 60 recoveries an hour" {
+  in_office(_ => {
+    for _ in 0..60 { _ = start_recovery() }
+    expect anonymous().post("/recoveries", `{"account":"ann"}`).status() == 429
   })
 }

@@ -1,0 +1,49 @@
+// The routes for someone who wants to get back into an account.
+import codec
+import json { Json }
+import server/auth
+import server/http { Anyone, Request, Response }
+import server/rate
+import server/rules
+import server/verbs { Verbs }
+import ./access { Claimant }
+import ./name { Name }
+import ./state { database }
+import ./views { ClaimantView }
+
+pub fn add_routes(edit router: http.Router<Text>) {
+  router.write("POST /recoveries", start)
+  router.read("GET /recovery", show)
+  router.write("POST /recovery/skip", skip)
+}
+
+// The limit is for each address. One for each account would let a stranger use it up.
+type Starts {}
+Starts is http.Limit { rate = rate.Rate { name: "recoveries", n: 60, per: 1h } }
+
+data Start is Json { account: Name }
+
+fn start(_: Anyone<Starts>, request: Request, sent: Start) -> Response {
+  token = auth.new_token()
+  database
+    .write(request, rules.no_caller(), (state, tx) => {
+      id = tx.new_id()
+      state.start_recovery(id, sent.account, codec.hex(token.hash), tx.now)
+      http.json_of(201, views.for_claimant(state, id, tx.now))
+    })
+    .with_token("token", token)
+}
+
+fn show(claimant: Claimant, request: Request) -> ClaimantView {
+  now = Clock.now()
+  database.read(request, state => views.for_claimant(state, claimant.recovery, now))
+}
+
+data Skip is Json { proof: Name }
+
+fn skip(claimant: Claimant, request: Request, sent: Skip) -> Response {
+  database.write(request, claimant.caller, (state, tx) => {
+    state.skip(claimant.recovery, sent.proof, tx.now)
+    http.json_of(200, views.for_claimant(state, claimant.recovery, tx.now))
+  })
+}

@@ -1,0 +1,31 @@
+// Which proofs a claimant can still give, and which to request.
+import json { Json }
+import ./policy { Proof }
+import ./recovery { Recovery }
+import ./state { State }
+import ./weighing
+
+pub type Availability =
+  | available
+  | not_set_up  // The account has no code, or no colleague, left to give it with.
+
+pub Availability is Json
+
+pub fn availability(state: State, recovery: Recovery, proof: Proof) -> Availability {
+  account = state.account(recovery.account)
+  is_set_up = match proof.method {
+    :backup_code => false
+    :colleague => account.colleagues.any(name => state.account(name).token is not none)
+    :desk => true
+  }
+
+  if is_set_up { :available } else { :not_set_up }
+}
+
+pub fn next_proof(state: State, recovery: Recovery) -> Proof? {
+  candidates = state.policy.proofs.filter(proof => {
+    availability(state, recovery, proof) is :available and not recovery.skipped.has(proof.name)
+  })
+
+  weighing.next_proof([], candidates, state.policy.strength_needed)
+}
