@@ -7,6 +7,7 @@ import server/http { Request, Response }
 import server/verbs { Verbs }
 import ./access { Admin }
 import ./account { Account, Colleagues, Token }
+import ./codes
 import ./name { Name }
 import ./policy { Policy }
 import ./state { database }
@@ -21,6 +22,7 @@ pub fn add_routes(edit router: http.Router<Text>) {
   router.write("POST /accounts", create_account)
   router.read("GET /accounts/:name", show_account)
   router.write("PUT /accounts/:name/colleagues", set_colleagues)
+  router.write("POST /accounts/:name/backup-codes", issue_codes)
   router.write("DELETE /accounts/:name/token", revoke_token)
 }
 
@@ -64,6 +66,20 @@ fn set_colleagues(admin: Admin, request: Request, name: Name, new: NewColleagues
     account.colleagues = new.colleagues
     state.accounts.put(name, account)
     http.json_of(200, views.of_account(name, account))
+  })
+}
+
+data Sheet is Json { codes: List<Text> }
+
+// The owner can't do this, or a thief with their token could print a proof and void the real ones.
+fn issue_codes(admin: Admin, request: Request, name: Name) -> Response {
+  sheet = Sheet { codes: codes.new_sheet() }
+  database.write(request, admin.caller, (state, tx) => {
+    var account = error.found(state.accounts.get(name))
+    account.unused_codes = sheet.codes.map(code => codes.hash(code))
+    state.accounts.put(name, account)
+    tx.mark_response_secret()
+    http.json_of(201, sheet)
   })
 }
 

@@ -1,5 +1,6 @@
 // The routes for someone who wants to get back into an account.
 import codec
+import error
 import json { Json }
 import server/auth
 import server/http { Anyone, Request, Response }
@@ -7,6 +8,7 @@ import server/rate
 import server/rules
 import server/verbs { Verbs }
 import ./access { Claimant }
+import ./codes
 import ./name { Name }
 import ./state { database }
 import ./views { ClaimantView }
@@ -15,6 +17,10 @@ pub fn add_routes(edit router: http.Router<Text>) {
   router.write("POST /recoveries", start)
   router.read("GET /recovery", show)
   router.write("POST /recovery/skip", skip)
+  router.with(
+    http.Options { sensitive: true },
+    group => group.write("POST /recovery/code", give_code),
+  )
 }
 
 // The limit is for each address. One for each account would let a stranger use it up.
@@ -46,4 +52,14 @@ fn skip(claimant: Claimant, request: Request, sent: Skip) -> Response {
     state.skip(claimant.recovery, sent.proof, tx.now)
     http.json_of(200, views.for_claimant(state, claimant.recovery, tx.now))
   })
+}
+
+data Code is Json { proof: Name, code: Text }
+
+fn give_code(claimant: Claimant, sent: Code) -> ClaimantView {
+  code = codes.hash(sent.code)
+  database.change(claimant.caller, (state, tx) => {
+    if not state.try_code(claimant.recovery, sent.proof, code, tx.now) { return none }
+    some(views.for_claimant(state, claimant.recovery, tx.now))
+  }) else fail error.new(422, "That code is wrong, or has been used.", code: "wrong_code")
 }

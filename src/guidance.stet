@@ -7,14 +7,17 @@ import ./weighing
 
 pub type Availability =
   | available
+  | passed
   | not_set_up  // The account has no code, or no colleague, left to give it with.
 
 pub Availability is Json
 
 pub fn availability(state: State, recovery: Recovery, proof: Proof) -> Availability {
+  if recovery.passed().has(proof) { return :passed }
+
   account = state.account(recovery.account)
   is_set_up = match proof.method {
-    :backup_code => false
+    :backup_code => not account.unused_codes.is_empty()
     :colleague => account.colleagues.any(name => state.account(name).token is not none)
     :desk => true
   }
@@ -23,9 +26,12 @@ pub fn availability(state: State, recovery: Recovery, proof: Proof) -> Availabil
 }
 
 pub fn next_proof(state: State, recovery: Recovery) -> Proof? {
+  (passed, needed) = (recovery.passed(), state.policy.strength_needed)
+  if weighing.strength(passed) >= needed { return none }
+
   candidates = state.policy.proofs.filter(proof => {
     availability(state, recovery, proof) is :available and not recovery.skipped.has(proof.name)
   })
 
-  weighing.next_proof([], candidates, state.policy.strength_needed)
+  weighing.next_proof(passed, candidates, needed)
 }

@@ -1,7 +1,9 @@
 // These tests run the real server on a simulated network, disk and clock.
 import json
+import tasks
 import server/scenarios {
-  Reply, TestClient, anonymous, as_user, becomes_true, kill, move_clock, start,
+  Reply, TestClient, anonymous, as_user, becomes_true, checkpoint, kill, move_clock, power_loss,
+  start,
 }
 
 with scenarios
@@ -155,5 +157,64 @@ test "one address can start 60 recoveries an hour" {
   in_office(_ => {
     for _ in 0..60 { _ = start_recovery() }
     expect anonymous().post("/recoveries", `{"account":"ann"}`).status() == 429
+  })
+}
+
+fn print_codes(account: Str = "ann") -> List<Text> {
+  json.decode<List<Text>>(root().post("/accounts/{account}/backup-codes", "").json_at("codes"))
+}
+
+fn Claim.give_code(self, code: Str) -> Reply {
+  @client.post("/recovery/code", json.object().put("proof", "code").put("code", code).finish())
+}
+
+test "a backup code works once, however it's typed, and is never stored or logged" {
+  in_office(office => {
+    since = checkpoint()
+    sheet = print_codes()
+    (first, second) = (start_recovery(), start_recovery())
+    expect first.view().text_at("next.name") == "code"
+    expect first.give_code(sheet[0].lower_ascii().replace("-", " ")).int_at("strength") == 60
+
+    // A proof that has passed doesn't use up another code.
+    expect refusal(first.give_code(sheet[1])) == "409 passed"
+    expect office.ann.get("/me").int_at("codes_left") == 9
+
+    power_loss()
+    start([])
+    expect refusal(second.give_code(sheet[0])) == "422 wrong_code"
+    expect second.give_code(sheet[1]).int_at("strength") == 60
+    expect scenarios.count_writes_containing(sheet[1]) == 0 and not since.was_logged(sheet[1])
+  })
+}
+
+test "a code doesn't work for another account, for another proof, or after a new sheet" {
+  in_office(_ => {
+    (replaced, sheet, bos) = (print_codes(), print_codes(), print_codes("bo"))
+    mine = start_recovery()
+    expect mine.give_code(replaced[0]).status() == 422 and mine.give_code(bos[0]).status() == 422
+    as_visit = json.object().put("proof", "visit").put("code", sheet[0]).finish()
+    expect refusal(mine.client.post("/recovery/code", as_visit)) == "400 wrong_method"
+  })
+}
+
+test "each code on a sheet works, and then the proof isn't requested" {
+  in_office(_ => {
+    for code in print_codes() { expect start_recovery().give_code(code).status() == 200 }
+    expect start_recovery().view().text_at("next.name") == "call"
+  })
+}
+
+test "whatever fails, a code that three claimants send at once is spent on at most one" {
+  in_office(office => {
+    code = print_codes()[0]
+    claims = [start_recovery(), start_recovery(), start_recovery()]
+    replies = simulate(() => tasks.map_index(3, i => claims[i].give_code(code)))
+    for i, reply in replies {
+      if reply.end is :status(200) { expect claims[i].view().int_at("strength") == 60 }
+    }
+
+    winners = claims.count(each => each.view().int_at("strength") > 0)
+    expect winners <= 1 and office.ann.get("/me").int_at("codes_left") == 10 - winners
   })
 }

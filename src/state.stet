@@ -5,9 +5,10 @@ import error
 import server/saved_state { Tx }
 import server/store
 import ./access
-import ./account { Account, AccountIndexes }
-import ./policy { Policy, Proof, no_proofs }
-import ./recovery { Recovery, RecoveryIndexes, lifetime }
+import ./account { Account, AccountIndexes, Hash }
+import ./guidance
+import ./policy { Method, Policy, Proof, no_proofs }
+import ./recovery { Evidence, Recovery, RecoveryIndexes, lifetime }
 import ./roles
 
 pub type State {
@@ -25,6 +26,10 @@ pub fn State.account(self, name: Str) -> Account {
   @accounts.get(name) else panic("an account is never removed")
 }
 
+fn State.has_code(self, name: Str, code: Hash) -> Bool {
+  @accounts.get(name) is some(account) and account.unused_codes.has(code)
+}
+
 pub State is saved_state.Stored {
   // A token can be revoked while a request that used it is still running.
   fn check_caller(self, user: saved_state.AppUser, now: Moment) {
@@ -34,7 +39,7 @@ pub State is saved_state.Stored {
 
   fn rules(before: State, after: State, edit tx: Tx) {
     // A new table won't compile until it's listed here.
-    State { policy, accounts, recoveries: _ } = after
+    State { policy, accounts, recoveries } = after
     by_admin = tx.role == roles.admin
 
     tx.guard_rule("only an administrator changes the policy", by_admin or policy == before.policy)
@@ -42,5 +47,24 @@ pub State is saved_state.Stored {
     // A name that came back would inherit the trust that others put in its first owner.
     accounts_stay = accounts.all_changes(before.accounts, (_, _, now) => now is not none)
     tx.guard_rule("an account is never removed", accounts_stay)
+
+    codes_are_spent = recoveries.all_changes(before.recoveries, (_, was, now) => {
+      recovery = now else return true
+      recovery.evidence.all(item => {
+        :code(code) = item.source else return true
+        (was is some(earlier) and earlier.evidence.has(item))
+          or (before.has_code(recovery.account, code)
+            and not after.has_code(recovery.account, code))
+      })
+    })
+
+    tx.guard_rule("a code counts only in the change that spends it", codes_are_spent)
+
+    no_new_codes = accounts.all_changes(before.accounts, (name, _, now) => {
+      account = now else return true
+      account.unused_codes.all(code => before.has_code(name, code))
+    })
+
+    tx.guard_rule("only an administrator adds a code", by_admin or no_new_codes)
   }
 }

@@ -27,3 +27,31 @@ pub fn State.skip(edit self, id: Str, proof_name: Str, now: Moment) {
   recovery.skipped.push_unique(@proof_named(proof_name).name)
   @recoveries.put(id, recovery)
 }
+
+// Returns the proof, or fails with the reason that it can't be given now. It needn't be the one
+// that's requested, which may have changed while the claimant walked to the desk.
+fn State.proof_to_give(self, recovery: Recovery, name: Str, method: Method) -> Proof {
+  proof = @proof_named(name)
+  if proof.method != method {
+    fail error.bad_request("That proof is given in another way.", code: "wrong_method")
+  }
+
+  match guidance.availability(self, recovery, proof) {
+    :available => proof
+    :passed => fail error.conflict("That proof has already passed.", code: "passed")
+    :not_set_up =>
+      fail error.conflict("This account has no way to give that proof.", code: "not_set_up")
+  }
+}
+
+// Returns whether the code was right.
+pub fn State.try_code(edit self, id: Str, proof_name: Str, code: Hash, now: Moment) -> Bool {
+  var recovery = @recovery(id, now), account = @account(recovery.account)
+  proof = @proof_to_give(recovery, proof_name, :backup_code)
+  if not account.spend_code(code) { return false }
+
+  recovery.evidence.push(Evidence { proof, source: :code(code) })
+  @accounts.put(recovery.account, account)
+  @recoveries.put(id, recovery)
+  true
+}

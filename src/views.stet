@@ -4,8 +4,9 @@ import ./account { Account }
 import ./guidance { Availability }
 import ./policy { Method, Proof }
 import ./state { State }
+import ./weighing
 
-pub data AccountView { name: Text, has_token: Bool, colleagues: List<Text> }
+pub data AccountView { name: Text, has_token: Bool, colleagues: List<Text>, codes_left: Int }
 pub AccountView is Json
 
 pub fn of_account(name: Str, account: Account) -> AccountView {
@@ -13,6 +14,7 @@ pub fn of_account(name: Str, account: Account) -> AccountView {
     name,
     has_token: account.token is not none,
     colleagues: account.colleagues.map(it => it),
+    codes_left: account.unused_codes.size,
   }
 }
 
@@ -22,7 +24,9 @@ pub data ClaimantView {
   id: Text,
   account: Text,
   expires_at: Moment,
+  strength: Int,
   strength_needed: Int,
+  counted: List<Text>,
   next: Proof?,
   proofs: List<ProofView>,
 }
@@ -35,7 +39,9 @@ pub fn for_claimant(state: State, id: Str, now: Moment) -> ClaimantView {
     id,
     account: recovery.account,
     expires_at: recovery.expires,
+    strength: weighing.strength(recovery.passed()),
     strength_needed: state.policy.strength_needed,
+    counted: weighing.counted(recovery.passed()).map(proof => proof.name),
     next: guidance.next_proof(state, recovery),
     proofs: state.policy.proofs.map(proof => ProofView {
       name: proof.name,

@@ -1,0 +1,22 @@
+// Printed backup codes.
+import codec
+import sha256
+import ./account { Hash }
+
+const codes_per_sheet = 10
+
+// Each code has 80 random bits, which is too many to search for even with its hash in hand.
+pub fn new_sheet() -> List<Text> {
+  List.filled_by(codes_per_sheet, _ => {
+    code = codec.base32(Random.bytes(10))
+    "{code[..4]}-{code[4..8]}-{code[8..12]}-{code[12..]}"
+  })
+}
+
+// Case, dashes and spaces don't matter, since people type codes from paper.
+pub fn hash(code: Str) -> Hash {
+  plain = code.upper_ascii().replace("-", "").replace(" ", "")
+  codec.hex(sha256.sha256(plain))
+}
+
+expect hash("ABCD-EFGH") == hash(" abcd efgh") and hash("ABCD-EFGH") != hash("ABCD-EFGI")

@@ -1,0 +1,52 @@
+// These tests break each rule in `State.rules` on purpose. The routes never do, so nothing else
+// would notice if a rule were weakened or removed.
+import ./account { Token }
+
+const start = Moment.epoch()
+const code = Proof { name: "code", method: :backup_code, strength: 60, devices: ["sheet"] }
+const by_code = Evidence { proof: code, source: :code("c1") }
+
+// Ann has two codes, and a recovery called "r" has just begun.
+fn office() -> State {
+  var state = State { policy: Policy { proofs: [code], strength_needed: 60, wait_seconds: 3600 } }
+  state.accounts.insert("ann", Account { token: Token { hash: "old" }, unused_codes: ["c1", "c2"] })
+  state.recoveries.insert("r", Recovery {
+    account: "ann",
+    token_hash: "r",
+    started: start,
+    expires: start + lifetime,
+  })
+
+  state
+}
+
+fn State.edit_ann(edit self, change: fn(edit Account)) { _ = @accounts.update("ann", change) }
+fn State.edit_recovery(edit self, change: fn(edit Recovery)) { _ = @recoveries.update("r", change) }
+
+// Returns the rule that refuses this change, or "" if none does.
+fn broken_rule(
+  before: State,
+  change: fn(edit State),
+  role: Int = roles.not_staff,
+  now: Moment = start,
+) -> Text {
+  var after = copy before, tx = saved_state.fake_tx("someone", now, role)
+  change(edit after)
+  saved_state.run_rules(before, after, edit tx)
+  tx.broken_rule.map(rule => "{rule.text()}") else ""
+}
+
+test "only an administrator changes the policy, and nobody removes an account" {
+  expect broken_rule(office(), state => state.policy.strength_needed = 1, roles.admin) == ""
+  expect broken_rule(office(), state => state.policy.strength_needed = 1).contains("the policy")
+  expect broken_rule(office(), state => state.accounts.remove("ann"), roles.admin)
+    .contains("never removed")
+}
+
+test "a code can't count without being spent, or come back" {
+  expect broken_rule(office(), state => { _ = state.try_code("r", "code", "c1", start) }) == ""
+  expect broken_rule(office(), state => state.edit_recovery(it => it.evidence.push(by_code)))
+    .contains("spends it")
+  expect broken_rule(office(), state => state.edit_ann(it => it.unused_codes.push("c0")))
+    .contains("adds a code")
+}
