@@ -1,6 +1,7 @@
 // Who is calling. Each route's first parameter is one of the types here.
 import codec
 import error
+import settings
 import server/auth
 import server/config
 import server/http { SignedIn }
@@ -8,15 +9,26 @@ import server/verbs { NoDatabase }
 import ./roles
 import ./state { State, database }
 
-pub data StaffTokens { admins: config.Tokens }
+pub data StaffTokens { admins: config.Tokens, desk: config.Tokens }
 
 pub fn staff_tokens_from_env() -> StaffTokens {
-  StaffTokens { admins: config.tokens_from_env("ADMIN_TOKENS") }
+  StaffTokens {
+    admins: config.tokens_from_env("ADMIN_TOKENS"),
+    desk: if settings.has("DESK_TOKENS") {
+      config.tokens_from_env("DESK_TOKENS")
+    } else {
+      config.empty_tokens()
+    },
+  }
 }
 
 pub fn sign_in(staff: StaffTokens, request: http.SignInRequest) -> auth.SignIn<Text> {
   if auth.verify_token(request.bearer(), staff.admins) is some(proof) {
     return auth.by_proof(proof, roles.admin)
+  }
+
+  if auth.verify_token(request.bearer(), staff.desk) is some(proof) {
+    return auth.by_proof(proof, roles.desk)
   }
 
   auth.by_hash(request.bearer(), hash => {
@@ -45,6 +57,7 @@ fn id_after(prefix: Str, caller: SignedIn<Text>) -> Text {
 }
 
 pub type Admin = verbs.HasRole<Text, roles.admin>
+pub type Desk = verbs.HasRole<Text, roles.desk>
 
 // Someone who holds an account's own token.
 pub check Employee { pub name: Text, pub caller: SignedIn<Text> }

@@ -18,7 +18,9 @@ pub fn availability(state: State, recovery: Recovery, proof: Proof) -> Availabil
   account = state.account(recovery.account)
   is_set_up = match proof.method {
     :backup_code => not account.unused_codes.is_empty()
-    :colleague => account.colleagues.any(name => state.account(name).token is not none)
+    :colleague => account.colleagues.any(name => {
+      state.account(name).token is not none and not recovery.has_witness(name)
+    })
     :desk => true
   }
 

@@ -11,11 +11,13 @@ import ./admin
 import ./claimant
 import ./owner
 import ./state { database }
+import ./witness
 
 fn add_routes(edit router: http.Router<Text>) {
   admin.add_routes(edit router)
   owner.add_routes(edit router)
   claimant.add_routes(edit router)
+  witness.add_routes(edit router)
   router.health("/healthz", () => true)
   router.background(() => {
     jobs.when_due(

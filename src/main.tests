@@ -10,8 +10,11 @@ with scenarios
 
 const admin_token = "an-admin-token-for-the-tests"
 
+fn desk_token(clerk: Str) -> Text { "a-desk-token-for-{clerk}" }
+
 fn with_server(scene: fn()) {
-  scenarios.run(main, settings: ["ADMIN_TOKENS=root:{admin_token}"], scene)
+  clerks = ["dee", "eve", "ann", "bo"].map(name => "{name}:{desk_token(name)}").join(",")
+  scenarios.run(main, settings: ["ADMIN_TOKENS=root:{admin_token}", "DESK_TOKENS={clerks}"], scene)
 }
 
 fn holding(name: Str, token: Str) -> TestClient {
@@ -216,5 +219,70 @@ test "whatever fails, a code that three claimants send at once is spent on at mo
 
     winners = claims.count(each => each.view().int_at("strength") > 0)
     expect winners <= 1 and office.ann.get("/me").int_at("codes_left") == 10 - winners
+  })
+}
+
+fn verdict(proof: Str, confirmed: Bool = true, account: Str = "ann") -> Text {
+  json.object().put("account", account).put("proof", proof).put("confirmed", confirmed).finish()
+}
+
+fn Claim.vouch(self, colleague: TestClient, proof: Str, confirmed: Bool = true) -> Reply {
+  colleague.post("/recoveries/{@id}/vouch", verdict(proof, confirmed))
+}
+
+fn clerk(name: Str) -> TestClient { holding("clerk {name}", desk_token(name)) }
+
+fn Claim.desk_check(self, name: Str, proof: Str) -> Reply {
+  clerk(name).post("/recoveries/{@id}/desk-check", verdict(proof))
+}
+
+test "two proofs on one phone count once" {
+  in_office(office => {
+    mine = start_recovery()
+    expect mine.desk_check("dee", "call").status() == 204
+    expect mine.view().text_at("next.name") == "visit"
+    expect mine.vouch(office.bo, "video").status() == 204
+    expect mine.view().int_at("strength") == 50 and mine.view().int_at("counted.size") == 1
+    expect mine.vouch(office.cy, "vouch").status() == 204
+    expect mine.view().int_at("strength") == 90
+  })
+}
+
+test "only the right people can testify, and only about the account that they name" {
+  in_office(office => {
+    mine = start_recovery()
+    expect mine.vouch(hire("zed"), "vouch").status() == 404
+    expect mine.vouch(office.ann, "vouch").status() == 404
+    expect mine.vouch(mine.client, "vouch").status() == 403
+    expect refusal(mine.vouch(office.bo, "visit")) == "400 wrong_method"
+    expect refusal(mine.desk_check("dee", "code")) == "400 wrong_method"
+    expect mine.desk_check("ann", "visit").status() == 404
+
+    at_desk = "/recoveries/{mine.id}/desk-check"
+    expect office.bo.post(at_desk, verdict("visit")).status() == 403
+    expect clerk("dee").post(at_desk, verdict("visit", account: "bo")).status() == 404
+    expect clerk("dee").get("/policy").status() == 403
+    expect mine.view().int_at("strength") == 0
+  })
+}
+
+test "one person gives one proof, even if they also work at the desk" {
+  in_office(office => {
+    _ = set_colleagues("ann", ["bo"])
+    mine = start_recovery()
+    expect mine.vouch(office.bo, "video").status() == 204
+    expect refusal(mine.desk_check("bo", "visit")) == "409 same_witness"
+    expect refusal(mine.vouch(office.bo, "vouch")) == "409 not_set_up"
+    expect mine.desk_check("dee", "visit").status() == 204
+    expect refusal(mine.desk_check("dee", "call")) == "409 same_witness"
+  })
+}
+
+test "a denial adds nothing, and another proof is requested" {
+  in_office(office => {
+    mine = start_recovery()
+    expect mine.skip("call").text_at("next.name") == "video"
+    expect mine.vouch(office.bo, "video", confirmed: false).status() == 204
+    expect mine.view().int_at("strength") == 0 and mine.view().json_at("next") == "null"
   })
 }

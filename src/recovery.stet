@@ -1,12 +1,35 @@
 // One claimant's try at getting into an account. An account can have several at once, so that a
 // stranger who starts one doesn't displace the real owner's.
+import json { Json }
 import server/store
 import ./account { Hash }
-import ./policy { Proof }
+import ./name { Name }
+import ./policy { Method, Proof }
 
 pub const lifetime = 168h
 
-pub type Source = code(Hash)
+// A colleague's word is tied to the token that they gave it with, in case that was stolen.
+pub type Witness = colleague(name: Text, token: Hash) | desk(name: Text)
+
+pub fn Witness.person(self) -> Str {
+  match self {
+    :colleague(name, _) | :desk(name) => name
+  }
+}
+
+pub fn Witness.method(self) -> Method {
+  match self {
+    :colleague(_, _) => :colleague
+    :desk(_) => :desk
+  }
+}
+
+// `account` is who the witness takes the claimant to be. Without it, someone could show their own
+// face along with the id of a recovery for another person's account.
+pub data Verdict { account: Name, proof: Name, confirmed: Bool }
+pub Verdict is Json
+
+pub type Source = code(Hash) | witness(Witness)
 
 // A proof that has passed, as it was defined at the time, and what passed it.
 pub data Evidence { proof: Proof, source: Source }
@@ -21,6 +44,10 @@ pub data Recovery {
 }
 
 pub fn Recovery.passed(self) -> List<Proof> { @evidence.map(item => item.proof) }
+
+pub fn Recovery.has_witness(self, person: Str) -> Bool {
+  @evidence.any(item => item.source is :witness(witness) and witness.person() == person)
+}
 
 pub data RecoveryIndexes { token: store.Index<Text>, expires: store.Due }
 

@@ -8,7 +8,7 @@ import ./access
 import ./account { Account, AccountIndexes, Hash }
 import ./guidance
 import ./policy { Method, Policy, Proof, no_proofs }
-import ./recovery { Evidence, Recovery, RecoveryIndexes, lifetime }
+import ./recovery { Evidence, Recovery, RecoveryIndexes, Verdict, Witness, lifetime }
 import ./roles
 
 pub type State {

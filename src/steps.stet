@@ -55,3 +55,31 @@ pub fn State.try_code(edit self, id: Str, proof_name: Str, code: Hash, now: Mome
   @recoveries.put(id, recovery)
   true
 }
+
+pub fn State.testify(edit self, id: Str, witness: Witness, verdict: Verdict, now: Moment) {
+  var recovery = @recovery(id, now)
+  if recovery.account != verdict.account or not @may_testify(witness, recovery.account) {
+    fail error.not_found()
+  }
+
+  proof = @proof_to_give(recovery, verdict.proof, witness.method())
+  if recovery.has_witness(witness.person()) {
+    fail error.conflict("One person can give only one proof.", code: "same_witness")
+  }
+
+  if verdict.confirmed {
+    recovery.evidence.push(Evidence { proof, source: :witness(witness) })
+  } else {
+    recovery.skipped.push_unique(proof.name)
+  }
+
+  @recoveries.put(id, recovery)
+}
+
+fn State.may_testify(self, witness: Witness, account: Str) -> Bool {
+  witness.person() != account and match witness {
+    :desk(_) => true
+    :colleague(name, token) => @account(account).colleagues.any(colleague => colleague == name)
+      and @account(name).token?.hash == token
+  }
+}
