@@ -1,6 +1,7 @@
 // An employee's account: what belongs to it, whichever recoveries come and go.
 import server/store
 import ./name { Name }
+import ./policy { Method, Policy }
 
 // The SHA-256 hash of a token or a code, in hex. The secrets themselves are never stored.
 pub type Hash = Text
@@ -9,10 +10,15 @@ pub data Token { hash: Hash }
 
 pub type Colleagues = List<Name> where it.size <= 100, "can't be more than 100"
 
+// The wrong codes or denials since the account was last recovered.
+pub data Failures { count: Int = 0, locked_until: Moment = Moment.epoch() }
+
 pub data Account {
   token: Token?,                // It's none once revoked, until a recovery issues another.
   colleagues: Colleagues = [],  // Those who may vouch for the owner.
   unused_codes: List<Hash> = [],
+  // These go by method, so that defining a second proof doesn't give a guesser more tries.
+  failures: Map<Method, Failures> = Map(),
 }
 
 // Returns whether the code is one of the unused ones, which it then no longer is.
@@ -26,6 +32,31 @@ pub fn Account.spend_code(edit self, code: Hash) -> Bool {
   was_unused = @unused_codes.has(code)
   @unused_codes.retain(unused => unused != code)
   was_unused
+}
+
+pub fn Account.failures_at(self, method: Method) -> Failures {
+  @failures.get(method) else Failures {}
+}
+
+pub fn Account.is_locked(self, method: Method, now: Moment) -> Bool {
+  now < @failures_at(method).locked_until
+}
+
+// The count outlasts a lockout, so from the limit on, each failure locks the method again.
+pub fn Account.count_failure(edit self, method: Method, policy: Policy, now: Moment) {
+  claim @failures_at(method).count == (old self).failures_at(method).count + 1
+  claim if @failures_at(method).count >= policy.max_failures {
+    @failures_at(method).locked_until >= now + Duration.from_seconds(policy.lockout_seconds)
+  }
+
+  var failures = @failures_at(method)
+  failures.count += 1
+  if failures.count >= policy.max_failures {
+    failures.locked_until =
+      max(failures.locked_until, now + Duration.from_seconds(policy.lockout_seconds))
+  }
+
+  @failures[method] = failures
 }
 
 pub data AccountIndexes { token: store.Index<Text> }

@@ -56,6 +56,7 @@ fn skip(claimant: Claimant, request: Request, sent: Skip) -> Response {
 
 data Code is Json { proof: Name, code: Text }
 
+// This uses `change`, since `write` would discard the count of a wrong code along with its refusal.
 fn give_code(claimant: Claimant, sent: Code) -> ClaimantView {
   code = codes.hash(sent.code)
   database.change(claimant.caller, (state, tx) => {

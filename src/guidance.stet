@@ -8,14 +8,17 @@ import ./weighing
 pub type Availability =
   | available
   | passed
+  | locked
   | not_set_up  // The account has no code, or no colleague, left to give it with.
 
 pub Availability is Json
 
-pub fn availability(state: State, recovery: Recovery, proof: Proof) -> Availability {
+pub fn availability(state: State, recovery: Recovery, proof: Proof, now: Moment) -> Availability {
   if recovery.passed().has(proof) { return :passed }
 
   account = state.account(recovery.account)
+  if account.is_locked(proof.method, now) { return :locked }
+
   is_set_up = match proof.method {
     :backup_code => not account.unused_codes.is_empty()
     :colleague => account.colleagues.any(name => {
@@ -27,12 +30,12 @@ pub fn availability(state: State, recovery: Recovery, proof: Proof) -> Availabil
   if is_set_up { :available } else { :not_set_up }
 }
 
-pub fn next_proof(state: State, recovery: Recovery) -> Proof? {
+pub fn next_proof(state: State, recovery: Recovery, now: Moment) -> Proof? {
   (passed, needed) = (recovery.passed(), state.policy.strength_needed)
   if weighing.strength(passed) >= needed { return none }
 
   candidates = state.policy.proofs.filter(proof => {
-    availability(state, recovery, proof) is :available and not recovery.skipped.has(proof.name)
+    availability(state, recovery, proof, now) is :available and not recovery.skipped.has(proof.name)
   })
 
   weighing.next_proof(passed, candidates, needed)

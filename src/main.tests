@@ -286,3 +286,48 @@ test "a denial adds nothing, and another proof is requested" {
     expect mine.view().int_at("strength") == 0 and mine.view().json_at("next") == "null"
   })
 }
+
+test "starting over or restarting the server doesn't reset failed attempts or a lockout" {
+  in_office(_ => {
+    sheet = print_codes()
+    for _ in 0..3 { expect start_recovery().give_code("wrong").status() == 422 }
+    kill()
+    start([])
+
+    mine = start_recovery()
+    expect mine.view().int_at("proofs.0.failures") == 3
+    expect mine.view().is_time_near("proofs.0.locked_until", 1h)
+    expect mine.view().text_at("next.name") == "call"
+    move_clock(59m)
+    expect refusal(mine.give_code(sheet[0])) == "423 locked"
+
+    // After a lockout there's one try, and not three more.
+    move_clock(1m)
+    expect mine.give_code("wrong").status() == 422
+    expect refusal(mine.give_code(sheet[0])) == "423 locked"
+    move_clock(1h)
+    expect mine.give_code(sheet[0]).int_at("proofs.0.failures") == 4
+  })
+}
+
+test "guesses that are sent at once get no more tries" {
+  in_office(_ => {
+    _ = print_codes()
+    claims = List.filled_by(5, _ => start_recovery())
+    statuses =
+      simulate(only: [], () => tasks.map_index(5, i => claims[i].give_code("wrong").status()))
+    expect statuses.sorted() == [422, 422, 422, 423, 423]
+  })
+}
+
+test "denials lock every proof by a colleague, and no others" {
+  in_office(office => {
+    for _ in 0..3 {
+      expect start_recovery().vouch(office.bo, "video", confirmed: false).status() == 204
+    }
+
+    mine = start_recovery()
+    expect refusal(mine.vouch(office.cy, "vouch")) == "423 locked"
+    expect mine.desk_check("dee", "visit").status() == 204
+  })
+}

@@ -66,5 +66,15 @@ pub State is saved_state.Stored {
     })
 
     tx.guard_rule("only an administrator adds a code", by_admin or no_new_codes)
+
+    failures_stay = accounts.all_changes(before.accounts, (_, was, now) => {
+      (some(earlier), some(later)) = (was, now) else return true
+      Method.all.all(method => {
+        (from, to) = (earlier.failures_at(method), later.failures_at(method))
+        to.count >= from.count and to.locked_until >= from.locked_until
+      })
+    })
+
+    tx.guard_rule("failed attempts and lockouts are never reset", failures_stay)
   }
 }

@@ -1,6 +1,6 @@
 // These tests break each rule in `State.rules` on purpose. The routes never do, so nothing else
 // would notice if a rule were weakened or removed.
-import ./account { Token }
+import ./account { Failures, Token }
 
 const start = Moment.epoch()
 const code = Proof { name: "code", method: :backup_code, strength: 60, devices: ["sheet"] }
@@ -49,4 +49,15 @@ test "a code can't count without being spent, or come back" {
     .contains("spends it")
   expect broken_rule(office(), state => state.edit_ann(it => it.unused_codes.push("c0")))
     .contains("adds a code")
+}
+
+test "failed attempts can't be reset, and a lockout can't be shortened" {
+  var before = office()
+  for _ in 0..5 { _ = before.try_code("r", "code", "wrong", start) }
+  reset = each(
+    Failures { count: 4, locked_until: start + 1h },
+    Failures { count: 5, locked_until: start + 59m },
+  )
+  expect broken_rule(before, state => state.edit_ann(it => it.failures[:backup_code] = reset))
+    .contains("never reset")
 }

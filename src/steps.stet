@@ -30,30 +30,36 @@ pub fn State.skip(edit self, id: Str, proof_name: Str, now: Moment) {
 
 // Returns the proof, or fails with the reason that it can't be given now. It needn't be the one
 // that's requested, which may have changed while the claimant walked to the desk.
-fn State.proof_to_give(self, recovery: Recovery, name: Str, method: Method) -> Proof {
+fn State.proof_to_give(self, recovery: Recovery, name: Str, method: Method, now: Moment) -> Proof {
   proof = @proof_named(name)
   if proof.method != method {
     fail error.bad_request("That proof is given in another way.", code: "wrong_method")
   }
 
-  match guidance.availability(self, recovery, proof) {
+  match guidance.availability(self, recovery, proof, now) {
     :available => proof
     :passed => fail error.conflict("That proof has already passed.", code: "passed")
+    :locked =>
+      fail error.new(423, "Too many attempts have failed. Try again later.", code: "locked")
     :not_set_up =>
       fail error.conflict("This account has no way to give that proof.", code: "not_set_up")
   }
 }
 
-// Returns whether the code was right.
+// Returns whether the code was right. A wrong one isn't a failure, since its count has to be saved.
 pub fn State.try_code(edit self, id: Str, proof_name: Str, code: Hash, now: Moment) -> Bool {
   var recovery = @recovery(id, now), account = @account(recovery.account)
-  proof = @proof_to_give(recovery, proof_name, :backup_code)
-  if not account.spend_code(code) { return false }
+  proof = @proof_to_give(recovery, proof_name, :backup_code, now)
+  is_right = account.spend_code(code)
+  if is_right {
+    recovery.evidence.push(Evidence { proof, source: :code(code) })
+  } else {
+    account.count_failure(proof.method, @policy, now)
+  }
 
-  recovery.evidence.push(Evidence { proof, source: :code(code) })
   @accounts.put(recovery.account, account)
   @recoveries.put(id, recovery)
-  true
+  is_right
 }
 
 pub fn State.testify(edit self, id: Str, witness: Witness, verdict: Verdict, now: Moment) {
@@ -62,7 +68,7 @@ pub fn State.testify(edit self, id: Str, witness: Witness, verdict: Verdict, now
     fail error.not_found()
   }
 
-  proof = @proof_to_give(recovery, verdict.proof, witness.method())
+  proof = @proof_to_give(recovery, verdict.proof, witness.method(), now)
   if recovery.has_witness(witness.person()) {
     fail error.conflict("One person can give only one proof.", code: "same_witness")
   }
@@ -71,6 +77,10 @@ pub fn State.testify(edit self, id: Str, witness: Witness, verdict: Verdict, now
     recovery.evidence.push(Evidence { proof, source: :witness(witness) })
   } else {
     recovery.skipped.push_unique(proof.name)
+    _ = @accounts.update(
+      recovery.account,
+      account => account.count_failure(proof.method, @policy, now),
+    )
   }
 
   @recoveries.put(id, recovery)

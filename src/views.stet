@@ -3,6 +3,7 @@ import json { Json }
 import ./account { Account }
 import ./guidance { Availability }
 import ./policy { Method, Proof }
+import ./recovery { Recovery }
 import ./state { State }
 import ./weighing
 
@@ -18,7 +19,25 @@ pub fn of_account(name: Str, account: Account) -> AccountView {
   }
 }
 
-data ProofView { name: Text, method: Method, status: Availability }
+data ProofView {
+  name: Text,
+  method: Method,
+  status: Availability,
+  failures: Int,
+  locked_until: Moment?,
+}
+
+fn of_proof(state: State, recovery: Recovery, proof: Proof, now: Moment) -> ProofView {
+  status = guidance.availability(state, recovery, proof, now)
+  failures = state.account(recovery.account).failures_at(proof.method)
+  ProofView {
+    name: proof.name,
+    method: proof.method,
+    status,
+    failures: failures.count,
+    locked_until: if status is :locked { failures.locked_until } else { none },
+  }
+}
 
 pub data ClaimantView {
   id: Text,
@@ -42,11 +61,7 @@ pub fn for_claimant(state: State, id: Str, now: Moment) -> ClaimantView {
     strength: weighing.strength(recovery.passed()),
     strength_needed: state.policy.strength_needed,
     counted: weighing.counted(recovery.passed()).map(proof => proof.name),
-    next: guidance.next_proof(state, recovery),
-    proofs: state.policy.proofs.map(proof => ProofView {
-      name: proof.name,
-      method: proof.method,
-      status: guidance.availability(state, recovery, proof),
-    }),
+    next: guidance.next_proof(state, recovery, now),
+    proofs: state.policy.proofs.map(proof => of_proof(state, recovery, proof, now)),
   }
 }
