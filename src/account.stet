@@ -19,6 +19,8 @@ pub data Account {
   unused_codes: List<Hash> = [],
   // These go by method, so that defining a second proof doesn't give a guesser more tries.
   failures: Map<Method, Failures> = Map(),
+  // The latest end of any wait, including those of recoveries that were canceled or abandoned.
+  wait_ends: Moment = Moment.epoch(),
 }
 
 // Returns whether the code is one of the unused ones, which it then no longer is.
@@ -57,6 +59,15 @@ pub fn Account.count_failure(edit self, method: Method, policy: Policy, now: Mom
   }
 
   @failures[method] = failures
+}
+
+// Returns when a wait that begins now will end.
+pub fn Account.begin_wait(edit self, policy: Policy, now: Moment) -> Moment {
+  claim result >= now + Duration.from_seconds(policy.wait_seconds)
+  claim result >= old @wait_ends and @wait_ends == result
+
+  @wait_ends = max(@wait_ends, now + Duration.from_seconds(policy.wait_seconds))
+  @wait_ends
 }
 
 pub data AccountIndexes { token: store.Index<Text> }

@@ -31,12 +31,11 @@ pub fn availability(state: State, recovery: Recovery, proof: Proof, now: Moment)
 }
 
 pub fn next_proof(state: State, recovery: Recovery, now: Moment) -> Proof? {
-  (passed, needed) = (recovery.passed(), state.policy.strength_needed)
-  if weighing.strength(passed) >= needed { return none }
+  if recovery.stage is not :gathering { return none }
 
   candidates = state.policy.proofs.filter(proof => {
     availability(state, recovery, proof, now) is :available and not recovery.skipped.has(proof.name)
   })
 
-  weighing.next_proof(passed, candidates, needed)
+  weighing.next_proof(recovery.passed(), candidates, state.policy.strength_needed)
 }

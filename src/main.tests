@@ -331,3 +331,41 @@ test "denials lock every proof by a colleague, and no others" {
     expect mine.desk_check("dee", "visit").status() == 204
   })
 }
+
+// Starts a recovery of Ann's account, and gives exactly enough: a code, and Bo's word.
+fn waiting_recovery(office: Office) -> Claim {
+  mine = start_recovery()
+  expect mine.give_code(print_codes()[0]).text_at("status") == "gathering"
+  expect mine.vouch(office.bo, "vouch").status() == 204
+  expect mine.status() == "waiting"
+  mine
+}
+
+fn Claim.status(self) -> Text { @view().text_at("status") }
+
+test "the wait begins when there's enough evidence, and then nothing more is requested" {
+  in_office(office => {
+    mine = start_recovery()
+    move_clock(167h)
+    _ = mine.give_code(print_codes()[0])
+    _ = mine.vouch(office.bo, "vouch")
+    expect mine.view().is_time_near("ready_at", 24h) and mine.view().json_at("next") == "null"
+    expect refusal(mine.desk_check("dee", "visit")) == "409 not_gathering"
+
+    move_clock(23h + 59m)
+    expect mine.status() == "waiting"
+    move_clock(1m)
+    expect mine.status() == "ready"
+    move_clock(168h)
+    expect mine.view().status() == 401
+  })
+}
+
+test "starting over doesn't shorten a wait, even under a new policy or an earlier clock" {
+  in_office(office => {
+    ready_at = waiting_recovery(office).view().text_at("ready_at")
+    expect root().put("/policy", policy.replace("86400", "60")).status() == 200
+    move_clock(-1h)
+    expect waiting_recovery(office).view().text_at("ready_at") == ready_at
+  })
+}

@@ -6,6 +6,7 @@ import ./account { Hash }
 import ./name { Name }
 import ./policy { Method, Proof }
 
+// How long a claimant has to gather evidence, and again to collect the token after the wait.
 pub const lifetime = 168h
 
 // A colleague's word is tied to the token that they gave it with, in case that was stolen.
@@ -34,11 +35,14 @@ pub type Source = code(Hash) | witness(Witness)
 // A proof that has passed, as it was defined at the time, and what passed it.
 pub data Evidence { proof: Proof, source: Source }
 
+pub type Stage = gathering | waiting(until: Moment)
+
 pub data Recovery {
   account: Text,
   token_hash: Hash,
   started: Moment,
   expires: Moment,
+  stage: Stage = :gathering,
   evidence: List<Evidence> = [],
   skipped: List<Text> = [],  // The proofs that the claimant would rather not be asked for.
 }

@@ -10,6 +10,7 @@ import ./guidance
 import ./policy { Method, Policy, Proof, no_proofs }
 import ./recovery { Evidence, Recovery, RecoveryIndexes, Verdict, Witness, lifetime }
 import ./roles
+import ./weighing
 
 pub type State {
   pub policy: Policy = no_proofs,
@@ -76,5 +77,24 @@ pub State is saved_state.Stored {
     })
 
     tx.guard_rule("failed attempts and lockouts are never reset", failures_stay)
+
+    waits_are_whole = recoveries.all_changes(before.recoveries, (_, was, now) => {
+      recovery = now else return true
+      :waiting(until) = recovery.stage else return true
+      was?.stage == recovery.stage
+        or (until >= tx.now + Duration.from_seconds(policy.wait_seconds)
+          and (before.accounts.get(recovery.account) is some(earlier)
+            and until >= earlier.wait_ends)
+          and (accounts.get(recovery.account) is some(later) and until <= later.wait_ends))
+    })
+
+    tx.guard_rule("a new wait is whole, and outlasts the account's earlier ones", waits_are_whole)
+
+    waits_are_kept = accounts.all_changes(before.accounts, (_, was, now) => {
+      (some(earlier), some(later)) = (was, now) else return true
+      later.wait_ends >= earlier.wait_ends
+    })
+
+    tx.guard_rule("an account remembers its latest wait", waits_are_kept)
   }
 }

@@ -61,3 +61,22 @@ test "failed attempts can't be reset, and a lockout can't be shortened" {
   expect broken_rule(before, state => state.edit_ann(it => it.failures[:backup_code] = reset))
     .contains("never reset")
 }
+
+test "a wait can't be short, or be forgotten" {
+  var before = office()
+  expect broken_rule(before, state => {
+    state.edit_recovery(it => it.stage = :waiting(start + 59m))
+    state.edit_ann(it => it.wait_ends = start + 59m)
+  }).contains("is whole")
+
+  expect broken_rule(before, state => state.edit_recovery(it => it.stage = :waiting(start + 1h)))
+    .contains("is whole")
+
+  before.edit_ann(it => it.wait_ends = start + 2h)
+  expect broken_rule(before, state => state.edit_recovery(it => it.stage = :waiting(start + 2h)))
+    == ""
+  expect broken_rule(before, state => state.edit_recovery(it => it.stage = :waiting(start + 1h)))
+    .contains("is whole")
+  expect broken_rule(before, state => state.edit_ann(it => it.wait_ends = start))
+    .contains("remembers")
+}

@@ -31,6 +31,10 @@ pub fn State.skip(edit self, id: Str, proof_name: Str, now: Moment) {
 // Returns the proof, or fails with the reason that it can't be given now. It needn't be the one
 // that's requested, which may have changed while the claimant walked to the desk.
 fn State.proof_to_give(self, recovery: Recovery, name: Str, method: Method, now: Moment) -> Proof {
+  if recovery.stage is not :gathering {
+    fail error.conflict("This recovery needs no more proofs.", code: "not_gathering")
+  }
+
   proof = @proof_named(name)
   if proof.method != method {
     fail error.bad_request("That proof is given in another way.", code: "wrong_method")
@@ -58,7 +62,7 @@ pub fn State.try_code(edit self, id: Str, proof_name: Str, code: Hash, now: Mome
   }
 
   @accounts.put(recovery.account, account)
-  @recoveries.put(id, recovery)
+  @advance(id, recovery, now)
   is_right
 }
 
@@ -83,7 +87,7 @@ pub fn State.testify(edit self, id: Str, witness: Witness, verdict: Verdict, now
     )
   }
 
-  @recoveries.put(id, recovery)
+  @advance(id, recovery, now)
 }
 
 fn State.may_testify(self, witness: Witness, account: Str) -> Bool {
@@ -92,4 +96,18 @@ fn State.may_testify(self, witness: Witness, account: Str) -> Bool {
     :colleague(name, token) => @account(account).colleagues.any(colleague => colleague == name)
       and @account(name).token?.hash == token
   }
+}
+
+// Saves a recovery whose evidence may have changed, and begins its wait if that's now enough.
+fn State.advance(edit self, id: Str, take recovery: Recovery, now: Moment) {
+  is_enough = weighing.strength(recovery.passed()) >= @policy.strength_needed
+  if recovery.stage is :gathering and is_enough {
+    var account = @account(recovery.account)
+    until = account.begin_wait(@policy, now)
+    recovery.stage = :waiting(until)
+    recovery.expires = until + lifetime
+    @accounts.put(recovery.account, account)
+  }
+
+  @recoveries.put(id, recovery)
 }

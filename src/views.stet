@@ -39,9 +39,24 @@ fn of_proof(state: State, recovery: Recovery, proof: Proof, now: Moment) -> Proo
   }
 }
 
+type Status = gathering | waiting | ready
+
+fn status_of(recovery: Recovery, now: Moment) -> Status {
+  match recovery.stage {
+    :gathering => :gathering
+    :waiting(until) => if now < until { :waiting } else { :ready }
+  }
+}
+
+fn ready_at(recovery: Recovery) -> Moment? {
+  if recovery.stage is :waiting(until) { until } else { none }
+}
+
 pub data ClaimantView {
   id: Text,
   account: Text,
+  status: Status,
+  ready_at: Moment?,
   expires_at: Moment,
   strength: Int,
   strength_needed: Int,
@@ -57,6 +72,8 @@ pub fn for_claimant(state: State, id: Str, now: Moment) -> ClaimantView {
   ClaimantView {
     id,
     account: recovery.account,
+    status: status_of(recovery, now),
+    ready_at: ready_at(recovery),
     expires_at: recovery.expires,
     strength: weighing.strength(recovery.passed()),
     strength_needed: state.policy.strength_needed,
