@@ -1,0 +1,80 @@
+// The rules that every change has to follow, whichever route or job makes it. A change that breaks
+// one saves nothing. They call none of the steps, so that one slip can't be in both.
+part of state
+
+fn check_rules(before: State, after: State, edit tx: Tx) {
+  // A new table won't compile until it's listed here.
+  State { policy, accounts, recoveries } = after
+  by_admin = tx.role == roles.admin
+
+  tx.guard_rule("only an administrator changes the policy", by_admin or policy == before.policy)
+
+  // A name that came back would inherit the trust that others put in its first owner.
+  accounts_stay = accounts.all_changes(before.accounts, (_, _, row) => row is not none)
+  tx.guard_rule("an account is never removed", accounts_stay)
+
+  codes_are_spent = recoveries.all_changes(before.recoveries, (_, was, row) => {
+    row is not some(recovery) or new_codes_are_spent(before, after, was, recovery)
+  })
+
+  tx.guard_rule("a code counts only in the change that spends it", codes_are_spent)
+
+  no_new_codes = all_account_edits(before, after, (was, account) => {
+    account.unused_codes.all(code => was.unused_codes.has(code))
+  })
+
+  tx.guard_rule("only an administrator adds a code", by_admin or no_new_codes)
+
+  failures_stay = all_account_edits(before, after, keeps_failures)
+  tx.guard_rule("failed attempts and lockouts are never reset", failures_stay)
+
+  waits_are_whole = recoveries.all_changes(before.recoveries, (_, was, row) => {
+    row is not some(recovery)
+      or was?.stage == recovery.stage
+      or has_whole_wait(before, after, recovery, tx.now)
+  })
+
+  tx.guard_rule("a new wait is whole, and outlasts the account's earlier ones", waits_are_whole)
+
+  waits_are_kept =
+    all_account_edits(before, after, (was, account) => account.wait_ends >= was.wait_ends)
+  tx.guard_rule("an account remembers its latest wait", waits_are_kept)
+}
+
+fn all_account_edits(
+  before: State,
+  after: State,
+  is_allowed: fn(Account, Account) -> Bool,
+) -> Bool {
+  after.accounts.all_changes(before.accounts, (_, was, row) => {
+    (some(earlier), some(later)) = (was, row) else return true
+    is_allowed(earlier, later)
+  })
+}
+
+fn new_codes_are_spent(before: State, after: State, was: Recovery?, recovery: Recovery) -> Bool {
+  recovery.evidence.all(item => {
+    :code(code) = item.source else return true
+    (was is some(earlier) and earlier.evidence.has(item))
+      or (before.has_code(recovery.account, code) and not after.has_code(recovery.account, code))
+  })
+}
+
+fn State.has_code(self, name: Str, code: Hash) -> Bool {
+  @accounts.get(name) is some(account) and account.unused_codes.has(code)
+}
+
+fn keeps_failures(was: Account, account: Account) -> Bool {
+  Method.all.all(method => {
+    (earlier, later) = (was.failures_at(method), account.failures_at(method))
+    later.count >= earlier.count and later.locked_until >= earlier.locked_until
+  })
+}
+
+fn has_whole_wait(before: State, after: State, recovery: Recovery, now: Moment) -> Bool {
+  :waiting(until) = recovery.stage else return true
+  earlier = before.accounts.get(recovery.account) else return false
+  later = after.accounts.get(recovery.account) else return false
+  until >= now + Duration.from_seconds(after.policy.wait_seconds)
+    and earlier.wait_ends <= until <= later.wait_ends
+}
