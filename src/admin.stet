@@ -11,7 +11,7 @@ import ./codes
 import ./name { Name }
 import ./policy { Policy }
 import ./state { database }
-import ./views { AccountView }
+import ./views { AccountView, PageWanted, RecoveryPage }
 import ./weighing
 
 pub fn add_routes(edit router: http.Router<Text>) {
@@ -24,6 +24,8 @@ pub fn add_routes(edit router: http.Router<Text>) {
   router.write("PUT /accounts/:name/colleagues", set_colleagues)
   router.write("POST /accounts/:name/backup-codes", issue_codes)
   router.write("DELETE /accounts/:name/token", revoke_token)
+  router.read("GET /recoveries", list_recoveries)
+  router.write("POST /recoveries/:id/cancel", cancel)
 }
 
 fn show_policy(_: Admin) -> Policy { database.state().policy }
@@ -90,6 +92,24 @@ fn revoke_token(admin: Admin, request: Request, name: Name) -> Response {
     var account = error.found(state.accounts.get(name))
     account.token = none
     state.accounts.put(name, account)
+    http.empty(204)
+  })
+}
+
+fn list_recoveries(_: Admin, request: Request, wanted: PageWanted) -> RecoveryPage {
+  now = Clock.now()
+  database.read(request, state => {
+    rows = state.recoveries.all_by(it => it.open)
+    page = rows.page(wanted.from, wanted.limit, (id, recovery) => views.summary(id, recovery, now))
+    RecoveryPage { recoveries: page.items, next: page.next }
+  })
+}
+
+// For an owner who objects, but has no token to do it with.
+fn cancel(admin: Admin, request: Request, id: Str) -> Response {
+  database.write(request, admin.caller, (state, tx) => {
+    tx.allow_when_full()
+    state.cancel(id, tx.now)
     http.empty(204)
   })
 }

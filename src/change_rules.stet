@@ -39,6 +39,13 @@ fn check_rules(before: State, after: State, edit tx: Tx) {
   waits_are_kept =
     all_account_edits(before, after, (was, account) => account.wait_ends >= was.wait_ends)
   tx.guard_rule("an account remembers its latest wait", waits_are_kept)
+
+  ends_are_final = recoveries.all_changes(before.recoveries, (_, was, row) => {
+    (some(earlier), some(later)) = (was, row) else return true
+    earlier.is_open() or later.stage == earlier.stage
+  })
+
+  tx.guard_rule("a recovery that has ended stays that way", ends_are_final)
 }
 
 fn all_account_edits(

@@ -369,3 +369,40 @@ test "starting over doesn't shorten a wait, even under a new policy or an earlie
     expect waiting_recovery(office).view().text_at("ready_at") == ready_at
   })
 }
+
+test "the owner sees the most urgent recovery first, and who vouched for it" {
+  in_office(office => {
+    (bare, partial) = (start_recovery(), start_recovery())
+    _ = partial.desk_check("dee", "visit")
+    urgent = waiting_recovery(office)
+    _ = start_recovery("cy")
+
+    page = office.ann.get("/me/recoveries?limit=2")
+    expect page.text_at("recoveries.0.id") == urgent.id
+      and page.text_at("recoveries.1.id") == partial.id
+    expect page.text_at("recoveries.0.passed.1.witness") == "bo"
+    rest = office.ann.get("/me/recoveries?from={page.text_at("next")}")
+    expect rest.int_at("recoveries.size") == 1 and rest.text_at("recoveries.0.id") == bare.id
+
+    expect office.bo.get("/me/recoveries").int_at("recoveries.size") == 0
+    all = root().get("/recoveries")
+    expect all.int_at("recoveries.size") == 4 and all.text_at("recoveries.0.id") == urgent.id
+  })
+}
+
+fn Claim.cancel(self, owner: TestClient) -> Reply { owner.post("/me/recoveries/{@id}/cancel", "") }
+
+test "only the owner or an administrator can cancel, and that's final" {
+  in_office(office => {
+    (urgent, bare) = (waiting_recovery(office), start_recovery())
+    expect urgent.cancel(office.bo).status() == 404 and urgent.status() == "waiting"
+    expect urgent.cancel(office.ann).status() == 204
+    expect root().post("/recoveries/{bare.id}/cancel", "").status() == 204
+
+    expect refusal(bare.desk_check("dee", "visit")) == "409 not_gathering"
+    expect refusal(bare.skip("code")) == "409 ended"
+    move_clock(24h)
+    expect urgent.status() == "canceled" and bare.status() == "canceled"
+    expect office.ann.get("/me/recoveries").int_at("recoveries.size") == 0
+  })
+}

@@ -35,7 +35,7 @@ pub type Source = code(Hash) | witness(Witness)
 // A proof that has passed, as it was defined at the time, and what passed it.
 pub data Evidence { proof: Proof, source: Source }
 
-pub type Stage = gathering | waiting(until: Moment)
+pub type Stage = gathering | waiting(until: Moment) | canceled
 
 pub data Recovery {
   account: Text,
@@ -53,11 +53,28 @@ pub fn Recovery.has_witness(self, person: Str) -> Bool {
   @evidence.any(item => item.source is :witness(witness) and witness.person() == person)
 }
 
-pub data RecoveryIndexes { token: store.Index<Text>, expires: store.Due }
+pub fn Recovery.is_open(self) -> Bool { @stage is :gathering | :waiting(_) }
+
+// The order in which open recoveries are listed. Anyone can start any number of them, and those
+// mustn't bury one that's about to succeed.
+fn Recovery.urgency(self) -> Int {
+  if @stage is :waiting(_) { 0 } else if not @evidence.is_empty() { 1 } else { 2 }
+}
+
+pub data RecoveryIndexes {
+  token: store.Index<Text>,
+  expires: store.Due,
+  open: store.Index<Int>,
+  open_by_account: store.Index<(Text, Int)>,
+}
 
 pub RecoveryIndexes is store.Indexes<Text, Recovery> {
   fn add_keys(edit self, _id: Text, recovery: Recovery) {
     @token.add_unique(recovery.token_hash)
     @expires.add(recovery.expires)
+    if not recovery.is_open() { return }
+
+    @open.add(recovery.urgency())
+    @open_by_account.add((recovery.account, recovery.urgency()))
   }
 }

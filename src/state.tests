@@ -80,3 +80,10 @@ test "a wait can't be short, or be forgotten" {
   expect broken_rule(before, state => state.edit_ann(it => it.wait_ends = start))
     .contains("remembers")
 }
+
+test "a canceled recovery can't be reopened" {
+  var before = office()
+  before.cancel("r", start)
+  expect broken_rule(before, state => state.edit_recovery(it => it.stage = :gathering))
+    .contains("has ended")
+}

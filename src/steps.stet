@@ -7,6 +7,15 @@ pub fn State.recovery(self, id: Str, now: Moment) -> Recovery {
   recovery
 }
 
+fn State.open_recovery(self, id: Str, now: Moment) -> Recovery {
+  recovery = @recovery(id, now)
+  if not recovery.is_open() {
+    fail error.conflict("This recovery has ended.", code: "ended")
+  }
+
+  recovery
+}
+
 fn State.proof_named(self, name: Str) -> Proof {
   @policy.proofs.first_where(proof => proof.name == name)
     else fail error.bad_request("There's no such proof.", code: "unknown_proof")
@@ -23,7 +32,7 @@ pub fn State.start_recovery(edit self, id: Str, name: Str, token_hash: Str, now:
 }
 
 pub fn State.skip(edit self, id: Str, proof_name: Str, now: Moment) {
-  var recovery = @recovery(id, now)
+  var recovery = @open_recovery(id, now)
   recovery.skipped.push_unique(@proof_named(proof_name).name)
   @recoveries.put(id, recovery)
 }
@@ -32,7 +41,7 @@ pub fn State.skip(edit self, id: Str, proof_name: Str, now: Moment) {
 // that's requested, which may have changed while the claimant walked to the desk.
 fn State.proof_to_give(self, recovery: Recovery, name: Str, method: Method, now: Moment) -> Proof {
   if recovery.stage is not :gathering {
-    fail error.conflict("This recovery needs no more proofs.", code: "not_gathering")
+    fail error.conflict("This recovery takes no more proofs.", code: "not_gathering")
   }
 
   proof = @proof_named(name)
@@ -109,5 +118,12 @@ fn State.advance(edit self, id: Str, take recovery: Recovery, now: Moment) {
     @accounts.put(recovery.account, account)
   }
 
+  @recoveries.put(id, recovery)
+}
+
+// It's still in time once the wait is over, for as long as the token hasn't been collected.
+pub fn State.cancel(edit self, id: Str, now: Moment) {
+  var recovery = @recovery(id, now)
+  recovery.stage = :canceled
   @recoveries.put(id, recovery)
 }

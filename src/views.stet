@@ -1,5 +1,6 @@
 // What callers are shown. These are separate types so that a stored hash is never sent.
 import json { Json }
+import server/http
 import ./account { Account }
 import ./guidance { Availability }
 import ./policy { Method, Proof }
@@ -39,12 +40,13 @@ fn of_proof(state: State, recovery: Recovery, proof: Proof, now: Moment) -> Proo
   }
 }
 
-type Status = gathering | waiting | ready
+type Status = gathering | waiting | ready | canceled
 
 fn status_of(recovery: Recovery, now: Moment) -> Status {
   match recovery.stage {
     :gathering => :gathering
     :waiting(until) => if now < until { :waiting } else { :ready }
+    :canceled => :canceled
   }
 }
 
@@ -82,3 +84,36 @@ pub fn for_claimant(state: State, id: Str, now: Moment) -> ClaimantView {
     proofs: state.policy.proofs.map(proof => of_proof(state, recovery, proof, now)),
   }
 }
+
+pub data RecoverySummary {
+  id: Text,
+  account: Text,
+  status: Status,
+  started_at: Moment,
+  ready_at: Moment?,
+  passed: List<PassedProof>,
+}
+
+data PassedProof { proof: Text, witness: Text? }
+
+// Returns none for a recovery that has expired, but hasn't yet been removed.
+pub fn summary(id: Str, recovery: Recovery, now: Moment) -> RecoverySummary? {
+  if now >= recovery.expires { return none }
+  RecoverySummary {
+    id,
+    account: recovery.account,
+    status: status_of(recovery, now),
+    started_at: recovery.started,
+    ready_at: ready_at(recovery),
+    passed: recovery.evidence.map(item => PassedProof {
+      proof: item.proof.name,
+      witness: if item.source is :witness(witness) { Text(witness.person()) } else { none },
+    }),
+  }
+}
+
+type PageSize = Int where 1 <= it <= 200
+pub data PageWanted is http.Query { from: Text = "", limit: PageSize = 50 }
+
+pub data RecoveryPage { recoveries: List<RecoverySummary>, next: Text? }
+pub RecoveryPage is Json { writes_null = true }
