@@ -1,7 +1,7 @@
 // An employee's account: what belongs to it, whichever recoveries come and go.
 import server/store
 import ./name { Name }
-import ./policy { Method, Policy }
+import ./policy { Method, Policy, Proof }
 
 // The SHA-256 hash of a token or a code, in hex. The secrets themselves are never stored.
 pub type Hash = Text
@@ -17,6 +17,7 @@ pub data Account {
   token: Token?,                // It's none once revoked, until a recovery issues another.
   colleagues: Colleagues = [],  // Those who may vouch for the owner.
   unused_codes: List<Hash> = [],
+  lost: List<Name> = [],
   // These go by method, so that defining a second proof doesn't give a guesser more tries.
   failures: Map<Method, Failures> = Map(),
   // The latest end of any wait, including those of recoveries that were canceled or abandoned.
@@ -34,6 +35,10 @@ pub fn Account.spend_code(edit self, code: Hash) -> Bool {
   was_unused = @unused_codes.has(code)
   @unused_codes.retain(unused => unused != code)
   was_unused
+}
+
+pub fn Account.has_lost_device_for(self, proof: Proof) -> Bool {
+  proof.devices.any(device => @lost.has(device))
 }
 
 pub fn Account.failures_at(self, method: Method) -> Failures {

@@ -25,6 +25,13 @@ fn check_rules(before: State, after: State, edit tx: Tx) {
 
   tx.guard_rule("only an administrator adds a code", by_admin or no_new_codes)
 
+  losses_stay = all_account_edits(
+    before,
+    after,
+    (was, account) => was.lost.all(device => account.lost.has(device)),
+  )
+  tx.guard_rule("only an administrator marks a device as found", by_admin or losses_stay)
+
   failures_stay = all_account_edits(before, after, keeps_failures)
   tx.guard_rule("failed attempts and lockouts are never reset", failures_stay)
 

@@ -27,13 +27,14 @@ pub fn add_routes(edit router: http.Router<Text>) {
 type Starts {}
 Starts is http.Limit { rate = rate.Rate { name: "recoveries", n: 60, per: 1h } }
 
-data Start is Json { account: Name }
+data Start is Json { account: Name, lost: List<Name> = [] }
 
 fn start(_: Anyone<Starts>, request: Request, sent: Start) -> Response {
   token = auth.new_token()
   database
     .write(request, rules.no_caller(), (state, tx) => {
       id = tx.new_id()
+      state.report_lost(sent.account, sent.lost, tx.now)
       state.start_recovery(id, sent.account, codec.hex(token.hash), tx.now)
       http.json_of(201, views.for_claimant(state, id, tx.now))
     })

@@ -8,6 +8,7 @@ import ./weighing
 pub type Availability =
   | available
   | passed
+  | lost
   | locked
   | not_set_up  // The account has no code, or no colleague, left to give it with.
 
@@ -17,6 +18,7 @@ pub fn availability(state: State, recovery: Recovery, proof: Proof, now: Moment)
   if recovery.passed().has(proof) { return :passed }
 
   account = state.account(recovery.account)
+  if account.has_lost_device_for(proof) { return :lost }
   if account.is_locked(proof.method, now) { return :locked }
 
   is_set_up = match proof.method {

@@ -9,6 +9,7 @@ import server/saved_state
 import ./access
 import ./admin
 import ./claimant
+import ./losses
 import ./owner
 import ./state { database }
 import ./witness
@@ -18,6 +19,7 @@ fn add_routes(edit router: http.Router<Text>) {
   owner.add_routes(edit router)
   claimant.add_routes(edit router)
   witness.add_routes(edit router)
+  losses.add_routes(edit router)
   router.health("/healthz", () => true)
   router.background(() => {
     jobs.when_due(

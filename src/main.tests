@@ -406,3 +406,52 @@ test "only the owner or an administrator can cancel, and that's final" {
     expect office.ann.get("/me/recoveries").int_at("recoveries.size") == 0
   })
 }
+
+test "a phone that one claimant reports lost is no good to another, until it's found" {
+  in_office(office => {
+    expect refusal(anonymous().post("/recoveries", `{"account":"ann","lost":["iphone"]}`))
+      == "400 unknown_device"
+    expect anonymous().post("/recoveries", `{"account":"ann","lost":["phone"]}`).status() == 201
+
+    thief = start_recovery()
+    expect thief.view().text_at("proofs.1.status") == "lost"
+      and thief.view().json_at("next") == "null"
+    expect refusal(thief.desk_check("dee", "call")) == "409 lost"
+    expect office.bo.get("/me").json_at("lost") == "[]"
+
+    expect office.ann.delete("/accounts/ann/lost/phone").status() == 403
+    expect root().delete("/accounts/ann/lost/badge").status() == 404
+    expect root().delete("/accounts/ann/lost/phone").status() == 204
+    expect thief.desk_check("dee", "call").status() == 204
+  })
+}
+
+type Reporter = owner | claimant | administrator
+
+test "a loss voids what has passed for good, and calls off a wait that rested on it" {
+  reporter = each(Reporter.all)
+  in_office(office => {
+    thief = waiting_recovery(office)
+    move_clock(23h)
+    loss = `{"devices":["sheet"]}`
+    reply = match reporter {
+      :owner => office.ann.post("/me/lost", loss)
+      :claimant => start_recovery().client.post("/recovery/lost", loss)
+      :administrator => root().post("/accounts/ann/lost", loss)
+    }
+
+    expect reply.status() == 200
+    expect root().delete("/accounts/ann/lost/sheet").status() == 204
+    expect thief.status() == "gathering" and thief.view().int_at("strength") == 40
+
+    expect thief.give_code(print_codes()[0]).is_time_near("ready_at", 24h)
+  })
+}
+
+test "a loss that the evidence doesn't rest on leaves the wait alone" {
+  in_office(office => {
+    mine = waiting_recovery(office)
+    move_clock(23h)
+    expect mine.client.post("/recovery/lost", `{"devices":["phone"]}`).is_time_near("ready_at", 1h)
+  })
+}

@@ -66,6 +66,7 @@ pub data RecoveryIndexes {
   expires: store.Due,
   open: store.Index<Int>,
   open_by_account: store.Index<(Text, Int)>,
+  rests_on: store.Index<Text>,  // The accounts whose changes can void its evidence.
 }
 
 pub RecoveryIndexes is store.Indexes<Text, Recovery> {
@@ -76,5 +77,6 @@ pub RecoveryIndexes is store.Indexes<Text, Recovery> {
 
     @open.add(recovery.urgency())
     @open_by_account.add((recovery.account, recovery.urgency()))
+    if not recovery.evidence.is_empty() { @rests_on.add(recovery.account) }
   }
 }

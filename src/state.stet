@@ -7,6 +7,7 @@ import server/store
 import ./access
 import ./account { Account, AccountIndexes, Hash }
 import ./guidance
+import ./name { Name }
 import ./policy { Method, Policy, Proof, no_proofs }
 import ./recovery { Evidence, Recovery, RecoveryIndexes, Verdict, Witness, lifetime }
 import ./roles

@@ -87,3 +87,10 @@ test "a canceled recovery can't be reopened" {
   expect broken_rule(before, state => state.edit_recovery(it => it.stage = :gathering))
     .contains("has ended")
 }
+
+test "only an administrator marks a device as found" {
+  var before = office()
+  before.report_lost("ann", ["sheet"], start)
+  expect broken_rule(before, state => state.edit_ann(it => it.lost = []), roles.admin) == ""
+  expect broken_rule(before, state => state.edit_ann(it => it.lost = [])).contains("as found")
+}

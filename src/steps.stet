@@ -7,7 +7,7 @@ pub fn State.recovery(self, id: Str, now: Moment) -> Recovery {
   recovery
 }
 
-fn State.open_recovery(self, id: Str, now: Moment) -> Recovery {
+pub fn State.open_recovery(self, id: Str, now: Moment) -> Recovery {
   recovery = @recovery(id, now)
   if not recovery.is_open() {
     fail error.conflict("This recovery has ended.", code: "ended")
@@ -52,6 +52,7 @@ fn State.proof_to_give(self, recovery: Recovery, name: Str, method: Method, now:
   match guidance.availability(self, recovery, proof, now) {
     :available => proof
     :passed => fail error.conflict("That proof has already passed.", code: "passed")
+    :lost => fail error.conflict("That proof relies on a lost device.", code: "lost")
     :locked =>
       fail error.new(423, "Too many attempts have failed. Try again later.", code: "locked")
     :not_set_up =>
@@ -107,10 +108,13 @@ fn State.may_testify(self, witness: Witness, account: Str) -> Bool {
   }
 }
 
-// Saves a recovery whose evidence may have changed, and begins its wait if that's now enough.
+// Saves a recovery whose evidence may have changed. Its wait begins if that's now enough, and is
+// called off if it no longer is.
 fn State.advance(edit self, id: Str, take recovery: Recovery, now: Moment) {
   is_enough = weighing.strength(recovery.passed()) >= @policy.strength_needed
-  if recovery.stage is :gathering and is_enough {
+  if recovery.stage is :waiting(_) and not is_enough {
+    recovery.stage = :gathering
+  } else if recovery.stage is :gathering and is_enough {
     var account = @account(recovery.account)
     until = account.begin_wait(@policy, now)
     recovery.stage = :waiting(until)
@@ -126,4 +130,39 @@ pub fn State.cancel(edit self, id: Str, now: Moment) {
   var recovery = @recovery(id, now)
   recovery.stage = :canceled
   @recoveries.put(id, recovery)
+}
+
+pub fn State.report_lost(edit self, name: Str, devices: [Name], now: Moment) {
+  var account = error.found(@accounts.get(name))
+  for device in devices {
+    // A misspelled name would otherwise leave the real device trusted.
+    if not @policy.proofs.any(proof => proof.devices.has(device)) {
+      fail error.bad_request("No proof relies on that device.", code: "unknown_device")
+    }
+
+    account.lost.push_unique(device)
+  }
+
+  @accounts.put(name, account)
+  @reassess_around(name, now)
+}
+
+// Call this after a change to an account that may void some evidence.
+fn State.reassess_around(edit self, name: Str, now: Moment) {
+  for id in @recoveries.all_with_key(it => it.rests_on, name).keys() { @reassess(id, now) }
+}
+
+// Void evidence is dropped for good. If it were only ignored, marking a phone as found would bring
+// back what a thief had done with it.
+fn State.reassess(edit self, id: Str, now: Moment) {
+  var recovery = @recoveries.get(id) else panic("an index has only rows that exist")
+  if now >= recovery.expires { return }
+
+  recovery.evidence = @standing_evidence(recovery)
+  @advance(id, recovery, now)
+}
+
+fn State.standing_evidence(self, recovery: Recovery) -> List<Evidence> {
+  account = @account(recovery.account)
+  recovery.evidence.filter(item => not account.has_lost_device_for(item.proof))
 }

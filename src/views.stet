@@ -3,26 +3,36 @@ import json { Json }
 import server/http
 import ./account { Account }
 import ./guidance { Availability }
+import ./name { Name }
 import ./policy { Method, Proof }
 import ./recovery { Recovery }
 import ./state { State }
 import ./weighing
 
-pub data AccountView { name: Text, has_token: Bool, colleagues: List<Text>, codes_left: Int }
+pub data AccountView {
+  name: Text,
+  has_token: Bool,
+  colleagues: List<Name>,
+  codes_left: Int,
+  lost: List<Name>,
+}
+
 pub AccountView is Json
 
 pub fn of_account(name: Str, account: Account) -> AccountView {
   AccountView {
     name,
     has_token: account.token is not none,
-    colleagues: account.colleagues.map(it => it),
+    colleagues: account.colleagues,
     codes_left: account.unused_codes.size,
+    lost: account.lost,
   }
 }
 
 data ProofView {
   name: Text,
   method: Method,
+  devices: List<Name>,
   status: Availability,
   failures: Int,
   locked_until: Moment?,
@@ -34,6 +44,7 @@ fn of_proof(state: State, recovery: Recovery, proof: Proof, now: Moment) -> Proo
   ProofView {
     name: proof.name,
     method: proof.method,
+    devices: proof.devices,
     status,
     failures: failures.count,
     locked_until: if status is :locked { failures.locked_until } else { none },

@@ -1,0 +1,55 @@
+// The routes that report devices as lost or found. A loss belongs to the account, whoever reports
+// it, so it holds for every recovery.
+import error
+import json { Json }
+import server/http { Request, Response }
+import server/verbs { Verbs }
+import ./access { Admin, Claimant, Employee }
+import ./name { Name }
+import ./state { database }
+import ./views
+
+pub fn add_routes(edit router: http.Router<Text>) {
+  router.write("POST /recovery/lost", report_as_claimant)
+  router.write("POST /me/lost", report_as_owner)
+  router.write("POST /accounts/:name/lost", report_as_admin)
+  router.write("DELETE /accounts/:name/lost/:device", mark_found)
+}
+
+data Loss is Json { devices: List<Name> }
+
+fn report_as_claimant(claimant: Claimant, request: Request, loss: Loss) -> Response {
+  database.write(request, claimant.caller, (state, tx) => {
+    name = state.open_recovery(claimant.recovery, tx.now).account
+    state.report_lost(name, loss.devices, tx.now)
+    http.json_of(200, views.for_claimant(state, claimant.recovery, tx.now))
+  })
+}
+
+fn report_as_owner(owner: Employee, request: Request, loss: Loss) -> Response {
+  report(request, owner.caller, owner.name, loss)
+}
+
+fn report_as_admin(admin: Admin, request: Request, name: Name, loss: Loss) -> Response {
+  report(request, admin.caller, name, loss)
+}
+
+fn report(request: Request, caller: http.SignedIn<Text>, name: Str, loss: Loss) -> Response {
+  database.write(request, caller, (state, tx) => {
+    tx.allow_when_full()
+    state.report_lost(name, loss.devices, tx.now)
+    http.json_of(200, views.of_account(name, state.account(name)))
+  })
+}
+
+// This is also for a device that has been replaced. The owner can't do it, since their token may
+// have been on the device.
+fn mark_found(admin: Admin, request: Request, name: Name, device: Name) -> Response {
+  database.write(request, admin.caller, (state, _) => {
+    var account = error.found(state.accounts.get(name))
+    if not account.lost.has(device) { fail error.not_found() }
+    account.lost.retain(lost => lost != device)
+    state.accounts.put(name, account)
+    http.empty(204)
+  })
+}
