@@ -35,8 +35,8 @@ fn set_policy(admin: Admin, request: Request, policy: Policy) -> Response {
     fail error.bad_request("These proofs can't add up to strength_needed.", code: "unreachable")
   }
 
-  database.write(request, admin.caller, (state, _) => {
-    state.policy = policy
+  database.write(request, admin.caller, (state, tx) => {
+    state.set_policy(policy, tx.now)
     http.json_of(200, policy)
   })
 }
@@ -61,13 +61,9 @@ fn show_account(_: Admin, name: Name) -> AccountView {
 data NewColleagues is Json { colleagues: Colleagues }
 
 fn set_colleagues(admin: Admin, request: Request, name: Name, new: NewColleagues) -> Response {
-  database.write(request, admin.caller, (state, _) => {
-    var account = error.found(state.accounts.get(name))
-    error.check(not new.colleagues.has(name), "Nobody can vouch for themselves.")
-    error.check(new.colleagues.all(it => state.accounts.has(it)), "A colleague has no account.")
-    account.colleagues = new.colleagues
-    state.accounts.put(name, account)
-    http.json_of(200, views.of_account(name, account))
+  database.write(request, admin.caller, (state, tx) => {
+    state.set_colleagues(name, new.colleagues, tx.now)
+    http.json_of(200, views.of_account(name, state.account(name)))
   })
 }
 
@@ -89,9 +85,7 @@ fn issue_codes(admin: Admin, request: Request, name: Name) -> Response {
 fn revoke_token(admin: Admin, request: Request, name: Name) -> Response {
   database.write(request, admin.caller, (state, tx) => {
     tx.allow_when_full()
-    var account = error.found(state.accounts.get(name))
-    account.token = none
-    state.accounts.put(name, account)
+    state.revoke_token(name, tx.now)
     http.empty(204)
   })
 }

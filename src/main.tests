@@ -455,3 +455,32 @@ test "a loss that the evidence doesn't rest on leaves the wait alone" {
     expect mine.client.post("/recovery/lost", `{"devices":["phone"]}`).is_time_near("ready_at", 1h)
   })
 }
+
+type Withdrawal = colleague_dropped | colleagues_token_revoked | proof_removed | proof_weakened
+
+test "a colleague's word ends with the permission that it was given under" {
+  withdrawal = each(Withdrawal.all)
+  in_office(office => {
+    mine = waiting_recovery(office)
+    _ = match withdrawal {
+      :colleague_dropped => set_colleagues("ann", ["cy"])
+      :colleagues_token_revoked => root().delete("/accounts/bo/token")
+      :proof_removed => root().put("/policy", policy.replace(`"vouch"`, `"letter"`))
+      :proof_weakened => root().put("/policy", policy.replace(`"strength":40`, `"strength":39`))
+    }
+
+    expect mine.status() == "gathering" and mine.view().int_at("strength") == 60
+  })
+}
+
+test "a recovery that's under way follows a change in the strength needed" {
+  in_office(office => {
+    mine = waiting_recovery(office)
+    _ = root().put("/policy", policy.replace(`"strength_needed":100`, `"strength_needed":101`))
+    expect mine.status() == "gathering" and mine.view().text_at("next.name") == "call"
+
+    move_clock(2h)
+    _ = root().put("/policy", policy)
+    expect mine.view().is_time_near("ready_at", 24h)
+  })
+}

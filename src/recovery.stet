@@ -58,8 +58,10 @@ pub fn Recovery.is_open(self) -> Bool { @stage is :gathering | :waiting(_) }
 // The order in which open recoveries are listed. Anyone can start any number of them, and those
 // mustn't bury one that's about to succeed.
 fn Recovery.urgency(self) -> Int {
-  if @stage is :waiting(_) { 0 } else if not @evidence.is_empty() { 1 } else { 2 }
+  if @stage is :waiting(_) { 0 } else if not @evidence.is_empty() { 1 } else { without_evidence }
 }
+
+pub const without_evidence = 2
 
 pub data RecoveryIndexes {
   token: store.Index<Text>,
@@ -78,5 +80,8 @@ pub RecoveryIndexes is store.Indexes<Text, Recovery> {
     @open.add(recovery.urgency())
     @open_by_account.add((recovery.account, recovery.urgency()))
     if not recovery.evidence.is_empty() { @rests_on.add(recovery.account) }
+    for item in recovery.evidence {
+      if item.source is :witness(:colleague(name, _)) { @rests_on.add(name) }
+    }
   }
 }

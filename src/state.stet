@@ -5,11 +5,13 @@ import error
 import server/saved_state { Tx }
 import server/store
 import ./access
-import ./account { Account, AccountIndexes, Hash }
+import ./account { Account, AccountIndexes, Colleagues, Hash }
 import ./guidance
 import ./name { Name }
 import ./policy { Method, Policy, Proof, no_proofs }
-import ./recovery { Evidence, Recovery, RecoveryIndexes, Verdict, Witness, lifetime }
+import ./recovery {
+  Evidence, Recovery, RecoveryIndexes, Verdict, Witness, lifetime, without_evidence,
+}
 import ./roles
 import ./weighing
 

@@ -147,6 +147,25 @@ pub fn State.report_lost(edit self, name: Str, devices: [Name], now: Moment) {
   @reassess_around(name, now)
 }
 
+pub fn State.set_policy(edit self, take policy: Policy, now: Moment) {
+  @policy = policy
+  for id in @recoveries.all_by(it => it.open).before(without_evidence).keys() { @reassess(id, now) }
+}
+
+pub fn State.set_colleagues(edit self, name: Name, take colleagues: Colleagues, now: Moment) {
+  var account = error.found(@accounts.get(name))
+  error.check(not colleagues.has(name), "Nobody can vouch for themselves.")
+  error.check(colleagues.all(colleague => @accounts.has(colleague)), "A colleague has no account.")
+  account.colleagues = colleagues
+  @accounts.put(name, account)
+  @reassess_around(name, now)
+}
+
+pub fn State.revoke_token(edit self, name: Str, now: Moment) {
+  if not @accounts.update(name, account => { account.token = none }) { fail error.not_found() }
+  @reassess_around(name, now)
+}
+
 // Call this after a change to an account that may void some evidence.
 fn State.reassess_around(edit self, name: Str, now: Moment) {
   for id in @recoveries.all_with_key(it => it.rests_on, name).keys() { @reassess(id, now) }
@@ -164,5 +183,9 @@ fn State.reassess(edit self, id: Str, now: Moment) {
 
 fn State.standing_evidence(self, recovery: Recovery) -> List<Evidence> {
   account = @account(recovery.account)
-  recovery.evidence.filter(item => not account.has_lost_device_for(item.proof))
+  recovery.evidence.filter(item => {
+    @policy.proofs.has(item.proof)
+      and not account.has_lost_device_for(item.proof)
+      and (item.source is not :witness(witness) or @may_testify(witness, recovery.account))
+  })
 }
