@@ -6,7 +6,8 @@ import ./policy { Method, Policy, Proof }
 // The SHA-256 hash of a token or a code, in hex. The secrets themselves are never stored.
 pub type Hash = Text
 
-pub data Token { hash: Hash }
+// `recovery` is the id of the one that issued it. An account's first token has none.
+pub data Token { hash: Hash, recovery: Text? = none }
 
 pub type Colleagues = List<Name> where it.size <= 100, "can't be more than 100"
 

@@ -13,6 +13,15 @@ fn check_rules(before: State, after: State, edit tx: Tx) {
   accounts_stay = accounts.all_changes(before.accounts, (_, _, row) => row is not none)
   tx.guard_rule("an account is never removed", accounts_stay)
 
+  tokens_are_earned = accounts.all_changes(before.accounts, (name, was, row) => {
+    (some(earlier), some(later)) = (was, row) else return true
+    later.token is not some(token)
+      or earlier.token == token
+      or is_earned(before, after, name, token, tx.now)
+  })
+
+  tx.guard_rule("a new token takes enough evidence and a finished wait", tokens_are_earned)
+
   codes_are_spent = recoveries.all_changes(before.recoveries, (_, was, row) => {
     row is not some(recovery) or new_codes_are_spent(before, after, was, recovery)
   })
@@ -32,8 +41,12 @@ fn check_rules(before: State, after: State, edit tx: Tx) {
   )
   tx.guard_rule("only an administrator marks a device as found", by_admin or losses_stay)
 
-  failures_stay = all_account_edits(before, after, keeps_failures)
-  tx.guard_rule("failed attempts and lockouts are never reset", failures_stay)
+  failures_stay = all_account_edits(before, after, (was, account) => {
+    is_recovered = account.token is not none and account.token != was.token
+    is_recovered or keeps_failures(was, account)
+  })
+
+  tx.guard_rule("failed attempts and lockouts are reset only with a new token", failures_stay)
 
   waits_are_whole = recoveries.all_changes(before.recoveries, (_, was, row) => {
     row is not some(recovery)
@@ -64,6 +77,28 @@ fn all_account_edits(
     (some(earlier), some(later)) = (was, row) else return true
     is_allowed(earlier, later)
   })
+}
+
+fn is_earned(before: State, after: State, name: Str, token: Token, now: Moment) -> Bool {
+  id = token.recovery else return false
+  recovery = before.recoveries.get(id) else return false
+  account = before.accounts.get(name) else return false
+  recovery.account == name
+    and now < recovery.expires
+    and after.recoveries.get(id)?.stage == some(:completed)
+    and match recovery.stage {
+      :waiting(until) => now >= until and has_enough_evidence(before.policy, account, recovery)
+      :completed => account.token?.recovery == id
+      :gathering | :canceled => false
+    }
+}
+
+fn has_enough_evidence(policy: Policy, account: Account, recovery: Recovery) -> Bool {
+  usable = recovery.passed().filter(proof => {
+    policy.proofs.has(proof) and proof.devices.all(device => not account.lost.has(device))
+  })
+
+  weighing.strength(usable) >= policy.strength_needed
 }
 
 fn new_codes_are_spent(before: State, after: State, was: Recovery?, recovery: Recovery) -> Bool {

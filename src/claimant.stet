@@ -17,6 +17,7 @@ pub fn add_routes(edit router: http.Router<Text>) {
   router.write("POST /recoveries", start)
   router.read("GET /recovery", show)
   router.write("POST /recovery/skip", skip)
+  router.write("POST /recovery/finish", finish)
   router.with(
     http.Options { sensitive: true },
     group => group.write("POST /recovery/code", give_code),
@@ -64,4 +65,18 @@ fn give_code(claimant: Claimant, sent: Code) -> ClaimantView {
     if not state.try_code(claimant.recovery, sent.proof, code, tx.now) { return none }
     some(views.for_claimant(state, claimant.recovery, tx.now))
   }) else fail error.new(422, "That code is wrong, or has been used.", code: "wrong_code")
+}
+
+data Recovered is Json { account: Text }
+
+// This uses `change`, since `write` would refuse a retry that has the first try's idempotency key,
+// and leave a claimant whose reply was lost with no token.
+fn finish(claimant: Claimant) -> Response {
+  token = auth.new_token()
+  account = database.change(claimant.caller, (state, tx) => {
+    state.finish(claimant.recovery, codec.hex(token.hash), tx.now)
+    state.recovery(claimant.recovery, tx.now).account
+  })
+
+  http.json_of(200, Recovered { account }).with_token("token", token)
 }

@@ -484,3 +484,88 @@ test "a recovery that's under way follows a change in the strength needed" {
     expect mine.view().is_time_near("ready_at", 24h)
   })
 }
+
+fn Claim.finish(self) -> Reply { @client.post("/recovery/finish", "") }
+
+fn signs_in(reply: Reply) -> Bool {
+  holding("new", reply.text_at("token")).get("/me").status() == 200
+}
+
+test "a new token comes only after the wait, and replaces the old one" {
+  in_office(office => {
+    _ = print_codes()
+    early = start_recovery()
+    _ = early.give_code("wrong")
+    mine = waiting_recovery(office)
+    move_clock(23h + 59m)
+    expect refusal(mine.finish()) == "409 still_waiting"
+    move_clock(1m)
+    expect refusal(early.finish()) == "409 not_enough"
+    expect office.ann.get("/me").status() == 200
+
+    finished = mine.finish()
+    expect finished.text_at("account") == "ann" and signs_in(finished)
+    expect office.ann.get("/me").status() == 401
+    expect mine.status() == "completed" and mine.client.get("/me").status() == 403
+    expect early.view().int_at("proofs.0.failures") == 0
+    expect refusal(root().post("/recoveries/{mine.id}/cancel", "")) == "409 ended"
+  })
+}
+
+test "a recovery cancels its rivals, and voids what the old token vouched for" {
+  in_office(office => {
+    (mine, rival) = (waiting_recovery(office), waiting_recovery(office))
+    _ = set_colleagues("bo", ["ann"])
+    bos = start_recovery("bo")
+    expect office.ann.post("/recoveries/{bos.id}/vouch", verdict("vouch", account: "bo")).status()
+      == 204
+
+    move_clock(24h)
+    expect signs_in(mine.finish())
+    expect refusal(rival.finish()) == "409 ended"
+    expect bos.status() == "gathering" and bos.view().int_at("strength") == 0
+  })
+}
+
+test "finishing again replaces the token, but not after ten minutes or a revocation" {
+  is_revoked = each(true, false)
+  in_office(office => {
+    mine = waiting_recovery(office)
+    move_clock(24h)
+    first = mine.finish()
+    move_clock(9m)
+    second = mine.finish()
+    expect signs_in(second) and not signs_in(first)
+
+    if is_revoked { _ = root().delete("/accounts/ann/token") } else { move_clock(1m) }
+    expect mine.finish().status() == if is_revoked { 409 } else { 401 }
+  })
+}
+
+test "whatever fails, a claimant who tries to finish again gets a token" {
+  in_office(office => {
+    mine = waiting_recovery(office)
+    move_clock(24h)
+    first = simulate(() => mine.finish())
+    expect signs_in(if first.end is :status(200) { first } else { mine.finish() })
+  })
+}
+
+test "when the owner objects just as the claimant finishes, only one of them succeeds" {
+  reports_loss = each(true, false)
+  in_office(office => {
+    thief = waiting_recovery(office)
+    move_clock(24h)
+    statuses = simulate(only: [], () => tasks.map_index(2, i => {
+      if i == 0 { return thief.finish().status() }
+      if reports_loss {
+        office.ann.post("/me/lost", `{"devices":["sheet"]}`).status()
+      } else {
+        thief.cancel(office.ann).status()
+      }
+    }))
+
+    objected = if reports_loss { 200 } else { 204 }
+    expect statuses == [200, 401] or statuses == [409, objected]
+  })
+}

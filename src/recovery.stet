@@ -9,6 +9,9 @@ import ./policy { Method, Proof }
 // How long a claimant has to gather evidence, and again to collect the token after the wait.
 pub const lifetime = 168h
 
+// How long a claimant whose new token was lost on the way can ask for another in its place.
+pub const retry_window = 10m
+
 // A colleague's word is tied to the token that they gave it with, in case that was stolen.
 pub type Witness = colleague(name: Text, token: Hash) | desk(name: Text)
 
@@ -35,7 +38,7 @@ pub type Source = code(Hash) | witness(Witness)
 // A proof that has passed, as it was defined at the time, and what passed it.
 pub data Evidence { proof: Proof, source: Source }
 
-pub type Stage = gathering | waiting(until: Moment) | canceled
+pub type Stage = gathering | waiting(until: Moment) | canceled | completed
 
 pub data Recovery {
   account: Text,

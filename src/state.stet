@@ -5,12 +5,12 @@ import error
 import server/saved_state { Tx }
 import server/store
 import ./access
-import ./account { Account, AccountIndexes, Colleagues, Hash }
+import ./account { Account, AccountIndexes, Colleagues, Hash, Token }
 import ./guidance
 import ./name { Name }
 import ./policy { Method, Policy, Proof, no_proofs }
 import ./recovery {
-  Evidence, Recovery, RecoveryIndexes, Verdict, Witness, lifetime, without_evidence,
+  Evidence, Recovery, RecoveryIndexes, Verdict, Witness, lifetime, retry_window, without_evidence,
 }
 import ./roles
 import ./weighing

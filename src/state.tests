@@ -1,6 +1,6 @@
 // These tests break each rule in `State.rules` on purpose. The routes never do, so nothing else
 // would notice if a rule were weakened or removed.
-import ./account { Failures, Token }
+import ./account { Failures }
 
 const start = Moment.epoch()
 const code = Proof { name: "code", method: :backup_code, strength: 60, devices: ["sheet"] }
@@ -59,7 +59,7 @@ test "failed attempts can't be reset, and a lockout can't be shortened" {
     Failures { count: 5, locked_until: start + 59m },
   )
   expect broken_rule(before, state => state.edit_ann(it => it.failures[:backup_code] = reset))
-    .contains("never reset")
+    .contains("reset only")
 }
 
 test "a wait can't be short, or be forgotten" {
@@ -93,4 +93,37 @@ test "only an administrator marks a device as found" {
   before.report_lost("ann", ["sheet"], start)
   expect broken_rule(before, state => state.edit_ann(it => it.lost = []), roles.admin) == ""
   expect broken_rule(before, state => state.edit_ann(it => it.lost = [])).contains("as found")
+}
+
+type Flaw =
+  | too_early
+  | expired
+  | canceled
+  | too_weak
+  | sheet_lost
+  | proof_removed
+  | other_account
+  | left_open
+
+test "a token that's set without the whole recovery is refused" {
+  flaw = each(Flaw.all)
+  var before = office(), now = start + 1h
+  expect before.try_code("r", "code", "c1", start)
+  expect broken_rule(before, state => state.finish("r", "new", now), now: now) == ""
+
+  match flaw {
+    :too_early => now = now - 1ms
+    :expired => now = now + lifetime
+    :canceled => before.cancel("r", start)
+    :too_weak => before.policy.strength_needed = 61
+    :sheet_lost => before.edit_ann(it => it.lost = ["sheet"])
+    :proof_removed => before.policy.proofs = []
+    :other_account => before.edit_recovery(it => it.account = "bo")
+    :left_open => {}
+  }
+
+  expect broken_rule(before, state => {
+    state.edit_ann(it => it.token = Token { hash: "new", recovery: "r" })
+    if flaw is not :left_open { state.edit_recovery(it => it.stage = :completed) }
+  }, now: now).contains("a new token takes")
 }

@@ -9,9 +9,7 @@ pub fn State.recovery(self, id: Str, now: Moment) -> Recovery {
 
 pub fn State.open_recovery(self, id: Str, now: Moment) -> Recovery {
   recovery = @recovery(id, now)
-  if not recovery.is_open() {
-    fail error.conflict("This recovery has ended.", code: "ended")
-  }
+  if not recovery.is_open() { fail ended() }
 
   recovery
 }
@@ -128,9 +126,50 @@ fn State.advance(edit self, id: Str, take recovery: Recovery, now: Moment) {
 // It's still in time once the wait is over, for as long as the token hasn't been collected.
 pub fn State.cancel(edit self, id: Str, now: Moment) {
   var recovery = @recovery(id, now)
+  if recovery.stage is :completed { fail ended() }
   recovery.stage = :canceled
   @recoveries.put(id, recovery)
 }
+
+// Gives the account a new token, in place of whichever it had.
+pub fn State.finish(edit self, id: Str, token_hash: Str, now: Moment) {
+  var recovery = @recovery(id, now), account = @account(recovery.account)
+  if @why_not_finish(id, recovery, now) is some(refusal) { fail refusal }
+
+  account.token = Token { hash: token_hash, recovery: id }
+  if recovery.stage is not :completed {
+    account.failures = Map()
+    recovery.stage = :completed
+    recovery.expires = now + retry_window
+  }
+
+  @accounts.put(recovery.account, account)
+  @recoveries.put(id, recovery)
+
+  // Evidence that others had gathered mustn't take the account straight back.
+  for other in @recoveries.all_with_key(it => it.rests_on, recovery.account).keys() {
+    _ = @recoveries.update(other, rival => {
+      if rival.account == recovery.account and rival.is_open() { rival.stage = :canceled }
+    })
+  }
+
+  @reassess_around(recovery.account, now)
+}
+
+fn State.why_not_finish(self, id: Str, recovery: Recovery, now: Moment) -> error.Error? {
+  is_enough = weighing.strength(@standing_evidence(recovery).map(item => item.proof))
+    >= @policy.strength_needed
+  match recovery.stage {
+    :waiting(until) if is_enough and now >= until => none
+    :waiting(_) if is_enough =>
+      error.conflict("The waiting period isn't over.", code: "still_waiting")
+    :gathering | :waiting(_) => error.conflict("More evidence is needed.", code: "not_enough")
+    :completed if @account(recovery.account).token?.recovery == id => none
+    :completed | :canceled => ended()
+  }
+}
+
+fn ended() -> error.Error { error.conflict("This recovery has ended.", code: "ended") }
 
 pub fn State.report_lost(edit self, name: Str, devices: [Name], now: Moment) {
   var account = error.found(@accounts.get(name))

@@ -51,13 +51,14 @@ fn of_proof(state: State, recovery: Recovery, proof: Proof, now: Moment) -> Proo
   }
 }
 
-type Status = gathering | waiting | ready | canceled
+type Status = gathering | waiting | ready | canceled | completed
 
 fn status_of(recovery: Recovery, now: Moment) -> Status {
   match recovery.stage {
     :gathering => :gathering
     :waiting(until) => if now < until { :waiting } else { :ready }
     :canceled => :canceled
+    :completed => :completed
   }
 }
 
