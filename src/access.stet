@@ -48,7 +48,7 @@ pub fn holder_of(state: State, token_hash: Str, now: Moment) -> Text? {
   }
 
   (id, recovery) = try state.recoveries.find(it => it.token, token_hash)
-  if now < recovery.expires { "{claimant_prefix}{id}" } else { none }
+  if state.is_live(recovery, now) { "{claimant_prefix}{id}" } else { none }
 }
 
 fn id_after(prefix: Str, caller: SignedIn<Text>) -> Text {

@@ -17,6 +17,7 @@ pub data Failures { count: Int = 0, locked_until: Moment = Moment.epoch() }
 pub data Account {
   token: Token?,                // It's none once revoked, until a recovery issues another.
   colleagues: Colleagues = [],  // Those who may vouch for the owner.
+  is_closed: Bool = false,
   unused_codes: List<Hash> = [],
   lost: List<Name> = [],
   // These go by method, so that defining a second proof doesn't give a guesser more tries.

@@ -21,6 +21,7 @@ pub fn add_routes(edit router: http.Router<Text>) {
   router.write("PUT /policy", set_policy)
   router.write("POST /accounts", create_account)
   router.read("GET /accounts/:name", show_account)
+  router.write("DELETE /accounts/:name", close_account)
   router.write("PUT /accounts/:name/colleagues", set_colleagues)
   router.write("POST /accounts/:name/backup-codes", issue_codes)
   router.write("DELETE /accounts/:name/token", revoke_token)
@@ -56,6 +57,15 @@ fn create_account(admin: Admin, request: Request, new: NewAccount) -> Response {
 
 fn show_account(_: Admin, name: Name) -> AccountView {
   views.of_account(name, error.found(database.state().accounts.get(name)))
+}
+
+// For someone who has left. With only their token revoked, they could recover the account.
+fn close_account(admin: Admin, request: Request, name: Name) -> Response {
+  database.write(request, admin.caller, (state, tx) => {
+    tx.allow_when_full()
+    state.close_account(name, tx.now)
+    http.empty(204)
+  })
 }
 
 data NewColleagues is Json { colleagues: Colleagues }
@@ -94,7 +104,11 @@ fn list_recoveries(_: Admin, request: Request, wanted: PageWanted) -> RecoveryPa
   now = Clock.now()
   database.read(request, state => {
     rows = state.recoveries.all_by(it => it.open)
-    page = rows.page(wanted.from, wanted.limit, (id, recovery) => views.summary(id, recovery, now))
+    page = rows.page(
+      wanted.from,
+      wanted.limit,
+      (id, recovery) => views.summary(state, id, recovery, now),
+    )
     RecoveryPage { recoveries: page.items, next: page.next }
   })
 }

@@ -13,6 +13,13 @@ fn check_rules(before: State, after: State, edit tx: Tx) {
   accounts_stay = accounts.all_changes(before.accounts, (_, _, row) => row is not none)
   tx.guard_rule("an account is never removed", accounts_stay)
 
+  closed_for_good = all_account_edits(before, after, (was, account) => {
+    not was.is_closed
+      or (account.is_closed and (account.token is none or account.token == was.token))
+  })
+
+  tx.guard_rule("a closed account is never reopened", closed_for_good)
+
   tokens_are_earned = accounts.all_changes(before.accounts, (name, was, row) => {
     (some(earlier), some(later)) = (was, row) else return true
     later.token is not some(token)

@@ -569,3 +569,22 @@ test "when the owner objects just as the claimant finishes, only one of them suc
     expect statuses == [200, 401] or statuses == [409, objected]
   })
 }
+
+test "someone who has left can't recover their account, and their word no longer counts" {
+  in_office(office => {
+    mine = waiting_recovery(office)
+    expect root().delete("/accounts/bo").status() == 204
+    expect office.bo.get("/me").status() == 401 and mine.status() == "gathering"
+
+    leaver = start_recovery()
+    _ = leaver.give_code(print_codes()[0])
+    _ = leaver.vouch(office.cy, "vouch")
+    move_clock(24h)
+    expect leaver.status() == "ready"
+    expect root().delete("/accounts/ann").status() == 204
+    expect leaver.finish().status() == 401
+    expect anonymous().post("/recoveries", `{"account":"ann"}`).status() == 404
+    expect root().get("/recoveries").int_at("recoveries.size") == 0
+    expect refusal(root().post("/accounts", `{"name":"ann"}`)) == "409 taken"
+  })
+}

@@ -127,3 +127,10 @@ test "a token that's set without the whole recovery is refused" {
     if flaw is not :left_open { state.edit_recovery(it => it.stage = :completed) }
   }, now: now).contains("a new token takes")
 }
+
+test "a closed account can't be reopened" {
+  var before = office()
+  before.close_account("ann", start)
+  expect broken_rule(before, state => state.edit_ann(it => it.is_closed = false), roles.admin)
+    .contains("never reopened")
+}

@@ -3,8 +3,13 @@ part of state
 
 pub fn State.recovery(self, id: Str, now: Moment) -> Recovery {
   recovery = error.found(@recoveries.get(id))
-  if now >= recovery.expires { fail error.not_found() }
+  if not @is_live(recovery, now) { fail error.not_found() }
   recovery
+}
+
+// A recovery that isn't live is treated as if it had already been removed.
+pub fn State.is_live(self, recovery: Recovery, now: Moment) -> Bool {
+  now < recovery.expires and not @account(recovery.account).is_closed
 }
 
 pub fn State.open_recovery(self, id: Str, now: Moment) -> Recovery {
@@ -20,7 +25,7 @@ fn State.proof_named(self, name: Str) -> Proof {
 }
 
 pub fn State.start_recovery(edit self, id: Str, name: Str, token_hash: Str, now: Moment) {
-  if not @accounts.has(name) { fail error.not_found() }
+  if error.found(@accounts.get(name)).is_closed { fail error.not_found() }
   @recoveries.insert(id, Recovery {
     account: name,
     token_hash,
@@ -205,6 +210,11 @@ pub fn State.revoke_token(edit self, name: Str, now: Moment) {
   @reassess_around(name, now)
 }
 
+pub fn State.close_account(edit self, name: Str, now: Moment) {
+  @revoke_token(name, now)
+  _ = @accounts.update(name, account => { account.is_closed = true })
+}
+
 // Call this after a change to an account that may void some evidence.
 fn State.reassess_around(edit self, name: Str, now: Moment) {
   for id in @recoveries.all_with_key(it => it.rests_on, name).keys() { @reassess(id, now) }
@@ -214,7 +224,7 @@ fn State.reassess_around(edit self, name: Str, now: Moment) {
 // back what a thief had done with it.
 fn State.reassess(edit self, id: Str, now: Moment) {
   var recovery = @recoveries.get(id) else panic("an index has only rows that exist")
-  if now >= recovery.expires { return }
+  if not @is_live(recovery, now) { return }
 
   recovery.evidence = @standing_evidence(recovery)
   @advance(id, recovery, now)

@@ -12,6 +12,7 @@ import ./weighing
 pub data AccountView {
   name: Text,
   has_token: Bool,
+  is_closed: Bool,
   colleagues: List<Name>,
   codes_left: Int,
   lost: List<Name>,
@@ -23,6 +24,7 @@ pub fn of_account(name: Str, account: Account) -> AccountView {
   AccountView {
     name,
     has_token: account.token is not none,
+    is_closed: account.is_closed,
     colleagues: account.colleagues,
     codes_left: account.unused_codes.size,
     lost: account.lost,
@@ -108,9 +110,9 @@ pub data RecoverySummary {
 
 data PassedProof { proof: Text, witness: Text? }
 
-// Returns none for a recovery that has expired, but hasn't yet been removed.
-pub fn summary(id: Str, recovery: Recovery, now: Moment) -> RecoverySummary? {
-  if now >= recovery.expires { return none }
+// Returns none for a recovery that's only waiting to be removed.
+pub fn summary(state: State, id: Str, recovery: Recovery, now: Moment) -> RecoverySummary? {
+  if not state.is_live(recovery, now) { return none }
   RecoverySummary {
     id,
     account: recovery.account,
