@@ -1,9 +1,11 @@
 // These tests run the real server on a simulated network, disk and clock.
 import json
 import tasks
+import server/access_test { Customer }
+import server/request_search
 import server/scenarios {
   Reply, TestClient, anonymous, as_user, becomes_true, checkpoint, kill, move_clock, power_loss,
-  start,
+  start, wait,
 }
 
 with scenarios
@@ -164,7 +166,8 @@ test "one address can start 60 recoveries an hour" {
 }
 
 fn print_codes(account: Str = "ann") -> List<Text> {
-  json.decode<List<Text>>(root().post("/accounts/{account}/backup-codes", "").json_at("codes"))
+  sheet = root().post("/accounts/{account}/backup-codes", "")
+  List.filled_by(sheet.int_at("codes.size"), i => sheet.text_at("codes.{i}"))
 }
 
 fn Claim.give_code(self, code: Str) -> Reply {
@@ -587,4 +590,45 @@ test "someone who has left can't recover their account, and their word no longer
     expect root().get("/recoveries").int_at("recoveries.size") == 0
     expect refusal(root().post("/accounts", `{"name":"ann"}`)) == "409 taken"
   })
+}
+
+// For the next two tests, which find each route by themselves. It takes one employee through each
+// step, so that they have a working request to copy.
+fn set_up_customer(name: Str) -> Customer {
+  _ = root().put("/policy", policy.replace("86400", "1"))
+  (_, friend) = (hire(name), hire("{name}-friend"))
+  _ = set_colleagues(name, ["{name}-friend"])
+  sheet = print_codes(name)
+
+  first = start_recovery(name)
+  _ = first.give_code(sheet[0])
+  _ = friend.post("/recoveries/{first.id}/vouch", verdict("vouch", account: name))
+  wait(1s)
+  owner = holding(name, first.finish().text_at("token"))
+
+  second = start_recovery(name)
+  _ = clerk("dee").post("/recoveries/{second.id}/desk-check", verdict("visit", account: name))
+  _ = second.skip("video")
+  _ = second.client.post("/recovery/lost", `{"devices":["phone"]}`)
+  _ = root().delete("/accounts/{name}/lost/phone")
+  _ = root().post("/accounts/{name}/lost", `{"devices":["phone"]}`)
+  _ = owner.post("/me/lost", `{"devices":["phone"]}`)
+  Customer {
+    people: [owner, second.client, friend],
+    staff: [root(), clerk("dee")],
+    staff_only: [
+      "/policy", "/accounts/*", "GET /recoveries", "/recoveries/:id/cancel",
+      "/recoveries/:id/desk-check",
+    ],
+    refused: [(second.client, "/me/*"), (clerk("dee"), "/policy"), (clerk("dee"), "/accounts/*")],
+  }
+}
+
+test "each route keeps employees apart" {
+  set_time_limit(5m)
+  access_test.run(with_server, set_up_customer, [:shared("POST /recoveries")])
+}
+
+test "no sequence of requests breaks a rule" (seed: request_search.Seed) {
+  request_search.run(with_server, seed, set_up_customer)
 }
