@@ -59,6 +59,7 @@ test "a policy is kept, and one that makes no sense is refused" {
       (`"video"`, `"call"`),
       (`["sheet"]`, `[]`),
       (`["badge"]`, `["Phone"]`),
+      (`["badge"]`, `["a","b","c","d","e","f","g","h","i"]`),
       (`"desk"`, `"backup_code"`),
       (`"strength":60`, `"strength":0`),
       (`"strength_needed":100`, `"strength_needed":0`),

@@ -7,7 +7,7 @@ import ./name { Name }
 pub type Method = backup_code | colleague | desk
 
 pub type Strength = Int where 1 <= it <= 1_000_000
-pub type Devices = List<Name> where it.size <= 16, "can't be more than 16"
+pub type Devices = List<Name> where it.size <= 8, "can't be more than 8"
 
 pub data Proof { name: Name, method: Method, strength: Strength, devices: Devices }
   where method is not :backup_code or not devices.is_empty(),
@@ -15,7 +15,8 @@ pub data Proof { name: Name, method: Method, strength: Strength, devices: Device
 
 pub Proof is Json
 
-// Finding the strongest independent proofs takes exponential time at worst, hence the limit.
+// Finding the strongest independent proofs takes exponential time at worst. This limit and the one
+// on devices keep it well inside a request's CPU time, which test/run.stet tries.
 pub type Proofs = List<Proof>
   where it.size <= 20, "can't be more than 20",
     it.all(proof => it.count(other => other.name == proof.name) == 1), "can't repeat a name",

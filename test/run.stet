@@ -5,11 +5,14 @@
 import exec
 import json { Json }
 import settings
+import tasks
 import web
 
 const admin_token: Literal = "an-admin-token-for-the-tests"
 
 data Issued is Json { token: Text }
+data Proof is Json { name: Text, method: Text, strength: Int, devices: List<Text> }
+data Progress is Json { id: Text, status: Text, next: Proof? }
 
 // Starts the server, and waits until it says that it's ready.
 fn start() -> exec.Child {
@@ -26,13 +29,70 @@ fn start() -> exec.Child {
   server
 }
 
+fn url() -> Url { settings.url("URL") else panic("URL isn't set") }
+
 fn holding(token: Str) -> web.Client {
-  url = settings.url("URL") else panic("URL isn't set")
-  web.Client { site: web.site(url), auth: web.bearer_from_secret(copy token, url) }
+  web.Client { site: web.site(url()), auth: web.bearer_from_secret(copy token, url()) }
+}
+
+fn send(client: web.Client, method: Str, path: Url, body: json.Whole) {
+  _ = client.request(path, web.Request { method, body: :json(body) })
+}
+
+// The longest name allowed. All begin alike, so that they're slow to compare.
+fn long(name: Str) -> Text { name.pad_start(64, 'x') }
+
+// The most proofs and devices allowed, arranged to make the search long: each proof shares a device
+// with the one that's ten places away.
+fn largest_policy() -> Text {
+  proofs = List.filled_by(20, i => Proof {
+    name: long("p{i}"),
+    method: "colleague",
+    strength: 1,
+    devices: List.filled_by(8, j => long(if j < 7 { "own-{i}-{j}" } else { "shared-{i % 10}" })),
+  })
+
+  json.object().put("proofs", proofs).put("strength_needed", 10).put("wait_seconds", 1).finish()
+}
+
+fn hire(name: Str) -> Text {
+  holding(admin_token).post_json<Issued>(
+    "/accounts",
+    json.object().put("name", name).finish(),
+  ).token
 }
 
 fn main() {
+  var server = start()
+  send(holding(admin_token), "PUT", "/policy", largest_policy())
+  _ = hire("ann")
+  names = List.filled_by(100, i => long("colleague-{i}"))
+  tokens = names.map(name => hire(name))
+  send(
+    holding(admin_token),
+    "PUT",
+    "/accounts/ann/colleagues",
+    json.object().put("colleagues", names).finish(),
+  )
+
+  stranger = web.Client { site: web.site(url()) }
+  claimant = holding(stranger.post_json<Issued>("/recoveries", `{"account":"ann"}`).token)
+  for token in tokens[90..] {
+    progress = claimant.get_json<Progress>("/recovery")
+    next = progress.next else panic("no proof was requested")
+    verdict = json.object().put("account", "ann").put("proof", next.name).put("confirmed", true)
+    send(holding(token), "POST", "/recoveries/{progress.id}/vouch", verdict.finish())
+  }
+
+  // The evidence and the wait are really on the disk.
+  _ = exec.stop(server, :kill, 0s)
   server = start()
-  _ = holding(admin_token).post_json<Issued>("/accounts", `{"name":"ann"}`)
+  _ = tasks.sleep(1s)
+  if claimant.get_json<Progress>("/recovery").status != "ready" {
+    panic("ten proofs weren't enough")
+  }
+
+  _ = holding(claimant.post_json<Issued>("/recovery/finish", `{}`).token).get("/me")
+
   if exec.stop(server, :term, 10s) is not :exited(0) { panic("the server didn't stop cleanly") }
 }
