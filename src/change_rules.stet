@@ -2,77 +2,98 @@
 // one saves nothing. They call none of the steps, so that one slip can't be in both.
 part of state
 
-fn check_rules(before: State, after: State, edit tx: Tx) {
-  // A new table won't compile until it's listed here.
-  State { policy, accounts, recoveries } = after
-  by_admin = tx.role == roles.admin
+pub State is saved_state.Stored {
+  // A token can be revoked while a request that used it is still running.
+  fn check_caller(self, user: saved_state.AppUser, now: Moment) {
+    hash = user.key_hash else return
+    if access.holder_of(self, hash, now) is none { fail error.new(401, code: "token_ended") }
+  }
 
-  tx.guard_rule("only an administrator changes the policy", by_admin or policy == before.policy)
+  fn rules(before: State, after: State, edit tx: Tx) {
+    // A new table won't compile until it's listed here.
+    State { policy, accounts, recoveries } = after
+    by_admin = tx.role == roles.admin
 
-  // A name that came back would inherit the trust that others put in its first owner.
-  accounts_stay = accounts.all_changes(before.accounts, (_, _, row) => row is not none)
-  tx.guard_rule("an account is never removed", accounts_stay)
+    tx.guard_rule("only an administrator changes the policy", by_admin or policy == before.policy)
 
-  closed_for_good = all_account_edits(before, after, (was, account) => {
-    not was.is_closed
-      or (account.is_closed and (account.token is none or account.token == was.token))
-  })
+    // A name that came back would inherit the trust that others put in its first owner.
+    accounts_stay = accounts.all_changes(before.accounts, (_, _, row) => row is not none)
+    kept_accounts_stay = tx.keeps_rule("an account is never removed", accounts_stay)
+    proved require kept_accounts_stay
 
-  tx.guard_rule("a closed account is never reopened", closed_for_good)
+    closed_for_good = all_account_edits(before, after, (was, account) => {
+      not was.is_closed
+        or (account.is_closed and (account.token is none or account.token == was.token))
+    })
 
-  tokens_are_earned = accounts.all_changes(before.accounts, (name, was, row) => {
-    (some(earlier), some(later)) = (was, row) else return true
-    later.token is not some(token)
-      or earlier.token == token
-      or is_earned(before, after, name, token, tx.now)
-  })
+    kept_closed_for_good = tx.keeps_rule("a closed account is never reopened", closed_for_good)
+    proved require kept_closed_for_good
 
-  tx.guard_rule("a new token takes enough evidence and a finished wait", tokens_are_earned)
+    tokens_are_earned = accounts.all_changes(before.accounts, (name, was, row) => {
+      (some(earlier), some(later)) = (was, row) else return true
+      later.token is not some(token)
+        or earlier.token == token
+        or is_earned(before, after, name, token, tx.now)
+    })
 
-  codes_are_spent = recoveries.all_changes(before.recoveries, (_, was, row) => {
-    row is not some(recovery) or new_codes_are_spent(before, after, was, recovery)
-  })
+    kept_tokens_are_earned =
+      tx.keeps_rule("a new token takes enough evidence and a finished wait", tokens_are_earned)
+    proved require kept_tokens_are_earned
 
-  tx.guard_rule("a code counts only in the change that spends it", codes_are_spent)
+    codes_are_spent = recoveries.all_changes(before.recoveries, (_, was, row) => {
+      row is not some(recovery) or new_codes_are_spent(before, after, was, recovery)
+    })
 
-  no_new_codes = all_account_edits(before, after, (was, account) => {
-    account.unused_codes.all(code => was.unused_codes.has(code))
-  })
+    kept_codes_are_spent =
+      tx.keeps_rule("a code counts only in the change that spends it", codes_are_spent)
+    proved require kept_codes_are_spent
 
-  tx.guard_rule("only an administrator adds a code", by_admin or no_new_codes)
+    no_new_codes = all_account_edits(before, after, (was, account) => {
+      account.unused_codes.all(code => was.unused_codes.has(code))
+    })
 
-  losses_stay = all_account_edits(
-    before,
-    after,
-    (was, account) => was.lost.all(device => account.lost.has(device)),
-  )
-  tx.guard_rule("only an administrator marks a device as found", by_admin or losses_stay)
+    tx.guard_rule("only an administrator adds a code", by_admin or no_new_codes)
 
-  failures_stay = all_account_edits(before, after, (was, account) => {
-    is_recovered = account.token is not none and account.token != was.token
-    is_recovered or keeps_failures(was, account)
-  })
+    losses_stay = all_account_edits(
+      before,
+      after,
+      (was, account) => was.lost.all(device => account.lost.has(device)),
+    )
+    tx.guard_rule("only an administrator marks a device as found", by_admin or losses_stay)
 
-  tx.guard_rule("failed attempts and lockouts are reset only with a new token", failures_stay)
+    failures_stay = all_account_edits(before, after, (was, account) => {
+      keeps_failures(was, account) or is_just_recovered(before, after, account)
+    })
 
-  waits_are_whole = recoveries.all_changes(before.recoveries, (_, was, row) => {
-    row is not some(recovery)
-      or was?.stage == recovery.stage
-      or has_whole_wait(before, after, recovery, tx.now)
-  })
+    kept_failures_stay = tx.keeps_rule(
+      "failed attempts and lockouts are reset only by a completed recovery",
+      failures_stay,
+    )
+    proved require kept_failures_stay
 
-  tx.guard_rule("a new wait is whole, and outlasts the account's earlier ones", waits_are_whole)
+    waits_are_whole = recoveries.all_changes(before.recoveries, (_, was, row) => {
+      row is not some(recovery)
+        or was?.stage == recovery.stage
+        or has_whole_wait(before, after, recovery, tx.now)
+    })
 
-  waits_are_kept =
-    all_account_edits(before, after, (was, account) => account.wait_ends >= was.wait_ends)
-  tx.guard_rule("an account remembers its latest wait", waits_are_kept)
+    kept_waits_are_whole =
+      tx.keeps_rule("a new wait is whole, and outlasts the account's earlier ones", waits_are_whole)
+    proved require kept_waits_are_whole
 
-  ends_are_final = recoveries.all_changes(before.recoveries, (_, was, row) => {
-    (some(earlier), some(later)) = (was, row) else return true
-    earlier.is_open() or later.stage == earlier.stage
-  })
+    waits_are_kept =
+      all_account_edits(before, after, (was, account) => account.wait_ends >= was.wait_ends)
+    kept_waits_are_kept = tx.keeps_rule("an account remembers its latest wait", waits_are_kept)
+    proved require kept_waits_are_kept
 
-  tx.guard_rule("a recovery that has ended stays that way", ends_are_final)
+    ends_are_final = recoveries.all_changes(before.recoveries, (_, was, row) => {
+      (some(earlier), some(later)) = (was, row) else return true
+      earlier.is_open() or later.stage == earlier.stage
+    })
+
+    kept_ends_are_final = tx.keeps_rule("a recovery that has ended stays that way", ends_are_final)
+    proved require kept_ends_are_final
+  }
 }
 
 fn all_account_edits(
@@ -101,11 +122,15 @@ fn is_earned(before: State, after: State, name: Str, token: Token, now: Moment) 
 }
 
 fn has_enough_evidence(policy: Policy, account: Account, recovery: Recovery) -> Bool {
-  usable = recovery.passed().filter(proof => {
-    policy.proofs.has(proof) and proof.devices.all(device => not account.lost.has(device))
+  weighing.strength(recovery.passed()) >= policy.strength_needed and recovery.evidence.all(item => {
+    policy.proofs.has(item.proof) and item.proof.devices.all(device => not account.lost.has(device))
   })
+}
 
-  weighing.strength(usable) >= policy.strength_needed
+fn is_just_recovered(before: State, after: State, account: Account) -> Bool {
+  id = account.token?.recovery else return false
+  before.recoveries.get(id)?.stage is some(:waiting(_))
+    and after.recoveries.get(id)?.stage == some(:completed)
 }
 
 fn new_codes_are_spent(before: State, after: State, was: Recovery?, recovery: Recovery) -> Bool {

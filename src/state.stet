@@ -29,13 +29,3 @@ pub const database = saved_state.Database<State>.new()
 pub fn State.account(self, name: Str) -> Account {
   @accounts.get(name) else panic("an account is never removed")
 }
-
-pub State is saved_state.Stored {
-  // A token can be revoked while a request that used it is still running.
-  fn check_caller(self, user: saved_state.AppUser, now: Moment) {
-    hash = user.key_hash else return
-    if access.holder_of(self, hash, now) is none { fail error.new(401, code: "token_ended") }
-  }
-
-  fn rules(before: State, after: State, edit tx: Tx) { check_rules(before, after, edit tx) }
-}

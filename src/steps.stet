@@ -162,8 +162,8 @@ pub fn State.finish(edit self, id: Str, token_hash: Str, now: Moment) {
 }
 
 fn State.why_not_finish(self, id: Str, recovery: Recovery, now: Moment) -> error.Error? {
-  is_enough = weighing.strength(@standing_evidence(recovery).map(item => item.proof))
-    >= @policy.strength_needed
+  is_enough = weighing.strength(recovery.passed()) >= @policy.strength_needed
+    and recovery.evidence.all(item => @still_counts(item, recovery.account))
   match recovery.stage {
     :waiting(until) if is_enough and now >= until => none
     :waiting(_) if is_enough =>
@@ -193,7 +193,7 @@ pub fn State.report_lost(edit self, name: Str, devices: [Name], now: Moment) {
 
 pub fn State.set_policy(edit self, take policy: Policy, now: Moment) {
   @policy = policy
-  for id in @recoveries.all_by(it => it.open).before(without_evidence).keys() { @reassess(id, now) }
+  @reassess(@recoveries.all_by(it => it.open).before(without_evidence).keys(), now)
 }
 
 pub fn State.set_colleagues(edit self, name: Name, take colleagues: Colleagues, now: Moment) {
@@ -217,24 +217,41 @@ pub fn State.close_account(edit self, name: Str, now: Moment) {
 
 // Call this after a change to an account that may void some evidence.
 fn State.reassess_around(edit self, name: Str, now: Moment) {
-  for id in @recoveries.all_with_key(it => it.rests_on, name).keys() { @reassess(id, now) }
+  @reassess(@recoveries.all_with_key(it => it.rests_on, name).keys(), now)
 }
 
 // Void evidence is dropped for good. If it were only ignored, marking a phone as found would bring
 // back what a thief had done with it.
-fn State.reassess(edit self, id: Str, now: Moment) {
-  var recovery = @recoveries.get(id) else panic("an index has only rows that exist")
-  if not @is_live(recovery, now) { return }
+fn State.reassess(edit self, ids: [Text], now: Moment) {
+  for id in ids {
+    invariant @has_only_whole_waits_since(old self, now)
 
-  recovery.evidence = @standing_evidence(recovery)
-  @advance(id, recovery, now)
+    var recovery = @recoveries.get(id) else panic("an index has only rows that exist")
+    if not @is_live(recovery, now) { continue }
+
+    recovery.evidence = recovery.evidence.filter(item => @still_counts(item, recovery.account))
+    @advance(id, recovery, now)
+  }
 }
 
-fn State.standing_evidence(self, recovery: Recovery) -> List<Evidence> {
-  account = @account(recovery.account)
-  recovery.evidence.filter(item => {
-    @policy.proofs.has(item.proof)
-      and not account.has_lost_device_for(item.proof)
-      and (item.source is not :witness(witness) or @may_testify(witness, recovery.account))
-  })
+spec fn State.has_only_whole_waits_since(self, earlier: State, now: Moment) -> Bool {
+  identical(@policy, earlier.policy)
+    and every name: Text {
+      match (earlier.accounts.row(name), @accounts.row(name)) {
+        (some(was), some(account)) => account.wait_ends >= was.wait_ends
+        (was, account) => was is none and account is none
+      }
+    }
+    and every id: Text {
+      if @recoveries.row(id) is some(recovery) {
+        earlier.recoveries.row(id)?.stage == recovery.stage
+          or has_whole_wait(earlier, self, recovery, now)
+      }
+    }
+}
+
+fn State.still_counts(self, item: Evidence, account: Str) -> Bool {
+  @policy.proofs.has(item.proof)
+    and not @account(account).has_lost_device_for(item.proof)
+    and (item.source is not :witness(witness) or @may_testify(witness, account))
 }

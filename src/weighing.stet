@@ -23,12 +23,15 @@ fn total(proofs: [Proof]) -> Int { proofs.sum(proof => proof.strength) }
 // The proofs that count: the independent ones with the greatest total strength. Taking the
 // strongest first wouldn't do, since one proof on two devices can shut out a better pair.
 pub fn counted(proofs: [Proof]) -> List<Proof> {
+  claim terminates
   claim are_independent(result)
   claim every proof in result { proofs.has(proof) }
 
   first = proofs.first() else return []
   rest = proofs[1..]
   compatible = independent_of(first, rest)
+
+  // allow(deep-input): each call has a shorter list, and a policy has at most 20 proofs.
   with_first = [first] + counted(compatible)
 
   // Leaving out a proof that shuts out no other can't help. This keeps the search small.
