@@ -138,6 +138,17 @@ pub fn State.cancel(edit self, id: Str, now: Moment) {
 
 // Gives the account a new token, in place of whichever it had.
 pub fn State.finish(edit self, id: Str, token_hash: Str, now: Moment) {
+  // Whoever has only one device, or only lost ones, gets no more than one proof's worth from it.
+  claim if succeeds and (old self).recoveries.row(id) is some(was) and was.stage is not :completed {
+    proofs = weighing.counted(was.passed())
+    weighing.are_independent(proofs)
+      and proofs.sum(proof => proof.strength) >= (old self).policy.strength_needed
+      and (old self).accounts.row(was.account) is some(owner)
+      and every proof in proofs {
+        every device in owner.lost { not proof.devices.has(device) }
+      }
+  }
+
   var recovery = @recovery(id, now), account = @account(recovery.account)
   if @why_not_finish(id, recovery, now) is some(refusal) { fail refusal }
 

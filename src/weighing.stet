@@ -26,6 +26,7 @@ pub fn counted(proofs: [Proof]) -> List<Proof> {
   claim terminates
   claim are_independent(result)
   claim every proof in result { proofs.has(proof) }
+  claim result.sum(proof => proof.strength) == best_total(proofs)
 
   first = proofs.first() else return []
   rest = proofs[1..]
@@ -42,6 +43,33 @@ pub fn counted(proofs: [Proof]) -> List<Proof> {
 }
 
 pub fn strength(proofs: [Proof]) -> Int { total(counted(proofs)) }
+
+// The greatest total of any independent choice from the proofs, as the lemma below shows.
+spec fn best_total(proofs: [Proof]) -> Int {
+  claim result >= 0
+  decreases proofs.size
+
+  first = proofs.first() else return 0
+  rest = proofs[1..]
+  compatible = rest.filter(other => are_apart(first, other))
+  with_first = first.strength + best_total(compatible)
+  if compatible.size == rest.size { with_first } else { max(with_first, best_total(rest)) }
+}
+
+pub proof fn no_choice_is_stronger(proofs: [Proof], choice: [Proof]) {
+  require are_independent(choice), every proof in choice { proofs.has(proof) }
+  claim choice.sum(proof => proof.strength) <= best_total(proofs)
+  decreases proofs.size
+
+  first = proofs.first() else return
+  rest = proofs[1..]
+  compatible = rest.filter(other => are_apart(first, other))
+  if choice.find(first) is some(at) {
+    no_choice_is_stronger(compatible, choice[..at] + choice[at + 1..])
+  } else {
+    no_choice_is_stronger(rest, choice)
+  }
+}
 
 // Chooses the proof to request: of those that can be part of enough evidence, the one that adds the
 // most to what has passed, and the earliest on a tie. Returns none if no proof leads to `needed`.
