@@ -23,13 +23,17 @@ pub fn availability(state: State, recovery: Recovery, proof: Proof, now: Moment)
 
   is_set_up = match proof.method {
     :backup_code => not account.unused_codes.is_empty()
-    :colleague => account.colleagues.any(name => {
-      state.account(name).token is not none and not recovery.has_witness(name)
-    })
+    :colleague => spare_colleagues(state, recovery) > 0
     :desk => true
   }
 
   if is_set_up { :available } else { :not_set_up }
+}
+
+fn spare_colleagues(state: State, recovery: Recovery) -> Size {
+  state.account(recovery.account).colleagues.count(name => {
+    state.account(name).token is not none and not recovery.has_witness(name)
+  })
 }
 
 pub fn next_proof(state: State, recovery: Recovery, now: Moment) -> Proof? {
@@ -39,5 +43,11 @@ pub fn next_proof(state: State, recovery: Recovery, now: Moment) -> Proof? {
     availability(state, recovery, proof, now) is :available and not recovery.skipped.has(proof.name)
   })
 
-  weighing.next_proof(recovery.passed(), candidates, state.policy.strength_needed)
+  options = weighing.Options {
+    passed: recovery.passed(),
+    available: candidates,
+    spare_colleagues: spare_colleagues(state, recovery),
+  }
+
+  weighing.next_proof(options, state.policy.strength_needed)
 }

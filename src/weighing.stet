@@ -71,13 +71,56 @@ pub proof fn no_choice_is_stronger(proofs: [Proof], choice: [Proof]) {
   }
 }
 
+// What a claimant has given, and what they have left to give.
+pub data Options {
+  passed: List<Proof>,
+  available: List<Proof>,
+  spare_colleagues: Size,  // Each can give one proof.
+}
+
 // Chooses the proof to request: of those that can be part of enough evidence, the one that adds the
 // most to what has passed, and the earliest on a tie. Returns none if no proof leads to `needed`.
-pub fn next_proof(passed: [Proof], available: [Proof], needed: Int) -> Proof? {
-  claim if result is some(proof) { available.has(proof) }
+pub fn next_proof(options: Options, needed: Int) -> Proof? {
+  claim if result is some(proof) { options.available.has(proof) }
 
-  usable = passed + available
-  available
-    .filter(proof => proof.strength + strength(independent_of(proof, usable)) >= needed)
-    .min_by(proof => -strength(passed + [proof]))
+  usable = (options.passed + options.available).sorted_by(proof => -proof.strength)
+  options.available
+    .filter(
+      proof => options.reaches_with(
+        proof,
+        independent_of(proof, usable),
+        needed,
+        options.spare_colleagues,
+      )
+    )
+    .min_by(proof => -strength(copy options.passed + [proof]))
+}
+
+// Returns whether `proof` and some independent ones of `others` add up to `needed`, with at most
+// `colleagues` more people vouching. `others` are all independent of `proof`, and strongest first.
+fn Options.reaches_with(self, proof: Proof, others: [Proof], needed: Int, colleagues: Int) -> Bool {
+  claim terminates
+
+  colleagues_left = if @takes_colleague(proof) { colleagues - 1 } else { colleagues }
+  if colleagues_left < 0 { return false }
+  if proof.strength >= needed { return true }
+
+  for at, other in others {
+    if colleagues_left == 0 and @takes_colleague(other) { continue }
+
+    rest = others[at + 1..]
+    compatible = independent_of(other, rest)
+
+    // allow(deep-input): each call has a shorter list, and a policy has at most 20 proofs.
+    if @reaches_with(other, compatible, needed - proof.strength, colleagues_left) { return true }
+
+    // It shuts out no other, and none of them is stronger, so leaving it out can't help.
+    if compatible.size == rest.size { return false }
+  }
+
+  false
+}
+
+fn Options.takes_colleague(self, proof: Proof) -> Bool {
+  proof.method is :colleague and not @passed.has(proof)
 }
