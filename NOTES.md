@@ -22,3 +22,38 @@
 5. Each of my backup codes works exactly once.
 6. A claimant's token is good for its own recovery and nothing else.
 7. While the proofs that I have left can get me back in, I'm asked for one that leads there.
+
+## Other rules
+Proofs
+- The next proof is the one that adds the most, among those that can still lead to enough. On a tie
+  it's the first in the policy. Any other available proof is accepted too, even a skipped one.
+- One person gives at most one proof in a recovery, and none for their own account. People are told
+  apart by name, so desk staff should have the same name as their account. The choice of the next
+  proof counts the colleagues who are left, but assumes that the desk has enough staff.
+- A policy has at most one backup-code proof, which has to name a device for its sheet. A policy
+  whose proofs can't reach `strength_needed` is refused. Waits and lockouts are 1 second to 90 days.
+- Only an administrator issues backup codes. Case, dashes and spaces in a code don't matter. A code
+  stays spent whatever becomes of its recovery, and a new sheet doesn't void one that has passed.
+- A proof that has passed is void for good if its device is reported lost, if the policy removes it
+  or changes it in any way, or if the colleague who gave it is no longer named or their token ends.
+  A desk check outlasts its clerk's token, so cancel the recoveries that a dishonest clerk confirmed.
+- A report of a device that no proof relies on is refused. A device stays lost after a recovery.
+
+Failed attempts
+- A wrong code or a denial is a failed attempt, counted for the account and the method. From
+  `max_failures` on, each one locks that method for `lockout_seconds`. A stranger can lock the codes.
+- A denial also skips that proof in its recovery.
+
+Recoveries
+- An account can have many at once, each with its own evidence. One address may start 60 an hour.
+- The wait begins as soon as there's enough evidence, and no more proofs are taken during it. If the
+  evidence stops being enough, the wait is called off, and the next one is a whole one. A change of
+  `wait_seconds` doesn't move a wait that has begun.
+- The owner can cancel until the token is collected, even after the wait. Reporting a phone lost
+  doesn't end the account's token, or a stranger could take away the owner's right to cancel.
+- A recovery is removed a week after it starts, or a week after its wait ends.
+- Completing one ends the old token, resets the failed attempts, and cancels the account's other
+  recoveries that have any evidence.
+- For ten minutes after that, finishing again gives another token in place of the last, in case a
+  reply was lost. The recovery is then removed.
+- A closed account's recoveries end at once, and its name can't be used again.

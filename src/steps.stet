@@ -138,7 +138,7 @@ pub fn State.cancel(edit self, id: Str, now: Moment) {
 
 // Gives the account a new token, in place of whichever it had.
 pub fn State.finish(edit self, id: Str, token_hash: Str, now: Moment) {
-  // Whoever has only one device, or only lost ones, gets no more than one proof's worth from it.
+  // The evidence is enough with each device counted once, and with none of those that were lost.
   claim if succeeds and (old self).recoveries.row(id) is some(was) and was.stage is not :completed {
     proofs = weighing.counted(was.passed())
     weighing.are_independent(proofs)
