@@ -1,6 +1,7 @@
 // These tests run the real server on a simulated network, disk and clock.
 import json
 import tasks
+import time
 import server/access_test { Customer }
 import server/request_search
 import server/scenarios {
@@ -551,6 +552,13 @@ test "whatever fails, a claimant who tries to finish again gets a token" {
     mine = waiting_recovery(office)
     move_clock(24h)
     first = simulate(() => mine.finish())
+
+    // One of the faults sets the date back, and then the wait rightly isn't over yet.
+    if mine.status() == "waiting" {
+      ready_at = time.parse(mine.view().text_at("ready_at")) else panic("ready_at is a time")
+      move_clock(ready_at - Moment.from_ms(checkpoint().at))
+    }
+
     expect signs_in(if first.end is :status(200) { first } else { mine.finish() })
   })
 }
