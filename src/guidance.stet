@@ -40,7 +40,7 @@ pub fn next_proof(state: State, recovery: Recovery, now: Moment) -> Proof? {
   if recovery.stage is not :gathering { return none }
 
   candidates = state.policy.proofs.filter(proof => {
-    availability(state, recovery, proof, now) is :available and not recovery.skipped.has(proof.name)
+    availability(state, recovery, proof, now) is :available and not recovery.has_skipped(proof)
   })
 
   options = weighing.Options {

@@ -292,6 +292,35 @@ test "a denial adds nothing, and another proof is requested" {
   })
 }
 
+// The names of the proofs that a claimant's view marks as skipped, as in "call video".
+fn skipped_in(view: Reply) -> Text {
+  List
+    .filled_by(view.int_at("proofs.size"), i => "proofs.{i}")
+    .filter(entry => view.json_at("{entry}.skipped") != "false")
+    .map(entry => {
+      expect view.json_at("{entry}.skipped") == "true"
+      view.text_at("{entry}.name")
+    })
+    .join(" ")
+}
+
+test "a proof is marked as skipped by a skip or a denial, whatever its status" {
+  in_office(office => {
+    _ = print_codes()
+    mine = start_recovery()
+    expect mine.give_code("wrong").status() == 422 and skipped_in(mine.view()) == ""
+    expect skipped_in(mine.skip("call")) == "call"
+    expect mine.vouch(office.bo, "vouch", confirmed: false).status() == 204
+    expect skipped_in(mine.view()) == "call vouch"
+    expect mine.view().text_at("proofs.1.status") == "available"
+
+    expect mine.vouch(office.cy, "vouch").status() == 204
+    view = mine.client.post("/recovery/lost", `{"devices":["phone"]}`)
+    expect view.text_at("proofs.1.status") == "lost" and view.text_at("proofs.3.status") == "passed"
+    expect skipped_in(view) == "call vouch" and skipped_in(start_recovery().view()) == ""
+  })
+}
+
 test "starting over or restarting the server doesn't reset failed attempts or a lockout" {
   in_office(_ => {
     sheet = print_codes()

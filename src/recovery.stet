@@ -47,10 +47,12 @@ pub data Recovery {
   expires: Moment,
   stage: Stage = :gathering,
   evidence: List<Evidence> = [],
-  skipped: List<Text> = [],  // The proofs that the claimant would rather not be asked for.
+  skipped: List<Text> = [],  // The proofs that the claimant skipped, or that a witness denied.
 }
 
 pub fn Recovery.passed(self) -> List<Proof> { @evidence.map(item => item.proof) }
+
+pub fn Recovery.has_skipped(self, proof: Proof) -> Bool { @skipped.has(proof.name) }
 
 pub fn Recovery.has_witness(self, person: Str) -> Bool {
   @evidence.any(item => item.source is :witness(witness) and witness.person() == person)

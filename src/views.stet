@@ -36,6 +36,7 @@ data ProofView {
   method: Method,
   devices: List<Name>,
   status: Availability,
+  skipped: Bool,
   failures: Int,
   locked_until: Moment?,
 }
@@ -48,6 +49,7 @@ fn of_proof(state: State, recovery: Recovery, proof: Proof, now: Moment) -> Proo
     method: proof.method,
     devices: proof.devices,
     status,
+    skipped: recovery.has_skipped(proof),
     failures: failures.count,
     locked_until: if status is :locked { failures.locked_until } else { none },
   }
