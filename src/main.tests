@@ -121,7 +121,10 @@ fn in_office(scene: fn(Office)) {
 data Claim { id: Text, client: TestClient }
 
 fn start_recovery(account: Str = "ann") -> Claim {
-  reply = anonymous().post("/recoveries", json.object().put("account", account).finish())
+  claim_from(anonymous().post("/recoveries", json.object().put("account", account).finish()))
+}
+
+fn claim_from(reply: Reply) -> Claim {
   Claim { id: reply.text_at("id"), client: holding("claimant", reply.text_at("token")) }
 }
 
@@ -138,7 +141,7 @@ test "a claimant is asked for an available proof, and for another if they skip i
     expect mine.view().text_at("proofs.0.status") == "not_set_up"
     expect mine.view().text_at("next.name") == "call"
     expect mine.skip("call").text_at("next.name") == "video"
-    expect mine.skip("video").json_at("next") == "null"
+    expect mine.skip("video").text_at("next.name") == "call"  // There's no way in without either.
     expect refusal(mine.skip("dance")) == "400 unknown_proof"
 
     // Nobody may vouch for Bo, and the desk alone isn't enough.
@@ -288,7 +291,7 @@ test "a denial adds nothing, and another proof is requested" {
     mine = start_recovery()
     expect mine.skip("call").text_at("next.name") == "video"
     expect mine.vouch(office.bo, "video", confirmed: false).status() == 204
-    expect mine.view().int_at("strength") == 0 and mine.view().json_at("next") == "null"
+    expect mine.view().int_at("strength") == 0 and mine.view().text_at("next.name") == "call"
   })
 }
 
@@ -627,6 +630,113 @@ test "someone who has left can't recover their account, and their word no longer
     expect anonymous().post("/recoveries", `{"account":"ann"}`).status() == 404
     expect root().get("/recoveries").int_at("recoveries.size") == 0
     expect refusal(root().post("/accounts", `{"name":"ann"}`)) == "409 taken"
+  })
+}
+
+const readme_policy = """
+  \{"strength_needed":100,"wait_seconds":2,"proofs":[
+    \{"name":"code","method":"backup_code","strength":60,"devices":["code-sheet"]},
+    \{"name":"call","method":"desk","strength":50,"devices":["phone"]},
+    \{"name":"video","method":"colleague","strength":50,"devices":["phone"]},
+    \{"name":"visit","method":"desk","strength":40,"devices":[]}]}
+  """
+
+// The office under the policy in README.md. The scene is given one of Ann's codes.
+fn in_readme_office(scene: fn(Str)) {
+  in_office(_ => {
+    expect root().put("/policy", readme_policy).status() == 200
+    scene(print_codes()[0])
+  })
+}
+
+fn start_without_phone() -> Claim {
+  claim_from(anonymous().post("/recoveries", `{"account":"ann","lost":["phone"]}`))
+}
+
+fn Claim.desk_denies(self, name: Str, proof: Str) -> Reply {
+  clerk(name).post("/recoveries/{@id}/desk-check", verdict(proof, confirmed: false))
+}
+
+test "a skipped proof is requested again if there's no way in without it" {
+  in_readme_office(code => {
+    mine = start_without_phone()
+    asked = mine.skip("code")
+    expect asked.text_at("next.name") == "code"
+    expect asked.text_at("proofs.0.status") == "available" and skipped_in(asked) == "code"
+
+    given = mine.give_code(code)
+    expect given.text_at("next.name") == "visit"
+    expect given.text_at("proofs.0.status") == "passed" and skipped_in(given) == "code"
+  })
+}
+
+test "a denied proof is requested again if there's no way in without it" {
+  in_readme_office(code => {
+    mine = start_without_phone()
+    expect mine.give_code(code).status() == 200
+    expect mine.desk_denies("dee", "visit").status() == 204
+    asked = mine.view()
+    expect asked.text_at("next.name") == "visit" and skipped_in(asked) == "visit"
+    expect asked.text_at("proofs.3.status") == "available"
+    expect asked.int_at("proofs.3.failures") == 1
+
+    expect mine.desk_check("eve", "visit").status() == 204
+    expect mine.status() == "waiting" and mine.view().int_at("strength") == 100
+    expect mine.view().json_at("next") == "null"
+  })
+}
+
+test "the best proof is requested again once every way in is skipped, and skipping it does nothing" {
+  in_readme_office(code => {
+    mine = start_recovery()
+    expect mine.give_code(code).text_at("next.name") == "call"
+    expect mine.skip("call").text_at("next.name") == "video"
+    expect mine.skip("video").text_at("next.name") == "visit"
+    asked = mine.skip("visit")
+    expect asked.text_at("next.name") == "call"
+
+    again = mine.skip("call")
+    expect again.status() == 200 and again.body == asked.body
+  })
+}
+
+test "a skipped proof isn't requested again once it's lost" {
+  in_readme_office(_ => {
+    mine = start_without_phone()
+    expect mine.skip("code").status() == 200
+    view = mine.client.post("/recovery/lost", `{"devices":["code-sheet"]}`)
+    expect view.json_at("next") == "null"
+    expect view.text_at("proofs.0.status") == "lost" and skipped_in(view) == "code"
+  })
+}
+
+test "a denied proof is requested again only after its lockout" {
+  in_readme_office(code => {
+    strict = readme_policy.replace(`"proofs"`, `"max_failures":2,"lockout_seconds":2,"proofs"`)
+    expect root().put("/policy", strict).status() == 200
+    mine = start_without_phone()
+    expect mine.give_code(code).status() == 200
+    for _ in 0..2 { expect mine.desk_denies("dee", "visit").status() == 204 }
+    locked = mine.view()
+    expect locked.json_at("next") == "null" and locked.text_at("proofs.3.status") == "locked"
+
+    move_clock(2s)
+    asked = mine.view()
+    expect asked.text_at("next.name") == "visit"
+    expect asked.int_at("proofs.3.failures") == 2 and skipped_in(asked) == "visit"
+  })
+}
+
+test "a skipped proof is still requested after a restart, and isn't skipped in another recovery" {
+  in_readme_office(_ => {
+    mine = start_without_phone()
+    expect mine.skip("code").status() == 200
+    kill()
+    start([])
+    expect mine.view().text_at("next.name") == "code" and skipped_in(mine.view()) == "code"
+
+    second = start_recovery().view()
+    expect second.text_at("next.name") == "code" and skipped_in(second) == ""
   })
 }
 
