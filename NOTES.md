@@ -21,12 +21,15 @@
 4. Starting over never resets failed attempts or shortens a wait.
 5. Each of my backup codes works exactly once.
 6. A claimant's token is good for its own recovery and nothing else.
-7. While the proofs that I have left can get me back in, I'm asked for one that leads there.
+7. While the proofs that would be accepted from me now can get me back in, I'm asked for one that
+   leads there, whatever I skipped or was denied.
+8. I'm asked again for a skipped or denied proof only when I can't get in without one of those.
 
 ## Other rules
 Proofs
 - The next proof is the one that adds the most, among those that can still lead to enough. On a tie
   it's the first in the policy. Any other available proof is accepted too, even a skipped one.
+- A skip goes by the proof's name, so it outlasts a change to that proof in the policy.
 - One person gives at most one proof in a recovery, and none for their own account. People are told
   apart by name, so desk staff should have the same name as their account. The choice of the next
   proof counts the colleagues who are left, but assumes that the desk has enough staff.
@@ -42,7 +45,7 @@ Proofs
 Failed attempts
 - A wrong code or a denial is a failed attempt, counted for the account and the method. From
   `max_failures` on, each one locks that method for `lockout_seconds`. A stranger can lock the codes.
-- A denial also skips that proof in its recovery.
+- A denial also skips that proof in its recovery. A wrong code doesn't.
 
 Recoveries
 - An account can have many at once, each with its own evidence. One address may start 60 an hour.

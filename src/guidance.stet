@@ -36,13 +36,22 @@ fn spare_colleagues(state: State, recovery: Recovery) -> Size {
   })
 }
 
+// A skipped or denied proof would still be accepted, so it's passed over only while there's a way
+// in without any of those.
 pub fn next_proof(state: State, recovery: Recovery, now: Moment) -> Proof? {
   if recovery.stage is not :gathering { return none }
 
-  candidates = state.policy.proofs.filter(proof => {
-    availability(state, recovery, proof, now) is :available and not recovery.has_skipped(proof)
-  })
+  available =
+    state.policy.proofs.filter(proof => availability(state, recovery, proof, now) is :available)
 
+  preferred = available.filter(proof => not recovery.has_skipped(proof))
+
+  // With nothing left out, a second search would only repeat the first, which can be slow.
+  if preferred.size == available.size { return choose_among(available, state, recovery) }
+  choose_among(preferred, state, recovery) else choose_among(available, state, recovery)
+}
+
+fn choose_among(candidates: [Proof], state: State, recovery: Recovery) -> Proof? {
   options = weighing.Options {
     passed: recovery.passed(),
     available: candidates,
