@@ -286,6 +286,21 @@ test "one person gives one proof, even if they also work at the desk" {
   })
 }
 
+test "a colleague who is named twice is counted on for only one proof" {
+  in_office(_ => {
+    expect set_colleagues("ann", ["bo", "bo"]).status() == 200
+    expect root()
+        .put("/policy", policy.replace(`"strength_needed":100`, `"strength_needed":90`))
+        .status()
+      == 200
+    mine = start_recovery()
+    _ = mine.client.post("/recovery/lost", `{"devices":["badge"]}`)
+
+    // Bo is needed for `vouch`, so giving `video` would leave no way in.
+    expect mine.skip("call").text_at("next.name") == "call"
+  })
+}
+
 test "a denial adds nothing, and another proof is requested" {
   in_office(office => {
     mine = start_recovery()
