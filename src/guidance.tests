@@ -9,11 +9,12 @@ type Device = phone | laptop | sheet
 type SmallStrength = Int where 1 <= it <= 4
 type SmallNeed = Int where 3 <= it <= 9
 type Person = bo | cy | di
+type Named = List<Person> where it.size <= 3  // An administrator may repeat a name.
 type Position = Int where 0 <= it < 5
 
 data Sketch { method: Method, strength: SmallStrength, devices: (Device?, Device?) }
 
-data Office { sketches: [Sketch; 5], needed: SmallNeed, colleagues: Set<Person>, has_codes: Bool }
+data Office { sketches: [Sketch; 5], needed: SmallNeed, colleagues: Named, has_codes: Bool }
 
 type Step =
   | skip(Position)
