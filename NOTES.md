@@ -12,6 +12,10 @@
   then A and C count together, and B counts with neither.
 - **Are account names secret?** No. Starting a recovery tells anyone whether an account exists, and
   which of its proofs are available.
+- **Does the desk have enough staff?** The choice of the next proof assumes so, since one person
+  gives only one proof and the stored data doesn't list the staff. If a way in takes more desk
+  proofs than there are clerks and administrators, a claimant can still be led along it, in spite of
+  rule 7.
 
 ## Rules that must always hold
 1. Nobody gets a new token for my account without enough independent evidence. Two proofs that rely
@@ -32,7 +36,7 @@ Proofs
 - A skip goes by the proof's name, so it outlasts a change to that proof in the policy.
 - One person gives at most one proof in a recovery, and none for their own account. People are told
   apart by name, so desk staff should have the same name as their account. The choice of the next
-  proof counts the colleagues who are left, but assumes that the desk has enough staff.
+  proof counts the colleagues who are left, each once even if they're named twice.
 - A policy has at most one backup-code proof, which has to name a device for its sheet. A policy
   whose proofs can't reach `strength_needed` is refused. Waits and lockouts are 1 second to 90 days.
 - Only an administrator issues backup codes. Case, dashes and spaces in a code don't matter. A code

@@ -30,8 +30,9 @@ pub fn availability(state: State, recovery: Recovery, proof: Proof, now: Moment)
   if is_set_up { :available } else { :not_set_up }
 }
 
+// The account's list may name someone twice, but they can still give only one proof.
 fn spare_colleagues(state: State, recovery: Recovery) -> Size {
-  state.account(recovery.account).colleagues.count(name => {
+  Set.of(state.account(recovery.account).colleagues).count(name => {
     state.account(name).token is not none and not recovery.has_witness(name)
   })
 }
