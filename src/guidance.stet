@@ -32,14 +32,41 @@ pub fn availability(state: State, recovery: Recovery, proof: Proof, now: Moment)
 
 // The account's list may name someone twice, but they can still give only one proof.
 fn spare_colleagues(state: State, recovery: Recovery) -> Size {
+  claim if result > 0 { has_spare_colleague(state, recovery) }
+
   Set.of(state.account(recovery.account).colleagues).count(name => {
     state.account(name).token is not none and not recovery.has_witness(name)
   })
 }
 
+spec fn has_spare_colleague(state: State, recovery: Recovery) -> Bool {
+  any name in state.account(recovery.account).colleagues {
+    state.accounts.row(name)?.token is not none and not recovery.has_witness(name)
+  }
+}
+
 // A skipped or denied proof would still be accepted, so it's passed over only while there's a way
 // in without any of those.
 pub fn next_proof(state: State, recovery: Recovery, now: Moment) -> Proof? {
+  // However much was skipped, a proof that has passed, or is lost or locked, is never requested.
+  claim if result is some(proof) {
+    account = state.account(recovery.account)
+    state.policy.proofs.has(proof)
+      and not recovery.passed().has(proof)
+      and now >= account.failures_at(proof.method).locked_until
+      and every device in proof.devices { not account.lost.has(device) }
+  }
+
+  // Nor is one that the account has no code or no colleague for.
+  claim if result is some(proof) {
+    account = state.account(recovery.account)
+    match proof.method {
+      :backup_code => account.unused_codes.size > 0
+      :colleague => has_spare_colleague(state, recovery)
+      :desk => true
+    }
+  }
+
   if recovery.stage is not :gathering { return none }
 
   available =
