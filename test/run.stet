@@ -62,21 +62,36 @@ fn hire(name: Str) -> Text {
   ).token
 }
 
+fn set_colleagues(names: [Text]) {
+  send(
+    holding(admin_token),
+    "PUT",
+    "/accounts/ann/colleagues",
+    json.object().put("colleagues", copy names).finish(),
+  )
+}
+
+fn skip(claimant: web.Client, proof: Str) -> Progress {
+  claimant.post_json<Progress>("/recovery/skip", json.object().put("proof", long(proof)).finish())
+}
+
 fn main() {
   var server = start()
   send(holding(admin_token), "PUT", "/policy", largest_policy())
   _ = hire("ann")
   names = List.filled_by(100, i => long("colleague-{i}"))
   tokens = names.map(name => hire(name))
-  send(
-    holding(admin_token),
-    "PUT",
-    "/accounts/ann/colleagues",
-    json.object().put("colleagues", names).finish(),
-  )
 
   stranger = web.Client { site: web.site(url()) }
   claimant = holding(stranger.post_json<Issued>("/recoveries", `{"account":"ann"}`).token)
+
+  // With a skip, and one colleague too few, both searches for the next proof run to their end.
+  set_colleagues(names[..9])
+  if skip(claimant, "p19").next is not none { panic("nine colleagues can't give ten proofs") }
+
+  // There's no way in without one of these two, so the choice below always takes both searches.
+  set_colleagues(names)
+  _ = skip(claimant, "p9")
   for token in tokens[90..] {
     progress = claimant.get_json<Progress>("/recovery")
     next = progress.next else panic("no proof was requested")
