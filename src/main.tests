@@ -755,35 +755,53 @@ test "a skipped proof is still requested after a restart, and isn't skipped in a
   })
 }
 
-// For the next two tests, which find each route by themselves. It takes one employee through each
-// step, so that they have a working request to copy.
+// The access test puts a proof of its own in place of these, and a policy is refused unless that
+// one is enough. So `strength_needed` has to be low.
+const any_two_proofs = """
+  \{"strength_needed":2,"wait_seconds":1,"max_failures":3,"lockout_seconds":3600,"proofs":[
+    \{"name":"code","method":"backup_code","strength":1,"devices":["sheet"]},
+    \{"name":"call","method":"desk","strength":1,"devices":["phone"]},
+    \{"name":"video","method":"colleague","strength":1,"devices":["phone"]},
+    \{"name":"vouch","method":"colleague","strength":1,"devices":[]},
+    \{"name":"visit","method":"desk","strength":1,"devices":["badge"]}]}
+  """
+
+// For the next two tests, which find each route by themselves. It goes through each step, so that
+// they have a working request to copy. Those that only work once come last, or the others couldn't
+// try them first.
 fn set_up_customer(name: Str) -> Customer {
-  _ = root().put("/policy", policy.replace("86400", "1"))
-  (_, friend) = (hire(name), hire("{name}-friend"))
-  _ = set_colleagues(name, ["{name}-friend"])
-  sheet = print_codes(name)
+  _ = root().put("/policy", any_two_proofs)
+  friend = "{name}-friend"
+  (owner, _) = (hire(name), hire(friend))
+  _ = set_colleagues(friend, [copy name])
 
-  first = start_recovery(name)
-  _ = first.give_code(sheet[0])
-  _ = friend.post("/recoveries/{first.id}/vouch", verdict("vouch", account: name))
-  wait(1s)
-  owner = holding(name, first.finish().text_at("token"))
-
-  second = start_recovery(name)
-  _ = clerk("dee").post("/recoveries/{second.id}/desk-check", verdict("visit", account: name))
-  _ = second.skip("video")
-  _ = second.client.post("/recovery/lost", `{"devices":["phone"]}`)
+  mine = start_recovery(name)
+  _ = mine.skip("video")
+  _ = mine.client.post("/recovery/lost", `{"devices":["phone"]}`)
   _ = root().delete("/accounts/{name}/lost/phone")
   _ = root().post("/accounts/{name}/lost", `{"devices":["phone"]}`)
   _ = owner.post("/me/lost", `{"devices":["phone"]}`)
+
+  friends = start_recovery(friend)
+  _ = owner.post("/recoveries/{friends.id}/vouch", verdict("vouch", account: friend))
+  _ = friends.give_code(print_codes(friend)[0])
+  wait(1s)
+  recovered = holding(friend, friends.finish().text_at("token"))
+  _ = clerk("eve").post("/recoveries/{mine.id}/desk-check", verdict("visit", account: name))
   Customer {
-    people: [owner, second.client, friend],
+    people: [owner, mine.client, recovered],
     staff: [root(), clerk("dee")],
     staff_only: [
       "/policy", "/accounts/*", "GET /recoveries", "/recoveries/:id/cancel",
       "/recoveries/:id/desk-check",
     ],
-    refused: [(second.client, "/me/*"), (clerk("dee"), "/policy"), (clerk("dee"), "/accounts/*")],
+    // These list what's allowed, so that they cover any route that's added later.
+    refused: [
+      (mine.client, "/* except /recovery/* /recoveries /healthz"),
+      (owner, "/recovery/*"),
+      (clerk("dee"), "/* except /recoveries/:id/desk-check /recoveries /healthz"),
+      (clerk("dee"), "GET /recoveries"),
+    ],
   }
 }
 
