@@ -93,6 +93,26 @@ pub State is saved_state.Stored {
 
     kept_ends_are_final = tx.keeps_rule("a recovery that has ended stays that way", ends_are_final)
     proved require kept_ends_are_final
+
+    // Otherwise, evidence that was gathered for one person could be handed to another.
+    recoveries_stay_put = recoveries.all_changes(before.recoveries, (_, was, row) => {
+      (some(earlier), some(later)) = (was, row) else return true
+      later.account == earlier.account and later.token_hash == earlier.token_hash
+    })
+
+    kept_recoveries_stay_put =
+      tx.keeps_rule("a recovery stays with its account and its claimant", recoveries_stay_put)
+    proved require kept_recoveries_stay_put
+
+    nothing_repeats = recoveries.all_changes(before.recoveries, (_, was, row) => {
+      row is not some(later)
+        or has_no_repeats(later.evidence)
+        or (was is some(earlier) and not has_no_repeats(earlier.evidence))
+    })
+
+    kept_nothing_repeats =
+      tx.keeps_rule("a recovery has each proof and each person only once", nothing_repeats)
+    proved require kept_nothing_repeats
   }
 }
 
@@ -105,6 +125,19 @@ fn all_account_edits(
     (some(earlier), some(later)) = (was, row) else return true
     is_allowed(earlier, later)
   })
+}
+
+fn has_no_repeats(items: [Evidence]) -> Bool {
+  every i in 0..items.size {
+    every j in 0..i {
+      items[j].proof != items[i].proof and not are_by_one_person(items[j], items[i])
+    }
+  }
+}
+
+fn are_by_one_person(one: Evidence, other: Evidence) -> Bool {
+  (:witness(first), :witness(second)) = (one.source, other.source) else return false
+  first.person() == second.person()
 }
 
 fn is_earned(before: State, after: State, name: Str, token: Token, now: Moment) -> Bool {

@@ -4,12 +4,25 @@ import ./account { Failures }
 
 const start = Moment.epoch()
 const code = Proof { name: "code", method: :backup_code, strength: 60, devices: ["sheet"] }
+const visit = Proof { name: "visit", method: :desk, strength: 10, devices: [] }
+const vouch = Proof { name: "vouch", method: :colleague, strength: 10, devices: ["phone"] }
 const by_code = Evidence { proof: code, source: :code("c1") }
+const by_dee = Evidence { proof: visit, source: :witness(:desk("dee")) }
+const by_bo = Evidence { proof: vouch, source: :witness(:colleague("bo", "bo's")) }
 
-// Ann has two codes, and a recovery called "r" has just begun.
+// Ann has two codes, Bo may vouch for her, and a recovery called "r" has just begun.
 fn office() -> State {
-  var state = State { policy: Policy { proofs: [code], strength_needed: 60, wait_seconds: 3600 } }
-  state.accounts.insert("ann", Account { token: Token { hash: "old" }, unused_codes: ["c1", "c2"] })
+  var state = State {
+    policy: Policy { proofs: [code, visit, vouch], strength_needed: 60, wait_seconds: 3600 },
+  }
+
+  state.accounts.insert("ann", Account {
+    token: Token { hash: "old" },
+    unused_codes: ["c1", "c2"],
+    colleagues: ["bo"],
+  })
+
+  state.accounts.insert("bo", Account { token: Token { hash: "bo's" } })
   state.recoveries.insert("r", Recovery {
     account: "ann",
     token_hash: "r",
@@ -133,4 +146,28 @@ test "a closed account can't be reopened" {
   before.close_account("ann", start)
   expect broken_rule(before, state => state.edit_ann(it => it.is_closed = false), roles.admin)
     .contains("never reopened")
+}
+
+test "a recovery can't move to another account or another claimant" {
+  expect broken_rule(office(), state => state.edit_recovery(it => it.account = "bo"), roles.admin)
+    .contains("stays with")
+  expect broken_rule(office(), state => state.edit_recovery(it => it.token_hash = "x"), roles.admin)
+    .contains("stays with")
+}
+
+// Returns the rule that refuses to add this evidence to "r", or "" if none does.
+fn rule_against(before: State, item: Evidence) -> Text {
+  broken_rule(before, state => state.edit_recovery(it => it.evidence.push(item)))
+}
+
+test "a proof can't be given twice, and one person can't give two" {
+  var before = office()
+  before.edit_recovery(it => it.evidence.push(by_bo))
+  expect rule_against(before, by_dee) == ""
+  expect rule_against(before, Evidence { ..by_dee, source: :witness(:desk("bo")) })
+    .contains("only once")
+
+  before.edit_recovery(it => it.evidence.push(by_dee))
+  expect rule_against(before, Evidence { ..by_dee, source: :witness(:desk("eve")) })
+    .contains("only once")
 }

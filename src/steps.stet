@@ -236,6 +236,7 @@ fn State.reassess_around(edit self, name: Str, now: Moment) {
 fn State.reassess(edit self, ids: [Text], now: Moment) {
   for id in ids {
     invariant @has_only_whole_waits_since(old self, now)
+    invariant @has_no_new_repeats_since(old self)
 
     var recovery = @recoveries.get(id) else panic("an index has only rows that exist")
     if not @is_live(recovery, now) { continue }
@@ -259,6 +260,15 @@ spec fn State.has_only_whole_waits_since(self, earlier: State, now: Moment) -> B
           or has_whole_wait(earlier, self, recovery, now)
       }
     }
+}
+
+spec fn State.has_no_new_repeats_since(self, earlier: State) -> Bool {
+  every id: Text {
+    if @recoveries.row(id) is some(recovery) {
+      earlier.recoveries.row(id) is some(was)
+        and (has_no_repeats(recovery.evidence) or not has_no_repeats(was.evidence))
+    }
+  }
 }
 
 fn State.still_counts(self, item: Evidence, account: Str) -> Bool {
