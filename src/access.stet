@@ -5,7 +5,9 @@ import settings
 import server/auth
 import server/config
 import server/http { SignedIn }
+import server/saved_state { Tx }
 import server/verbs { NoDatabase }
+import ./recovery { Witness }
 import ./roles
 import ./state { State, database }
 
@@ -51,9 +53,21 @@ pub fn holder_of(state: State, token_hash: Str, now: Moment) -> Text? {
   if state.is_live(recovery, now) { "{claimant_prefix}{id}" } else { none }
 }
 
-fn id_after(prefix: Str, caller: SignedIn<Text>) -> Text {
-  if caller.role != roles.not_staff { fail error.forbidden() }
-  caller.id.strip_prefix(prefix) else fail error.forbidden()
+fn id_after(prefix: Str, id: Str, role: Int) -> Text {
+  if role != roles.not_staff { fail error.forbidden() }
+  id.strip_prefix(prefix) else fail error.forbidden()
+}
+
+// A change takes its caller from `tx`, as the rules do. A proof doesn't know that it's the route's.
+pub fn colleague_calling(state: State, tx: Tx) -> Witness {
+  name = id_after(employee_prefix, tx.user_id, tx.role)
+  token = state.account(name).token else panic("check_caller has seen their token")
+  :colleague(name, token.hash)
+}
+
+pub fn clerk_calling(tx: Tx) -> Witness {
+  if tx.role < roles.desk { fail error.forbidden() }
+  :desk(tx.user_id)
 }
 
 pub type Admin = verbs.HasRole<Text, roles.admin>
@@ -65,7 +79,7 @@ pub check Employee { pub name: Text, pub caller: SignedIn<Text> }
 pub Employee is verbs.Caller<Text> {
   checks = ["employee"]
   fn admit(take by: SignedIn<Text>, _given: (), edit _tx: NoDatabase) -> Employee {
-    Employee { name: id_after(employee_prefix, by), caller: by }
+    Employee { name: id_after(employee_prefix, by.id, by.role), caller: by }
   }
 }
 
@@ -75,6 +89,6 @@ pub check Claimant { pub recovery: Text, pub caller: SignedIn<Text> }
 pub Claimant is verbs.Caller<Text> {
   checks = ["claimant"]
   fn admit(take by: SignedIn<Text>, _given: (), edit _tx: NoDatabase) -> Claimant {
-    Claimant { recovery: id_after(claimant_prefix, by), caller: by }
+    Claimant { recovery: id_after(claimant_prefix, by.id, by.role), caller: by }
   }
 }

@@ -113,6 +113,26 @@ pub State is saved_state.Stored {
     kept_nothing_repeats =
       tx.keeps_rule("a recovery has each proof and each person only once", nothing_repeats)
     proved require kept_nothing_repeats
+
+    witnesses_speak = all_new_evidence(before, after, (recovery, item) => {
+      item.source is not :witness(witness)
+        or (is_caller(witness, tx.user_id, tx.role)
+          and may_confirm(before, witness, recovery.account))
+    })
+
+    kept_witnesses_speak = tx.keeps_rule(
+      "a witness's word is added only by them, and only if they may give it",
+      witnesses_speak,
+    )
+    proved require kept_witnesses_speak
+
+    proofs_are_defined = all_new_evidence(before, after, (_, item) => {
+      before.policy.proofs.has(item.proof) and item.proof.method == method_of(item.source)
+    })
+
+    kept_proofs_are_defined =
+      tx.keeps_rule("a proof passes only in the way that the policy says", proofs_are_defined)
+    proved require kept_proofs_are_defined
   }
 }
 
@@ -125,6 +145,45 @@ fn all_account_edits(
     (some(earlier), some(later)) = (was, row) else return true
     is_allowed(earlier, later)
   })
+}
+
+fn all_new_evidence(
+  before: State,
+  after: State,
+  is_allowed: fn(Recovery, Evidence) -> Bool,
+) -> Bool {
+  after.recoveries.all_changes(before.recoveries, (_, was, row) => {
+    later = row else return true
+    later.evidence.all(
+      item => (was is some(earlier) and earlier.evidence.has(item)) or is_allowed(later, item)
+    )
+  })
+}
+
+fn is_caller(witness: Witness, user_id: Str, role: Int) -> Bool {
+  match witness {
+    :colleague(name, _) =>
+      role == roles.not_staff and user_id.strip_prefix("employee:") == some(name[..])
+    :desk(name) => role >= roles.desk and user_id == name
+  }
+}
+
+fn may_confirm(state: State, witness: Witness, name: Str) -> Bool {
+  account = state.accounts.get(name) else return false
+  match witness {
+    :colleague(colleague, token) => colleague != name
+      and account.colleagues.any(named => named == colleague)
+      and state.accounts.get(colleague)?.token?.hash == token
+    :desk(clerk) => clerk != name
+  }
+}
+
+fn method_of(source: Source) -> Method {
+  match source {
+    :code(_) => :backup_code
+    :witness(:colleague(_, _)) => :colleague
+    :witness(:desk(_)) => :desk
+  }
 }
 
 fn has_no_repeats(items: [Evidence]) -> Bool {

@@ -10,7 +10,8 @@ import ./guidance
 import ./name { Name }
 import ./policy { Method, Policy, Proof, no_proofs }
 import ./recovery {
-  Evidence, Recovery, RecoveryIndexes, Verdict, Witness, lifetime, retry_window, without_evidence,
+  Evidence, Recovery, RecoveryIndexes, Source, Verdict, Witness, lifetime, retry_window,
+  without_evidence,
 }
 import ./roles
 import ./weighing

@@ -7,7 +7,6 @@ const code = Proof { name: "code", method: :backup_code, strength: 60, devices: 
 const visit = Proof { name: "visit", method: :desk, strength: 10, devices: [] }
 const vouch = Proof { name: "vouch", method: :colleague, strength: 10, devices: ["phone"] }
 const by_code = Evidence { proof: code, source: :code("c1") }
-const by_dee = Evidence { proof: visit, source: :witness(:desk("dee")) }
 const by_bo = Evidence { proof: vouch, source: :witness(:colleague("bo", "bo's")) }
 
 // Ann has two codes, Bo may vouch for her, and a recovery called "r" has just begun.
@@ -42,8 +41,9 @@ fn broken_rule(
   change: fn(edit State),
   role: Int = roles.not_staff,
   now: Moment = start,
+  who: Str = "someone",
 ) -> Text {
-  var after = copy before, tx = saved_state.fake_tx("someone", now, role)
+  var after = copy before, tx = saved_state.fake_tx(who, now, role)
   change(edit after)
   saved_state.run_rules(before, after, edit tx)
   tx.broken_rule.map(rule => "{rule.text()}") else ""
@@ -155,19 +155,51 @@ test "a recovery can't move to another account or another claimant" {
     .contains("stays with")
 }
 
-// Returns the rule that refuses to add this evidence to "r", or "" if none does.
-fn rule_against(before: State, item: Evidence) -> Text {
-  broken_rule(before, state => state.edit_recovery(it => it.evidence.push(item)))
+// Returns the rule that refuses this caller's adding the evidence to "r", or "" if none does.
+fn rule_against(before: State, item: Evidence, who: Str, role: Int = roles.not_staff) -> Text {
+  broken_rule(before, state => state.edit_recovery(it => it.evidence.push(item)), role, who: who)
 }
+
+fn at_desk(clerk: Str) -> Evidence { Evidence { proof: visit, source: :witness(:desk(clerk)) } }
 
 test "a proof can't be given twice, and one person can't give two" {
   var before = office()
   before.edit_recovery(it => it.evidence.push(by_bo))
-  expect rule_against(before, by_dee) == ""
-  expect rule_against(before, Evidence { ..by_dee, source: :witness(:desk("bo")) })
-    .contains("only once")
+  expect rule_against(before, at_desk("dee"), "dee", roles.desk) == ""
+  expect rule_against(before, at_desk("bo"), "bo", roles.desk).contains("only once")
 
-  before.edit_recovery(it => it.evidence.push(by_dee))
-  expect rule_against(before, Evidence { ..by_dee, source: :witness(:desk("eve")) })
-    .contains("only once")
+  before.edit_recovery(it => it.evidence.push(at_desk("dee")))
+  expect rule_against(before, at_desk("eve"), "eve", roles.desk).contains("only once")
+}
+
+test "nobody can put words in a witness's mouth" {
+  expect rule_against(office(), by_bo, "employee:bo") == ""
+  expect rule_against(office(), at_desk("root"), "root", roles.admin) == ""
+  for (item, who, role) in [
+    (by_bo, "claimant:r", roles.not_staff),
+    (by_bo, "employee:ann", roles.not_staff),
+    (by_bo, "", roles.not_staff),
+    (by_bo, "employee:bo", roles.admin),
+    (at_desk("dee"), "root", roles.admin),
+    (at_desk("employee:bo"), "employee:bo", roles.not_staff),
+  ] {
+    expect rule_against(office(), item, who, role).contains("a witness's word")
+  }
+}
+
+test "a witness needs the right to confirm this claimant" {
+  var unnamed = office(), revoked = office(), self_named = office()
+  unnamed.edit_ann(it => it.colleagues = [])
+  revoked.revoke_token("bo", start)
+  self_named.edit_ann(it => it.colleagues = ["ann"])
+  by_ann = Evidence { proof: vouch, source: :witness(:colleague("ann", "old")) }
+  expect rule_against(unnamed, by_bo, "employee:bo").contains("a witness's word")
+  expect rule_against(revoked, by_bo, "employee:bo").contains("a witness's word")
+  expect rule_against(self_named, by_ann, "employee:ann").contains("a witness's word")
+  expect rule_against(office(), at_desk("ann"), "ann", roles.desk).contains("a witness's word")
+}
+
+test "a witness can't pass a proof of another method, or one that the policy doesn't have" {
+  proof = each(code, visit, Proof { ..vouch, strength: 60 })
+  expect rule_against(office(), Evidence { ..by_bo, proof }, "employee:bo").contains("policy says")
 }

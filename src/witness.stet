@@ -3,7 +3,7 @@
 import server/http { Request, Response }
 import server/verbs { Verbs }
 import ./access { Desk, Employee }
-import ./recovery { Verdict, Witness }
+import ./recovery { Verdict }
 import ./state { database }
 
 pub fn add_routes(edit router: http.Router<Text>) {
@@ -13,16 +13,14 @@ pub fn add_routes(edit router: http.Router<Text>) {
 
 fn vouch(colleague: Employee, request: Request, id: Str, verdict: Verdict) -> Response {
   database.write(request, colleague.caller, (state, tx) => {
-    token = state.account(colleague.name).token else panic("check_caller has seen their token")
-    witness = Witness.colleague(colleague.name, token.hash)
-    state.testify(id, witness, verdict, tx.now)
+    state.testify(id, access.colleague_calling(state, tx), verdict, tx.now)
     http.empty(204)
   })
 }
 
 fn desk_check(desk: Desk, request: Request, id: Str, verdict: Verdict) -> Response {
   database.write(request, desk.caller, (state, tx) => {
-    state.testify(id, :desk(desk.caller.id), verdict, tx.now)
+    state.testify(id, access.clerk_calling(tx), verdict, tx.now)
     http.empty(204)
   })
 }
