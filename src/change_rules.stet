@@ -133,6 +133,14 @@ pub State is saved_state.Stored {
     kept_proofs_are_defined =
       tx.keeps_rule("a proof passes only in the way that the policy says", proofs_are_defined)
     proved require kept_proofs_are_defined
+
+    lockouts_hold = all_new_evidence(before, after, (recovery, item) => {
+      before.accounts.get(recovery.account) is some(account)
+        and tx.now >= account.failures_at(item.proof.method).locked_until
+    })
+
+    kept_lockouts_hold = tx.keeps_rule("no proof passes during its lockout", lockouts_hold)
+    proved require kept_lockouts_hold
   }
 }
 

@@ -10,7 +10,7 @@ import server/verbs { Verbs }
 import ./access { Claimant }
 import ./codes
 import ./name { Name }
-import ./state { database }
+import ./state { State, database }
 import ./views { ClaimantView }
 
 pub fn add_routes(edit router: http.Router<Text>) {
@@ -62,6 +62,9 @@ data Code is Json { proof: Name, code: Text }
 fn give_code(claimant: Claimant, sent: Code) -> ClaimantView {
   code = codes.hash(sent.code)
   database.change(claimant.caller, (state, tx) => {
+    // A change that failed would be rolled back, and the guess would be free.
+    claim if State.try_code returned false { succeeds }
+
     if not state.try_code(claimant.recovery, sent.proof, code, tx.now) { return none }
     some(views.for_claimant(state, claimant.recovery, tx.now))
   }) else fail error.new(422, "That code is wrong, or has been used.", code: "wrong_code")

@@ -372,6 +372,16 @@ test "guesses that are sent at once get no more tries" {
   })
 }
 
+test "whatever fails, a guess that's answered as wrong has been counted" {
+  in_office(_ => {
+    _ = print_codes()
+    mine = start_recovery()
+    replies = simulate(() => tasks.map_index(2, _ => mine.give_code("wrong")))
+    answered = replies.count(reply => reply.end is :status(422))
+    expect mine.view().int_at("proofs.0.failures") >= answered
+  })
+}
+
 test "denials lock every proof by a colleague, and no others" {
   in_office(office => {
     for _ in 0..3 {

@@ -1,11 +1,11 @@
 // The stored data. steps.stet changes it, and change_rules.stet judges each change.
-part steps, change_rules
+part steps, terms, change_rules
 
 import error
 import server/saved_state { Tx }
 import server/store
 import ./access
-import ./account { Account, AccountIndexes, Colleagues, Hash, Token }
+import ./account { Account, AccountIndexes, Colleagues, Failures, Hash, Token }
 import ./guidance
 import ./name { Name }
 import ./policy { Method, Policy, Proof, no_proofs }

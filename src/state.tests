@@ -1,6 +1,5 @@
 // These tests break each rule in `State.rules` on purpose. The routes never do, so nothing else
 // would notice if a rule were weakened or removed.
-import ./account { Failures }
 
 const start = Moment.epoch()
 const code = Proof { name: "code", method: :backup_code, strength: 60, devices: ["sheet"] }
@@ -202,4 +201,11 @@ test "a witness needs the right to confirm this claimant" {
 test "a witness can't pass a proof of another method, or one that the policy doesn't have" {
   proof = each(code, visit, Proof { ..vouch, strength: 60 })
   expect rule_against(office(), Evidence { ..by_bo, proof }, "employee:bo").contains("policy says")
+}
+
+test "a proof can't pass during its lockout" {
+  var before = office()
+  before.edit_ann(it => it.failures[:colleague] = Failures { count: 5, locked_until: start + 1ms })
+  expect rule_against(before, by_bo, "employee:bo").contains("its lockout")
+  expect rule_against(before, at_desk("dee"), "dee", roles.desk) == ""
 }

@@ -65,6 +65,19 @@ fn State.proof_to_give(self, recovery: Recovery, name: Str, method: Method, now:
 
 // Returns whether the code was right. A wrong one isn't a failure, since its count has to be saved.
 pub fn State.try_code(edit self, id: Str, proof_name: Str, code: Hash, now: Moment) -> Bool {
+  // During a lockout, even the right code is refused.
+  claim if (old self).is_locked_out(id, :backup_code, now) { fails }
+  claim if succeeds { result == (old self).is_unused_code(id, code) }
+
+  // A wrong code is counted, and uses up none of the real ones.
+  claim if succeeds and not result { @has_counted_failure(old self, id, :backup_code, now) }
+
+  claim every other: Text {
+    if other != code {
+      @is_unused_code(id, other) == (old self).is_unused_code(id, other)
+    }
+  }
+
   var recovery = @recovery(id, now), account = @account(recovery.account)
   proof = @proof_to_give(recovery, proof_name, :backup_code, now)
   is_right = account.spend_code(code)
@@ -80,6 +93,12 @@ pub fn State.try_code(edit self, id: Str, proof_name: Str, code: Hash, now: Mome
 }
 
 pub fn State.testify(edit self, id: Str, witness: Witness, verdict: Verdict, now: Moment) {
+  // During a lockout no verdict is taken, and otherwise a denial is counted.
+  claim if (old self).is_locked_out(id, method_of(:witness(witness)), now) { fails }
+  claim if succeeds and not verdict.confirmed {
+    @has_counted_failure(old self, id, method_of(:witness(witness)), now)
+  }
+
   var recovery = @recovery(id, now)
   if recovery.account != verdict.account or not @may_testify(witness, recovery.account) {
     fail error.not_found()
