@@ -8,3 +8,5 @@ limits src/main.stet
   may edit ($DATA or data) including $MORE_DATA
   // A route has to say which kind of caller it takes, or a claimant's token could use it.
   only src/access may use http.SignedIn.admit
+  // A change that skipped the proofs could break a rule that's never checked as the server runs.
+  nobody may use saved_state.Tx.skip_proof

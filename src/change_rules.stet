@@ -141,6 +141,11 @@ pub State is saved_state.Stored {
 
     kept_lockouts_hold = tx.keeps_rule("no proof passes during its lockout", lockouts_hold)
     proved require kept_lockouts_hold
+
+    // This is about rows that the change didn't touch too, so it's only proved, and never runs.
+    if not tx.skips_proof {
+      proved require after.is_as_sound_as(before, tx.now)
+    }
   }
 }
 
@@ -215,16 +220,19 @@ fn is_earned(before: State, after: State, name: Str, token: Token, now: Moment) 
     and now < recovery.expires
     and after.recoveries.get(id)?.stage == some(:completed)
     and match recovery.stage {
-      :waiting(until) => now >= until and has_enough_evidence(before.policy, account, recovery)
+      :waiting(until) => now >= until and has_enough_evidence(before, account, recovery)
       :completed => account.token?.recovery == id
       :gathering | :canceled => false
     }
 }
 
-fn has_enough_evidence(policy: Policy, account: Account, recovery: Recovery) -> Bool {
-  weighing.strength(recovery.passed()) >= policy.strength_needed and recovery.evidence.all(item => {
-    policy.proofs.has(item.proof) and item.proof.devices.all(device => not account.lost.has(device))
-  })
+fn has_enough_evidence(state: State, account: Account, recovery: Recovery) -> Bool {
+  weighing.strength(recovery.passed()) >= state.policy.strength_needed
+    and recovery.evidence.all(item => {
+      state.policy.proofs.has(item.proof)
+        and item.proof.devices.all(device => not account.lost.has(device))
+        and (item.source is not :witness(witness) or may_confirm(state, witness, recovery.account))
+    })
 }
 
 fn is_just_recovered(before: State, after: State, account: Account) -> Bool {

@@ -78,6 +78,12 @@ pub data RecoveryIndexes {
 
 pub RecoveryIndexes is store.Indexes<Text, Recovery> {
   fn add_keys(edit self, _id: Text, recovery: Recovery) {
+    claim if recovery.is_open() and not recovery.evidence.is_empty() {
+      @rests_on.has(recovery.account)
+    }
+
+    claim if recovery.is_open() { @open.has(recovery.urgency()) }
+
     @token.add_unique(recovery.token_hash)
     @expires.add(recovery.expires)
     if not recovery.is_open() { return }

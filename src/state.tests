@@ -114,6 +114,7 @@ type Flaw =
   | too_weak
   | sheet_lost
   | proof_removed
+  | witness_dropped
   | other_account
   | left_open
 
@@ -130,6 +131,10 @@ test "a token that's set without the whole recovery is refused" {
     :too_weak => before.policy.strength_needed = 61
     :sheet_lost => before.edit_ann(it => it.lost = ["sheet"])
     :proof_removed => before.policy.proofs = []
+    :witness_dropped => {
+      before.edit_recovery(it => it.evidence.push(by_bo))
+      before.edit_ann(it => it.colleagues = [])
+    }
     :other_account => before.edit_recovery(it => it.account = "bo")
     :left_open => {}
   }

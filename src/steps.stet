@@ -207,6 +207,16 @@ fn State.why_not_finish(self, id: Str, recovery: Recovery, now: Moment) -> error
 fn ended() -> error.Error { error.conflict("This recovery has ended.", code: "ended") }
 
 pub fn State.report_lost(edit self, name: Str, devices: [Name], now: Moment) {
+  // A report is recorded, and is refused only for an unknown account or device.
+  claim if succeeds { @lists_as_lost(name, devices) }
+  claim succeeds
+    == ((old self).accounts.row(name) is not none and every device in devices {
+      any proof in (old self).policy.proofs { proof.devices.has(device) }
+    })
+
+  // It voids the evidence that relied on those devices, and calls off any wait that needed it.
+  claim if succeeds { @is_as_sound_as(old self, now) }
+
   var account = error.found(@accounts.get(name))
   for device in devices {
     // A misspelled name would otherwise leave the real device trusted.
@@ -223,7 +233,14 @@ pub fn State.report_lost(edit self, name: Str, devices: [Name], now: Moment) {
 
 pub fn State.set_policy(edit self, take policy: Policy, now: Moment) {
   @policy = policy
-  @reassess(@recoveries.all_by(it => it.open).before(without_evidence).keys(), now)
+
+  // A proof knows which rows have one key of this index, but not which are in a range of keys.
+  var ids = List<Text>()
+  for urgency in 0..without_evidence {
+    ids += @recoveries.all_with_key(it => it.open, urgency).keys()
+  }
+
+  @reassess(ids, now)
 }
 
 pub fn State.set_colleagues(edit self, name: Name, take colleagues: Colleagues, now: Moment) {
@@ -253,40 +270,18 @@ fn State.reassess_around(edit self, name: Str, now: Moment) {
 // Void evidence is dropped for good. If it were only ignored, marking a phone as found would bring
 // back what a thief had done with it.
 fn State.reassess(edit self, ids: [Text], now: Moment) {
-  for id in ids {
-    invariant @has_only_whole_waits_since(old self, now)
-    invariant @has_no_new_repeats_since(old self)
+  claim @is_as_sound_as(old self, now) and every id in ids { @is_sound(id, now) }
+  claim @is_only_reassessed_since(old self, now)
+
+  for done, id in ids {
+    invariant @is_as_sound_as(old self, now) and every i in 0..done { @is_sound(ids[i], now) }
+    invariant @is_only_reassessed_since(old self, now)
 
     var recovery = @recoveries.get(id) else panic("an index has only rows that exist")
     if not @is_live(recovery, now) { continue }
 
     recovery.evidence = recovery.evidence.filter(item => @still_counts(item, recovery.account))
     @advance(id, recovery, now)
-  }
-}
-
-spec fn State.has_only_whole_waits_since(self, earlier: State, now: Moment) -> Bool {
-  identical(@policy, earlier.policy)
-    and every name: Text {
-      match (earlier.accounts.row(name), @accounts.row(name)) {
-        (some(was), some(account)) => account.wait_ends >= was.wait_ends
-        (was, account) => was is none and account is none
-      }
-    }
-    and every id: Text {
-      if @recoveries.row(id) is some(recovery) {
-        earlier.recoveries.row(id)?.stage == recovery.stage
-          or has_whole_wait(earlier, self, recovery, now)
-      }
-    }
-}
-
-spec fn State.has_no_new_repeats_since(self, earlier: State) -> Bool {
-  every id: Text {
-    if @recoveries.row(id) is some(recovery) {
-      earlier.recoveries.row(id) is some(was)
-        and (has_no_repeats(recovery.evidence) or not has_no_repeats(was.evidence))
-    }
   }
 }
 

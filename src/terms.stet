@@ -39,3 +39,58 @@ spec fn State.is_unused_code(self, id: Str, code: Hash) -> Bool {
     and @accounts.row(recovery.account) is some(account)
     and account.unused_codes.has(code)
 }
+
+spec fn State.lists_as_lost(self, name: Str, devices: [Name]) -> Bool {
+  @accounts.row(name) is some(account) and every device in devices { account.lost.has(device) }
+}
+
+// If the recovery is under way, none of its evidence relies on a lost device, and it's waiting only
+// if that evidence is enough.
+spec fn State.is_sound(self, id: Str, now: Moment) -> Bool {
+  recovery = @recoveries.row(id) else return true
+  if now >= recovery.expires or not recovery.is_open() { return true }
+  account = @accounts.row(recovery.account) else return false
+  if account.is_closed { return true }
+  (every item in recovery.evidence {
+    every device in item.proof.devices { not account.lost.has(device) }
+  })
+    and (recovery.stage is :gathering
+      or weighing.best_total(recovery.evidence.map(item => item.proof)) >= @policy.strength_needed)
+}
+
+spec fn State.is_as_sound_as(self, earlier: State, now: Moment) -> Bool {
+  every id: Text {
+    if earlier.is_sound(id, now) { @is_sound(id, now) }
+  }
+}
+
+// Nothing has changed, except that evidence has been dropped, and waits have begun or been called
+// off.
+spec fn State.is_only_reassessed_since(self, earlier: State, now: Moment) -> Bool {
+  identical(@policy, earlier.policy)
+    and every name: Text {
+      match (earlier.accounts.row(name), @accounts.row(name)) {
+        (some(was), some(account)) => account.wait_ends >= was.wait_ends
+          and identical(account, Account { ..was, wait_ends: account.wait_ends })
+        (was, account) => was is none and account is none
+      }
+    }
+    and every id: Text {
+      match (earlier.recoveries.row(id), @recoveries.row(id)) {
+        (some(was), some(recovery)) => has_gained_nothing(was, recovery)
+          and (was.stage == recovery.stage
+            or (was.is_open()
+              and recovery.is_open()
+              and has_whole_wait(earlier, self, recovery, now)))
+        (was, recovery) => was is none and recovery is none
+      }
+    }
+}
+
+spec fn has_gained_nothing(was: Recovery, recovery: Recovery) -> Bool {
+  recovery.account == was.account
+    and recovery.token_hash == was.token_hash
+    and recovery.skipped == was.skipped
+    and (every item in recovery.evidence { was.evidence.has(item) })
+    and (has_no_repeats(recovery.evidence) or not has_no_repeats(was.evidence))
+}

@@ -45,7 +45,7 @@ pub fn counted(proofs: [Proof]) -> List<Proof> {
 pub fn strength(proofs: [Proof]) -> Int { total(counted(proofs)) }
 
 // The greatest total of any independent choice from the proofs, as the lemma below shows.
-spec fn best_total(proofs: [Proof]) -> Int {
+pub spec fn best_total(proofs: [Proof]) -> Int {
   claim result >= 0
   decreases proofs.size
 
