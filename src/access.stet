@@ -25,6 +25,15 @@ pub fn staff_tokens_from_env() -> StaffTokens {
 }
 
 pub fn sign_in(staff: StaffTokens, request: http.SignInRequest) -> auth.SignIn<Text> {
+  // Only a token from the settings makes anyone staff. The rest are whoever `holder_of` says.
+  claim if result is :known(caller) {
+    if caller.role == roles.not_staff {
+      any holder_of(_, _, _) returned holder { holder == some(caller.caller_id) }
+    } else {
+      any auth.verify_token(_, _) returned proof { proof is not none }
+    }
+  }
+
   if auth.verify_token(request.bearer(), staff.admins) is some(proof) {
     return auth.by_proof(proof, roles.admin)
   }
@@ -53,6 +62,23 @@ pub fn holder_of(state: State, token_hash: Str, now: Moment) -> Text? {
   if state.is_live(recovery, now) { "{claimant_prefix}{id}" } else { none }
 }
 
+// A token passes for an employee's only if it's that account's, and for a claimant's only if it's
+// that recovery's, and never for both. Nothing calls this, since it's only here to be proved.
+pub fn token_is_limited(state: State, hash: Str, now: Moment) -> ProofOnly<Bool> fails nothing {
+  claim result
+
+  caller = holder_of(state, hash, now) else return proof_only(true)
+  employee: Text? = some(id_after(employee_prefix, caller, roles.not_staff)) catch _ { none }
+  claimant: Text? = some(id_after(claimant_prefix, caller, roles.not_staff)) catch _ { none }
+  proof_only(
+    match (employee, claimant) {
+      (some(name), none) => state.accounts.row(name)?.token?.hash == hash
+      (none, some(id)) => state.live_recovery(id, now)?.token_hash == hash
+      _ => false
+    }
+  )
+}
+
 fn id_after(prefix: Str, id: Str, role: Int) -> Text {
   if role != roles.not_staff { fail error.forbidden() }
   id.strip_prefix(prefix) else fail error.forbidden()
@@ -79,6 +105,10 @@ pub check Employee { pub name: Text, pub caller: SignedIn<Text> }
 pub Employee is verbs.Caller<Text> {
   checks = ["employee"]
   fn admit(take by: SignedIn<Text>, _given: (), edit _tx: NoDatabase) -> Employee {
+    claim if succeeds {
+      by.role == roles.not_staff and by.id == "employee:{result.name}"
+    }
+
     Employee { name: id_after(employee_prefix, by.id, by.role), caller: by }
   }
 }
@@ -89,6 +119,10 @@ pub check Claimant { pub recovery: Text, pub caller: SignedIn<Text> }
 pub Claimant is verbs.Caller<Text> {
   checks = ["claimant"]
   fn admit(take by: SignedIn<Text>, _given: (), edit _tx: NoDatabase) -> Claimant {
+    claim if succeeds {
+      by.role == roles.not_staff and by.id == "claimant:{result.recovery}"
+    }
+
     Claimant { recovery: id_after(claimant_prefix, by.id, by.role), caller: by }
   }
 }

@@ -82,6 +82,10 @@ pub RecoveryIndexes is store.Indexes<Text, Recovery> {
       @rests_on.has(recovery.account)
     }
 
+    claim every hash: Text {
+      if @token.has(hash) { hash == recovery.token_hash or (old @token).has(hash) }
+    }
+
     claim if recovery.is_open() { @open.has(recovery.urgency()) }
 
     @token.add_unique(recovery.token_hash)
