@@ -91,6 +91,8 @@ pub fn colleague_calling(state: State, tx: Tx) -> Witness {
   :colleague(name, token.hash)
 }
 
+pub fn callers_recovery(tx: Tx) -> Text { id_after(claimant_prefix, tx.user_id, tx.role) }
+
 pub fn clerk_calling(tx: Tx) -> Witness {
   if tx.role < roles.desk { fail error.forbidden() }
   :desk(tx.user_id)

@@ -114,7 +114,7 @@ pub State is saved_state.Stored {
       tx.keeps_rule("a recovery has each proof and each person only once", nothing_repeats)
     proved require kept_nothing_repeats
 
-    witnesses_speak = all_new_evidence(before, after, (recovery, item) => {
+    witnesses_speak = all_new_evidence(before, after, (_, recovery, item) => {
       item.source is not :witness(witness)
         or (is_caller(witness, tx.user_id, tx.role)
           and may_confirm(before, witness, recovery.account))
@@ -126,7 +126,7 @@ pub State is saved_state.Stored {
     )
     proved require kept_witnesses_speak
 
-    proofs_are_defined = all_new_evidence(before, after, (_, item) => {
+    proofs_are_defined = all_new_evidence(before, after, (_, _, item) => {
       before.policy.proofs.has(item.proof) and item.proof.method == method_of(item.source)
     })
 
@@ -134,13 +134,36 @@ pub State is saved_state.Stored {
       tx.keeps_rule("a proof passes only in the way that the policy says", proofs_are_defined)
     proved require kept_proofs_are_defined
 
-    lockouts_hold = all_new_evidence(before, after, (recovery, item) => {
+    lockouts_hold = all_new_evidence(before, after, (_, recovery, item) => {
       before.accounts.get(recovery.account) is some(account)
         and tx.now >= account.failures_at(item.proof.method).locked_until
     })
 
     kept_lockouts_hold = tx.keeps_rule("no proof passes during its lockout", lockouts_hold)
     proved require kept_lockouts_hold
+
+    own = recovery_claimed_by(tx.user_id, tx.role)
+
+    only_its_claimant = all_new_evidence(before, after, (id, _, item) => {
+      item.source is not :code(_) or (own is some(own_id) and own_id == id)
+    })
+      and all_account_edits(before, after, (was, account) => {
+        account.token is not some(token)
+          or was.token == token
+          or (own is some(id) and token.recovery == some(id))
+      })
+
+    kept_only_its_claimant = tx.keeps_rule(
+      "only a recovery's claimant gives it a code, or collects its token",
+      only_its_claimant,
+    )
+    proved require kept_only_its_claimant
+
+    // A proof doesn't know who may call each route, so this one is only checked.
+    tx.guard_rule(
+      "a claimant changes only their own recovery, and what follows from that",
+      own is not some(id) or is_within_reach(before, after, id),
+    )
 
     // This is about rows that the change didn't touch too, so it's only proved, and never runs.
     if not tx.skips_proof {
@@ -163,14 +186,40 @@ fn all_account_edits(
 fn all_new_evidence(
   before: State,
   after: State,
-  is_allowed: fn(Recovery, Evidence) -> Bool,
+  is_allowed: fn(Str, Recovery, Evidence) -> Bool,
 ) -> Bool {
-  after.recoveries.all_changes(before.recoveries, (_, was, row) => {
+  after.recoveries.all_changes(before.recoveries, (id, was, row) => {
     later = row else return true
     later.evidence.all(
-      item => (was is some(earlier) and earlier.evidence.has(item)) or is_allowed(later, item)
+      item => (was is some(earlier) and earlier.evidence.has(item)) or is_allowed(id, later, item)
     )
   })
+}
+
+// A loss or a new token can void evidence in other recoveries, and completing one cancels its
+// rivals.
+pub fn is_within_reach(before: State, after: State, own_id: Str) -> Bool {
+  own = after.recoveries.get(own_id) else return false
+  after.accounts.all_changes(before.accounts, (name, was, row) => {
+    (some(earlier), some(later)) = (was, row) else return false
+    later.colleagues == earlier.colleagues
+      and later.is_closed == earlier.is_closed
+      and (name == own.account or later == Account { ..earlier, wait_ends: later.wait_ends })
+  })
+    and after.recoveries.all_changes(before.recoveries, (id, was, row) => {
+      (some(earlier), some(later)) = (was, row) else return false
+      is_rival = later.account == own.account and own.stage is :completed
+      id == own_id
+        or (later.skipped == earlier.skipped
+          and later.evidence.all(item => earlier.evidence.has(item))
+          and (later.is_open()
+            or later.stage == earlier.stage
+            or (is_rival and later.stage is :canceled)))
+    })
+}
+
+fn recovery_claimed_by(user_id: Str, role: Int) -> Text? {
+  if role == roles.not_staff { Text(try user_id.strip_prefix("claimant:")) } else { none }
 }
 
 fn is_caller(witness: Witness, user_id: Str, role: Int) -> Bool {

@@ -51,8 +51,9 @@ data Skip is Json { proof: Name }
 
 fn skip(claimant: Claimant, request: Request, sent: Skip) -> Response {
   database.write(request, claimant.caller, (state, tx) => {
-    state.skip(claimant.recovery, sent.proof, tx.now)
-    http.json_of(200, views.for_claimant(state, claimant.recovery, tx.now))
+    id = access.callers_recovery(tx)
+    state.skip(id, sent.proof, tx.now)
+    http.json_of(200, views.for_claimant(state, id, tx.now))
   })
 }
 
@@ -65,8 +66,9 @@ fn give_code(claimant: Claimant, sent: Code) -> ClaimantView {
     // A change that failed would be rolled back, and the guess would be free.
     claim if State.try_code returned false { succeeds }
 
-    if not state.try_code(claimant.recovery, sent.proof, code, tx.now) { return none }
-    some(views.for_claimant(state, claimant.recovery, tx.now))
+    id = access.callers_recovery(tx)
+    if not state.try_code(id, sent.proof, code, tx.now) { return none }
+    some(views.for_claimant(state, id, tx.now))
   }) else fail error.new(422, "That code is wrong, or has been used.", code: "wrong_code")
 }
 
@@ -77,8 +79,9 @@ data Recovered is Json { account: Text }
 fn finish(claimant: Claimant) -> Response {
   token = auth.new_token()
   account = database.change(claimant.caller, (state, tx) => {
-    state.finish(claimant.recovery, codec.hex(token.hash), tx.now)
-    state.recovery(claimant.recovery, tx.now).account
+    id = access.callers_recovery(tx)
+    state.finish(id, codec.hex(token.hash), tx.now)
+    state.recovery(id, tx.now).account
   })
 
   http.json_of(200, Recovered { account }).with_token("token", token)

@@ -20,9 +20,10 @@ data Loss is Json { devices: List<Name> }
 
 fn report_as_claimant(claimant: Claimant, request: Request, loss: Loss) -> Response {
   database.write(request, claimant.caller, (state, tx) => {
-    name = state.open_recovery(claimant.recovery, tx.now).account
+    id = access.callers_recovery(tx)
+    name = state.open_recovery(id, tx.now).account
     state.report_lost(name, loss.devices, tx.now)
-    http.json_of(200, views.for_claimant(state, claimant.recovery, tx.now))
+    http.json_of(200, views.for_claimant(state, id, tx.now))
   })
 }
 

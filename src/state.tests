@@ -56,7 +56,10 @@ test "only an administrator changes the policy, and nobody removes an account" {
 }
 
 test "a code can't count without being spent, or come back" {
-  expect broken_rule(office(), state => { _ = state.try_code("r", "code", "c1", start) }) == ""
+  expect broken_rule(office(), state => {
+    _ = state.try_code("r", "code", "c1", start)
+  }, who: "claimant:r") == ""
+
   expect broken_rule(office(), state => state.edit_recovery(it => it.evidence.push(by_code)))
     .contains("spends it")
   expect broken_rule(office(), state => state.edit_ann(it => it.unused_codes.push("c0")))
@@ -122,7 +125,8 @@ test "a token that's set without the whole recovery is refused" {
   flaw = each(Flaw.all)
   var before = office(), now = start + 1h
   expect before.try_code("r", "code", "c1", start)
-  expect broken_rule(before, state => state.finish("r", "new", now), now: now) == ""
+  expect broken_rule(before, state => state.finish("r", "new", now), now: now, who: "claimant:r")
+    == ""
 
   match flaw {
     :too_early => now = now - 1ms
@@ -213,4 +217,50 @@ test "a proof can't pass during its lockout" {
   before.edit_ann(it => it.failures[:colleague] = Failures { count: 5, locked_until: start + 1ms })
   expect rule_against(before, by_bo, "employee:bo").contains("its lockout")
   expect rule_against(before, at_desk("dee"), "dee", roles.desk) == ""
+}
+
+test "nobody else can give a recovery a code, or collect its token" {
+  (who, role) =
+    each(("claimant:s", roles.not_staff), ("", roles.not_staff), ("claimant:r", roles.admin))
+  var before = office()
+  expect broken_rule(before, state => {
+    _ = state.try_code("r", "code", "c1", start)
+  }, role, who: who).contains("only a recovery's claimant")
+
+  expect before.try_code("r", "code", "c1", start)
+  now = start + 1h
+  expect broken_rule(before, state => state.finish("r", "new", now), role, now, who)
+    .contains("only a recovery's claimant")
+}
+
+type Overreach =
+  | cancel_rival
+  | skip_for_rival
+  | remove_rival
+  | start_another
+  | add_account
+  | name_colleague
+  | close_account
+  | report_for_bo
+  | revoke_bo
+
+test "a claimant can't reach beyond their own recovery" {
+  overreach = each(Overreach.all)
+  var before = office()
+  before.start_recovery("s", "ann", "s", start)
+  expect broken_rule(
+    before,
+    state => match overreach {
+      :cancel_rival => state.cancel("s", start)
+      :skip_for_rival => state.skip("s", "code", start)
+      :remove_rival => state.recoveries.remove("s")
+      :start_another => state.start_recovery("t", "bo", "t", start)
+      :add_account => state.accounts.insert("cy", Account { token: none })
+      :name_colleague => state.edit_ann(it => it.colleagues.push("cy"))
+      :close_account => state.close_account("ann", start)
+      :report_for_bo => state.report_lost("bo", ["phone"], start)
+      :revoke_bo => state.revoke_token("bo", start)
+    },
+    who: "claimant:r",
+  ).contains("their own recovery")
 }

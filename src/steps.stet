@@ -35,6 +35,8 @@ pub fn State.start_recovery(edit self, id: Str, name: Str, token_hash: Str, now:
 }
 
 pub fn State.skip(edit self, id: Str, proof_name: Str, now: Moment) {
+  claim if succeeds { is_within_reach(old self, self, id) }
+
   var recovery = @open_recovery(id, now)
   recovery.skipped.push_unique(@proof_named(proof_name).name)
   @recoveries.put(id, recovery)
@@ -65,6 +67,8 @@ fn State.proof_to_give(self, recovery: Recovery, name: Str, method: Method, now:
 
 // Returns whether the code was right. A wrong one isn't a failure, since its count has to be saved.
 pub fn State.try_code(edit self, id: Str, proof_name: Str, code: Hash, now: Moment) -> Bool {
+  claim if succeeds { is_within_reach(old self, self, id) }
+
   // During a lockout, even the right code is refused.
   claim if (old self).is_locked_out(id, :backup_code, now) { fails }
   claim if succeeds { result == (old self).is_unused_code(id, code) }
@@ -157,6 +161,8 @@ pub fn State.cancel(edit self, id: Str, now: Moment) {
 
 // Gives the account a new token, in place of whichever it had.
 pub fn State.finish(edit self, id: Str, token_hash: Str, now: Moment) {
+  claim if succeeds { is_within_reach(old self, self, id) }
+
   // The evidence is enough with each device counted once, and with none of those that were lost.
   claim if succeeds and (old self).recoveries.row(id) is some(was) and was.stage is not :completed {
     proofs = weighing.counted(was.passed())
@@ -180,15 +186,21 @@ pub fn State.finish(edit self, id: Str, token_hash: Str, now: Moment) {
 
   @accounts.put(recovery.account, account)
   @recoveries.put(id, recovery)
+  @cancel_rivals(recovery.account)
+  @reassess_around(recovery.account, now)
+}
 
-  // Evidence that others had gathered mustn't take the account straight back.
-  for other in @recoveries.all_with_key(it => it.rests_on, recovery.account).keys() {
+// Evidence that others had gathered mustn't take the account straight back.
+fn State.cancel_rivals(edit self, name: Str) {
+  claim @has_only_canceled_since(old self, name)
+
+  for other in @recoveries.all_with_key(it => it.rests_on, name).keys() {
+    invariant @has_only_canceled_since(old self, name)
+
     _ = @recoveries.update(other, rival => {
-      if rival.account == recovery.account and rival.is_open() { rival.stage = :canceled }
+      if rival.account == name and rival.is_open() { rival.stage = :canceled }
     })
   }
-
-  @reassess_around(recovery.account, now)
 }
 
 fn State.why_not_finish(self, id: Str, recovery: Recovery, now: Moment) -> error.Error? {
@@ -207,6 +219,12 @@ fn State.why_not_finish(self, id: Str, recovery: Recovery, now: Moment) -> error
 fn ended() -> error.Error { error.conflict("This recovery has ended.", code: "ended") }
 
 pub fn State.report_lost(edit self, name: Str, devices: [Name], now: Moment) {
+  claim every id: Text {
+    if succeeds and (old self).recoveries.row(id)?.account == name {
+      is_within_reach(old self, self, id)
+    }
+  }
+
   // A report is recorded, and is refused only for an unknown account or device.
   claim if succeeds { @lists_as_lost(name, devices) }
   claim succeeds

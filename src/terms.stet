@@ -94,3 +94,16 @@ spec fn has_gained_nothing(was: Recovery, recovery: Recovery) -> Bool {
     and (every item in recovery.evidence { was.evidence.has(item) })
     and (has_no_repeats(recovery.evidence) or not has_no_repeats(was.evidence))
 }
+
+// Nothing has changed, except that some of this account's open recoveries have been canceled.
+spec fn State.has_only_canceled_since(self, earlier: State, name: Str) -> Bool {
+  identical(@policy, earlier.policy) and identical(@accounts, earlier.accounts) and every id: Text {
+    match (earlier.recoveries.row(id), @recoveries.row(id)) {
+      (some(was), some(recovery)) => identical(recovery, was)
+        or (was.account == name
+          and was.is_open()
+          and identical(recovery, Recovery { ..was, stage: :canceled }))
+      (was, recovery) => was is none and recovery is none
+    }
+  }
+}
