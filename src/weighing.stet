@@ -1,4 +1,6 @@
 // What a set of proofs is worth, once those that depend on each other are discounted.
+part search_proofs
+
 import ./policy { Proof }
 
 // No proof is in the list twice, and no two rely on the same device.
@@ -13,6 +15,8 @@ spec fn are_apart(a: Proof, b: Proof) -> Bool {
 }
 
 fn independent_of(proof: Proof, others: [Proof]) -> List<Proof> {
+  claim result == apart_from(proof, others)
+
   others.filter(other => {
     other.name != proof.name and not proof.devices.any(device => other.devices.has(device))
   })
@@ -78,34 +82,60 @@ pub data Options {
   spare_colleagues: Size,  // Each can give one proof.
 }
 
+pub spec fn worth(proofs: [Proof]) -> Int { proofs.sum(proof => proof.strength) }
+
+// Independent proofs that add up to `needed`, with a colleague for each that still takes one.
+pub spec fn Options.is_way(self, way: [Proof], needed: Int) -> Bool {
+  are_independent(way)
+    and (every proof in way { @passed.has(proof) or @available.has(proof) })
+    and worth(way) >= needed
+    and way.sum(proof => @colleagues_for(proof)) <= @spare_colleagues
+}
+
+pub spec fn Options.leads_to(self, proof: Proof, needed: Int) -> Bool {
+  any way: List<Proof> { @is_way(way, needed) and way.has(proof) }
+}
+
 // Chooses the proof to request: of those that can be part of enough evidence, the one that adds the
 // most to what has passed, and the earliest on a tie. Returns none if no proof leads to `needed`.
 pub fn next_proof(options: Options, needed: Int) -> Proof? {
-  claim if result is some(proof) { options.available.has(proof) }
+  claim if result is some(proof) {
+    options.available.has(proof) and options.leads_to(proof, needed)
+  }
+
+  claim if result is none {
+    every proof in options.available { not options.leads_to(proof, needed) }
+  }
 
   usable = (options.passed + options.available).sorted_by(proof => -proof.strength)
   options.available
-    .filter(
-      proof => options.reaches_with(
-        proof,
-        independent_of(proof, usable),
-        needed,
-        options.spare_colleagues,
-      )
-    )
+    .filter(proof => options.is_on_a_way(proof, usable, needed))
     .min_by(proof => -strength(copy options.passed + [proof]))
+}
+
+fn Options.is_on_a_way(self, proof: Proof, usable: [Proof], needed: Int) -> Bool {
+  proved require usable.has(proof) and is_strongest_first(usable) and @lists_same_as(usable)
+  claim result == @leads_to(proof, needed)
+
+  proof search_finds_ways(self, proof, usable, needed)
+  @reaches_with(proof, independent_of(proof, usable), needed, @spare_colleagues)
 }
 
 // Returns whether `proof` and some independent ones of `others` add up to `needed`, with at most
 // `colleagues` more people vouching. `others` are all independent of `proof`, and strongest first.
 fn Options.reaches_with(self, proof: Proof, others: [Proof], needed: Int, colleagues: Int) -> Bool {
+  proved require is_strongest_first(others)
   claim terminates
+  claim result == @can_reach(proof, others, needed, colleagues)
 
   colleagues_left = if @takes_colleague(proof) { colleagues - 1 } else { colleagues }
   if colleagues_left < 0 { return false }
   if proof.strength >= needed { return true }
 
   for at, other in others {
+    invariant @can_reach(proof, others[at..], needed, colleagues)
+      == @can_reach(proof, others, needed, colleagues)
+
     if colleagues_left == 0 and @takes_colleague(other) { continue }
 
     rest = others[at + 1..]
@@ -115,6 +145,7 @@ fn Options.reaches_with(self, proof: Proof, others: [Proof], needed: Int, collea
     if @reaches_with(other, compatible, needed - proof.strength, colleagues_left) { return true }
 
     // It shuts out no other, and none of them is stronger, so leaving it out can't help.
+    proof strongest_is_worth_taking(self, other, rest, colleagues_left)
     if compatible.size == rest.size { return false }
   }
 
