@@ -1,4 +1,6 @@
 // Which proofs a claimant can still give, and which to request.
+part ways_in
+
 import json { Json }
 import ./policy { Proof }
 import ./recovery { Recovery }
@@ -15,6 +17,10 @@ pub type Availability =
 pub Availability is Json
 
 pub fn availability(state: State, recovery: Recovery, proof: Proof, now: Moment) -> Availability {
+  claim if state.policy.proofs.has(proof) {
+    (result is :available) == can_be_given(state, recovery, proof, now)
+  }
+
   if recovery.passed().has(proof) { return :passed }
 
   account = state.account(recovery.account)
@@ -33,8 +39,9 @@ pub fn availability(state: State, recovery: Recovery, proof: Proof, now: Moment)
 // The account's list may name someone twice, but they can still give only one proof.
 fn spare_colleagues(state: State, recovery: Recovery) -> Size {
   claim if result > 0 { has_spare_colleague(state, recovery) }
+  claim result == spare_count(state, recovery)
 
-  Set.of(state.account(recovery.account).colleagues).count(name => {
+  Set.of(state.account(recovery.account).colleagues).keys().count(name => {
     state.account(name).token is not none and not recovery.has_witness(name)
   })
 }
@@ -67,6 +74,26 @@ pub fn next_proof(state: State, recovery: Recovery, now: Moment) -> Proof? {
     }
   }
 
+  // Whoever has a way in is asked for a proof, and what they're asked for is part of a way in.
+  claim if result is none and recovery.stage is :gathering {
+    every way: List<Proof> {
+      not (is_way_in(state, recovery, way, now) and has_more_to_give(recovery, way))
+    }
+  }
+
+  claim if result is some(proof) {
+    any way: List<Proof> { is_way_in(state, recovery, way, now) and way.has(proof) }
+  }
+
+  // They're asked again for a skipped or denied proof only if every way in takes one of those.
+  claim if result is some(proof) and recovery.skipped.has(proof.name) {
+    every way: List<Proof> {
+      if is_way_in(state, recovery, way, now) and has_more_to_give(recovery, way) {
+        takes_a_skipped_proof(recovery, way)
+      }
+    }
+  }
+
   if recovery.stage is not :gathering { return none }
 
   available =
@@ -75,15 +102,46 @@ pub fn next_proof(state: State, recovery: Recovery, now: Moment) -> Proof? {
   preferred = available.filter(proof => not recovery.has_skipped(proof))
 
   // With nothing left out, a second search would only repeat the first, which can be slow.
-  if preferred.size == available.size { return choose_among(available, state, recovery) }
-  choose_among(preferred, state, recovery) else choose_among(available, state, recovery)
+  if preferred.size == available.size {
+    return choose_among(available, state, recovery, proof_only(now))
+  }
+
+  choose_among(preferred, state, recovery, proof_only(now))
+    else choose_among(available, state, recovery, proof_only(now))
 }
 
-fn choose_among(candidates: [Proof], state: State, recovery: Recovery) -> Proof? {
+fn choose_among(
+  candidates: [Proof],
+  state: State,
+  recovery: Recovery,
+  now: ProofOnly<Moment>,
+) -> Proof? {
+  proved require every proof in candidates { can_be_given(state, recovery, proof, now) }
+  claim if result is some(proof) {
+    candidates.has(proof)
+      and any way: List<Proof> { is_way_in(state, recovery, way, now) and way.has(proof) }
+  }
+
+  claim if result is none {
+    every way: List<Proof> {
+      if is_way_in(state, recovery, way, now) and has_more_to_give(recovery, way) {
+        any proof in way {
+          not has_passed(recovery, proof) and not candidates.has(proof)
+        }
+      }
+    }
+  }
+
   options = weighing.Options {
     passed: recovery.passed(),
     available: candidates,
     spare_colleagues: spare_colleagues(state, recovery),
+  }
+
+  prove every proof: Proof { options.passed.has(proof) == has_passed(recovery, proof) }
+  prove every way: List<Proof> {
+    way.sum(proof => options.colleagues_for(proof))
+      == way.count(proof => proof.method is :colleague and not has_passed(recovery, proof))
   }
 
   weighing.next_proof(options, state.policy.strength_needed)

@@ -1,7 +1,7 @@
 // Why the search for the next proof misses no way in, and finds none that isn't there.
 part of weighing
 
-spec fn Options.colleagues_for(self, proof: Proof) -> Int {
+pub spec fn Options.colleagues_for(self, proof: Proof) -> Int {
   if proof.method is :colleague and not @passed.has(proof) { 1 } else { 0 }
 }
 

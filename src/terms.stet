@@ -9,7 +9,7 @@ pub spec fn State.live_recovery(self, id: Str, now: Moment) -> Recovery? {
 }
 
 // The failed attempts at a method, on the account that this recovery is for.
-spec fn State.failures_of(self, recovery: Recovery, method: Method) -> Failures {
+pub spec fn State.failures_of(self, recovery: Recovery, method: Method) -> Failures {
   account = @accounts.row(recovery.account) else return Failures {}
   account.failures.get(method) else Failures {}
 }
