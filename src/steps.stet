@@ -36,6 +36,7 @@ pub fn State.start_recovery(edit self, id: Str, name: Str, token_hash: Str, now:
 
 pub fn State.skip(edit self, id: Str, proof_name: Str, now: Moment) {
   claim if succeeds { is_within_reach(old self, self, id) }
+  claim if succeeds { @has_marked_skipped(old self, id, proof_name) }
 
   var recovery = @open_recovery(id, now)
   recovery.skipped.push_unique(@proof_named(proof_name).name)
@@ -69,6 +70,10 @@ fn State.proof_to_give(self, recovery: Recovery, name: Str, method: Method, now:
 pub fn State.try_code(edit self, id: Str, proof_name: Str, code: Hash, now: Moment) -> Bool {
   claim if succeeds { is_within_reach(old self, self, id) }
 
+  // A code is tried exactly when its proof can be given, and a right one passes it.
+  claim succeeds == (old self).takes_proof(id, proof_name, :backup_code, now)
+  claim if succeeds and result { @has_added(old self, id, proof_name, :code(code)) }
+
   // During a lockout, even the right code is refused.
   claim if (old self).is_locked_out(id, :backup_code, now) { fails }
   claim if succeeds { result == (old self).is_unused_code(id, code) }
@@ -97,10 +102,23 @@ pub fn State.try_code(edit self, id: Str, proof_name: Str, code: Hash, now: Mome
 }
 
 pub fn State.testify(edit self, id: Str, witness: Witness, verdict: Verdict, now: Moment) {
+  // A verdict is taken exactly when its proof can be given, by this person, for this account.
+  claim succeeds
+    == ((old self).takes_proof(id, verdict.proof, method_of(:witness(witness)), now)
+      and (old self).recoveries.row(id) is some(was)
+      and was.account == verdict.account
+      and may_confirm(old self, witness, was.account)
+      and not guidance.has_testified(was, witness.person()))
+
+  claim if succeeds and verdict.confirmed {
+    @has_added(old self, id, verdict.proof, :witness(witness))
+  }
+
   // During a lockout no verdict is taken, and otherwise a denial is counted.
   claim if (old self).is_locked_out(id, method_of(:witness(witness)), now) { fails }
   claim if succeeds and not verdict.confirmed {
     @has_counted_failure(old self, id, method_of(:witness(witness)), now)
+      and @has_marked_skipped(old self, id, verdict.proof)
   }
 
   var recovery = @recovery(id, now)
@@ -153,6 +171,9 @@ fn State.advance(edit self, id: Str, take recovery: Recovery, now: Moment) {
 
 // It's still in time once the wait is over, for as long as the token hasn't been collected.
 pub fn State.cancel(edit self, id: Str, now: Moment) {
+  claim succeeds == ((old self).live_recovery(id, now) is some(was) and was.stage is not :completed)
+  claim if succeeds { @recoveries.row(id)?.stage == some(:canceled) }
+
   var recovery = @recovery(id, now)
   if recovery.stage is :completed { fail ended() }
   recovery.stage = :canceled
@@ -162,6 +183,15 @@ pub fn State.cancel(edit self, id: Str, now: Moment) {
 // Gives the account a new token, in place of whichever it had.
 pub fn State.finish(edit self, id: Str, token_hash: Str, now: Moment) {
   claim if succeeds { is_within_reach(old self, self, id) }
+
+  // A wait that's over gives the token, if the evidence still stands.
+  claim if (old self).live_recovery(id, now) is some(was)
+      and was.stage is :waiting(until)
+      and now >= until
+      and (old self).accounts.row(was.account) is some(owner)
+      and has_enough_evidence(old self, owner, was) {
+    succeeds and @accounts.row(was.account)?.token?.hash == token_hash
+  }
 
   // The evidence is enough with each device counted once, and with none of those that were lost.
   claim if succeeds and (old self).recoveries.row(id) is some(was) and was.stage is not :completed {

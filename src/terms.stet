@@ -40,12 +40,39 @@ spec fn State.is_unused_code(self, id: Str, code: Hash) -> Bool {
     and account.unused_codes.has(code)
 }
 
+// The recovery takes proofs, and the one with this name and method can be given now.
+spec fn State.takes_proof(self, id: Str, name: Str, method: Method, now: Moment) -> Bool {
+  @live_recovery(id, now) is some(recovery)
+    and recovery.stage is :gathering
+    and any proof in @policy.proofs {
+      proof.name == name
+        and proof.method == method
+        and guidance.can_be_given(self, recovery, proof, now)
+    }
+}
+
+// The evidence is what it was `before`, and one more item.
+spec fn State.has_added(self, before: State, id: Str, name: Str, source: Source) -> Bool {
+  (some(was), some(recovery)) = (before.recoveries.row(id), @recoveries.row(id)) else return false
+  recovery.evidence.last() is some(item)
+    and recovery.evidence == was.evidence + [item]
+    and item.proof.name == name
+    and item.source == source
+}
+
+spec fn State.has_marked_skipped(self, before: State, id: Str, name: Str) -> Bool {
+  (some(was), some(recovery)) = (before.recoveries.row(id), @recoveries.row(id)) else return false
+  every other: Text {
+    recovery.skipped.has(other) == (other == name or was.skipped.has(other))
+  }
+}
+
 spec fn State.lists_as_lost(self, name: Str, devices: [Name]) -> Bool {
   @accounts.row(name) is some(account) and every device in devices { account.lost.has(device) }
 }
 
-// If the recovery is under way, none of its evidence relies on a lost device, and it's waiting only
-// if that evidence is enough.
+// If the recovery is under way, none of its evidence relies on a lost device, and it's waiting
+// exactly when that evidence is enough.
 spec fn State.is_sound(self, id: Str, now: Moment) -> Bool {
   recovery = @recoveries.row(id) else return true
   if now >= recovery.expires or not recovery.is_open() { return true }
@@ -54,8 +81,8 @@ spec fn State.is_sound(self, id: Str, now: Moment) -> Bool {
   (every item in recovery.evidence {
     every device in item.proof.devices { not account.lost.has(device) }
   })
-    and (recovery.stage is :gathering
-      or weighing.best_total(recovery.evidence.map(item => item.proof)) >= @policy.strength_needed)
+    and (recovery.stage is :waiting(_))
+      == (weighing.best_total(recovery.evidence.map(item => item.proof)) >= @policy.strength_needed)
 }
 
 spec fn State.is_as_sound_as(self, earlier: State, now: Moment) -> Bool {

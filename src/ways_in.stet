@@ -1,4 +1,5 @@
-// What it means for a claimant to have a way in, for the claims on `next_proof`.
+// What it means for a claimant to have a way in, for the claims on `next_proof`. Those on
+// `try_code` and `testify` show that `can_be_given` is what's really accepted.
 part of guidance
 
 spec fn has_passed(recovery: Recovery, proof: Proof) -> Bool {
