@@ -11,6 +11,7 @@ import ./admin
 import ./claimant
 import ./losses
 import ./owner
+import ./privacy
 import ./state { database }
 import ./witness
 

@@ -8,6 +8,7 @@ import server/scenarios {
   Reply, TestClient, anonymous, as_user, becomes_true, checkpoint, kill, move_clock, power_loss,
   start, wait,
 }
+import server/two_worlds
 
 with scenarios
 
@@ -109,14 +110,14 @@ test "colleagues are other people who have accounts" {
 // Sets the policy, and makes Ann's account, for which Bo and Cy may vouch.
 data Office { ann: TestClient, bo: TestClient, cy: TestClient }
 
-fn in_office(scene: fn(Office)) {
-  with_server(() => {
-    expect root().put("/policy", policy).status() == 200
-    office = Office { ann: hire("ann"), bo: hire("bo"), cy: hire("cy") }
-    expect set_colleagues("ann", ["bo", "cy"]).status() == 200
-    scene(office)
-  })
+fn open_office() -> Office {
+  expect root().put("/policy", policy).status() == 200
+  office = Office { ann: hire("ann"), bo: hire("bo"), cy: hire("cy") }
+  expect set_colleagues("ann", ["bo", "cy"]).status() == 200
+  office
 }
+
+fn in_office(scene: fn(Office)) { with_server(() => scene(open_office())) }
 
 data Claim { id: Text, client: TestClient }
 
@@ -762,6 +763,49 @@ test "a skipped proof is still requested after a restart, and isn't skipped in a
 
     second = start_recovery().view()
     expect second.text_at("next.name") == "code" and skipped_in(second) == ""
+  })
+}
+
+test "an outsider can't tell whose account is being recovered, or how far that has got" {
+  set_time_limit(120s)
+  two_worlds.run(with_server, worlds => {
+    office = open_office()
+    code = print_codes()[0]
+
+    // Cy isn't an outsider, since a colleague who is given a recovery's id is meant to use it.
+    (rival, zed) = (start_recovery(), hire("zed"))
+    _ = worlds.secretly_either(
+      office.ann,
+      [rival.client, zed, anonymous()],
+      () => {
+        started = anonymous().post("/recoveries", `{"account":"ann"}`)
+        expect claim_from(started).vouch(office.bo, "vouch").status() == 204
+        started
+      },
+      () => anonymous().post("/recoveries", `{"account":"cy"}`),
+    )
+
+    expect rival.give_code(code).status() == 200 and rival.finish().status() == 409
+    for (client, refused) in [(zed, 403), (anonymous(), 401)] {
+      without_token = Claim { ..rival, client }
+      expect without_token.give_code(code).status() == refused
+      expect without_token.finish().status() == refused
+    }
+  })
+}
+
+test "a claimant can't tell what the codes are, how many are left, or who may vouch" {
+  set_time_limit(120s)
+  two_worlds.run(with_server, worlds => {
+    office = open_office()
+    _ = print_codes()
+    (mine, other) = (start_recovery(), start_recovery())
+    _ = worlds.secretly(owner: office.ann, outsiders: [mine.client, anonymous()], () => {
+      expect other.give_code(print_codes()[0]).status() == 200
+      set_colleagues("ann", ["bo"])
+    })
+
+    expect mine.give_code("wrong").status() == 422 and mine.finish().status() == 409
   })
 }
 
