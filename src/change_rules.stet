@@ -143,29 +143,31 @@ pub State is saved_state.Stored {
     proved require kept_lockouts_hold
 
     own = recovery_claimed_by(tx.user_id, tx.role)
-
-    only_its_claimant = all_new_evidence(before, after, (id, _, item) => {
+    gives_own_codes = all_new_evidence(before, after, (id, _, item) => {
       item.source is not :code(_) or (own is some(own_id) and own_id == id)
     })
-      and all_account_edits(before, after, (was, account) => {
-        account.token is not some(token)
-          or was.token == token
-          or (own is some(id) and token.recovery == some(id))
-      })
+
+    collects_own_token = all_account_edits(before, after, (was, account) => {
+      account.token is not some(token)
+        or was.token == token
+        or (own is some(id) and token.recovery == some(id))
+    })
 
     kept_only_its_claimant = tx.keeps_rule(
       "only a recovery's claimant gives it a code, or collects its token",
-      only_its_claimant,
+      gives_own_codes and collects_own_token,
     )
     proved require kept_only_its_claimant
 
-    // A proof doesn't know who may call each route, so this one is only checked.
+    // A proof doesn't know who may call each route, so this one is checked. The four steps that a
+    // claimant can take each claim to pass it.
     tx.guard_rule(
       "a claimant changes only their own recovery, and what follows from that",
       own is not some(id) or is_within_reach(before, after, id),
     )
 
-    // This is about rows that the change didn't touch too, so it's only proved, and never runs.
+    // Nothing lost counts, and a wait lasts only while the evidence is enough. This is also about
+    // rows that the change didn't touch, so it's only proved, and never runs.
     if not tx.skips_proof {
       proved require after.is_as_sound_as(before, tx.now)
     }
@@ -198,7 +200,7 @@ fn all_new_evidence(
 
 // A loss or a new token can void evidence in other recoveries, and completing one cancels its
 // rivals.
-pub fn is_within_reach(before: State, after: State, own_id: Str) -> Bool {
+fn is_within_reach(before: State, after: State, own_id: Str) -> Bool {
   own = after.recoveries.get(own_id) else return false
   after.accounts.all_changes(before.accounts, (name, was, row) => {
     (some(earlier), some(later)) = (was, row) else return false

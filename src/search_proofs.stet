@@ -86,7 +86,6 @@ proof fn strongest_is_worth_taking(
 
   choice = options.best_choice(rest, colleagues)
   if choice.find_where(proof => options.colleagues_for(proof) > 0) is some(at) {
-    rest_is_choice(options, rest, colleagues, choice, at)
     nothing_beats_best(options, rest, left, choice.without(at))
   } else {
     nothing_beats_best(options, rest, left, choice)
@@ -120,11 +119,11 @@ proof fn search_finds_ways(options: Options, proof: Proof, usable: [Proof], need
 
   left = options.spare_colleagues - options.colleagues_for(proof)
   if options.can_reach(proof, others, needed, options.spare_colleagues) {
-    prove others.size < usable.size
+    // The best choice, with `proof` in front, is itself a way.
     way = [proof] + options.best_choice(others, left)
     prove options.is_way(way, needed) and way.has(proof)
-    is_witness(options, proof, needed, way)
   } else {
+    // Any way would, without `proof`, be a choice that beats the best.
     prove every way: List<Proof> { not (options.is_way(way, needed) and way.has(proof)) } by {
       if options.is_way(way, needed) and way.find(proof) is some(at) {
         rest_is_choice(options, usable, options.spare_colleagues, way, at)
@@ -132,9 +131,4 @@ proof fn search_finds_ways(options: Options, proof: Proof, usable: [Proof], need
       }
     }
   }
-}
-
-proof fn is_witness(options: Options, proof: Proof, needed: Int, way: [Proof]) {
-  require way.size <= 1 << 48, options.is_way(way, needed), way.has(proof)
-  claim options.leads_to(proof, needed)
 }

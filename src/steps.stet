@@ -225,8 +225,6 @@ fn State.cancel_rivals(edit self, name: Str) {
   claim @has_only_canceled_since(old self, name)
 
   for other in @recoveries.all_with_key(it => it.rests_on, name).keys() {
-    invariant @has_only_canceled_since(old self, name)
-
     _ = @recoveries.update(other, rival => {
       if rival.account == name and rival.is_open() { rival.stage = :canceled }
     })
