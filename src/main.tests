@@ -171,6 +171,19 @@ test "one address can start 60 recoveries an hour" {
   })
 }
 
+test "a stranger can't use up the store by skipping under one new idempotency key after another" {
+  in_office(_ => {
+    stranger = start_recovery()
+    rows = scenarios.stored_rows().size
+    for i in 0..20 {
+      keyed = Claim { ..stranger, client: stranger.client.with_header("idempotency-key", "k{i}") }
+      expect keyed.skip("call").status() == 200
+    }
+
+    expect scenarios.stored_rows().size == rows
+  })
+}
+
 fn print_codes(account: Str = "ann") -> List<Text> {
   sheet = root().post("/accounts/{account}/backup-codes", "")
   List.filled_by(sheet.int_at("codes.size"), i => sheet.text_at("codes.{i}"))
