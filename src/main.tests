@@ -653,6 +653,27 @@ test "when the owner objects just as the claimant finishes, only one of them suc
   })
 }
 
+type ClaimantStep = skip | lose | guess | finish
+
+test "nothing that a claimant sends adds a row to the store" {
+  step = each(ClaimantStep.all)
+  in_office(office => {
+    _ = print_codes()
+    mine = if step is :finish { waiting_recovery(office) } else { start_recovery() }
+    move_clock(24h)
+    keyed = Claim { ..mine, client: mine.client.with_header("idempotency-key", "new") }
+    rows = scenarios.stored_rows().size
+    match step {
+      :skip => expect keyed.skip("call").status() == 200
+      :lose => expect keyed.client.post("/recovery/lost", `{"devices":["phone"]}`).status() == 200
+      :guess => expect keyed.give_code("wrong").status() == 422
+      :finish => expect keyed.finish().status() == 200
+    }
+
+    expect scenarios.stored_rows().size == rows
+  })
+}
+
 test "someone who has left can't recover their account, and their word no longer counts" {
   in_office(office => {
     mine = waiting_recovery(office)
