@@ -53,6 +53,7 @@ Failed attempts
 
 Recoveries
 - An account can have many at once, each with its own evidence. One address may start 60 an hour.
+- A claimant's requests ignore `Idempotency-Key`, so that a stranger can't fill the store with keys.
 - The wait begins as soon as there's enough evidence, and no more proofs are taken during it. If the
   evidence stops being enough, the wait is called off, and the next one is a whole one. A change of
   `wait_seconds` doesn't move a wait that has begun.

@@ -49,11 +49,13 @@ fn show(claimant: Claimant, request: Request) -> ClaimantView {
 
 data Skip is Json { proof: Name }
 
-fn skip(claimant: Claimant, request: Request, sent: Skip) -> Response {
-  database.write(request, claimant.caller, (state, tx) => {
+// This uses `change`, since `write` would store a reply for each idempotency key, and anyone can
+// become a claimant. It does no harm to repeat it.
+fn skip(claimant: Claimant, sent: Skip) -> ClaimantView {
+  database.change(claimant.caller, (state, tx) => {
     id = access.callers_recovery(tx)
     state.skip(id, sent.proof, tx.now)
-    http.json_of(200, views.for_claimant(state, id, tx.now))
+    views.for_claimant(state, id, tx.now)
   })
 }
 

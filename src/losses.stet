@@ -7,7 +7,7 @@ import server/verbs { Verbs }
 import ./access { Admin, Claimant, Employee }
 import ./name { Name }
 import ./state { database }
-import ./views
+import ./views { ClaimantView }
 
 pub fn add_routes(edit router: http.Router<Text>) {
   router.write("POST /recovery/lost", report_as_claimant)
@@ -18,12 +18,13 @@ pub fn add_routes(edit router: http.Router<Text>) {
 
 data Loss is Json { devices: List<Name> }
 
-fn report_as_claimant(claimant: Claimant, request: Request, loss: Loss) -> Response {
-  database.write(request, claimant.caller, (state, tx) => {
+// This uses `change` for the same reason as a claimant's `skip`.
+fn report_as_claimant(claimant: Claimant, loss: Loss) -> ClaimantView {
+  database.change(claimant.caller, (state, tx) => {
     id = access.callers_recovery(tx)
     name = state.open_recovery(id, tx.now).account
     state.report_lost(name, loss.devices, tx.now)
-    http.json_of(200, views.for_claimant(state, id, tx.now))
+    views.for_claimant(state, id, tx.now)
   })
 }
 
