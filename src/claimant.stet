@@ -6,6 +6,7 @@ import server/auth
 import server/http { Anyone, Request, Response }
 import server/rate
 import server/rules
+import server/saved_state
 import server/verbs { Verbs }
 import ./access { Claimant }
 import ./codes
@@ -52,6 +53,9 @@ data Skip is Json { proof: Name }
 // This uses `change`, since `write` would store a reply for each idempotency key, and anyone can
 // become a claimant. It does no harm to repeat it.
 fn skip(claimant: Claimant, sent: Skip) -> ClaimantView {
+  // The search for the next proof can be slow, and other writers mustn't wait for it.
+  claim before views.for_claimant(_, _, _) { saved_state.Database.change returned _ }
+
   database.change(claimant.caller, (state, tx) => {
     id = access.callers_recovery(tx)
     state.skip(id, sent.proof, tx.now)

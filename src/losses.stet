@@ -3,6 +3,7 @@
 import error
 import json { Json }
 import server/http { Request, Response }
+import server/saved_state
 import server/verbs { Verbs }
 import ./access { Admin, Claimant, Employee }
 import ./name { Name }
@@ -20,6 +21,9 @@ data Loss is Json { devices: List<Name> }
 
 // This uses `change` for the same reason as a claimant's `skip`.
 fn report_as_claimant(claimant: Claimant, loss: Loss) -> ClaimantView {
+  // The search for the next proof can be slow, and other writers mustn't wait for it.
+  claim before views.for_claimant(_, _, _) { saved_state.Database.change returned _ }
+
   database.change(claimant.caller, (state, tx) => {
     id = access.callers_recovery(tx)
     name = state.open_recovery(id, tx.now).account
