@@ -43,7 +43,7 @@ fn start(_: Anyone<Starts>, request: Request, sent: Start) -> Response {
     .with_token("token", token)
 }
 
-fn show(claimant: Claimant, request: Request) -> ClaimantView {
+pub fn show(claimant: Claimant, request: Request) -> ClaimantView {
   now = Clock.now()
   database.read(request, state => views.for_claimant(state, claimant.recovery, now))
 }
@@ -52,15 +52,15 @@ data Skip is Json { proof: Name }
 
 // This uses `change`, since `write` would store a reply for each idempotency key, and anyone can
 // become a claimant. It does no harm to repeat it.
-fn skip(claimant: Claimant, sent: Skip) -> ClaimantView {
+fn skip(claimant: Claimant, request: Request, sent: Skip) -> ClaimantView {
   // The search for the next proof can be slow, and other writers mustn't wait for it.
   claim before views.for_claimant(_, _, _) { saved_state.Database.change returned _ }
 
   database.change(claimant.caller, (state, tx) => {
-    id = access.callers_recovery(tx)
-    state.skip(id, sent.proof, tx.now)
-    views.for_claimant(state, id, tx.now)
+    state.skip(access.callers_recovery(tx), sent.proof, tx.now)
   })
+
+  show(claimant, request)
 }
 
 data Code is Json { proof: Name, code: Text }

@@ -6,6 +6,7 @@ import server/http { Request, Response }
 import server/saved_state
 import server/verbs { Verbs }
 import ./access { Admin, Claimant, Employee }
+import ./claimant
 import ./name { Name }
 import ./state { database }
 import ./views { ClaimantView }
@@ -20,16 +21,17 @@ pub fn add_routes(edit router: http.Router<Text>) {
 data Loss is Json { devices: List<Name> }
 
 // This uses `change` for the same reason as a claimant's `skip`.
-fn report_as_claimant(claimant: Claimant, loss: Loss) -> ClaimantView {
+fn report_as_claimant(by: Claimant, request: Request, loss: Loss) -> ClaimantView {
   // The search for the next proof can be slow, and other writers mustn't wait for it.
   claim before views.for_claimant(_, _, _) { saved_state.Database.change returned _ }
 
-  database.change(claimant.caller, (state, tx) => {
+  database.change(by.caller, (state, tx) => {
     id = access.callers_recovery(tx)
     name = state.open_recovery(id, tx.now).account
     state.report_lost(name, loss.devices, tx.now)
-    views.for_claimant(state, id, tx.now)
   })
+
+  claimant.show(by, request)
 }
 
 fn report_as_owner(owner: Employee, request: Request, loss: Loss) -> Response {
