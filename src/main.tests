@@ -315,6 +315,17 @@ test "a colleague who is named twice is counted on for only one proof" {
   })
 }
 
+test "a colleague can't pile up recoveries until their own token can't be revoked" {
+  in_office(office => {
+    statuses = List.filled_by(40, _ => start_recovery().vouch(office.bo, "vouch").status())
+    expect statuses == List.filled(30, 204) + List.filled(10, 429)
+
+    // Bo can still deny, and Cy's allowance is untouched.
+    expect start_recovery().vouch(office.bo, "vouch", confirmed: false).status() == 204
+    expect start_recovery().vouch(office.cy, "vouch").status() == 204
+  })
+}
+
 test "a denial adds nothing, and another proof is requested" {
   in_office(office => {
     mine = start_recovery()
