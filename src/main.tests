@@ -326,6 +326,30 @@ test "a colleague can't pile up recoveries until their own token can't be revoke
   })
 }
 
+// The busiest clerk is taken to confirm someone every two minutes, for ten hours.
+test "every kind of witness can confirm a busy day's worth of claimants, and no more" {
+  set_time_limit(5m)
+  (name, a_day) = each(("bo", 30), ("dee", 300), ("root", 300))
+  in_office(office => {
+    (witness, route, proof) = match name {
+      "bo" => (office.bo, "vouch", "vouch")
+      "dee" => (clerk("dee"), "desk-check", "visit")
+      _ => (root(), "desk-check", "visit")
+    }
+
+    for _ in 0..a_day {
+      expect witness.post("/recoveries/{start_recovery().id}/{route}", verdict(proof)).status()
+        == 204
+      wait(2m)
+    }
+
+    one_more = "/recoveries/{start_recovery().id}/{route}"
+    expect witness.post(one_more, verdict(proof)).status() == 429
+    wait(24h)
+    expect witness.post(one_more, verdict(proof)).status() == 204
+  })
+}
+
 test "a denial adds nothing, and another proof is requested" {
   in_office(office => {
     mine = start_recovery()

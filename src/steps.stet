@@ -263,6 +263,9 @@ pub fn State.report_lost(edit self, name: Str, devices: [Name], now: Moment) {
   // It voids the evidence that relied on those devices, and calls off any wait that needed it.
   claim if succeeds { @is_as_sound_as(old self, now) }
 
+  // Anyone can send one, so one that has no news mustn't go through the account's recoveries.
+  claim if (old self).lists_as_lost(name, devices) { State.reassess never called }
+
   var account = error.found(@accounts.get(name))
   for device in devices {
     // A misspelled name would otherwise leave the real device trusted.
