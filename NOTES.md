@@ -37,6 +37,8 @@ Proofs
 - One person gives at most one proof in a recovery, and none for their own account. People are told
   apart by name, so desk staff should have the same name as their account. The choice of the next
   proof counts the colleagues who are left, each once even if they're named twice.
+- In any 24 hours a colleague may send 30 confirmations, and a clerk or an administrator 300,
+  counting any that are refused. More get 429. Denials aren't limited, and a restart clears the count.
 - A policy has at most one backup-code proof, which has to name a device for its sheet. A policy
   whose proofs can't reach `strength_needed` is refused. Waits and lockouts are 1 second to 90 days.
 - Only an administrator issues backup codes. Case, dashes and spaces in a code don't matter. A code

@@ -267,6 +267,7 @@ pub fn State.report_lost(edit self, name: Str, devices: [Name], now: Moment) {
   claim if (old self).lists_as_lost(name, devices) { State.reassess never called }
 
   var account = error.found(@accounts.get(name))
+  has_news = devices.any(device => not account.lost.has(device))
   for device in devices {
     // A misspelled name would otherwise leave the real device trusted.
     if not @policy.proofs.any(proof => proof.devices.has(device)) {
@@ -275,6 +276,8 @@ pub fn State.report_lost(edit self, name: Str, devices: [Name], now: Moment) {
 
     account.lost.push_unique(device)
   }
+
+  if not has_news { return }
 
   @accounts.put(name, account)
   @reassess_around(name, now)

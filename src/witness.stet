@@ -1,6 +1,7 @@
 // The routes for those who can say who a claimant is. They get the recovery's id from the claimant
 // in person, and not from a list, where they might pick a stranger's recovery of the same account.
 import server/http { Request, Response }
+import server/rate
 import server/verbs { Verbs }
 import ./access { Desk, Employee }
 import ./recovery { Verdict }
@@ -11,7 +12,13 @@ pub fn add_routes(edit router: http.Router<Text>) {
   router.write("POST /recoveries/:id/desk-check", desk_check)
 }
 
+// A loss, a revocation or a new policy goes through all the recoveries that it may void, in one
+// change. These limits keep a witness from confirming so many that it runs out of time.
+const vouches = rate.Rate { name: "vouches", n: 30, per: 24h }
+const desk_checks = rate.Rate { name: "desk_checks", n: 300, per: 24h }
+
 fn vouch(colleague: Employee, request: Request, id: Str, verdict: Verdict) -> Response {
+  if verdict.confirmed { rate.enforce(vouches, colleague.name) }
   database.write(request, colleague.caller, (state, tx) => {
     state.testify(id, access.colleague_calling(state, tx), verdict, tx.now)
     http.empty(204)
@@ -19,6 +26,7 @@ fn vouch(colleague: Employee, request: Request, id: Str, verdict: Verdict) -> Re
 }
 
 fn desk_check(desk: Desk, request: Request, id: Str, verdict: Verdict) -> Response {
+  if verdict.confirmed { rate.enforce(desk_checks, desk.caller.id) }
   database.write(request, desk.caller, (state, tx) => {
     state.testify(id, access.clerk_calling(tx), verdict, tx.now)
     http.empty(204)
