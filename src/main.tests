@@ -44,6 +44,20 @@ test "an administrator creates each account once, and its token isn't stored" {
   })
 }
 
+// Whether the server refuses to start with this name in this setting, and says which setting it is.
+fn expect_refused_staff(setting: Str, name: Str) {
+  other = if setting == "ADMIN_TOKENS" { "DESK_TOKENS" } else { "ADMIN_TOKENS" }
+  settings = ["{setting}={name}:{desk_token("x")}", "{other}=root:{admin_token}"]
+  scenarios.run(main, autostart: false, settings: [settings[0], settings[1]], scene: () => {
+    ended = scenarios.run_command("")
+    expect ended.exit_code == 2 and ended.stderr.contains(setting)
+  })
+}
+
+test "a clerk can't be called Ann, and so confirm a recovery of ann's own account" {
+  expect_refused_staff("DESK_TOKENS", "Ann")
+}
+
 const policy = """
   \{"strength_needed":100,"wait_seconds":86400,"max_failures":3,"lockout_seconds":3600,"proofs":[
     \{"name":"code","method":"backup_code","strength":60,"devices":["sheet"]},
