@@ -58,6 +58,11 @@ test "a clerk can't be called Ann, and so confirm a recovery of ann's own accoun
   expect_refused_staff("DESK_TOKENS", "Ann")
 }
 
+test "no member of staff has a name that their account couldn't have" {
+  name = each("ANN", "ann lee", "ann+desk", "-ann", "änn")
+  expect_refused_staff(each("ADMIN_TOKENS", "DESK_TOKENS"), name)
+}
+
 const policy = """
   \{"strength_needed":100,"wait_seconds":86400,"max_failures":3,"lockout_seconds":3600,"proofs":[
     \{"name":"code","method":"backup_code","strength":60,"devices":["sheet"]},
