@@ -7,6 +7,7 @@ import server/config
 import server/http { SignedIn }
 import server/saved_state { Tx }
 import server/verbs { NoDatabase }
+import ./name { Name }
 import ./recovery { Witness }
 import ./roles
 import ./state { State, database }
@@ -15,13 +16,19 @@ pub data StaffTokens { admins: config.Tokens, desk: config.Tokens }
 
 pub fn staff_tokens_from_env() -> StaffTokens {
   StaffTokens {
-    admins: config.tokens_from_env("ADMIN_TOKENS"),
-    desk: if settings.has("DESK_TOKENS") {
-      config.tokens_from_env("DESK_TOKENS")
-    } else {
-      config.empty_tokens()
-    },
+    admins: staff_in("ADMIN_TOKENS"),
+    desk: if settings.has("DESK_TOKENS") { staff_in("DESK_TOKENS") } else { config.empty_tokens() },
   }
+}
+
+// People are told apart by name, so a clerk called "Ann" would pass for someone other than "ann".
+fn staff_in(setting: Literal) -> config.Tokens {
+  tokens = config.tokens_from_env(setting)
+  if tokens.names().any(person => Name.of(person) is none) {
+    fail settings.invalid(setting, "spell each name as an account's, with a-z, 0-9 and -_.@")
+  }
+
+  tokens
 }
 
 pub fn sign_in(staff: StaffTokens, request: http.SignInRequest) -> auth.SignIn<Text> {
