@@ -110,6 +110,15 @@ test "only an administrator marks a device as found" {
   expect broken_rule(before, state => state.edit_ann(it => it.lost = [])).contains("as found")
 }
 
+// The job that removes expired recoveries hasn't run yet, so this can't be shown in a scene.
+test "a loss that's reported while the clock is wrongly ahead still voids the evidence" {
+  var state = office()
+  expect state.try_code("r", "code", "c1", start)
+  state.report_lost("ann", ["sheet"], start + 1h + lifetime)
+  state.edit_ann(it => it.lost = [])
+  expect state.finish("r", "new", start + 1h) fails error.Error { status: 409, .. }
+}
+
 type Flaw =
   | too_early
   | expired
