@@ -169,7 +169,7 @@ pub State is saved_state.Stored {
     // Nothing lost counts, and a wait lasts only while the evidence is enough. This is also about
     // rows that the change didn't touch, so it's only proved, and never runs.
     if not tx.skips_proof {
-      proved require after.is_as_sound_as(before, tx.now)
+      proved require after.is_as_sound_as(before)
     }
   }
 }

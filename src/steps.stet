@@ -261,7 +261,7 @@ pub fn State.report_lost(edit self, name: Str, devices: [Name], now: Moment) {
     })
 
   // It voids the evidence that relied on those devices, and calls off any wait that needed it.
-  claim if succeeds { @is_as_sound_as(old self, now) }
+  claim if succeeds { @is_as_sound_as(old self) }
 
   // Anyone can send one, so one that has no news mustn't go through the account's recoveries.
   claim if (old self).lists_as_lost(name, devices) { State.reassess never called }
@@ -322,11 +322,11 @@ fn State.reassess_around(edit self, name: Str, now: Moment) {
 // Void evidence is dropped for good. If it were only ignored, marking a phone as found would bring
 // back what a thief had done with it.
 fn State.reassess(edit self, ids: [Text], now: Moment) {
-  claim @is_as_sound_as(old self, now) and every id in ids { @is_sound(id, now) }
+  claim @is_as_sound_as(old self) and every id in ids { @is_sound(id) }
   claim @is_only_reassessed_since(old self, now)
 
   for done, id in ids {
-    invariant @is_as_sound_as(old self, now) and every i in 0..done { @is_sound(ids[i], now) }
+    invariant @is_as_sound_as(old self) and every i in 0..done { @is_sound(ids[i]) }
     invariant @is_only_reassessed_since(old self, now)
 
     var recovery = @recoveries.get(id) else panic("an index has only rows that exist")

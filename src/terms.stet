@@ -71,11 +71,11 @@ spec fn State.lists_as_lost(self, name: Str, devices: [Name]) -> Bool {
   @accounts.row(name) is some(account) and every device in devices { account.lost.has(device) }
 }
 
-// If the recovery is under way, none of its evidence relies on a lost device, and it's waiting
-// exactly when that evidence is enough.
-spec fn State.is_sound(self, id: Str, now: Moment) -> Bool {
+// If the recovery is open, none of its evidence relies on a lost device, and it's waiting exactly
+// when that evidence is enough. One that has expired is no exception, since the clock may go back.
+spec fn State.is_sound(self, id: Str) -> Bool {
   recovery = @recoveries.row(id) else return true
-  if now >= recovery.expires or not recovery.is_open() { return true }
+  if not recovery.is_open() { return true }
   account = @accounts.row(recovery.account) else return false
   if account.is_closed { return true }
   (every item in recovery.evidence {
@@ -85,9 +85,9 @@ spec fn State.is_sound(self, id: Str, now: Moment) -> Bool {
       == (weighing.best_total(recovery.evidence.map(item => item.proof)) >= @policy.strength_needed)
 }
 
-spec fn State.is_as_sound_as(self, earlier: State, now: Moment) -> Bool {
+spec fn State.is_as_sound_as(self, earlier: State) -> Bool {
   every id: Text {
-    if earlier.is_sound(id, now) { @is_sound(id, now) }
+    if earlier.is_sound(id) { @is_sound(id) }
   }
 }
 
