@@ -9,7 +9,7 @@ pub fn State.recovery(self, id: Str, now: Moment) -> Recovery {
 
 // A recovery that isn't live is treated as if it had already been removed.
 pub fn State.is_live(self, recovery: Recovery, now: Moment) -> Bool {
-  now < recovery.expires and not @account(recovery.account).is_closed
+  not @account(recovery.account).is_closed and now < recovery.expires
 }
 
 pub fn State.open_recovery(self, id: Str, now: Moment) -> Recovery {
@@ -330,9 +330,11 @@ fn State.reassess(edit self, ids: [Text], now: Moment) {
     invariant @is_only_reassessed_since(old self, now)
 
     var recovery = @recoveries.get(id) else panic("an index has only rows that exist")
-    if not @is_live(recovery, now) { continue }
 
-    recovery.evidence = recovery.evidence.filter(item => @still_counts(item, recovery.account))
+    // One that has expired keeps nothing, so that no wait begins and brings it back.
+    is_live = @is_live(recovery, now)
+    recovery.evidence =
+      recovery.evidence.filter(item => is_live and @still_counts(item, recovery.account))
     @advance(id, recovery, now)
   }
 }
