@@ -166,6 +166,15 @@ pub State is saved_state.Stored {
       own is not some(id) or is_within_reach(before, after, id),
     )
 
+    // Whoever could name a colleague, or make an account to be one, could vouch for themselves.
+    same_people =
+      accounts.all_changes(before.accounts, (_, was, row) => { was?.colleagues == row?.colleagues })
+
+    tx.guard_rule(
+      "only an administrator makes an account, or names its colleagues",
+      by_admin or same_people,
+    )
+
     // Nothing lost counts, and a wait lasts only while the evidence is enough. This is also about
     // rows that the change didn't touch, so it's only proved, and never runs.
     if not tx.skips_proof {

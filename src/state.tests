@@ -119,6 +119,20 @@ test "a loss that's reported while the clock is wrongly ahead still voids the ev
   expect state.finish("r", "new", start + 1h) fails error.Error { status: 409, .. }
 }
 
+test "only an administrator makes an account, or names its colleagues" {
+  makes_account = each(true, false)
+  role = each(roles.not_staff, roles.desk, roles.admin)
+  rule = broken_rule(office(), state => {
+    if makes_account {
+      state.accounts.insert("cy", Account { token: none })
+    } else {
+      state.set_colleagues("bo", ["ann"], start)
+    }
+  }, role)
+
+  expect if role == roles.admin { rule == "" } else { rule.contains("names its colleagues") }
+}
+
 type Flaw =
   | too_early
   | expired
