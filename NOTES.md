@@ -7,7 +7,18 @@
 - **Whose report of a loss is believed?** Anyone's, even a claimant's who has proved nothing, and
   for the whole account. Otherwise a thief could go on using a phone that its owner has reported.
   The price is that a stranger can disable an account's proofs that rely on devices, until an
-  administrator marks the devices found.
+  administrator marks the devices found. That also voids the real owner's evidence, and can be
+  repeated. The alternative is to apply an unproved claimant's report only to their own recovery.
+- **May a stranger lock the backup codes?** Yes, and for good, by one wrong code after each lockout.
+  The alternative is to count wrong codes but accept a right one, since they're too long to guess.
+- **Does a loss follow a device that's renamed in the policy?** No. It goes by name, so renaming a
+  lost sheet's device makes its codes work again, as does marking it found without a new sheet. The
+  alternative is to destroy the codes at the report, which would let a stranger destroy them.
+- **Does a colleague's word count after they report their own phone lost?** Yes, until an
+  administrator revokes their token, which may be on that phone. The alternative is to refuse it,
+  which would let a stranger silence anyone's colleagues.
+- **Does a desk check end with its clerk's token?** No, unlike a colleague's word. The alternative
+  is to void it when the server starts without that clerk, even one who left on good terms.
 - **Does sharing a device carry along a chain?** No. If A needs the phone, C the laptop and B both,
   then A and C count together, and B counts with neither.
 - **Are account names secret?** No. Starting a recovery tells anyone whether an account exists, and
@@ -15,7 +26,9 @@
 - **Does the desk have enough staff?** The choice of the next proof assumes so, since one person
   gives only one proof and the stored data doesn't list the staff. If a way in takes more desk
   proofs than there are clerks and administrators, a claimant can still be led along it, in spite of
-  rule 7.
+  rule 7. With one administrator and no clerk, any way in that takes two desk proofs is such a dead
+  end, and the claimant has to skip one or start over. The alternative is to count the names in the
+  settings as colleagues are counted, allowing for people who are both.
 
 ## Rules that must always hold
 1. Nobody gets a new token for my account without enough independent evidence. Two proofs that rely
