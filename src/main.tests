@@ -16,10 +16,17 @@ const admin_token = "an-admin-token-for-the-tests"
 
 fn desk_token(clerk: Str) -> Text { "a-desk-token-for-{clerk}" }
 
-fn with_server(scene: fn()) {
-  clerks = ["dee", "eve", "ann", "bo"].map(name => "{name}:{desk_token(name)}").join(",")
-  scenarios.run(main, settings: ["ADMIN_TOKENS=root:{admin_token}", "DESK_TOKENS={clerks}"], scene)
+fn desk_setting(clerks: [Str]) -> Text {
+  "DESK_TOKENS={clerks.map(name => "{name}:{desk_token(name)}").join(",")}"
 }
+
+// The staff are the administrator `root`, and these clerks.
+fn with_clerks(clerks: [Str], scene: fn()) {
+  (admins, desk) = ("ADMIN_TOKENS=root:{admin_token}", desk_setting(clerks))
+  scenarios.run(main, settings: if clerks.is_empty() { [admins] } else { [admins, desk] }, scene)
+}
+
+fn with_server(scene: fn()) { with_clerks(["dee", "eve", "ann", "bo"], scene) }
 
 fn holding(name: Str, token: Str) -> TestClient {
   as_user(name).with_header("authorization", "Bearer {token}")
@@ -851,6 +858,90 @@ test "a skipped proof is still requested after a restart, and isn't skipped in a
 
     second = start_recovery().view()
     expect second.text_at("next.name") == "code" and skipped_in(second) == ""
+  })
+}
+
+fn policy_needing_90() -> Text {
+  readme_policy.replace(`"strength_needed":100`, `"strength_needed":90`)
+}
+
+// Ann has a sheet of codes, and Bo is her only colleague.
+data SmallOffice { ann: TestClient, bo: TestClient, sheet: List<Text> }
+
+fn in_small_office(clerks: [Str], scene: fn(SmallOffice)) {
+  with_clerks(clerks, () => {
+    expect root().put("/policy", policy_needing_90()).status() == 200
+    office = SmallOffice { ann: hire("ann"), bo: hire("bo"), sheet: print_codes() }
+    expect set_colleagues("ann", ["bo"]).status() == 200
+    scene(office)
+  })
+}
+
+fn start_without_sheet() -> Claim {
+  claim_from(anonymous().post("/recoveries", `{"account":"ann","lost":["code-sheet"]}`))
+}
+
+fn Claim.root_checks(self, proof: Str, confirmed: Bool = true) -> Reply {
+  root().post("/recoveries/{@id}/desk-check", verdict(proof, confirmed))
+}
+
+test "the only person at the desk isn't spent on a proof that leads nowhere" {
+  // Neither the owner nor a second listing of the administrator is another person to ask.
+  clerks = each<List<Str>>([], ["ann"], ["root"])
+  in_small_office(clerks, office => {
+    mine = start_without_sheet()
+    expect mine.view().text_at("next.name") == "video"
+    expect mine.vouch(office.bo, "video").status() == 204
+    expect mine.view().text_at("next.name") == "visit"
+    expect mine.root_checks("visit").status() == 204
+    expect mine.status() == "waiting" and mine.view().int_at("strength") == 90
+  })
+}
+
+test "with a second person at the desk, a way in may take two desk proofs" {
+  in_small_office(["dee"], _ => {
+    expect start_without_sheet().view().text_at("next.name") == "call"
+  })
+}
+
+test "a desk proof that nobody is left to give isn't set up, until there's another clerk" {
+  in_small_office([], _ => {
+    mine = start_without_sheet()
+    expect mine.root_checks("call").status() == 204
+    stuck = mine.view()
+    expect stuck.json_at("next") == "null"
+    expect stuck.text_at("proofs.3.status") == "not_set_up"
+    expect stuck.text_at("proofs.2.status") == "available"
+    for confirmed in [true, false] {
+      expect refusal(mine.root_checks("visit", confirmed)) == "409 not_set_up"
+    }
+
+    start([desk_setting(["dee"])])
+    expect mine.view().text_at("proofs.3.status") == "available"
+    expect mine.view().text_at("next.name") == "visit"
+  })
+}
+
+const three_people_policy = """
+  \{"strength_needed":3,"wait_seconds":2,"proofs":[
+    \{"name":"d1","method":"desk","strength":1,"devices":[]},
+    \{"name":"d2","method":"desk","strength":1,"devices":[]},
+    \{"name":"c1","method":"colleague","strength":1,"devices":[]}]}
+  """
+
+test "a colleague who is also a clerk is counted on for only one proof" {
+  in_small_office(["bo"], _ => {
+    expect root().put("/policy", three_people_policy).status() == 200
+    mine = start_recovery()
+    for i in 0..3 {
+      expect mine.view().text_at("proofs.{i}.status") == "available"
+    }
+
+    expect mine.view().json_at("next") == "null"
+
+    _ = hire("cy")
+    expect set_colleagues("ann", ["bo", "cy"]).status() == 200
+    expect mine.view().text_at("next.name") == "d1"
   })
 }
 
