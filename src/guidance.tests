@@ -9,12 +9,20 @@ type Device = phone | laptop | sheet
 type SmallStrength = Int where 1 <= it <= 4
 type SmallNeed = Int where 3 <= it <= 9
 type Person = bo | cy | di
-type Named = List<Person> where it.size <= 3  // An administrator may repeat a name.
+type Named = List<Person> where it.size <= 3   // An administrator may repeat a name.
+type Clerk = root | dee | eve | ann | bo | cy  // The last three are the owner and her colleagues.
+type Listed = List<Clerk> where it.size <= 4   // The settings may repeat a name too.
 type Position = Int where 0 <= it < 5
 
 data Sketch { method: Method, strength: SmallStrength, devices: (Device?, Device?) }
 
-data Office { sketches: [Sketch; 5], needed: SmallNeed, colleagues: Named, has_codes: Bool }
+data Office {
+  sketches: [Sketch; 5],
+  needed: SmallNeed,
+  colleagues: Named,
+  staff: Listed,
+  has_codes: Bool,
+}
 
 type Step =
   | skip(Position)
@@ -46,7 +54,7 @@ fn Office.proofs(self) -> List<Proof> {
 }
 
 // Ann's recovery, which is called "r".
-data Trial { state: State, now: Moment, skipped: List<Text> = [] }
+data Trial { state: State, staff: List<Text>, now: Moment, skipped: List<Text> = [] }
 
 fn Office.start(self) -> Trial {
   now = Moment.epoch()
@@ -70,29 +78,36 @@ fn Office.start(self) -> Trial {
 
   state.set_colleagues("ann", @colleagues.map(person => person.name), now)
   state.start_recovery("r", "ann", "r", now)
-  Trial { state, now }
+  Trial { state, staff: @staff.map(clerk => clerk.name), now }
 }
 
 fn Trial.recovery(self) -> Recovery { @state.recovery("r", @now) }
 fn Trial.next(self) -> Proof? { next_proof(@state, @recovery(), @now) }
 
-// Returns whether anyone's verdict on the proof is accepted. The desk has a clerk for each proof.
-fn Trial.testify(edit self, proof: Proof, confirmed: Bool) -> Bool {
+// Returns what comes of each person's verdict on the proof, for those whose verdict is accepted.
+fn Trial.after_verdicts(self, proof: Proof, confirmed: Bool) -> List<Trial> {
   verdict = Verdict { account: "ann", proof: proof.name, confirmed }
   colleagues = Person.all.map(person => Witness.colleague(person.name, person.name))
-  for witness in colleagues + [Witness.desk("clerk for {proof.name}")] {
-    @state.testify("r", witness, verdict, @now) catch _ { continue }
-    return true
-  }
-
-  false
+  (colleagues + @staff.map(clerk => Witness.desk(clerk))).filter_map(witness => {
+    var trial = copy self
+    trial.state.testify("r", witness, verdict, @now) catch _ { return none }
+    some(trial)
+  })
 }
 
-// Returns whether the proof is accepted.
+// Returns what comes of each way to give the proof. There are none if it wouldn't be accepted.
+fn Trial.after_giving(self, proof: Proof) -> List<Trial> {
+  if proof.method is not :backup_code { return @after_verdicts(proof, true) }
+  var trial = copy self
+  code = @state.account("ann").unused_codes.first() else "wrong"
+  is_right = trial.state.try_code("r", proof.name, code, @now) catch _ { false }
+  if is_right { [trial] } else { [] }
+}
+
+// Has the first person who can give the proof do so, and returns whether anyone could.
 fn Trial.give(edit self, proof: Proof) -> Bool {
-  if proof.method is not :backup_code { return @testify(proof, true) }
-  code = copy (@state.account("ann").unused_codes.first() else "wrong")
-  @state.try_code("r", proof.name, code, @now) catch _ { false }
+  self = copy @after_giving(proof).first() else return false
+  true
 }
 
 fn Trial.skip(edit self, proof: Proof) {
@@ -101,7 +116,8 @@ fn Trial.skip(edit self, proof: Proof) {
 }
 
 fn Trial.deny(edit self, proof: Proof) {
-  if @testify(proof, false) { @skipped.push(proof.name) }
+  self = copy @after_verdicts(proof, false).first() else return
+  @skipped.push(proof.name)
 }
 
 fn Trial.take_step(edit self, step: Step) {
@@ -133,10 +149,12 @@ fn independent_subsets(proofs: [Proof]) -> List<List<Proof>> {
   })
 }
 
+// Tries every way to share the proofs out among the people.
 fn Trial.would_accept(self, proofs: [Proof]) -> Bool {
   var trial = copy self
   trial.state.policy.strength_needed = 1000  // so that no wait begins before the last is given
-  proofs.all(proof => trial.give(proof))
+  first = proofs.first() else return true
+  trial.after_giving(first).any(after => after.would_accept(proofs[1..]))
 }
 
 // Each way in is the proofs that are still to be given, of some independent ones that are enough.
@@ -149,6 +167,9 @@ fn Trial.ways_in(self) -> List<List<Proof>> {
     .map(subset => subset.filter(proof => not recovery.passed().has(proof)))
     .filter(to_give => @would_accept(to_give))
 }
+
+fn Trial.is_waiting(self) -> Bool { @recovery().stage is :waiting(_) }
+fn Trial.can_get_in(self) -> Bool { @is_waiting() or not @ways_in().is_empty() }
 
 // Of the proofs on these ways, it's the first in the policy of those that add the most.
 fn Trial.usual_choice(self, ways: [List<Proof>]) -> Proof? {
@@ -192,11 +213,14 @@ test "whatever has happened, a claimant who can get in is asked for a proof that
     trial.check_next()
   }
 
-  can_get_in = trial.recovery().stage is :waiting(_) or not trial.ways_in().is_empty()
+  // Someone can give each proof that's requested, and leave enough people for the rest.
+  can_get_in = trial.can_get_in()
   while trial.next() is some(proof) {
-    expect trial.give(proof)
+    var outcomes = trial.after_giving(proof)
+    outcomes.retain(after => after.can_get_in())
+    trial = outcomes.pop() else panic("the proof that was requested is a dead end")
     trial.check_next()
   }
 
-  expect (trial.recovery().stage is :waiting(_)) == can_get_in
+  expect trial.is_waiting() == can_get_in
 }
