@@ -23,12 +23,6 @@
   then A and C count together, and B counts with neither.
 - **Are account names secret?** No. Starting a recovery tells anyone whether an account exists, and
   which of its proofs are available.
-- **Does the desk have enough staff?** The choice of the next proof assumes so, since one person
-  gives only one proof and the stored data doesn't list the staff. If a way in takes more desk
-  proofs than there are clerks and administrators, a claimant can still be led along it, in spite of
-  rule 7. With one administrator and no clerk, any way in that takes two desk proofs is such a dead
-  end, and the claimant has to skip one or start over. The alternative is to count the names in the
-  settings as colleagues are counted, allowing for people who are both.
 
 ## Rules that must always hold
 1. Nobody gets a new token for my account without enough independent evidence. Two proofs that rely
@@ -41,6 +35,7 @@
 7. While the proofs that would be accepted from me now can get me back in, I'm asked for one that
    leads there, whatever I skipped or was denied.
 8. I'm asked again for a skipped or denied proof only when I can't get in without one of those.
+9. I'm only asked for a proof if there are enough people to see me the rest of the way in.
 
 ## Other rules
 Proofs
@@ -49,7 +44,9 @@ Proofs
 - A skip goes by the proof's name, so it outlasts a change to that proof in the policy.
 - One person gives at most one proof in a recovery, and none for their own account. People are told
   apart by name, so desk staff should have the same name as their account. The choice of the next
-  proof counts the colleagues who are left, each once even if they're named twice.
+  proof counts the colleagues and staff who are left, each once even if they're listed twice or are
+  both. It ignores their daily limits. Someone who is both may give either kind of proof, even if
+  the way in needed them for the other.
 - In any 24 hours a colleague may send 30 confirmations, and a clerk or an administrator 300,
   counting any that are refused. More get 429. Denials aren't limited, and a restart clears the count.
 - A policy has at most one backup-code proof, which has to name a device for its sheet. A policy

@@ -9,7 +9,7 @@ import server/saved_state { Tx }
 import server/verbs { NoDatabase }
 import ./name { Name }
 import ./recovery { Witness }
-import ./roles
+import ./roles { Staff }
 import ./state { State, database }
 
 pub data StaffTokens { admins: config.Tokens, desk: config.Tokens }
@@ -21,6 +21,10 @@ pub fn staff_tokens_from_env() -> StaffTokens {
   }
 }
 
+pub fn StaffTokens.staff(self) -> Staff { Staff { names: Set.of(@admins.names() + @desk.names()) } }
+
+pub fn staff() -> Frozen<Staff> { settings.Given<Staff>.get() }
+
 // People are told apart by name, so a clerk called "Ann" would pass for someone other than "ann".
 fn staff_in(setting: Literal) -> config.Tokens {
   tokens = config.tokens_from_env(setting)
@@ -31,7 +35,7 @@ fn staff_in(setting: Literal) -> config.Tokens {
   tokens
 }
 
-pub fn sign_in(staff: StaffTokens, request: http.SignInRequest) -> auth.SignIn<Text> {
+pub fn sign_in(tokens: StaffTokens, request: http.SignInRequest) -> auth.SignIn<Text> {
   // Only a token from the settings makes anyone staff. The rest are whoever `holder_of` says.
   claim if result is :known(caller) {
     if caller.role == roles.not_staff {
@@ -41,11 +45,11 @@ pub fn sign_in(staff: StaffTokens, request: http.SignInRequest) -> auth.SignIn<T
     }
   }
 
-  if auth.verify_token(request.bearer(), staff.admins) is some(proof) {
+  if auth.verify_token(request.bearer(), tokens.admins) is some(proof) {
     return auth.by_proof(proof, roles.admin)
   }
 
-  if auth.verify_token(request.bearer(), staff.desk) is some(proof) {
+  if auth.verify_token(request.bearer(), tokens.desk) is some(proof) {
     return auth.by_proof(proof, roles.desk)
   }
 

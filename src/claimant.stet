@@ -38,14 +38,14 @@ fn start(_: Anyone<Starts>, request: Request, sent: Start) -> Response {
       id = tx.new_id()
       state.report_lost(sent.account, sent.lost, tx.now)
       state.start_recovery(id, sent.account, codec.hex(token.hash), tx.now)
-      http.json_of(201, views.for_claimant(state, id, tx.now))
+      http.json_of(201, views.for_claimant(state, access.staff(), id, tx.now))
     })
     .with_token("token", token)
 }
 
 pub fn show(claimant: Claimant, request: Request) -> ClaimantView {
   now = Clock.now()
-  database.read(request, state => views.for_claimant(state, claimant.recovery, now))
+  database.read(request, state => views.for_claimant(state, access.staff(), claimant.recovery, now))
 }
 
 data Skip is Json { proof: Name }
@@ -54,7 +54,7 @@ data Skip is Json { proof: Name }
 // become a claimant. It does no harm to repeat it.
 fn skip(claimant: Claimant, request: Request, sent: Skip) -> ClaimantView {
   // The search for the next proof can be slow, and other writers mustn't wait for it.
-  claim before views.for_claimant(_, _, _) { saved_state.Database.change returned _ }
+  claim before views.for_claimant(_, _, _, _) { saved_state.Database.change returned _ }
 
   database.change(claimant.caller, (state, tx) => {
     state.skip(access.callers_recovery(tx), sent.proof, tx.now)
@@ -73,8 +73,8 @@ fn give_code(claimant: Claimant, sent: Code) -> ClaimantView {
     claim if State.try_code returned false { succeeds }
 
     id = access.callers_recovery(tx)
-    if not state.try_code(id, sent.proof, code, tx.now) { return none }
-    some(views.for_claimant(state, id, tx.now))
+    if not state.try_code(access.staff(), id, sent.proof, code, tx.now) { return none }
+    some(views.for_claimant(state, access.staff(), id, tx.now))
   }) else fail error.new(422, "That code is wrong, or has been used.", code: "wrong_code")
 }
 

@@ -2,23 +2,30 @@
 part ways_in
 
 import json { Json }
-import ./policy { Proof }
+import ./policy { Method, Proof }
 import ./recovery { Recovery }
+import ./roles { Staff }
 import ./state { State }
-import ./weighing
+import ./weighing { Spare }
 
 pub type Availability =
   | available
   | passed
   | lost
   | locked
-  | not_set_up  // The account has no code, or no colleague, left to give it with.
+  | not_set_up  // There's no code, no colleague or nobody at the desk left to give it.
 
 pub Availability is Json
 
-pub fn availability(state: State, recovery: Recovery, proof: Proof, now: Moment) -> Availability {
+pub fn availability(
+  state: State,
+  staff: Staff,
+  recovery: Recovery,
+  proof: Proof,
+  now: Moment,
+) -> Availability {
   claim if state.policy.proofs.has(proof) {
-    (result is :available) == can_be_given(state, recovery, proof, now)
+    (result is :available) == can_be_given(state, staff, recovery, proof, now)
   }
 
   if recovery.passed().has(proof) { return :passed }
@@ -30,20 +37,52 @@ pub fn availability(state: State, recovery: Recovery, proof: Proof, now: Moment)
   is_set_up = match proof.method {
     :backup_code => not account.unused_codes.is_empty()
     :colleague => spare_colleagues(state, recovery) > 0
-    :desk => true
+    :desk => spare_staff(staff, recovery) > 0
   }
 
   if is_set_up { :available } else { :not_set_up }
 }
 
+fn can_vouch(state: State, recovery: Recovery, colleague: Str) -> Bool {
+  state.account(colleague).token is not none and not recovery.has_witness(colleague)
+}
+
+fn can_check(recovery: Recovery, clerk: Str) -> Bool {
+  clerk != recovery.account and not recovery.has_witness(clerk)
+}
+
 // The account's list may name someone twice, but they can still give only one proof.
 fn spare_colleagues(state: State, recovery: Recovery) -> Size {
   claim if result > 0 { has_spare_colleague(state, recovery) }
-  claim result == spare_count(state, recovery)
+  claim result == colleagues_left(state, recovery)
 
-  Set.of(state.account(recovery.account).colleagues).keys().count(name => {
-    state.account(name).token is not none and not recovery.has_witness(name)
+  Set.of(state.account(recovery.account).colleagues)
+    .keys()
+    .count(name => can_vouch(state, recovery, name))
+}
+
+fn spare_staff(staff: Staff, recovery: Recovery) -> Size {
+  claim if result > 0 { has_spare_staff(staff, recovery) }
+  claim result == staff_left(staff, recovery)
+
+  staff.names.keys().count(name => can_check(recovery, name))
+}
+
+fn spare_people(state: State, staff: Staff, recovery: Recovery) -> Spare {
+  claim result.colleagues == colleagues_left(state, recovery)
+  claim result.staff == staff_left(staff, recovery)
+  claim result.people == result.colleagues + result.staff - left_as_both(state, staff, recovery)
+
+  (colleagues, clerks) = (spare_colleagues(state, recovery), spare_staff(staff, recovery))
+  both = Set.of(state.account(recovery.account).colleagues).keys().count(name => {
+    can_vouch(state, recovery, name) and staff.names.has(name) and can_check(recovery, name)
   })
+
+  Spare { colleagues, staff: clerks, people: colleagues + clerks - both }
+}
+
+spec fn has_spare_staff(staff: Staff, recovery: Recovery) -> Bool {
+  any name in staff.names.keys() { name != recovery.account and not recovery.has_witness(name) }
 }
 
 spec fn has_spare_colleague(state: State, recovery: Recovery) -> Bool {
@@ -54,7 +93,7 @@ spec fn has_spare_colleague(state: State, recovery: Recovery) -> Bool {
 
 // A skipped or denied proof would still be accepted, so it's passed over only while there's a way
 // in without any of those.
-pub fn next_proof(state: State, recovery: Recovery, now: Moment) -> Proof? {
+pub fn next_proof(state: State, staff: Staff, recovery: Recovery, now: Moment) -> Proof? {
   // However much was skipped, a proof that has passed, or is lost or locked, is never requested.
   claim if result is some(proof) {
     account = state.account(recovery.account)
@@ -64,31 +103,33 @@ pub fn next_proof(state: State, recovery: Recovery, now: Moment) -> Proof? {
       and every device in proof.devices { not account.lost.has(device) }
   }
 
-  // Nor is one that the account has no code or no colleague for.
+  // Nor is one that there's no code, no colleague or nobody at the desk for.
   claim if result is some(proof) {
     account = state.account(recovery.account)
     match proof.method {
       :backup_code => account.unused_codes.size > 0
       :colleague => has_spare_colleague(state, recovery)
-      :desk => true
+      :desk => has_spare_staff(staff, recovery)
     }
   }
 
   // Whoever has a way in is asked for a proof, and what they're asked for is part of a way in.
   claim if result is none and recovery.stage is :gathering {
     every way: List<Proof> {
-      not (is_way_in(state, recovery, way, now) and has_more_to_give(recovery, way))
+      not (is_way_in(state, staff, recovery, way, now) and has_more_to_give(recovery, way))
     }
   }
 
   claim if result is some(proof) {
-    any way: List<Proof> { is_way_in(state, recovery, way, now) and way.has(proof) }
+    any way: List<Proof> {
+      is_way_in(state, staff, recovery, way, now) and way.has(proof)
+    }
   }
 
   // They're asked again for a skipped or denied proof only if every way in takes one of those.
   claim if result is some(proof) and recovery.skipped.has(proof.name) {
     every way: List<Proof> {
-      if is_way_in(state, recovery, way, now) and has_more_to_give(recovery, way) {
+      if is_way_in(state, staff, recovery, way, now) and has_more_to_give(recovery, way) {
         takes_a_skipped_proof(recovery, way)
       }
     }
@@ -96,35 +137,38 @@ pub fn next_proof(state: State, recovery: Recovery, now: Moment) -> Proof? {
 
   if recovery.stage is not :gathering { return none }
 
-  available =
-    state.policy.proofs.filter(proof => availability(state, recovery, proof, now) is :available)
+  available = state.policy.proofs.filter(
+    proof => availability(state, staff, recovery, proof, now) is :available
+  )
 
   preferred = available.filter(proof => not recovery.has_skipped(proof))
 
   // With nothing left out, a second search would only repeat the first, which can be slow.
   if preferred.size == available.size {
-    return choose_among(available, state, recovery, proof_only(now))
+    return choose_among(available, state, staff, recovery, proof_only(now))
   }
 
-  choose_among(preferred, state, recovery, proof_only(now))
-    else choose_among(available, state, recovery, proof_only(now))
+  choose_among(preferred, state, staff, recovery, proof_only(now))
+    else choose_among(available, state, staff, recovery, proof_only(now))
 }
 
 fn choose_among(
   candidates: [Proof],
   state: State,
+  staff: Staff,
   recovery: Recovery,
   now: ProofOnly<Moment>,
 ) -> Proof? {
-  proved require every proof in candidates { can_be_given(state, recovery, proof, now) }
+  proved require every proof in candidates { can_be_given(state, staff, recovery, proof, now) }
   claim if result is some(proof) {
-    candidates.has(proof)
-      and any way: List<Proof> { is_way_in(state, recovery, way, now) and way.has(proof) }
+    candidates.has(proof) and any way: List<Proof> {
+      is_way_in(state, staff, recovery, way, now) and way.has(proof)
+    }
   }
 
   claim if result is none {
     every way: List<Proof> {
-      if is_way_in(state, recovery, way, now) and has_more_to_give(recovery, way) {
+      if is_way_in(state, staff, recovery, way, now) and has_more_to_give(recovery, way) {
         any proof in way {
           not has_passed(recovery, proof) and not candidates.has(proof)
         }
@@ -135,13 +179,17 @@ fn choose_among(
   options = weighing.Options {
     passed: recovery.passed(),
     available: candidates,
-    spare_colleagues: spare_colleagues(state, recovery),
+    spare: spare_people(state, staff, recovery),
   }
 
   prove every proof: Proof { options.passed.has(proof) == has_passed(recovery, proof) }
   prove every way: List<Proof> {
-    way.sum(proof => options.colleagues_for(proof))
-      == way.count(proof => proof.method is :colleague and not has_passed(recovery, proof))
+    way.sum(proof => options.people_for(proof, :colleague))
+      == still_to_give(recovery, way, :colleague)
+  }
+
+  prove every way: List<Proof> {
+    way.sum(proof => options.people_for(proof, :desk)) == still_to_give(recovery, way, :desk)
   }
 
   weighing.next_proof(options, state.policy.strength_needed)

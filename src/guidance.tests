@@ -1,7 +1,7 @@
 // Draws a policy and a history, and judges `next` after each step. To learn what would be accepted,
 // it gives proofs to a copy of the state, so it shares no code with the choice that it judges.
 import ./account { Account, Token }
-import ./policy { Method, Policy }
+import ./policy { Policy }
 import ./recovery { Verdict, Witness }
 
 // Few devices and small strengths make overlaps and ties common.
@@ -54,7 +54,7 @@ fn Office.proofs(self) -> List<Proof> {
 }
 
 // Ann's recovery, which is called "r".
-data Trial { state: State, staff: List<Text>, now: Moment, skipped: List<Text> = [] }
+data Trial { state: State, staff: Staff, now: Moment, skipped: List<Text> = [] }
 
 fn Office.start(self) -> Trial {
   now = Moment.epoch()
@@ -78,19 +78,19 @@ fn Office.start(self) -> Trial {
 
   state.set_colleagues("ann", @colleagues.map(person => person.name), now)
   state.start_recovery("r", "ann", "r", now)
-  Trial { state, staff: @staff.map(clerk => clerk.name), now }
+  Trial { state, staff: Staff { names: Set.of(@staff.map(clerk => Text(clerk.name))) }, now }
 }
 
 fn Trial.recovery(self) -> Recovery { @state.recovery("r", @now) }
-fn Trial.next(self) -> Proof? { next_proof(@state, @recovery(), @now) }
+fn Trial.next(self) -> Proof? { next_proof(@state, @staff, @recovery(), @now) }
 
 // Returns what comes of each person's verdict on the proof, for those whose verdict is accepted.
 fn Trial.after_verdicts(self, proof: Proof, confirmed: Bool) -> List<Trial> {
   verdict = Verdict { account: "ann", proof: proof.name, confirmed }
   colleagues = Person.all.map(person => Witness.colleague(person.name, person.name))
-  (colleagues + @staff.map(clerk => Witness.desk(clerk))).filter_map(witness => {
+  (colleagues + @staff.names.map(clerk => Witness.desk(clerk))).filter_map(witness => {
     var trial = copy self
-    trial.state.testify("r", witness, verdict, @now) catch _ { return none }
+    trial.state.testify(@staff, "r", witness, verdict, @now) catch _ { return none }
     some(trial)
   })
 }
@@ -100,7 +100,7 @@ fn Trial.after_giving(self, proof: Proof) -> List<Trial> {
   if proof.method is not :backup_code { return @after_verdicts(proof, true) }
   var trial = copy self
   code = @state.account("ann").unused_codes.first() else "wrong"
-  is_right = trial.state.try_code("r", proof.name, code, @now) catch _ { false }
+  is_right = trial.state.try_code(@staff, "r", proof.name, code, @now) catch _ { false }
   if is_right { [trial] } else { [] }
 }
 

@@ -23,7 +23,7 @@ data Loss is Json { devices: List<Name> }
 // This uses `change` for the same reason as a claimant's `skip`.
 fn report_as_claimant(by: Claimant, request: Request, loss: Loss) -> ClaimantView {
   // The search for the next proof can be slow, and other writers mustn't wait for it.
-  claim before views.for_claimant(_, _, _) { saved_state.Database.change returned _ }
+  claim before views.for_claimant(_, _, _, _) { saved_state.Database.change returned _ }
 
   database.change(by.caller, (state, tx) => {
     id = access.callers_recovery(tx)

@@ -35,18 +35,18 @@ fn main() {
   system.private_file_modes()  // so that this machine's other users can't read what it saves
   host = settings.host("HOST") else "127.0.0.1"
   port = settings.port("PORT") else 8080
-  staff = access.staff_tokens_from_env()
+  tokens = access.staff_tokens_from_env()
   http_config = http.Config { max_body: 65_536, logged_params: ["name", "id"] }
 
   // Check the settings first, since opening the data may upgrade it, and that can't be undone.
   http_config.validate(host)
-  with saved_state.Store = database.open() {
+  with saved_state.Store = database.open(), settings.Given = settings.give(tokens.staff()) {
     cores.each(config.core_count(port), _ => {
       http.serve(
         host,
         port,
         http_config,
-        request => access.sign_in(staff, request),
+        request => access.sign_in(tokens, request),
         http.coded_errors,
         add_routes,
         store: database.upkeep(),

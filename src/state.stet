@@ -13,7 +13,7 @@ import ./recovery {
   Evidence, Recovery, RecoveryIndexes, Source, Verdict, Witness, lifetime, retry_window,
   without_evidence,
 }
-import ./roles
+import ./roles { Staff }
 import ./weighing
 
 pub type State {

@@ -5,6 +5,7 @@ const start = Moment.epoch()
 const code = Proof { name: "code", method: :backup_code, strength: 60, devices: ["sheet"] }
 const visit = Proof { name: "visit", method: :desk, strength: 10, devices: [] }
 const vouch = Proof { name: "vouch", method: :colleague, strength: 10, devices: ["phone"] }
+const staff = Staff { names: Set.of(["root", "dee", "eve"]) }
 const by_code = Evidence { proof: code, source: :code("c1") }
 const by_bo = Evidence { proof: vouch, source: :witness(:colleague("bo", "bo's")) }
 
@@ -57,7 +58,7 @@ test "only an administrator changes the policy, and nobody removes an account" {
 
 test "a code can't count without being spent, or come back" {
   expect broken_rule(office(), state => {
-    _ = state.try_code("r", "code", "c1", start)
+    _ = state.try_code(staff, "r", "code", "c1", start)
   }, who: "claimant:r") == ""
 
   expect broken_rule(office(), state => state.edit_recovery(it => it.evidence.push(by_code)))
@@ -68,7 +69,7 @@ test "a code can't count without being spent, or come back" {
 
 test "failed attempts can't be reset, and a lockout can't be shortened" {
   var before = office()
-  for _ in 0..5 { _ = before.try_code("r", "code", "wrong", start) }
+  for _ in 0..5 { _ = before.try_code(staff, "r", "code", "wrong", start) }
   reset = each(
     Failures { count: 4, locked_until: start + 1h },
     Failures { count: 5, locked_until: start + 59m },
@@ -113,7 +114,7 @@ test "only an administrator marks a device as found" {
 // The job that removes expired recoveries hasn't run yet, so this can't be shown in a scene.
 test "a loss that's reported while the clock is wrongly ahead still voids the evidence" {
   var state = office()
-  expect state.try_code("r", "code", "c1", start)
+  expect state.try_code(staff, "r", "code", "c1", start)
   state.report_lost("ann", ["sheet"], start + 1h + lifetime)
   state.edit_ann(it => it.lost = [])
   expect state.finish("r", "new", start + 1h) fails error.Error { status: 409, .. }
@@ -147,7 +148,7 @@ type Flaw =
 test "a token that's set without the whole recovery is refused" {
   flaw = each(Flaw.all)
   var before = office(), now = start + 1h
-  expect before.try_code("r", "code", "c1", start)
+  expect before.try_code(staff, "r", "code", "c1", start)
   expect broken_rule(before, state => state.finish("r", "new", now), now: now, who: "claimant:r")
     == ""
 
@@ -247,10 +248,10 @@ test "nobody else can give a recovery a code, or collect its token" {
     each(("claimant:s", roles.not_staff), ("", roles.not_staff), ("claimant:r", roles.admin))
   var before = office()
   expect broken_rule(before, state => {
-    _ = state.try_code("r", "code", "c1", start)
+    _ = state.try_code(staff, "r", "code", "c1", start)
   }, role, who: who).contains("only a recovery's claimant")
 
-  expect before.try_code("r", "code", "c1", start)
+  expect before.try_code(staff, "r", "code", "c1", start)
   now = start + 1h
   expect broken_rule(before, state => state.finish("r", "new", now), role, now, who)
     .contains("only a recovery's claimant")

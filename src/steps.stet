@@ -45,7 +45,14 @@ pub fn State.skip(edit self, id: Str, proof_name: Str, now: Moment) {
 
 // Returns the proof, or fails with the reason that it can't be given now. It needn't be the one
 // that's requested, which may have changed while the claimant walked to the desk.
-fn State.proof_to_give(self, recovery: Recovery, name: Str, method: Method, now: Moment) -> Proof {
+fn State.proof_to_give(
+  self,
+  staff: Staff,
+  recovery: Recovery,
+  name: Str,
+  method: Method,
+  now: Moment,
+) -> Proof {
   if recovery.stage is not :gathering {
     fail error.conflict("This recovery takes no more proofs.", code: "not_gathering")
   }
@@ -55,7 +62,7 @@ fn State.proof_to_give(self, recovery: Recovery, name: Str, method: Method, now:
     fail error.bad_request("That proof is given in another way.", code: "wrong_method")
   }
 
-  match guidance.availability(self, recovery, proof, now) {
+  match guidance.availability(self, staff, recovery, proof, now) {
     :available => proof
     :passed => fail error.conflict("That proof has already passed.", code: "passed")
     :lost => fail error.conflict("That proof relies on a lost device.", code: "lost")
@@ -67,11 +74,18 @@ fn State.proof_to_give(self, recovery: Recovery, name: Str, method: Method, now:
 }
 
 // Returns whether the code was right. A wrong one isn't a failure, since its count has to be saved.
-pub fn State.try_code(edit self, id: Str, proof_name: Str, code: Hash, now: Moment) -> Bool {
+pub fn State.try_code(
+  edit self,
+  staff: Staff,
+  id: Str,
+  proof_name: Str,
+  code: Hash,
+  now: Moment,
+) -> Bool {
   claim if succeeds { is_within_reach(old self, self, id) }
 
   // A code is tried exactly when its proof can be given, and a right one passes it.
-  claim succeeds == (old self).takes_proof(id, proof_name, :backup_code, now)
+  claim succeeds == (old self).takes_proof(staff, id, proof_name, :backup_code, now)
   claim if succeeds and result { @has_added(old self, id, proof_name, :code(code)) }
 
   // During a lockout, even the right code is refused.
@@ -88,7 +102,7 @@ pub fn State.try_code(edit self, id: Str, proof_name: Str, code: Hash, now: Mome
   }
 
   var recovery = @recovery(id, now), account = @account(recovery.account)
-  proof = @proof_to_give(recovery, proof_name, :backup_code, now)
+  proof = @proof_to_give(staff, recovery, proof_name, :backup_code, now)
   is_right = account.spend_code(code)
   if is_right {
     recovery.evidence.push(Evidence { proof, source: :code(code) })
@@ -101,10 +115,17 @@ pub fn State.try_code(edit self, id: Str, proof_name: Str, code: Hash, now: Mome
   is_right
 }
 
-pub fn State.testify(edit self, id: Str, witness: Witness, verdict: Verdict, now: Moment) {
+pub fn State.testify(
+  edit self,
+  staff: Staff,
+  id: Str,
+  witness: Witness,
+  verdict: Verdict,
+  now: Moment,
+) {
   // A verdict is taken exactly when its proof can be given, by this person, for this account.
   claim succeeds
-    == ((old self).takes_proof(id, verdict.proof, method_of(:witness(witness)), now)
+    == ((old self).takes_proof(staff, id, verdict.proof, method_of(:witness(witness)), now)
       and (old self).recoveries.row(id) is some(was)
       and was.account == verdict.account
       and may_confirm(old self, witness, was.account)
@@ -126,7 +147,7 @@ pub fn State.testify(edit self, id: Str, witness: Witness, verdict: Verdict, now
     fail error.not_found()
   }
 
-  proof = @proof_to_give(recovery, verdict.proof, witness.method(), now)
+  proof = @proof_to_give(staff, recovery, verdict.proof, witness.method(), now)
   if recovery.has_witness(witness.person()) {
     fail error.conflict("One person can give only one proof.", code: "same_witness")
   }

@@ -41,13 +41,20 @@ spec fn State.is_unused_code(self, id: Str, code: Hash) -> Bool {
 }
 
 // The recovery takes proofs, and the one with this name and method can be given now.
-spec fn State.takes_proof(self, id: Str, name: Str, method: Method, now: Moment) -> Bool {
+spec fn State.takes_proof(
+  self,
+  staff: Staff,
+  id: Str,
+  name: Str,
+  method: Method,
+  now: Moment,
+) -> Bool {
   @live_recovery(id, now) is some(recovery)
     and recovery.stage is :gathering
     and any proof in @policy.proofs {
       proof.name == name
         and proof.method == method
-        and guidance.can_be_given(self, recovery, proof, now)
+        and guidance.can_be_given(self, staff, recovery, proof, now)
     }
 }
 

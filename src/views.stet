@@ -6,6 +6,7 @@ import ./guidance { Availability }
 import ./name { Name }
 import ./policy { Method, Proof }
 import ./recovery { Recovery }
+import ./roles { Staff }
 import ./state { State }
 import ./weighing
 
@@ -41,8 +42,14 @@ data ProofView {
   locked_until: Moment?,
 }
 
-fn of_proof(state: State, recovery: Recovery, proof: Proof, now: Moment) -> ProofView {
-  status = guidance.availability(state, recovery, proof, now)
+fn of_proof(
+  state: State,
+  staff: Staff,
+  recovery: Recovery,
+  proof: Proof,
+  now: Moment,
+) -> ProofView {
+  status = guidance.availability(state, staff, recovery, proof, now)
   failures = state.account(recovery.account).failures_at(proof.method)
   ProofView {
     name: proof.name,
@@ -85,7 +92,7 @@ pub data ClaimantView {
 
 pub ClaimantView is Json { writes_null = true }
 
-pub fn for_claimant(state: State, id: Str, now: Moment) -> ClaimantView {
+pub fn for_claimant(state: State, staff: Staff, id: Str, now: Moment) -> ClaimantView {
   recovery = state.recovery(id, now)
   ClaimantView {
     id,
@@ -96,8 +103,8 @@ pub fn for_claimant(state: State, id: Str, now: Moment) -> ClaimantView {
     strength: weighing.strength(recovery.passed()),
     strength_needed: state.policy.strength_needed,
     counted: weighing.counted(recovery.passed()).map(proof => proof.name),
-    next: guidance.next_proof(state, recovery, now),
-    proofs: state.policy.proofs.map(proof => of_proof(state, recovery, proof, now)),
+    next: guidance.next_proof(state, staff, recovery, now),
+    proofs: state.policy.proofs.map(proof => of_proof(state, staff, recovery, proof, now)),
   }
 }
 

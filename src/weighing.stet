@@ -1,7 +1,7 @@
 // What a set of proofs is worth, once those that depend on each other are discounted.
 part search_proofs
 
-import ./policy { Proof }
+import ./policy { Method, Proof }
 
 // No proof is in the list twice, and no two rely on the same device.
 pub spec fn are_independent(proofs: [Proof]) -> Bool {
@@ -75,21 +75,21 @@ pub proof fn no_choice_is_stronger(proofs: [Proof], choice: [Proof]) {
   }
 }
 
+// How many people are left to give a proof each. Someone who is both a colleague and staff is in
+// each of those counts, but only once in `people`.
+pub data Spare { colleagues: Size, staff: Size, people: Size }
+
 // What a claimant has given, and what they have left to give.
-pub data Options {
-  passed: List<Proof>,
-  available: List<Proof>,
-  spare_colleagues: Size,  // Each can give one proof.
-}
+pub data Options { passed: List<Proof>, available: List<Proof>, spare: Spare }
 
 pub spec fn worth(proofs: [Proof]) -> Int { proofs.sum(proof => proof.strength) }
 
-// Independent proofs that add up to `needed`, with a colleague for each that still takes one.
+// Independent proofs that add up to `needed`, with a person for each that still takes one.
 pub spec fn Options.is_way(self, way: [Proof], needed: Int) -> Bool {
   are_independent(way)
     and (every proof in way { @passed.has(proof) or @available.has(proof) })
     and worth(way) >= needed
-    and way.sum(proof => @colleagues_for(proof)) <= @spare_colleagues
+    and @has_people_for(way, @spare)
 }
 
 pub spec fn Options.leads_to(self, proof: Proof, needed: Int) -> Bool {
@@ -118,40 +118,48 @@ fn Options.is_on_a_way(self, proof: Proof, usable: [Proof], needed: Int) -> Bool
   claim result == @leads_to(proof, needed)
 
   proof search_finds_ways(self, proof, usable, needed)
-  @reaches_with(proof, independent_of(proof, usable), needed, @spare_colleagues)
+  @reaches_with(proof, independent_of(proof, usable), needed, @spare)
 }
 
-// Returns whether `proof` and some independent ones of `others` add up to `needed`, with at most
-// `colleagues` more people vouching. `others` are all independent of `proof`, and strongest first.
-fn Options.reaches_with(self, proof: Proof, others: [Proof], needed: Int, colleagues: Int) -> Bool {
+// Returns whether `proof` and some independent ones of `others` add up to `needed`, with only the
+// `spare` people to give them. `others` are all independent of `proof`, and strongest first.
+fn Options.reaches_with(self, proof: Proof, others: [Proof], needed: Int, spare: Spare) -> Bool {
   proved require is_strongest_first(others)
   claim terminates
-  claim result == @can_reach(proof, others, needed, colleagues)
+  claim result == @can_reach(proof, others, needed, spare)
 
-  colleagues_left = if @takes_colleague(proof) { colleagues - 1 } else { colleagues }
-  if colleagues_left < 0 { return false }
+  left = @spare_after(proof, spare) else return false
   if proof.strength >= needed { return true }
 
   for at, other in others {
-    invariant @can_reach(proof, others[at..], needed, colleagues)
-      == @can_reach(proof, others, needed, colleagues)
+    invariant @can_reach(proof, others[at..], needed, spare)
+      == @can_reach(proof, others, needed, spare)
 
-    if colleagues_left == 0 and @takes_colleague(other) { continue }
+    if @spare_after(other, left) is none { continue }
 
     rest = others[at + 1..]
     compatible = independent_of(other, rest)
 
     // allow(deep-input): each call has a shorter list, and a policy has at most 20 proofs.
-    if @reaches_with(other, compatible, needed - proof.strength, colleagues_left) { return true }
+    if @reaches_with(other, compatible, needed - proof.strength, left) { return true }
 
     // It shuts out no other, and none of them is stronger, so leaving it out can't help.
-    proof strongest_is_worth_taking(self, other, rest, colleagues_left)
+    proof strongest_is_worth_taking(self, other, rest, left)
     if compatible.size == rest.size { return false }
   }
 
   false
 }
 
-fn Options.takes_colleague(self, proof: Proof) -> Bool {
-  proof.method is :colleague and not @passed.has(proof)
+// Returns who is left once the proof has been given, or none if there's nobody to give it.
+fn Options.spare_after(self, proof: Proof, spare: Spare) -> Spare? {
+  claim result == @left_after(proof, spare)
+
+  if proof.method is :backup_code or @passed.has(proof) { return spare }
+  people = try Size.of(spare.people - 1)
+  if proof.method is :colleague {
+    Spare { ..spare, people, colleagues: try Size.of(spare.colleagues - 1) }
+  } else {
+    Spare { ..spare, people, staff: try Size.of(spare.staff - 1) }
+  }
 }

@@ -1,5 +1,3 @@
-import ./policy { Method }
-
 fn desk(name: Str, strength: Int, devices: List<Text>) -> Proof {
   Proof { name, method: :desk, strength, devices: devices.map(device => device) }
 }
@@ -54,7 +52,10 @@ test "the strength is that of the best independent subset" (sketches: Sketches) 
 }
 
 fn next_toward_100(passed: List<Proof>, available: List<Proof>) -> Proof? {
-  next_proof(Options { passed, available, spare_colleagues: 1 }, 100)
+  next_proof(
+    Options { passed, available, spare: Spare { colleagues: 1, staff: 9, people: 10 } },
+    100,
+  )
 }
 
 test "the next proof is the one that adds the most, and not the strongest" {
@@ -80,29 +81,52 @@ test "the only colleague isn't spent on a proof that leads nowhere" {
 }
 
 type SmallNeed = Int where 1 <= it <= 20
-type FewColleagues = Int where 0 <= it <= 3
+type Few = Int where 0 <= it <= 3
+type Clerks = Int where 0 <= it <= 8
 
-fn by_colleagues(proofs: [Proof]) -> Int { proofs.count(proof => proof.method is :colleague) }
+// How many people are only colleagues, only staff, or both.
+data People { colleagues: Few, staff: Clerks, both: Few }
+
+fn by_method(proofs: [Proof], method: Method) -> Int {
+  proofs.count(proof => proof.method == method)
+}
+
+// Returns who is left after these proofs, or none if there are too few for them. Someone who is
+// both is asked only when nobody else is left.
+fn People.after(self, proofs: [Proof]) -> People? {
+  (vouches, checks) = (by_method(proofs, :colleague), by_method(proofs, :desk))
+  People {
+    colleagues: max(@colleagues - vouches, 0),
+    staff: max(@staff - checks, 0),
+    both: try Few.of(@both - max(vouches - @colleagues, 0) - max(checks - @staff, 0)),
+  }
+}
 
 test "a claimant who gives what's requested gets in whenever that's possible" (
   sketches: Sketches,
   needed: SmallNeed,
-  colleagues: FewColleagues,
+  people: People,
 ) {
   proofs = proofs_from(sketches)
   is_possible = independent_subsets(proofs).any(subset => {
-    subset.sum(proof => proof.strength) >= needed and by_colleagues(subset) <= colleagues
+    subset.sum(proof => proof.strength) >= needed and people.after(subset) is not none
   })
 
   var passed = List<Proof>()
   while strength(passed) < needed {
     available = proofs.filter(proof => not passed.has(proof))
-    options = Options { passed, available, spare_colleagues: colleagues - by_colleagues(passed) }
-    next = next_proof(options, needed) else break
+    People { colleagues, staff, both } = people.after(passed) else panic("nobody could give that")
+    spare = Spare {
+      colleagues: colleagues + both,
+      staff: staff + both,
+      people: colleagues + staff + both,
+    }
+
+    next = next_proof(Options { passed, available, spare }, needed) else break
     expect is_possible
     passed.push(next)
   }
 
-  expect by_colleagues(passed) <= colleagues
+  expect people.after(passed) is not none
   expect (strength(passed) >= needed) == is_possible
 }

@@ -20,7 +20,7 @@ const desk_checks = rate.Rate { name: "desk_checks", n: 300, per: 24h }
 fn vouch(colleague: Employee, request: Request, id: Str, verdict: Verdict) -> Response {
   if verdict.confirmed { rate.enforce(vouches, colleague.name) }
   database.write(request, colleague.caller, (state, tx) => {
-    state.testify(id, access.colleague_calling(state, tx), verdict, tx.now)
+    state.testify(access.staff(), id, access.colleague_calling(state, tx), verdict, tx.now)
     http.empty(204)
   })
 }
@@ -28,7 +28,7 @@ fn vouch(colleague: Employee, request: Request, id: Str, verdict: Verdict) -> Re
 fn desk_check(desk: Desk, request: Request, id: Str, verdict: Verdict) -> Response {
   if verdict.confirmed { rate.enforce(desk_checks, desk.caller.id) }
   database.write(request, desk.caller, (state, tx) => {
-    state.testify(id, access.clerk_calling(tx), verdict, tx.now)
+    state.testify(access.staff(), id, access.clerk_calling(tx), verdict, tx.now)
     http.empty(204)
   })
 }

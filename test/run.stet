@@ -21,7 +21,13 @@ fn start() -> exec.Child {
     output: :pipe,
     error: :inherit,
     overrides: exec.any_environment(),
-    settings: [exec.EnvVar { name: "ADMIN_TOKENS", value: "root:{admin_token}" }],
+    settings: [
+      exec.EnvVar { name: "ADMIN_TOKENS", value: "root:{admin_token}" },
+      exec.EnvVar {
+        name: "DESK_TOKENS",
+        value: "dee:a-desk-token-for-dee,eve:a-desk-token-for-eve",
+      },
+    ],
   }
 
   :started(server) = exec.start(program, options) else panic("the server didn't start")
@@ -43,11 +49,11 @@ fn send(client: web.Client, method: Str, path: Url, body: json.Whole) {
 fn long(name: Str) -> Text { name.pad_start(64, 'x') }
 
 // The most proofs and devices allowed, arranged to make the search long: each proof shares a device
-// with the one that's ten places away.
-fn largest_policy() -> Text {
+// with the one that's ten places away. The first `at_desk` are desk proofs.
+fn largest_policy(at_desk: Int) -> Text {
   proofs = List.filled_by(20, i => Proof {
     name: long("p{i}"),
-    method: "colleague",
+    method: if i < at_desk { "desk" } else { "colleague" },
     strength: 1,
     devices: List.filled_by(8, j => long(if j < 7 { "own-{i}-{j}" } else { "shared-{i % 10}" })),
   })
@@ -77,7 +83,7 @@ fn skip(claimant: web.Client, proof: Str) -> Progress {
 
 fn main() {
   var server = start()
-  send(holding(admin_token), "PUT", "/policy", largest_policy())
+  send(holding(admin_token), "PUT", "/policy", largest_policy(at_desk: 0))
   _ = hire("ann")
   names = List.filled_by(100, i => long("colleague-{i}"))
   tokens = names.map(name => hire(name))
@@ -88,6 +94,13 @@ fn main() {
   // With a skip, and one colleague too few, both searches for the next proof run to their end.
   set_colleagues(names[..9])
   if skip(claimant, "p19").next is not none { panic("nine colleagues can't give ten proofs") }
+
+  // So they do with eight colleagues and three staff, if two people are both.
+  send(holding(admin_token), "PUT", "/policy", largest_policy(at_desk: 10))
+  for clerk in ["dee", "eve"] { _ = hire(clerk) }
+  set_colleagues(copy names[..6] + ["dee", "eve"])
+  if skip(claimant, "p19").next is not none { panic("nine people can't give ten proofs") }
+  send(holding(admin_token), "PUT", "/policy", largest_policy(at_desk: 0))
 
   // There's no way in without one of these two, so the choice below always takes both searches.
   set_colleagues(names)
