@@ -215,8 +215,8 @@ fn print_codes(account: Str = "ann") -> List<Text> {
   List.filled_by(sheet.int_at("codes.size"), i => sheet.text_at("codes.{i}"))
 }
 
-fn Claim.give_code(self, code: Str) -> Reply {
-  @client.post("/recovery/code", json.object().put("proof", "code").put("code", code).finish())
+fn Claim.give_code(self, code: Str, proof: Str = "code") -> Reply {
+  @client.post("/recovery/code", json.object().put("proof", proof).put("code", code).finish())
 }
 
 test "a backup code works once, however it's typed, and is never stored or logged" {
@@ -942,6 +942,56 @@ test "a colleague who is also a clerk is counted on for only one proof" {
     _ = hire("cy")
     expect set_colleagues("ann", ["bo", "cy"]).status() == 200
     expect mine.view().text_at("next.name") == "d1"
+  })
+}
+
+type PolicyChange = device_renamed | proof_removed_and_restored
+
+// Ann reports her sheet lost, and then the policy comes to call it `paper`. Returns the code
+// proof's name in that policy.
+fn lose_sheet_then(office: SmallOffice, change: PolicyChange) -> Text {
+  expect office.ann.post("/me/lost", `{"devices":["code-sheet"]}`).status() == 200
+  expect refusal(start_recovery().give_code(office.sheet[0])) == "409 lost"
+
+  name = if change is :device_renamed { "code" } else { "backup" }
+  if change is :proof_removed_and_restored {
+    expect root().put("/policy", three_people_policy).status() == 200
+  }
+
+  renamed = policy_needing_90().replace("code-sheet", "paper").replace(`"code"`, "\"{name}\"")
+  expect root().put("/policy", renamed).status() == 200
+  start([])
+  name
+}
+
+test "a lost sheet stays lost when the policy renames it, or removes its proof and restores it" {
+  change = each(PolicyChange.all)
+  in_small_office([], office => {
+    bos = print_codes("bo")
+    proof = lose_sheet_then(office, change)
+    mine = start_recovery()
+    expect mine.view().text_at("proofs.0.status") == "lost"
+    expect refusal(mine.give_code(office.sheet[0], proof)) == "409 lost"
+    expect office.ann.get("/me").int_at("codes_left") == 10
+    expect mine.view().int_at("proofs.0.failures") == 0
+    expect start_recovery("bo").give_code(bos[0], proof).int_at("strength") == 60
+  })
+}
+
+test "a lost sheet that was renamed works again once it's found, and so does a new one" {
+  (change, is_found) = (each(PolicyChange.all), each(true, false))
+  in_small_office([], office => {
+    proof = lose_sheet_then(office, change)
+    mine = start_recovery()
+    expect refusal(mine.give_code(office.sheet[0], proof)) == "409 lost"
+    if is_found {
+      expect root().delete("/accounts/ann/lost/code-sheet").status() == 204
+      expect mine.give_code(office.sheet[0], proof).int_at("strength") == 60
+    } else {
+      new_sheet = print_codes()
+      expect refusal(mine.give_code(office.sheet[0], proof)) == "422 wrong_code"
+      expect mine.give_code(new_sheet[0], proof).int_at("strength") == 60
+    }
   })
 }
 
