@@ -83,9 +83,7 @@ data Sheet is Json { codes: List<Text> }
 fn issue_codes(admin: Admin, request: Request, name: Name) -> Response {
   sheet = Sheet { codes: codes.new_sheet() }
   database.write(request, admin.caller, (state, tx) => {
-    var account = error.found(state.accounts.get(name))
-    account.unused_codes = sheet.codes.map(code => codes.hash(code))
-    state.accounts.put(name, account)
+    state.issue_codes(name, sheet.codes.map(code => codes.hash(code)))
     tx.mark_response_secret()
     http.json_of(201, sheet)
   })

@@ -1,6 +1,5 @@
 // The routes that report devices as lost or found. A loss belongs to the account, whoever reports
 // it, so it holds for every recovery.
-import error
 import json { Json }
 import server/http { Request, Response }
 import server/saved_state
@@ -54,10 +53,7 @@ fn report(request: Request, caller: http.SignedIn<Text>, name: Str, loss: Loss) 
 // have been on the device.
 fn mark_found(admin: Admin, request: Request, name: Name, device: Name) -> Response {
   database.write(request, admin.caller, (state, _) => {
-    var account = error.found(state.accounts.get(name))
-    if not account.lost.has(device) { fail error.not_found() }
-    account.lost.retain(lost => lost != device)
-    state.accounts.put(name, account)
+    state.mark_found(name, device)
     http.empty(204)
   })
 }

@@ -304,6 +304,19 @@ pub fn State.report_lost(edit self, name: Str, devices: [Name], now: Moment) {
   @reassess_around(name, now)
 }
 
+pub fn State.mark_found(edit self, name: Str, device: Name) {
+  var account = error.found(@accounts.get(name))
+  if not account.lost.has(device) { fail error.not_found() }
+  account.lost.retain(lost => lost != device)
+  @accounts.put(name, account)
+}
+
+pub fn State.issue_codes(edit self, name: Str, take codes: List<Hash>) {
+  var account = error.found(@accounts.get(name))
+  account.unused_codes = codes
+  @accounts.put(name, account)
+}
+
 pub fn State.set_policy(edit self, take policy: Policy, now: Moment) {
   @policy = policy
 
