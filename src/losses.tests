@@ -1,0 +1,92 @@
+// Draws a history of policies, losses, finds and sheets, and tries Ann's and Bo's codes after each
+// event. What should happen is worked out from the events alone, and not from the stored rows.
+import ./account { Account, Hash }
+import ./guidance
+import ./policy { Method, Policy, Proof }
+import ./roles { Staff }
+import ./state { State }
+
+const now = Moment.epoch()
+const staff = Staff { names: Set.of(["root"]) }
+
+type Device = sheet | paper | phone
+type CodeName = code | backup
+data CodeProof { name: CodeName, device: Device, second_device: Device? }
+
+fn CodeProof.devices(self) -> List<Device> {
+  if @second_device is some(second) { [@device, second] } else { [@device] }
+}
+
+fn proof_on(devices: [Device], name: Str, method: Method) -> Proof {
+  Proof { name, method, strength: 1, devices: devices.map(device => device.name) }
+}
+
+// The visit relies on every device, so any of them can be reported lost at any time.
+fn policy_with(code: CodeProof?) -> Policy {
+  var proofs: List<Proof> = [proof_on(Device.all, "visit", :desk)]
+  if code is some(proof) {
+    proofs.insert(0, proof_on(proof.devices(), proof.name.name, :backup_code))
+  }
+
+  Policy { proofs, strength_needed: 1, wait_seconds: 1 }
+}
+
+// Returns what a new recovery shows for the code proof, and what comes of giving it the code.
+fn State.outcome(self, account: Str, proof: CodeName, code: Hash) -> Text {
+  var state = copy self
+  state.start_recovery("r", account, "r", now)
+  shown = guidance.availability(state, staff, state.recovery("r", now), @policy.proofs[0], now).name
+  is_right = state.try_code(staff, "r", proof.name, code, now) catch refusal {
+    expect state.account(account) == @account(account)  // Nothing is spent or counted.
+    return "{shown}, {refusal.status}"
+  }
+
+  "{shown}, {if is_right { "passes" } else { "wrong" }}"
+}
+
+type Event = define(CodeProof) | remove_proof | lose(Device) | find(Device) | new_sheet
+type Events = List<Event> where it.size <= 20
+
+test "whatever the policy does, codes that a loss has stopped wait for a find or a new sheet" (
+  first: CodeProof,
+  events: Events,
+) {
+  var state = State { policy: policy_with(first) }, code: CodeProof? = first
+  state.accounts.insert("ann", Account { token: none, unused_codes: ["sheet 0"] })
+  state.accounts.insert("bo", Account { token: none, unused_codes: ["bo's"] })
+  var sheet = 0, lost = Set<Device>(), stopped_by = Set<Device>()
+  for event in events {
+    match event {
+      :define(proof) => code = proof
+      :remove_proof => code = none
+      :lose(device) => {
+        state.report_lost("ann", [device.name], now)
+        lost.add(device)
+      }
+      :find(device) => if lost.has(device) {
+        state.mark_found("ann", device.name)
+        lost.retain(other => other != device)
+        stopped_by.retain(other => other != device)
+      }
+      :new_sheet => {
+        sheet += 1
+        state.issue_codes("ann", ["sheet {sheet}"])
+        stopped_by = Set()
+      }
+    }
+
+    if event is :define(_) | :remove_proof { state.set_policy(policy_with(code), now) }
+    proof = code else continue
+    stopped_by.extend(proof.devices().filter(device => lost.has(device)))
+
+    (latest, earlier) = if stopped_by.is_empty() {
+      ("available, passes", "available, wrong")
+    } else {
+      ("lost, 409", "lost, 409")
+    }
+
+    expect state.outcome("ann", proof.name, "sheet {sheet}") == latest
+    expect state.outcome("ann", proof.name, "sheet {sheet - 1}") == earlier
+    expect state.outcome("bo", proof.name, "bo's") == "available, passes"
+  }
+}
