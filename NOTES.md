@@ -1,6 +1,10 @@
 # Notes
 
 ## Open questions about the spec
+- **Does a rename free a new sheet that was issued while its device was still listed as lost?** No.
+  The loss has made that sheet `lost` too, so it takes a find or another sheet, like any other. The
+  alternative is to let it pass after the rename, but the stored losses don't say which sheet they
+  came before, so some that really are lost would pass too.
 - **How does the owner hear of a recovery?** The spec names no channel, so the service sends
   nothing. The owner can list their account's recoveries, and an administrator can list everyone's.
   Something has to poll that list and tell the owner, or the wait protects only those who look.
@@ -11,9 +15,6 @@
   repeated. The alternative is to apply an unproved claimant's report only to their own recovery.
 - **May a stranger lock the backup codes?** Yes, and for good, by one wrong code after each lockout.
   The alternative is to count wrong codes but accept a right one, since they're too long to guess.
-- **Does a loss follow a device that's renamed in the policy?** No. It goes by name, so renaming a
-  lost sheet's device makes its codes work again, as does marking it found without a new sheet. The
-  alternative is to destroy the codes at the report, which would let a stranger destroy them.
 - **Does a colleague's word count after they report their own phone lost?** Yes, until an
   administrator revokes their token, which may be on that phone. The alternative is to refuse it,
   which would let a stranger silence anyone's colleagues.
@@ -36,6 +37,7 @@
    leads there, whatever I skipped or was denied.
 8. I'm asked again for a skipped or denied proof only when I can't get in without one of those.
 9. I'm only asked for a proof if there are enough people to see me the rest of the way in.
+10. The codes on a sheet that I reported lost count for nothing, however the policy changes.
 
 ## Other rules
 Proofs

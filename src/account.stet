@@ -20,6 +20,9 @@ pub data Account {
   is_closed: Bool = false,
   unused_codes: List<Hash> = [],
   lost: List<Name> = [],
+  // The lost devices that have stood for the present sheet of codes, whatever the policy now calls
+  // it. One that the policy's code proof still relies on needn't be here yet.
+  sheet_lost_as: List<Name> = [],
   // These go by method, so that defining a second proof doesn't give a guesser more tries.
   failures: Map<Method, Failures> = Map(),
   // The latest end of any wait, including those of recoveries that were canceled or abandoned.
@@ -41,6 +44,7 @@ pub fn Account.spend_code(edit self, code: Hash) -> Bool {
 
 pub fn Account.has_lost_device_for(self, proof: Proof) -> Bool {
   proof.devices.any(device => @lost.has(device))
+    or (proof.method is :backup_code and not @sheet_lost_as.is_empty())
 }
 
 pub fn Account.failures_at(self, method: Method) -> Failures {
@@ -77,10 +81,24 @@ pub fn Account.begin_wait(edit self, policy: Policy, now: Moment) -> Moment {
   @wait_ends
 }
 
-pub data AccountIndexes { token: store.Index<Text> }
+pub data AccountIndexes {
+  token: store.Index<Text>,
+  lost_by_name: store.Index<Text>,  // The lost devices that aren't in `sheet_lost_as`.
+}
 
 pub AccountIndexes is store.Indexes<Text, Account> {
   fn add_keys(edit self, _name: Text, account: Account) {
+    claim every device in account.lost {
+      account.sheet_lost_as.has(device) or @lost_by_name.has(device)
+    }
+
+    claim every hash: Text {
+      if @token.has(hash) { account.token?.hash == hash or (old @token).has(hash) }
+    }
+
     if account.token is some(token) { @token.add_unique(token.hash) }
+    for device in account.lost {
+      if not account.sheet_lost_as.has(device) { @lost_by_name.add(device) }
+    }
   }
 }

@@ -291,6 +291,7 @@ fn has_enough_evidence(state: State, account: Account, recovery: Recovery) -> Bo
     and recovery.evidence.all(item => {
       state.policy.proofs.has(item.proof)
         and item.proof.devices.all(device => not account.lost.has(device))
+        and (item.proof.method is not :backup_code or account.sheet_lost_as.is_empty())
         and (item.source is not :witness(witness) or may_confirm(state, witness, recovery.account))
     })
 }

@@ -90,3 +90,11 @@ test "whatever the policy does, codes that a loss has stopped wait for a find or
     expect state.outcome("bo", proof.name, "bo's") == "available, passes"
   }
 }
+
+test "a loss that an earlier release stored outlasts a rename too" {
+  proof = CodeProof { name: :code, device: :sheet, second_device: none }
+  var state = State { policy: policy_with(proof) }
+  state.accounts.insert("ann", Account { token: none, unused_codes: ["c1"], lost: ["sheet"] })
+  state.set_policy(policy_with(CodeProof { ..proof, device: :paper }), now)
+  expect state.outcome("ann", :code, "c1") == "lost, 409"
+}

@@ -995,6 +995,16 @@ test "a lost sheet that was renamed works again once it's found, and so does a n
   })
 }
 
+test "a stranger's report of a lost sheet leaves no work for the policy that renames it" {
+  in_small_office([], _ => {
+    mine = start_without_sheet()
+    rows = scenarios.stored_rows("accounts")
+    expect root().put("/policy", policy_needing_90().replace("code-sheet", "paper")).status() == 200
+    expect scenarios.stored_rows("accounts") == rows
+    expect mine.view().text_at("proofs.0.status") == "lost"
+  })
+}
+
 test "an outsider can't tell whose account is being recovered, or how far that has got" {
   set_time_limit(120s)
   two_worlds.run(with_server, worlds => {

@@ -36,5 +36,10 @@ pub data Policy {
 
 pub Policy is Json
 
+// The devices that stand for the sheet of backup codes.
+pub fn Policy.sheet_devices(self) -> List<Name> {
+  @proofs.filter(proof => proof.method is :backup_code).flat_map(proof => proof.devices)
+}
+
 // Nobody can recover an account until an administrator has defined some proofs.
 pub const no_proofs = Policy { proofs: [], strength_needed: 1, wait_seconds: 86_400 }

@@ -288,6 +288,7 @@ pub fn State.report_lost(edit self, name: Str, devices: [Name], now: Moment) {
   claim if (old self).lists_as_lost(name, devices) { State.reassess never called }
 
   var account = error.found(@accounts.get(name))
+  sheet_devices = @policy.sheet_devices()
   has_news = devices.any(device => not account.lost.has(device))
   for device in devices {
     // A misspelled name would otherwise leave the real device trusted.
@@ -296,6 +297,9 @@ pub fn State.report_lost(edit self, name: Str, devices: [Name], now: Moment) {
     }
 
     account.lost.push_unique(device)
+
+    // If this were left to `set_policy`, a stranger's reports could make it run out of time.
+    if sheet_devices.has(device) { account.sheet_lost_as.push_unique(device) }
   }
 
   if not has_news { return }
@@ -308,16 +312,25 @@ pub fn State.mark_found(edit self, name: Str, device: Name) {
   var account = error.found(@accounts.get(name))
   if not account.lost.has(device) { fail error.not_found() }
   account.lost.retain(lost => lost != device)
+  account.sheet_lost_as.retain(lost => lost != device)
   @accounts.put(name, account)
 }
 
 pub fn State.issue_codes(edit self, name: Str, take codes: List<Hash>) {
   var account = error.found(@accounts.get(name))
   account.unused_codes = codes
+  account.sheet_lost_as = []
   @accounts.put(name, account)
 }
 
 pub fn State.set_policy(edit self, take policy: Policy, now: Moment) {
+  dropped = @policy.sheet_devices().filter(device => not policy.sheet_devices().has(device))
+  for device in dropped {
+    invariant @has_only_kept_sheets_lost_since(old self)
+
+    @keep_sheets_lost(device)
+  }
+
   @policy = policy
 
   // A proof knows which rows have one key of this index, but not which are in a range of keys.
@@ -327,6 +340,19 @@ pub fn State.set_policy(edit self, take policy: Policy, now: Moment) {
   }
 
   @reassess(ids, now)
+}
+
+// Call this before the policy stops saying that the device stands for the sheet of codes. It's for
+// losses that were reported before the sheet was issued, before the device stood for it, or under
+// a release that had no `sheet_lost_as`.
+fn State.keep_sheets_lost(edit self, device: Name) {
+  claim @has_only_kept_sheets_lost_since(old self)
+
+  for name in @accounts.all_with_key(it => it.lost_by_name, device).keys() {
+    invariant @has_only_kept_sheets_lost_since(old self)
+
+    _ = @accounts.update(name, account => account.sheet_lost_as.push_unique(device))
+  }
 }
 
 pub fn State.set_colleagues(edit self, name: Name, take colleagues: Colleagues, now: Moment) {

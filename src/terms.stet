@@ -141,3 +141,18 @@ spec fn State.has_only_canceled_since(self, earlier: State, name: Str) -> Bool {
     }
   }
 }
+
+// Nothing has changed, except that some accounts' `sheet_lost_as` have grown.
+spec fn State.has_only_kept_sheets_lost_since(self, earlier: State) -> Bool {
+  identical(@policy, earlier.policy)
+    and identical(@recoveries, earlier.recoveries)
+    and every name: Text {
+      match (earlier.accounts.row(name), @accounts.row(name)) {
+        (some(was), some(account)) => identical(account, Account {
+          ..was,
+          sheet_lost_as: account.sheet_lost_as,
+        }) and every device in was.sheet_lost_as { account.sheet_lost_as.has(device) }
+        (was, account) => was is none and account is none
+      }
+    }
+}

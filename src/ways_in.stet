@@ -50,7 +50,7 @@ pub spec fn can_be_given(
     and (every device in proof.devices { not account.lost.has(device) })
     and now >= state.failures_of(recovery, proof.method).locked_until
     and match proof.method {
-      :backup_code => account.unused_codes.size > 0
+      :backup_code => account.unused_codes.size > 0 and account.sheet_lost_as.size == 0
       :colleague => colleagues_left(state, recovery) > 0
       :desk => staff_left(staff, recovery) > 0
     }
