@@ -54,11 +54,11 @@ pub State is saved_state.Stored {
 
     tx.guard_rule("only an administrator adds a code", by_admin or no_new_codes)
 
-    losses_stay = all_account_edits(
-      before,
-      after,
-      (was, account) => was.lost.all(device => account.lost.has(device)),
-    )
+    losses_stay = all_account_edits(before, after, (was, account) => {
+      was.lost.all(device => account.lost.has(device))
+        and was.sheet_lost_as.all(device => account.sheet_lost_as.has(device))
+    })
+
     tx.guard_rule("only an administrator marks a device as found", by_admin or losses_stay)
 
     failures_stay = all_account_edits(before, after, (was, account) => {
@@ -142,6 +142,17 @@ pub State is saved_state.Stored {
     kept_lockouts_hold = tx.keeps_rule("no proof passes during its lockout", lockouts_hold)
     proved require kept_lockouts_hold
 
+    lost_sheets_stop = all_new_evidence(before, after, (_, recovery, item) => {
+      item.source is not :code(_)
+        or (before.accounts.get(recovery.account) is some(account)
+          and account.sheet_lost_as.is_empty()
+          and item.proof.devices.all(device => not account.lost.has(device)))
+    })
+
+    kept_lost_sheets_stop =
+      tx.keeps_rule("no code passes while its sheet is lost", lost_sheets_stop)
+    proved require kept_lost_sheets_stop
+
     own = recovery_claimed_by(tx.user_id, tx.role)
     gives_own_codes = all_new_evidence(before, after, (id, _, item) => {
       item.source is not :code(_) or (own is some(own_id) and own_id == id)
@@ -175,10 +186,12 @@ pub State is saved_state.Stored {
       by_admin or same_people,
     )
 
-    // Nothing lost counts, and a wait lasts only while the evidence is enough. This is also about
-    // rows that the change didn't touch, so it's only proved, and never runs.
+    // Nothing lost counts, a wait lasts only while the evidence is enough, and a lost sheet stays
+    // lost. These are also about rows that the change didn't touch, so they're only proved, and
+    // never run.
     if not tx.skips_proof {
       proved require after.is_as_sound_as(before)
+      proved require after.brings_back_no_sheet_of(before)
     }
   }
 }

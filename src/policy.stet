@@ -38,6 +38,11 @@ pub Policy is Json
 
 // The devices that stand for the sheet of backup codes.
 pub fn Policy.sheet_devices(self) -> List<Name> {
+  claim every device: Name {
+    result.has(device)
+      == any proof in @proofs { proof.method is :backup_code and proof.devices.has(device) }
+  }
+
   @proofs.filter(proof => proof.method is :backup_code).flat_map(proof => proof.devices)
 }
 

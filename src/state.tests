@@ -111,6 +111,25 @@ test "only an administrator marks a device as found" {
   expect broken_rule(before, state => state.edit_ann(it => it.lost = [])).contains("as found")
 }
 
+test "a lost sheet's codes can't pass, and only an administrator can forget that it's lost" {
+  var before = office()
+  before.report_lost("ann", ["sheet"], start)
+  expect broken_rule(before, state => state.edit_ann(it => it.sheet_lost_as = []))
+    .contains("as found")
+
+  // Either record of the loss is enough by itself.
+  if each(true, false) {
+    before.edit_ann(it => it.lost = [])
+  } else {
+    before.edit_ann(it => it.sheet_lost_as = [])
+  }
+
+  expect broken_rule(before, state => {
+    state.edit_ann(it => it.unused_codes = ["c2"])
+    state.edit_recovery(it => it.evidence.push(by_code))
+  }, who: "claimant:r").contains("sheet is lost")
+}
+
 // The job that removes expired recoveries hasn't run yet, so this can't be shown in a scene.
 test "a loss that's reported while the clock is wrongly ahead still voids the evidence" {
   var state = office()
@@ -140,6 +159,7 @@ type Flaw =
   | canceled
   | too_weak
   | sheet_lost
+  | sheet_lost_and_renamed
   | proof_removed
   | witness_dropped
   | other_account
@@ -158,6 +178,7 @@ test "a token that's set without the whole recovery is refused" {
     :canceled => before.cancel("r", start)
     :too_weak => before.policy.strength_needed = 61
     :sheet_lost => before.edit_ann(it => it.lost = ["sheet"])
+    :sheet_lost_and_renamed => before.edit_ann(it => it.sheet_lost_as = ["old-name"])
     :proof_removed => before.policy.proofs = []
     :witness_dropped => {
       before.edit_recovery(it => it.evidence.push(by_bo))

@@ -318,20 +318,29 @@ pub fn State.mark_found(edit self, name: Str, device: Name) {
 
 pub fn State.issue_codes(edit self, name: Str, take codes: List<Hash>) {
   var account = error.found(@accounts.get(name))
+  if codes.any(code => account.unused_codes.has(code)) { panic("new codes are random") }
   account.unused_codes = codes
   account.sheet_lost_as = []
   @accounts.put(name, account)
 }
 
 pub fn State.set_policy(edit self, take policy: Policy, now: Moment) {
+  claim @brings_back_no_sheet_of(old self)
+
   dropped = @policy.sheet_devices().filter(device => not policy.sheet_devices().has(device))
-  for device in dropped {
+  for done, device in dropped {
     invariant @has_only_kept_sheets_lost_since(old self)
+    invariant every i in 0..done { @has_kept_sheets_lost(dropped[i]) }
 
     @keep_sheets_lost(device)
   }
 
+  prove every device in (old self).policy.sheet_devices() {
+    policy.sheet_devices().has(device) or @has_kept_sheets_lost(device)
+  }
+
   @policy = policy
+  prove @brings_back_no_sheet_of(old self)
 
   // A proof knows which rows have one key of this index, but not which are in a range of keys.
   var ids = List<Text>()
@@ -346,10 +355,14 @@ pub fn State.set_policy(edit self, take policy: Policy, now: Moment) {
 // losses that were reported before the sheet was issued, before the device stood for it, or under
 // a release that had no `sheet_lost_as`.
 fn State.keep_sheets_lost(edit self, device: Name) {
-  claim @has_only_kept_sheets_lost_since(old self)
+  claim @has_only_kept_sheets_lost_since(old self) and @has_kept_sheets_lost(device)
 
-  for name in @accounts.all_with_key(it => it.lost_by_name, device).keys() {
+  names = @accounts.all_with_key(it => it.lost_by_name, device).keys()
+  for done, name in names {
     invariant @has_only_kept_sheets_lost_since(old self)
+    invariant every i in 0..done {
+      if @accounts.row(names[i]) is some(account) { account.sheet_lost_as.has(device) }
+    }
 
     _ = @accounts.update(name, account => account.sheet_lost_as.push_unique(device))
   }

@@ -98,6 +98,29 @@ spec fn State.is_as_sound_as(self, earlier: State) -> Bool {
   }
 }
 
+// The loss of this device has made the account's codes lost, under this policy or an earlier one.
+spec fn State.is_sheet_lost_as(self, name: Str, device: Name) -> Bool {
+  account = @accounts.row(name) else return false
+  account.lost.has(device)
+    and (account.sheet_lost_as.has(device)
+      or any proof in @policy.proofs { proof.method is :backup_code and proof.devices.has(device) })
+}
+
+// A sheet that was lost still is, unless its device has been found or none of its codes is left.
+spec fn State.brings_back_no_sheet_of(self, earlier: State) -> Bool {
+  every name: Text {
+    if earlier.accounts.row(name) is some(was) and @accounts.row(name) is some(account) {
+      every device in was.lost {
+        if earlier.is_sheet_lost_as(name, device) {
+          @is_sheet_lost_as(name, device)
+            or not account.lost.has(device)
+            or every code in was.unused_codes { not account.unused_codes.has(code) }
+        }
+      }
+    }
+  }
+}
+
 // Nothing has changed, except that evidence has been dropped, and waits have begun or been called
 // off.
 spec fn State.is_only_reassessed_since(self, earlier: State, now: Moment) -> Bool {
@@ -155,4 +178,12 @@ spec fn State.has_only_kept_sheets_lost_since(self, earlier: State) -> Bool {
         (was, account) => was is none and account is none
       }
     }
+}
+
+spec fn State.has_kept_sheets_lost(self, device: Name) -> Bool {
+  every name: Text {
+    if @accounts.row(name) is some(account) and account.lost.has(device) {
+      account.sheet_lost_as.has(device)
+    }
+  }
 }
