@@ -945,6 +945,21 @@ test "a colleague who is also a clerk is counted on for only one proof" {
   })
 }
 
+test "a clerk who has used up a day's confirmations can still deny, and shuts nobody else out" {
+  set_time_limit(5m)
+  in_small_office(["dee", "eve"], _ => {
+    for _ in 0..300 {
+      expect start_recovery().desk_check("dee", "visit").status() == 204
+      wait(2m)
+    }
+
+    expect start_recovery().desk_check("dee", "visit").status() == 429
+    expect start_recovery().desk_denies("dee", "visit").status() == 204
+    expect start_recovery().desk_check("eve", "visit").status() == 204
+    expect start_recovery().root_checks("visit").status() == 204
+  })
+}
+
 type PolicyChange = device_renamed | proof_removed_and_restored
 
 // Ann reports her sheet lost, and then the policy comes to call it `paper`. Returns the code

@@ -18,6 +18,10 @@ const vouches = rate.Rate { name: "vouches", n: 30, per: 24h }
 const desk_checks = rate.Rate { name: "desk_checks", n: 300, per: 24h }
 
 fn vouch(colleague: Employee, request: Request, id: Str, verdict: Verdict) -> Response {
+  // A colleague can use up nobody's allowance but their own, and can always deny.
+  claim before rate.enforce(_, key, _) { key == colleague.name }
+  claim if not verdict.confirmed { rate.enforce never called }
+
   if verdict.confirmed { rate.enforce(vouches, colleague.name) }
   database.write(request, colleague.caller, (state, tx) => {
     state.testify(access.staff(), id, access.colleague_calling(state, tx), verdict, tx.now)
@@ -26,6 +30,10 @@ fn vouch(colleague: Employee, request: Request, id: Str, verdict: Verdict) -> Re
 }
 
 fn desk_check(desk: Desk, request: Request, id: Str, verdict: Verdict) -> Response {
+  // A clerk can use up nobody's allowance but their own, and can always deny.
+  claim before rate.enforce(_, key, _) { key == desk.caller.id }
+  claim if not verdict.confirmed { rate.enforce never called }
+
   if verdict.confirmed { rate.enforce(desk_checks, desk.caller.id) }
   database.write(request, desk.caller, (state, tx) => {
     state.testify(access.staff(), id, access.clerk_calling(tx), verdict, tx.now)
