@@ -5,25 +5,6 @@
   The loss has made that sheet `lost` too, so it takes a find or another sheet, like any other. The
   alternative is to let it pass after the rename, but the stored losses don't say which sheet they
   came before, so some that really are lost would pass too.
-- **How does the owner hear of a recovery?** The spec names no channel, so the service sends
-  nothing. The owner can list their account's recoveries, and an administrator can list everyone's.
-  Something has to poll that list and tell the owner, or the wait protects only those who look.
-- **Whose report of a loss is believed?** Anyone's, even a claimant's who has proved nothing, and
-  for the whole account. Otherwise a thief could go on using a phone that its owner has reported.
-  The price is that a stranger can disable an account's proofs that rely on devices, until an
-  administrator marks the devices found. That also voids the real owner's evidence, and can be
-  repeated. The alternative is to apply an unproved claimant's report only to their own recovery.
-- **May a stranger lock the backup codes?** Yes, and for good, by one wrong code after each lockout.
-  The alternative is to count wrong codes but accept a right one, since they're too long to guess.
-- **Does a colleague's word count after they report their own phone lost?** Yes, until an
-  administrator revokes their token, which may be on that phone. The alternative is to refuse it,
-  which would let a stranger silence anyone's colleagues.
-- **Does a desk check end with its clerk's token?** No, unlike a colleague's word. The alternative
-  is to void it when the server starts without that clerk, even one who left on good terms.
-- **Does sharing a device carry along a chain?** No. If A needs the phone, C the laptop and B both,
-  then A and C count together, and B counts with neither.
-- **Are account names secret?** No. Starting a recovery tells anyone whether an account exists, and
-  which of its proofs are available.
 
 ## Rules that must always hold
 1. Nobody gets a new token for my account without enough independent evidence. Two proofs that rely
@@ -49,7 +30,7 @@ Proofs
   proof counts the colleagues and staff who are left, each once even if they're listed twice or are
   both. It ignores their daily limits. Someone who is both may give either kind of proof, even if
   the way in needed them for the other.
-- In any 24 hours a colleague may send 30 confirmations, and a clerk or an administrator 300,
+- In any 24 hours a colleague may send 30 confirmations, and each clerk or administrator 300,
   counting any that are refused. More get 429. Denials aren't limited, and a restart clears the count.
 - A policy has at most one backup-code proof, which has to name a device for its sheet. A policy
   whose proofs can't reach `strength_needed` is refused. Waits and lockouts are 1 second to 90 days.
@@ -58,14 +39,24 @@ Proofs
 - A proof that has passed is void for good if its device is reported lost, if the policy removes it
   or changes it in any way, or if the colleague who gave it is no longer named or their token ends.
   A desk check outlasts its clerk's token, so cancel the recoveries that a dishonest clerk confirmed.
+- A colleague's word counts until their token ends, even after they report their own phone lost.
+- Sharing a device doesn't carry along a chain. If A needs the phone, C the laptop and B both, then
+  A and C count together, and B counts with neither.
+- Anyone's report of a loss is believed, even a claimant's who has proved nothing, and for the whole
+  account. So a stranger can disable its proofs that rely on devices, and void the owner's evidence.
 - A report of a device that no proof relies on is refused. A device stays lost after a recovery.
 
 Failed attempts
 - A wrong code or a denial is a failed attempt, counted for the account and the method. From
-  `max_failures` on, each one locks that method for `lockout_seconds`. A stranger can lock the codes.
+  `max_failures` on, each one locks that method for `lockout_seconds`. A stranger can lock the codes,
+  and keep them locked by one wrong code after each lockout.
 - A denial also skips that proof in its recovery. A wrong code doesn't.
 
 Recoveries
+- The service tells the owner nothing, which is left for a later ticket. Something has to poll the
+  owner's or the administrator's list of recoveries, or the wait protects only those who look.
+- Account names aren't secret. Starting a recovery tells anyone whether an account exists, and which
+  of its proofs are available.
 - An account can have many at once, each with its own evidence. One address may start 60 an hour.
 - A claimant's requests ignore `Idempotency-Key`, so that a stranger can't fill the store with keys.
 - The wait begins as soon as there's enough evidence, and no more proofs are taken during it. If the
