@@ -95,7 +95,6 @@ proof fn strongest_is_worth_taking(
     rest_is_choice(options, rest, spare, choice, at)
     nothing_beats_best(options, rest, left, choice.without(at))
   } else if choice.find_where(proof => options.people_for(proof, other_kind) > 0) is some(at) {
-    rest_is_choice(options, rest, spare, choice, at)
     nothing_beats_best(options, rest, left, choice.without(at))
   } else {
     nothing_beats_best(options, rest, left, choice)

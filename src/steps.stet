@@ -335,12 +335,7 @@ pub fn State.set_policy(edit self, take policy: Policy, now: Moment) {
     @keep_sheets_lost(device)
   }
 
-  prove every device in (old self).policy.sheet_devices() {
-    policy.sheet_devices().has(device) or @has_kept_sheets_lost(device)
-  }
-
   @policy = policy
-  prove @brings_back_no_sheet_of(old self)
 
   // A proof knows which rows have one key of this index, but not which are in a range of keys.
   var ids = List<Text>()
