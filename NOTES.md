@@ -44,6 +44,9 @@ Proofs
   A and C count together, and B counts with neither.
 - Anyone's report of a loss is believed, even a claimant's who has proved nothing, and for the whole
   account. So a stranger can disable its proofs that rely on devices, and void the owner's evidence.
+- A policy that takes a device off the code proof updates each account whose loss of it isn't yet
+  tied to its sheet, such as one that an earlier release stored. With over some 50,000 of those it
+  runs out of time, gets 422 and changes nothing.
 - A report of a device that no proof relies on is refused. A device stays lost after a recovery.
 
 Failed attempts
