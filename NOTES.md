@@ -1,10 +1,9 @@
 # Notes
 
 ## Open questions about the spec
-- **Does a rename free a new sheet that was issued while its device was still listed as lost?** No.
-  The loss has made that sheet `lost` too, so it takes a find or another sheet, like any other. The
-  alternative is to let it pass after the rename, but the stored losses don't say which sheet they
-  came before, so some that really are lost would pass too.
+- **Should a link outlast a completed recovery?** It doesn't. A completed recovery is removed after
+  ten minutes, so its links get 409 only until then, and 404 afterwards. Both pages say to call the
+  help desk. The alternative is to keep completed recoveries for longer.
 
 ## Rules that must always hold
 1. Nobody gets a new token for my account without enough independent evidence. Two proofs that rely
@@ -19,6 +18,9 @@
 8. I'm asked again for a skipped or denied proof only when I can't get in without one of those.
 9. I'm only asked for a proof if there are enough people to see me the rest of the way in.
 10. The codes on a sheet that I reported lost count for nothing, however the policy changes.
+11. While I have contacts, no wait on my account begins until its notice has gone to one of them.
+12. The link that I'm sent cancels that recovery until its token is collected, and can do nothing
+    else.
 
 ## Other rules
 Proofs
@@ -44,6 +46,8 @@ Proofs
   A and C count together, and B counts with neither.
 - Anyone's report of a loss is believed, even a claimant's who has proved nothing, and for the whole
   account. So a stranger can disable its proofs that rely on devices, and void the owner's evidence.
+- A new sheet that's issued while its device is still listed as lost is `lost` too, and a rename
+  doesn't free it. It takes a find or another sheet, like any other.
 - A policy that takes a device off the code proof updates each account whose loss of it isn't yet
   tied to its sheet, such as one that an earlier release stored. With over some 50,000 of those it
   runs out of time, gets 422 and changes nothing.
@@ -56,20 +60,38 @@ Failed attempts
 - A denial also skips that proof in its recovery. A wrong code doesn't.
 
 Recoveries
-- The service tells the owner nothing, which is left for a later ticket. Something has to poll the
-  owner's or the administrator's list of recoveries, or the wait protects only those who look.
+- The owner of an account without contacts is told nothing. Something has to poll their list of
+  recoveries or the administrator's, or the wait protects them only if they look.
 - Account names aren't secret. Starting a recovery tells anyone whether an account exists, and which
   of its proofs are available.
 - An account can have many at once, each with its own evidence. One address may start 60 an hour.
 - A claimant's requests ignore `Idempotency-Key`, so that a stranger can't fill the store with keys.
-- The wait begins as soon as there's enough evidence, and no more proofs are taken during it. If the
-  evidence stops being enough, the wait is called off, and the next one is a whole one. A change of
-  `wait_seconds` doesn't move a wait that has begun.
+- Once there's enough evidence, no more proofs are taken. The wait begins at once if the account has
+  no contacts, and otherwise the recovery is `notifying` until the relay accepts a notice. If the
+  evidence stops being enough, either is called off, and the next wait is a whole one, with new
+  notices. A change of `wait_seconds` or of the contacts doesn't move a wait that has begun.
 - The owner can cancel until the token is collected, even after the wait. Reporting a phone lost
   doesn't end the account's token, or a stranger could take away the owner's right to cancel.
-- A recovery is removed a week after it starts, or a week after its wait ends.
+- A recovery is removed a week after it starts, or a week after its wait ends. Being `notifying`
+  doesn't put that off.
 - Completing one ends the old token, resets the failed attempts, and cancels the account's other
   recoveries that have any evidence.
 - For ten minutes after that, finishing again gives another token in place of the last, in case a
   reply was lost. The recovery is then removed.
 - A closed account's recoveries end at once, and its name can't be used again.
+
+Mail
+- Addresses that differ only in their capitals, or in how an international domain is written, are
+  the same contact. So a list can't have both, and respelling one keeps its notices and links.
+- An added contact gets a notice of each recovery that's `notifying`, `waiting` or `ready`. A removed
+  one gets no more mail, and its links stop working even if it's added again. Removing the last one
+  begins the wait of a recovery that's `notifying`.
+- Pending mail is tried again after a second, and then at doubling intervals of up to ten minutes.
+  A notice is tried until its recovery ends or is called off, and the email about a completed
+  recovery for as long as it takes.
+- An email is `refused` only if the relay rejects its address or its text for good. Trouble with the
+  login, the sender or TLS leaves it `pending`. To try a refused address again, remove it and add it.
+- If the relay's answer is lost, or the service stops just then, the email is sent again. Each copy
+  of a notice has its own link, and all of them work.
+- A link's `GET` shows whether its recovery is already canceled. Links have no rate limit, or a
+  stranger could use it up and keep the owner from objecting.
