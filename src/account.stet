@@ -1,5 +1,6 @@
 // An employee's account: what belongs to it, whichever recoveries come and go.
 import server/store
+import ./contacts { Contacts }
 import ./name { Name }
 import ./policy { Method, Policy, Proof }
 
@@ -27,6 +28,7 @@ pub data Account {
   failures: Map<Method, Failures> = Map(),
   // The latest end of any wait, including those of recoveries that were canceled or abandoned.
   wait_ends: Moment = Moment.epoch(),
+  contacts: Contacts = Map(),
 }
 
 // Returns whether the code is one of the unused ones, which it then no longer is.

@@ -8,6 +8,8 @@ import server/verbs { Verbs }
 import ./access { Admin }
 import ./account { Account, Colleagues, Token }
 import ./codes
+import ./contacts
+import ./mailer
 import ./name { Name }
 import ./policy { Policy }
 import ./state { database }
@@ -23,6 +25,7 @@ pub fn add_routes(edit router: http.Router<Text>) {
   router.read("GET /accounts/:name", show_account)
   router.write("DELETE /accounts/:name", close_account)
   router.write("PUT /accounts/:name/colleagues", set_colleagues)
+  router.write("PUT /accounts/:name/contacts", set_contacts)
   router.write("POST /accounts/:name/backup-codes", issue_codes)
   router.write("DELETE /accounts/:name/token", revoke_token)
   router.read("GET /recoveries", list_recoveries)
@@ -73,6 +76,22 @@ data NewColleagues is Json { colleagues: Colleagues }
 fn set_colleagues(admin: Admin, request: Request, name: Name, new: NewColleagues) -> Response {
   database.write(request, admin.caller, (state, tx) => {
     state.set_colleagues(name, new.colleagues, tx.now)
+    http.json_of(200, views.of_account(name, state.account(name)))
+  })
+}
+
+data NewContacts is Json { contacts: List<Text> }
+
+// The owner can't do this, or a thief with their token could have the notices sent elsewhere.
+fn set_contacts(admin: Admin, request: Request, name: Name, new: NewContacts) -> Response {
+  wanted = contacts.from_addresses(new.contacts)
+  can_send = wanted.is_empty() or mailer.is_set_up()
+  database.write(request, admin.caller, (state, _) => {
+    state.set_contacts(name, wanted)
+    if not can_send {
+      fail error.conflict("No mail relay is set up.", code: "no_mail")
+    }
+
     http.json_of(200, views.of_account(name, state.account(name)))
   })
 }

@@ -186,6 +186,10 @@ pub State is saved_state.Stored {
       by_admin or same_people,
     )
 
+    same_contacts =
+      all_account_edits(before, after, (was, account) => was.contacts == account.contacts)
+    tx.guard_rule("only an administrator changes an account's contacts", by_admin or same_contacts)
+
     // Nothing lost counts, a wait lasts only while the evidence is enough, and a lost sheet stays
     // lost. These are also about rows that the change didn't touch, so they're only proved, and
     // never run.

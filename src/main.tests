@@ -1020,6 +1020,99 @@ test "a stranger's report of a lost sheet leaves no work for the policy that ren
   })
 }
 
+const a = "a@home.example"
+const b = "b@work.example"
+const c = "c@home.example"
+
+fn mail_settings() -> List<Text> {
+  [
+    "SMTP={scenarios.mail_relay_address("smtp")}",
+    "MAIL_FROM=recovery@work.example",
+    "PUBLIC_URL=https://recovery.work.example/",
+  ]
+}
+
+fn set_contacts(contacts: [Str], account: Str = "ann", by: TestClient = root()) -> Reply {
+  by.put(
+    "/accounts/{account}/contacts",
+    json.object().put("contacts", contacts.map(it => Text(it))).finish(),
+  )
+}
+
+// The small office with a mail relay, the policy in README.md, and A and B as Ann's contacts.
+fn in_mail_office(scene: fn(SmallOffice)) {
+  in_small_office(["dee"], office => {
+    start(mail_settings())
+    expect root().put("/policy", readme_policy).status() == 200
+    expect set_contacts([a, b]).status() == 200
+    scene(office)
+  })
+}
+
+test "an administrator names up to three contacts, which the owner sees and a claimant doesn't" {
+  in_mail_office(office => {
+    expect office.bo.get("/me").json_at("contacts") == "[]"
+    all = `["c@home.example","A@Home.example","b@work.example"]`
+    expect set_contacts([c, "A@Home.example", b]).json_at("contacts") == all
+    expect set_contacts([a], "zed").status() == 404
+    mine = start_recovery()
+    expect not mine.view().contains("example")
+
+    bad_lists: [[Str]] = [
+      [a, b, c, "d@home.example"],
+      [a, a],
+      [a, "A@HOME.example"],
+      ["ann"],
+      [""],
+      ["a@home.example\n"],
+      ["a@home.example\r\nBcc: x@y.example"],
+    ]
+    for bad in bad_lists { expect set_contacts(bad).status() == 400 }
+
+    for bad in [`{}`, `{"contacts":null}`, `{"contacts":"a@home.example"}`, `{"contacts":[1]}`] {
+      expect root().put("/accounts/ann/contacts", bad).status() == 400
+    }
+
+    for other in [office.ann, clerk("dee"), mine.client] {
+      expect set_contacts([c], by: other).status() == 403
+    }
+
+    kill()
+    start([])
+    expect office.ann.get("/me").json_at("contacts") == all
+    expect root().get("/accounts/ann").json_at("contacts") == all
+  })
+}
+
+test "without a relay, contacts can be removed but not named" {
+  in_mail_office(office => {
+    start(["SMTP="])
+    expect refusal(set_contacts([c])) == "409 no_mail"
+    expect office.ann.get("/me").int_at("contacts.size") == 2
+    expect set_contacts([]).json_at("contacts") == "[]"
+  })
+}
+
+test "the server doesn't start with mail settings that are missing or make no sense" {
+  bad = each(
+    "MAIL_FROM=",
+    "MAIL_FROM=recovery",
+    "PUBLIC_URL=",
+    "PUBLIC_URL=work.example",
+    "PUBLIC_URL=https://work.example/?a=b",
+    "SMTP=log",
+    "SMTP=mail.example",
+    "SMTP_LOGIN=user:password@elsewhere.example",
+  )
+  (name, _) = bad.cut('=')
+  good = ["ADMIN_TOKENS=root:{admin_token}"] + mail_settings()
+  settings = good.filter(it => not it.starts_with("{name}=")) + [Text(bad)]
+  scenarios.run(main, autostart: false, settings: settings.map(it => it[..]), scene: () => {
+    ended = scenarios.run_command("")
+    expect ended.exit_code == 2 and ended.stderr.contains(name)
+  })
+}
+
 test "an outsider can't tell whose account is being recovered, or how far that has got" {
   set_time_limit(120s)
   two_worlds.run(with_server, worlds => {

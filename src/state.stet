@@ -6,6 +6,7 @@ import server/saved_state { Tx }
 import server/store
 import ./access
 import ./account { Account, AccountIndexes, Colleagues, Failures, Hash, Token }
+import ./contacts { Contacts }
 import ./guidance
 import ./name { Name }
 import ./policy { Method, Policy, Proof, no_proofs }

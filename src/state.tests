@@ -153,6 +153,12 @@ test "only an administrator makes an account, or names its colleagues" {
   expect if role == roles.admin { rule == "" } else { rule.contains("names its colleagues") }
 }
 
+test "only an administrator changes an account's contacts" {
+  role = each(roles.not_staff, roles.desk, roles.admin)
+  rule = broken_rule(office(), state => state.edit_ann(it => it.contacts["a@x"] = "a@x"), role)
+  expect if role == roles.admin { rule == "" } else { rule.contains("contacts") }
+}
+
 type Flaw =
   | too_early
   | expired

@@ -372,6 +372,12 @@ pub fn State.set_colleagues(edit self, name: Name, take colleagues: Colleagues, 
   @reassess_around(name, now)
 }
 
+pub fn State.set_contacts(edit self, name: Str, take contacts: Contacts) {
+  var account = error.found(@accounts.get(name))
+  account.contacts = contacts
+  @accounts.put(name, account)
+}
+
 pub fn State.revoke_token(edit self, name: Str, now: Moment) {
   if not @accounts.update(name, account => { account.token = none }) { fail error.not_found() }
   @reassess_around(name, now)

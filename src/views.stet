@@ -15,6 +15,7 @@ pub data AccountView {
   has_token: Bool,
   is_closed: Bool,
   colleagues: List<Name>,
+  contacts: List<Text>,
   codes_left: Int,
   lost: List<Name>,
 }
@@ -27,6 +28,7 @@ pub fn of_account(name: Str, account: Account) -> AccountView {
     has_token: account.token is not none,
     is_closed: account.is_closed,
     colleagues: account.colleagues,
+    contacts: account.contacts.values(),
     codes_left: account.unused_codes.size,
     lost: account.lost,
   }
