@@ -86,8 +86,8 @@ data NewContacts is Json { contacts: List<Text> }
 fn set_contacts(admin: Admin, request: Request, name: Name, new: NewContacts) -> Response {
   wanted = contacts.from_addresses(new.contacts)
   can_send = wanted.is_empty() or mailer.is_set_up()
-  database.write(request, admin.caller, (state, _) => {
-    state.set_contacts(name, wanted)
+  database.write(request, admin.caller, (state, tx) => {
+    state.set_contacts(name, wanted, tx.now)
     if not can_send {
       fail error.conflict("No mail relay is set up.", code: "no_mail")
     }

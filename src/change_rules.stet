@@ -299,7 +299,7 @@ fn is_earned(before: State, after: State, name: Str, token: Token, now: Moment) 
     and match recovery.stage {
       :waiting(until) => now >= until and has_enough_evidence(before, account, recovery)
       :completed => account.token?.recovery == id
-      :gathering | :canceled => false
+      :gathering | :notifying | :canceled => false
     }
 }
 

@@ -1113,6 +1113,113 @@ test "the server doesn't start with mail settings that are missing or make no se
   })
 }
 
+// Starts a recovery of Ann's account, and gives exactly enough: this code, and Dee's word.
+fn proven(code: Str) -> Claim {
+  mine = start_recovery()
+  expect mine.give_code(code).status() == 200 and mine.desk_check("dee", "visit").status() == 204
+  mine
+}
+
+// The notices of the first recovery in Ann's list, as in "a@home.example sent, b@work.example
+// pending". The administrator's list has to agree.
+fn SmallOffice.notices(self) -> Text {
+  list = @ann.get("/me/recoveries")
+  at = "recoveries.0.notices"
+  expect root().get("/recoveries").json_at(at) == list.json_at(at)
+  List
+    .filled_by(
+      list.int_at("{at}.size"),
+      i => "{list.text_at("{at}.{i}.address")} {list.text_at("{at}.{i}.state")}",
+    )
+    .join(", ")
+}
+
+fn set_relay(response: scenarios.PeerResponse) {
+  scenarios.set_peer("smtp", response, optional: true)
+}
+
+fn set_wait(seconds: Int) {
+  expect root()
+      .put("/policy", readme_policy.replace(`"wait_seconds":2`, "\"wait_seconds\":{seconds}"))
+      .status()
+    == 200
+}
+
+test "until a notice is sent, a recovery takes no proofs, gives no token, and isn't kept longer" {
+  in_mail_office(office => {
+    set_relay(:down)
+    mine = proven(office.sheet[0])
+    view = mine.view()
+    expect view.text_at("status") == "notifying" and view.int_at("strength") == 100
+    expect view.json_at("ready_at") == "null" and view.json_at("next") == "null"
+    expect office.notices() == "{a} pending, {b} pending"
+    expect refusal(mine.vouch(office.bo, "video")) == "409 not_gathering"
+
+    wait(5s)
+    expect refusal(mine.finish()) == "409 still_waiting"
+    move_clock(167h)
+    expect refusal(mine.finish()) == "409 still_waiting"
+    move_clock(1h)
+    expect mine.view().status() == 401
+  })
+}
+
+test "a recovery that's notifying is called off or canceled as a waiting one is" {
+  in_mail_office(office => {
+    set_relay(:down)
+    mine = proven(office.sheet[0])
+    expect office.ann.post("/me/lost", `{"devices":["code-sheet"]}`).status() == 200
+    expect mine.status() == "gathering" and office.notices() == ""
+
+    expect mine.vouch(office.bo, "video").status() == 204
+    expect root().put("/policy", policy_needing_90()).status() == 200
+    expect mine.status() == "notifying"
+    expect root().put("/policy", readme_policy).status() == 200
+    expect mine.status() == "gathering"
+
+    expect root().put("/policy", policy_needing_90()).status() == 200
+    expect mine.cancel(office.ann).status() == 204 and set_contacts([]).status() == 200
+    expect refusal(mine.finish()) == "409 ended"
+  })
+}
+
+test "a lower policy leaves only an account with contacts notifying, and it's listed in between" {
+  in_mail_office(office => {
+    set_relay(:down)
+    (partial, anns, bos) = (start_recovery(), start_recovery(), start_recovery("bo"))
+    expect partial.desk_check("dee", "visit").status() == 204
+    expect anns.give_code(office.sheet[0]).status() == 200
+    expect bos.give_code(print_codes("bo")[0]).status() == 200
+    expect root().put("/policy", readme_policy.replace(":100", ":60")).status() == 200
+    expect anns.status() == "notifying" and bos.status() == "waiting"
+
+    all = root().get("/recoveries")
+    expect List.filled_by(3, i => all.text_at("recoveries.{i}.id")) == [bos.id, anns.id, partial.id]
+    expect all.json_at("recoveries.0.notices") == "[]"
+      and all.json_at("recoveries.2.notices") == "[]"
+    expect office.ann.get("/me/recoveries").text_at("recoveries.0.id") == anns.id
+  })
+}
+
+test "removing the last contact begins a whole wait, and adding one doesn't move it" {
+  in_mail_office(office => {
+    set_wait(3600)
+    set_relay(:down)
+    mine = proven(office.sheet[0])
+    move_clock(5h)
+    expect set_contacts([c, b]).status() == 200
+    expect mine.status() == "notifying" and office.notices() == "{c} pending, {b} pending"
+
+    expect set_contacts([]).status() == 200
+    waiting = mine.view()
+    expect waiting.is_time_near("ready_at", 1h) and office.notices() == ""
+
+    move_clock(10m)
+    expect set_contacts([a]).status() == 200
+    expect mine.view().body == waiting.body and office.notices() == "{a} pending"
+  })
+}
+
 test "an outsider can't tell whose account is being recovered, or how far that has got" {
   set_time_limit(120s)
   two_worlds.run(with_server, worlds => {

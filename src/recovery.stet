@@ -3,6 +3,7 @@
 import json { Json }
 import server/store
 import ./account { Hash }
+import ./contacts { Mailbox }
 import ./name { Name }
 import ./policy { Method, Proof }
 
@@ -38,7 +39,19 @@ pub type Source = code(Hash) | witness(Witness)
 // A proof that has passed, as it was defined at the time, and what passed it.
 pub data Evidence { proof: Proof, source: Source }
 
-pub type Stage = gathering | waiting(until: Moment) | canceled | completed
+pub type Stage =
+  | gathering
+  | waiting(until: Moment)
+  | canceled
+  | completed
+  | notifying  // It has enough evidence, and its wait begins once a notice has been sent.
+
+pub type Delivery = pending | sent | refused
+pub Delivery is Json
+
+// The email that tells one contact of a wait. `batch` tells it from an earlier notice to the same
+// contact, which was dropped but may still be on its way to the relay.
+pub data Notice { to: Mailbox, batch: Int, delivery: Delivery = :pending }
 
 pub data Recovery {
   account: Text,
@@ -47,7 +60,17 @@ pub data Recovery {
   expires: Moment,
   stage: Stage = :gathering,
   evidence: List<Evidence> = [],
-  skipped: List<Text> = [],  // The proofs that the claimant skipped, or that a witness denied.
+  skipped: List<Text> = [],    // The proofs that the claimant skipped, or that a witness denied.
+  notices: List<Notice> = [],  // One for each contact, for as long as the evidence is enough.
+  next_batch: Int = 0,
+}
+
+// Keeps the notices to these contacts, adds those that are missing, and drops the rest.
+pub fn Recovery.address_notices(edit self, contacts: [Mailbox]) {
+  batch = @next_batch
+  @notices =
+    contacts.map(to => @notices.first_where(notice => notice.to == to) else Notice { to, batch })
+  if @notices.any(notice => notice.batch == batch) { @next_batch += 1 }
 }
 
 pub fn Recovery.passed(self) -> List<Proof> { @evidence.map(item => item.proof) }
@@ -58,15 +81,17 @@ pub fn Recovery.has_witness(self, person: Str) -> Bool {
   @evidence.any(item => item.source is :witness(witness) and witness.person() == person)
 }
 
-pub fn Recovery.is_open(self) -> Bool { @stage is :gathering | :waiting(_) }
+pub fn Recovery.is_open(self) -> Bool { @stage is :gathering | :notifying | :waiting(_) }
 
 // The order in which open recoveries are listed. Anyone can start any number of them, and those
 // mustn't bury one that's about to succeed.
 fn Recovery.urgency(self) -> Int {
-  if @stage is :waiting(_) { 0 } else if not @evidence.is_empty() { 1 } else { without_evidence }
+  if @stage is :waiting(_) { return 0 }
+  if @stage is :notifying { return 1 }
+  if @evidence.is_empty() { without_evidence } else { 2 }
 }
 
-pub const without_evidence = 2
+pub const without_evidence = 3
 
 pub data RecoveryIndexes {
   token: store.Index<Text>,

@@ -173,14 +173,24 @@ fn State.may_testify(self, witness: Witness, account: Str) -> Bool {
   }
 }
 
-// Saves a recovery whose evidence may have changed. Its wait begins if that's now enough, and is
-// called off if it no longer is.
+// Saves a recovery whose evidence, notices or contacts may have changed. Its wait begins if that's
+// enough and the owner has been told, or can't be. It's called off if the evidence is no longer
+// enough.
 fn State.advance(edit self, id: Str, take recovery: Recovery, now: Moment) {
-  is_enough = weighing.strength(recovery.passed()) >= @policy.strength_needed
-  if recovery.stage is :waiting(_) and not is_enough {
+  if not recovery.is_open() { return @recoveries.put(id, recovery) }
+
+  if weighing.strength(recovery.passed()) < @policy.strength_needed {
     recovery.stage = :gathering
-  } else if recovery.stage is :gathering and is_enough {
-    var account = @account(recovery.account)
+    recovery.notices = []
+    return @recoveries.put(id, recovery)
+  }
+
+  var account = @account(recovery.account)
+  recovery.address_notices(account.contacts.keys())
+  if recovery.stage is :gathering { recovery.stage = :notifying }
+  may_begin =
+    account.contacts.is_empty() or recovery.notices.any(notice => notice.delivery is :sent)
+  if recovery.stage is :notifying and may_begin {
     until = account.begin_wait(@policy, now)
     recovery.stage = :waiting(until)
     recovery.expires = until + lifetime
@@ -257,9 +267,10 @@ fn State.why_not_finish(self, id: Str, recovery: Recovery, now: Moment) -> error
     and recovery.evidence.all(item => @still_counts(item, recovery.account))
   match recovery.stage {
     :waiting(until) if is_enough and now >= until => none
-    :waiting(_) if is_enough =>
+    :notifying | :waiting(_) if is_enough =>
       error.conflict("The waiting period isn't over.", code: "still_waiting")
-    :gathering | :waiting(_) => error.conflict("More evidence is needed.", code: "not_enough")
+    :gathering | :notifying | :waiting(_) =>
+      error.conflict("More evidence is needed.", code: "not_enough")
     :completed if @account(recovery.account).token?.recovery == id => none
     :completed | :canceled => ended()
   }
@@ -372,10 +383,11 @@ pub fn State.set_colleagues(edit self, name: Name, take colleagues: Colleagues, 
   @reassess_around(name, now)
 }
 
-pub fn State.set_contacts(edit self, name: Str, take contacts: Contacts) {
+pub fn State.set_contacts(edit self, name: Str, take contacts: Contacts, now: Moment) {
   var account = error.found(@accounts.get(name))
   account.contacts = contacts
   @accounts.put(name, account)
+  @reassess_around(name, now)
 }
 
 pub fn State.revoke_token(edit self, name: Str, now: Moment) {
@@ -388,7 +400,7 @@ pub fn State.close_account(edit self, name: Str, now: Moment) {
   _ = @accounts.update(name, account => { account.is_closed = true })
 }
 
-// Call this after a change to an account that may void some evidence.
+// Call this after a change to an account that may void some evidence, or change who is to be told.
 fn State.reassess_around(edit self, name: Str, now: Moment) {
   @reassess(@recoveries.all_with_key(it => it.rests_on, name).keys(), now)
 }

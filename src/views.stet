@@ -5,7 +5,7 @@ import ./account { Account }
 import ./guidance { Availability }
 import ./name { Name }
 import ./policy { Method, Proof }
-import ./recovery { Recovery }
+import ./recovery { Delivery, Recovery }
 import ./roles { Staff }
 import ./state { State }
 import ./weighing
@@ -64,11 +64,12 @@ fn of_proof(
   }
 }
 
-type Status = gathering | waiting | ready | canceled | completed
+type Status = gathering | notifying | waiting | ready | canceled | completed
 
 fn status_of(recovery: Recovery, now: Moment) -> Status {
   match recovery.stage {
     :gathering => :gathering
+    :notifying => :notifying
     :waiting(until) => if now < until { :waiting } else { :ready }
     :canceled => :canceled
     :completed => :completed
@@ -117,9 +118,11 @@ pub data RecoverySummary {
   started_at: Moment,
   ready_at: Moment?,
   passed: List<PassedProof>,
+  notices: List<NoticeView>,
 }
 
 data PassedProof { proof: Text, witness: Text? }
+data NoticeView { address: Text, state: Delivery }
 
 // Returns none for a recovery that's only waiting to be removed.
 pub fn summary(state: State, id: Str, recovery: Recovery, now: Moment) -> RecoverySummary? {
@@ -133,6 +136,11 @@ pub fn summary(state: State, id: Str, recovery: Recovery, now: Moment) -> Recove
     passed: recovery.evidence.map(item => PassedProof {
       proof: item.proof.name,
       witness: if item.source is :witness(witness) { Text(witness.person()) } else { none },
+    }),
+    notices: recovery.notices.map(notice => NoticeView {
+      address: state.account(recovery.account).contacts.get(notice.to)
+        else panic("a removed contact's notice is dropped"),
+      state: notice.delivery,
     }),
   }
 }
