@@ -6,6 +6,7 @@ limits src/main.stet
   may read $BACKUP_SENT
   // `including` lets an operator link a subfolder to another disk, which they name in MORE_DATA.
   may edit ($DATA or data) including $MORE_DATA
+  may connect to $SMTP
   // A route has to say which kind of caller it takes, or a claimant's token could use it.
   only src/access may use http.SignedIn.admit
   // A change that skipped the proofs could break a rule that's never checked as the server runs.

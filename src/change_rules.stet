@@ -3,6 +3,12 @@
 part of state
 
 pub State is saved_state.Stored {
+  keeps_jobs = true
+
+  fn add_to_change(before: State, edit after: State, edit tx: Tx) {
+    outbox.add_jobs(before, after, edit tx)
+  }
+
   // A token can be revoked while a request that used it is still running.
   fn check_caller(self, user: saved_state.AppUser, now: Moment) {
     hash = user.key_hash else return

@@ -1,7 +1,15 @@
 // Sends mail through the operator's relay.
+import codec
+import error
 import settings
 import smtp
+import server/jobs { Queue }
 import server/mail
+import server/rules
+import ./letters { Letter }
+import ./outbox { NoticeId, Notices }
+import ./recovery { Delivery, link_hash }
+import ./state { State, database }
 
 pub type Mailer { relay: mail.Relay, sender: smtp.Address, public_url: Text }
 
@@ -35,4 +43,78 @@ fn relay_at(peer: settings.Peer) -> mail.Relay {
   (user, some(password)) = (login.expose().strip_suffix("@{peer.host}") else "").cut(':')
     else fail settings.invalid("SMTP_LOGIN", "has to be user:password@HOST, with SMTP's host")
   mail.any_relay(peer, (user, password), start_tls: :never)
+}
+
+// Runs until the server stops. With `:exact`, one address's trouble delays no other's mail.
+pub fn Mailer.send_notices(self) {
+  Notices {}.run(
+    database,
+    :exact,
+    job => @send_notice(job.value, job.earlier_tries),
+    (state, tx, notice, delivery) => {
+      tx.allow_when_full()
+      state.record_delivery(notice, delivery, tx.now)
+    },
+    jobs.Options { give_up: :not_ever, try_timeout: mail.try_timeout },
+  )
+}
+
+// Each try has a new secret, so that only hashes are stored. Returns `:pending` for a notice that
+// has been dropped.
+fn Mailer.send_notice(self, notice: NoticeId, earlier_tries: Int) -> Delivery {
+  secret = codec.hex(Random.bytes(16))
+  email = @write_notice(database.state(), notice, secret, Clock.now()) else return :pending
+
+  // The link is saved at the last moment before the relay has the whole email. So it works however
+  // the try ends, an outage piles up no links, and a notice that was just dropped isn't sent.
+  outcome(mail.try_send_smtp_if(@relay, "", email, time_limits(earlier_tries), confirm: () => {
+    database.change(rules.no_caller(), (state, tx) => {
+      tx.allow_when_full()
+      state.add_link(notice, link_hash(secret), tx.now)
+    })
+  }))
+}
+
+fn Mailer.write_notice(
+  self,
+  state: State,
+  notice: NoticeId,
+  secret: Str,
+  now: Moment,
+) -> smtp.Mail? {
+  recovery = try state.awaiting(notice, now)
+  address = state.account(recovery.account).contacts.get(notice.to)
+    else panic("a removed contact's notice is dropped")
+  @email(address, letters.notice(state, recovery, "{@public_url}/object/{secret}", now))
+}
+
+fn Mailer.email(self, to: Str, letter: Letter) -> smtp.Mail {
+  address = smtp.Address.parse_international(to) else panic("a contact is an email address")
+  smtp.Mail {
+    sender: smtp.Mailbox { name: "", address: @sender },
+    to: [smtp.Mailbox { name: "", address }],
+    subject: letter.subject,
+    text: letter.text,
+  }
+}
+
+// The first try ends in time for a second within a minute. Later ones wait longer, or a relay
+// that's slow to confirm would get a copy at each.
+fn time_limits(earlier_tries: Int) -> mail.Options {
+  mail.Options {
+    command_timeout: 20s,
+    timeout: if earlier_tries == 0 { 50s } else { mail.try_timeout },
+  }
+}
+
+// Fails if the email is to be tried again.
+fn outcome(verdict: error.Verdict<Text>) -> Delivery {
+  match verdict {
+    :done(_) => :sent
+    :give_up(_, _) => :refused
+
+    // The library's own error can ask for five minutes' wait, which is too long for a first retry.
+    :retry(why) | :busy(why) | :outcome_unknown(why) =>
+      fail error.other("the relay didn't accept an email: {why}")
+  }
 }

@@ -10,13 +10,15 @@ import ./access
 import ./admin
 import ./claimant
 import ./losses
-import ./mailer
+import ./mailer { Mailer }
 import ./owner
 import ./privacy
 import ./state { database }
 import ./witness
 
-fn add_routes(edit router: http.Router<Text>) {
+fn add_routes(edit router: http.Router<Text>, sender: Mailer?) {
+  from sender
+
   admin.add_routes(edit router)
   owner.add_routes(edit router)
   claimant.add_routes(edit router)
@@ -30,6 +32,9 @@ fn add_routes(edit router: http.Router<Text>) {
       (state, _, id) => state.recoveries.remove(id),
     )
   })
+
+  // Without a relay, mail stays in its queue.
+  router.background(() => if sender is some(it) { it.send_notices() })
 }
 
 fn main() {
@@ -44,13 +49,14 @@ fn main() {
   http_config.validate(host)
   with saved_state.Store = database.open(), settings.Given = settings.give(tokens.staff()) {
     cores.each(config.core_count(port), _ => {
+      sender = mailer.from_env()
       http.serve(
         host,
         port,
         http_config,
         request => access.sign_in(tokens, request),
         http.coded_errors,
-        add_routes,
+        router => add_routes(edit router, sender),
         store: database.upkeep(),
       )
     })

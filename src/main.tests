@@ -5,8 +5,8 @@ import time
 import server/access_test { Customer }
 import server/request_search
 import server/scenarios {
-  Reply, TestClient, anonymous, as_user, becomes_true, checkpoint, kill, move_clock, power_loss,
-  start, wait,
+  Checkpoint, OutgoingCall, Reply, TestClient, consistently, anonymous, as_user, becomes_true,
+  checkpoint, kill, move_clock, power_loss, start, wait,
 }
 import server/two_worlds
 
@@ -1217,6 +1217,183 @@ test "removing the last contact begins a whole wait, and adding one doesn't move
     move_clock(10m)
     expect set_contacts([a]).status() == 200
     expect mine.view().body == waiting.body and office.notices() == "{a} pending"
+  })
+}
+
+// The emails that the relay has been given for this address.
+fn mail_to(address: Str, since: Checkpoint = Checkpoint {}) -> List<OutgoingCall> {
+  since.outgoing_calls("MAIL {address}")
+}
+
+fn SmallOffice.await_notices(self, notices: Str) {
+  expect becomes_true(1m, () => @notices() == notices)
+}
+
+fn Claim.ready_at(self) -> Moment {
+  time.parse(@view().text_at("ready_at")) else panic("ready_at is a time")
+}
+
+// The path of an email's link.
+fn link_in(email: OutgoingCall) -> Text {
+  link = email.body.words().first_where(word => word.starts_with("https://"))
+    else panic("it has no link")
+  link.strip_prefix("https://recovery.work.example") else panic("it's to another site")
+}
+
+fn secret_in(email: OutgoingCall) -> Text {
+  link_in(email).strip_prefix("/object/") else panic("it's to another page")
+}
+
+test "each contact gets their own notice once there's enough evidence, and then the wait begins" {
+  in_mail_office(office => {
+    since = checkpoint()
+    mine = start_recovery()
+    expect mine.client.post("/recovery/lost", `{"devices":["phone"]}`).status() == 200
+    expect mine.give_code("wrong").status() == 422
+      and mine.give_code(office.sheet[0]).status() == 200
+    expect consistently(20s, () => since.outgoing_calls("MAIL").is_empty())
+
+    expect mine.desk_check("dee", "visit").status() == 204
+    office.await_notices("{a} sent, {b} sent")
+    expect mine.status() == "waiting" and not mine.view().contains("example")
+    for (address, other) in [(a, b), (b, a)] {
+      email = mail_to(address)[0]
+      for words in ["ann", "- code, by", "- visit, confirmed by dee", "The wait is 2 seconds"] {
+        expect email.body.contains(words)
+      }
+
+      expect not email.contains(other) and not email.contains(office.sheet[0])
+
+      secret = secret_in(email)
+      expect since.places_reached(secret) == [:mail(address)]
+        and scenarios.count_writes_containing(secret) == 0
+      for view in [mine.view(), office.ann.get("/me/recoveries"), root().get("/recoveries")] {
+        expect not view.contains(secret)
+      }
+    }
+
+    expect consistently(20s, () => since.outgoing_calls("MAIL").size == 2)
+  })
+}
+
+test "notices outlast an outage and restarts, and the whole wait comes after the first is sent" {
+  in_mail_office(office => {
+    set_relay(:down)
+    mine = proven(office.sheet[0])
+    wait(5s)
+    kill()
+    set_relay(:ok)
+    start(["SMTP="])
+    expect consistently(2m, () => mine.status() == "notifying")
+
+    start(mail_settings())
+    office.await_notices("{a} sent, {b} sent")
+    expect mine.ready_at().ms() >= min(mail_to(a)[0].at, mail_to(b)[0].at) + 2000
+  })
+}
+
+test "a notice that doesn't get through is tried again within a minute" {
+  trouble =
+    each<scenarios.PeerResponse>(:down, :stall, :drop, :status(421), :status(451), :status(530))
+  in_mail_office(office => {
+    set_relay(trouble)
+    mine = proven(office.sheet[0])
+    expect consistently(2s, () => mine.status() == "notifying")
+    set_relay(:ok)
+    office.await_notices("{a} sent, {b} sent")
+  })
+}
+
+test "a notice is still tried after days, but not once its recovery has expired" {
+  (outage, emails) = each((144h, 1), (168h, 0))
+  in_mail_office(office => {
+    set_relay(:down)
+    _ = proven(office.sheet[0])
+    wait(outage, jumps: 10)
+    set_relay(:ok)
+    wait(11m, jumps: 10)
+    expect mail_to(a).size == emails
+  })
+}
+
+test "a relay that takes minutes to confirm gets no more than two copies" {
+  in_mail_office(office => {
+    set_relay(:slow(3m))
+    _ = proven(office.sheet[0])
+    wait(10m, jumps: 20)
+    expect office.notices() == "{a} sent, {b} sent" and mail_to(a).size == 2
+  })
+}
+
+test "an address that's refused isn't tried again, and the other's notice begins the wait" {
+  in_mail_office(office => {
+    set_wait(3600)
+    scenarios.set_peer_behavior("smtp", scenarios.Behavior { response: :status(550), path: a })
+    mine = proven(office.sheet[0])
+    office.await_notices("{a} refused, {b} sent")
+    expect mine.status() == "waiting"
+
+    scenarios.set_peer_behavior("smtp", scenarios.Behavior { path: a })
+    expect set_contacts([a, b]).status() == 200
+    expect consistently(2m, () => mail_to(a).is_empty())
+
+    expect set_contacts([b]).status() == 200 and set_contacts([a, b]).status() == 200
+    office.await_notices("{a} sent, {b} sent")
+  })
+}
+
+test "with every address refused, the wait begins only when the contacts change" {
+  contacts = each<List<Str>>([c], [])
+  in_mail_office(office => {
+    set_relay(:status(550))
+    mine = proven(office.sheet[0])
+    office.await_notices("{a} refused, {b} refused")
+    set_relay(:ok)
+    expect consistently(2m, () => mine.status() == "notifying")
+
+    changed_at = checkpoint().at
+    expect set_contacts(contacts).status() == 200
+    office.await_notices(if contacts.is_empty() { "" } else { "{c} sent" })
+    expect mine.status() == "waiting" and mine.ready_at().ms() >= changed_at + 2000
+    expect mail_to(c).size == contacts.size
+  })
+}
+
+test "a notice that's accepted just after it was dropped doesn't begin the next wait" {
+  is_called_off = each(true, false)
+  in_mail_office(office => {
+    set_relay(:slow(10s))
+    mine = proven(office.sheet[0])
+    wait(5s)
+    if is_called_off {
+      expect root().put("/policy", readme_policy.replace(":100", ":101")).status() == 200
+      expect root().put("/policy", readme_policy).status() == 200
+    } else {
+      expect set_contacts([c]).status() == 200 and set_contacts([a]).status() == 200
+    }
+
+    expect consistently(8s, () => mine.status() == "notifying")
+    expect becomes_true(5s, () => mine.status() == "waiting") and mail_to(a).size == 2
+  })
+}
+
+test "a notice gives the wait that this recovery gets, whatever the policy now says" {
+  in_mail_office(office => {
+    set_wait(3600)
+    _ = proven(office.sheet[0])
+    office.await_notices("{a} sent, {b} sent")
+    set_wait(60)
+    move_clock(29m + 30s)
+    second = proven(office.sheet[1])
+    expect becomes_true(1m, () => second.status() == "waiting")
+    expect mail_to(a)[1].body.contains("The wait is 30 minutes")
+
+    expect second.cancel(office.ann).status() == 204
+    move_clock(1h)
+    expect set_contacts([c]).status() == 200
+    office.await_notices("{c} sent")
+    expect mail_to(c).size == 1
+    expect mail_to(c)[0].body.contains("The wait was 1 hour, and ended at 2027-03-01 10:00:00 UTC")
   })
 }
 

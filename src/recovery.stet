@@ -1,6 +1,8 @@
 // One claimant's try at getting into an account. An account can have several at once, so that a
 // stranger who starts one doesn't displace the real owner's.
+import codec
 import json { Json }
+import sha256
 import server/store
 import ./account { Hash }
 import ./contacts { Mailbox }
@@ -53,6 +55,11 @@ pub Delivery is Json
 // contact, which was dropped but may still be on its way to the relay.
 pub data Notice { to: Mailbox, batch: Int, delivery: Delivery = :pending }
 
+// A link that was put in a notice. It outlasts the notice, but not the contact.
+pub data Link { hash: Hash, to: Mailbox }
+
+pub fn link_hash(secret: Str) -> Hash { codec.hex(sha256.sha256(secret)) }
+
 pub data Recovery {
   account: Text,
   token_hash: Hash,
@@ -63,6 +70,9 @@ pub data Recovery {
   skipped: List<Text> = [],    // The proofs that the claimant skipped, or that a witness denied.
   notices: List<Notice> = [],  // One for each contact, for as long as the evidence is enough.
   next_batch: Int = 0,
+  links: List<Link> = [],
+  // The length of its latest wait, unless an earlier release began that.
+  wait_seconds: Int? = none,
 }
 
 // Keeps the notices to these contacts, adds those that are missing, and drops the rest.

@@ -1,5 +1,5 @@
-// The stored data. steps.stet changes it, and change_rules.stet judges each change.
-part steps, terms, change_rules
+// The stored data. steps.stet and notices.stet change it, and change_rules.stet judges each change.
+part steps, notices, terms, change_rules
 
 import error
 import server/saved_state { Tx }
@@ -9,10 +9,11 @@ import ./account { Account, AccountIndexes, Colleagues, Failures, Hash, Token }
 import ./contacts { Contacts }
 import ./guidance
 import ./name { Name }
+import ./outbox { NoticeId }
 import ./policy { Method, Policy, Proof, no_proofs }
 import ./recovery {
-  Evidence, Recovery, RecoveryIndexes, Source, Verdict, Witness, lifetime, retry_window,
-  without_evidence,
+  Delivery, Evidence, Link, Notice, Recovery, RecoveryIndexes, Source, Verdict, Witness, lifetime,
+  retry_window, without_evidence,
 }
 import ./roles { Staff }
 import ./weighing

@@ -194,6 +194,7 @@ fn State.advance(edit self, id: Str, take recovery: Recovery, now: Moment) {
     until = account.begin_wait(@policy, now)
     recovery.stage = :waiting(until)
     recovery.expires = until + lifetime
+    recovery.wait_seconds = (until - now).seconds()
     @accounts.put(recovery.account, account)
   }
 

@@ -1,0 +1,29 @@
+// The steps that record what has been sent to an account's contacts.
+part of state
+
+// Returns the recovery if this notice of it is still to be sent.
+pub fn State.awaiting(self, notice: NoticeId, now: Moment) -> Recovery? {
+  recovery = try @recoveries.get(notice.recovery)
+  is_pending = recovery.notices.has(Notice { to: notice.to, batch: notice.batch })
+  if is_pending and recovery.is_open() and @is_live(recovery, now) { recovery } else { none }
+}
+
+// Returns false if the notice is no longer to be sent.
+pub fn State.add_link(edit self, notice: NoticeId, hash: Hash, now: Moment) -> Bool {
+  var recovery = @awaiting(notice, now) else return false
+  recovery.links.push(Link { hash, to: notice.to })
+  @recoveries.put(notice.recovery, recovery)
+  true
+}
+
+// The relay's answer counts for nothing if the notice was dropped while it was on its way.
+pub fn State.record_delivery(edit self, notice: NoticeId, delivery: Delivery, now: Moment) {
+  var recovery = @awaiting(notice, now) else return
+  recovery.notices = recovery.notices.map(other => if other.to == notice.to {
+    Notice { ..other, delivery }
+  } else {
+    other
+  })
+
+  @advance(notice.recovery, recovery, now)
+}
