@@ -11,12 +11,13 @@ import ./admin
 import ./claimant
 import ./losses
 import ./mailer { Mailer }
+import ./objections
 import ./owner
 import ./privacy
 import ./state { database }
 import ./witness
 
-fn add_routes(edit router: http.Router<Text>, sender: Mailer?) {
+fn add_routes(edit router: http.Router<Text>, sender: Mailer?, link_options: http.Options) {
   from sender
 
   admin.add_routes(edit router)
@@ -24,6 +25,7 @@ fn add_routes(edit router: http.Router<Text>, sender: Mailer?) {
   claimant.add_routes(edit router)
   witness.add_routes(edit router)
   losses.add_routes(edit router)
+  objections.add_routes(edit router, link_options)
   router.health("/healthz", () => true)
   router.background(() => {
     jobs.when_due(
@@ -50,13 +52,14 @@ fn main() {
   with saved_state.Store = database.open(), settings.Given = settings.give(tokens.staff()) {
     cores.each(config.core_count(port), _ => {
       sender = mailer.from_env()
+      link_options = objections.route_options()
       http.serve(
         host,
         port,
         http_config,
         request => access.sign_in(tokens, request),
         http.coded_errors,
-        router => add_routes(edit router, sender),
+        router => add_routes(edit router, sender, link_options),
         store: database.upkeep(),
       )
     })

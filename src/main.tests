@@ -22,8 +22,9 @@ fn desk_setting(clerks: [Str]) -> Text {
 
 // The staff are the administrator `root`, and these clerks.
 fn with_clerks(clerks: [Str], scene: fn()) {
-  (admins, desk) = ("ADMIN_TOKENS=root:{admin_token}", desk_setting(clerks))
-  scenarios.run(main, settings: if clerks.is_empty() { [admins] } else { [admins, desk] }, scene)
+  var settings = mail_settings() + ["ADMIN_TOKENS=root:{admin_token}"]
+  if not clerks.is_empty() { settings.push(desk_setting(clerks)) }
+  scenarios.run(main, settings: settings.map(it => it[..]), scene)
 }
 
 fn with_server(scene: fn()) { with_clerks(["dee", "eve", "ann", "bo"], scene) }
@@ -1039,10 +1040,9 @@ fn set_contacts(contacts: [Str], account: Str = "ann", by: TestClient = root()) 
   )
 }
 
-// The small office with a mail relay, the policy in README.md, and A and B as Ann's contacts.
+// The small office with the policy in README.md, and A and B as Ann's contacts.
 fn in_mail_office(scene: fn(SmallOffice)) {
   in_small_office(["dee"], office => {
-    start(mail_settings())
     expect root().put("/policy", readme_policy).status() == 200
     expect set_contacts([a, b]).status() == 200
     scene(office)
@@ -1397,6 +1397,166 @@ test "a notice gives the wait that this recovery gets, whatever the policy now s
   })
 }
 
+// Returns a recovery of Ann's account once A and B have been sent its notices.
+fn SmallOffice.notified(self, code: Int = 0) -> Claim {
+  mine = proven(@sheet[code])
+  expect becomes_true(1m, () => mail_to(a).size == code + 1 and mail_to(b).size == code + 1)
+  wait(100ms)
+  expect mine.status() == "waiting"
+  mine
+}
+
+fn object(link: Str) -> Reply { anonymous().post(link, "", :form) }
+
+test "a link's button cancels its own recovery without a token, and opening it cancels nothing" {
+  in_mail_office(office => {
+    since = checkpoint()
+    expect root().delete("/accounts/ann/token").status() == 204
+    (first, second) = (office.notified(0), office.notified(1))
+    (link, secret) = (link_in(mail_to(a)[0]), secret_in(mail_to(a)[0]))
+    var browser = anonymous().with_cookies()
+    for _ in 0..2 {
+      shown = browser.get(link)
+      expect shown.status() == 200 and shown.header("content-type").starts_with("text/html")
+      expect shown.body.contains("<b>ann</b>")
+        and shown.body.contains(`<form method="post"><button`)
+    }
+
+    power_loss()
+    start([])
+    wait(2s)
+    expect first.status() == "ready"
+    for reply in [browser.post(link, ""), object(link), browser.get(link)] {
+      expect reply.status() == 200 and reply.body.contains("has been canceled")
+    }
+
+    expect first.status() == "canceled" and refusal(first.finish()) == "409 ended"
+    expect second.status() == "ready"
+
+    changed = "/object/{if secret[0] == '0' { "1" } else { "0" }}{secret[1..]}"
+    expect browser.get(changed).status() == 404 and object(changed).status() == 404
+    for path in ["/me", "/recovery"] { expect holding("link", secret).get(path).status() == 401 }
+    expect anonymous().put(link, "").status() == 405 and anonymous().get("{link}/").status() == 404
+    expect not since.was_logged(secret)
+  })
+}
+
+test "a link is too late once the token is collected, and unknown once its recovery is gone" {
+  in_mail_office(office => {
+    mine = office.notified()
+    link = link_in(mail_to(a)[0])
+    wait(2s)
+    finished = mine.finish()
+    for (later, status) in [(0m, 409), (10m, 404)] {
+      move_clock(later)
+      for reply in [anonymous().get(link), object(link)] {
+        expect reply.status() == status and reply.body.contains("call the help desk")
+      }
+    }
+
+    expect signs_in(finished)
+  })
+}
+
+test "a link outlasts a wait that's called off, and the next wait needs new notices" {
+  in_mail_office(office => {
+    set_wait(3600)
+    mine = office.notified()
+    expect office.ann.post("/me/lost", `{"devices":["code-sheet"]}`).status() == 200
+    expect mine.status() == "gathering" and mine.view().int_at("strength") == 40
+    expect office.notices() == ""
+
+    expect root().delete("/accounts/ann/lost/code-sheet").status() == 204
+    set_relay(:down)
+    expect mine.give_code(office.sheet[1]).text_at("status") == "notifying"
+    expect object(link_in(mail_to(a)[0])).status() == 200 and mine.status() == "canceled"
+
+    set_relay(:ok)
+    since = checkpoint()
+    expect consistently(2m, () => since.outgoing_calls("MAIL").is_empty())
+  })
+}
+
+test "only an added contact gets a notice, and its link works in place of the removed one's" {
+  in_mail_office(office => {
+    set_wait(3600)
+    mine = office.notified()
+    (ready_at, since) = (mine.ready_at(), checkpoint())
+    expect set_contacts(["B@Work.example", c]).status() == 200
+    office.await_notices("B@Work.example sent, {c} sent")
+    expect since.outgoing_calls("MAIL").size == 1 and mine.ready_at() == ready_at
+
+    expect object(link_in(mail_to(a)[0])).status() == 404 and mine.status() == "waiting"
+    expect anonymous().get(link_in(mail_to(b)[0])).status() == 200
+    expect object(link_in(mail_to(c)[0])).status() == 200 and mine.status() == "canceled"
+  })
+}
+
+type Fate = waiting | called_off | canceled | completed
+
+test "a removed contact's link stays dead if it's added again, whatever became of the recovery" {
+  fate = each(Fate.all)
+  in_mail_office(office => {
+    mine = office.notified()
+    wait(2s)
+    match fate {
+      :waiting => {}
+      :called_off =>
+        expect office.ann.post("/me/lost", `{"devices":["code-sheet"]}`).status() == 200
+      :canceled => expect mine.cancel(office.ann).status() == 204
+      :completed => expect mine.finish().status() == 200
+    }
+
+    expect set_contacts([b]).status() == 200 and set_contacts([a, b]).status() == 200
+    expect object(link_in(mail_to(a)[0])).status() == 404
+    expect object(link_in(mail_to(b)[0])).status() == if fate is :completed { 409 } else { 200 }
+  })
+}
+
+test "a stranger's guesses don't keep the owner from objecting, and a failure to save isn't hidden" {
+  in_mail_office(office => {
+    mine = office.notified()
+    for i in 0..200 { expect object("/object/{i}").status() == 404 }
+    scenarios.set_disk_fault(:full)
+    expect object(link_in(mail_to(a)[0])).status() == 507
+    scenarios.set_disk_fault(:ok)
+    wait(5s)
+    expect object(link_in(mail_to(a)[0])).status() == 200 and mine.status() == "canceled"
+  })
+}
+
+test "when links are used just as the claimant finishes, either they succeed or the claimant does" {
+  in_mail_office(office => {
+    thief = office.notified()
+    links = [link_in(mail_to(a)[0]), link_in(mail_to(b)[0])]
+    wait(2s)
+    statuses = simulate(only: [], () => tasks.map_index(3, i => {
+      if i == 2 { thief.finish().status() } else { object(links[i]).status() }
+    }))
+
+    expect statuses == [200, 200, 409] or statuses == [409, 409, 200]
+  })
+}
+
+test "whatever fails, the wait begins after an email, and every link that was sent works" {
+  set_time_limit(5m)
+  in_mail_office(office => {
+    set_wait(86_400)
+    mine = start_recovery()
+    expect mine.give_code(office.sheet[0]).status() == 200
+    simulate(() => {
+      _ = mine.desk_check("dee", "visit")
+      wait(3s)
+    })
+
+    if mine.status() == "gathering" { expect mine.desk_check("dee", "visit").status() == 204 }
+    expect mine.status() == "notifying" or not (mail_to(a) + mail_to(b)).is_empty()
+    expect becomes_true(20m, () => office.notices() == "{a} sent, {b} sent")
+    expect mine.status() == "waiting" and not mail_to(a).is_empty() and not mail_to(b).is_empty()
+    for email in mail_to(a) + mail_to(b) { expect anonymous().get(link_in(email)).status() == 200 }
+  })
+}
+
 test "an outsider can't tell whose account is being recovered, or how far that has got" {
   set_time_limit(120s)
   two_worlds.run(with_server, worlds => {
@@ -1472,6 +1632,15 @@ fn set_up_customer(name: Str) -> Customer {
   _ = friends.give_code(print_codes(friend)[0])
   wait(1s)
   recovered = holding(friend, friends.finish().text_at("token"))
+
+  _ = set_contacts(["{name}@home.example"], name)
+  thief = start_recovery(name)
+  _ = thief.give_code(print_codes(name)[0])
+  _ = clerk("bo").post("/recoveries/{thief.id}/desk-check", verdict("visit", account: name))
+  wait(1s)
+  link = link_in(mail_to("{name}@home.example").last() else panic("no notice was sent"))
+  _ = (anonymous().get(link), object(link))
+
   _ = clerk("eve").post("/recoveries/{mine.id}/desk-check", verdict("visit", account: name))
   Customer {
     people: [owner, mine.client, recovered],
@@ -1482,9 +1651,9 @@ fn set_up_customer(name: Str) -> Customer {
     ],
     // These list what's allowed, so that they cover any route that's added later.
     refused: [
-      (mine.client, "/* except /recovery/* /recoveries /healthz"),
+      (mine.client, "/* except /recovery/* /recoveries /healthz /object/*"),
       (owner, "/recovery/*"),
-      (clerk("dee"), "/* except /recoveries/:id/desk-check /recoveries /healthz"),
+      (clerk("dee"), "/* except /recoveries/:id/desk-check /recoveries /healthz /object/*"),
       (clerk("dee"), "GET /recoveries"),
     ],
   }
@@ -1492,9 +1661,13 @@ fn set_up_customer(name: Str) -> Customer {
 
 test "each route keeps employees apart" {
   set_time_limit(5m)
-  access_test.run(with_server, set_up_customer, [:shared("POST /recoveries")])
+  access_test.run(with_server, set_up_customer, [
+    :shared("POST /recoveries"),
+    :shared_input("/object/:secret", "secret"),
+  ])
 }
 
 test "no sequence of requests breaks a rule" (seed: request_search.Seed) {
+  set_time_limit(120s)
   request_search.run(with_server, seed, set_up_customer)
 }

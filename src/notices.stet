@@ -1,4 +1,4 @@
-// The steps that record what has been sent to an account's contacts.
+// The steps that record what's sent to an account's contacts, and act on their links.
 part of state
 
 // Returns the recovery if this notice of it is still to be sent.
@@ -26,4 +26,23 @@ pub fn State.record_delivery(edit self, notice: NoticeId, delivery: Delivery, no
   })
 
   @advance(notice.recovery, recovery, now)
+}
+
+pub fn State.linked_recovery(self, hash: Hash, now: Moment) -> (Text, Recovery)? {
+  (id, recovery) = try @recoveries.find(it => it.link, hash)
+  if @is_live(recovery, now) { (id, recovery) } else { none }
+}
+
+// Cancels the link's recovery unless it's too late, and returns it as it then is.
+pub fn State.object(edit self, hash: Hash, now: Moment) -> Recovery? {
+  (id, recovery) = try @linked_recovery(hash, now)
+  if recovery.is_open() { @cancel(id, now) }
+  @recovery(id, now)
+}
+
+// A link is removed, and not just ignored, or adding its contact again would bring it back.
+fn State.drop_links(edit self, name: Str, kept: Contacts) {
+  for id in @recoveries.all_with_key(it => it.linked_by_account, name).keys() {
+    _ = @recoveries.update(id, recovery => recovery.links.retain(link => kept.has(link.to)))
+  }
 }

@@ -109,6 +109,8 @@ pub data RecoveryIndexes {
   open: store.Index<Int>,
   open_by_account: store.Index<(Text, Int)>,
   rests_on: store.Index<Text>,  // The accounts whose changes can void its evidence.
+  link: store.Index<Text>,
+  linked_by_account: store.Index<Text>,  // Only those that have a link.
 }
 
 pub RecoveryIndexes is store.Indexes<Text, Recovery> {
@@ -125,6 +127,8 @@ pub RecoveryIndexes is store.Indexes<Text, Recovery> {
 
     @token.add_unique(recovery.token_hash)
     @expires.add(recovery.expires)
+    for link in recovery.links { @link.add_unique(link.hash) }
+    if not recovery.links.is_empty() { @linked_by_account.add(recovery.account) }
     if not recovery.is_open() { return }
 
     @open.add(recovery.urgency())

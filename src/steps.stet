@@ -386,6 +386,7 @@ pub fn State.set_colleagues(edit self, name: Name, take colleagues: Colleagues, 
 
 pub fn State.set_contacts(edit self, name: Str, take contacts: Contacts, now: Moment) {
   var account = error.found(@accounts.get(name))
+  @drop_links(name, kept: contacts)
   account.contacts = contacts
   @accounts.put(name, account)
   @reassess_around(name, now)
