@@ -11,6 +11,7 @@ import ./codes
 import ./contacts
 import ./mailer
 import ./name { Name }
+import ./outbox
 import ./policy { Policy }
 import ./state { database }
 import ./views { AccountView, PageWanted, RecoveryPage }
@@ -87,6 +88,12 @@ fn set_contacts(admin: Admin, request: Request, name: Name, new: NewContacts) ->
   wanted = contacts.from_addresses(new.contacts)
   can_send = wanted.is_empty() or mailer.is_set_up()
   database.write(request, admin.caller, (state, tx) => {
+    outbox.drop_completions(
+      edit tx,
+      name,
+      error.found(state.accounts.get(name)).contacts,
+      kept: wanted,
+    )
     state.set_contacts(name, wanted, tx.now)
     if not can_send {
       fail error.conflict("No mail relay is set up.", code: "no_mail")

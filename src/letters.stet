@@ -25,6 +25,20 @@ pub fn notice(state: State, recovery: Recovery, link: Str, now: Moment) -> Lette
   }
 }
 
+pub fn completion(account: Str, at: Moment) -> Letter {
+  Letter {
+    subject: "Your account {account} has been recovered",
+    text: """
+      A recovery of your account, {account}, was completed at
+      {in_utc(at)}. A new token was issued, and the old one has ended.
+
+      If this was you, there's nothing to do. If it wasn't, call the help desk
+      now.
+
+      """,
+  }
+}
+
 fn describe(item: Evidence) -> Text {
   match item.source {
     :code(_) => "{item.proof.name}, by one of your backup codes"

@@ -7,7 +7,7 @@ import server/jobs { Queue }
 import server/mail
 import server/rules
 import ./letters { Letter }
-import ./outbox { NoticeId, Notices }
+import ./outbox { Completion, Completions, NoticeId, Notices }
 import ./recovery { Delivery, link_hash }
 import ./state { State, database }
 
@@ -45,6 +45,10 @@ fn relay_at(peer: settings.Peer) -> mail.Relay {
   mail.any_relay(peer, (user, password), start_tls: :never)
 }
 
+fn retries() -> jobs.Options {
+  jobs.Options { give_up: :not_ever, try_timeout: mail.try_timeout }
+}
+
 // Runs until the server stops. With `:exact`, one address's trouble delays no other's mail.
 pub fn Mailer.send_notices(self) {
   Notices {}.run(
@@ -55,7 +59,7 @@ pub fn Mailer.send_notices(self) {
       tx.allow_when_full()
       state.record_delivery(notice, delivery, tx.now)
     },
-    jobs.Options { give_up: :not_ever, try_timeout: mail.try_timeout },
+    retries(),
   )
 }
 
@@ -86,6 +90,30 @@ fn Mailer.write_notice(
   address = state.account(recovery.account).contacts.get(notice.to)
     else panic("a removed contact's notice is dropped")
   @email(address, letters.notice(state, recovery, "{@public_url}/object/{secret}", now))
+}
+
+pub fn Mailer.send_completions(self) {
+  Completions {}.run_calls(database, :exact, job => @send_completion(job), retries())
+}
+
+fn Mailer.send_completion(self, job: jobs.Job<Completion>) {
+  address = address_for(job.value) else return
+  email = @email(address, letters.completion(job.value.account, job.value.at))
+  limits = time_limits(job.earlier_tries)
+  _ = outcome(
+    mail.try_send_smtp_if(
+      @relay,
+      job.idempotency_key,
+      email,
+      limits,
+      confirm: () => address_for(job.value) is not none,
+    )
+  )
+}
+
+// Returns none once the contact has been removed.
+fn address_for(completion: Completion) -> Text? {
+  Text(try database.state().account(completion.account).contacts.get(completion.to))
 }
 
 fn Mailer.email(self, to: Str, letter: Letter) -> smtp.Mail {

@@ -35,8 +35,9 @@ fn add_routes(edit router: http.Router<Text>, sender: Mailer?, link_options: htt
     )
   })
 
-  // Without a relay, mail stays in its queue.
+  // Without a relay, mail stays in its queues.
   router.background(() => if sender is some(it) { it.send_notices() })
+  router.background(() => if sender is some(it) { it.send_completions() })
 }
 
 fn main() {

@@ -1557,6 +1557,69 @@ test "whatever fails, the wait begins after an email, and every link that was se
   })
 }
 
+test "each contact is told once that a recovery has completed, without a link" {
+  in_mail_office(office => {
+    mine = office.notified()
+    wait(2s)
+    since = checkpoint()
+    expect signs_in(mine.finish())
+    expect becomes_true(1m, () => since.outgoing_calls("MAIL").size == 2)
+    for (address, other) in [(a, b), (b, a)] {
+      email = mail_to(address, since)[0]
+      expect email.header("subject") == "Your account ann has been recovered"
+      expect not email.body.contains("http") and not email.contains(other)
+    }
+
+    again = mine.finish()
+    expect object(link_in(mail_to(a)[0])).status() == 409 and signs_in(again)
+    expect set_contacts([a, b, c]).status() == 200
+    expect consistently(1m, () => since.outgoing_calls("MAIL").size == 2)
+  })
+}
+
+test "the token doesn't wait for that email, which outlasts its recovery but not its contact" {
+  in_mail_office(office => {
+    mine = office.notified()
+    set_relay(:down)
+    expect set_contacts([a, b, c]).status() == 200
+    wait(2s)
+    since = checkpoint()
+    expect signs_in(mine.finish())
+    expect set_contacts([b, c]).status() == 200 and set_contacts([a, b, c]).status() == 200
+    move_clock(96h)
+    expect becomes_true(10s, () => scenarios.stored_rows("recoveries").is_empty())
+
+    power_loss()
+    start([])
+    set_relay(:ok)
+    wait(11m, jumps: 10)
+    expect mail_to(a, since).is_empty() and mail_to(b, since).size == 1
+
+    // C's notice was still pending, and has been dropped.
+    expect mail_to(c).map(email => email.header("subject"))
+      == ["Your account ann has been recovered"]
+  })
+}
+
+test "a closed account's notices are dropped, and so are those of a completed recovery's rival" {
+  is_closed = each(true, false)
+  in_mail_office(office => {
+    first = office.notified()
+    set_relay(:down)
+    _ = proven(office.sheet[1])
+    wait(2s)
+    expect if is_closed {
+      root().delete("/accounts/ann").status() == 204
+    } else {
+      signs_in(first.finish())
+    }
+
+    set_relay(:ok)
+    wait(2m)
+    expect mail_to(a).count(email => email.body.contains("/object/")) == 1
+  })
+}
+
 test "an outsider can't tell whose account is being recovered, or how far that has got" {
   set_time_limit(120s)
   two_worlds.run(with_server, worlds => {
