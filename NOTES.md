@@ -4,6 +4,10 @@
 - **Should a link outlast a completed recovery?** It doesn't. A completed recovery is removed after
   ten minutes, so its links get 409 only until then, and 404 afterwards. Both pages say to call the
   help desk. The alternative is to keep completed recoveries for longer.
+- **Is every 5xx a refusal for good?** No. An email is `refused` if the reply says that its address
+  or its text is bad, as a plain 550 does. One that may only mean a missing login or a spent quota,
+  such as `554 5.7.1`, leaves it `pending`, so that mending the settings gets it sent. The cost is
+  that an address that's really blocked with such a reply goes on being tried.
 
 ## Rules that must always hold
 1. Nobody gets a new token for my account without enough independent evidence. Two proofs that rely
@@ -89,8 +93,7 @@ Mail
 - Pending mail is tried again after a second, and then at doubling intervals of up to ten minutes.
   A notice is tried until its recovery ends or is called off, and the email about a completed
   recovery for as long as it takes.
-- An email is `refused` only if the relay rejects its address or its text for good. Trouble with the
-  login, the sender or TLS leaves it `pending`. To try a refused address again, remove it and add it.
+- To have a `refused` notice tried again, remove its address and add it back.
 - If the relay's answer is lost, or the service stops just then, the email is sent again. Each copy
   of a notice has its own link, and all of them work.
 - A link's `GET` shows whether its recovery is already canceled. Links have no rate limit, or a
