@@ -87,6 +87,38 @@ pub State is saved_state.Stored {
       tx.keeps_rule("a new wait is whole, and outlasts the account's earlier ones", waits_are_whole)
     proved require kept_waits_are_whole
 
+    owners_are_told = recoveries.all_changes(before.recoveries, (_, was, row) => {
+      row is not some(recovery)
+        or was?.stage == recovery.stage
+        or recovery.stage is not :waiting(_)
+        or has_no_contacts(after, recovery)
+        or (was is some(earlier) and has_just_sent_notice(after, earlier, recovery))
+    })
+
+    kept_owners_are_told =
+      tx.keeps_rule("with contacts, a wait begins only as a notice is sent to one", owners_are_told)
+    proved require kept_owners_are_told
+
+    notices_are_dropped = recoveries.all_changes(before.recoveries, (_, was, row) => {
+      row is not some(recovery)
+        or recovery.stage is not :gathering
+        or was?.stage == recovery.stage
+        or recovery.notices.is_empty()
+    })
+
+    kept_notices_are_dropped =
+      tx.keeps_rule("a wait that's called off leaves no notices for the next", notices_are_dropped)
+    proved require kept_notices_are_dropped
+
+    links_stay = recoveries.all_changes(before.recoveries, (_, was, row) => {
+      (some(earlier), some(later)) = (was, row) else return true
+      earlier.links.all(link => later.links.has(link) or not is_contact(after, later, link.to))
+    })
+
+    kept_links_stay =
+      tx.keeps_rule("a link lasts as long as its recovery and its contact", links_stay)
+    proved require kept_links_stay
+
     waits_are_kept =
       all_account_edits(before, after, (was, account) => account.wait_ends >= was.wait_ends)
     kept_waits_are_kept = tx.keeps_rule("an account remembers its latest wait", waits_are_kept)
@@ -192,9 +224,11 @@ pub State is saved_state.Stored {
       by_admin or same_people,
     )
 
-    same_contacts =
-      all_account_edits(before, after, (was, account) => was.contacts == account.contacts)
-    tx.guard_rule("only an administrator changes an account's contacts", by_admin or same_contacts)
+    tx.guard_rule(
+      "only an administrator changes an account's contacts",
+      by_admin
+        or all_account_edits(before, after, (was, account) => was.contacts == account.contacts),
+    )
 
     // Nothing lost counts, a wait lasts only while the evidence is enough, and a lost sheet stays
     // lost. These are also about rows that the change didn't touch, so they're only proved, and
@@ -350,4 +384,20 @@ fn has_whole_wait(before: State, after: State, recovery: Recovery, now: Moment) 
   later = after.accounts.get(recovery.account) else return false
   until >= now + Duration.from_seconds(after.policy.wait_seconds)
     and earlier.wait_ends <= until <= later.wait_ends
+}
+
+fn has_no_contacts(state: State, recovery: Recovery) -> Bool {
+  state.accounts.get(recovery.account) is some(account) and account.contacts.is_empty()
+}
+
+fn is_contact(state: State, recovery: Recovery, mailbox: Mailbox) -> Bool {
+  state.accounts.get(recovery.account) is some(account) and account.contacts.has(mailbox)
+}
+
+fn has_just_sent_notice(after: State, was: Recovery, recovery: Recovery) -> Bool {
+  was.stage is :notifying and was.notices.any(notice => {
+    notice.delivery is :pending
+      and recovery.notices.has(Notice { ..notice, delivery: :sent })
+      and is_contact(after, recovery, notice.to)
+  })
 }

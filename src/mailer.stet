@@ -66,6 +66,9 @@ pub fn Mailer.send_notices(self) {
 // Each try has a new secret, so that only hashes are stored. Returns `:pending` for a notice that
 // has been dropped.
 fn Mailer.send_notice(self, notice: NoticeId, earlier_tries: Int) -> Delivery {
+  // A notice counts as sent only on the relay's word.
+  claim if succeeds and result is :sent { mail.try_send_smtp_if returned :done(_) }
+
   secret = codec.hex(Random.bytes(16))
   email = @write_notice(database.state(), notice, secret, Clock.now()) else return :pending
 
@@ -88,7 +91,7 @@ fn Mailer.write_notice(
 ) -> smtp.Mail? {
   recovery = try state.awaiting(notice, now)
   address = state.account(recovery.account).contacts.get(notice.to)
-    else panic("a removed contact's notice is dropped")
+    else panic("`awaiting` has seen the contact")
   @email(address, letters.notice(state, recovery, "{@public_url}/object/{secret}", now))
 }
 

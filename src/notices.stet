@@ -5,6 +5,7 @@ part of state
 pub fn State.awaiting(self, notice: NoticeId, now: Moment) -> Recovery? {
   recovery = try @recoveries.get(notice.recovery)
   is_pending = recovery.notices.has(Notice { to: notice.to, batch: notice.batch })
+    and @account(recovery.account).contacts.has(notice.to)
   if is_pending and recovery.is_open() and @is_live(recovery, now) { recovery } else { none }
 }
 
@@ -25,7 +26,8 @@ pub fn State.record_delivery(edit self, notice: NoticeId, delivery: Delivery, no
     other
   })
 
-  @advance(notice.recovery, recovery, now)
+  if recovery.stage is :notifying and delivery is :sent { @begin_wait(edit recovery, now) }
+  @recoveries.put(notice.recovery, recovery)
 }
 
 pub fn State.linked_recovery(self, hash: Hash, now: Moment) -> (Text, Recovery)? {
@@ -35,6 +37,27 @@ pub fn State.linked_recovery(self, hash: Hash, now: Moment) -> (Text, Recovery)?
 
 // Cancels the link's recovery unless it's too late, and returns it as it then is.
 pub fn State.object(edit self, hash: Hash, now: Moment) -> Recovery? {
+  // A link cancels its recovery whenever the owner could, and the answer says that it has.
+  claim every id: Text {
+    if (old self).live_recovery(id, now) is some(was)
+        and has_link(was, hash)
+        and was.stage is not :completed {
+      succeeds
+        and @recoveries.row(id)?.stage == some(:canceled)
+        and result?.stage == some(:canceled)
+    }
+  }
+
+  // It can do nothing else.
+  claim identical(@policy, old @policy) and identical(@accounts, old @accounts)
+  claim every id: Text {
+    identical(@recoveries.row(id), (old self).recoveries.row(id))
+      or ((old self).recoveries.row(id) is some(was)
+        and has_link(was, hash)
+        and was.is_open()
+        and identical(@recoveries.row(id), some(Recovery { ..was, stage: :canceled })))
+  }
+
   (id, recovery) = try @linked_recovery(hash, now)
   if recovery.is_open() { @cancel(id, now) }
   @recovery(id, now)
@@ -42,7 +65,14 @@ pub fn State.object(edit self, hash: Hash, now: Moment) -> Recovery? {
 
 // A link is removed, and not just ignored, or adding its contact again would bring it back.
 fn State.drop_links(edit self, name: Str, kept: Contacts) {
-  for id in @recoveries.all_with_key(it => it.linked_by_account, name).keys() {
+  claim @has_only_dropped_links_since(old self, name, kept)
+  claim every id: Text { @has_links_only_to(id, name, kept) }
+
+  ids = @recoveries.all_with_key(it => it.linked_by_account, name).keys()
+  for done, id in ids {
+    invariant @has_only_dropped_links_since(old self, name, kept)
+    invariant every i in 0..done { @has_links_only_to(ids[i], name, kept) }
+
     _ = @recoveries.update(id, recovery => recovery.links.retain(link => kept.has(link.to)))
   }
 }

@@ -95,7 +95,7 @@ pub fn Recovery.is_open(self) -> Bool { @stage is :gathering | :notifying | :wai
 
 // The order in which open recoveries are listed. Anyone can start any number of them, and those
 // mustn't bury one that's about to succeed.
-fn Recovery.urgency(self) -> Int {
+pub fn Recovery.urgency(self) -> Int {
   if @stage is :waiting(_) { return 0 }
   if @stage is :notifying { return 1 }
   if @evidence.is_empty() { without_evidence } else { 2 }
@@ -121,6 +121,16 @@ pub RecoveryIndexes is store.Indexes<Text, Recovery> {
 
     claim every hash: Text {
       if @token.has(hash) { hash == recovery.token_hash or (old @token).has(hash) }
+    }
+
+    claim every hash: Text {
+      @link.has(hash) == ((old @link).has(hash) or any link in recovery.links { link.hash == hash })
+    }
+
+    claim every name: Text {
+      @linked_by_account.has(name)
+        == ((old @linked_by_account).has(name)
+          or (name == recovery.account and not recovery.links.is_empty()))
     }
 
     claim if recovery.is_open() { @open.has(recovery.urgency()) }

@@ -6,7 +6,7 @@ import server/saved_state { Tx }
 import server/store
 import ./access
 import ./account { Account, AccountIndexes, Colleagues, Failures, Hash, Token }
-import ./contacts { Contacts }
+import ./contacts { Contacts, Mailbox }
 import ./guidance
 import ./name { Name }
 import ./outbox { NoticeId }

@@ -159,6 +159,61 @@ test "only an administrator changes an account's contacts" {
   expect if role == roles.admin { rule == "" } else { rule.contains("contacts") }
 }
 
+const to_a = NoticeId { recovery: "r", to: "a@x", batch: 0 }
+
+// Ann has a contact, and "r" has enough evidence and a notice whose link has been saved.
+fn notifying_office() -> State {
+  var state = office()
+  state.set_contacts("ann", Map.of_pairs([("a@x", "a@x")]), start)
+  expect state.try_code(staff, "r", "code", "c1", start) and state.add_link(to_a, "link", start)
+  state
+}
+
+type Shortcut = unsent | refused | sent_earlier | sent_to_another | not_notifying
+
+test "a wait can't begin unless a notice to a contact has just been sent" {
+  shortcut = each(Shortcut.all)
+  var before = notifying_office()
+  expect broken_rule(before, state => state.record_delivery(to_a, :sent, start)) == ""
+
+  var delivery = Delivery.sent
+  match shortcut {
+    :unsent => delivery = :pending
+    :refused => delivery = :refused
+    :sent_earlier => before.edit_recovery(it => it.notices[0].delivery = :sent)
+    :sent_to_another => before.edit_recovery(it => it.notices[0].to = "b@x")
+    :not_notifying => before.edit_recovery(it => it.stage = :gathering)
+  }
+
+  expect broken_rule(before, state => {
+    state.edit_ann(it => it.wait_ends = start + 1h)
+    state.edit_recovery(it => it.stage = :waiting(start + 1h))
+    state.edit_recovery(it => it.notices[0].delivery = delivery)
+  }).contains("a notice is sent")
+}
+
+test "calling off a wait can't keep its notices, or drop its links" {
+  before = notifying_office()
+  expect broken_rule(before, state => state.report_lost("ann", ["sheet"], start)) == ""
+  expect broken_rule(before, state => state.edit_recovery(it => it.stage = :gathering))
+    .contains("no notices")
+  expect broken_rule(before, state => state.edit_recovery(it => it.links = []), roles.admin)
+    .contains("a link lasts")
+}
+
+// The job that removes expired recoveries hasn't run yet, so this can't be shown in a scene.
+test "neither a late answer from the relay nor removing the contacts revives an expired recovery" {
+  var state = notifying_office(), now = start + lifetime
+  expect state.object("link", now) is none
+  if each(true, false) {
+    state.record_delivery(to_a, :sent, now)
+  } else {
+    state.set_contacts("ann", Map(), now)
+  }
+
+  expect state.recovery("r", now) fails error.Error { status: 404, .. }
+}
+
 type Flaw =
   | too_early
   | expired

@@ -173,32 +173,30 @@ fn State.may_testify(self, witness: Witness, account: Str) -> Bool {
   }
 }
 
-// Saves a recovery whose evidence, notices or contacts may have changed. Its wait begins if that's
-// enough and the owner has been told, or can't be. It's called off if the evidence is no longer
-// enough.
+// Saves a recovery whose evidence or contacts may have changed. If the evidence is enough, each
+// contact is to be sent a notice, and with no contacts the wait begins. If not, that's called off.
 fn State.advance(edit self, id: Str, take recovery: Recovery, now: Moment) {
-  if not recovery.is_open() { return @recoveries.put(id, recovery) }
-
-  if weighing.strength(recovery.passed()) < @policy.strength_needed {
+  is_enough = weighing.strength(recovery.passed()) >= @policy.strength_needed
+  if recovery.is_open() and not is_enough {
     recovery.stage = :gathering
     recovery.notices = []
-    return @recoveries.put(id, recovery)
-  }
-
-  var account = @account(recovery.account)
-  recovery.address_notices(account.contacts.keys())
-  if recovery.stage is :gathering { recovery.stage = :notifying }
-  may_begin =
-    account.contacts.is_empty() or recovery.notices.any(notice => notice.delivery is :sent)
-  if recovery.stage is :notifying and may_begin {
-    until = account.begin_wait(@policy, now)
-    recovery.stage = :waiting(until)
-    recovery.expires = until + lifetime
-    recovery.wait_seconds = (until - now).seconds()
-    @accounts.put(recovery.account, account)
+  } else if recovery.is_open() {
+    contacts = @account(recovery.account).contacts
+    recovery.address_notices(contacts.keys())
+    if recovery.stage is :gathering { recovery.stage = :notifying }
+    if recovery.stage is :notifying and contacts.is_empty() { @begin_wait(edit recovery, now) }
   }
 
   @recoveries.put(id, recovery)
+}
+
+fn State.begin_wait(edit self, edit recovery: Recovery, now: Moment) {
+  var account = @account(recovery.account)
+  until = account.begin_wait(@policy, now)
+  recovery.stage = :waiting(until)
+  recovery.expires = until + lifetime
+  recovery.wait_seconds = (until - now).seconds()
+  @accounts.put(recovery.account, account)
 }
 
 // It's still in time once the wait is over, for as long as the token hasn't been collected.
@@ -352,6 +350,14 @@ pub fn State.set_policy(edit self, take policy: Policy, now: Moment) {
   // A proof knows which rows have one key of this index, but not which are in a range of keys.
   var ids = List<Text>()
   for urgency in 0..without_evidence {
+    invariant every id: Text {
+      if @recoveries.row(id) is some(recovery)
+          and recovery.is_open()
+          and recovery.urgency() < urgency {
+        ids.has(id)
+      }
+    }
+
     ids += @recoveries.all_with_key(it => it.open, urgency).keys()
   }
 
@@ -385,6 +391,11 @@ pub fn State.set_colleagues(edit self, name: Name, take colleagues: Colleagues, 
 }
 
 pub fn State.set_contacts(edit self, name: Str, take contacts: Contacts, now: Moment) {
+  // No link to a removed contact is left, so adding that contact again can't bring one back.
+  claim if succeeds {
+    every id: Text { @has_links_only_to(id, name, old contacts) }
+  }
+
   var account = error.found(@accounts.get(name))
   @drop_links(name, kept: contacts)
   account.contacts = contacts

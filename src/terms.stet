@@ -78,8 +78,9 @@ spec fn State.lists_as_lost(self, name: Str, devices: [Name]) -> Bool {
   @accounts.row(name) is some(account) and every device in devices { account.lost.has(device) }
 }
 
-// If the recovery is open, none of its evidence relies on a lost device, and it's waiting exactly
-// when that evidence is enough. One that has expired is no exception, since the clock may go back.
+// If the recovery is open, none of its evidence relies on a lost device, and it's notifying or
+// waiting exactly when that evidence is enough. One that has expired is no exception, since the
+// clock may go back.
 spec fn State.is_sound(self, id: Str) -> Bool {
   recovery = @recoveries.row(id) else return true
   if not recovery.is_open() { return true }
@@ -88,7 +89,7 @@ spec fn State.is_sound(self, id: Str) -> Bool {
   (every item in recovery.evidence {
     every device in item.proof.devices { not account.lost.has(device) }
   })
-    and (recovery.stage is :waiting(_))
+    and (recovery.stage is :notifying | :waiting(_))
       == (weighing.best_total(recovery.evidence.map(item => item.proof)) >= @policy.strength_needed)
 }
 
@@ -121,8 +122,8 @@ spec fn State.brings_back_no_sheet_of(self, earlier: State) -> Bool {
   }
 }
 
-// Nothing has changed, except that evidence has been dropped, and waits have begun or been called
-// off.
+// Nothing has changed, except that evidence has been dropped, notices have been added or dropped,
+// and waits have begun or been called off.
 spec fn State.is_only_reassessed_since(self, earlier: State, now: Moment) -> Bool {
   identical(@policy, earlier.policy)
     and every name: Text {
@@ -138,7 +139,9 @@ spec fn State.is_only_reassessed_since(self, earlier: State, now: Moment) -> Boo
           and (was.stage == recovery.stage
             or (was.is_open()
               and recovery.is_open()
-              and has_whole_wait(earlier, self, recovery, now)))
+              and has_whole_wait(earlier, self, recovery, now)
+              and (recovery.stage is not :waiting(_) or has_no_contacts(earlier, recovery))
+              and (recovery.stage is not :gathering or recovery.notices.is_empty())))
         (was, recovery) => was is none and recovery is none
       }
     }
@@ -148,6 +151,7 @@ spec fn has_gained_nothing(was: Recovery, recovery: Recovery) -> Bool {
   recovery.account == was.account
     and recovery.token_hash == was.token_hash
     and recovery.skipped == was.skipped
+    and recovery.links == was.links
     and (every item in recovery.evidence { was.evidence.has(item) })
     and (has_no_repeats(recovery.evidence) or not has_no_repeats(was.evidence))
 }
@@ -186,4 +190,32 @@ spec fn State.has_kept_sheets_lost(self, device: Name) -> Bool {
       account.sheet_lost_as.has(device)
     }
   }
+}
+
+spec fn has_link(recovery: Recovery, hash: Hash) -> Bool {
+  any link in recovery.links { link.hash == hash }
+}
+
+// Nothing has changed, except that this account's recoveries have lost links to other contacts.
+spec fn State.has_only_dropped_links_since(
+  self,
+  earlier: State,
+  name: Str,
+  kept: Contacts,
+) -> Bool {
+  identical(@policy, earlier.policy) and identical(@accounts, earlier.accounts) and every id: Text {
+    match (earlier.recoveries.row(id), @recoveries.row(id)) {
+      (some(was), some(recovery)) => identical(recovery, Recovery { ..was, links: recovery.links })
+        and (every link in recovery.links { was.links.has(link) })
+        and every link in was.links {
+          recovery.links.has(link) or (was.account == name and not kept.has(link.to))
+        }
+      (was, recovery) => was is none and recovery is none
+    }
+  }
+}
+
+spec fn State.has_links_only_to(self, id: Str, name: Str, contacts: Contacts) -> Bool {
+  recovery = @recoveries.row(id) else return true
+  recovery.account != name or every link in recovery.links { contacts.has(link.to) }
 }
