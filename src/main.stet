@@ -45,7 +45,7 @@ fn main() {
   host = settings.host("HOST") else "127.0.0.1"
   port = settings.port("PORT") else 8080
   tokens = access.staff_tokens_from_env()
-  _ = mailer.from_env()
+  _ = mailer.from_env()  // This only checks the settings, since each core needs its own.
   http_config = http.Config { max_body: 65_536, logged_params: ["name", "id"] }
 
   // Check the settings first, since opening the data may upgrade it, and that can't be undone.
