@@ -26,6 +26,15 @@ pub fn from_env() -> Mailer? {
   Mailer { relay: relay_at(peer), sender, public_url: url[..].trim_suffix("/") }
 }
 
+// Over plain http, the server takes a page's form only under a name that it knows to be its own.
+// Listing one makes it refuse those that aren't in HOSTS, so this lists it only where it's needed.
+pub fn Mailer.own_hosts(self) -> List<Text> {
+  host = Url.raw_parts(@public_url)?.host else panic("PUBLIC_URL has a host")
+  is_needed =
+    @public_url.starts_with("http:") and host.has('.') and Url.host_kind(host) is some(:name)
+  if is_needed { [host.lower_ascii()] } else { [] }
+}
+
 fn relay_at(peer: settings.Peer) -> mail.Relay {
   // The library makes a relay without TLS only if it's on this machine.
   local = mail.relay_plain("SMTP") catch _ {

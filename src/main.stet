@@ -17,7 +17,7 @@ import ./privacy
 import ./state { database }
 import ./witness
 
-fn add_routes(edit router: http.Router<Text>, sender: Mailer?, link_options: http.Options) {
+fn add_routes(edit router: http.Router<Text>, sender: Mailer?) {
   from sender
 
   admin.add_routes(edit router)
@@ -25,7 +25,7 @@ fn add_routes(edit router: http.Router<Text>, sender: Mailer?, link_options: htt
   claimant.add_routes(edit router)
   witness.add_routes(edit router)
   losses.add_routes(edit router)
-  objections.add_routes(edit router, link_options)
+  objections.add_routes(edit router)
   router.health("/healthz", () => true)
   router.background(() => {
     jobs.when_due(
@@ -45,22 +45,21 @@ fn main() {
   host = settings.host("HOST") else "127.0.0.1"
   port = settings.port("PORT") else 8080
   tokens = access.staff_tokens_from_env()
-  _ = mailer.from_env()  // This only checks the settings, since each core needs its own.
-  http_config = http.Config { max_body: 65_536, logged_params: ["name", "id"] }
+  hosts = if mailer.from_env() is some(sender) { sender.own_hosts() } else { [] }
+  http_config = http.Config { max_body: 65_536, logged_params: ["name", "id"], hosts }
 
   // Check the settings first, since opening the data may upgrade it, and that can't be undone.
   http_config.validate(host)
   with saved_state.Store = database.open(), settings.Given = settings.give(tokens.staff()) {
     cores.each(config.core_count(port), _ => {
-      sender = mailer.from_env()
-      link_options = objections.route_options()
+      sender = mailer.from_env()  // Each core needs its own.
       http.serve(
         host,
         port,
         http_config,
         request => access.sign_in(tokens, request),
         http.coded_errors,
-        router => add_routes(edit router, sender, link_options),
+        router => add_routes(edit router, sender),
         store: database.upkeep(),
       )
     })

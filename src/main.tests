@@ -1441,6 +1441,18 @@ test "a link's button cancels its own recovery without a token, and opening it c
   })
 }
 
+test "the button works in an older browser, and behind a proxy that rewrites Host" {
+  (host, origin) =
+    each(("recovery.work.example", "null"), ("127.0.0.1", "https://recovery.work.example"))
+  in_mail_office(office => {
+    mine = office.notified()
+    (link, browser) = (link_in(mail_to(a)[0]), anonymous().with_host(host))
+    expect browser.get(link).header("referrer-policy") == "no-referrer"
+    expect browser.with_header("origin", origin).post(link, "", :form).status() == 200
+    expect mine.status() == "canceled"
+  })
+}
+
 test "a link is too late once the token is collected, and unknown once its recovery is gone" {
   in_mail_office(office => {
     mine = office.notified()

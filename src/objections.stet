@@ -1,24 +1,19 @@
 // The pages behind a notice's link, for an owner who may have no token.
 import markup
 import server/http { Anyone, Response }
-import server/origins
 import server/page
 import server/rules
 import server/verbs { Verbs }
 import ./recovery { Recovery, link_hash }
 import ./state { database }
 
-// The secret is all that's checked, and another site doesn't have it. Checking the origin too would
-// refuse the page's own button over plain http, unless its name were in HOSTS.
-pub fn route_options() -> http.Options {
-  http.Options { sensitive: true, cross_site_writes: origins.allow_cross_site_writes() }
-}
-
-pub fn add_routes(edit router: http.Router<Text>, options: http.Options) {
-  router.with(options, group => {
+pub fn add_routes(edit router: http.Router<Text>) {
+  // The secret is all that's checked, and another site doesn't have it. Checking the origin too
+  // could refuse the page's own button behind a proxy that rewrites Host.
+  router.any_origin(open => open.with(http.Options { sensitive: true }, group => {
     group.read("GET /object/:secret", show)
     group.write("POST /object/:secret", object)
-  })
+  }))
 }
 
 // Mail scanners open links, so this only shows the button.
@@ -84,6 +79,8 @@ const style: Html = """
   </style>
   """
 
+// With `no-referrer`, the secret isn't passed on, and an older browser's form doesn't name an
+// origin that the server would look for in HOSTS.
 fn respond(status: u16, title: Str, body: Html) -> Response {
   page.html(status, """
     <!doctype html>
@@ -97,4 +94,5 @@ fn respond(status: u16, title: Str, body: Html) -> Response {
     </html>
     """)
     .header("cache-control", "no-store")
+    .header("referrer-policy", "no-referrer")
 }
