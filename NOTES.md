@@ -1,18 +1,17 @@
 # Notes
 
 ## Open questions about the spec
-- **Should a link outlast a completed recovery?** It doesn't. A completed recovery is removed after
-  ten minutes, so its links get 409 only until then, and 404 afterwards. Both pages say to call the
-  help desk. The alternative is to keep completed recoveries for longer.
-- **Is every 5xx a refusal for good?** No. An email is `refused` if the reply says that its address
-  or its text is bad, as a plain 550 does. One that may only mean a missing login or a spent quota,
-  such as `554 5.7.1`, leaves it `pending`, so that mending the settings gets it sent. The cost is
-  that an address that's really blocked with such a reply goes on being tried.
+- **What if someone else has reported the same device lost?** The ticket says that a device leaves
+  `lost` when a claimant takes back their report. But a thief could then report the stolen phone too,
+  before or after its owner did, and take back the loss for both, against rules 2, 10 and 13. So the
+  claimant gets 200 and only their own report goes. The device stays lost while any other stands.
+  The alternative is to refuse, but then two claimants who both found it would need an administrator.
 
 ## Rules that must always hold
 1. Nobody gets a new token for my account without enough independent evidence. Two proofs that rely
    on the same device count only once.
-2. Anything reported lost counts for nothing, even if it was used before the report.
+2. Anything reported lost counts for nothing, even if it was used before the report. That lasts
+   until an administrator marks it as found, or every report of it has been taken back.
 3. I get the whole waiting period to object, and a recovery that I cancel never gives a token.
 4. Starting over never resets failed attempts or shortens a wait.
 5. Each of my backup codes works exactly once.
@@ -25,6 +24,8 @@
 11. While I have contacts, no wait on my account begins until its notice has gone to one of them.
 12. The link that I'm sent cancels that recovery until its token is collected, and can do nothing
     else.
+13. A claimant can't take back a loss that their recovery didn't report.
+14. Taking back a report never brings back a proof that the loss voided.
 
 ## Other rules
 Proofs
@@ -50,8 +51,14 @@ Proofs
   A and C count together, and B counts with neither.
 - Anyone's report of a loss is believed, even a claimant's who has proved nothing, and for the whole
   account. So a stranger can disable its proofs that rely on devices, and void the owner's evidence.
+  By taking the report back they can do that again and again, and leave nothing in `lost`.
+- A report by the owner or an administrator can't be taken back. Nor can that of a recovery that has
+  ended or expired, so a claimant who starts over can't undo what their earlier recovery reported.
+- A recovery that reports a device twice has one report to take back. An administrator's find ends
+  every report of that device, so none of them can be used to take back a later loss.
+- A loss that an earlier release stored gets 404 even if the claimant has reported it again.
 - A new sheet that's issued while its device is still listed as lost is `lost` too, and a rename
-  doesn't free it. It takes a find or another sheet, like any other.
+  doesn't free it. It takes a find, a taking back or another sheet, like any other.
 - A policy that takes a device off the code proof updates each account whose loss of it isn't yet
   tied to its sheet, such as one that an earlier release stored. With over some 50,000 of those it
   runs out of time, gets 422 and changes nothing.
@@ -93,8 +100,12 @@ Mail
 - Pending mail is tried again after a second, and then at doubling intervals of up to ten minutes.
   A notice is tried until its recovery ends or is called off, and the email about a completed
   recovery for as long as it takes.
+- An email is `refused` if the reply says that its address or its text is bad, as a plain 550 does.
+  One that may only mean a missing login or a spent quota, such as `554 5.7.1`, leaves it `pending`.
 - To have a `refused` notice tried again, remove its address and add it back.
 - If the relay's answer is lost, or the service stops just then, the email is sent again. Each copy
   of a notice has its own link, and all of them work.
+- A link lasts only as long as its recovery. Once that has completed, it gets 409 for ten minutes and
+  404 afterwards. Both pages say to call the help desk.
 - A link's `GET` shows whether its recovery is already canceled. Links have no rate limit, or a
   stranger could use it up and keep the owner from objecting.
