@@ -15,6 +15,15 @@ pub type Colleagues = List<Name> where it.size <= 100, "can't be more than 100"
 // The wrong codes or denials since the account was last recovered.
 pub data Failures { count: Int = 0, locked_until: Moment = Moment.epoch() }
 
+// A device's present time in `lost`. `number` tells it from an earlier loss of the same device.
+// It's firm once it has a report that can't be taken back: the owner's, an administrator's, or that
+// of a recovery that has been removed. The other reports are in their recoveries' rows, so that
+// strangers can't make the account's grow.
+pub data Loss { number: Int, is_firm: Bool = false }
+
+// What a recovery keeps of a loss that it reported. It's out of date once the device is found.
+pub data Report { device: Name, loss: Int }
+
 pub data Account {
   token: Token?,                // It's none once revoked, until a recovery issues another.
   colleagues: Colleagues = [],  // Those who may vouch for the owner.
@@ -29,6 +38,25 @@ pub data Account {
   // The latest end of any wait, including those of recoveries that were canceled or abandoned.
   wait_ends: Moment = Moment.epoch(),
   contacts: Contacts = Map(),
+  losses: Map<Name, Loss> = Map(),  // One for each of `lost`, unless an earlier release stored it.
+  next_loss: Int = 0,
+}
+
+pub fn Account.lose(edit self, device: Name) {
+  if @lost.has(device) { return }
+
+  @lost.push(device)
+  @losses[device] = Loss { number: @next_loss }
+  @next_loss += 1
+}
+
+pub fn Account.make_firm(edit self, device: Name) {
+  if @losses.get(device) is some(loss) { @losses[device] = Loss { ..loss, is_firm: true } }
+}
+
+// Returns none if the device isn't lost, or if an earlier release stored its loss.
+pub fn Account.report_of(self, device: Name) -> Report? {
+  Report { device, loss: (try @losses.get(device)).number }
 }
 
 // Returns whether the code is one of the unused ones, which it then no longer is.

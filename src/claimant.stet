@@ -36,8 +36,7 @@ fn start(_: Anyone<Starts>, request: Request, sent: Start) -> Response {
   database
     .write(request, rules.no_caller(), (state, tx) => {
       id = tx.new_id()
-      state.report_lost(sent.account, sent.lost, tx.now)
-      state.start_recovery(id, sent.account, codec.hex(token.hash), tx.now)
+      state.start_recovery(id, sent.account, codec.hex(token.hash), tx.now, sent.lost)
       http.json_of(201, views.for_claimant(state, access.staff(), id, tx.now))
     })
     .with_token("token", token)

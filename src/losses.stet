@@ -25,9 +25,7 @@ fn report_as_claimant(by: Claimant, request: Request, loss: Loss) -> ClaimantVie
   claim before views.for_claimant(_, _, _, _) { saved_state.Database.change returned _ }
 
   database.change(by.caller, (state, tx) => {
-    id = access.callers_recovery(tx)
-    name = state.open_recovery(id, tx.now).account
-    state.report_lost(name, loss.devices, tx.now)
+    state.report_as_claimant(access.callers_recovery(tx), loss.devices, tx.now)
   })
 
   claimant.show(by, request)

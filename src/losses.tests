@@ -1,6 +1,6 @@
 // Draws a history of policies, losses, finds and sheets, and tries Ann's and Bo's codes after each
 // event. What should happen is worked out from the events alone, and not from the stored rows.
-import ./account { Account, Hash }
+import ./account { Account, Hash, Report }
 import ./guidance
 import ./policy { Method, Policy, Proof }
 import ./roles { Staff }
@@ -97,4 +97,38 @@ test "a loss that an earlier release stored outlasts a rename too" {
   state.accounts.insert("ann", Account { token: none, unused_codes: ["c1"], lost: ["sheet"] })
   state.set_policy(policy_with(CodeProof { ..proof, device: :paper }), now)
   expect state.outcome("ann", :code, "c1") == "lost, 409"
+}
+
+// Ann's phone was reported lost by the recovery "r" as it started, and then twice by "s".
+fn reported_by_two() -> State {
+  var state = State { policy: policy_with(none) }
+  state.accounts.insert("ann", Account { token: none })
+  state.start_recovery("r", "ann", "r", now, ["phone"])
+  state.start_recovery("s", "ann", "s", now)
+  state.report_as_claimant("s", ["phone", "phone"], now)
+  state
+}
+
+fn State.is_firm(self, device: Str) -> Bool { @account("ann").losses.get(device)?.is_firm == true }
+
+test "each recovery keeps one report of a loss, which is firm once the owner reports it too" {
+  var state = reported_by_two()
+  for id in ["r", "s"] {
+    expect state.recovery(id, now).reports == [Report { device: "phone", loss: 0 }]
+  }
+
+  expect not state.is_firm("phone")
+  state.report_lost("ann", ["phone"], now)
+  expect state.is_firm("phone")
+}
+
+test "removing a recovery makes the loss that it reported firm, but not a later one" {
+  var state = reported_by_two()
+  state.remove_recovery("r")
+  expect state.is_firm("phone")
+
+  state.mark_found("ann", "phone")
+  state.start_recovery("t", "ann", "t", now, ["phone"])
+  state.remove_recovery("s")
+  expect state.account("ann").lost == ["phone"] and not state.is_firm("phone")
 }

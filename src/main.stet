@@ -31,7 +31,7 @@ fn add_routes(edit router: http.Router<Text>, sender: Mailer?) {
     jobs.when_due(
       database,
       state => state.recoveries.times(it => it.expires),
-      (state, _, id) => state.recoveries.remove(id),
+      (state, _, id) => state.remove_recovery(id),
     )
   })
 

@@ -4,7 +4,7 @@ import codec
 import json { Json }
 import sha256
 import server/store
-import ./account { Hash }
+import ./account { Hash, Report }
 import ./contacts { Mailbox }
 import ./name { Name }
 import ./policy { Method, Proof }
@@ -73,6 +73,7 @@ pub data Recovery {
   links: List<Link> = [],
   // The length of its latest wait, unless an earlier release began that.
   wait_seconds: Int? = none,
+  reports: List<Report> = [],  // The losses that it has reported, and not taken back.
 }
 
 // Keeps the notices to these contacts, adds those that are missing, and drops the rest.

@@ -24,14 +24,36 @@ fn State.proof_named(self, name: Str) -> Proof {
     else fail error.bad_request("There's no such proof.", code: "unknown_proof")
 }
 
-pub fn State.start_recovery(edit self, id: Str, name: Str, token_hash: Str, now: Moment) {
-  if error.found(@accounts.get(name)).is_closed { fail error.not_found() }
+pub fn State.start_recovery(
+  edit self,
+  id: Str,
+  name: Str,
+  token_hash: Str,
+  now: Moment,
+  lost: [Name] = [],
+) {
+  @mark_lost(name, lost, now)
+  if @account(name).is_closed { fail error.not_found() }
   @recoveries.insert(id, Recovery {
     account: name,
     token_hash,
     started: now,
     expires: now + lifetime,
   })
+
+  @add_reports(id, lost)
+}
+
+// Nobody is left who could take back its reports, so those losses become firm.
+pub fn State.remove_recovery(edit self, id: Str) {
+  recovery = @recoveries.get(id) else return
+  for report in recovery.reports {
+    _ = @accounts.update(recovery.account, account => {
+      if account.report_of(report.device) == report { account.make_firm(report.device) }
+    })
+  }
+
+  @recoveries.remove(id)
 }
 
 pub fn State.skip(edit self, id: Str, proof_name: Str, now: Moment) {
@@ -277,7 +299,32 @@ fn State.why_not_finish(self, id: Str, recovery: Recovery, now: Moment) -> error
 
 fn ended() -> error.Error { error.conflict("This recovery has ended.", code: "ended") }
 
+// The owner's or an administrator's report, which can't be taken back.
 pub fn State.report_lost(edit self, name: Str, devices: [Name], now: Moment) {
+  @mark_lost(name, devices, now)
+  _ = @accounts.update(name, account => {
+    for device in devices { account.make_firm(device) }
+  })
+}
+
+pub fn State.report_as_claimant(edit self, id: Str, devices: [Name], now: Moment) {
+  name = @open_recovery(id, now).account
+  @mark_lost(name, devices, now)
+  @add_reports(id, devices)
+}
+
+fn State.add_reports(edit self, id: Str, devices: [Name]) {
+  var recovery = @recoveries.get(id) else panic("the caller has found or added it")
+  account = @account(recovery.account)
+  for device in devices {
+    if account.report_of(device) is some(report) { recovery.reports.push_unique(report) }
+  }
+
+  @recoveries.put(id, recovery)
+}
+
+// What every report does, whoever makes it.
+fn State.mark_lost(edit self, name: Str, devices: [Name], now: Moment) {
   claim every id: Text {
     if succeeds and (old self).recoveries.row(id)?.account == name {
       is_within_reach(old self, self, id)
@@ -306,7 +353,7 @@ pub fn State.report_lost(edit self, name: Str, devices: [Name], now: Moment) {
       fail error.bad_request("No proof relies on that device.", code: "unknown_device")
     }
 
-    account.lost.push_unique(device)
+    account.lose(device)
 
     // If this were left to `set_policy`, a stranger's reports could make it run out of time.
     if sheet_devices.has(device) { account.sheet_lost_as.push_unique(device) }
@@ -323,6 +370,7 @@ pub fn State.mark_found(edit self, name: Str, device: Name) {
   if not account.lost.has(device) { fail error.not_found() }
   account.lost.retain(lost => lost != device)
   account.sheet_lost_as.retain(lost => lost != device)
+  _ = account.losses.swap_remove(device)
   @accounts.put(name, account)
 }
 
