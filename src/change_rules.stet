@@ -19,6 +19,7 @@ pub State is saved_state.Stored {
     // A new table won't compile until it's listed here.
     State { policy, accounts, recoveries } = after
     by_admin = tx.role == roles.admin
+    own = recovery_claimed_by(tx.user_id, tx.role)
 
     tx.guard_rule("only an administrator changes the policy", by_admin or policy == before.policy)
 
@@ -60,12 +61,19 @@ pub State is saved_state.Stored {
 
     tx.guard_rule("only an administrator adds a code", by_admin or no_new_codes)
 
-    losses_stay = all_account_edits(before, after, (was, account) => {
-      was.lost.all(device => account.lost.has(device))
-        and was.sheet_lost_as.all(device => account.sheet_lost_as.has(device))
+    losses_stay = accounts.all_changes(before.accounts, (name, was, row) => {
+      (some(earlier), some(later)) = (was, row) else return true
+      found = earlier.lost.filter(device => not later.lost.has(device))
+      found.all(device => own is some(id) and is_taken_back(before, after, id, name, device))
+        and earlier.sheet_lost_as.all(
+          device => later.sheet_lost_as.has(device) or found.has(device)
+        )
     })
 
-    tx.guard_rule("only an administrator marks a device as found", by_admin or losses_stay)
+    tx.guard_rule(
+      "only an administrator marks a device as found, unless its last report is taken back",
+      by_admin or losses_stay,
+    )
 
     failures_stay = all_account_edits(before, after, (was, account) => {
       keeps_failures(was, account) or is_just_recovered(before, after, account)
@@ -191,7 +199,6 @@ pub State is saved_state.Stored {
       tx.keeps_rule("no code passes while its sheet is lost", lost_sheets_stop)
     proved require kept_lost_sheets_stop
 
-    own = recovery_claimed_by(tx.user_id, tx.role)
     gives_own_codes = all_new_evidence(before, after, (id, _, item) => {
       item.source is not :code(_) or (own is some(own_id) and own_id == id)
     })
@@ -208,7 +215,7 @@ pub State is saved_state.Stored {
     )
     proved require kept_only_its_claimant
 
-    // A proof doesn't know who may call each route, so this one is checked. The four steps that a
+    // A proof doesn't know who may call each route, so this one is checked. The five steps that a
     // claimant can take each claim to pass it.
     tx.guard_rule(
       "a claimant changes only their own recovery, and what follows from that",
@@ -284,6 +291,18 @@ fn is_within_reach(before: State, after: State, own_id: Str) -> Bool {
             or later.stage == earlier.stage
             or (is_rival and later.stage is :canceled)))
     })
+}
+
+// This open recovery had reported the loss, and no report of it is left.
+fn is_taken_back(before: State, after: State, id: Str, name: Str, device: Name) -> Bool {
+  recovery = before.recoveries.get(id) else return false
+  account = before.accounts.get(name) else return false
+  loss = account.losses.get(device) else return false
+  recovery.account == name
+    and recovery.is_open()
+    and recovery.reports.has(Report { device, loss: loss.number })
+    and not loss.is_firm
+    and after.recoveries.count_by(it => it.report, (Text(name), device, loss.number)) == 0
 }
 
 fn recovery_claimed_by(user_id: Str, role: Int) -> Text? {

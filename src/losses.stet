@@ -12,6 +12,7 @@ import ./views { ClaimantView }
 
 pub fn add_routes(edit router: http.Router<Text>) {
   router.write("POST /recovery/lost", report_as_claimant)
+  router.write("DELETE /recovery/lost/:device", take_back)
   router.write("POST /me/lost", report_as_owner)
   router.write("POST /accounts/:name/lost", report_as_admin)
   router.write("DELETE /accounts/:name/lost/:device", mark_found)
@@ -26,6 +27,18 @@ fn report_as_claimant(by: Claimant, request: Request, loss: Loss) -> ClaimantVie
 
   database.change(by.caller, (state, tx) => {
     state.report_as_claimant(access.callers_recovery(tx), loss.devices, tx.now)
+  })
+
+  claimant.show(by, request)
+}
+
+// This uses `change` for the same reason as a claimant's `skip`.
+fn take_back(by: Claimant, request: Request, device: Name) -> ClaimantView {
+  // The search for the next proof can be slow, and other writers mustn't wait for it.
+  claim before views.for_claimant(_, _, _, _) { saved_state.Database.change returned _ }
+
+  database.change(by.caller, (state, tx) => {
+    state.take_back(access.callers_recovery(tx), device, tx.now)
   })
 
   claimant.show(by, request)

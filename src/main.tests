@@ -715,7 +715,7 @@ test "when the owner objects just as the claimant finishes, only one of them suc
   })
 }
 
-type ClaimantStep = skip | lose | guess | finish
+type ClaimantStep = skip | lose | take_back | guess | finish
 
 test "nothing that a claimant sends adds a row to the store" {
   step = each(ClaimantStep.all)
@@ -728,6 +728,10 @@ test "nothing that a claimant sends adds a row to the store" {
     match step {
       :skip => expect keyed.skip("call").status() == 200
       :lose => expect keyed.client.post("/recovery/lost", `{"devices":["phone"]}`).status() == 200
+      :take_back => {
+        expect mine.report("phone").status() == 200
+        expect keyed.take_back("phone").status() == 200
+      }
       :guess => expect keyed.give_code("wrong").status() == 422
       :finish => expect keyed.finish().status() == 200
     }
@@ -1632,6 +1636,152 @@ test "a closed account's notices are dropped, and so are those of a completed re
   })
 }
 
+fn Claim.report(self, device: Str) -> Reply {
+  @client.post("/recovery/lost", json.object().put("devices", [Text(device)]).finish())
+}
+
+fn Claim.take_back(self, device: Str) -> Reply { @client.delete("/recovery/lost/{device}") }
+
+fn anns_lost() -> Text { root().get("/accounts/ann").json_at("lost") }
+
+// The small office with the policy in README.md, and a wait of an hour.
+fn in_hour_office(scene: fn(SmallOffice)) {
+  in_small_office(["dee"], office => {
+    set_wait(3600)
+    scene(office)
+  })
+}
+
+test "a claimant takes back a loss that they started with, and its proofs can be given again" {
+  in_hour_office(office => {
+    mine = start_without_phone()
+    expect mine.give_code(office.sheet[0]).text_at("next.name") == "visit"
+    view = mine.take_back("phone")
+    expect view.status() == 200 and view.body == mine.view().body
+    for i in [1, 2] { expect view.text_at("proofs.{i}.status") == "available" }
+    expect view.text_at("next.name") == "call" and anns_lost() == "[]"
+    expect mine.take_back("phone").status() == 404
+
+    expect mine.desk_check("dee", "call").status() == 204
+    expect mine.status() == "waiting" and mine.view().int_at("strength") == 110
+  })
+}
+
+test "taking back a loss brings back neither the proof nor the wait that it voided" {
+  in_hour_office(office => {
+    mine = start_recovery()
+    expect mine.give_code(office.sheet[0]).status() == 200
+    expect mine.desk_check("dee", "call").status() == 204 and mine.status() == "waiting"
+    move_clock(30m)
+    expect mine.report("phone").status() == 200
+    view = mine.take_back("phone")
+    expect view.text_at("status") == "gathering" and view.int_at("strength") == 60
+    expect view.text_at("next.name") == "call"
+
+    move_clock(10m)
+    confirmed_at = checkpoint().at
+    expect mine.desk_check("dee", "call").status() == 204
+    expect mine.ready_at().ms() >= confirmed_at + 3_600_000
+    expect mine.view().is_time_near("ready_at", 1h)
+  })
+}
+
+test "a code stays spent when the loss of its sheet is taken back, and the others work" {
+  in_hour_office(office => {
+    mine = start_recovery()
+    expect mine.give_code(office.sheet[0]).status() == 200
+    expect mine.report("code-sheet").status() == 200
+    view = mine.take_back("code-sheet")
+    expect view.int_at("strength") == 0 and view.text_at("proofs.0.status") == "available"
+    expect office.ann.get("/me").int_at("codes_left") == 9
+    expect mine.give_code(office.sheet[0]).status() == 422
+    expect mine.give_code(office.sheet[1]).status() == 200
+  })
+}
+
+test "taking back a loss leaves skips, failed attempts and a lockout as they were" {
+  in_hour_office(_ => {
+    mine = start_recovery()
+    for _ in 0..5 { expect mine.give_code("wrong").status() == 422 }
+    locked_until = mine.skip("visit").text_at("proofs.0.locked_until")
+    move_clock(10m)
+    expect mine.report("code-sheet").status() == 200
+    view = mine.take_back("code-sheet")
+    expect view.text_at("proofs.0.status") == "locked" and view.int_at("proofs.0.failures") == 5
+    expect view.text_at("proofs.0.locked_until") == locked_until and skipped_in(view) == "visit"
+  })
+}
+
+test "one loss is taken back after a restart, for every recovery, and can be reported again" {
+  in_hour_office(_ => {
+    first =
+      claim_from(anonymous().post("/recoveries", `{"account":"ann","lost":["phone","code-sheet"]}`))
+    second = start_recovery()
+    kill()
+    start([])
+    expect first.take_back("phone").status() == 200 and anns_lost() == `["code-sheet"]`
+    expect second.view().text_at("proofs.1.status") == "available"
+    expect second.view().text_at("proofs.0.status") == "lost"
+
+    expect first.report("phone").status() == 200
+    for either in [first, second] { expect either.view().text_at("proofs.1.status") == "lost" }
+  })
+}
+
+test "nobody takes back a loss but the claimant who reported it" {
+  in_hour_office(office => {
+    expect office.ann.post("/me/lost", `{"devices":["phone"]}`).status() == 200
+    (mine, second) = (start_without_sheet(), start_recovery())
+    rows = scenarios.stored_rows()
+    for device in ["phone", "wallet"] { expect mine.take_back(device).status() == 404 }
+    expect second.take_back("code-sheet").status() == 404
+    for (client, refused) in [
+      (office.ann, 403),
+      (clerk("dee"), 403),
+      (root(), 403),
+      (anonymous(), 401),
+    ] {
+      expect Claim { ..mine, client }.take_back("code-sheet").status() == refused
+    }
+
+    expect anns_lost() == `["phone","code-sheet"]` and scenarios.stored_rows() == rows
+  })
+}
+
+test "a recovery that's canceled or completed can't take back its loss" {
+  is_canceled = each(true, false)
+  in_hour_office(office => {
+    mine = start_without_phone()
+    if is_canceled {
+      expect root().post("/recoveries/{mine.id}/cancel", "").status() == 204
+    } else {
+      expect mine.give_code(office.sheet[0]).status() == 200
+      expect mine.desk_check("dee", "visit").status() == 204
+      move_clock(1h)
+      expect signs_in(mine.finish())
+    }
+
+    for device in ["phone", "wallet"] { expect refusal(mine.take_back(device)) == "409 ended" }
+    expect anns_lost() == `["phone"]`
+  })
+}
+
+test "taking back a loss doesn't move a wait, or send mail" {
+  in_hour_office(office => {
+    expect set_contacts([a]).status() == 200
+    mine = start_without_phone()
+    expect mine.give_code(office.sheet[0]).status() == 200
+    expect mine.desk_check("dee", "visit").status() == 204
+    office.await_notices("{a} sent")
+    (ready_at, since) = (mine.ready_at(), checkpoint())
+    move_clock(10m)
+    view = mine.take_back("phone")
+    expect view.text_at("status") == "waiting" and view.int_at("strength") == 100
+    expect mine.ready_at() == ready_at and anns_lost() == "[]"
+    expect consistently(2m, () => since.outgoing_calls("MAIL").is_empty())
+  })
+}
+
 test "an outsider can't tell whose account is being recovered, or how far that has got" {
   set_time_limit(120s)
   two_worlds.run(with_server, worlds => {
@@ -1717,6 +1867,8 @@ fn set_up_customer(name: Str) -> Customer {
   _ = (anonymous().get(link), object(link))
 
   _ = clerk("eve").post("/recoveries/{mine.id}/desk-check", verdict("visit", account: name))
+  _ = mine.report("sheet")
+  _ = mine.take_back("sheet")
   Customer {
     people: [owner, mine.client, recovered],
     staff: [root(), clerk("dee")],

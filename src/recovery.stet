@@ -111,7 +111,8 @@ pub data RecoveryIndexes {
   open_by_account: store.Index<(Text, Int)>,
   rests_on: store.Index<Text>,  // The accounts whose changes can void its evidence.
   link: store.Index<Text>,
-  linked_by_account: store.Index<Text>,  // Only those that have a link.
+  linked_by_account: store.Index<Text>,    // Only those that have a link.
+  report: store.Index<(Text, Text, Int)>,  // The account, the device and the loss's number.
 }
 
 pub RecoveryIndexes is store.Indexes<Text, Recovery> {
@@ -140,6 +141,7 @@ pub RecoveryIndexes is store.Indexes<Text, Recovery> {
     @expires.add(recovery.expires)
     for link in recovery.links { @link.add_unique(link.hash) }
     if not recovery.links.is_empty() { @linked_by_account.add(recovery.account) }
+    for report in recovery.reports { @report.add((recovery.account, report.device, report.loss)) }
     if not recovery.is_open() { return }
 
     @open.add(recovery.urgency())

@@ -104,11 +104,43 @@ test "a canceled recovery can't be reopened" {
     .contains("has ended")
 }
 
-test "only an administrator marks a device as found" {
+test "only an administrator marks a device that the owner reported as found" {
   var before = office()
   before.report_lost("ann", ["sheet"], start)
   expect broken_rule(before, state => state.edit_ann(it => it.lost = []), roles.admin) == ""
   expect broken_rule(before, state => state.edit_ann(it => it.lost = [])).contains("as found")
+}
+
+type Obstacle =
+  | owner_reported
+  | rival_reported
+  | found_since
+  | earlier_release
+  | canceled
+  | not_theirs
+
+test "a claimant can't end a loss unless theirs is its only report" {
+  obstacle = each(Obstacle.all)
+  var before = office(), who = "claimant:r"
+  before.report_as_claimant("r", ["sheet"], start)
+  expect broken_rule(before, state => state.take_back("r", "sheet", start), who: who) == ""
+
+  match obstacle {
+    :owner_reported => before.report_lost("ann", ["sheet"], start)
+    :rival_reported => before.start_recovery("s", "ann", "s", start, ["sheet"])
+    :found_since => {
+      before.mark_found("ann", "sheet")
+      before.edit_ann(it => it.lose("sheet"))
+    }
+    :earlier_release => before.edit_ann(it => it.losses = Map())
+    :canceled => before.cancel("r", start)
+    :not_theirs => who = "employee:ann"
+  }
+
+  expect broken_rule(before, state => {
+    state.edit_recovery(it => it.reports = [])
+    state.mark_found("ann", "sheet")
+  }, who: who).contains("as found")
 }
 
 test "a lost sheet's codes can't pass, and only an administrator can forget that it's lost" {

@@ -365,6 +365,21 @@ fn State.mark_lost(edit self, name: Str, devices: [Name], now: Moment) {
   @reassess_around(name, now)
 }
 
+// Only this recovery's report goes. If the loss went with it, a thief could undo the owner's report
+// by making one too.
+pub fn State.take_back(edit self, id: Str, device: Name, now: Moment) {
+  var recovery = @open_recovery(id, now)
+  name = recovery.account
+  loss = error.found(@account(name).losses.get(device))
+  report = Report { device, loss: loss.number }
+  if not recovery.reports.has(report) { fail error.not_found() }
+
+  recovery.reports.retain(other => other != report)
+  @recoveries.put(id, recovery)
+  others = @recoveries.count_by(it => it.report, (name, device, loss.number))
+  if others == 0 and not loss.is_firm { @mark_found(name, device) }
+}
+
 pub fn State.mark_found(edit self, name: Str, device: Name) {
   var account = error.found(@accounts.get(name))
   if not account.lost.has(device) { fail error.not_found() }
