@@ -1,5 +1,6 @@
-// Draws a history of policies, losses, finds and sheets, and tries Ann's and Bo's codes after each
+// Draws a history of policies, reports, finds and sheets, and tries Ann's and Bo's codes after each
 // event. What should happen is worked out from the events alone, and not from the stored rows.
+import error
 import ./account { Account, Hash, Report }
 import ./guidance
 import ./policy { Method, Policy, Proof }
@@ -131,4 +132,104 @@ test "removing a recovery makes the loss that it reported firm, but not a later 
   state.start_recovery("t", "ann", "t", now, ["phone"])
   state.remove_recovery("s")
   expect state.account("ann").lost == ["phone"] and not state.is_firm("phone")
+}
+
+// The model of who has reported what. A claimant is known by the id of their present recovery.
+data History {
+  state: State,
+  ids: List<Text> = ["a", "b"],
+  canceled: Set<Text> = Set(),
+  standing: Set<(Text, Device)> = Set(),
+}
+
+fn History.is_lost(self, device: Device) -> Bool { @standing.any(report => report.1 == device) }
+
+// Returns the status that a route would give.
+fn status_of(step: fn() fails error.Error) -> Int {
+  step() catch refusal { return refusal.status }
+  200
+}
+
+type Seat = Int where 0 <= it <= 1
+
+type Act =
+  | report(Seat, Device)
+  | take_back(Seat, Device)
+  | cancel(Seat)
+  | start_over(Seat, Device?)  // The earlier recovery is removed.
+  | owner_reports(Device)
+  | find(Device)
+  | rename_sheet(Device)
+
+fn History.play(edit self, act: Act) {
+  match act {
+    :report(seat, device) => if not @canceled.has(@ids[seat]) {
+      @state.report_as_claimant(@ids[seat], [device.name], now)
+      @standing.add((@ids[seat], device))
+    }
+    :take_back(seat, device) => {
+      id = @ids[seat]
+      may = @standing.has((id, device)) and not @standing.has(("earlier release", device))
+      expected = if @canceled.has(id) { 409 } else if may { 200 } else { 404 }
+      expect status_of(() => @state.take_back(id, device.name, now)) == expected
+      if expected == 200 { @standing.retain(report => report != (id, device)) }
+    }
+    :cancel(seat) => {
+      @state.cancel(@ids[seat], now)
+      @canceled.add(@ids[seat])
+    }
+    :start_over(seat, lost) => {
+      @state.remove_recovery(@ids[seat])
+      id = "{@ids[seat]}'"
+      @state.start_recovery(id, "ann", id, now, if lost is some(it) { [it.name] } else { [] })
+      if lost is some(device) { @standing.add((id, device)) }
+      @ids[seat] = id
+    }
+    :owner_reports(device) => {
+      @state.report_lost("ann", [device.name], now)
+      @standing.add(("ann", device))
+    }
+    :find(device) => if @is_lost(device) {
+      @state.mark_found("ann", device.name)
+      @standing.retain(report => report.1 != device)
+    }
+    :rename_sheet(device) => @state.set_policy(policy_with_sheet(device), now)
+  }
+}
+
+fn policy_with_sheet(device: Device) -> Policy {
+  policy_with(CodeProof { name: :code, device, second_device: none })
+}
+
+type Acts = List<Act> where it.size <= 40
+
+test "a device is lost while any report of it stands, and so are the codes that it stopped" (
+  stored_earlier: Device?,
+  acts: Acts,
+) {
+  var history = History { state: State { policy: policy_with_sheet(:sheet) } }
+  var account = Account { token: none, unused_codes: ["c1"] }
+  if stored_earlier is some(device) {
+    account.lost.push(device.name)
+    history.standing.add(("earlier release", device))
+  }
+
+  history.state.accounts.insert("ann", account)
+  for id in ["a", "b"] { history.state.start_recovery(id, "ann", id, now) }
+
+  // At the end, each claimant takes back all that they can.
+  ending = [0, 1].flat_map(seat => Device.all.map(device => Act.take_back(seat, device)))
+  var sheet = Device.sheet, stopped_by = Set<Device>()
+  for act in acts + ending {
+    if history.is_lost(sheet) { stopped_by.add(sheet) }
+    history.play(act)
+    if act is :rename_sheet(device) { sheet = device }
+    stopped_by.retain(device => history.is_lost(device))
+
+    lost = history.state.account("ann").lost
+    for device in Device.all { expect lost.has(device.name) == history.is_lost(device) }
+    is_stopped = history.is_lost(sheet) or not stopped_by.is_empty()
+    expect history.state.outcome("ann", :code, "c1")
+      == if is_stopped { "lost, 409" } else { "available, passes" }
+  }
 }

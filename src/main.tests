@@ -1782,6 +1782,84 @@ test "taking back a loss doesn't move a wait, or send mail" {
   })
 }
 
+// `other` is a second claimant.
+fn SmallOffice.report_sheet(self, reporter: Reporter, other: Claim) -> Reply {
+  match reporter {
+    :owner => @ann.post("/me/lost", `{"devices":["code-sheet"]}`)
+    :claimant => other.report("code-sheet")
+    :administrator => root().post("/accounts/ann/lost", `{"devices":["code-sheet"]}`)
+  }
+}
+
+test "a thief can't undo someone else's report by making one too, before it or after it" {
+  (reporter, thief_is_first) = (each(Reporter.all), each(true, false))
+  in_hour_office(office => {
+    (thief, other) = (start_recovery(), start_recovery())
+    if thief_is_first { expect thief.report("code-sheet").status() == 200 }
+    expect office.report_sheet(reporter, other).status() == 200
+    if not thief_is_first { expect thief.report("code-sheet").status() == 200 }
+
+    kill()
+    start([])
+    expect thief.take_back("code-sheet").text_at("proofs.0.status") == "lost"
+    expect thief.take_back("code-sheet").status() == 404
+    expect refusal(thief.give_code(office.sheet[0])) == "409 lost"
+  })
+}
+
+test "a report from before a find can't be used to take back a later loss" {
+  reporter = each(Reporter.all)
+  in_hour_office(office => {
+    thief = start_without_sheet()
+    expect root().delete("/accounts/ann/lost/code-sheet").status() == 204
+    expect thief.take_back("code-sheet").status() == 404
+    expect office.report_sheet(reporter, start_recovery()).status() == 200
+    expect thief.take_back("code-sheet").status() == 404 and anns_lost() == `["code-sheet"]`
+  })
+}
+
+test "a report still stands when its recovery has been canceled, or has expired and been removed" {
+  is_canceled = each(true, false)
+  in_hour_office(office => {
+    anns = start_without_phone()
+    move_clock(100h)
+    thief = start_without_phone()
+    if is_canceled {
+      expect anns.cancel(office.ann).status() == 204
+    } else {
+      move_clock(68h)
+      expect becomes_true(10s, () => scenarios.stored_rows("recoveries").size == 1)
+    }
+
+    expect thief.take_back("phone").status() == 200 and anns_lost() == `["phone"]`
+  })
+}
+
+test "the loss ends when all its claimants take it back at once, unless the owner reports it then" {
+  owner_reports = each(true, false)
+  in_hour_office(office => {
+    claims = [start_without_sheet(), start_without_sheet()]
+    statuses = simulate(only: [], () => tasks.map_index(if owner_reports { 3 } else { 2 }, i => {
+      if i == 2 { return office.report_sheet(:owner, claims[0]).status() }
+      claims[i].take_back("code-sheet").status()
+    }))
+
+    expect statuses.all(status => status == 200)
+    expect anns_lost() == if owner_reports { `["code-sheet"]` } else { "[]" }
+  })
+}
+
+test "whatever fails, a report and its loss are taken back together or not at all" {
+  in_hour_office(_ => {
+    mine = start_without_phone()
+    first = simulate(() => mine.take_back("phone"))
+    is_still_lost = anns_lost() != "[]"
+    expect not (is_still_lost and first.end is :status(200))
+    expect mine.take_back("phone").status() == if is_still_lost { 200 } else { 404 }
+    expect anns_lost() == "[]"
+  })
+}
+
 test "an outsider can't tell whose account is being recovered, or how far that has got" {
   set_time_limit(120s)
   two_worlds.run(with_server, worlds => {
