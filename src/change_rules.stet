@@ -75,6 +75,30 @@ pub State is saved_state.Stored {
       by_admin or losses_stay,
     )
 
+    // The rule above goes by the reports and the losses' numbers, so these two keep them true.
+    losses_are_numbered = all_account_edits(before, after, (was, account) => {
+      account.next_loss >= was.next_loss
+        and account.lost.all(device => is_same_or_new_loss(was, account, device))
+    })
+
+    kept_losses_are_numbered = tx.keeps_rule(
+      "a loss keeps its number and stays firm, and a new loss has a new number",
+      losses_are_numbered,
+    )
+    proved require kept_losses_are_numbered
+
+    reports_stand = recoveries.all_changes(before.recoveries, (id, was, row) => {
+      earlier = was else return true
+      later = row else return earlier.reports.all(report => leaves_firm(after, earlier, report))
+      later.reports == earlier.reports or (own is some(own_id) and own_id == id)
+    })
+
+    kept_reports_stand = tx.keeps_rule(
+      "only its claimant changes a recovery's reports, and they outlast it",
+      reports_stand,
+    )
+    proved require kept_reports_stand
+
     failures_stay = all_account_edits(before, after, (was, account) => {
       keeps_failures(was, account) or is_just_recovered(before, after, account)
     })
@@ -303,6 +327,21 @@ fn is_taken_back(before: State, after: State, id: Str, name: Str, device: Name) 
     and recovery.reports.has(Report { device, loss: loss.number })
     and not loss.is_firm
     and after.recoveries.count_by(it => it.report, (Text(name), device, loss.number)) == 0
+}
+
+fn is_same_or_new_loss(was: Account, account: Account, device: Name) -> Bool {
+  (earlier, later) = (was.losses.get(device), account.losses.get(device))
+  if not was.lost.has(device) {
+    return later is some(loss) and was.next_loss <= loss.number < account.next_loss
+  }
+
+  later == earlier or (earlier is some(loss) and later == Loss { ..loss, is_firm: true })
+}
+
+// The loss that this recovery reported is firm, unless it's over.
+fn leaves_firm(state: State, recovery: Recovery, report: Report) -> Bool {
+  account = state.accounts.get(recovery.account) else return true
+  account.losses.get(report.device) != Loss { number: report.loss, is_firm: false }
 }
 
 fn recovery_claimed_by(user_id: Str, role: Int) -> Text? {

@@ -5,7 +5,7 @@ import error
 import server/saved_state { Tx }
 import server/store
 import ./access
-import ./account { Account, AccountIndexes, Colleagues, Failures, Hash, Report, Token }
+import ./account { Account, AccountIndexes, Colleagues, Failures, Hash, Loss, Report, Token }
 import ./contacts { Contacts, Mailbox }
 import ./guidance
 import ./name { Name }

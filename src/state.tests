@@ -143,6 +143,37 @@ test "a claimant can't end a loss unless theirs is its only report" {
   }, who: who).contains("as found")
 }
 
+test "a loss can't be made out to be one that a claimant could take back" {
+  var before = office()
+  before.report_lost("ann", ["sheet"], start)
+  expect broken_rule(before, state => state.report_lost("ann", ["phone"], start)) == ""
+  for loss in [Loss { number: 0, is_firm: false }, Loss { number: 1, is_firm: true }] {
+    expect broken_rule(before, state => state.edit_ann(it => it.losses["sheet"] = loss))
+      .contains("keeps its number")
+  }
+
+  expect broken_rule(before, state => state.edit_ann(it => it.next_loss = 0)).contains("new number")
+  expect broken_rule(before, state => state.edit_ann(it => {
+    it.lose("phone")
+    it.losses["phone"] = Loss { number: 0 }
+  })).contains("new number")
+
+  // This is how an earlier release stored it.
+  before.edit_ann(it => it.losses = Map())
+  expect broken_rule(before, state => state.edit_ann(it => it.losses["sheet"] = Loss { number: 0 }))
+    .contains("keeps its number")
+}
+
+test "a report can't be dropped by another claimant, or along with its recovery" {
+  var before = office()
+  before.report_as_claimant("r", ["sheet"], start)
+  before.start_recovery("s", "ann", "s", start)
+  expect broken_rule(before, state => state.edit_recovery(it => it.reports = []), who: "claimant:s")
+    .contains("a recovery's reports")
+  expect broken_rule(before, state => state.remove_recovery("r")) == ""
+  expect broken_rule(before, state => state.recoveries.remove("r")).contains("outlast it")
+}
+
 test "a lost sheet's codes can't pass, and only an administrator can forget that it's lost" {
   var before = office()
   before.report_lost("ann", ["sheet"], start)
