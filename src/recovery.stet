@@ -135,6 +135,13 @@ pub RecoveryIndexes is store.Indexes<Text, Recovery> {
           or (name == recovery.account and not recovery.links.is_empty()))
     }
 
+    claim every key: (Text, Text, Int) {
+      @report.has(key)
+        == ((old @report).has(key)
+          or (key.0 == recovery.account
+            and any report in recovery.reports { report.device == key.1 and report.loss == key.2 }))
+    }
+
     claim if recovery.is_open() { @open.has(recovery.urgency()) }
 
     @token.add_unique(recovery.token_hash)

@@ -32,6 +32,10 @@ pub fn State.start_recovery(
   now: Moment,
   lost: [Name] = [],
 ) {
+  claim if succeeds {
+    @lists_as_lost(name, lost) and @has_added_reports(old self, id, lost)
+  }
+
   @mark_lost(name, lost, now)
   if @account(name).is_closed { fail error.not_found() }
   @recoveries.insert(id, Recovery {
@@ -301,6 +305,11 @@ fn ended() -> error.Error { error.conflict("This recovery has ended.", code: "en
 
 // The owner's or an administrator's report, which can't be taken back.
 pub fn State.report_lost(edit self, name: Str, devices: [Name], now: Moment) {
+  claim succeeds == (old self).takes_report(name, devices)
+  claim if succeeds {
+    @lists_as_lost(name, devices) and every device in devices { @is_beyond_claimants(name, device) }
+  }
+
   @mark_lost(name, devices, now)
   _ = @accounts.update(name, account => {
     for device in devices { account.make_firm(device) }
@@ -308,12 +317,35 @@ pub fn State.report_lost(edit self, name: Str, devices: [Name], now: Moment) {
 }
 
 pub fn State.report_as_claimant(edit self, id: Str, devices: [Name], now: Moment) {
+  claim if succeeds { is_within_reach(old self, self, id) }
+  claim succeeds
+    == ((old self).live_recovery(id, now) is some(was)
+      and was.is_open()
+      and (old self).takes_report(was.account, devices))
+
+  claim if succeeds and (old self).recoveries.row(id) is some(was) {
+    @lists_as_lost(was.account, devices) and @has_added_reports(old self, id, devices)
+  }
+
   name = @open_recovery(id, now).account
   @mark_lost(name, devices, now)
   @add_reports(id, devices)
 }
 
 fn State.add_reports(edit self, id: Str, devices: [Name]) {
+  claim identical(@policy, old @policy) and identical(@accounts, old @accounts)
+  claim @recoveries.differs_only_at(old @recoveries, id)
+  claim (old self).recoveries.row(id) is some(was)
+    and @recoveries.row(id) is some(recovery)
+    and @accounts.row(was.account) is some(account)
+    and identical(recovery, Recovery { ..was, reports: recovery.reports })
+    and (every report in recovery.reports { was.reports.has(report) or devices.has(report.device) })
+    and every device in devices {
+      if account.losses.get(device) is some(loss) {
+        recovery.reports.has(Report { device, loss: loss.number })
+      }
+    }
+
   var recovery = @recoveries.get(id) else panic("the caller has found or added it")
   account = @account(recovery.account)
   for device in devices {
@@ -333,13 +365,13 @@ fn State.mark_lost(edit self, name: Str, devices: [Name], now: Moment) {
 
   // A report is recorded, and is refused only for an unknown account or device.
   claim if succeeds { @lists_as_lost(name, devices) }
-  claim succeeds
-    == ((old self).accounts.row(name) is not none and every device in devices {
-      any proof in (old self).policy.proofs { proof.devices.has(device) }
-    })
+  claim succeeds == (old self).takes_report(name, devices)
+  claim if succeeds { @has_numbered(old self, name, devices) }
 
   // It voids the evidence that relied on those devices, and calls off any wait that needed it.
-  claim if succeeds { @is_as_sound_as(old self) }
+  claim if succeeds {
+    @is_as_sound_as(old self) and @brings_back_no_sheet_of(old self)
+  }
 
   // Anyone can send one, so one that has no news mustn't go through the account's recoveries.
   claim if (old self).lists_as_lost(name, devices) { State.reassess never called }
@@ -347,7 +379,14 @@ fn State.mark_lost(edit self, name: Str, devices: [Name], now: Moment) {
   var account = error.found(@accounts.get(name))
   sheet_devices = @policy.sheet_devices()
   has_news = devices.any(device => not account.lost.has(device))
+  spec was = account
   for device in devices {
+    invariant every other: Name {
+      if account.lost.has(other) and account.losses.get(other) is none {
+        was.lost.has(other) and was.losses.get(other) is none
+      }
+    }
+
     // A misspelled name would otherwise leave the real device trusted.
     if not @policy.proofs.any(proof => proof.devices.has(device)) {
       fail error.bad_request("No proof relies on that device.", code: "unknown_device")
@@ -368,19 +407,60 @@ fn State.mark_lost(edit self, name: Str, devices: [Name], now: Moment) {
 // Only this recovery's report goes. If the loss went with it, a thief could undo the owner's report
 // by making one too.
 pub fn State.take_back(edit self, id: Str, device: Name, now: Moment) {
+  claim if succeeds { is_within_reach(old self, self, id) }
+
+  // It takes an open recovery's own report of the present loss, and a refusal changes nothing.
+  claim succeeds
+    == ((old self).live_recovery(id, now) is some(was)
+      and was.is_open()
+      and (old self).has_reported(id, device))
+
+  claim if fails { identical(self, old self) }
+  claim if succeeds {
+    not @has_reported(id, device)
+      and @has_only_withdrawn(old self, id, device)
+      and identical(@policy, old @policy)
+  }
+
+  // The device is found exactly when nobody else's report of it stands.
+  claim if succeeds and (old self).recoveries.row(id) is some(was) {
+    if (old self).is_reported_by_another(was.account, device, id) {
+      identical(@accounts, old @accounts)
+    } else {
+      @has_only_found(old self, was.account, device)
+    }
+  }
+
+  // Whatever had been done with a lost device counts for nothing afterwards, in any recovery.
+  claim every other: Text {
+    if (old self).is_sound(other)
+        and @live_recovery(other, now) is some(recovery)
+        and recovery.is_open()
+        and (old self).lists_as_lost(recovery.account, [device]) {
+      every item in recovery.evidence { not item.proof.devices.has(device) }
+    }
+  }
+
   var recovery = @open_recovery(id, now)
   name = recovery.account
-  loss = error.found(@account(name).losses.get(device))
+  account = @account(name)
+  loss = error.found(account.losses.get(device))
   report = Report { device, loss: loss.number }
-  if not recovery.reports.has(report) { fail error.not_found() }
+  if not account.lost.has(device) or not recovery.reports.has(report) { fail error.not_found() }
 
   recovery.reports.retain(other => other != report)
   @recoveries.put(id, recovery)
   others = @recoveries.count_by(it => it.report, (name, device, loss.number))
+  spec rivals = @recoveries.rows_with(it => it.report, (name, device, loss.number))
+  prove if others != 0 { rivals.has(rivals.keys()[0]) }
+  prove if others != 0 { (old self).is_reported_by_another(name, device, id) }
   if others == 0 and not loss.is_firm { @mark_found(name, device) }
 }
 
 pub fn State.mark_found(edit self, name: Str, device: Name) {
+  claim succeeds == ((old self).accounts.row(name) is some(was) and was.lost.has(device))
+  claim if succeeds { @has_only_found(old self, name, device) }
+
   var account = error.found(@accounts.get(name))
   if not account.lost.has(device) { fail error.not_found() }
   account.lost.retain(lost => lost != device)

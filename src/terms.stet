@@ -78,6 +78,85 @@ spec fn State.lists_as_lost(self, name: Str, devices: [Name]) -> Bool {
   @accounts.row(name) is some(account) and every device in devices { account.lost.has(device) }
 }
 
+spec fn State.takes_report(self, name: Str, devices: [Name]) -> Bool {
+  @accounts.row(name) is not none and every device in devices {
+    any proof in @policy.proofs { proof.devices.has(device) }
+  }
+}
+
+// The recovery has a report of the device's present loss, and not just of an earlier one.
+spec fn State.has_reported(self, id: Str, device: Name) -> Bool {
+  recovery = @recoveries.row(id) else return false
+  account = @accounts.row(recovery.account) else return false
+  account.lost.has(device)
+    and account.losses.get(device) is some(loss)
+    and recovery.reports.has(Report { device, loss: loss.number })
+}
+
+// The loss is firm, or an earlier release stored it.
+spec fn State.is_beyond_claimants(self, name: Str, device: Name) -> Bool {
+  @accounts.row(name) is some(account) and account.losses.get(device)?.is_firm != some(false)
+}
+
+spec fn State.is_reported_by_another(self, name: Str, device: Name, id: Str) -> Bool {
+  @is_beyond_claimants(name, device) or any other: Text {
+    other != id and @recoveries.row(other)?.account == name and @has_reported(other, device)
+  }
+}
+
+// Each of these losses has a number, unless an earlier release stored it.
+spec fn State.has_numbered(self, before: State, name: Str, devices: [Name]) -> Bool {
+  (some(was), some(account)) = (before.accounts.row(name), @accounts.row(name)) else return false
+  every device in devices {
+    account.losses.get(device) is not none
+      or (was.lost.has(device) and was.losses.get(device) is none)
+  }
+}
+
+// The recovery has a report of each of these devices, unless an earlier release stored its loss.
+// It has gained no other.
+spec fn State.has_added_reports(self, before: State, id: Str, devices: [Name]) -> Bool {
+  recovery = @recoveries.row(id) else return false
+  (every device in devices {
+    @has_reported(id, device)
+      or (before.accounts.row(recovery.account) is some(was)
+        and was.lost.has(device)
+        and was.losses.get(device) is none)
+  })
+    and every report in recovery.reports {
+      devices.has(report.device)
+        or (before.recoveries.row(id) is some(was) and was.reports.has(report))
+    }
+}
+
+// No recovery has changed, except for this one's reports of the device. So all evidence, skips,
+// waits and notices are as they were.
+spec fn State.has_only_withdrawn(self, earlier: State, id: Str, device: Name) -> Bool {
+  (some(was), some(recovery)) = (earlier.recoveries.row(id), @recoveries.row(id)) else return false
+  @recoveries.differs_only_at(earlier.recoveries, id)
+    and identical(recovery, Recovery { ..was, reports: recovery.reports })
+    and every report: Report {
+      report.device == device or recovery.reports.has(report) == was.reports.has(report)
+    }
+}
+
+// The account no longer has a loss of this device, and nothing else about any account has changed.
+spec fn State.has_only_found(self, earlier: State, name: Str, device: Name) -> Bool {
+  (some(was), some(account)) = (earlier.accounts.row(name), @accounts.row(name)) else return false
+  @accounts.differs_only_at(earlier.accounts, name)
+    and identical(account, Account {
+      ..was,
+      lost: account.lost,
+      sheet_lost_as: account.sheet_lost_as,
+      losses: account.losses,
+    })
+    and every other: Name {
+      account.lost.has(other) == (other != device and was.lost.has(other))
+        and account.sheet_lost_as.has(other) == (other != device and was.sheet_lost_as.has(other))
+        and account.losses.get(other) == if other == device { none } else { was.losses.get(other) }
+    }
+}
+
 // If the recovery is open, none of its evidence relies on a lost device, and it's notifying or
 // waiting exactly when that evidence is enough. One that has expired is no exception, since the
 // clock may go back.
@@ -152,6 +231,7 @@ spec fn has_gained_nothing(was: Recovery, recovery: Recovery) -> Bool {
     and recovery.token_hash == was.token_hash
     and recovery.skipped == was.skipped
     and recovery.links == was.links
+    and recovery.reports == was.reports
     and (every item in recovery.evidence { was.evidence.has(item) })
     and (has_no_repeats(recovery.evidence) or not has_no_repeats(was.evidence))
 }
