@@ -81,6 +81,29 @@ fn skip(claimant: web.Client, proof: Str) -> Progress {
   claimant.post_json<Progress>("/recovery/skip", json.object().put("proof", long(proof)).finish())
 }
 
+data Losses is Json { lost: List<Text> }
+
+// Two claimants report every device of the largest policy, and then take each back.
+fn lose_and_take_back_everything() {
+  devices = json.parse(largest_policy(at_desk: 0))
+    .at("proofs").decode<List<Proof>>()
+    .flat_map(proof => proof.devices)
+  distinct = Set.of(devices).keys()
+  stranger = web.Client { site: web.site(url()) }
+  body = json.object().put("account", "ann").put("lost", devices).finish()
+  tokens = List.filled_by(2, _ => stranger.post_json<Issued>("/recoveries", body).token)
+  for (token, left) in [(tokens[0], distinct.size), (tokens[1], 0)] {
+    claimant = holding(token)
+    for device in distinct {
+      _ = claimant.request("/recovery/lost/{device}", web.Request { method: "DELETE" })
+    }
+
+    if holding(admin_token).get_json<Losses>("/accounts/ann").lost.size != left {
+      panic("a device is lost until its last report is taken back")
+    }
+  }
+}
+
 fn main() {
   var server = start()
   send(holding(admin_token), "PUT", "/policy", largest_policy(at_desk: 0))
@@ -104,6 +127,7 @@ fn main() {
 
   // There's no way in without one of these two, so the choice below always takes both searches.
   set_colleagues(names)
+  lose_and_take_back_everything()
   _ = skip(claimant, "p9")
   for token in tokens[90..] {
     progress = claimant.get_json<Progress>("/recovery")
