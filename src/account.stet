@@ -50,8 +50,18 @@ pub fn Account.lose(edit self, device: Name) {
   @next_loss += 1
 }
 
-pub fn Account.make_firm(edit self, device: Name) {
-  if @losses.get(device) is some(loss) { @losses[device] = Loss { ..loss, is_firm: true } }
+pub fn Account.make_firm(edit self, devices: [Name]) {
+  claim identical(self, Account { ..old self, losses: @losses })
+  claim every device: Name {
+    match (old @losses).get(device) {
+      some(was) if devices.has(device) => @losses.get(device) == Loss { ..was, is_firm: true }
+      was => @losses.get(device) == was
+    }
+  }
+
+  for device in devices {
+    if @losses.get(device) is some(loss) { @losses[device] = Loss { ..loss, is_firm: true } }
+  }
 }
 
 // Returns none if the device isn't lost, or if an earlier release stored its loss.

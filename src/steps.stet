@@ -51,9 +51,10 @@ pub fn State.start_recovery(
 // Nobody is left who could take back its reports, so those losses become firm.
 pub fn State.remove_recovery(edit self, id: Str) {
   recovery = @recoveries.get(id) else return
-  for report in recovery.reports {
+  if not recovery.reports.is_empty() {
     _ = @accounts.update(recovery.account, account => {
-      if account.report_of(report.device) == report { account.make_firm(report.device) }
+      standing = recovery.reports.filter(report => account.report_of(report.device) == report)
+      account.make_firm(standing.map(report => report.device))
     })
   }
 
@@ -311,9 +312,7 @@ pub fn State.report_lost(edit self, name: Str, devices: [Name], now: Moment) {
   }
 
   @mark_lost(name, devices, now)
-  _ = @accounts.update(name, account => {
-    for device in devices { account.make_firm(device) }
-  })
+  _ = @accounts.update(name, account => account.make_firm(devices))
 }
 
 pub fn State.report_as_claimant(edit self, id: Str, devices: [Name], now: Moment) {
@@ -367,6 +366,11 @@ fn State.mark_lost(edit self, name: Str, devices: [Name], now: Moment) {
   claim if succeeds { @lists_as_lost(name, devices) }
   claim succeeds == (old self).takes_report(name, devices)
   claim if succeeds { @has_numbered(old self, name, devices) }
+  claim if succeeds and (old self).accounts.row(name) is some(was) {
+    @accounts.row(name) is some(account)
+      and account.next_loss >= was.next_loss
+      and every device in account.lost { is_same_or_new_loss(was, account, device) }
+  }
 
   // It voids the evidence that relied on those devices, and calls off any wait that needed it.
   claim if succeeds {
