@@ -1860,6 +1860,62 @@ test "whatever fails, a report and its loss are taken back together or not at al
   })
 }
 
+// The office with a wait of an hour, and A as Ann's only contact.
+fn in_one_contact_office(scene: fn(SmallOffice)) {
+  in_hour_office(office => {
+    expect set_contacts([a]).status() == 200
+    scene(office)
+  })
+}
+
+test "a new sheet voids an old code that has passed, and calls off the wait that needed it" {
+  in_one_contact_office(office => {
+    expect office.ann.post("/me/lost", `{"devices":["code-sheet"]}`).status() == 200
+    expect root().delete("/accounts/ann/lost/code-sheet").status() == 204
+    thief = proven(office.sheet[0])
+    office.await_notices("{a} sent")
+    expect thief.status() == "waiting"
+
+    move_clock(30m)
+    new_sheet = print_codes()
+    view = thief.view()
+    expect view.text_at("status") == "gathering" and view.int_at("strength") == 40
+    expect view.json_at("ready_at") == "null" and refusal(thief.finish()) == "409 not_enough"
+    expect thief.give_code(office.sheet[1]).status() == 422
+
+    expect thief.give_code(new_sheet[0]).status() == 200
+    office.await_notices("{a} sent")
+    expect mail_to(a).size == 2 and thief.ready_at().ms() >= mail_to(a)[1].at + 3_600_000
+    expect thief.view().is_time_near("ready_at", 1h)
+  })
+}
+
+test "a new sheet voids only its own account's codes, with nothing lost, and that's saved" {
+  in_one_contact_office(office => {
+    (by_code, by_call, bos) = (start_recovery(), start_recovery(), start_recovery("bo"))
+    expect by_code.give_code(office.sheet[0]).status() == 200
+    expect by_call.desk_check("dee", "call").status() == 204
+    expect bos.give_code(print_codes("bo")[0]).status() == 200
+
+    _ = print_codes()
+    kill()
+    start([])
+    expect [by_code, by_call, bos].map(it => it.view().int_at("strength")) == [0, 50, 60]
+    expect by_code.view().int_at("proofs.0.failures") == 0
+  })
+}
+
+test "when a new sheet is issued just as an old code is given, that code doesn't count" {
+  in_one_contact_office(office => {
+    thief = start_recovery()
+    _ = simulate(only: [], () => tasks.map_index(2, i => {
+      if i == 0 { _ = thief.give_code(office.sheet[0]) } else { _ = print_codes() }
+    }))
+
+    expect thief.view().int_at("strength") == 0
+  })
+}
+
 test "an outsider can't tell whose account is being recovered, or how far that has got" {
   set_time_limit(120s)
   two_worlds.run(with_server, worlds => {
