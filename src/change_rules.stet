@@ -261,12 +261,13 @@ pub State is saved_state.Stored {
         or all_account_edits(before, after, (was, account) => was.contacts == account.contacts),
     )
 
-    // Nothing lost counts, a wait lasts only while the evidence is enough, and a lost sheet stays
-    // lost. These are also about rows that the change didn't touch, so they're only proved, and
-    // never run.
+    // Nothing lost counts, a wait lasts only while the evidence is enough, a lost sheet stays lost,
+    // and a replaced one counts for nothing. These are also about rows that the change didn't
+    // touch, so they're only proved, and never run.
     if not tx.skips_proof {
       proved require after.is_as_sound_as(before)
       proved require after.brings_back_no_sheet_of(before)
+      proved require after.keeps_no_replaced_code_of(before)
     }
   }
 }

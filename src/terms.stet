@@ -201,6 +201,26 @@ spec fn State.brings_back_no_sheet_of(self, earlier: State) -> Bool {
   }
 }
 
+// An account that has gained a code has none from before, either unused or in an open recovery.
+spec fn State.keeps_no_replaced_code_of(self, earlier: State) -> Bool {
+  every name: Text {
+    if earlier.accounts.row(name) is some(was)
+        and @accounts.row(name) is some(account)
+        and any code in account.unused_codes { not was.unused_codes.has(code) } {
+      (every code in was.unused_codes { not account.unused_codes.has(code) })
+        and every id: Text { not @holds_code(id, name) }
+    }
+  }
+}
+
+// This is an open recovery of that account, with a code among its evidence.
+spec fn State.holds_code(self, id: Str, name: Str) -> Bool {
+  @recoveries.row(id) is some(recovery)
+    and recovery.account == name
+    and recovery.is_open()
+    and any item in recovery.evidence { item.source is :code(_) }
+}
+
 // Nothing has changed, except that evidence has been dropped, notices have been added or dropped,
 // and waits have begun or been called off.
 spec fn State.is_only_reassessed_since(self, earlier: State, now: Moment) -> Bool {
