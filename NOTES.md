@@ -1,11 +1,7 @@
 # Notes
 
 ## Open questions about the spec
-- **What if someone else has reported the same device lost?** The ticket says that a device leaves
-  `lost` when a claimant takes back their report. But a thief could then report the stolen phone too,
-  before or after its owner did, and take back the loss for both, against rules 2, 10 and 13. So the
-  claimant gets 200 and only their own report goes. The device stays lost while any other stands.
-  The alternative is to refuse, but then two claimants who both found it would need an administrator.
+None.
 
 ## Rules that must always hold
 1. Nobody gets a new token for my account without enough independent evidence. Two proofs that rely
@@ -26,6 +22,7 @@
     else.
 13. A claimant can't take back a loss that their recovery didn't report.
 14. Taking back a report never brings back a proof that the loss voided.
+15. Once I have a new sheet, no code from an earlier one counts in any open recovery.
 
 ## Other rules
 Proofs
@@ -42,7 +39,9 @@ Proofs
 - A policy has at most one backup-code proof, which has to name a device for its sheet. A policy
   whose proofs can't reach `strength_needed` is refused. Waits and lockouts are 1 second to 90 days.
 - Only an administrator issues backup codes. Case, dashes and spaces in a code don't matter. A code
-  stays spent whatever becomes of its recovery, and a new sheet doesn't void one that has passed.
+  stays spent whatever becomes of its recovery.
+- A new sheet leaves failed attempts and lockouts as they are, and the codes that it voids aren't
+  counted as failures.
 - A proof that has passed is void for good if its device is reported lost, if the policy removes it
   or changes it in any way, or if the colleague who gave it is no longer named or their token ends.
   A desk check outlasts its clerk's token, so cancel the recoveries that a dishonest clerk confirmed.

@@ -109,7 +109,7 @@ data Sheet is Json { codes: List<Text> }
 fn issue_codes(admin: Admin, request: Request, name: Name) -> Response {
   sheet = Sheet { codes: codes.new_sheet() }
   database.write(request, admin.caller, (state, tx) => {
-    state.issue_codes(name, sheet.codes.map(code => codes.hash(code)))
+    state.issue_codes(name, sheet.codes.map(code => codes.hash(code)), tx.now)
     tx.mark_response_secret()
     http.json_of(201, sheet)
   })

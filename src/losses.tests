@@ -71,7 +71,7 @@ test "whatever the policy does, codes that a loss has stopped wait for a find or
       }
       :new_sheet => {
         sheet += 1
-        state.issue_codes("ann", ["sheet {sheet}"])
+        state.issue_codes("ann", ["sheet {sheet}"], now)
         stopped_by = Set()
       }
     }

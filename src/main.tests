@@ -470,10 +470,13 @@ test "denials lock every proof by a colleague, and no others" {
   })
 }
 
-// Starts a recovery of Ann's account, and gives exactly enough: a code, and Bo's word.
-fn waiting_recovery(office: Office) -> Claim {
+// This issues a new sheet, which voids the code of any earlier recovery.
+fn waiting_recovery(office: Office) -> Claim { waiting_with(office, print_codes()[0]) }
+
+// Starts a recovery of Ann's account, and gives exactly enough: this code, and Bo's word.
+fn waiting_with(office: Office, code: Str) -> Claim {
   mine = start_recovery()
-  expect mine.give_code(print_codes()[0]).text_at("status") == "gathering"
+  expect mine.give_code(code).text_at("status") == "gathering"
   expect mine.vouch(office.bo, "vouch").status() == 204
   expect mine.status() == "waiting"
   mine
@@ -501,10 +504,11 @@ test "the wait begins when there's enough evidence, and then nothing more is req
 
 test "starting over doesn't shorten a wait, even under a new policy or an earlier clock" {
   in_office(office => {
-    ready_at = waiting_recovery(office).view().text_at("ready_at")
+    sheet = print_codes()
+    ready_at = waiting_with(office, sheet[0]).view().text_at("ready_at")
     expect root().put("/policy", policy.replace("86400", "60")).status() == 200
     move_clock(-1h)
-    expect waiting_recovery(office).view().text_at("ready_at") == ready_at
+    expect waiting_with(office, sheet[1]).view().text_at("ready_at") == ready_at
   })
 }
 
@@ -652,7 +656,8 @@ test "a new token comes only after the wait, and replaces the old one" {
 
 test "a recovery cancels its rivals, and voids what the old token vouched for" {
   in_office(office => {
-    (mine, rival) = (waiting_recovery(office), waiting_recovery(office))
+    sheet = print_codes()
+    (mine, rival) = (waiting_with(office, sheet[0]), waiting_with(office, sheet[1]))
     _ = set_colleagues("bo", ["ann"])
     bos = start_recovery("bo")
     expect office.ann.post("/recoveries/{bos.id}/vouch", verdict("vouch", account: "bo")).status()
@@ -1913,6 +1918,40 @@ test "when a new sheet is issued just as an old code is given, that code doesn't
     }))
 
     expect thief.view().int_at("strength") == 0
+  })
+}
+
+test "a new sheet leaves a lockout, a wait that didn't need the code, and what its owner vouched for" {
+  in_hour_office(office => {
+    expect set_colleagues("bo", ["ann"]).status() == 200
+    (anns, bos) = (start_recovery(), start_recovery("bo"))
+    expect bos.give_code(print_codes("bo")[0]).status() == 200
+    expect office.ann.post("/recoveries/{bos.id}/vouch", verdict("video", account: "bo")).status()
+      == 204
+
+    expect anns.desk_check("dee", "visit").status() == 204
+    expect anns.vouch(office.bo, "video").status() == 204
+    expect anns.give_code(office.sheet[0]).int_at("strength") == 150
+    expect root().put("/policy", policy_needing_90()).status() == 200
+    for _ in 0..5 { expect start_recovery().give_code("wrong").status() == 422 }
+    (ready_at, bos_view) = (anns.ready_at(), bos.view().body)
+
+    move_clock(10m)
+    new_sheet = print_codes()
+    expect anns.view().int_at("strength") == 90 and anns.ready_at() == ready_at
+    expect anns.view().int_at("proofs.0.failures") == 5 and bos.view().body == bos_view
+    expect refusal(start_recovery().give_code(new_sheet[0])) == "423 locked"
+  })
+}
+
+test "a new sheet calls off the notices that needed an old code" {
+  in_one_contact_office(office => {
+    set_relay(:down)
+    thief = proven(office.sheet[0])
+    _ = print_codes()
+    expect thief.status() == "gathering" and office.notices() == ""
+    set_relay(:ok)
+    expect consistently(2m, () => mail_to(a).is_empty())
   })
 }
 

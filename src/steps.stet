@@ -473,12 +473,32 @@ pub fn State.mark_found(edit self, name: Str, device: Name) {
   @accounts.put(name, account)
 }
 
-pub fn State.issue_codes(edit self, name: Str, take codes: List<Hash>) {
+pub fn State.issue_codes(edit self, name: Str, take codes: List<Hash>, now: Moment) {
   var account = error.found(@accounts.get(name))
   if codes.any(code => account.unused_codes.has(code)) { panic("new codes are random") }
   account.unused_codes = codes
   account.sheet_lost_as = []
   @accounts.put(name, account)
+
+  // Whoever has the old sheet may have given one of its codes already.
+  ids = @recoveries.all_with_key(it => it.rests_on, name).keys()
+  @void_codes(name, ids)
+  @reassess(ids, now)
+}
+
+// Some of these recoveries may be for other accounts, which this one's owner has vouched for.
+fn State.void_codes(edit self, name: Str, ids: [Text]) {
+  claim @has_only_dropped_codes_since(old self, name, ids)
+  claim every id in ids { not @holds_code(id, name) }
+
+  for done, id in ids {
+    invariant @has_only_dropped_codes_since(old self, name, ids)
+    invariant every i in 0..done { not @holds_code(ids[i], name) }
+
+    _ = @recoveries.update(id, recovery => if recovery.account == name {
+      recovery.evidence.retain(item => item.source is not :code(_))
+    })
+  }
 }
 
 pub fn State.set_policy(edit self, take policy: Policy, now: Moment) {

@@ -256,6 +256,22 @@ spec fn has_gained_nothing(was: Recovery, recovery: Recovery) -> Bool {
     and (has_no_repeats(recovery.evidence) or not has_no_repeats(was.evidence))
 }
 
+// Nothing has changed, except that those of these recoveries that are this account's have lost
+// codes.
+spec fn State.has_only_dropped_codes_since(self, earlier: State, name: Str, ids: [Text]) -> Bool {
+  identical(@policy, earlier.policy) and identical(@accounts, earlier.accounts) and every id: Text {
+    match (earlier.recoveries.row(id), @recoveries.row(id)) {
+      (some(was), some(recovery)) => identical(recovery, was)
+        or (ids.has(id)
+          and was.account == name
+          and identical(recovery, Recovery { ..was, evidence: recovery.evidence })
+          and has_gained_nothing(was, recovery)
+          and every item in was.evidence { item.source is :code(_) or recovery.evidence.has(item) })
+      (was, recovery) => was is none and recovery is none
+    }
+  }
+}
+
 // Nothing has changed, except that some of this account's open recoveries have been canceled.
 spec fn State.has_only_canceled_since(self, earlier: State, name: Str) -> Bool {
   identical(@policy, earlier.policy) and identical(@accounts, earlier.accounts) and every id: Text {
