@@ -9,8 +9,9 @@ import server/scenarios {
   checkpoint, kill, move_clock, power_loss, start, wait,
 }
 import server/two_worlds
+import ./relay { Manner, Relay }
 
-with scenarios
+with scenarios, Relay = relay.Mailroom {}
 
 const admin_token = "an-admin-token-for-the-tests"
 
@@ -878,13 +879,15 @@ fn policy_needing_90() -> Text {
 // Ann has a sheet of codes, and Bo is her only colleague.
 data SmallOffice { ann: TestClient, bo: TestClient, sheet: List<Text> }
 
+fn open_small_office() -> SmallOffice {
+  expect root().put("/policy", policy_needing_90()).status() == 200
+  office = SmallOffice { ann: hire("ann"), bo: hire("bo"), sheet: print_codes() }
+  expect set_colleagues("ann", ["bo"]).status() == 200
+  office
+}
+
 fn in_small_office(clerks: [Str], scene: fn(SmallOffice)) {
-  with_clerks(clerks, () => {
-    expect root().put("/policy", policy_needing_90()).status() == 200
-    office = SmallOffice { ann: hire("ann"), bo: hire("bo"), sheet: print_codes() }
-    expect set_colleagues("ann", ["bo"]).status() == 200
-    scene(office)
-  })
+  with_clerks(clerks, () => scene(open_small_office()))
 }
 
 fn start_without_sheet() -> Claim {
@@ -1243,9 +1246,10 @@ fn Claim.ready_at(self) -> Moment {
 }
 
 // The path of an email's link.
-fn link_in(email: OutgoingCall) -> Text {
-  link = email.body.words().first_where(word => word.starts_with("https://"))
-    else panic("it has no link")
+fn link_in(email: OutgoingCall) -> Text { link_among(email.body) }
+
+fn link_among(text: Str) -> Text {
+  link = text.words().first_where(word => word.starts_with("https://")) else panic("it has no link")
   link.strip_prefix("https://recovery.work.example") else panic("it's to another site")
 }
 
@@ -1952,6 +1956,37 @@ test "a new sheet calls off the notices that needed an old code" {
     expect thief.status() == "gathering" and office.notices() == ""
     set_relay(:ok)
     expect consistently(2m, () => mail_to(a).is_empty())
+  })
+}
+
+// The office with one contact, whose mail goes to the relay in relay.tests.
+fn in_relay_office(scene: fn(SmallOffice)) {
+  var settings = mail_settings() + ["ADMIN_TOKENS=root:{admin_token}", desk_setting(["dee"])]
+  settings[0] = "SMTP={relay.address}"
+  scenarios.run(main, settings: settings.map(it => it[..]), beside: relay.serve, () => {
+    office = open_small_office()
+    set_wait(3600)
+    expect set_contacts([a]).status() == 200
+    scene(office)
+  })
+}
+
+// Most of the tries fall inside the clock's jumps, and aren't made. slow/many_tries.py makes them
+// all.
+test "a link cancels after 89 days of tries, whether the relay rejected them or hung up" {
+  set_time_limit(5m)
+  (trouble, told) = each((relay.rejects_as_spam, a), (relay.hangs_up, b))
+  in_relay_office(office => {
+    set_wait(7_776_000)
+    for to in [b, c] { Relay.set(to, trouble) }
+    expect set_contacts([a, b, c]).status() == 200
+    mine = proven(office.sheet[0])
+    wait(scenarios.day * 89)
+    expect mine.status() == "waiting"
+
+    set_wait(7_776_000)
+    expect object(link_among(Relay.emails_to(told)[0].text)).status() == 200
+    expect mine.status() == "canceled"
   })
 }
 

@@ -1,5 +1,6 @@
 // These tests break each rule in `State.rules` on purpose. The routes never do, so nothing else
 // would notice if a rule were weakened or removed.
+import tasks
 
 const start = Moment.epoch()
 const code = Proof { name: "code", method: :backup_code, strength: 60, devices: ["sheet"] }
@@ -230,6 +231,26 @@ fn notifying_office() -> State {
   state.set_contacts("ann", Map.of_pairs([("a@x", "a@x")]), start)
   expect state.try_code(staff, "r", "code", "c1", start) and state.add_link(to_a, "link", start)
   state
+}
+
+// An earlier release kept the link of every try in the recovery's row.
+test "a recovery with 90 days of links is canceled or changed within a request's CPU time" {
+  var before = notifying_office()
+  before.edit_recovery(
+    it => it.links += List.filled_by(26_000, i => Link { hash: "{i}", to: "a@x" })
+  )
+  uses_link = each(true, false)
+  expect tasks.isolated(limits: tasks.Limits { cpu: :total(250ms) }, () => {
+    broken_rule(
+      before,
+      state => if uses_link {
+        _ = state.object("25999", start)
+      } else {
+        state.set_contacts("ann", Map.of_pairs([("b@x", "b@x")]), start)
+      },
+      roles.admin,
+    )
+  }) == ""
 }
 
 type Shortcut = unsent | refused | sent_earlier | sent_to_another | not_notifying
