@@ -1990,6 +1990,39 @@ test "a link cancels after 89 days of tries, whether the relay rejected them or 
   })
 }
 
+// How much a request may have to read and write, to act on an account and its recoveries.
+fn size_of_rows() -> Int {
+  (scenarios.stored_rows("accounts") + scenarios.stored_rows("recoveries")).sum(
+    row => row.value.size
+  )
+}
+
+test "however mail fails, more tries make no account or recovery larger, and every link works" {
+  trouble = each(
+    Manner { to_recipient: "450 4.2.0 Greylisted" },
+    Manner { to_text: "451 4.7.1 Try again later" },
+    relay.rejects_as_spam,
+    relay.hangs_up,
+  )
+  has_wait_begun = each(true, false)
+  in_relay_office(office => {
+    for to in [b, c] { Relay.set(to, trouble) }
+    if not has_wait_begun { Relay.set(a, trouble) }
+    expect set_contacts([a, b, c]).status() == 200
+    mine = proven(office.sheet[0])
+    wait(5s)
+    size = size_of_rows()
+
+    wait(20m, jumps: 20)
+    wait(1s)
+    expect Relay.tries_to(b) >= 8 and size_of_rows() == size
+    expect mine.status() == if has_wait_begun { "waiting" } else { "notifying" }
+    for email in [a, b, c].flat_map(to => Relay.emails_to(to)) {
+      expect anonymous().get(link_among(email.text)).status() == 200
+    }
+  })
+}
+
 test "an outsider can't tell whose account is being recovered, or how far that has got" {
   set_time_limit(120s)
   two_worlds.run(with_server, worlds => {
