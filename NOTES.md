@@ -18,8 +18,8 @@ None.
 9. I'm only asked for a proof if there are enough people to see me the rest of the way in.
 10. The codes on a sheet that I reported lost count for nothing, however the policy changes.
 11. While I have contacts, no wait on my account begins until its notice has gone to one of them.
-12. The link that I'm sent cancels that recovery until its token is collected, and can do nothing
-    else.
+12. The link that I'm sent cancels that recovery until its token is collected, however much mail has
+    failed, and can do nothing else.
 13. A claimant can't take back a loss that their recovery didn't report.
 14. Taking back a report never brings back a proof that the loss voided.
 15. Once I have a new sheet, no code from an earlier one counts in any open recovery.
@@ -103,7 +103,7 @@ Mail
   One that may only mean a missing login or a spent quota, such as `554 5.7.1`, leaves it `pending`.
 - To have a `refused` notice tried again, remove its address and add it back.
 - If the relay's answer is lost, or the service stops just then, the email is sent again. Each copy
-  of a notice has its own link, and all of them work.
+  of a notice has its own link, and all of them work, even one whose text the relay turned down.
 - A link lasts only as long as its recovery. Once that has completed, it gets 409 for ten minutes and
   404 afterwards. Both pages say to call the help desk.
 - A link's `GET` shows whether its recovery is already canceled. Links have no rate limit, or a

@@ -17,7 +17,7 @@ pub State is saved_state.Stored {
 
   fn rules(before: State, after: State, edit tx: Tx) {
     // A new table won't compile until it's listed here.
-    State { policy, accounts, recoveries } = after
+    State { policy, accounts, recoveries, later_links } = after
     by_admin = tx.role == roles.admin
     own = recovery_claimed_by(tx.user_id, tx.role)
 
@@ -144,11 +144,21 @@ pub State is saved_state.Stored {
 
     links_stay = recoveries.all_changes(before.recoveries, (_, was, row) => {
       (some(earlier), some(later)) = (was, row) else return true
-      earlier.links.all(link => later.links.has(link) or not is_contact(after, later, link.to))
+      if later.links == earlier.links { return true }
+
+      kept = Set.of(later.links)  // An earlier release may have stored many thousands.
+      earlier.links.all(link => kept.has(link) or not is_contact(after, later, link.to))
     })
 
-    kept_links_stay =
-      tx.keeps_rule("a link lasts as long as its recovery and its contact", links_stay)
+    later_links_stay = later_links.all_changes(before.later_links, (_, was, row) => {
+      earlier = was else return true
+      row?.first == earlier.first or recoveries.count_by(it => it.link, earlier.first) == 0
+    })
+
+    kept_links_stay = tx.keeps_rule(
+      "a link lasts as long as its recovery and its contact",
+      links_stay and later_links_stay,
+    )
     proved require kept_links_stay
 
     waits_are_kept =

@@ -35,6 +35,14 @@ fn add_routes(edit router: http.Router<Text>, sender: Mailer?) {
     )
   })
 
+  router.background(() => {
+    jobs.when_due(
+      database,
+      state => state.later_links.times(it => it.review_at),
+      (state, tx, hash) => state.review_link(hash, tx.now),
+    )
+  })
+
   // Without a relay, mail stays in its queues.
   router.background(() => if sender is some(it) { it.send_notices() })
   router.background(() => if sender is some(it) { it.send_completions() })

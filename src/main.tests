@@ -2023,6 +2023,33 @@ test "however mail fails, more tries make no account or recovery larger, and eve
   })
 }
 
+test "every link ends with its contact or its recovery, and is then removed from the store" {
+  in_relay_office(office => {
+    set_wait(7_776_000)
+    for to in [b, c] { Relay.set(to, relay.hangs_up) }
+    expect set_contacts([a, b, c]).status() == 200
+    mine = proven(office.sheet[0])
+    wait(10s)
+    for to in [b, c] { Relay.set(to, Manner {}) }
+    office.await_notices("{a} sent, {b} sent, {c} sent")
+    (bs, cs) = (Relay.emails_to(b), Relay.emails_to(c))
+    expect bs.size > 2 and cs.size > 2
+
+    expect set_contacts([a, b]).status() == 200 and set_contacts([a, b, c]).status() == 200
+    for email in cs { expect object(link_among(email.text)).status() == 404 }
+    move_clock(scenarios.day * 30)
+    expect becomes_true(10s, () => scenarios.stored_rows("later_links").size == bs.size - 1)
+
+    power_loss()
+    start([])
+    expect object(link_among(bs[2].text)).status() == 200 and mine.status() == "canceled"
+    move_clock(scenarios.day * 68)
+    expect becomes_true(10s, () => scenarios.stored_rows("recoveries").is_empty())
+    move_clock(scenarios.day * 7)
+    expect becomes_true(10s, () => scenarios.stored_rows("later_links").is_empty())
+  })
+}
+
 test "an outsider can't tell whose account is being recovered, or how far that has got" {
   set_time_limit(120s)
   two_worlds.run(with_server, worlds => {

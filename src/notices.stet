@@ -11,10 +11,30 @@ pub fn State.awaiting(self, notice: NoticeId, now: Moment) -> Recovery? {
 
 // Returns false if the notice is no longer to be sent.
 pub fn State.add_link(edit self, notice: NoticeId, hash: Hash, now: Moment) -> Bool {
+  claim if result {
+    @recoveries.row(notice.recovery) is some(row) and @is_link_to(row, hash)
+  }
+
   var recovery = @awaiting(notice, now) else return false
-  recovery.links.push(Link { hash, to: notice.to })
-  @recoveries.put(notice.recovery, recovery)
+  if @later_links.has(hash) { panic("a new link is random") }
+  if recovery.links.first_where(link => link.to == notice.to) is some(first) {
+    @later_links.insert(hash, LaterLink { first: first.hash, review_at: now + lifetime })
+  } else {
+    recovery.links.push(Link { hash, to: notice.to })
+    @recoveries.put(notice.recovery, recovery)
+  }
+
   true
+}
+
+// Removes a later link that has stopped working. One that still works is looked at again later.
+pub fn State.review_link(edit self, hash: Hash, now: Moment) {
+  link = @later_links.get(hash) else return
+  if @recoveries.count_by(it => it.link, link.first) == 0 {
+    @later_links.remove(hash)
+  } else {
+    @later_links.put(hash, LaterLink { ..link, review_at: now + lifetime })
+  }
 }
 
 // The relay's answer counts for nothing if the notice was dropped while it was on its way.
@@ -31,7 +51,8 @@ pub fn State.record_delivery(edit self, notice: NoticeId, delivery: Delivery, no
 }
 
 pub fn State.linked_recovery(self, hash: Hash, now: Moment) -> (Text, Recovery)? {
-  (id, recovery) = try @recoveries.find(it => it.link, hash)
+  first = @later_links.get(hash)?.first else hash
+  (id, recovery) = try @recoveries.find(it => it.link, first)
   if @is_live(recovery, now) { (id, recovery) } else { none }
 }
 
@@ -40,7 +61,7 @@ pub fn State.object(edit self, hash: Hash, now: Moment) -> Recovery? {
   // A link cancels its recovery whenever the owner could, and the answer says that it has.
   claim every id: Text {
     if (old self).live_recovery(id, now) is some(was)
-        and has_link(was, hash)
+        and (old self).is_link_to(was, hash)
         and was.stage is not :completed {
       succeeds
         and @recoveries.row(id)?.stage == some(:canceled)
@@ -50,10 +71,11 @@ pub fn State.object(edit self, hash: Hash, now: Moment) -> Recovery? {
 
   // It can do nothing else.
   claim identical(@policy, old @policy) and identical(@accounts, old @accounts)
+  claim identical(@later_links, old @later_links)
   claim every id: Text {
     identical(@recoveries.row(id), (old self).recoveries.row(id))
       or ((old self).recoveries.row(id) is some(was)
-        and has_link(was, hash)
+        and (old self).is_link_to(was, hash)
         and was.is_open()
         and identical(@recoveries.row(id), some(Recovery { ..was, stage: :canceled })))
   }

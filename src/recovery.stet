@@ -55,8 +55,18 @@ pub Delivery is Json
 // contact, which was dropped but may still be on its way to the relay.
 pub data Notice { to: Mailbox, batch: Int, delivery: Delivery = :pending }
 
-// A link that was put in a notice. It outlasts the notice, but not the contact.
+// The first link that a contact was sent. It outlasts the notice, but not the contact.
 pub data Link { hash: Hash, to: Mailbox }
+
+// The link in any later email to that contact, which works for as long as the first does. There's
+// one for each try, so they're kept apart from the recovery, and no request goes through them.
+pub data LaterLink { first: Hash, review_at: Moment }
+
+pub data LaterLinkIndexes { review_at: store.Due }
+
+pub LaterLinkIndexes is store.Indexes<Text, LaterLink> {
+  fn add_keys(edit self, _hash: Text, link: LaterLink) { @review_at.add(link.review_at) }
+}
 
 pub fn link_hash(secret: Str) -> Hash { codec.hex(sha256.sha256(secret)) }
 
@@ -70,7 +80,7 @@ pub data Recovery {
   skipped: List<Text> = [],    // The proofs that the claimant skipped, or that a witness denied.
   notices: List<Notice> = [],  // One for each contact, for as long as the evidence is enough.
   next_batch: Int = 0,
-  links: List<Link> = [],
+  links: List<Link> = [],  // An earlier release kept the later links here too.
   // The length of its latest wait, unless an earlier release began that.
   wait_seconds: Int? = none,
   reports: List<Report> = [],  // The losses that it has reported, and not taken back.

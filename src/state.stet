@@ -12,8 +12,8 @@ import ./name { Name }
 import ./outbox { NoticeId }
 import ./policy { Method, Policy, Proof, no_proofs }
 import ./recovery {
-  Delivery, Evidence, Link, Notice, Recovery, RecoveryIndexes, Source, Verdict, Witness, lifetime,
-  retry_window, without_evidence,
+  Delivery, Evidence, LaterLink, LaterLinkIndexes, Link, Notice, Recovery, RecoveryIndexes, Source,
+  Verdict, Witness, lifetime, retry_window, without_evidence,
 }
 import ./roles { Staff }
 import ./weighing
@@ -22,6 +22,7 @@ pub type State {
   pub policy: Policy = no_proofs,
   pub accounts: store.Table<Text, Account, store.InMemory, AccountIndexes> = store.Table(),
   pub recoveries: store.Table<Text, Recovery, store.InMemory, RecoveryIndexes> = store.Table(),
+  pub later_links: store.Table<Hash, LaterLink, store.InMemory, LaterLinkIndexes> = store.Table(),
 }
 
 pub State is store.Tables

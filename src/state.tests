@@ -233,6 +233,16 @@ fn notifying_office() -> State {
   state
 }
 
+test "a later link can't be removed or redirected while its first link works" {
+  var before = notifying_office()
+  expect before.add_link(to_a, "later", start)
+  expect broken_rule(before, state => state.review_link("later", start)) == ""
+  expect broken_rule(before, state => state.later_links.remove("later")).contains("a link lasts")
+  expect broken_rule(before, state => {
+    _ = state.later_links.update("later", link => { link.first = "other" })
+  }).contains("a link lasts")
+}
+
 // An earlier release kept the link of every try in the recovery's row.
 test "a recovery with 90 days of links is canceled or changed within a request's CPU time" {
   var before = notifying_office()

@@ -308,8 +308,9 @@ spec fn State.has_kept_sheets_lost(self, device: Name) -> Bool {
   }
 }
 
-spec fn has_link(recovery: Recovery, hash: Hash) -> Bool {
-  any link in recovery.links { link.hash == hash }
+spec fn State.is_link_to(self, recovery: Recovery, hash: Hash) -> Bool {
+  first = @later_links.row(hash)?.first else hash
+  any link in recovery.links { link.hash == first }
 }
 
 // Nothing has changed, except that this account's recoveries have lost links to other contacts.
