@@ -1237,6 +1237,12 @@ fn mail_to(address: Str, since: Checkpoint = Checkpoint {}) -> List<OutgoingCall
   since.outgoing_calls("MAIL {address}")
 }
 
+// The Message-ID is left out, since it's random hex at the sender's domain, and so may end in B.
+fn mentions(email: OutgoingCall, address: Str) -> Bool {
+  email.body.contains(address)
+    or email.text.replace(email.header("message-id"), "").contains(address)
+}
+
 fn SmallOffice.await_notices(self, notices: Str) {
   expect becomes_true(1m, () => @notices() == notices)
 }
@@ -1275,7 +1281,8 @@ test "each contact gets their own notice once there's enough evidence, and then 
         expect email.body.contains(words)
       }
 
-      expect not email.contains(other) and not email.contains(office.sheet[0])
+      expect mentions(email, address) and not mentions(email, other)
+      expect not email.contains(office.sheet[0])
 
       secret = secret_in(email)
       expect since.places_reached(secret) == [:mail(address)]
@@ -1592,7 +1599,7 @@ test "each contact is told once that a recovery has completed, without a link" {
     for (address, other) in [(a, b), (b, a)] {
       email = mail_to(address, since)[0]
       expect email.header("subject") == "Your account ann has been recovered"
-      expect not email.body.contains("http") and not email.contains(other)
+      expect not email.body.contains("http") and not mentions(email, other)
     }
 
     again = mine.finish()
