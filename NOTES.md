@@ -104,6 +104,8 @@ Mail
 - To have a `refused` notice tried again, remove its address and add it back.
 - If the relay's answer is lost, or the service stops just then, the email is sent again. Each copy
   of a notice has its own link, and all of them work, even one whose text the relay turned down.
+- A recovery to which an earlier release gave many thousands of links is tidied at the first start,
+  which holds up other changes for about a second for each such recovery.
 - A link lasts only as long as its recovery. Once that has completed, it gets 409 for ten minutes and
   404 afterwards. Both pages say to call the help desk.
 - A link's `GET` shows whether its recovery is already canceled. Links have no rate limit, or a

@@ -147,7 +147,12 @@ pub State is saved_state.Stored {
       if later.links == earlier.links { return true }
 
       kept = Set.of(later.links)  // An earlier release may have stored many thousands.
-      earlier.links.all(link => kept.has(link) or not is_contact(after, later, link.to))
+      earlier.links.all(link => {
+        kept.has(link)
+          or not is_contact(after, later, link.to)
+          or (later_links.get(link.hash) is some(moved)
+            and kept.has(Link { hash: moved.first, to: link.to }))
+      })
     })
 
     later_links_stay = later_links.all_changes(before.later_links, (_, was, row) => {

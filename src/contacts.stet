@@ -9,7 +9,7 @@ pub type Mailbox = Text
 // Each mailbox's address as the administrator wrote it, which is what's shown and sent to.
 pub type Contacts = Map<Mailbox, Text>
 
-const max_contacts = 3
+pub const max_contacts = 3
 
 pub fn from_addresses(addresses: [Text]) -> Contacts {
   error.check(addresses.size <= max_contacts, "An account can have up to three contacts.")

@@ -43,6 +43,14 @@ fn add_routes(edit router: http.Router<Text>, sender: Mailer?) {
     )
   })
 
+  router.background(() => {
+    jobs.when_due(
+      database,
+      state => state.recoveries.times(it => it.crowded),
+      (state, tx, id) => state.move_later_links(id, tx.now),
+    )
+  })
+
   // Without a relay, mail stays in its queues.
   router.background(() => if sender is some(it) { it.send_notices() })
   router.background(() => if sender is some(it) { it.send_completions() })

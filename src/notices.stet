@@ -16,15 +16,41 @@ pub fn State.add_link(edit self, notice: NoticeId, hash: Hash, now: Moment) -> B
   }
 
   var recovery = @awaiting(notice, now) else return false
-  if @later_links.has(hash) { panic("a new link is random") }
-  if recovery.links.first_where(link => link.to == notice.to) is some(first) {
-    @later_links.insert(hash, LaterLink { first: first.hash, review_at: now + lifetime })
+  @keep_link(edit recovery.links, Link { hash, to: notice.to }, now)
+  @recoveries.put(notice.recovery, recovery)
+  true
+}
+
+fn State.keep_link(edit self, edit firsts: List<Link>, link: Link, now: Moment) {
+  if @later_links.has(link.hash) { panic("each link is random") }
+  if firsts.first_where(other => other.to == link.to) is some(first) {
+    @later_links.insert(link.hash, LaterLink { first: first.hash, review_at: now + lifetime })
   } else {
-    recovery.links.push(Link { hash, to: notice.to })
-    @recoveries.put(notice.recovery, recovery)
+    firsts.push(link)
+  }
+}
+
+// Moves out the later links that an earlier release kept in the recovery's row.
+pub fn State.move_later_links(edit self, id: Str, now: Moment) {
+  var recovery = @recoveries.get(id) else return
+  var firsts = List<Link>()
+  for done, link in recovery.links {
+    invariant every i in 0..done {
+      firsts.has(recovery.links[i])
+        or (@later_links.row(recovery.links[i].hash) is some(later)
+          and firsts.has(Link { hash: later.first, to: recovery.links[i].to }))
+    }
+
+    invariant every hash: Text {
+      (old self).later_links.row(hash) is none
+        or @later_links.row(hash) == (old self).later_links.row(hash)
+    }
+
+    @keep_link(edit firsts, link, now)
   }
 
-  true
+  recovery.links = firsts
+  @recoveries.put(id, recovery)
 }
 
 // Removes a later link that has stopped working. One that still works is looked at again later.

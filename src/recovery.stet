@@ -5,7 +5,7 @@ import json { Json }
 import sha256
 import server/store
 import ./account { Hash, Report }
-import ./contacts { Mailbox }
+import ./contacts { Mailbox, max_contacts }
 import ./name { Name }
 import ./policy { Method, Proof }
 
@@ -114,6 +114,8 @@ pub fn Recovery.urgency(self) -> Int {
 
 pub const without_evidence = 3
 
+pub data Crowded {}
+
 pub data RecoveryIndexes {
   token: store.Index<Text>,
   expires: store.Due,
@@ -123,6 +125,7 @@ pub data RecoveryIndexes {
   link: store.Index<Text>,
   linked_by_account: store.Index<Text>,    // Only those that have a link.
   report: store.Index<(Text, Text, Int)>,  // The account, the device and the loss's number.
+  crowded: store.Due<Crowded>,             // Those in which an earlier release kept later links.
 }
 
 pub RecoveryIndexes is store.Indexes<Text, Recovery> {
@@ -158,6 +161,7 @@ pub RecoveryIndexes is store.Indexes<Text, Recovery> {
     @expires.add(recovery.expires)
     for link in recovery.links { @link.add_unique(link.hash) }
     if not recovery.links.is_empty() { @linked_by_account.add(recovery.account) }
+    if recovery.links.size > max_contacts { @crowded.add(recovery.started) }
     for report in recovery.reports { @report.add((recovery.account, report.device, report.loss)) }
     if not recovery.is_open() { return }
 

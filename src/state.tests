@@ -263,6 +263,28 @@ test "a recovery with 90 days of links is canceled or changed within a request's
   }) == ""
 }
 
+test "an earlier release's later links are moved out of the row, and each keeps its contact" {
+  var state = notifying_office()
+  state.set_contacts("ann", Map.of_pairs([("a@x", "a@x"), ("b@x", "b@x")]), start)
+  old_links =
+    List.filled_by(6, i => Link { hash: "{i}", to: if i % 2 == 0 { "a@x" } else { "b@x" } })
+  state.edit_recovery(it => it.links = old_links)
+  expect state.recoveries.all_by(it => it.crowded.index).keys() == ["r"]
+  expect broken_rule(state, after => after.move_later_links("r", start)) == ""
+  expect broken_rule(state, after => {
+    after.move_later_links("r", start)
+    after.later_links.put("3", LaterLink { first: "0", review_at: start })
+  }).contains("a link lasts")
+
+  state.move_later_links("r", start)
+  expect state.recovery("r", start).links == old_links[..2]
+  expect old_links.all(link => state.linked_recovery(link.hash, start) is some(("r", _)))
+  state.set_contacts("ann", Map.of_pairs([("b@x", "b@x")]), start)
+  for link in old_links {
+    expect (state.linked_recovery(link.hash, start) is none) == (link.to == "a@x")
+  }
+}
+
 type Shortcut = unsent | refused | sent_earlier | sent_to_another | not_notifying
 
 test "a wait can't begin unless a notice to a contact has just been sent" {
