@@ -2057,6 +2057,56 @@ test "every link ends with its contact or its recovery, and is then removed from
   })
 }
 
+// The end of the wait, as a notice gives it.
+fn end_given_in(email: relay.Email) -> Moment {
+  (_, some(rest)) =
+    email.text.replace("ended at", "ends at").cut_text("ends at ") else panic("it gives no end")
+  time.parse("{rest[..10]}T{rest[11..19]}Z") else panic("its end isn't a time")
+}
+
+fn Claim.outlasts_its_notices(self) -> Bool {
+  accepted = [a, b, c].flat_map(to => Relay.emails_to(to)).filter(email => email.is_accepted)
+  ready_at = @ready_at()
+  accepted.all(email => ready_at >= end_given_in(email))
+}
+
+test "a wait that's shortened before the relay has greeted ends no sooner than its notice says" {
+  in_relay_office(office => {
+    set_wait(259_200)
+    Relay.greet_after(3s)
+    mine = proven(office.sheet[0])
+    wait(1s)
+    set_wait(2)
+    office.await_notices("{a} sent")
+    expect Relay.emails_to(a).size == 1 and mine.outlasts_its_notices()
+  })
+}
+
+test "a wait that's shortened while the relay has the text keeps its time, and no other does" {
+  in_relay_office(office => {
+    set_wait(259_200)
+    Relay.set(a, Manner { text_delay: 3s })
+    mine = proven(office.sheet[0])
+    wait(1s)
+    email = Relay.emails_to(a)[0]
+    expect email.text.contains("The wait is 3 days,")
+    set_wait(2)
+
+    wait(7s)
+    expect refusal(mine.finish()) == "409 still_waiting" and mine.outlasts_its_notices()
+    expect object(link_among(email.text)).status() == 200 and mine.status() == "canceled"
+
+    bos = start_recovery("bo")
+    expect bos.give_code(print_codes("bo")[0]).status() == 200
+    expect clerk("dee")
+        .post("/recoveries/{bos.id}/desk-check", verdict("visit", account: "bo"))
+        .status()
+      == 204
+    wait(2s)
+    expect bos.status() == "ready"
+  })
+}
+
 test "an outsider can't tell whose account is being recovered, or how far that has got" {
   set_time_limit(120s)
   two_worlds.run(with_server, worlds => {

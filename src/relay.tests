@@ -16,8 +16,9 @@ pub data Manner {
 pub const rejects_as_spam = Manner { to_text: "554 5.7.1 Message rejected as spam" }
 pub const hangs_up = Manner { to_text: none }
 
-// A whole text that the relay was given, and whether it has said that it accepts it.
-pub data Email { to: Text, text: Text, is_accepted: Bool = false }
+// A whole text that the relay was given. It accepts any that it doesn't turn down, even if it's
+// slow to say so, or hangs up first.
+pub data Email { to: Text, text: Text, is_accepted: Bool }
 
 pub shared port Relay = Mailroom {
   set,
@@ -27,7 +28,6 @@ pub shared port Relay = Mailroom {
   greeting_delay,
   begin_try,
   keep,
-  accept,
 }
 
 pub data Mailroom {
@@ -48,12 +48,7 @@ fn Mailroom.begin_try(edit self, to: Str) -> Manner {
   @manners.get(to) else Manner {}
 }
 
-fn Mailroom.keep(edit self, email: Email) -> Int {
-  @emails.push(email)
-  @emails.size - 1
-}
-
-fn Mailroom.accept(edit self, index: Int) { @emails[index].is_accepted = true }
+fn Mailroom.keep(edit self, email: Email) { @emails.push(email) }
 
 pub fn serve() {
   listener = net.listen("127.0.0.1", 2525) catch e { panic("the relay can't listen: {e}") }
@@ -77,11 +72,10 @@ fn converse(client: net.Conn) {
       client.add("{manner.to_recipient}\r\n")
     } else if command == "DATA" {
       client.add("354 go on\r\n")
-      index = Relay.keep(Email { to, text: read_text(client, edit lines) else return })
+      text = read_text(client, edit lines) else return
+      Relay.keep(Email { to, text, is_accepted: (manner.to_text else "250").starts_with("250") })
       _ = tasks.sleep(manner.text_delay)
-      answer = manner.to_text else return
-      if answer.starts_with("250") { Relay.accept(index) }
-      client.add("{answer}\r\n")
+      client.add("{manner.to_text else return}\r\n")
     } else {
       client.add("250 ok\r\n")
     }
