@@ -2107,6 +2107,87 @@ test "a wait that's shortened while the relay has the text keeps its time, and n
   })
 }
 
+type Tenths = Int where 0 <= it <= 40
+type Ending = accepts | defers | hangs_up
+type WaitLength = Int where it is 2 | 3600 | 259_200
+
+data RelayHabit { delay: Tenths, ending: Ending }
+
+fn RelayHabit.apply(self, to: Str) {
+  Relay.set(to, Manner {
+    text_delay: 100ms * @delay,
+    to_text: match @ending {
+      :accepts => "250 ok"
+      :defers => "451 4.7.1 Try again later"
+      :hangs_up => none
+    },
+  })
+}
+
+type Upset =
+  | set_wait(WaitLength)
+  | set_contacts(has_a: Bool, has_b: Bool)
+  | call_off
+  | set_clock_back
+  | restart
+  | greet_after(Tenths)
+  | treat_a(RelayHabit)
+  | treat_b(RelayHabit)
+
+type Upsets = List<(Tenths, Upset)> where it.size <= 6
+
+test "whatever happens while notices are on their way, no wait ends before one that was accepted says" (
+  for_a: RelayHabit,
+  for_b: RelayHabit,
+  upsets: Upsets,
+) {
+  set_time_limit(120s)
+  in_relay_office(office => {
+    var seconds = 259_200
+    set_wait(seconds)
+    expect set_contacts([a, b]).status() == 200
+    for_a.apply(a)
+    for_b.apply(b)
+    mine = proven(office.sheet[0])
+
+    // In the end, the wait is short and the relay works.
+    working = RelayHabit { delay: 0, ending: :accepts }
+    ending: Upsets = [(5, :set_wait(2)), (5, :treat_a(working)), (0, :treat_b(working))]
+    for (pause, upset) in upsets + ending {
+      wait(100ms * pause)
+      match upset {
+        :set_wait(length) => {
+          seconds = length
+          set_wait(seconds)
+        }
+        :set_contacts(has_a, has_b) => expect set_contacts([a, b].filter(to => if to == a {
+          has_a
+        } else {
+          has_b
+        })).status() == 200
+        :call_off => {
+          expect root().put("/policy", readme_policy.replace(":100", ":101")).status() == 200
+          set_wait(seconds)
+        }
+        :set_clock_back => move_clock(-1h)
+        :restart => {
+          kill()
+          start([])
+        }
+        :greet_after(delay) => Relay.greet_after(100ms * delay)
+        :treat_a(habit) => habit.apply(a)
+        :treat_b(habit) => habit.apply(b)
+      }
+
+      expect mine.status() == "notifying" or mine.outlasts_its_notices()
+    }
+
+    move_clock(12h)  // This makes the next tries due, even if the clock was set back.
+    expect becomes_true(1m, () => not office.notices().contains("pending"))
+    expect mine.outlasts_its_notices()
+  })
+}
+
 test "an outsider can't tell whose account is being recovered, or how far that has got" {
   set_time_limit(120s)
   two_worlds.run(with_server, worlds => {
