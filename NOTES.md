@@ -23,6 +23,8 @@ None.
 13. A claimant can't take back a loss that their recovery didn't report.
 14. Taking back a report never brings back a proof that the loss voided.
 15. Once I have a new sheet, no code from an earlier one counts in any open recovery.
+16. I get at least as long to object as my notice says: a wait never ends before the time given in a
+    notice of it that the relay accepted.
 
 ## Other rules
 Proofs
@@ -106,6 +108,9 @@ Mail
   of a notice has its own link, and all of them work, even one whose text the relay turned down.
 - A recovery to which an earlier release gave many thousands of links is tidied at the first start,
   which holds up other changes for about a second for each such recovery.
+- If the wait gets shorter before the relay has a notice's whole text, that try is dropped, and the
+  next gives the new time. After that the notice's time is kept unless the relay turns it down, even
+  if the answer is lost, the contact is removed, or the wait is called off and begins again.
 - A link lasts only as long as its recovery. Once that has completed, it gets 409 for ten minutes and
   404 afterwards. Both pages say to call the help desk.
 - A link's `GET` shows whether its recovery is already canceled. Links have no rate limit, or a

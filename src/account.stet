@@ -112,16 +112,16 @@ pub fn Account.count_failure(edit self, method: Method, policy: Policy, now: Mom
   @failures[method] = failures
 }
 
-pub fn Account.end_of_new_wait(self, policy: Policy, now: Moment) -> Moment {
-  max(@wait_ends, now + Duration.from_seconds(policy.wait_seconds))
+pub fn Account.end_of_new_wait(self, policy: Policy, promised: Moment, now: Moment) -> Moment {
+  max(max(@wait_ends, promised), now + Duration.from_seconds(policy.wait_seconds))
 }
 
 // Returns when a wait that begins now will end.
-pub fn Account.begin_wait(edit self, policy: Policy, now: Moment) -> Moment {
-  claim result >= now + Duration.from_seconds(policy.wait_seconds)
+pub fn Account.begin_wait(edit self, policy: Policy, promised: Moment, now: Moment) -> Moment {
+  claim result >= now + Duration.from_seconds(policy.wait_seconds) and result >= promised
   claim result >= old @wait_ends and @wait_ends == result
 
-  @wait_ends = @end_of_new_wait(policy, now)
+  @wait_ends = @end_of_new_wait(policy, promised, now)
   @wait_ends
 }
 

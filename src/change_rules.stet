@@ -115,8 +115,10 @@ pub State is saved_state.Stored {
         or has_whole_wait(before, after, recovery, tx.now)
     })
 
-    kept_waits_are_whole =
-      tx.keeps_rule("a new wait is whole, and outlasts the account's earlier ones", waits_are_whole)
+    kept_waits_are_whole = tx.keeps_rule(
+      "a new wait is whole, and outlasts its promises and the account's earlier waits",
+      waits_are_whole,
+    )
     proved require kept_waits_are_whole
 
     owners_are_told = recoveries.all_changes(before.recoveries, (_, was, row) => {
@@ -458,6 +460,8 @@ fn has_whole_wait(before: State, after: State, recovery: Recovery, now: Moment) 
   later = after.accounts.get(recovery.account) else return false
   until >= now + Duration.from_seconds(after.policy.wait_seconds)
     and earlier.wait_ends <= until <= later.wait_ends
+    and until >= recovery.firm_promise
+    and recovery.promises.all((_, promise) => until >= promise.until)
 }
 
 fn has_no_contacts(state: State, recovery: Recovery) -> Bool {

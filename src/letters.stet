@@ -5,7 +5,7 @@ import ./state { State }
 
 pub data Letter { subject: Text, text: Text }
 
-pub fn notice(state: State, recovery: Recovery, link: Str, now: Moment) -> Letter {
+pub fn notice(state: State, recovery: Recovery, link: Str, until: Moment, now: Moment) -> Letter {
   Letter {
     subject: "Someone is recovering your account {recovery.account}",
     text: """
@@ -14,7 +14,7 @@ pub fn notice(state: State, recovery: Recovery, link: Str, now: Moment) -> Lette
 
       {recovery.evidence.map(item => "- {describe(item)}").join("\n")}
 
-      {describe_wait(state, recovery, now)}
+      {describe_wait(state, recovery, until, now)}
 
       If this is you, there's nothing to do. If it isn't, open this link and
       press the button to cancel. You don't need to sign in.
@@ -47,12 +47,11 @@ fn describe(item: Evidence) -> Text {
   }
 }
 
-fn describe_wait(state: State, recovery: Recovery, now: Moment) -> Text {
-  (until, seconds) = if recovery.stage is :waiting(end) {
-    (end, recovery.wait_seconds else state.policy.wait_seconds)
+fn describe_wait(state: State, recovery: Recovery, until: Moment, now: Moment) -> Text {
+  seconds = if recovery.stage is :waiting(_) {
+    recovery.wait_seconds else state.policy.wait_seconds
   } else {
-    end = state.account(recovery.account).end_of_new_wait(state.policy, now)
-    (end, (end - now).seconds())
+    (until - now).seconds()
   }
 
   if now < until {

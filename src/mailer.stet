@@ -8,7 +8,7 @@ import server/mail
 import server/rules
 import ./letters { Letter }
 import ./outbox { Completion, Completions, NoticeId, Notices }
-import ./recovery { Delivery, link_hash }
+import ./recovery { Delivery, Promise, link_hash }
 import ./state { State, database }
 
 pub type Mailer { relay: mail.Relay, sender: smtp.Address, public_url: Text }
@@ -79,29 +79,46 @@ fn Mailer.send_notice(self, notice: NoticeId, earlier_tries: Int) -> Delivery {
   claim if succeeds and result is :sent { mail.try_send_smtp_if returned :done(_) }
 
   secret = codec.hex(Random.bytes(16))
-  email = @write_notice(database.state(), notice, secret, Clock.now()) else return :pending
 
-  // The link is saved at the last moment before the relay has the whole email. So it works however
-  // the try ends, an outage piles up no links, and a notice that was just dropped isn't sent.
-  outcome(mail.try_send_smtp_if(@relay, "", email, time_limits(earlier_tries), confirm: () => {
+  // A change's time is in whole milliseconds, and mustn't seem to be before this.
+  now = Clock.now().round_down(1ms)
+  (email, until) = @write_notice(database.state(), notice, secret, now) else return :pending
+  promise = Promise { link: link_hash(secret), until }
+
+  // The promise and the link are saved at the last moment before the relay has the whole email. So
+  // they hold however the try ends, an outage piles up no links, and a notice that was just dropped
+  // or is out of date isn't sent.
+  verdict = mail.try_send_smtp_if(@relay, "", email, time_limits(earlier_tries), confirm: () => {
     database.change(rules.no_caller(), (state, tx) => {
       tx.allow_when_full()
-      state.add_link(notice, link_hash(secret), tx.now)
+      state.make_promise(notice, promise, tx.now) and state.add_link(notice, promise.link, tx.now)
     })
-  }))
+  })
+
+  if verdict is :retry(_) | :busy(_) | :give_up(_, _) {
+    database.change(rules.no_caller(), (state, tx) => {
+      tx.allow_when_full()
+      state.withdraw_promise(notice, promise)
+    })
+  }
+
+  outcome(verdict)
 }
 
+// Returns the email, and the end of the wait that it gives.
 fn Mailer.write_notice(
   self,
   state: State,
   notice: NoticeId,
   secret: Str,
   now: Moment,
-) -> smtp.Mail? {
+) -> (smtp.Mail, Moment)? {
   recovery = try state.awaiting(notice, now)
   address = state.account(recovery.account).contacts.get(notice.to)
     else panic("`awaiting` has seen the contact")
-  @email(address, letters.notice(state, recovery, "{@public_url}/object/{secret}", now))
+  until = state.end_of_wait(recovery, now)
+  letter = letters.notice(state, recovery, "{@public_url}/object/{secret}", until, now)
+  (@email(address, letter), until)
 }
 
 pub fn Mailer.send_completions(self) {

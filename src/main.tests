@@ -2188,6 +2188,62 @@ test "whatever happens while notices are on their way, no wait ends before one t
   })
 }
 
+test "a notice that the relay turned down doesn't hold up a shorter wait, but a lost answer does" {
+  trouble = each(Manner { to_text: "451 4.7.1 Later" }, relay.rejects_as_spam, relay.hangs_up)
+  in_relay_office(office => {
+    set_wait(259_200)
+    Relay.set(a, trouble)
+    mine = proven(office.sheet[0])
+    wait(10s)
+    set_wait(3600)
+    wait(20s)
+    Relay.set(a, Manner {})
+    office.await_notices("{a} sent")
+
+    expect mine.view().is_time_near("ready_at", 1h) == (trouble != relay.hangs_up)
+    last = Relay.emails_to(a).last() else panic("a notice was sent")
+    expect mine.outlasts_its_notices() and mine.ready_at() - end_given_in(last) < 2s
+  })
+}
+
+test "a notice that's overtaken by a shorter wait is written again, and doesn't move that wait" {
+  in_relay_office(office => {
+    set_wait(259_200)
+    Relay.greet_after(3s)
+    mine = proven(office.sheet[0])
+    wait(1s)
+    set_wait(3600)
+    Relay.greet_after(0s)
+    expect set_contacts([a, b]).status() == 200
+    office.await_notices("{a} pending, {b} sent")
+    ready_at = mine.ready_at()
+    expect mine.view().is_time_near("ready_at", 1h)
+
+    office.await_notices("{a} sent, {b} sent")
+    expect mine.ready_at() == ready_at
+    expect Relay.emails_to(a).size == 1 and Relay.emails_to(a)[0].text.contains("is 1 hour,")
+  })
+}
+
+test "a notice's time is kept if its contact is removed, or its wait called off, before the answer" {
+  is_called_off = each(true, false)
+  in_relay_office(office => {
+    set_wait(259_200)
+    Relay.set(a, Manner { text_delay: 3s })
+    mine = proven(office.sheet[0])
+    wait(1s)
+    Relay.set(a, Manner {})
+    if is_called_off {
+      expect root().put("/policy", readme_policy.replace(":100", ":101")).status() == 200
+    }
+
+    set_wait(2)
+    if not is_called_off { expect set_contacts([]).status() == 200 }
+    wait(10s)
+    expect refusal(mine.finish()) == "409 still_waiting" and mine.outlasts_its_notices()
+  })
+}
+
 test "an outsider can't tell whose account is being recovered, or how far that has got" {
   set_time_limit(120s)
   two_worlds.run(with_server, worlds => {

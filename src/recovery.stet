@@ -68,6 +68,10 @@ pub LaterLinkIndexes is store.Indexes<Text, LaterLink> {
   fn add_keys(edit self, _hash: Text, link: LaterLink) { @review_at.add(link.review_at) }
 }
 
+// The end of the wait that one try at a notice gave, before that wait had begun. The try is known
+// by its link.
+pub data Promise { link: Hash, until: Moment }
+
 pub fn link_hash(secret: Str) -> Hash { codec.hex(sha256.sha256(secret)) }
 
 pub data Recovery {
@@ -84,6 +88,24 @@ pub data Recovery {
   // The length of its latest wait, unless an earlier release began that.
   wait_seconds: Int? = none,
   reports: List<Report> = [],  // The losses that it has reported, and not taken back.
+  // The latest promise to each address, which is withdrawn if the relay turns that email down.
+  promises: Map<Mailbox, Promise> = Map(),
+  // The latest end in any promise before those. Both outlast the notices and the contacts.
+  firm_promise: Moment = Moment.epoch(),
+}
+
+pub fn Recovery.promise(edit self, to: Mailbox, promise: Promise) {
+  if @promises.get(to) is some(earlier) { @firm_promise = max(@firm_promise, earlier.until) }
+  @promises[to] = promise
+}
+
+// Its wait can't end before this.
+pub fn Recovery.promised_end(self) -> Moment {
+  claim result >= @firm_promise and every _, promise in @promises { result >= promise.until }
+
+  var end = @firm_promise
+  for _, promise in @promises { end = max(end, promise.until) }
+  end
 }
 
 // Keeps the notices to these contacts, adds those that are missing, and drops the rest.

@@ -12,8 +12,8 @@ import ./name { Name }
 import ./outbox { NoticeId }
 import ./policy { Method, Policy, Proof, no_proofs }
 import ./recovery {
-  Delivery, Evidence, LaterLink, LaterLinkIndexes, Link, Notice, Recovery, RecoveryIndexes, Source,
-  Verdict, Witness, lifetime, retry_window, without_evidence,
+  Delivery, Evidence, LaterLink, LaterLinkIndexes, Link, Notice, Promise, Recovery, RecoveryIndexes,
+  Source, Verdict, Witness, lifetime, retry_window, without_evidence,
 }
 import ./roles { Staff }
 import ./weighing

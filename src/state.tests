@@ -98,6 +98,23 @@ test "a wait can't be short, or be forgotten" {
     .contains("remembers")
 }
 
+test "a wait can't end before a promise, even one that a later try has taken the place of" {
+  var before = office()
+  ends = each<List<Duration>>([2h], [2h, 1h])
+  for end in ends {
+    before.edit_recovery(it => it.promise("a@x", Promise { link: "l", until: start + end }))
+  }
+
+  for length in [119m, 2h] {
+    rule = broken_rule(before, state => {
+      state.edit_recovery(it => it.stage = :waiting(start + length))
+      state.edit_ann(it => it.wait_ends = start + length)
+    })
+
+    expect if length == 2h { rule == "" } else { rule.contains("its promises") }
+  }
+}
+
 test "a canceled recovery can't be reopened" {
   var before = office()
   before.cancel("r", start)

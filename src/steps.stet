@@ -219,7 +219,7 @@ fn State.advance(edit self, id: Str, take recovery: Recovery, now: Moment) {
 
 fn State.begin_wait(edit self, edit recovery: Recovery, now: Moment) {
   var account = @account(recovery.account)
-  until = account.begin_wait(@policy, now)
+  until = account.begin_wait(@policy, recovery.promised_end(), now)
   recovery.stage = :waiting(until)
   recovery.expires = until + lifetime
   recovery.wait_seconds = (until - now).seconds()

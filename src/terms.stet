@@ -252,6 +252,8 @@ spec fn has_gained_nothing(was: Recovery, recovery: Recovery) -> Bool {
     and recovery.skipped == was.skipped
     and recovery.links == was.links
     and recovery.reports == was.reports
+    and identical(recovery.promises, was.promises)
+    and recovery.firm_promise == was.firm_promise
     and (every item in recovery.evidence { was.evidence.has(item) })
     and (has_no_repeats(recovery.evidence) or not has_no_repeats(was.evidence))
 }
