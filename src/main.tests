@@ -2244,6 +2244,52 @@ test "a notice's time is kept if its contact is removed, or its wait called off,
   })
 }
 
+// How many of the log's lines have both the account and this reply code.
+fn refusals_logged(since: Checkpoint, code: Str, account: Str = "ann") -> Int {
+  since.log_lines().count(line => {
+    not line.contains("audit") and line.contains(account) and line.contains(code)
+  })
+}
+
+test "a refused notice is logged, and saving the same contacts tries it again" {
+  in_relay_office(office => {
+    Relay.set(a, Manner { to_recipient: "550 authentication required" })
+    since = checkpoint()
+    mine = proven(office.sheet[0])
+    office.await_notices("{a} refused")
+    expect refusals_logged(since, "550") == 1
+
+    expect set_contacts([a]).status() == 200
+    wait(1m)
+    expect Relay.tries_to(a) == 2 and refusals_logged(since, "550") == 2
+    expect office.notices() == "{a} refused" and mine.status() == "notifying"
+
+    Relay.set(a, Manner {})
+    expect set_contacts([a]).status() == 200
+    wait(1s)
+    expect office.notices() == "{a} sent" and mine.view().is_time_near("ready_at", 1h)
+
+    ready_at = mine.ready_at()
+    expect set_contacts([a]).status() == 200
+    wait(1m)
+    expect Relay.tries_to(a) == 3 and Relay.emails_to(a).size == 1 and mine.ready_at() == ready_at
+  })
+}
+
+test "a refused email about a completed recovery is logged" {
+  in_relay_office(office => {
+    set_wait(2)
+    mine = proven(office.sheet[0])
+    office.await_notices("{a} sent")
+    Relay.set(a, Manner { to_recipient: "550 5.1.1 No such user" })
+    wait(2s)
+    since = checkpoint()
+    expect mine.finish().status() == 200
+    wait(1m)
+    expect refusals_logged(since, "550") == 1
+  })
+}
+
 test "an outsider can't tell whose account is being recovered, or how far that has got" {
   set_time_limit(120s)
   two_worlds.run(with_server, worlds => {
