@@ -2290,6 +2290,79 @@ test "a refused email about a completed recovery is logged" {
   })
 }
 
+test "every email that's given up is logged once, with its account and code and without its link" {
+  code = each("550", "552 5.3.4", "553 5.1.3")
+  manner =
+    each(Manner { to_recipient: "{code} No" }, Manner { to_text: "{code} Not with LINK in it" })
+  in_relay_office(office => {
+    set_wait(2)
+    for to in [b, c] { Relay.set(to, manner) }
+    expect set_contacts([a, b, c]).status() == 200
+    since = checkpoint()
+    mine = proven(office.sheet[0])
+    wait(10s)
+    expect office.notices() == "{a} sent, {b} refused, {c} refused"
+    expect refusals_logged(since, code[..3]) == 2
+
+    expect mine.finish().status() == 200
+    wait(10s)
+    expect Relay.tries_to(b) == 2 and refusals_logged(since, code[..3]) == 4
+    expect not since.was_logged("/object/") and not since.was_logged("https:")
+    for email in Relay.emails_to(b).filter(email => email.text.contains("/object/")) {
+      expect not since.was_logged(link_among(email.text).trim_prefix("/object/"))
+    }
+  })
+}
+
+table NoticeState | manner: Manner {
+  sent            | Manner {}
+  refused         | Manner { to_recipient: "550 No" }
+  pending         | Manner { text_delay: 30s }
+}
+
+test "saving contacts tries each kept one's refused notices at once, and does nothing else" {
+  states = [each(NoticeState.all), each(NoticeState.all)]
+  kept = each<List<Str>>([a, b], [b], ["B@Work.example", a])
+  in_relay_office(office => {
+    expect set_contacts([a, b]).status() == 200
+    for i, to in [a, b] { Relay.set(to, states[i].manner) }
+    claims = [proven(office.sheet[0]), proven(office.sheet[1])]
+
+    // Ann has vouched for Bo, and his notice has been refused too.
+    Relay.set(c, NoticeState.refused.manner)
+    expect set_contacts([c], "bo").status() == 200 and set_colleagues("bo", ["ann"]).status() == 200
+    bos = start_recovery("bo")
+    expect bos.give_code(print_codes("bo")[0]).status() == 200
+    expect office.ann.post("/recoveries/{bos.id}/vouch", verdict("video", account: "bo")).status()
+      == 204
+    wait(5s)
+
+    // No other change tries them.
+    set_wait(3600)
+    expect set_colleagues("ann", []).status() == 200
+    wait(1s)
+    expect [a, b, c].map(to => Relay.tries_to(to)) == [2, 2, 1]
+
+    views = claims.map(it => it.view().body)
+    for to in [a, b] { Relay.set(to, NoticeState.pending.manner) }
+    expect set_contacts(kept).status() == 200
+    wait(100ms)
+    expect claims.map(it => it.view().body) == views and Relay.tries_to(c) == 1
+    state_of = Map.of_pairs([(Text(a), states[0]), (Text(b), states[1])])
+    for to, was in state_of {
+      is_retried = was is :refused and kept.any(it => it.lower_ascii() == to)
+      expect Relay.tries_to(to) == if is_retried { 4 } else { 2 }
+    }
+
+    expect office.notices()
+      == kept
+        .map(to => {
+          "{to} {if state_of.get(to.lower_ascii()) is some(:sent) { "sent" } else { "pending" }}"
+        })
+        .join(", ")
+  })
+}
+
 test "an outsider can't tell whose account is being recovered, or how far that has got" {
   set_time_limit(120s)
   two_worlds.run(with_server, worlds => {

@@ -9,7 +9,7 @@ pub const address = "127.0.0.1:2525"
 // How the relay treats the mail to one address.
 pub data Manner {
   to_recipient: Text = "250 ok",
-  to_text: Text? = "250 ok",  // With none, it hangs up without answering.
+  to_text: Text? = "250 ok",  // With none, it hangs up. LINK stands for the text's own link.
   text_delay: Duration = 0s,
 }
 
@@ -67,7 +67,7 @@ fn converse(client: net.Conn) {
   while client.next_line(edit lines) {
     command = lines.line().utf8_lossy()
     if command.strip_prefix("RCPT TO:") is some(recipient) {
-      to = recipient.trim_prefix("<").trim_suffix(">")
+      to = recipient.trim_prefix("<").trim_suffix(">").lower_ascii()
       manner = Relay.begin_try(to)
       client.add("{manner.to_recipient}\r\n")
     } else if command == "DATA" {
@@ -75,7 +75,8 @@ fn converse(client: net.Conn) {
       text = read_text(client, edit lines) else return
       Relay.keep(Email { to, text, is_accepted: (manner.to_text else "250").starts_with("250") })
       _ = tasks.sleep(manner.text_delay)
-      client.add("{manner.to_text else return}\r\n")
+      link = text.words().first_where(word => word.starts_with("https://")) else ""
+      client.add("{(manner.to_text else return).replace("LINK", link)}\r\n")
     } else {
       client.add("250 ok\r\n")
     }
