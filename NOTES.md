@@ -101,9 +101,11 @@ Mail
 - Pending mail is tried again after a second, and then at doubling intervals of up to ten minutes.
   A notice is tried until its recovery ends or is called off, and the email about a completed
   recovery for as long as it takes.
-- An email is `refused` if the reply says that its address or its text is bad, as a plain 550 does.
-  One that may only mean a missing login or a spent quota, such as `554 5.7.1`, leaves it `pending`.
-- To have a `refused` notice tried again, remove its address and add it back.
+- An email is `refused` if the reply says that its address or its text is bad, as a plain 550 to its
+  address does, whatever the words. Codes that may only mean a missing login or a spent quota, such
+  as `554 5.7.1` or a plain 550 to its text, leave it `pending`.
+- Saving the contacts doesn't hurry a notice that's `pending`, or send a refused email about a
+  completed recovery again.
 - If the relay's answer is lost, or the service stops just then, the email is sent again. Each copy
   of a notice has its own link, and all of them work, even one whose text the relay turned down.
 - A recovery to which an earlier release gave many thousands of links is tidied at the first start,

@@ -1,6 +1,7 @@
 // Sends mail through the operator's relay.
 import codec
 import error
+import logging
 import settings
 import smtp
 import server/jobs { Queue }
@@ -82,13 +83,13 @@ fn Mailer.send_notice(self, notice: NoticeId, earlier_tries: Int) -> Delivery {
 
   // A change's time is in whole milliseconds, and mustn't seem to be before this.
   now = Clock.now().round_down(1ms)
-  (email, until) = @write_notice(database.state(), notice, secret, now) else return :pending
-  promise = Promise { link: link_hash(secret), until }
+  draft = @write_notice(database.state(), notice, secret, now) else return :pending
+  promise = Promise { link: link_hash(secret), until: draft.until }
 
   // The promise and the link are saved at the last moment before the relay has the whole email. So
   // they hold however the try ends, an outage piles up no links, and a notice that was just dropped
   // or is out of date isn't sent.
-  verdict = mail.try_send_smtp_if(@relay, "", email, time_limits(earlier_tries), confirm: () => {
+  verdict = @try_send(draft.account, "", draft.email, earlier_tries, confirm: () => {
     database.change(rules.no_caller(), (state, tx) => {
       tx.allow_when_full()
       state.make_promise(notice, promise, tx.now) and state.add_link(notice, promise.link, tx.now)
@@ -102,23 +103,19 @@ fn Mailer.send_notice(self, notice: NoticeId, earlier_tries: Int) -> Delivery {
     })
   }
 
-  outcome(verdict)
+  outcome(verdict, draft.account)
 }
 
-// Returns the email, and the end of the wait that it gives.
-fn Mailer.write_notice(
-  self,
-  state: State,
-  notice: NoticeId,
-  secret: Str,
-  now: Moment,
-) -> (smtp.Mail, Moment)? {
+// `until` is the end of the wait, as the email gives it.
+data Draft { account: Text, email: smtp.Mail, until: Moment }
+
+fn Mailer.write_notice(self, state: State, notice: NoticeId, secret: Str, now: Moment) -> Draft? {
   recovery = try state.awaiting(notice, now)
   address = state.account(recovery.account).contacts.get(notice.to)
     else panic("`awaiting` has seen the contact")
   until = state.end_of_wait(recovery, now)
   letter = letters.notice(state, recovery, "{@public_url}/object/{secret}", until, now)
-  (@email(address, letter), until)
+  Draft { account: recovery.account, email: @email(address, letter), until }
 }
 
 pub fn Mailer.send_completions(self) {
@@ -128,16 +125,15 @@ pub fn Mailer.send_completions(self) {
 fn Mailer.send_completion(self, job: jobs.Job<Completion>) {
   address = address_for(job.value) else return
   email = @email(address, letters.completion(job.value.account, job.value.at))
-  limits = time_limits(job.earlier_tries)
-  _ = outcome(
-    mail.try_send_smtp_if(
-      @relay,
-      job.idempotency_key,
-      email,
-      limits,
-      confirm: () => address_for(job.value) is not none,
-    )
+  verdict = @try_send(
+    job.value.account,
+    job.idempotency_key,
+    email,
+    job.earlier_tries,
+    confirm: () => { address_for(job.value) is not none },
   )
+
+  _ = outcome(verdict, job.value.account)
 }
 
 // Returns none once the contact has been removed.
@@ -155,6 +151,24 @@ fn Mailer.email(self, to: Str, letter: Letter) -> smtp.Mail {
   }
 }
 
+fn Mailer.try_send(
+  self,
+  account: Str,
+  key: Str,
+  take email: smtp.Mail,
+  earlier_tries: Int,
+  confirm: fn() -> Bool fails error.Error,
+) -> error.Verdict<Text> {
+  verdict = mail.try_send_smtp_if(@relay, key, email, time_limits(earlier_tries), confirm: confirm)
+
+  // `why` has the reply's codes but not its words, which may quote the link.
+  if verdict is :give_up(why, _) {
+    logging.warn("the relay refused an email", [("account", "{account}"), ("reason", "{why}")])
+  }
+
+  verdict
+}
+
 // The first try ends in time for a second within a minute. Later ones wait longer, or a relay
 // that's slow to confirm would get a copy at each.
 fn time_limits(earlier_tries: Int) -> mail.Options {
@@ -165,13 +179,13 @@ fn time_limits(earlier_tries: Int) -> mail.Options {
 }
 
 // Fails if the email is to be tried again.
-fn outcome(verdict: error.Verdict<Text>) -> Delivery {
+fn outcome(verdict: error.Verdict<Text>, account: Str) -> Delivery {
   match verdict {
     :done(_) => :sent
     :give_up(_, _) => :refused
 
     // The library's own error can ask for five minutes' wait, which is too long for a first retry.
     :retry(why) | :busy(why) | :outcome_unknown(why) =>
-      fail error.other("the relay didn't accept an email: {why}")
+      fail error.other("the relay didn't accept an email about {account}: {why}")
   }
 }

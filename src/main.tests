@@ -1345,7 +1345,7 @@ test "a relay that takes minutes to confirm gets no more than two copies" {
   })
 }
 
-test "an address that's refused isn't tried again, and the other's notice begins the wait" {
+test "an address that's refused isn't tried again by itself, and the other's notice begins the wait" {
   in_mail_office(office => {
     set_wait(3600)
     scenarios.set_peer_behavior("smtp", scenarios.Behavior { response: :status(550), path: a })
@@ -1354,7 +1354,6 @@ test "an address that's refused isn't tried again, and the other's notice begins
     expect mine.status() == "waiting"
 
     scenarios.set_peer_behavior("smtp", scenarios.Behavior { path: a })
-    expect set_contacts([a, b]).status() == 200
     expect consistently(2m, () => mail_to(a).is_empty())
 
     expect set_contacts([b]).status() == 200 and set_contacts([a, b]).status() == 200
@@ -2291,9 +2290,12 @@ test "a refused email about a completed recovery is logged" {
 }
 
 test "every email that's given up is logged once, with its account and code and without its link" {
-  code = each("550", "552 5.3.4", "553 5.1.3")
-  manner =
-    each(Manner { to_recipient: "{code} No" }, Manner { to_text: "{code} Not with LINK in it" })
+  (code, manner) = each(
+    ("550", Manner { to_recipient: "550 No" }),
+    ("553", Manner { to_recipient: "553 5.1.3 No" }),
+    ("552", Manner { to_text: "552 5.3.4 Not with LINK in it" }),
+    ("554", Manner { to_text: "554 5.6.0 Not with LINK in it" }),
+  )
   in_relay_office(office => {
     set_wait(2)
     for to in [b, c] { Relay.set(to, manner) }
@@ -2302,11 +2304,11 @@ test "every email that's given up is logged once, with its account and code and 
     mine = proven(office.sheet[0])
     wait(10s)
     expect office.notices() == "{a} sent, {b} refused, {c} refused"
-    expect refusals_logged(since, code[..3]) == 2
+    expect refusals_logged(since, code) == 2
 
     expect mine.finish().status() == 200
     wait(10s)
-    expect Relay.tries_to(b) == 2 and refusals_logged(since, code[..3]) == 4
+    expect Relay.tries_to(b) == 2 and refusals_logged(since, code) == 4
     expect not since.was_logged("/object/") and not since.was_logged("https:")
     for email in Relay.emails_to(b).filter(email => email.text.contains("/object/")) {
       expect not since.was_logged(link_among(email.text).trim_prefix("/object/"))
@@ -2360,6 +2362,18 @@ test "saving contacts tries each kept one's refused notices at once, and does no
           "{to} {if state_of.get(to.lower_ascii()) is some(:sent) { "sent" } else { "pending" }}"
         })
         .join(", ")
+  })
+}
+
+test "a rejection that leaves a notice pending is logged with its account and code too" {
+  code = each("550", "554 5.7.1")
+  in_relay_office(office => {
+    Relay.set(a, Manner { to_text: "{code} Not with LINK in it" })
+    since = checkpoint()
+    _ = proven(office.sheet[0])
+    wait(5m)
+    expect office.notices() == "{a} pending" and refusals_logged(since, code[..3]) > 0
+    expect not since.was_logged("/object/")
   })
 }
 

@@ -156,3 +156,16 @@ fn State.drop_links(edit self, name: Str, kept: Contacts) {
     _ = @recoveries.update(id, recovery => recovery.links.retain(link => kept.has(link.to)))
   }
 }
+
+// Reassessing then gives each of those contacts a new notice, which is tried at once.
+fn State.drop_refused_notices(edit self, name: Str) {
+  claim @has_only_dropped_refusals_since(old self, name)
+
+  for id in @recoveries.all_with_key(it => it.rests_on, name).keys() {
+    invariant @has_only_dropped_refusals_since(old self, name)
+
+    _ = @recoveries.update(id, recovery => if recovery.account == name {
+      recovery.notices.retain(notice => notice.delivery is not :refused)
+    })
+  }
+}

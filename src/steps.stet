@@ -565,6 +565,7 @@ pub fn State.set_contacts(edit self, name: Str, take contacts: Contacts, now: Mo
 
   var account = error.found(@accounts.get(name))
   @drop_links(name, kept: contacts)
+  @drop_refused_notices(name)
   account.contacts = contacts
   @accounts.put(name, account)
   @reassess_around(name, now)

@@ -338,3 +338,20 @@ spec fn State.has_links_only_to(self, id: Str, name: Str, contacts: Contacts) ->
   recovery = @recoveries.row(id) else return true
   recovery.account != name or every link in recovery.links { contacts.has(link.to) }
 }
+
+// Nothing has changed, except that this account's recoveries have lost notices that were refused.
+spec fn State.has_only_dropped_refusals_since(self, earlier: State, name: Str) -> Bool {
+  identical(@policy, earlier.policy) and identical(@accounts, earlier.accounts) and every id: Text {
+    match (earlier.recoveries.row(id), @recoveries.row(id)) {
+      (some(was), some(recovery)) => identical(recovery, Recovery {
+        ..was,
+        notices: recovery.notices,
+      })
+        and (every notice in recovery.notices { was.notices.has(notice) })
+        and every notice in was.notices {
+          recovery.notices.has(notice) or (was.account == name and notice.delivery is :refused)
+        }
+      (was, recovery) => was is none and recovery is none
+    }
+  }
+}

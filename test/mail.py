@@ -134,6 +134,7 @@ try:
     assert server.wait() == 0
     log = open("log").read() + server.stdout.read().decode()
     assert "didn't accept" in log
+    assert len(re.findall(r"refused an email.*\bann\b.*\b55[03]\b", log)) == 3, log
     assert not any(link_in(text).rpartition("/")[2] in log for _, text in emails)
 finally:
     server.kill()
