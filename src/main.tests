@@ -2377,6 +2377,28 @@ test "a rejection that leaves a notice pending is logged with its account and co
   })
 }
 
+test "a right code passes with whatever spaces or dashes it was pasted with, and a wrong one doesn't" {
+  in_one_contact_office(office => {
+    sheet = office.sheet
+    for pasted in [
+      "{sheet[0]}\n",
+      "\t{sheet[1].lower_ascii()}",
+      sheet[2].replace("-", "\u{2013}"),
+      sheet[3].replace("-", "\u{a0}"),
+      sheet[4].replace("-", "\u{2010}"),
+    ] {
+      given = start_recovery().give_code(pasted)
+      expect given.status() == 200 and given.int_at("proofs.0.failures") == 0
+    }
+
+    expect office.ann.get("/me").int_at("codes_left") == 5
+    sixth = start_recovery()
+    for wrong in [sheet[0], "{sheet[5]}A", "\u{2013}"] {
+      expect sixth.give_code(wrong).status() == 422
+    }
+  })
+}
+
 test "an outsider can't tell whose account is being recovered, or how far that has got" {
   set_time_limit(120s)
   two_worlds.run(with_server, worlds => {
