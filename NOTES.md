@@ -40,8 +40,9 @@ Proofs
   counting any that are refused. More get 429. Denials aren't limited, and a restart clears the count.
 - A policy has at most one backup-code proof, which has to name a device for its sheet. A policy
   whose proofs can't reach `strength_needed` is refused. Waits and lockouts are 1 second to 90 days.
-- Only an administrator issues backup codes. Case, dashes and spaces in a code don't matter. A code
-  stays spent whatever becomes of its recovery.
+- Only an administrator issues backup codes. Only the letters A to Z, in either case, and the digits
+  0 to 9 count in a code, and every other character is ignored. A code stays spent whatever becomes
+  of its recovery.
 - A new sheet leaves failed attempts and lockouts as they are, and the codes that it voids aren't
   counted as failures.
 - A proof that has passed is void for good if its device is reported lost, if the policy removes it

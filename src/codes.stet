@@ -13,9 +13,9 @@ pub fn new_sheet() -> List<Text> {
   })
 }
 
-// Case, dashes and spaces don't matter, since people type codes from paper.
+// Only ASCII letters and digits count, in either case, since people type codes or paste them.
 pub fn hash(code: Str) -> Hash {
-  plain = code.upper_ascii().replace("-", "").replace(" ", "")
+  plain = code.upper_ascii().bytes.filter(byte => byte is 'A'..='Z' | '0'..='9')
   codec.hex(sha256.sha256(plain))
 }
 
