@@ -2182,7 +2182,8 @@ test "whatever happens while notices are on their way, no wait ends before one t
     }
 
     move_clock(12h)  // This makes the next tries due, even if the clock was set back.
-    expect becomes_true(1m, () => not office.notices().contains("pending"))
+    expect becomes_true(1m, () => not office.ann.get("/me/recoveries").contains("pending"))
+    expect not office.notices().contains("refused")
     expect mine.outlasts_its_notices()
   })
 }
