@@ -7,24 +7,22 @@ None.
 1. Nobody gets a new token for my account without enough independent evidence. Two proofs that rely
    on the same device count only once.
 2. Anything reported lost counts for nothing, even if it was used before the report. That lasts
-   until an administrator marks it as found, or every report of it has been taken back.
-3. I get the whole waiting period to object, and a recovery that I cancel never gives a token.
+   until an administrator marks it as found, or every report of it has been taken back, and a proof
+   that the loss voided stays void even then. The codes on a lost sheet count for nothing however
+   the policy changes.
+3. I get the whole waiting period to object, and it never ends before the time given in a notice of
+   it that the relay accepted. A recovery that I cancel never gives a token.
 4. Starting over never resets failed attempts or shortens a wait.
-5. Each of my backup codes works exactly once.
-6. A claimant's token is good for its own recovery and nothing else.
+5. Each of my backup codes works exactly once. Once I have a new sheet, no code from an earlier one
+   counts in any open recovery.
+6. A claimant's token is good for its own recovery and nothing else. So it can't take back a loss
+   that its recovery didn't report.
 7. While the proofs that would be accepted from me now can get me back in, I'm asked for one that
-   leads there, whatever I skipped or was denied.
-8. I'm asked again for a skipped or denied proof only when I can't get in without one of those.
-9. I'm only asked for a proof if there are enough people to see me the rest of the way in.
-10. The codes on a sheet that I reported lost count for nothing, however the policy changes.
-11. While I have contacts, no wait on my account begins until its notice has gone to one of them.
-12. The link that I'm sent cancels that recovery until its token is collected, however much mail has
-    failed, and can do nothing else.
-13. A claimant can't take back a loss that their recovery didn't report.
-14. Taking back a report never brings back a proof that the loss voided.
-15. Once I have a new sheet, no code from an earlier one counts in any open recovery.
-16. I get at least as long to object as my notice says: a wait never ends before the time given in a
-    notice of it that the relay accepted.
+   leads there, and only for one that leaves enough people to see me the rest of the way. It's one
+   that I skipped or was denied only when I can't get in without one of those.
+8. While I have contacts, no wait on my account begins until its notice has gone to one of them.
+9. The link that I'm sent cancels that recovery until its token is collected, however much mail has
+   failed, and can do nothing else.
 
 ## Other rules
 Proofs
