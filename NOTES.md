@@ -76,7 +76,8 @@ Recoveries
 - Account names aren't secret. Starting a recovery tells anyone whether an account exists, and which
   of its proofs are available.
 - An account can have many at once, each with its own evidence. One address may start 60 an hour.
-- A claimant's requests ignore `Idempotency-Key`, so that a stranger can't fill the store with keys.
+- Requests with a claimant's token ignore `Idempotency-Key`, so that a stranger can't fill the store
+  with keys.
 - Once there's enough evidence, no more proofs are taken. The wait begins at once if the account has
   no contacts, and otherwise the recovery is `notifying` until the relay accepts a notice. If the
   evidence stops being enough, either is called off, and the next wait is a whole one, with new
@@ -92,8 +93,9 @@ Recoveries
 - A closed account's recoveries end at once, and its name can't be used again.
 
 Mail
-- Addresses that differ only in their capitals, or in how an international domain is written, are
-  the same contact. So a list can't have both, and respelling one keeps its notices and links.
+- Addresses that differ only in their capitals are the same contact. So are two spellings of an
+  international domain, if the part before the @ is ASCII. A list can't have both, and respelling
+  one keeps its notices and links.
 - An added contact gets a notice of each recovery that's `notifying`, `waiting` or `ready`. A removed
   one gets no more mail, and its links stop working even if it's added again. Removing the last one
   begins the wait of a recovery that's `notifying`.
