@@ -30,6 +30,11 @@ fn with_clerks(clerks: [Str], scene: fn()) {
 
 fn with_server(scene: fn()) { with_clerks(["dee", "eve", "ann", "bo"], scene) }
 
+fn kill_and_restart() {
+  kill()
+  start([])
+}
+
 fn holding(name: Str, token: Str) -> TestClient {
   as_user(name).with_header("authorization", "Bearer {token}")
 }
@@ -47,8 +52,7 @@ test "an administrator creates each account once, and its token isn't stored" {
     expect created.status() == 201
     expect scenarios.count_writes_containing(created.text_at("token")) == 0
 
-    kill()
-    start([])
+    kill_and_restart()
     expect refusal(root().post("/accounts", `{"name":"ann"}`)) == "409 taken"
   })
 }
@@ -100,8 +104,7 @@ test "a policy is kept, and one that makes no sense is refused" {
       expect root().put("/policy", policy.replace(good, bad)).status() == 400
     }
 
-    kill()
-    start([])
+    kill_and_restart()
     expect root().get("/policy").text_at("proofs.2.name") == "video"
   })
 }
@@ -109,6 +112,9 @@ test "a policy is kept, and one that makes no sense is refused" {
 fn hire(name: Str) -> TestClient {
   holding(name, root().post("/accounts", json.object().put("name", name).finish()).text_at("token"))
 }
+
+fn revoke_token(name: Str) -> Reply { root().delete("/accounts/{name}/token") }
+fn close_account(name: Str) -> Reply { root().delete("/accounts/{name}") }
 
 fn set_colleagues(name: Str, colleagues: List<Text>) -> Reply {
   root().put("/accounts/{name}/colleagues", json.object().put("colleagues", colleagues).finish())
@@ -119,7 +125,7 @@ test "an account's token works until it's revoked, and isn't an administrator's"
     ann = hire("ann")
     expect ann.get("/me").text_at("name") == "ann"
     expect ann.get("/accounts/ann").status() == 403 and root().get("/me").status() == 403
-    expect root().delete("/accounts/ann/token").status() == 204
+    expect revoke_token("ann").status() == 204
     expect ann.get("/me").status() == 401
   })
 }
@@ -147,25 +153,36 @@ fn open_office() -> Office {
 
 fn in_office(scene: fn(Office)) { with_server(() => scene(open_office())) }
 
-data Claim { id: Text, client: TestClient }
+// Whoever holds a recovery's token.
+data Claimant { id: Text, account: Text, client: TestClient }
 
-fn start_recovery(account: Str = "ann") -> Claim {
-  claim_from(anonymous().post("/recoveries", json.object().put("account", account).finish()))
+fn ask_to_recover(account: Str = "ann", lost: List<Text> = []) -> Reply {
+  var body = json.object().put("account", account)
+  if not lost.is_empty() { body = body.put("lost", lost) }
+  anonymous().post("/recoveries", body.finish())
 }
 
-fn claim_from(reply: Reply) -> Claim {
-  Claim { id: reply.text_at("id"), client: holding("claimant", reply.text_at("token")) }
+fn start_recovery(account: Str = "ann", lost: List<Text> = []) -> Claimant {
+  claimant_from(ask_to_recover(account, lost))
 }
 
-fn Claim.view(self) -> Reply { @client.get("/recovery") }
+fn claimant_from(started: Reply) -> Claimant {
+  Claimant {
+    id: started.text_at("id"),
+    account: started.text_at("account"),
+    client: holding("claimant", started.text_at("token")),
+  }
+}
 
-fn Claim.skip(self, proof: Str) -> Reply {
+fn Claimant.view(self) -> Reply { @client.get("/recovery") }
+
+fn Claimant.skip(self, proof: Str) -> Reply {
   @client.post("/recovery/skip", json.object().put("proof", proof).finish())
 }
 
 test "a claimant is asked for an available proof, and for another if they skip it" {
   in_office(_ => {
-    expect anonymous().post("/recoveries", `{"account":"zed"}`).status() == 404
+    expect ask_to_recover("zed").status() == 404
     mine = start_recovery()
     expect mine.view().text_at("proofs.0.status") == "not_set_up"
     expect mine.view().text_at("next.name") == "call"
@@ -195,7 +212,7 @@ test "a claimant's token opens nothing else, and ends after a week" {
 test "one address can start 60 recoveries an hour" {
   in_office(_ => {
     for _ in 0..60 { _ = start_recovery() }
-    expect anonymous().post("/recoveries", `{"account":"ann"}`).status() == 429
+    expect ask_to_recover().status() == 429
   })
 }
 
@@ -204,7 +221,11 @@ test "a stranger can't use up the store by skipping under one new idempotency ke
     stranger = start_recovery()
     rows = scenarios.stored_rows().size
     for i in 0..20 {
-      keyed = Claim { ..stranger, client: stranger.client.with_header("idempotency-key", "k{i}") }
+      keyed = Claimant {
+        ..stranger,
+        client: stranger.client.with_header("idempotency-key", "k{i}"),
+      }
+
       expect keyed.skip("call").status() == 200
     }
 
@@ -217,7 +238,7 @@ fn print_codes(account: Str = "ann") -> List<Text> {
   List.filled_by(sheet.int_at("codes.size"), i => sheet.text_at("codes.{i}"))
 }
 
-fn Claim.give_code(self, code: Str, proof: Str = "code") -> Reply {
+fn Claimant.give_code(self, code: Str, proof: Str = "code") -> Reply {
   @client.post("/recovery/code", json.object().put("proof", proof).put("code", code).finish())
 }
 
@@ -246,8 +267,7 @@ test "a code doesn't work for another account, for another proof, or after a new
     (replaced, sheet, bos) = (print_codes(), print_codes(), print_codes("bo"))
     mine = start_recovery()
     expect mine.give_code(replaced[0]).status() == 422 and mine.give_code(bos[0]).status() == 422
-    as_visit = json.object().put("proof", "visit").put("code", sheet[0]).finish()
-    expect refusal(mine.client.post("/recovery/code", as_visit)) == "400 wrong_method"
+    expect refusal(mine.give_code(sheet[0], "visit")) == "400 wrong_method"
   })
 }
 
@@ -261,35 +281,35 @@ test "each code on a sheet works, and then the proof isn't requested" {
 test "whatever fails, a code that three claimants send at once is spent on at most one" {
   in_office(office => {
     code = print_codes()[0]
-    claims = [start_recovery(), start_recovery(), start_recovery()]
-    replies = simulate(() => tasks.map_index(3, i => claims[i].give_code(code)))
+    claimants = [start_recovery(), start_recovery(), start_recovery()]
+    replies = simulate(() => tasks.map_index(3, i => claimants[i].give_code(code)))
     for i, reply in replies {
-      if reply.end is :status(200) { expect claims[i].view().int_at("strength") == 60 }
+      if reply.end is :status(200) { expect claimants[i].view().int_at("strength") == 60 }
     }
 
-    winners = claims.count(each => each.view().int_at("strength") > 0)
+    winners = claimants.count(each => each.view().int_at("strength") > 0)
     expect winners <= 1 and office.ann.get("/me").int_at("codes_left") == 10 - winners
   })
 }
 
-fn verdict(proof: Str, confirmed: Bool = true, account: Str = "ann") -> Text {
+fn verdict(account: Str, proof: Str, confirmed: Bool) -> Text {
   json.object().put("account", account).put("proof", proof).put("confirmed", confirmed).finish()
 }
 
-fn Claim.vouch(self, colleague: TestClient, proof: Str, confirmed: Bool = true) -> Reply {
-  colleague.post("/recoveries/{@id}/vouch", verdict(proof, confirmed))
+fn Claimant.vouch(self, colleague: TestClient, proof: Str, confirmed: Bool = true) -> Reply {
+  colleague.post("/recoveries/{@id}/vouch", verdict(@account, proof, confirmed))
 }
 
 fn clerk(name: Str) -> TestClient { holding("clerk {name}", desk_token(name)) }
 
-fn Claim.desk_check(self, name: Str, proof: Str) -> Reply {
-  clerk(name).post("/recoveries/{@id}/desk-check", verdict(proof))
+fn Claimant.desk_check(self, staff: TestClient, proof: Str, confirmed: Bool = true) -> Reply {
+  staff.post("/recoveries/{@id}/desk-check", verdict(@account, proof, confirmed))
 }
 
 test "two proofs on one phone count once" {
   in_office(office => {
     mine = start_recovery()
-    expect mine.desk_check("dee", "call").status() == 204
+    expect mine.desk_check(clerk("dee"), "call").status() == 204
     expect mine.view().text_at("next.name") == "visit"
     expect mine.vouch(office.bo, "video").status() == 204
     expect mine.view().int_at("strength") == 50 and mine.view().int_at("counted.size") == 1
@@ -305,12 +325,11 @@ test "only the right people can testify, and only about the account that they na
     expect mine.vouch(office.ann, "vouch").status() == 404
     expect mine.vouch(mine.client, "vouch").status() == 403
     expect refusal(mine.vouch(office.bo, "visit")) == "400 wrong_method"
-    expect refusal(mine.desk_check("dee", "code")) == "400 wrong_method"
-    expect mine.desk_check("ann", "visit").status() == 404
+    expect refusal(mine.desk_check(clerk("dee"), "code")) == "400 wrong_method"
+    expect mine.desk_check(clerk("ann"), "visit").status() == 404
 
-    at_desk = "/recoveries/{mine.id}/desk-check"
-    expect office.bo.post(at_desk, verdict("visit")).status() == 403
-    expect clerk("dee").post(at_desk, verdict("visit", account: "bo")).status() == 404
+    expect mine.desk_check(office.bo, "visit").status() == 403
+    expect Claimant { ..mine, account: "bo" }.desk_check(clerk("dee"), "visit").status() == 404
     expect clerk("dee").get("/policy").status() == 403
     expect mine.view().int_at("strength") == 0
   })
@@ -321,10 +340,10 @@ test "one person gives one proof, even if they also work at the desk" {
     _ = set_colleagues("ann", ["bo"])
     mine = start_recovery()
     expect mine.vouch(office.bo, "video").status() == 204
-    expect refusal(mine.desk_check("bo", "visit")) == "409 same_witness"
+    expect refusal(mine.desk_check(clerk("bo"), "visit")) == "409 same_witness"
     expect refusal(mine.vouch(office.bo, "vouch")) == "409 not_set_up"
-    expect mine.desk_check("dee", "visit").status() == 204
-    expect refusal(mine.desk_check("dee", "call")) == "409 same_witness"
+    expect mine.desk_check(clerk("dee"), "visit").status() == 204
+    expect refusal(mine.desk_check(clerk("dee"), "call")) == "409 same_witness"
   })
 }
 
@@ -336,7 +355,7 @@ test "a colleague who is named twice is counted on for only one proof" {
         .status()
       == 200
     mine = start_recovery()
-    _ = mine.client.post("/recovery/lost", `{"devices":["badge"]}`)
+    _ = mine.report_lost(["badge"])
 
     // Bo is needed for `vouch`, so giving `video` would leave no way in.
     expect mine.skip("call").text_at("next.name") == "call"
@@ -366,15 +385,16 @@ test "every kind of witness can confirm a busy day's worth of claimants, and no 
     }
 
     for _ in 0..a_day {
-      expect witness.post("/recoveries/{start_recovery().id}/{route}", verdict(proof)).status()
+      expect witness.post("/recoveries/{start_recovery().id}/{route}", verdict("ann", proof, true))
+          .status()
         == 204
       wait(2m)
     }
 
     one_more = "/recoveries/{start_recovery().id}/{route}"
-    expect witness.post(one_more, verdict(proof)).status() == 429
+    expect witness.post(one_more, verdict("ann", proof, true)).status() == 429
     wait(24h)
-    expect witness.post(one_more, verdict(proof)).status() == 204
+    expect witness.post(one_more, verdict("ann", proof, true)).status() == 204
   })
 }
 
@@ -410,7 +430,7 @@ test "a proof is marked as skipped by a skip or a denial, whatever its status" {
     expect mine.view().text_at("proofs.1.status") == "available"
 
     expect mine.vouch(office.cy, "vouch").status() == 204
-    view = mine.client.post("/recovery/lost", `{"devices":["phone"]}`)
+    view = mine.report_lost(["phone"])
     expect view.text_at("proofs.1.status") == "lost" and view.text_at("proofs.3.status") == "passed"
     expect skipped_in(view) == "call vouch" and skipped_in(start_recovery().view()) == ""
   })
@@ -420,8 +440,7 @@ test "starting over or restarting the server doesn't reset failed attempts or a 
   in_office(_ => {
     sheet = print_codes()
     for _ in 0..3 { expect start_recovery().give_code("wrong").status() == 422 }
-    kill()
-    start([])
+    kill_and_restart()
 
     mine = start_recovery()
     expect mine.view().int_at("proofs.0.failures") == 3
@@ -442,9 +461,9 @@ test "starting over or restarting the server doesn't reset failed attempts or a 
 test "guesses that are sent at once get no more tries" {
   in_office(_ => {
     _ = print_codes()
-    claims = List.filled_by(5, _ => start_recovery())
+    claimants = List.filled_by(5, _ => start_recovery())
     statuses =
-      simulate(only: [], () => tasks.map_index(5, i => claims[i].give_code("wrong").status()))
+      simulate(only: [], () => tasks.map_index(5, i => claimants[i].give_code("wrong").status()))
     expect statuses.sorted() == [422, 422, 422, 423, 423]
   })
 }
@@ -467,15 +486,15 @@ test "denials lock every proof by a colleague, and no others" {
 
     mine = start_recovery()
     expect refusal(mine.vouch(office.cy, "vouch")) == "423 locked"
-    expect mine.desk_check("dee", "visit").status() == 204
+    expect mine.desk_check(clerk("dee"), "visit").status() == 204
   })
 }
 
 // This issues a new sheet, which voids the code of any earlier recovery.
-fn waiting_recovery(office: Office) -> Claim { waiting_with(office, print_codes()[0]) }
+fn waiting_recovery(office: Office) -> Claimant { waiting_with(office, print_codes()[0]) }
 
 // Starts a recovery of Ann's account, and gives exactly enough: this code, and Bo's word.
-fn waiting_with(office: Office, code: Str) -> Claim {
+fn waiting_with(office: Office, code: Str) -> Claimant {
   mine = start_recovery()
   expect mine.give_code(code).text_at("status") == "gathering"
   expect mine.vouch(office.bo, "vouch").status() == 204
@@ -483,7 +502,7 @@ fn waiting_with(office: Office, code: Str) -> Claim {
   mine
 }
 
-fn Claim.status(self) -> Text { @view().text_at("status") }
+fn Claimant.status(self) -> Text { @view().text_at("status") }
 
 test "the wait begins when there's enough evidence, and then nothing more is requested" {
   in_office(office => {
@@ -492,7 +511,7 @@ test "the wait begins when there's enough evidence, and then nothing more is req
     _ = mine.give_code(print_codes()[0])
     _ = mine.vouch(office.bo, "vouch")
     expect mine.view().is_time_near("ready_at", 24h) and mine.view().json_at("next") == "null"
-    expect refusal(mine.desk_check("dee", "visit")) == "409 not_gathering"
+    expect refusal(mine.desk_check(clerk("dee"), "visit")) == "409 not_gathering"
 
     move_clock(23h + 59m)
     expect mine.status() == "waiting"
@@ -516,7 +535,7 @@ test "starting over doesn't shorten a wait, even under a new policy or an earlie
 test "the owner sees the most urgent recovery first, and who vouched for it" {
   in_office(office => {
     (bare, partial) = (start_recovery(), start_recovery())
-    _ = partial.desk_check("dee", "visit")
+    _ = partial.desk_check(clerk("dee"), "visit")
     urgent = waiting_recovery(office)
     _ = start_recovery("cy")
 
@@ -533,16 +552,20 @@ test "the owner sees the most urgent recovery first, and who vouched for it" {
   })
 }
 
-fn Claim.cancel(self, owner: TestClient) -> Reply { owner.post("/me/recoveries/{@id}/cancel", "") }
+fn Claimant.cancel_as_owner(self, owner: TestClient) -> Reply {
+  owner.post("/me/recoveries/{@id}/cancel", "")
+}
+
+fn Claimant.cancel_as_admin(self) -> Reply { root().post("/recoveries/{@id}/cancel", "") }
 
 test "only the owner or an administrator can cancel, and that's final" {
   in_office(office => {
     (urgent, bare) = (waiting_recovery(office), start_recovery())
-    expect urgent.cancel(office.bo).status() == 404 and urgent.status() == "waiting"
-    expect urgent.cancel(office.ann).status() == 204
-    expect root().post("/recoveries/{bare.id}/cancel", "").status() == 204
+    expect urgent.cancel_as_owner(office.bo).status() == 404 and urgent.status() == "waiting"
+    expect urgent.cancel_as_owner(office.ann).status() == 204
+    expect bare.cancel_as_admin().status() == 204
 
-    expect refusal(bare.desk_check("dee", "visit")) == "409 not_gathering"
+    expect refusal(bare.desk_check(clerk("dee"), "visit")) == "409 not_gathering"
     expect refusal(bare.skip("code")) == "409 ended"
     move_clock(24h)
     expect urgent.status() == "canceled" and bare.status() == "canceled"
@@ -552,39 +575,29 @@ test "only the owner or an administrator can cancel, and that's final" {
 
 test "a phone that one claimant reports lost is no good to another, until it's found" {
   in_office(office => {
-    expect refusal(anonymous().post("/recoveries", `{"account":"ann","lost":["iphone"]}`))
-      == "400 unknown_device"
-    expect anonymous().post("/recoveries", `{"account":"ann","lost":["phone"]}`).status() == 201
+    expect refusal(ask_to_recover(lost: ["iphone"])) == "400 unknown_device"
+    expect ask_to_recover(lost: ["phone"]).status() == 201
 
     thief = start_recovery()
     expect thief.view().text_at("proofs.1.status") == "lost"
       and thief.view().json_at("next") == "null"
-    expect refusal(thief.desk_check("dee", "call")) == "409 lost"
+    expect refusal(thief.desk_check(clerk("dee"), "call")) == "409 lost"
     expect office.bo.get("/me").json_at("lost") == "[]"
 
     expect office.ann.delete("/accounts/ann/lost/phone").status() == 403
-    expect root().delete("/accounts/ann/lost/badge").status() == 404
-    expect root().delete("/accounts/ann/lost/phone").status() == 204
-    expect thief.desk_check("dee", "call").status() == 204
+    expect mark_found("badge").status() == 404
+    expect mark_found("phone").status() == 204
+    expect thief.desk_check(clerk("dee"), "call").status() == 204
   })
 }
-
-type Reporter = owner | claimant | administrator
 
 test "a loss voids what has passed for good, and calls off a wait that rested on it" {
   reporter = each(Reporter.all)
   in_office(office => {
     thief = waiting_recovery(office)
     move_clock(23h)
-    loss = `{"devices":["sheet"]}`
-    reply = match reporter {
-      :owner => office.ann.post("/me/lost", loss)
-      :claimant => start_recovery().client.post("/recovery/lost", loss)
-      :administrator => root().post("/accounts/ann/lost", loss)
-    }
-
-    expect reply.status() == 200
-    expect root().delete("/accounts/ann/lost/sheet").status() == 204
+    expect reporter.reports("sheet", office.ann).status() == 200
+    expect mark_found("sheet").status() == 204
     expect thief.status() == "gathering" and thief.view().int_at("strength") == 40
 
     expect thief.give_code(print_codes()[0]).is_time_near("ready_at", 24h)
@@ -595,7 +608,7 @@ test "a loss that the evidence doesn't rest on leaves the wait alone" {
   in_office(office => {
     mine = waiting_recovery(office)
     move_clock(23h)
-    expect mine.client.post("/recovery/lost", `{"devices":["phone"]}`).is_time_near("ready_at", 1h)
+    expect mine.report_lost(["phone"]).is_time_near("ready_at", 1h)
   })
 }
 
@@ -607,7 +620,7 @@ test "a colleague's word ends with the permission that it was given under" {
     mine = waiting_recovery(office)
     _ = match withdrawal {
       :colleague_dropped => set_colleagues("ann", ["cy"])
-      :colleagues_token_revoked => root().delete("/accounts/bo/token")
+      :colleagues_token_revoked => revoke_token("bo")
       :proof_removed => root().put("/policy", policy.replace(`"vouch"`, `"letter"`))
       :proof_weakened => root().put("/policy", policy.replace(`"strength":40`, `"strength":39`))
     }
@@ -628,7 +641,7 @@ test "a recovery that's under way follows a change in the strength needed" {
   })
 }
 
-fn Claim.finish(self) -> Reply { @client.post("/recovery/finish", "") }
+fn Claimant.finish(self) -> Reply { @client.post("/recovery/finish", "") }
 
 fn signs_in(reply: Reply) -> Bool {
   holding("new", reply.text_at("token")).get("/me").status() == 200
@@ -651,7 +664,7 @@ test "a new token comes only after the wait, and replaces the old one" {
     expect office.ann.get("/me").status() == 401
     expect mine.status() == "completed" and mine.client.get("/me").status() == 403
     expect early.view().int_at("proofs.0.failures") == 0
-    expect refusal(root().post("/recoveries/{mine.id}/cancel", "")) == "409 ended"
+    expect refusal(mine.cancel_as_admin()) == "409 ended"
   })
 }
 
@@ -661,8 +674,7 @@ test "a recovery cancels its rivals, and voids what the old token vouched for" {
     (mine, rival) = (waiting_with(office, sheet[0]), waiting_with(office, sheet[1]))
     _ = set_colleagues("bo", ["ann"])
     bos = start_recovery("bo")
-    expect office.ann.post("/recoveries/{bos.id}/vouch", verdict("vouch", account: "bo")).status()
-      == 204
+    expect bos.vouch(office.ann, "vouch").status() == 204
 
     move_clock(24h)
     expect signs_in(mine.finish())
@@ -681,7 +693,7 @@ test "finishing again replaces the token, but not after ten minutes or a revocat
     second = mine.finish()
     expect signs_in(second) and not signs_in(first)
 
-    if is_revoked { _ = root().delete("/accounts/ann/token") } else { move_clock(1m) }
+    if is_revoked { _ = revoke_token("ann") } else { move_clock(1m) }
     expect mine.finish().status() == if is_revoked { 409 } else { 401 }
   })
 }
@@ -694,7 +706,7 @@ test "whatever fails, a claimant who tries to finish again gets a token" {
 
     // One of the faults sets the date back, and then the wait rightly isn't over yet.
     if mine.status() == "waiting" {
-      ready_at = time.parse(mine.view().text_at("ready_at")) else panic("ready_at is a time")
+      ready_at = mine.ready_at()
       move_clock(ready_at - Moment.from_ms(checkpoint().at))
     }
 
@@ -710,9 +722,9 @@ test "when the owner objects just as the claimant finishes, only one of them suc
     statuses = simulate(only: [], () => tasks.map_index(2, i => {
       if i == 0 { return thief.finish().status() }
       if reports_loss {
-        office.ann.post("/me/lost", `{"devices":["sheet"]}`).status()
+        report_as_owner(office.ann, ["sheet"]).status()
       } else {
-        thief.cancel(office.ann).status()
+        thief.cancel_as_owner(office.ann).status()
       }
     }))
 
@@ -729,13 +741,13 @@ test "nothing that a claimant sends adds a row to the store" {
     _ = print_codes()
     mine = if step is :finish { waiting_recovery(office) } else { start_recovery() }
     move_clock(24h)
-    keyed = Claim { ..mine, client: mine.client.with_header("idempotency-key", "new") }
+    keyed = Claimant { ..mine, client: mine.client.with_header("idempotency-key", "new") }
     rows = scenarios.stored_rows().size
     match step {
       :skip => expect keyed.skip("call").status() == 200
-      :lose => expect keyed.client.post("/recovery/lost", `{"devices":["phone"]}`).status() == 200
+      :lose => expect keyed.report_lost(["phone"]).status() == 200
       :take_back => {
-        expect mine.report("phone").status() == 200
+        expect mine.report_lost(["phone"]).status() == 200
         expect keyed.take_back("phone").status() == 200
       }
       :guess => expect keyed.give_code("wrong").status() == 422
@@ -749,7 +761,7 @@ test "nothing that a claimant sends adds a row to the store" {
 test "someone who has left can't recover their account, and their word no longer counts" {
   in_office(office => {
     mine = waiting_recovery(office)
-    expect root().delete("/accounts/bo").status() == 204
+    expect close_account("bo").status() == 204
     expect office.bo.get("/me").status() == 401 and mine.status() == "gathering"
 
     leaver = start_recovery()
@@ -757,9 +769,9 @@ test "someone who has left can't recover their account, and their word no longer
     _ = leaver.vouch(office.cy, "vouch")
     move_clock(24h)
     expect leaver.status() == "ready"
-    expect root().delete("/accounts/ann").status() == 204
+    expect close_account("ann").status() == 204
     expect leaver.finish().status() == 401
-    expect anonymous().post("/recoveries", `{"account":"ann"}`).status() == 404
+    expect ask_to_recover().status() == 404
     expect root().get("/recoveries").int_at("recoveries.size") == 0
     expect refusal(root().post("/accounts", `{"name":"ann"}`)) == "409 taken"
   })
@@ -781,17 +793,9 @@ fn in_readme_office(scene: fn(Str)) {
   })
 }
 
-fn start_without_phone() -> Claim {
-  claim_from(anonymous().post("/recoveries", `{"account":"ann","lost":["phone"]}`))
-}
-
-fn Claim.desk_denies(self, name: Str, proof: Str) -> Reply {
-  clerk(name).post("/recoveries/{@id}/desk-check", verdict(proof, confirmed: false))
-}
-
 test "a skipped proof is requested again if there's no way in without it" {
   in_readme_office(code => {
-    mine = start_without_phone()
+    mine = start_recovery(lost: ["phone"])
     asked = mine.skip("code")
     expect asked.text_at("next.name") == "code"
     expect asked.text_at("proofs.0.status") == "available" and skipped_in(asked) == "code"
@@ -804,15 +808,15 @@ test "a skipped proof is requested again if there's no way in without it" {
 
 test "a denied proof is requested again if there's no way in without it" {
   in_readme_office(code => {
-    mine = start_without_phone()
+    mine = start_recovery(lost: ["phone"])
     expect mine.give_code(code).status() == 200
-    expect mine.desk_denies("dee", "visit").status() == 204
+    expect mine.desk_check(clerk("dee"), "visit", confirmed: false).status() == 204
     asked = mine.view()
     expect asked.text_at("next.name") == "visit" and skipped_in(asked) == "visit"
     expect asked.text_at("proofs.3.status") == "available"
     expect asked.int_at("proofs.3.failures") == 1
 
-    expect mine.desk_check("eve", "visit").status() == 204
+    expect mine.desk_check(clerk("eve"), "visit").status() == 204
     expect mine.status() == "waiting" and mine.view().int_at("strength") == 100
     expect mine.view().json_at("next") == "null"
   })
@@ -834,9 +838,9 @@ test "the best proof is requested again once every way in is skipped, and skippi
 
 test "a skipped proof isn't requested again once it's lost" {
   in_readme_office(_ => {
-    mine = start_without_phone()
+    mine = start_recovery(lost: ["phone"])
     expect mine.skip("code").status() == 200
-    view = mine.client.post("/recovery/lost", `{"devices":["code-sheet"]}`)
+    view = mine.report_lost(["code-sheet"])
     expect view.json_at("next") == "null"
     expect view.text_at("proofs.0.status") == "lost" and skipped_in(view) == "code"
   })
@@ -846,9 +850,12 @@ test "a denied proof is requested again only after its lockout" {
   in_readme_office(code => {
     strict = readme_policy.replace(`"proofs"`, `"max_failures":2,"lockout_seconds":2,"proofs"`)
     expect root().put("/policy", strict).status() == 200
-    mine = start_without_phone()
+    mine = start_recovery(lost: ["phone"])
     expect mine.give_code(code).status() == 200
-    for _ in 0..2 { expect mine.desk_denies("dee", "visit").status() == 204 }
+    for _ in 0..2 {
+      expect mine.desk_check(clerk("dee"), "visit", confirmed: false).status() == 204
+    }
+
     locked = mine.view()
     expect locked.json_at("next") == "null" and locked.text_at("proofs.3.status") == "locked"
 
@@ -861,10 +868,9 @@ test "a denied proof is requested again only after its lockout" {
 
 test "a skipped proof is still requested after a restart, and isn't skipped in another recovery" {
   in_readme_office(_ => {
-    mine = start_without_phone()
+    mine = start_recovery(lost: ["phone"])
     expect mine.skip("code").status() == 200
-    kill()
-    start([])
+    kill_and_restart()
     expect mine.view().text_at("next.name") == "code" and skipped_in(mine.view()) == "code"
 
     second = start_recovery().view()
@@ -890,43 +896,35 @@ fn in_small_office(clerks: [Str], scene: fn(SmallOffice)) {
   with_clerks(clerks, () => scene(open_small_office()))
 }
 
-fn start_without_sheet() -> Claim {
-  claim_from(anonymous().post("/recoveries", `{"account":"ann","lost":["code-sheet"]}`))
-}
-
-fn Claim.root_checks(self, proof: Str, confirmed: Bool = true) -> Reply {
-  root().post("/recoveries/{@id}/desk-check", verdict(proof, confirmed))
-}
-
 test "the only person at the desk isn't spent on a proof that leads nowhere" {
   // Neither the owner nor a second listing of the administrator is another person to ask.
   clerks = each<List<Str>>([], ["ann"], ["root"])
   in_small_office(clerks, office => {
-    mine = start_without_sheet()
+    mine = start_recovery(lost: ["code-sheet"])
     expect mine.view().text_at("next.name") == "video"
     expect mine.vouch(office.bo, "video").status() == 204
     expect mine.view().text_at("next.name") == "visit"
-    expect mine.root_checks("visit").status() == 204
+    expect mine.desk_check(root(), "visit").status() == 204
     expect mine.status() == "waiting" and mine.view().int_at("strength") == 90
   })
 }
 
 test "with a second person at the desk, a way in may take two desk proofs" {
   in_small_office(["dee"], _ => {
-    expect start_without_sheet().view().text_at("next.name") == "call"
+    expect start_recovery(lost: ["code-sheet"]).view().text_at("next.name") == "call"
   })
 }
 
 test "a desk proof that nobody is left to give isn't set up, until there's another clerk" {
   in_small_office([], _ => {
-    mine = start_without_sheet()
-    expect mine.root_checks("call").status() == 204
+    mine = start_recovery(lost: ["code-sheet"])
+    expect mine.desk_check(root(), "call").status() == 204
     stuck = mine.view()
     expect stuck.json_at("next") == "null"
     expect stuck.text_at("proofs.3.status") == "not_set_up"
     expect stuck.text_at("proofs.2.status") == "available"
     for confirmed in [true, false] {
-      expect refusal(mine.root_checks("visit", confirmed)) == "409 not_set_up"
+      expect refusal(mine.desk_check(root(), "visit", confirmed)) == "409 not_set_up"
     }
 
     start([desk_setting(["dee"])])
@@ -962,14 +960,14 @@ test "a clerk who has used up a day's confirmations can still deny, and shuts no
   set_time_limit(5m)
   in_small_office(["dee", "eve"], _ => {
     for _ in 0..300 {
-      expect start_recovery().desk_check("dee", "visit").status() == 204
+      expect start_recovery().desk_check(clerk("dee"), "visit").status() == 204
       wait(2m)
     }
 
-    expect start_recovery().desk_check("dee", "visit").status() == 429
-    expect start_recovery().desk_denies("dee", "visit").status() == 204
-    expect start_recovery().desk_check("eve", "visit").status() == 204
-    expect start_recovery().root_checks("visit").status() == 204
+    expect start_recovery().desk_check(clerk("dee"), "visit").status() == 429
+    expect start_recovery().desk_check(clerk("dee"), "visit", confirmed: false).status() == 204
+    expect start_recovery().desk_check(clerk("eve"), "visit").status() == 204
+    expect start_recovery().desk_check(root(), "visit").status() == 204
   })
 }
 
@@ -978,7 +976,7 @@ type PolicyChange = device_renamed | proof_removed_and_restored
 // Ann reports her sheet lost, and then the policy comes to call it `paper`. Returns the code
 // proof's name in that policy.
 fn lose_sheet_then(office: SmallOffice, change: PolicyChange) -> Text {
-  expect office.ann.post("/me/lost", `{"devices":["code-sheet"]}`).status() == 200
+  expect report_as_owner(office.ann, ["code-sheet"]).status() == 200
   expect refusal(start_recovery().give_code(office.sheet[0])) == "409 lost"
 
   name = if change is :device_renamed { "code" } else { "backup" }
@@ -1013,7 +1011,7 @@ test "a lost sheet that was renamed works again once it's found, and so does a n
     mine = start_recovery()
     expect refusal(mine.give_code(office.sheet[0], proof)) == "409 lost"
     if is_found {
-      expect root().delete("/accounts/ann/lost/code-sheet").status() == 204
+      expect mark_found("code-sheet").status() == 204
       expect mine.give_code(office.sheet[0], proof).int_at("strength") == 60
     } else {
       new_sheet = print_codes()
@@ -1025,7 +1023,7 @@ test "a lost sheet that was renamed works again once it's found, and so does a n
 
 test "a stranger's report of a lost sheet leaves no work for the policy that renames it" {
   in_small_office([], _ => {
-    mine = start_without_sheet()
+    mine = start_recovery(lost: ["code-sheet"])
     rows = scenarios.stored_rows("accounts")
     expect root().put("/policy", policy_needing_90().replace("code-sheet", "paper")).status() == 200
     expect scenarios.stored_rows("accounts") == rows
@@ -1089,8 +1087,7 @@ test "an administrator names up to three contacts, which the owner sees and a cl
       expect set_contacts([c], by: other).status() == 403
     }
 
-    kill()
-    start([])
+    kill_and_restart()
     expect office.ann.get("/me").json_at("contacts") == all
     expect root().get("/accounts/ann").json_at("contacts") == all
   })
@@ -1126,9 +1123,10 @@ test "the server doesn't start with mail settings that are missing or make no se
 }
 
 // Starts a recovery of Ann's account, and gives exactly enough: this code, and Dee's word.
-fn proven(code: Str) -> Claim {
+fn proven(code: Str) -> Claimant {
   mine = start_recovery()
-  expect mine.give_code(code).status() == 200 and mine.desk_check("dee", "visit").status() == 204
+  expect mine.give_code(code).status() == 200
+    and mine.desk_check(clerk("dee"), "visit").status() == 204
   mine
 }
 
@@ -1180,7 +1178,7 @@ test "a recovery that's notifying is called off or canceled as a waiting one is"
   in_mail_office(office => {
     set_relay(:down)
     mine = proven(office.sheet[0])
-    expect office.ann.post("/me/lost", `{"devices":["code-sheet"]}`).status() == 200
+    expect report_as_owner(office.ann, ["code-sheet"]).status() == 200
     expect mine.status() == "gathering" and office.notices() == ""
 
     expect mine.vouch(office.bo, "video").status() == 204
@@ -1190,7 +1188,7 @@ test "a recovery that's notifying is called off or canceled as a waiting one is"
     expect mine.status() == "gathering"
 
     expect root().put("/policy", policy_needing_90()).status() == 200
-    expect mine.cancel(office.ann).status() == 204 and set_contacts([]).status() == 200
+    expect mine.cancel_as_owner(office.ann).status() == 204 and set_contacts([]).status() == 200
     expect refusal(mine.finish()) == "409 ended"
   })
 }
@@ -1199,7 +1197,7 @@ test "a lower policy leaves only an account with contacts notifying, and it's li
   in_mail_office(office => {
     set_relay(:down)
     (partial, anns, bos) = (start_recovery(), start_recovery(), start_recovery("bo"))
-    expect partial.desk_check("dee", "visit").status() == 204
+    expect partial.desk_check(clerk("dee"), "visit").status() == 204
     expect anns.give_code(office.sheet[0]).status() == 200
     expect bos.give_code(print_codes("bo")[0]).status() == 200
     expect root().put("/policy", readme_policy.replace(":100", ":60")).status() == 200
@@ -1247,7 +1245,7 @@ fn SmallOffice.await_notices(self, notices: Str) {
   expect becomes_true(1m, () => @notices() == notices)
 }
 
-fn Claim.ready_at(self) -> Moment {
+fn Claimant.ready_at(self) -> Moment {
   time.parse(@view().text_at("ready_at")) else panic("ready_at is a time")
 }
 
@@ -1267,12 +1265,12 @@ test "each contact gets their own notice once there's enough evidence, and then 
   in_mail_office(office => {
     since = checkpoint()
     mine = start_recovery()
-    expect mine.client.post("/recovery/lost", `{"devices":["phone"]}`).status() == 200
+    expect mine.report_lost(["phone"]).status() == 200
     expect mine.give_code("wrong").status() == 422
       and mine.give_code(office.sheet[0]).status() == 200
     expect consistently(20s, () => since.outgoing_calls("MAIL").is_empty())
 
-    expect mine.desk_check("dee", "visit").status() == 204
+    expect mine.desk_check(clerk("dee"), "visit").status() == 204
     office.await_notices("{a} sent, {b} sent")
     expect mine.status() == "waiting" and not mine.view().contains("example")
     for (address, other) in [(a, b), (b, a)] {
@@ -1407,7 +1405,7 @@ test "a notice gives the wait that this recovery gets, whatever the policy now s
     expect becomes_true(1m, () => second.status() == "waiting")
     expect mail_to(a)[1].body.contains("The wait is 30 minutes")
 
-    expect second.cancel(office.ann).status() == 204
+    expect second.cancel_as_owner(office.ann).status() == 204
     move_clock(1h)
     expect set_contacts([c]).status() == 200
     office.await_notices("{c} sent")
@@ -1417,7 +1415,7 @@ test "a notice gives the wait that this recovery gets, whatever the policy now s
 }
 
 // Returns a recovery of Ann's account once A and B have been sent its notices.
-fn SmallOffice.notified(self, code: Int = 0) -> Claim {
+fn SmallOffice.notified(self, code: Int = 0) -> Claimant {
   mine = proven(@sheet[code])
   expect becomes_true(1m, () => mail_to(a).size == code + 1 and mail_to(b).size == code + 1)
   wait(100ms)
@@ -1430,7 +1428,7 @@ fn object(link: Str) -> Reply { anonymous().post(link, "", :form) }
 test "a link's button cancels its own recovery without a token, and opening it cancels nothing" {
   in_mail_office(office => {
     since = checkpoint()
-    expect root().delete("/accounts/ann/token").status() == 204
+    expect revoke_token("ann").status() == 204
     (first, second) = (office.notified(0), office.notified(1))
     (link, secret) = (link_in(mail_to(a)[0]), secret_in(mail_to(a)[0]))
     var browser = anonymous().with_cookies()
@@ -1493,11 +1491,11 @@ test "a link outlasts a wait that's called off, and the next wait needs new noti
   in_mail_office(office => {
     set_wait(3600)
     mine = office.notified()
-    expect office.ann.post("/me/lost", `{"devices":["code-sheet"]}`).status() == 200
+    expect report_as_owner(office.ann, ["code-sheet"]).status() == 200
     expect mine.status() == "gathering" and mine.view().int_at("strength") == 40
     expect office.notices() == ""
 
-    expect root().delete("/accounts/ann/lost/code-sheet").status() == 204
+    expect mark_found("code-sheet").status() == 204
     set_relay(:down)
     expect mine.give_code(office.sheet[1]).text_at("status") == "notifying"
     expect object(link_in(mail_to(a)[0])).status() == 200 and mine.status() == "canceled"
@@ -1532,9 +1530,8 @@ test "a removed contact's link stays dead if it's added again, whatever became o
     wait(2s)
     match fate {
       :waiting => {}
-      :called_off =>
-        expect office.ann.post("/me/lost", `{"devices":["code-sheet"]}`).status() == 200
-      :canceled => expect mine.cancel(office.ann).status() == 204
+      :called_off => expect report_as_owner(office.ann, ["code-sheet"]).status() == 200
+      :canceled => expect mine.cancel_as_owner(office.ann).status() == 204
       :completed => expect mine.finish().status() == 200
     }
 
@@ -1576,11 +1573,14 @@ test "whatever fails, the wait begins after an email, and every link that was se
     mine = start_recovery()
     expect mine.give_code(office.sheet[0]).status() == 200
     simulate(() => {
-      _ = mine.desk_check("dee", "visit")
+      _ = mine.desk_check(clerk("dee"), "visit")
       wait(3s)
     })
 
-    if mine.status() == "gathering" { expect mine.desk_check("dee", "visit").status() == 204 }
+    if mine.status() == "gathering" {
+      expect mine.desk_check(clerk("dee"), "visit").status() == 204
+    }
+
     expect mine.status() == "notifying" or not (mail_to(a) + mail_to(b)).is_empty()
     expect becomes_true(20m, () => office.notices() == "{a} sent, {b} sent")
     expect mine.status() == "waiting" and not mail_to(a).is_empty() and not mail_to(b).is_empty()
@@ -1639,11 +1639,7 @@ test "a closed account's notices are dropped, and so are those of a completed re
     set_relay(:down)
     _ = proven(office.sheet[1])
     wait(2s)
-    expect if is_closed {
-      root().delete("/accounts/ann").status() == 204
-    } else {
-      signs_in(first.finish())
-    }
+    expect if is_closed { close_account("ann").status() == 204 } else { signs_in(first.finish()) }
 
     set_relay(:ok)
     wait(2m)
@@ -1651,11 +1647,36 @@ test "a closed account's notices are dropped, and so are those of a completed re
   })
 }
 
-fn Claim.report(self, device: Str) -> Reply {
-  @client.post("/recovery/lost", json.object().put("devices", [Text(device)]).finish())
+fn lost_devices(devices: List<Text>) -> Text { json.object().put("devices", devices).finish() }
+
+fn Claimant.report_lost(self, devices: List<Text>) -> Reply {
+  @client.post("/recovery/lost", lost_devices(devices))
 }
 
-fn Claim.take_back(self, device: Str) -> Reply { @client.delete("/recovery/lost/{device}") }
+fn report_as_owner(owner: TestClient, devices: List<Text>) -> Reply {
+  owner.post("/me/lost", lost_devices(devices))
+}
+
+fn report_as_admin(devices: List<Text>, account: Str = "ann") -> Reply {
+  root().post("/accounts/{account}/lost", lost_devices(devices))
+}
+
+type Reporter = owner | claimant | administrator
+
+// Reports a device of Ann's. A claimant starts a recovery of their own to do it.
+fn Reporter.reports(self, device: Text, ann: TestClient) -> Reply {
+  match self {
+    :owner => report_as_owner(ann, [device])
+    :claimant => start_recovery().report_lost([device])
+    :administrator => report_as_admin([device])
+  }
+}
+
+fn mark_found(device: Str, account: Str = "ann") -> Reply {
+  root().delete("/accounts/{account}/lost/{device}")
+}
+
+fn Claimant.take_back(self, device: Str) -> Reply { @client.delete("/recovery/lost/{device}") }
 
 fn anns_lost() -> Text { root().get("/accounts/ann").json_at("lost") }
 
@@ -1669,7 +1690,7 @@ fn in_hour_office(scene: fn(SmallOffice)) {
 
 test "a claimant takes back a loss that they started with, and its proofs can be given again" {
   in_hour_office(office => {
-    mine = start_without_phone()
+    mine = start_recovery(lost: ["phone"])
     expect mine.give_code(office.sheet[0]).text_at("next.name") == "visit"
     view = mine.take_back("phone")
     expect view.status() == 200 and view.body == mine.view().body
@@ -1677,7 +1698,7 @@ test "a claimant takes back a loss that they started with, and its proofs can be
     expect view.text_at("next.name") == "call" and anns_lost() == "[]"
     expect mine.take_back("phone").status() == 404
 
-    expect mine.desk_check("dee", "call").status() == 204
+    expect mine.desk_check(clerk("dee"), "call").status() == 204
     expect mine.status() == "waiting" and mine.view().int_at("strength") == 110
   })
 }
@@ -1686,16 +1707,16 @@ test "taking back a loss brings back neither the proof nor the wait that it void
   in_hour_office(office => {
     mine = start_recovery()
     expect mine.give_code(office.sheet[0]).status() == 200
-    expect mine.desk_check("dee", "call").status() == 204 and mine.status() == "waiting"
+    expect mine.desk_check(clerk("dee"), "call").status() == 204 and mine.status() == "waiting"
     move_clock(30m)
-    expect mine.report("phone").status() == 200
+    expect mine.report_lost(["phone"]).status() == 200
     view = mine.take_back("phone")
     expect view.text_at("status") == "gathering" and view.int_at("strength") == 60
     expect view.text_at("next.name") == "call"
 
     move_clock(10m)
     confirmed_at = checkpoint().at
-    expect mine.desk_check("dee", "call").status() == 204
+    expect mine.desk_check(clerk("dee"), "call").status() == 204
     expect mine.ready_at().ms() >= confirmed_at + 3_600_000
     expect mine.view().is_time_near("ready_at", 1h)
   })
@@ -1705,7 +1726,7 @@ test "a code stays spent when the loss of its sheet is taken back, and the other
   in_hour_office(office => {
     mine = start_recovery()
     expect mine.give_code(office.sheet[0]).status() == 200
-    expect mine.report("code-sheet").status() == 200
+    expect mine.report_lost(["code-sheet"]).status() == 200
     view = mine.take_back("code-sheet")
     expect view.int_at("strength") == 0 and view.text_at("proofs.0.status") == "available"
     expect office.ann.get("/me").int_at("codes_left") == 9
@@ -1720,7 +1741,7 @@ test "taking back a loss leaves skips, failed attempts and a lockout as they wer
     for _ in 0..5 { expect mine.give_code("wrong").status() == 422 }
     locked_until = mine.skip("visit").text_at("proofs.0.locked_until")
     move_clock(10m)
-    expect mine.report("code-sheet").status() == 200
+    expect mine.report_lost(["code-sheet"]).status() == 200
     view = mine.take_back("code-sheet")
     expect view.text_at("proofs.0.status") == "locked" and view.int_at("proofs.0.failures") == 5
     expect view.text_at("proofs.0.locked_until") == locked_until and skipped_in(view) == "visit"
@@ -1729,24 +1750,22 @@ test "taking back a loss leaves skips, failed attempts and a lockout as they wer
 
 test "one loss is taken back after a restart, for every recovery, and can be reported again" {
   in_hour_office(_ => {
-    first =
-      claim_from(anonymous().post("/recoveries", `{"account":"ann","lost":["phone","code-sheet"]}`))
+    first = start_recovery(lost: ["phone", "code-sheet"])
     second = start_recovery()
-    kill()
-    start([])
+    kill_and_restart()
     expect first.take_back("phone").status() == 200 and anns_lost() == `["code-sheet"]`
     expect second.view().text_at("proofs.1.status") == "available"
     expect second.view().text_at("proofs.0.status") == "lost"
 
-    expect first.report("phone").status() == 200
+    expect first.report_lost(["phone"]).status() == 200
     for either in [first, second] { expect either.view().text_at("proofs.1.status") == "lost" }
   })
 }
 
 test "nobody takes back a loss but the claimant who reported it" {
   in_hour_office(office => {
-    expect office.ann.post("/me/lost", `{"devices":["phone"]}`).status() == 200
-    (mine, second) = (start_without_sheet(), start_recovery())
+    expect report_as_owner(office.ann, ["phone"]).status() == 200
+    (mine, second) = (start_recovery(lost: ["code-sheet"]), start_recovery())
     rows = scenarios.stored_rows()
     for device in ["phone", "wallet"] { expect mine.take_back(device).status() == 404 }
     expect second.take_back("code-sheet").status() == 404
@@ -1756,7 +1775,7 @@ test "nobody takes back a loss but the claimant who reported it" {
       (root(), 403),
       (anonymous(), 401),
     ] {
-      expect Claim { ..mine, client }.take_back("code-sheet").status() == refused
+      expect Claimant { ..mine, client }.take_back("code-sheet").status() == refused
     }
 
     expect anns_lost() == `["phone","code-sheet"]` and scenarios.stored_rows() == rows
@@ -1766,12 +1785,12 @@ test "nobody takes back a loss but the claimant who reported it" {
 test "a recovery that's canceled or completed can't take back its loss" {
   is_canceled = each(true, false)
   in_hour_office(office => {
-    mine = start_without_phone()
+    mine = start_recovery(lost: ["phone"])
     if is_canceled {
-      expect root().post("/recoveries/{mine.id}/cancel", "").status() == 204
+      expect mine.cancel_as_admin().status() == 204
     } else {
       expect mine.give_code(office.sheet[0]).status() == 200
-      expect mine.desk_check("dee", "visit").status() == 204
+      expect mine.desk_check(clerk("dee"), "visit").status() == 204
       move_clock(1h)
       expect signs_in(mine.finish())
     }
@@ -1784,9 +1803,9 @@ test "a recovery that's canceled or completed can't take back its loss" {
 test "taking back a loss doesn't move a wait, or send mail" {
   in_hour_office(office => {
     expect set_contacts([a]).status() == 200
-    mine = start_without_phone()
+    mine = start_recovery(lost: ["phone"])
     expect mine.give_code(office.sheet[0]).status() == 200
-    expect mine.desk_check("dee", "visit").status() == 204
+    expect mine.desk_check(clerk("dee"), "visit").status() == 204
     office.await_notices("{a} sent")
     (ready_at, since) = (mine.ready_at(), checkpoint())
     move_clock(10m)
@@ -1797,25 +1816,15 @@ test "taking back a loss doesn't move a wait, or send mail" {
   })
 }
 
-// `other` is a second claimant.
-fn SmallOffice.report_sheet(self, reporter: Reporter, other: Claim) -> Reply {
-  match reporter {
-    :owner => @ann.post("/me/lost", `{"devices":["code-sheet"]}`)
-    :claimant => other.report("code-sheet")
-    :administrator => root().post("/accounts/ann/lost", `{"devices":["code-sheet"]}`)
-  }
-}
-
 test "a thief can't undo someone else's report by making one too, before it or after it" {
   (reporter, thief_is_first) = (each(Reporter.all), each(true, false))
   in_hour_office(office => {
-    (thief, other) = (start_recovery(), start_recovery())
-    if thief_is_first { expect thief.report("code-sheet").status() == 200 }
-    expect office.report_sheet(reporter, other).status() == 200
-    if not thief_is_first { expect thief.report("code-sheet").status() == 200 }
+    thief = start_recovery()
+    if thief_is_first { expect thief.report_lost(["code-sheet"]).status() == 200 }
+    expect reporter.reports("code-sheet", office.ann).status() == 200
+    if not thief_is_first { expect thief.report_lost(["code-sheet"]).status() == 200 }
 
-    kill()
-    start([])
+    kill_and_restart()
     expect thief.take_back("code-sheet").text_at("proofs.0.status") == "lost"
     expect thief.take_back("code-sheet").status() == 404
     expect refusal(thief.give_code(office.sheet[0])) == "409 lost"
@@ -1825,10 +1834,10 @@ test "a thief can't undo someone else's report by making one too, before it or a
 test "a report from before a find can't be used to take back a later loss" {
   reporter = each(Reporter.all)
   in_hour_office(office => {
-    thief = start_without_sheet()
-    expect root().delete("/accounts/ann/lost/code-sheet").status() == 204
+    thief = start_recovery(lost: ["code-sheet"])
+    expect mark_found("code-sheet").status() == 204
     expect thief.take_back("code-sheet").status() == 404
-    expect office.report_sheet(reporter, start_recovery()).status() == 200
+    expect reporter.reports("code-sheet", office.ann).status() == 200
     expect thief.take_back("code-sheet").status() == 404 and anns_lost() == `["code-sheet"]`
   })
 }
@@ -1836,11 +1845,11 @@ test "a report from before a find can't be used to take back a later loss" {
 test "a report still stands when its recovery has been canceled, or has expired and been removed" {
   is_canceled = each(true, false)
   in_hour_office(office => {
-    anns = start_without_phone()
+    anns = start_recovery(lost: ["phone"])
     move_clock(100h)
-    thief = start_without_phone()
+    thief = start_recovery(lost: ["phone"])
     if is_canceled {
-      expect anns.cancel(office.ann).status() == 204
+      expect anns.cancel_as_owner(office.ann).status() == 204
     } else {
       move_clock(68h)
       expect becomes_true(10s, () => scenarios.stored_rows("recoveries").size == 1)
@@ -1853,10 +1862,10 @@ test "a report still stands when its recovery has been canceled, or has expired 
 test "the loss ends when all its claimants take it back at once, unless the owner reports it then" {
   owner_reports = each(true, false)
   in_hour_office(office => {
-    claims = [start_without_sheet(), start_without_sheet()]
+    claimants = [start_recovery(lost: ["code-sheet"]), start_recovery(lost: ["code-sheet"])]
     statuses = simulate(only: [], () => tasks.map_index(if owner_reports { 3 } else { 2 }, i => {
-      if i == 2 { return office.report_sheet(:owner, claims[0]).status() }
-      claims[i].take_back("code-sheet").status()
+      if i == 2 { return report_as_owner(office.ann, ["code-sheet"]).status() }
+      claimants[i].take_back("code-sheet").status()
     }))
 
     expect statuses.all(status => status == 200)
@@ -1866,7 +1875,7 @@ test "the loss ends when all its claimants take it back at once, unless the owne
 
 test "whatever fails, a report and its loss are taken back together or not at all" {
   in_hour_office(_ => {
-    mine = start_without_phone()
+    mine = start_recovery(lost: ["phone"])
     first = simulate(() => mine.take_back("phone"))
     is_still_lost = anns_lost() != "[]"
     expect not (is_still_lost and first.end is :status(200))
@@ -1885,8 +1894,8 @@ fn in_one_contact_office(scene: fn(SmallOffice)) {
 
 test "a new sheet voids an old code that has passed, and calls off the wait that needed it" {
   in_one_contact_office(office => {
-    expect office.ann.post("/me/lost", `{"devices":["code-sheet"]}`).status() == 200
-    expect root().delete("/accounts/ann/lost/code-sheet").status() == 204
+    expect report_as_owner(office.ann, ["code-sheet"]).status() == 200
+    expect mark_found("code-sheet").status() == 204
     thief = proven(office.sheet[0])
     office.await_notices("{a} sent")
     expect thief.status() == "waiting"
@@ -1909,12 +1918,11 @@ test "a new sheet voids only its own account's codes, with nothing lost, and tha
   in_one_contact_office(office => {
     (by_code, by_call, bos) = (start_recovery(), start_recovery(), start_recovery("bo"))
     expect by_code.give_code(office.sheet[0]).status() == 200
-    expect by_call.desk_check("dee", "call").status() == 204
+    expect by_call.desk_check(clerk("dee"), "call").status() == 204
     expect bos.give_code(print_codes("bo")[0]).status() == 200
 
     _ = print_codes()
-    kill()
-    start([])
+    kill_and_restart()
     expect [by_code, by_call, bos].map(it => it.view().int_at("strength")) == [0, 50, 60]
     expect by_code.view().int_at("proofs.0.failures") == 0
   })
@@ -1936,10 +1944,9 @@ test "a new sheet leaves a lockout, a wait that didn't need the code, and what i
     expect set_colleagues("bo", ["ann"]).status() == 200
     (anns, bos) = (start_recovery(), start_recovery("bo"))
     expect bos.give_code(print_codes("bo")[0]).status() == 200
-    expect office.ann.post("/recoveries/{bos.id}/vouch", verdict("video", account: "bo")).status()
-      == 204
+    expect bos.vouch(office.ann, "video").status() == 204
 
-    expect anns.desk_check("dee", "visit").status() == 204
+    expect anns.desk_check(clerk("dee"), "visit").status() == 204
     expect anns.vouch(office.bo, "video").status() == 204
     expect anns.give_code(office.sheet[0]).int_at("strength") == 150
     expect root().put("/policy", policy_needing_90()).status() == 200
@@ -2063,7 +2070,7 @@ fn end_given_in(email: relay.Email) -> Moment {
   time.parse("{rest[..10]}T{rest[11..19]}Z") else panic("its end isn't a time")
 }
 
-fn Claim.outlasts_its_notices(self) -> Bool {
+fn Claimant.outlasts_its_notices(self) -> Bool {
   accepted = [a, b, c].flat_map(to => Relay.emails_to(to)).filter(email => email.is_accepted)
   ready_at = @ready_at()
   accepted.all(email => ready_at >= end_given_in(email))
@@ -2097,10 +2104,7 @@ test "a wait that's shortened while the relay has the text keeps its time, and n
 
     bos = start_recovery("bo")
     expect bos.give_code(print_codes("bo")[0]).status() == 200
-    expect clerk("dee")
-        .post("/recoveries/{bos.id}/desk-check", verdict("visit", account: "bo"))
-        .status()
-      == 204
+    expect bos.desk_check(clerk("dee"), "visit").status() == 204
     wait(2s)
     expect bos.status() == "ready"
   })
@@ -2169,10 +2173,7 @@ test "whatever happens while notices are on their way, no wait ends before one t
           set_wait(seconds)
         }
         :set_clock_back => move_clock(-1h)
-        :restart => {
-          kill()
-          start([])
-        }
+        :restart => { kill_and_restart() }
         :greet_after(delay) => Relay.greet_after(100ms * delay)
         :treat_a(habit) => habit.apply(a)
         :treat_b(habit) => habit.apply(b)
@@ -2329,15 +2330,14 @@ test "saving contacts tries each kept one's refused notices at once, and does no
   in_relay_office(office => {
     expect set_contacts([a, b]).status() == 200
     for i, to in [a, b] { Relay.set(to, states[i].manner) }
-    claims = [proven(office.sheet[0]), proven(office.sheet[1])]
+    claimants = [proven(office.sheet[0]), proven(office.sheet[1])]
 
     // Ann has vouched for Bo, and his notice has been refused too.
     Relay.set(c, NoticeState.refused.manner)
     expect set_contacts([c], "bo").status() == 200 and set_colleagues("bo", ["ann"]).status() == 200
     bos = start_recovery("bo")
     expect bos.give_code(print_codes("bo")[0]).status() == 200
-    expect office.ann.post("/recoveries/{bos.id}/vouch", verdict("video", account: "bo")).status()
-      == 204
+    expect bos.vouch(office.ann, "video").status() == 204
     wait(5s)
 
     // No other change tries them.
@@ -2346,11 +2346,11 @@ test "saving contacts tries each kept one's refused notices at once, and does no
     wait(1s)
     expect [a, b, c].map(to => Relay.tries_to(to)) == [2, 2, 1]
 
-    views = claims.map(it => it.view().body)
+    views = claimants.map(it => it.view().body)
     for to in [a, b] { Relay.set(to, NoticeState.pending.manner) }
     expect set_contacts(kept).status() == 200
     wait(100ms)
-    expect claims.map(it => it.view().body) == views and Relay.tries_to(c) == 1
+    expect claimants.map(it => it.view().body) == views and Relay.tries_to(c) == 1
     state_of = Map.of_pairs([(Text(a), states[0]), (Text(b), states[1])])
     for to, was in state_of {
       is_retried = was is :refused and kept.any(it => it.lower_ascii() == to)
@@ -2412,16 +2412,16 @@ test "an outsider can't tell whose account is being recovered, or how far that h
       office.ann,
       [rival.client, zed, anonymous()],
       () => {
-        started = anonymous().post("/recoveries", `{"account":"ann"}`)
-        expect claim_from(started).vouch(office.bo, "vouch").status() == 204
+        started = ask_to_recover()
+        expect claimant_from(started).vouch(office.bo, "vouch").status() == 204
         started
       },
-      () => anonymous().post("/recoveries", `{"account":"cy"}`),
+      () => ask_to_recover("cy"),
     )
 
     expect rival.give_code(code).status() == 200 and rival.finish().status() == 409
     for (client, refused) in [(zed, 403), (anonymous(), 401)] {
-      without_token = Claim { ..rival, client }
+      without_token = Claimant { ..rival, client }
       expect without_token.give_code(code).status() == refused
       expect without_token.finish().status() == refused
     }
@@ -2465,13 +2465,13 @@ fn set_up_customer(name: Str) -> Customer {
 
   mine = start_recovery(name)
   _ = mine.skip("video")
-  _ = mine.client.post("/recovery/lost", `{"devices":["phone"]}`)
-  _ = root().delete("/accounts/{name}/lost/phone")
-  _ = root().post("/accounts/{name}/lost", `{"devices":["phone"]}`)
-  _ = owner.post("/me/lost", `{"devices":["phone"]}`)
+  _ = mine.report_lost(["phone"])
+  _ = mark_found("phone", name)
+  _ = report_as_admin(["phone"], name)
+  _ = report_as_owner(owner, ["phone"])
 
   friends = start_recovery(friend)
-  _ = owner.post("/recoveries/{friends.id}/vouch", verdict("vouch", account: friend))
+  _ = friends.vouch(owner, "vouch")
   _ = friends.give_code(print_codes(friend)[0])
   wait(1s)
   recovered = holding(friend, friends.finish().text_at("token"))
@@ -2479,13 +2479,13 @@ fn set_up_customer(name: Str) -> Customer {
   _ = set_contacts(["{name}@home.example"], name)
   thief = start_recovery(name)
   _ = thief.give_code(print_codes(name)[0])
-  _ = clerk("bo").post("/recoveries/{thief.id}/desk-check", verdict("visit", account: name))
+  _ = thief.desk_check(clerk("bo"), "visit")
   wait(1s)
   link = link_in(mail_to("{name}@home.example").last() else panic("no notice was sent"))
   _ = (anonymous().get(link), object(link))
 
-  _ = clerk("eve").post("/recoveries/{mine.id}/desk-check", verdict("visit", account: name))
-  _ = mine.report("sheet")
+  _ = mine.desk_check(clerk("eve"), "visit")
+  _ = mine.report_lost(["sheet"])
   _ = mine.take_back("sheet")
   Customer {
     people: [owner, mine.client, recovered],
