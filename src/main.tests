@@ -10,6 +10,7 @@ import server/scenarios {
 }
 import server/two_worlds
 import ./relay { Manner, Relay }
+import ./scenes/policies { Policy, Proof, example_policy, five_proof_policy, three_people_policy }
 
 with scenarios, Relay = relay.Mailroom {}
 
@@ -76,32 +77,27 @@ test "no member of staff has a name that their account couldn't have" {
   expect_refused_staff(each("ADMIN_TOKENS", "DESK_TOKENS"), name)
 }
 
-const policy = """
-  \{"strength_needed":100,"wait_seconds":86400,"max_failures":3,"lockout_seconds":3600,"proofs":[
-    \{"name":"code","method":"backup_code","strength":60,"devices":["sheet"]},
-    \{"name":"call","method":"desk","strength":50,"devices":["phone"]},
-    \{"name":"video","method":"colleague","strength":50,"devices":["phone"]},
-    \{"name":"vouch","method":"colleague","strength":40,"devices":[]},
-    \{"name":"visit","method":"desk","strength":45,"devices":["badge"]}]}
-  """
+fn put_policy(policy: Policy) -> Reply { root().put("/policy", json.encode(policy)) }
+fn set_policy(policy: Policy) { expect put_policy(policy).status() == 200 }
 
 test "a policy is kept, and one that makes no sense is refused" {
   with_server(() => {
     expect root().get("/policy").int_at("proofs.size") == 0
-    expect root().put("/policy", policy).status() == 200
-    for (good, bad) in [
-      (`"video"`, `"call"`),
-      (`["sheet"]`, `[]`),
-      (`["badge"]`, `["Phone"]`),
-      (`["badge"]`, `["a","b","c","d","e","f","g","h","i"]`),
-      (`"desk"`, `"backup_code"`),
-      (`"strength":60`, `"strength":0`),
-      (`"strength_needed":100`, `"strength_needed":0`),
-      (`"strength_needed":100`, `"strength_needed":196`),  // The phone counts only once.
-      (`"wait_seconds":86400`, `"wait_seconds":0`),
-      (`,"devices":[]`, ""),
+    good = five_proof_policy
+    set_policy(good)
+    for bad in [
+      good.with_proof("video", it => it.name = "call"),
+      good.with_proof("code", it => it.devices = []),
+      good.with_proof("visit", it => it.devices = ["Phone"]),
+      good.with_proof("visit", it => it.devices = ["a", "b", "c", "d", "e", "f", "g", "h", "i"]),
+      good.with_proof("call", it => it.method = "backup_code"),
+      good.with_proof("code", it => it.strength = 0),
+      good.with_proof("vouch", it => it.devices = none),
+      good.needing(0),
+      good.needing(196),  // The phone counts only once.
+      good.with_wait(0),
     ] {
-      expect root().put("/policy", policy.replace(good, bad)).status() == 400
+      expect put_policy(bad).status() == 400
     }
 
     kill_and_restart()
@@ -145,7 +141,7 @@ test "colleagues are other people who have accounts" {
 data Office { ann: TestClient, bo: TestClient, cy: TestClient }
 
 fn open_office() -> Office {
-  expect root().put("/policy", policy).status() == 200
+  set_policy(five_proof_policy)
   office = Office { ann: hire("ann"), bo: hire("bo"), cy: hire("cy") }
   expect set_colleagues("ann", ["bo", "cy"]).status() == 200
   office
@@ -350,10 +346,7 @@ test "one person gives one proof, even if they also work at the desk" {
 test "a colleague who is named twice is counted on for only one proof" {
   in_office(_ => {
     expect set_colleagues("ann", ["bo", "bo"]).status() == 200
-    expect root()
-        .put("/policy", policy.replace(`"strength_needed":100`, `"strength_needed":90`))
-        .status()
-      == 200
+    set_policy(five_proof_policy.needing(90))
     mine = start_recovery()
     _ = mine.report_lost(["badge"])
 
@@ -526,7 +519,7 @@ test "starting over doesn't shorten a wait, even under a new policy or an earlie
   in_office(office => {
     sheet = print_codes()
     ready_at = waiting_with(office, sheet[0]).view().text_at("ready_at")
-    expect root().put("/policy", policy.replace("86400", "60")).status() == 200
+    set_policy(five_proof_policy.with_wait(60))
     move_clock(-1h)
     expect waiting_with(office, sheet[1]).view().text_at("ready_at") == ready_at
   })
@@ -621,8 +614,8 @@ test "a colleague's word ends with the permission that it was given under" {
     _ = match withdrawal {
       :colleague_dropped => set_colleagues("ann", ["cy"])
       :colleagues_token_revoked => revoke_token("bo")
-      :proof_removed => root().put("/policy", policy.replace(`"vouch"`, `"letter"`))
-      :proof_weakened => root().put("/policy", policy.replace(`"strength":40`, `"strength":39`))
+      :proof_removed => put_policy(five_proof_policy.with_proof("vouch", it => it.name = "letter"))
+      :proof_weakened => put_policy(five_proof_policy.with_proof("vouch", it => it.strength = 39))
     }
 
     expect mine.status() == "gathering" and mine.view().int_at("strength") == 60
@@ -632,11 +625,11 @@ test "a colleague's word ends with the permission that it was given under" {
 test "a recovery that's under way follows a change in the strength needed" {
   in_office(office => {
     mine = waiting_recovery(office)
-    _ = root().put("/policy", policy.replace(`"strength_needed":100`, `"strength_needed":101`))
+    set_policy(five_proof_policy.needing(101))
     expect mine.status() == "gathering" and mine.view().text_at("next.name") == "call"
 
     move_clock(2h)
-    _ = root().put("/policy", policy)
+    set_policy(five_proof_policy)
     expect mine.view().is_time_near("ready_at", 24h)
   })
 }
@@ -777,18 +770,10 @@ test "someone who has left can't recover their account, and their word no longer
   })
 }
 
-const readme_policy = """
-  \{"strength_needed":100,"wait_seconds":2,"proofs":[
-    \{"name":"code","method":"backup_code","strength":60,"devices":["code-sheet"]},
-    \{"name":"call","method":"desk","strength":50,"devices":["phone"]},
-    \{"name":"video","method":"colleague","strength":50,"devices":["phone"]},
-    \{"name":"visit","method":"desk","strength":40,"devices":[]}]}
-  """
-
 // The office under the policy in README.md. The scene is given one of Ann's codes.
 fn in_readme_office(scene: fn(Str)) {
   in_office(_ => {
-    expect root().put("/policy", readme_policy).status() == 200
+    set_policy(example_policy)
     scene(print_codes()[0])
   })
 }
@@ -848,8 +833,7 @@ test "a skipped proof isn't requested again once it's lost" {
 
 test "a denied proof is requested again only after its lockout" {
   in_readme_office(code => {
-    strict = readme_policy.replace(`"proofs"`, `"max_failures":2,"lockout_seconds":2,"proofs"`)
-    expect root().put("/policy", strict).status() == 200
+    set_policy(Policy { ..example_policy, max_failures: 2, lockout_seconds: 2 })
     mine = start_recovery(lost: ["phone"])
     expect mine.give_code(code).status() == 200
     for _ in 0..2 {
@@ -878,15 +862,11 @@ test "a skipped proof is still requested after a restart, and isn't skipped in a
   })
 }
 
-fn policy_needing_90() -> Text {
-  readme_policy.replace(`"strength_needed":100`, `"strength_needed":90`)
-}
-
 // Ann has a sheet of codes, and Bo is her only colleague.
 data SmallOffice { ann: TestClient, bo: TestClient, sheet: List<Text> }
 
 fn open_small_office() -> SmallOffice {
-  expect root().put("/policy", policy_needing_90()).status() == 200
+  set_policy(example_policy.needing(90))
   office = SmallOffice { ann: hire("ann"), bo: hire("bo"), sheet: print_codes() }
   expect set_colleagues("ann", ["bo"]).status() == 200
   office
@@ -933,16 +913,9 @@ test "a desk proof that nobody is left to give isn't set up, until there's anoth
   })
 }
 
-const three_people_policy = """
-  \{"strength_needed":3,"wait_seconds":2,"proofs":[
-    \{"name":"d1","method":"desk","strength":1,"devices":[]},
-    \{"name":"d2","method":"desk","strength":1,"devices":[]},
-    \{"name":"c1","method":"colleague","strength":1,"devices":[]}]}
-  """
-
 test "a colleague who is also a clerk is counted on for only one proof" {
   in_small_office(["bo"], _ => {
-    expect root().put("/policy", three_people_policy).status() == 200
+    set_policy(three_people_policy)
     mine = start_recovery()
     for i in 0..3 {
       expect mine.view().text_at("proofs.{i}.status") == "available"
@@ -971,6 +944,14 @@ test "a clerk who has used up a day's confirmations can still deny, and shuts no
   })
 }
 
+// The example policy, with this name for its code proof, and `paper` for the sheet.
+fn with_sheet_renamed(proof_name: Str) -> Policy {
+  example_policy.needing(90).with_proof("code", it => {
+    it.name = proof_name
+    it.devices = ["paper"]
+  })
+}
+
 type PolicyChange = device_renamed | proof_removed_and_restored
 
 // Ann reports her sheet lost, and then the policy comes to call it `paper`. Returns the code
@@ -980,12 +961,9 @@ fn lose_sheet_then(office: SmallOffice, change: PolicyChange) -> Text {
   expect refusal(start_recovery().give_code(office.sheet[0])) == "409 lost"
 
   name = if change is :device_renamed { "code" } else { "backup" }
-  if change is :proof_removed_and_restored {
-    expect root().put("/policy", three_people_policy).status() == 200
-  }
+  if change is :proof_removed_and_restored { set_policy(three_people_policy) }
 
-  renamed = policy_needing_90().replace("code-sheet", "paper").replace(`"code"`, "\"{name}\"")
-  expect root().put("/policy", renamed).status() == 200
+  set_policy(with_sheet_renamed(name))
   start([])
   name
 }
@@ -1025,7 +1003,7 @@ test "a stranger's report of a lost sheet leaves no work for the policy that ren
   in_small_office([], _ => {
     mine = start_recovery(lost: ["code-sheet"])
     rows = scenarios.stored_rows("accounts")
-    expect root().put("/policy", policy_needing_90().replace("code-sheet", "paper")).status() == 200
+    set_policy(with_sheet_renamed("code"))
     expect scenarios.stored_rows("accounts") == rows
     expect mine.view().text_at("proofs.0.status") == "lost"
   })
@@ -1053,7 +1031,7 @@ fn set_contacts(contacts: [Str], account: Str = "ann", by: TestClient = root()) 
 // The small office with the policy in README.md, and A and B as Ann's contacts.
 fn in_mail_office(scene: fn(SmallOffice)) {
   in_small_office(["dee"], office => {
-    expect root().put("/policy", readme_policy).status() == 200
+    set_policy(example_policy)
     expect set_contacts([a, b]).status() == 200
     scene(office)
   })
@@ -1148,12 +1126,8 @@ fn set_relay(response: scenarios.PeerResponse) {
   scenarios.set_peer("smtp", response, optional: true)
 }
 
-fn set_wait(seconds: Int) {
-  expect root()
-      .put("/policy", readme_policy.replace(`"wait_seconds":2`, "\"wait_seconds\":{seconds}"))
-      .status()
-    == 200
-}
+// Sets the example policy, with this wait.
+fn set_wait(seconds: Int) { set_policy(example_policy.with_wait(seconds)) }
 
 test "until a notice is sent, a recovery takes no proofs, gives no token, and isn't kept longer" {
   in_mail_office(office => {
@@ -1182,12 +1156,12 @@ test "a recovery that's notifying is called off or canceled as a waiting one is"
     expect mine.status() == "gathering" and office.notices() == ""
 
     expect mine.vouch(office.bo, "video").status() == 204
-    expect root().put("/policy", policy_needing_90()).status() == 200
+    set_policy(example_policy.needing(90))
     expect mine.status() == "notifying"
-    expect root().put("/policy", readme_policy).status() == 200
+    set_policy(example_policy)
     expect mine.status() == "gathering"
 
-    expect root().put("/policy", policy_needing_90()).status() == 200
+    set_policy(example_policy.needing(90))
     expect mine.cancel_as_owner(office.ann).status() == 204 and set_contacts([]).status() == 200
     expect refusal(mine.finish()) == "409 ended"
   })
@@ -1200,7 +1174,7 @@ test "a lower policy leaves only an account with contacts notifying, and it's li
     expect partial.desk_check(clerk("dee"), "visit").status() == 204
     expect anns.give_code(office.sheet[0]).status() == 200
     expect bos.give_code(print_codes("bo")[0]).status() == 200
-    expect root().put("/policy", readme_policy.replace(":100", ":60")).status() == 200
+    set_policy(example_policy.needing(60))
     expect anns.status() == "notifying" and bos.status() == "waiting"
 
     all = root().get("/recoveries")
@@ -1383,8 +1357,8 @@ test "a notice that's accepted just after it was dropped doesn't begin the next 
     mine = proven(office.sheet[0])
     wait(5s)
     if is_called_off {
-      expect root().put("/policy", readme_policy.replace(":100", ":101")).status() == 200
-      expect root().put("/policy", readme_policy).status() == 200
+      set_policy(example_policy.needing(101))
+      set_policy(example_policy)
     } else {
       expect set_contacts([c]).status() == 200 and set_contacts([a]).status() == 200
     }
@@ -1949,7 +1923,7 @@ test "a new sheet leaves a lockout, a wait that didn't need the code, and what i
     expect anns.desk_check(clerk("dee"), "visit").status() == 204
     expect anns.vouch(office.bo, "video").status() == 204
     expect anns.give_code(office.sheet[0]).int_at("strength") == 150
-    expect root().put("/policy", policy_needing_90()).status() == 200
+    set_policy(example_policy.needing(90))
     for _ in 0..5 { expect start_recovery().give_code("wrong").status() == 422 }
     (ready_at, bos_view) = (anns.ready_at(), bos.view().body)
 
@@ -2169,7 +2143,7 @@ test "whatever happens while notices are on their way, no wait ends before one t
           has_b
         })).status() == 200
         :call_off => {
-          expect root().put("/policy", readme_policy.replace(":100", ":101")).status() == 200
+          set_policy(example_policy.needing(101))
           set_wait(seconds)
         }
         :set_clock_back => move_clock(-1h)
@@ -2234,9 +2208,7 @@ test "a notice's time is kept if its contact is removed, or its wait called off,
     mine = proven(office.sheet[0])
     wait(1s)
     Relay.set(a, Manner {})
-    if is_called_off {
-      expect root().put("/policy", readme_policy.replace(":100", ":101")).status() == 200
-    }
+    if is_called_off { set_policy(example_policy.needing(101)) }
 
     set_wait(2)
     if not is_called_off { expect set_contacts([]).status() == 200 }
@@ -2445,20 +2417,18 @@ test "a claimant can't tell what the codes are, how many are left, or who may vo
 
 // The access test puts a proof of its own in place of these, and a policy is refused unless that
 // one is enough. So `strength_needed` has to be low.
-const any_two_proofs = """
-  \{"strength_needed":2,"wait_seconds":1,"max_failures":3,"lockout_seconds":3600,"proofs":[
-    \{"name":"code","method":"backup_code","strength":1,"devices":["sheet"]},
-    \{"name":"call","method":"desk","strength":1,"devices":["phone"]},
-    \{"name":"video","method":"colleague","strength":1,"devices":["phone"]},
-    \{"name":"vouch","method":"colleague","strength":1,"devices":[]},
-    \{"name":"visit","method":"desk","strength":1,"devices":["badge"]}]}
-  """
+const any_two_proofs = Policy {
+  ..five_proof_policy,
+  strength_needed: 2,
+  wait_seconds: 1,
+  proofs: five_proof_policy.proofs.map(proof => Proof { ..proof, strength: 1 }),
+}
 
 // For the next two tests, which find each route by themselves. It goes through each step, so that
 // they have a working request to copy. Those that only work once come last, or the others couldn't
 // try them first.
 fn set_up_customer(name: Str) -> Customer {
-  _ = root().put("/policy", any_two_proofs)
+  _ = put_policy(any_two_proofs)
   friend = "{name}-friend"
   (owner, _) = (hire(name), hire(friend))
   _ = set_colleagues(friend, [copy name])
