@@ -22,14 +22,23 @@ fn desk_setting(clerks: [Str]) -> Text {
   "DESK_TOKENS={clerks.map(name => "{name}:{desk_token(name)}").join(",")}"
 }
 
-// The staff are the administrator `root`, and these clerks.
-fn with_clerks(clerks: [Str], scene: fn()) {
-  var settings = mail_settings() + ["ADMIN_TOKENS=root:{admin_token}"]
-  if not clerks.is_empty() { settings.push(desk_setting(clerks)) }
-  scenarios.run(main, settings: settings.map(it => it[..]), scene)
-}
+// The library's relay is steered by `set_relay` and read by `mail_to`. The scripted one is that of
+// relay.tests, and is reached through `Relay`.
+type RelayKind = library | scripted
 
-fn with_server(scene: fn()) { with_clerks(["dee", "eve", "ann", "bo"], scene) }
+const usual_clerks: List<Str> = ["dee", "eve"]
+
+// The staff are the administrator `root`, and these clerks.
+fn with_server(clerks: [Str] = usual_clerks, relay_kind: RelayKind = :library, scene: fn()) {
+  var settings = mail_settings(relay_kind) + ["ADMIN_TOKENS=root:{admin_token}"]
+  if not clerks.is_empty() { settings.push(desk_setting(clerks)) }
+  scenarios.run(
+    main,
+    settings: settings.map(it => it[..]),
+    beside: () => if relay_kind is :scripted { relay.serve() },
+    scene,
+  )
+}
 
 fn kill_and_restart() {
   kill()
@@ -137,17 +146,31 @@ test "colleagues are other people who have accounts" {
   })
 }
 
-// Sets the policy, and makes Ann's account, for which Bo and Cy may vouch.
-data Office { ann: TestClient, bo: TestClient, cy: TestClient }
+// Three employees, of whom Bo and Cy may vouch for Ann. `sheet` has Ann's codes.
+data Office { ann: TestClient, bo: TestClient, cy: TestClient, sheet: List<Text> }
 
-fn open_office() -> Office {
-  set_policy(five_proof_policy)
-  office = Office { ann: hire("ann"), bo: hire("bo"), cy: hire("cy") }
+fn open_office(policy: Policy, has_codes: Bool = true) -> Office {
+  set_policy(policy)
+  (ann, bo, cy) = (hire("ann"), hire("bo"), hire("cy"))
   expect set_colleagues("ann", ["bo", "cy"]).status() == 200
-  office
+  Office { ann, bo, cy, sheet: if has_codes { print_codes() } else { [] } }
 }
 
-fn in_office(scene: fn(Office)) { with_server(() => scene(open_office())) }
+// Runs a scene on a new server. `has_codes` and `contacts` are Ann's.
+fn in_office(
+  policy: Policy = example_policy.with_wait(3600),
+  clerks: [Str] = usual_clerks,
+  has_codes: Bool = true,
+  contacts: [Str] = [],
+  relay_kind: RelayKind = :library,
+  scene: fn(Office),
+) {
+  with_server(clerks, relay_kind, () => {
+    office = open_office(policy, has_codes)
+    if not contacts.is_empty() { expect set_contacts(contacts).status() == 200 }
+    scene(office)
+  })
+}
 
 // Whoever holds a recovery's token.
 data Claimant { id: Text, account: Text, client: TestClient }
@@ -177,7 +200,7 @@ fn Claimant.skip(self, proof: Str) -> Reply {
 }
 
 test "a claimant is asked for an available proof, and for another if they skip it" {
-  in_office(_ => {
+  in_office(policy: five_proof_policy, has_codes: false, _ => {
     expect ask_to_recover("zed").status() == 404
     mine = start_recovery()
     expect mine.view().text_at("proofs.0.status") == "not_set_up"
@@ -192,7 +215,7 @@ test "a claimant is asked for an available proof, and for another if they skip i
 }
 
 test "a claimant's token opens nothing else, and ends after a week" {
-  in_office(office => {
+  in_office(policy: five_proof_policy, office => {
     mine = start_recovery()
     for path in ["/me", "/policy", "/accounts/ann"] { expect mine.client.get(path).status() == 403 }
     expect office.ann.get("/recovery").status() == 403
@@ -206,14 +229,14 @@ test "a claimant's token opens nothing else, and ends after a week" {
 }
 
 test "one address can start 60 recoveries an hour" {
-  in_office(_ => {
+  in_office(policy: five_proof_policy, _ => {
     for _ in 0..60 { _ = start_recovery() }
     expect ask_to_recover().status() == 429
   })
 }
 
 test "a stranger can't use up the store by skipping under one new idempotency key after another" {
-  in_office(_ => {
+  in_office(policy: five_proof_policy, _ => {
     stranger = start_recovery()
     rows = scenarios.stored_rows().size
     for i in 0..20 {
@@ -239,7 +262,7 @@ fn Claimant.give_code(self, code: Str, proof: Str = "code") -> Reply {
 }
 
 test "a backup code works once, however it's typed, and is never stored or logged" {
-  in_office(office => {
+  in_office(policy: five_proof_policy, office => {
     since = checkpoint()
     sheet = print_codes()
     (first, second) = (start_recovery(), start_recovery())
@@ -259,7 +282,7 @@ test "a backup code works once, however it's typed, and is never stored or logge
 }
 
 test "a code doesn't work for another account, for another proof, or after a new sheet" {
-  in_office(_ => {
+  in_office(policy: five_proof_policy, _ => {
     (replaced, sheet, bos) = (print_codes(), print_codes(), print_codes("bo"))
     mine = start_recovery()
     expect mine.give_code(replaced[0]).status() == 422 and mine.give_code(bos[0]).status() == 422
@@ -268,15 +291,15 @@ test "a code doesn't work for another account, for another proof, or after a new
 }
 
 test "each code on a sheet works, and then the proof isn't requested" {
-  in_office(_ => {
-    for code in print_codes() { expect start_recovery().give_code(code).status() == 200 }
+  in_office(policy: five_proof_policy, office => {
+    for code in office.sheet { expect start_recovery().give_code(code).status() == 200 }
     expect start_recovery().view().text_at("next.name") == "call"
   })
 }
 
 test "whatever fails, a code that three claimants send at once is spent on at most one" {
-  in_office(office => {
-    code = print_codes()[0]
+  in_office(policy: five_proof_policy, office => {
+    code = office.sheet[0]
     claimants = [start_recovery(), start_recovery(), start_recovery()]
     replies = simulate(() => tasks.map_index(3, i => claimants[i].give_code(code)))
     for i, reply in replies {
@@ -303,7 +326,7 @@ fn Claimant.desk_check(self, staff: TestClient, proof: Str, confirmed: Bool = tr
 }
 
 test "two proofs on one phone count once" {
-  in_office(office => {
+  in_office(policy: five_proof_policy, has_codes: false, office => {
     mine = start_recovery()
     expect mine.desk_check(clerk("dee"), "call").status() == 204
     expect mine.view().text_at("next.name") == "visit"
@@ -315,7 +338,7 @@ test "two proofs on one phone count once" {
 }
 
 test "only the right people can testify, and only about the account that they name" {
-  in_office(office => {
+  in_office(policy: five_proof_policy, clerks: ["dee", "ann"], office => {
     mine = start_recovery()
     expect mine.vouch(hire("zed"), "vouch").status() == 404
     expect mine.vouch(office.ann, "vouch").status() == 404
@@ -332,7 +355,7 @@ test "only the right people can testify, and only about the account that they na
 }
 
 test "one person gives one proof, even if they also work at the desk" {
-  in_office(office => {
+  in_office(policy: five_proof_policy, clerks: ["dee", "bo"], office => {
     _ = set_colleagues("ann", ["bo"])
     mine = start_recovery()
     expect mine.vouch(office.bo, "video").status() == 204
@@ -344,7 +367,7 @@ test "one person gives one proof, even if they also work at the desk" {
 }
 
 test "a colleague who is named twice is counted on for only one proof" {
-  in_office(_ => {
+  in_office(policy: five_proof_policy, has_codes: false, _ => {
     expect set_colleagues("ann", ["bo", "bo"]).status() == 200
     set_policy(five_proof_policy.needing(90))
     mine = start_recovery()
@@ -356,7 +379,7 @@ test "a colleague who is named twice is counted on for only one proof" {
 }
 
 test "a colleague can't pile up recoveries until their own token can't be revoked" {
-  in_office(office => {
+  in_office(policy: five_proof_policy, office => {
     statuses = List.filled_by(40, _ => start_recovery().vouch(office.bo, "vouch").status())
     expect statuses == List.filled(30, 204) + List.filled(10, 429)
 
@@ -370,7 +393,7 @@ test "a colleague can't pile up recoveries until their own token can't be revoke
 test "every kind of witness can confirm a busy day's worth of claimants, and no more" {
   set_time_limit(5m)
   (name, a_day) = each(("bo", 30), ("dee", 300), ("root", 300))
-  in_office(office => {
+  in_office(policy: five_proof_policy, office => {
     (witness, route, proof) = match name {
       "bo" => (office.bo, "vouch", "vouch")
       "dee" => (clerk("dee"), "desk-check", "visit")
@@ -392,7 +415,7 @@ test "every kind of witness can confirm a busy day's worth of claimants, and no 
 }
 
 test "a denial adds nothing, and another proof is requested" {
-  in_office(office => {
+  in_office(policy: five_proof_policy, has_codes: false, office => {
     mine = start_recovery()
     expect mine.skip("call").text_at("next.name") == "video"
     expect mine.vouch(office.bo, "video", confirmed: false).status() == 204
@@ -413,8 +436,7 @@ fn skipped_in(view: Reply) -> Text {
 }
 
 test "a proof is marked as skipped by a skip or a denial, whatever its status" {
-  in_office(office => {
-    _ = print_codes()
+  in_office(policy: five_proof_policy, office => {
     mine = start_recovery()
     expect mine.give_code("wrong").status() == 422 and skipped_in(mine.view()) == ""
     expect skipped_in(mine.skip("call")) == "call"
@@ -430,8 +452,7 @@ test "a proof is marked as skipped by a skip or a denial, whatever its status" {
 }
 
 test "starting over or restarting the server doesn't reset failed attempts or a lockout" {
-  in_office(_ => {
-    sheet = print_codes()
+  in_office(policy: five_proof_policy, office => {
     for _ in 0..3 { expect start_recovery().give_code("wrong").status() == 422 }
     kill_and_restart()
 
@@ -440,20 +461,19 @@ test "starting over or restarting the server doesn't reset failed attempts or a 
     expect mine.view().is_time_near("proofs.0.locked_until", 1h)
     expect mine.view().text_at("next.name") == "call"
     move_clock(59m)
-    expect refusal(mine.give_code(sheet[0])) == "423 locked"
+    expect refusal(mine.give_code(office.sheet[0])) == "423 locked"
 
     // After a lockout there's one try, and not three more.
     move_clock(1m)
     expect mine.give_code("wrong").status() == 422
-    expect refusal(mine.give_code(sheet[0])) == "423 locked"
+    expect refusal(mine.give_code(office.sheet[0])) == "423 locked"
     move_clock(1h)
-    expect mine.give_code(sheet[0]).int_at("proofs.0.failures") == 4
+    expect mine.give_code(office.sheet[0]).int_at("proofs.0.failures") == 4
   })
 }
 
 test "guesses that are sent at once get no more tries" {
-  in_office(_ => {
-    _ = print_codes()
+  in_office(policy: five_proof_policy, _ => {
     claimants = List.filled_by(5, _ => start_recovery())
     statuses =
       simulate(only: [], () => tasks.map_index(5, i => claimants[i].give_code("wrong").status()))
@@ -462,8 +482,7 @@ test "guesses that are sent at once get no more tries" {
 }
 
 test "whatever fails, a guess that's answered as wrong has been counted" {
-  in_office(_ => {
-    _ = print_codes()
+  in_office(policy: five_proof_policy, _ => {
     mine = start_recovery()
     replies = simulate(() => tasks.map_index(2, _ => mine.give_code("wrong")))
     answered = replies.count(reply => reply.end is :status(422))
@@ -472,7 +491,7 @@ test "whatever fails, a guess that's answered as wrong has been counted" {
 }
 
 test "denials lock every proof by a colleague, and no others" {
-  in_office(office => {
+  in_office(policy: five_proof_policy, office => {
     for _ in 0..3 {
       expect start_recovery().vouch(office.bo, "video", confirmed: false).status() == 204
     }
@@ -498,7 +517,7 @@ fn waiting_with(office: Office, code: Str) -> Claimant {
 fn Claimant.status(self) -> Text { @view().text_at("status") }
 
 test "the wait begins when there's enough evidence, and then nothing more is requested" {
-  in_office(office => {
+  in_office(policy: five_proof_policy, office => {
     mine = start_recovery()
     move_clock(167h)
     _ = mine.give_code(print_codes()[0])
@@ -516,17 +535,16 @@ test "the wait begins when there's enough evidence, and then nothing more is req
 }
 
 test "starting over doesn't shorten a wait, even under a new policy or an earlier clock" {
-  in_office(office => {
-    sheet = print_codes()
-    ready_at = waiting_with(office, sheet[0]).view().text_at("ready_at")
+  in_office(policy: five_proof_policy, office => {
+    ready_at = waiting_with(office, office.sheet[0]).view().text_at("ready_at")
     set_policy(five_proof_policy.with_wait(60))
     move_clock(-1h)
-    expect waiting_with(office, sheet[1]).view().text_at("ready_at") == ready_at
+    expect waiting_with(office, office.sheet[1]).view().text_at("ready_at") == ready_at
   })
 }
 
 test "the owner sees the most urgent recovery first, and who vouched for it" {
-  in_office(office => {
+  in_office(policy: five_proof_policy, office => {
     (bare, partial) = (start_recovery(), start_recovery())
     _ = partial.desk_check(clerk("dee"), "visit")
     urgent = waiting_recovery(office)
@@ -552,7 +570,7 @@ fn Claimant.cancel_as_owner(self, owner: TestClient) -> Reply {
 fn Claimant.cancel_as_admin(self) -> Reply { root().post("/recoveries/{@id}/cancel", "") }
 
 test "only the owner or an administrator can cancel, and that's final" {
-  in_office(office => {
+  in_office(policy: five_proof_policy, office => {
     (urgent, bare) = (waiting_recovery(office), start_recovery())
     expect urgent.cancel_as_owner(office.bo).status() == 404 and urgent.status() == "waiting"
     expect urgent.cancel_as_owner(office.ann).status() == 204
@@ -567,7 +585,7 @@ test "only the owner or an administrator can cancel, and that's final" {
 }
 
 test "a phone that one claimant reports lost is no good to another, until it's found" {
-  in_office(office => {
+  in_office(policy: five_proof_policy, has_codes: false, office => {
     expect refusal(ask_to_recover(lost: ["iphone"])) == "400 unknown_device"
     expect ask_to_recover(lost: ["phone"]).status() == 201
 
@@ -586,7 +604,7 @@ test "a phone that one claimant reports lost is no good to another, until it's f
 
 test "a loss voids what has passed for good, and calls off a wait that rested on it" {
   reporter = each(Reporter.all)
-  in_office(office => {
+  in_office(policy: five_proof_policy, office => {
     thief = waiting_recovery(office)
     move_clock(23h)
     expect reporter.reports("sheet", office.ann).status() == 200
@@ -598,7 +616,7 @@ test "a loss voids what has passed for good, and calls off a wait that rested on
 }
 
 test "a loss that the evidence doesn't rest on leaves the wait alone" {
-  in_office(office => {
+  in_office(policy: five_proof_policy, office => {
     mine = waiting_recovery(office)
     move_clock(23h)
     expect mine.report_lost(["phone"]).is_time_near("ready_at", 1h)
@@ -609,7 +627,7 @@ type Withdrawal = colleague_dropped | colleagues_token_revoked | proof_removed |
 
 test "a colleague's word ends with the permission that it was given under" {
   withdrawal = each(Withdrawal.all)
-  in_office(office => {
+  in_office(policy: five_proof_policy, office => {
     mine = waiting_recovery(office)
     _ = match withdrawal {
       :colleague_dropped => set_colleagues("ann", ["cy"])
@@ -623,7 +641,7 @@ test "a colleague's word ends with the permission that it was given under" {
 }
 
 test "a recovery that's under way follows a change in the strength needed" {
-  in_office(office => {
+  in_office(policy: five_proof_policy, office => {
     mine = waiting_recovery(office)
     set_policy(five_proof_policy.needing(101))
     expect mine.status() == "gathering" and mine.view().text_at("next.name") == "call"
@@ -641,8 +659,7 @@ fn signs_in(reply: Reply) -> Bool {
 }
 
 test "a new token comes only after the wait, and replaces the old one" {
-  in_office(office => {
-    _ = print_codes()
+  in_office(policy: five_proof_policy, office => {
     early = start_recovery()
     _ = early.give_code("wrong")
     mine = waiting_recovery(office)
@@ -662,9 +679,8 @@ test "a new token comes only after the wait, and replaces the old one" {
 }
 
 test "a recovery cancels its rivals, and voids what the old token vouched for" {
-  in_office(office => {
-    sheet = print_codes()
-    (mine, rival) = (waiting_with(office, sheet[0]), waiting_with(office, sheet[1]))
+  in_office(policy: five_proof_policy, office => {
+    (mine, rival) = (waiting_with(office, office.sheet[0]), waiting_with(office, office.sheet[1]))
     _ = set_colleagues("bo", ["ann"])
     bos = start_recovery("bo")
     expect bos.vouch(office.ann, "vouch").status() == 204
@@ -678,7 +694,7 @@ test "a recovery cancels its rivals, and voids what the old token vouched for" {
 
 test "finishing again replaces the token, but not after ten minutes or a revocation" {
   is_revoked = each(true, false)
-  in_office(office => {
+  in_office(policy: five_proof_policy, office => {
     mine = waiting_recovery(office)
     move_clock(24h)
     first = mine.finish()
@@ -692,7 +708,7 @@ test "finishing again replaces the token, but not after ten minutes or a revocat
 }
 
 test "whatever fails, a claimant who tries to finish again gets a token" {
-  in_office(office => {
+  in_office(policy: five_proof_policy, office => {
     mine = waiting_recovery(office)
     move_clock(24h)
     first = simulate(() => mine.finish())
@@ -709,7 +725,7 @@ test "whatever fails, a claimant who tries to finish again gets a token" {
 
 test "when the owner objects just as the claimant finishes, only one of them succeeds" {
   reports_loss = each(true, false)
-  in_office(office => {
+  in_office(policy: five_proof_policy, office => {
     thief = waiting_recovery(office)
     move_clock(24h)
     statuses = simulate(only: [], () => tasks.map_index(2, i => {
@@ -730,8 +746,7 @@ type ClaimantStep = skip | lose | take_back | guess | finish
 
 test "nothing that a claimant sends adds a row to the store" {
   step = each(ClaimantStep.all)
-  in_office(office => {
-    _ = print_codes()
+  in_office(policy: five_proof_policy, office => {
     mine = if step is :finish { waiting_recovery(office) } else { start_recovery() }
     move_clock(24h)
     keyed = Claimant { ..mine, client: mine.client.with_header("idempotency-key", "new") }
@@ -752,7 +767,7 @@ test "nothing that a claimant sends adds a row to the store" {
 }
 
 test "someone who has left can't recover their account, and their word no longer counts" {
-  in_office(office => {
+  in_office(policy: five_proof_policy, office => {
     mine = waiting_recovery(office)
     expect close_account("bo").status() == 204
     expect office.bo.get("/me").status() == 401 and mine.status() == "gathering"
@@ -770,31 +785,23 @@ test "someone who has left can't recover their account, and their word no longer
   })
 }
 
-// The office under the policy in README.md. The scene is given one of Ann's codes.
-fn in_readme_office(scene: fn(Str)) {
-  in_office(_ => {
-    set_policy(example_policy)
-    scene(print_codes()[0])
-  })
-}
-
 test "a skipped proof is requested again if there's no way in without it" {
-  in_readme_office(code => {
+  in_office(policy: example_policy, office => {
     mine = start_recovery(lost: ["phone"])
     asked = mine.skip("code")
     expect asked.text_at("next.name") == "code"
     expect asked.text_at("proofs.0.status") == "available" and skipped_in(asked) == "code"
 
-    given = mine.give_code(code)
+    given = mine.give_code(office.sheet[0])
     expect given.text_at("next.name") == "visit"
     expect given.text_at("proofs.0.status") == "passed" and skipped_in(given) == "code"
   })
 }
 
 test "a denied proof is requested again if there's no way in without it" {
-  in_readme_office(code => {
+  in_office(policy: example_policy, office => {
     mine = start_recovery(lost: ["phone"])
-    expect mine.give_code(code).status() == 200
+    expect mine.give_code(office.sheet[0]).status() == 200
     expect mine.desk_check(clerk("dee"), "visit", confirmed: false).status() == 204
     asked = mine.view()
     expect asked.text_at("next.name") == "visit" and skipped_in(asked) == "visit"
@@ -808,9 +815,9 @@ test "a denied proof is requested again if there's no way in without it" {
 }
 
 test "the best proof is requested again once every way in is skipped, and skipping it does nothing" {
-  in_readme_office(code => {
+  in_office(policy: example_policy, office => {
     mine = start_recovery()
-    expect mine.give_code(code).text_at("next.name") == "call"
+    expect mine.give_code(office.sheet[0]).text_at("next.name") == "call"
     expect mine.skip("call").text_at("next.name") == "video"
     expect mine.skip("video").text_at("next.name") == "visit"
     asked = mine.skip("visit")
@@ -822,7 +829,7 @@ test "the best proof is requested again once every way in is skipped, and skippi
 }
 
 test "a skipped proof isn't requested again once it's lost" {
-  in_readme_office(_ => {
+  in_office(policy: example_policy, _ => {
     mine = start_recovery(lost: ["phone"])
     expect mine.skip("code").status() == 200
     view = mine.report_lost(["code-sheet"])
@@ -832,10 +839,10 @@ test "a skipped proof isn't requested again once it's lost" {
 }
 
 test "a denied proof is requested again only after its lockout" {
-  in_readme_office(code => {
+  in_office(policy: example_policy, office => {
     set_policy(Policy { ..example_policy, max_failures: 2, lockout_seconds: 2 })
     mine = start_recovery(lost: ["phone"])
-    expect mine.give_code(code).status() == 200
+    expect mine.give_code(office.sheet[0]).status() == 200
     for _ in 0..2 {
       expect mine.desk_check(clerk("dee"), "visit", confirmed: false).status() == 204
     }
@@ -851,7 +858,7 @@ test "a denied proof is requested again only after its lockout" {
 }
 
 test "a skipped proof is still requested after a restart, and isn't skipped in another recovery" {
-  in_readme_office(_ => {
+  in_office(policy: example_policy, _ => {
     mine = start_recovery(lost: ["phone"])
     expect mine.skip("code").status() == 200
     kill_and_restart()
@@ -862,24 +869,10 @@ test "a skipped proof is still requested after a restart, and isn't skipped in a
   })
 }
 
-// Ann has a sheet of codes, and Bo is her only colleague.
-data SmallOffice { ann: TestClient, bo: TestClient, sheet: List<Text> }
-
-fn open_small_office() -> SmallOffice {
-  set_policy(example_policy.needing(90))
-  office = SmallOffice { ann: hire("ann"), bo: hire("bo"), sheet: print_codes() }
-  expect set_colleagues("ann", ["bo"]).status() == 200
-  office
-}
-
-fn in_small_office(clerks: [Str], scene: fn(SmallOffice)) {
-  with_clerks(clerks, () => scene(open_small_office()))
-}
-
 test "the only person at the desk isn't spent on a proof that leads nowhere" {
   // Neither the owner nor a second listing of the administrator is another person to ask.
   clerks = each<List<Str>>([], ["ann"], ["root"])
-  in_small_office(clerks, office => {
+  in_office(policy: example_policy.needing(90), clerks: clerks, office => {
     mine = start_recovery(lost: ["code-sheet"])
     expect mine.view().text_at("next.name") == "video"
     expect mine.vouch(office.bo, "video").status() == 204
@@ -890,13 +883,13 @@ test "the only person at the desk isn't spent on a proof that leads nowhere" {
 }
 
 test "with a second person at the desk, a way in may take two desk proofs" {
-  in_small_office(["dee"], _ => {
+  in_office(policy: example_policy.needing(90), clerks: ["dee"], _ => {
     expect start_recovery(lost: ["code-sheet"]).view().text_at("next.name") == "call"
   })
 }
 
 test "a desk proof that nobody is left to give isn't set up, until there's another clerk" {
-  in_small_office([], _ => {
+  in_office(policy: example_policy.needing(90), clerks: [], _ => {
     mine = start_recovery(lost: ["code-sheet"])
     expect mine.desk_check(root(), "call").status() == 204
     stuck = mine.view()
@@ -914,8 +907,8 @@ test "a desk proof that nobody is left to give isn't set up, until there's anoth
 }
 
 test "a colleague who is also a clerk is counted on for only one proof" {
-  in_small_office(["bo"], _ => {
-    set_policy(three_people_policy)
+  in_office(policy: three_people_policy, clerks: ["bo"], _ => {
+    expect set_colleagues("ann", ["bo"]).status() == 200
     mine = start_recovery()
     for i in 0..3 {
       expect mine.view().text_at("proofs.{i}.status") == "available"
@@ -923,7 +916,6 @@ test "a colleague who is also a clerk is counted on for only one proof" {
 
     expect mine.view().json_at("next") == "null"
 
-    _ = hire("cy")
     expect set_colleagues("ann", ["bo", "cy"]).status() == 200
     expect mine.view().text_at("next.name") == "d1"
   })
@@ -931,7 +923,7 @@ test "a colleague who is also a clerk is counted on for only one proof" {
 
 test "a clerk who has used up a day's confirmations can still deny, and shuts nobody else out" {
   set_time_limit(5m)
-  in_small_office(["dee", "eve"], _ => {
+  in_office(policy: example_policy.needing(90), clerks: ["dee", "eve"], _ => {
     for _ in 0..300 {
       expect start_recovery().desk_check(clerk("dee"), "visit").status() == 204
       wait(2m)
@@ -956,7 +948,7 @@ type PolicyChange = device_renamed | proof_removed_and_restored
 
 // Ann reports her sheet lost, and then the policy comes to call it `paper`. Returns the code
 // proof's name in that policy.
-fn lose_sheet_then(office: SmallOffice, change: PolicyChange) -> Text {
+fn lose_sheet_then(office: Office, change: PolicyChange) -> Text {
   expect report_as_owner(office.ann, ["code-sheet"]).status() == 200
   expect refusal(start_recovery().give_code(office.sheet[0])) == "409 lost"
 
@@ -970,7 +962,7 @@ fn lose_sheet_then(office: SmallOffice, change: PolicyChange) -> Text {
 
 test "a lost sheet stays lost when the policy renames it, or removes its proof and restores it" {
   change = each(PolicyChange.all)
-  in_small_office([], office => {
+  in_office(policy: example_policy.needing(90), clerks: [], office => {
     bos = print_codes("bo")
     proof = lose_sheet_then(office, change)
     mine = start_recovery()
@@ -984,7 +976,7 @@ test "a lost sheet stays lost when the policy renames it, or removes its proof a
 
 test "a lost sheet that was renamed works again once it's found, and so does a new one" {
   (change, is_found) = (each(PolicyChange.all), each(true, false))
-  in_small_office([], office => {
+  in_office(policy: example_policy.needing(90), clerks: [], office => {
     proof = lose_sheet_then(office, change)
     mine = start_recovery()
     expect refusal(mine.give_code(office.sheet[0], proof)) == "409 lost"
@@ -1000,7 +992,7 @@ test "a lost sheet that was renamed works again once it's found, and so does a n
 }
 
 test "a stranger's report of a lost sheet leaves no work for the policy that renames it" {
-  in_small_office([], _ => {
+  in_office(policy: example_policy.needing(90), clerks: [], _ => {
     mine = start_recovery(lost: ["code-sheet"])
     rows = scenarios.stored_rows("accounts")
     set_policy(with_sheet_renamed("code"))
@@ -1013,12 +1005,13 @@ const a = "a@home.example"
 const b = "b@work.example"
 const c = "c@home.example"
 
-fn mail_settings() -> List<Text> {
-  [
-    "SMTP={scenarios.mail_relay_address("smtp")}",
-    "MAIL_FROM=recovery@work.example",
-    "PUBLIC_URL=https://recovery.work.example/",
-  ]
+fn mail_settings(relay_kind: RelayKind = :library) -> List<Text> {
+  address = match relay_kind {
+    :library => scenarios.mail_relay_address("smtp")
+    :scripted => Text(relay.address)
+  }
+
+  ["SMTP={address}", "MAIL_FROM=recovery@work.example", "PUBLIC_URL=https://recovery.work.example/"]
 }
 
 fn set_contacts(contacts: [Str], account: Str = "ann", by: TestClient = root()) -> Reply {
@@ -1028,17 +1021,8 @@ fn set_contacts(contacts: [Str], account: Str = "ann", by: TestClient = root()) 
   )
 }
 
-// The small office with the policy in README.md, and A and B as Ann's contacts.
-fn in_mail_office(scene: fn(SmallOffice)) {
-  in_small_office(["dee"], office => {
-    set_policy(example_policy)
-    expect set_contacts([a, b]).status() == 200
-    scene(office)
-  })
-}
-
 test "an administrator names up to three contacts, which the owner sees and a claimant doesn't" {
-  in_mail_office(office => {
+  in_office(policy: example_policy, contacts: [a, b], office => {
     expect office.bo.get("/me").json_at("contacts") == "[]"
     all = `["c@home.example","A@Home.example","b@work.example"]`
     expect set_contacts([c, "A@Home.example", b]).json_at("contacts") == all
@@ -1072,7 +1056,7 @@ test "an administrator names up to three contacts, which the owner sees and a cl
 }
 
 test "without a relay, contacts can be removed but not named" {
-  in_mail_office(office => {
+  in_office(policy: example_policy, contacts: [a, b], office => {
     start(["SMTP="])
     expect refusal(set_contacts([c])) == "409 no_mail"
     expect office.ann.get("/me").int_at("contacts.size") == 2
@@ -1110,7 +1094,7 @@ fn proven(code: Str) -> Claimant {
 
 // The notices of the first recovery in Ann's list, as in "a@home.example sent, b@work.example
 // pending". The administrator's list has to agree.
-fn SmallOffice.notices(self) -> Text {
+fn Office.notices(self) -> Text {
   list = @ann.get("/me/recoveries")
   at = "recoveries.0.notices"
   expect root().get("/recoveries").json_at(at) == list.json_at(at)
@@ -1130,7 +1114,7 @@ fn set_relay(response: scenarios.PeerResponse) {
 fn set_wait(seconds: Int) { set_policy(example_policy.with_wait(seconds)) }
 
 test "until a notice is sent, a recovery takes no proofs, gives no token, and isn't kept longer" {
-  in_mail_office(office => {
+  in_office(policy: example_policy, contacts: [a, b], office => {
     set_relay(:down)
     mine = proven(office.sheet[0])
     view = mine.view()
@@ -1149,7 +1133,7 @@ test "until a notice is sent, a recovery takes no proofs, gives no token, and is
 }
 
 test "a recovery that's notifying is called off or canceled as a waiting one is" {
-  in_mail_office(office => {
+  in_office(policy: example_policy, contacts: [a, b], office => {
     set_relay(:down)
     mine = proven(office.sheet[0])
     expect report_as_owner(office.ann, ["code-sheet"]).status() == 200
@@ -1168,7 +1152,7 @@ test "a recovery that's notifying is called off or canceled as a waiting one is"
 }
 
 test "a lower policy leaves only an account with contacts notifying, and it's listed in between" {
-  in_mail_office(office => {
+  in_office(policy: example_policy, contacts: [a, b], office => {
     set_relay(:down)
     (partial, anns, bos) = (start_recovery(), start_recovery(), start_recovery("bo"))
     expect partial.desk_check(clerk("dee"), "visit").status() == 204
@@ -1186,8 +1170,7 @@ test "a lower policy leaves only an account with contacts notifying, and it's li
 }
 
 test "removing the last contact begins a whole wait, and adding one doesn't move it" {
-  in_mail_office(office => {
-    set_wait(3600)
+  in_office(contacts: [a, b], office => {
     set_relay(:down)
     mine = proven(office.sheet[0])
     move_clock(5h)
@@ -1215,9 +1198,7 @@ fn mentions(email: OutgoingCall, address: Str) -> Bool {
     or email.text.replace(email.header("message-id"), "").contains(address)
 }
 
-fn SmallOffice.await_notices(self, notices: Str) {
-  expect becomes_true(1m, () => @notices() == notices)
-}
+fn Office.await_notices(self, notices: Str) { expect becomes_true(1m, () => @notices() == notices) }
 
 fn Claimant.ready_at(self) -> Moment {
   time.parse(@view().text_at("ready_at")) else panic("ready_at is a time")
@@ -1236,7 +1217,7 @@ fn secret_in(email: OutgoingCall) -> Text {
 }
 
 test "each contact gets their own notice once there's enough evidence, and then the wait begins" {
-  in_mail_office(office => {
+  in_office(policy: example_policy, contacts: [a, b], office => {
     since = checkpoint()
     mine = start_recovery()
     expect mine.report_lost(["phone"]).status() == 200
@@ -1269,7 +1250,7 @@ test "each contact gets their own notice once there's enough evidence, and then 
 }
 
 test "notices outlast an outage and restarts, and the whole wait comes after the first is sent" {
-  in_mail_office(office => {
+  in_office(policy: example_policy, contacts: [a, b], office => {
     set_relay(:down)
     mine = proven(office.sheet[0])
     wait(5s)
@@ -1287,7 +1268,7 @@ test "notices outlast an outage and restarts, and the whole wait comes after the
 test "a notice that doesn't get through is tried again within a minute" {
   trouble =
     each<scenarios.PeerResponse>(:down, :stall, :drop, :status(421), :status(451), :status(530))
-  in_mail_office(office => {
+  in_office(policy: example_policy, contacts: [a, b], office => {
     set_relay(trouble)
     mine = proven(office.sheet[0])
     expect consistently(2s, () => mine.status() == "notifying")
@@ -1298,7 +1279,7 @@ test "a notice that doesn't get through is tried again within a minute" {
 
 test "a notice is still tried after days, but not once its recovery has expired" {
   (outage, emails) = each((144h, 1), (168h, 0))
-  in_mail_office(office => {
+  in_office(policy: example_policy, contacts: [a, b], office => {
     set_relay(:down)
     _ = proven(office.sheet[0])
     wait(outage, jumps: 10)
@@ -1309,7 +1290,7 @@ test "a notice is still tried after days, but not once its recovery has expired"
 }
 
 test "a relay that takes minutes to confirm gets no more than two copies" {
-  in_mail_office(office => {
+  in_office(policy: example_policy, contacts: [a, b], office => {
     set_relay(:slow(3m))
     _ = proven(office.sheet[0])
     wait(10m, jumps: 20)
@@ -1318,8 +1299,7 @@ test "a relay that takes minutes to confirm gets no more than two copies" {
 }
 
 test "an address that's refused isn't tried again by itself, and the other's notice begins the wait" {
-  in_mail_office(office => {
-    set_wait(3600)
+  in_office(contacts: [a, b], office => {
     scenarios.set_peer_behavior("smtp", scenarios.Behavior { response: :status(550), path: a })
     mine = proven(office.sheet[0])
     office.await_notices("{a} refused, {b} sent")
@@ -1335,7 +1315,7 @@ test "an address that's refused isn't tried again by itself, and the other's not
 
 test "with every address refused, the wait begins only when the contacts change" {
   contacts = each<List<Str>>([c], [])
-  in_mail_office(office => {
+  in_office(policy: example_policy, contacts: [a, b], office => {
     set_relay(:status(550))
     mine = proven(office.sheet[0])
     office.await_notices("{a} refused, {b} refused")
@@ -1352,7 +1332,7 @@ test "with every address refused, the wait begins only when the contacts change"
 
 test "a notice that's accepted just after it was dropped doesn't begin the next wait" {
   is_called_off = each(true, false)
-  in_mail_office(office => {
+  in_office(policy: example_policy, contacts: [a, b], office => {
     set_relay(:slow(10s))
     mine = proven(office.sheet[0])
     wait(5s)
@@ -1369,8 +1349,7 @@ test "a notice that's accepted just after it was dropped doesn't begin the next 
 }
 
 test "a notice gives the wait that this recovery gets, whatever the policy now says" {
-  in_mail_office(office => {
-    set_wait(3600)
+  in_office(contacts: [a, b], office => {
     _ = proven(office.sheet[0])
     office.await_notices("{a} sent, {b} sent")
     set_wait(60)
@@ -1389,7 +1368,7 @@ test "a notice gives the wait that this recovery gets, whatever the policy now s
 }
 
 // Returns a recovery of Ann's account once A and B have been sent its notices.
-fn SmallOffice.notified(self, code: Int = 0) -> Claimant {
+fn Office.notified(self, code: Int = 0) -> Claimant {
   mine = proven(@sheet[code])
   expect becomes_true(1m, () => mail_to(a).size == code + 1 and mail_to(b).size == code + 1)
   wait(100ms)
@@ -1400,7 +1379,7 @@ fn SmallOffice.notified(self, code: Int = 0) -> Claimant {
 fn object(link: Str) -> Reply { anonymous().post(link, "", :form) }
 
 test "a link's button cancels its own recovery without a token, and opening it cancels nothing" {
-  in_mail_office(office => {
+  in_office(policy: example_policy, contacts: [a, b], office => {
     since = checkpoint()
     expect revoke_token("ann").status() == 204
     (first, second) = (office.notified(0), office.notified(1))
@@ -1435,7 +1414,7 @@ test "a link's button cancels its own recovery without a token, and opening it c
 test "the button works in an older browser, and behind a proxy that rewrites Host" {
   (host, origin) =
     each(("recovery.work.example", "null"), ("127.0.0.1", "https://recovery.work.example"))
-  in_mail_office(office => {
+  in_office(policy: example_policy, contacts: [a, b], office => {
     mine = office.notified()
     (link, browser) = (link_in(mail_to(a)[0]), anonymous().with_host(host))
     expect browser.get(link).header("referrer-policy") == "no-referrer"
@@ -1445,7 +1424,7 @@ test "the button works in an older browser, and behind a proxy that rewrites Hos
 }
 
 test "a link is too late once the token is collected, and unknown once its recovery is gone" {
-  in_mail_office(office => {
+  in_office(policy: example_policy, contacts: [a, b], office => {
     mine = office.notified()
     link = link_in(mail_to(a)[0])
     wait(2s)
@@ -1462,8 +1441,7 @@ test "a link is too late once the token is collected, and unknown once its recov
 }
 
 test "a link outlasts a wait that's called off, and the next wait needs new notices" {
-  in_mail_office(office => {
-    set_wait(3600)
+  in_office(contacts: [a, b], office => {
     mine = office.notified()
     expect report_as_owner(office.ann, ["code-sheet"]).status() == 200
     expect mine.status() == "gathering" and mine.view().int_at("strength") == 40
@@ -1481,8 +1459,7 @@ test "a link outlasts a wait that's called off, and the next wait needs new noti
 }
 
 test "only an added contact gets a notice, and its link works in place of the removed one's" {
-  in_mail_office(office => {
-    set_wait(3600)
+  in_office(contacts: [a, b], office => {
     mine = office.notified()
     (ready_at, since) = (mine.ready_at(), checkpoint())
     expect set_contacts(["B@Work.example", c]).status() == 200
@@ -1499,7 +1476,7 @@ type Fate = waiting | called_off | canceled | completed
 
 test "a removed contact's link stays dead if it's added again, whatever became of the recovery" {
   fate = each(Fate.all)
-  in_mail_office(office => {
+  in_office(policy: example_policy, contacts: [a, b], office => {
     mine = office.notified()
     wait(2s)
     match fate {
@@ -1516,7 +1493,7 @@ test "a removed contact's link stays dead if it's added again, whatever became o
 }
 
 test "a stranger's guesses don't keep the owner from objecting, and a failure to save isn't hidden" {
-  in_mail_office(office => {
+  in_office(policy: example_policy, contacts: [a, b], office => {
     mine = office.notified()
     for i in 0..200 { expect object("/object/{i}").status() == 404 }
     scenarios.set_disk_fault(:full)
@@ -1528,7 +1505,7 @@ test "a stranger's guesses don't keep the owner from objecting, and a failure to
 }
 
 test "when links are used just as the claimant finishes, either they succeed or the claimant does" {
-  in_mail_office(office => {
+  in_office(policy: example_policy, contacts: [a, b], office => {
     thief = office.notified()
     links = [link_in(mail_to(a)[0]), link_in(mail_to(b)[0])]
     wait(2s)
@@ -1542,7 +1519,7 @@ test "when links are used just as the claimant finishes, either they succeed or 
 
 test "whatever fails, the wait begins after an email, and every link that was sent works" {
   set_time_limit(5m)
-  in_mail_office(office => {
+  in_office(policy: example_policy, contacts: [a, b], office => {
     set_wait(86_400)
     mine = start_recovery()
     expect mine.give_code(office.sheet[0]).status() == 200
@@ -1563,7 +1540,7 @@ test "whatever fails, the wait begins after an email, and every link that was se
 }
 
 test "each contact is told once that a recovery has completed, without a link" {
-  in_mail_office(office => {
+  in_office(policy: example_policy, contacts: [a, b], office => {
     mine = office.notified()
     wait(2s)
     since = checkpoint()
@@ -1583,7 +1560,7 @@ test "each contact is told once that a recovery has completed, without a link" {
 }
 
 test "the token doesn't wait for that email, which outlasts its recovery but not its contact" {
-  in_mail_office(office => {
+  in_office(policy: example_policy, contacts: [a, b], office => {
     mine = office.notified()
     set_relay(:down)
     expect set_contacts([a, b, c]).status() == 200
@@ -1608,7 +1585,7 @@ test "the token doesn't wait for that email, which outlasts its recovery but not
 
 test "a closed account's notices are dropped, and so are those of a completed recovery's rival" {
   is_closed = each(true, false)
-  in_mail_office(office => {
+  in_office(policy: example_policy, contacts: [a, b], office => {
     first = office.notified()
     set_relay(:down)
     _ = proven(office.sheet[1])
@@ -1654,16 +1631,8 @@ fn Claimant.take_back(self, device: Str) -> Reply { @client.delete("/recovery/lo
 
 fn anns_lost() -> Text { root().get("/accounts/ann").json_at("lost") }
 
-// The small office with the policy in README.md, and a wait of an hour.
-fn in_hour_office(scene: fn(SmallOffice)) {
-  in_small_office(["dee"], office => {
-    set_wait(3600)
-    scene(office)
-  })
-}
-
 test "a claimant takes back a loss that they started with, and its proofs can be given again" {
-  in_hour_office(office => {
+  in_office(office => {
     mine = start_recovery(lost: ["phone"])
     expect mine.give_code(office.sheet[0]).text_at("next.name") == "visit"
     view = mine.take_back("phone")
@@ -1678,7 +1647,7 @@ test "a claimant takes back a loss that they started with, and its proofs can be
 }
 
 test "taking back a loss brings back neither the proof nor the wait that it voided" {
-  in_hour_office(office => {
+  in_office(office => {
     mine = start_recovery()
     expect mine.give_code(office.sheet[0]).status() == 200
     expect mine.desk_check(clerk("dee"), "call").status() == 204 and mine.status() == "waiting"
@@ -1697,7 +1666,7 @@ test "taking back a loss brings back neither the proof nor the wait that it void
 }
 
 test "a code stays spent when the loss of its sheet is taken back, and the others work" {
-  in_hour_office(office => {
+  in_office(office => {
     mine = start_recovery()
     expect mine.give_code(office.sheet[0]).status() == 200
     expect mine.report_lost(["code-sheet"]).status() == 200
@@ -1710,7 +1679,7 @@ test "a code stays spent when the loss of its sheet is taken back, and the other
 }
 
 test "taking back a loss leaves skips, failed attempts and a lockout as they were" {
-  in_hour_office(_ => {
+  in_office(_ => {
     mine = start_recovery()
     for _ in 0..5 { expect mine.give_code("wrong").status() == 422 }
     locked_until = mine.skip("visit").text_at("proofs.0.locked_until")
@@ -1723,7 +1692,7 @@ test "taking back a loss leaves skips, failed attempts and a lockout as they wer
 }
 
 test "one loss is taken back after a restart, for every recovery, and can be reported again" {
-  in_hour_office(_ => {
+  in_office(_ => {
     first = start_recovery(lost: ["phone", "code-sheet"])
     second = start_recovery()
     kill_and_restart()
@@ -1737,7 +1706,7 @@ test "one loss is taken back after a restart, for every recovery, and can be rep
 }
 
 test "nobody takes back a loss but the claimant who reported it" {
-  in_hour_office(office => {
+  in_office(office => {
     expect report_as_owner(office.ann, ["phone"]).status() == 200
     (mine, second) = (start_recovery(lost: ["code-sheet"]), start_recovery())
     rows = scenarios.stored_rows()
@@ -1758,7 +1727,7 @@ test "nobody takes back a loss but the claimant who reported it" {
 
 test "a recovery that's canceled or completed can't take back its loss" {
   is_canceled = each(true, false)
-  in_hour_office(office => {
+  in_office(office => {
     mine = start_recovery(lost: ["phone"])
     if is_canceled {
       expect mine.cancel_as_admin().status() == 204
@@ -1775,8 +1744,7 @@ test "a recovery that's canceled or completed can't take back its loss" {
 }
 
 test "taking back a loss doesn't move a wait, or send mail" {
-  in_hour_office(office => {
-    expect set_contacts([a]).status() == 200
+  in_office(contacts: [a], office => {
     mine = start_recovery(lost: ["phone"])
     expect mine.give_code(office.sheet[0]).status() == 200
     expect mine.desk_check(clerk("dee"), "visit").status() == 204
@@ -1792,7 +1760,7 @@ test "taking back a loss doesn't move a wait, or send mail" {
 
 test "a thief can't undo someone else's report by making one too, before it or after it" {
   (reporter, thief_is_first) = (each(Reporter.all), each(true, false))
-  in_hour_office(office => {
+  in_office(office => {
     thief = start_recovery()
     if thief_is_first { expect thief.report_lost(["code-sheet"]).status() == 200 }
     expect reporter.reports("code-sheet", office.ann).status() == 200
@@ -1807,7 +1775,7 @@ test "a thief can't undo someone else's report by making one too, before it or a
 
 test "a report from before a find can't be used to take back a later loss" {
   reporter = each(Reporter.all)
-  in_hour_office(office => {
+  in_office(office => {
     thief = start_recovery(lost: ["code-sheet"])
     expect mark_found("code-sheet").status() == 204
     expect thief.take_back("code-sheet").status() == 404
@@ -1818,7 +1786,7 @@ test "a report from before a find can't be used to take back a later loss" {
 
 test "a report still stands when its recovery has been canceled, or has expired and been removed" {
   is_canceled = each(true, false)
-  in_hour_office(office => {
+  in_office(office => {
     anns = start_recovery(lost: ["phone"])
     move_clock(100h)
     thief = start_recovery(lost: ["phone"])
@@ -1835,7 +1803,7 @@ test "a report still stands when its recovery has been canceled, or has expired 
 
 test "the loss ends when all its claimants take it back at once, unless the owner reports it then" {
   owner_reports = each(true, false)
-  in_hour_office(office => {
+  in_office(office => {
     claimants = [start_recovery(lost: ["code-sheet"]), start_recovery(lost: ["code-sheet"])]
     statuses = simulate(only: [], () => tasks.map_index(if owner_reports { 3 } else { 2 }, i => {
       if i == 2 { return report_as_owner(office.ann, ["code-sheet"]).status() }
@@ -1848,7 +1816,7 @@ test "the loss ends when all its claimants take it back at once, unless the owne
 }
 
 test "whatever fails, a report and its loss are taken back together or not at all" {
-  in_hour_office(_ => {
+  in_office(_ => {
     mine = start_recovery(lost: ["phone"])
     first = simulate(() => mine.take_back("phone"))
     is_still_lost = anns_lost() != "[]"
@@ -1858,16 +1826,8 @@ test "whatever fails, a report and its loss are taken back together or not at al
   })
 }
 
-// The office with a wait of an hour, and A as Ann's only contact.
-fn in_one_contact_office(scene: fn(SmallOffice)) {
-  in_hour_office(office => {
-    expect set_contacts([a]).status() == 200
-    scene(office)
-  })
-}
-
 test "a new sheet voids an old code that has passed, and calls off the wait that needed it" {
-  in_one_contact_office(office => {
+  in_office(contacts: [a], office => {
     expect report_as_owner(office.ann, ["code-sheet"]).status() == 200
     expect mark_found("code-sheet").status() == 204
     thief = proven(office.sheet[0])
@@ -1889,7 +1849,7 @@ test "a new sheet voids an old code that has passed, and calls off the wait that
 }
 
 test "a new sheet voids only its own account's codes, with nothing lost, and that's saved" {
-  in_one_contact_office(office => {
+  in_office(contacts: [a], office => {
     (by_code, by_call, bos) = (start_recovery(), start_recovery(), start_recovery("bo"))
     expect by_code.give_code(office.sheet[0]).status() == 200
     expect by_call.desk_check(clerk("dee"), "call").status() == 204
@@ -1903,7 +1863,7 @@ test "a new sheet voids only its own account's codes, with nothing lost, and tha
 }
 
 test "when a new sheet is issued just as an old code is given, that code doesn't count" {
-  in_one_contact_office(office => {
+  in_office(contacts: [a], office => {
     thief = start_recovery()
     _ = simulate(only: [], () => tasks.map_index(2, i => {
       if i == 0 { _ = thief.give_code(office.sheet[0]) } else { _ = print_codes() }
@@ -1914,7 +1874,7 @@ test "when a new sheet is issued just as an old code is given, that code doesn't
 }
 
 test "a new sheet leaves a lockout, a wait that didn't need the code, and what its owner vouched for" {
-  in_hour_office(office => {
+  in_office(office => {
     expect set_colleagues("bo", ["ann"]).status() == 200
     (anns, bos) = (start_recovery(), start_recovery("bo"))
     expect bos.give_code(print_codes("bo")[0]).status() == 200
@@ -1936,7 +1896,7 @@ test "a new sheet leaves a lockout, a wait that didn't need the code, and what i
 }
 
 test "a new sheet calls off the notices that needed an old code" {
-  in_one_contact_office(office => {
+  in_office(contacts: [a], office => {
     set_relay(:down)
     thief = proven(office.sheet[0])
     _ = print_codes()
@@ -1946,27 +1906,14 @@ test "a new sheet calls off the notices that needed an old code" {
   })
 }
 
-// The office with one contact, whose mail goes to the relay in relay.tests.
-fn in_relay_office(scene: fn(SmallOffice)) {
-  var settings = mail_settings() + ["ADMIN_TOKENS=root:{admin_token}", desk_setting(["dee"])]
-  settings[0] = "SMTP={relay.address}"
-  scenarios.run(main, settings: settings.map(it => it[..]), beside: relay.serve, () => {
-    office = open_small_office()
-    set_wait(3600)
-    expect set_contacts([a]).status() == 200
-    scene(office)
-  })
-}
-
 // Most of the tries fall inside the clock's jumps, and aren't made. slow/many_tries.py makes them
 // all.
 test "a link cancels after 89 days of tries, whether the relay rejected them or hung up" {
   set_time_limit(5m)
   (trouble, told) = each((relay.rejects_as_spam, a), (relay.hangs_up, b))
-  in_relay_office(office => {
+  in_office(contacts: [a, b, c], relay_kind: :scripted, office => {
     set_wait(7_776_000)
     for to in [b, c] { Relay.set(to, trouble) }
-    expect set_contacts([a, b, c]).status() == 200
     mine = proven(office.sheet[0])
     wait(scenarios.day * 89)
     expect mine.status() == "waiting"
@@ -1992,10 +1939,9 @@ test "however mail fails, more tries make no account or recovery larger, and eve
     relay.hangs_up,
   )
   has_wait_begun = each(true, false)
-  in_relay_office(office => {
+  in_office(contacts: [a, b, c], relay_kind: :scripted, office => {
     for to in [b, c] { Relay.set(to, trouble) }
     if not has_wait_begun { Relay.set(a, trouble) }
-    expect set_contacts([a, b, c]).status() == 200
     mine = proven(office.sheet[0])
     wait(5s)
     size = size_of_rows()
@@ -2011,10 +1957,9 @@ test "however mail fails, more tries make no account or recovery larger, and eve
 }
 
 test "every link ends with its contact or its recovery, and is then removed from the store" {
-  in_relay_office(office => {
+  in_office(contacts: [a, b, c], relay_kind: :scripted, office => {
     set_wait(7_776_000)
     for to in [b, c] { Relay.set(to, relay.hangs_up) }
-    expect set_contacts([a, b, c]).status() == 200
     mine = proven(office.sheet[0])
     wait(10s)
     for to in [b, c] { Relay.set(to, Manner {}) }
@@ -2051,7 +1996,7 @@ fn Claimant.outlasts_its_notices(self) -> Bool {
 }
 
 test "a wait that's shortened before the relay has greeted ends no sooner than its notice says" {
-  in_relay_office(office => {
+  in_office(contacts: [a], relay_kind: :scripted, office => {
     set_wait(259_200)
     Relay.greet_after(3s)
     mine = proven(office.sheet[0])
@@ -2063,7 +2008,7 @@ test "a wait that's shortened before the relay has greeted ends no sooner than i
 }
 
 test "a wait that's shortened while the relay has the text keeps its time, and no other does" {
-  in_relay_office(office => {
+  in_office(contacts: [a], relay_kind: :scripted, office => {
     set_wait(259_200)
     Relay.set(a, Manner { text_delay: 3s })
     mine = proven(office.sheet[0])
@@ -2119,10 +2064,9 @@ test "whatever happens while notices are on their way, no wait ends before one t
   upsets: Upsets,
 ) {
   set_time_limit(120s)
-  in_relay_office(office => {
+  in_office(contacts: [a, b], relay_kind: :scripted, office => {
     var seconds = 259_200
     set_wait(seconds)
-    expect set_contacts([a, b]).status() == 200
     for_a.apply(a)
     for_b.apply(b)
     mine = proven(office.sheet[0])
@@ -2165,7 +2109,7 @@ test "whatever happens while notices are on their way, no wait ends before one t
 
 test "a notice that the relay turned down doesn't hold up a shorter wait, but a lost answer does" {
   trouble = each(Manner { to_text: "451 4.7.1 Later" }, relay.rejects_as_spam, relay.hangs_up)
-  in_relay_office(office => {
+  in_office(contacts: [a], relay_kind: :scripted, office => {
     set_wait(259_200)
     Relay.set(a, trouble)
     mine = proven(office.sheet[0])
@@ -2182,7 +2126,7 @@ test "a notice that the relay turned down doesn't hold up a shorter wait, but a 
 }
 
 test "a notice that's overtaken by a shorter wait is written again, and doesn't move that wait" {
-  in_relay_office(office => {
+  in_office(contacts: [a], relay_kind: :scripted, office => {
     set_wait(259_200)
     Relay.greet_after(3s)
     mine = proven(office.sheet[0])
@@ -2202,7 +2146,7 @@ test "a notice that's overtaken by a shorter wait is written again, and doesn't 
 
 test "a notice's time is kept if its contact is removed, or its wait called off, before the answer" {
   is_called_off = each(true, false)
-  in_relay_office(office => {
+  in_office(contacts: [a], relay_kind: :scripted, office => {
     set_wait(259_200)
     Relay.set(a, Manner { text_delay: 3s })
     mine = proven(office.sheet[0])
@@ -2225,7 +2169,7 @@ fn refusals_logged(since: Checkpoint, code: Str, account: Str = "ann") -> Int {
 }
 
 test "a refused notice is logged, and saving the same contacts tries it again" {
-  in_relay_office(office => {
+  in_office(contacts: [a], relay_kind: :scripted, office => {
     Relay.set(a, Manner { to_recipient: "550 authentication required" })
     since = checkpoint()
     mine = proven(office.sheet[0])
@@ -2250,7 +2194,7 @@ test "a refused notice is logged, and saving the same contacts tries it again" {
 }
 
 test "a refused email about a completed recovery is logged" {
-  in_relay_office(office => {
+  in_office(contacts: [a], relay_kind: :scripted, office => {
     set_wait(2)
     mine = proven(office.sheet[0])
     office.await_notices("{a} sent")
@@ -2270,10 +2214,9 @@ test "every email that's given up is logged once, with its account and code and 
     ("552", Manner { to_text: "552 5.3.4 Not with LINK in it" }),
     ("554", Manner { to_text: "554 5.6.0 Not with LINK in it" }),
   )
-  in_relay_office(office => {
+  in_office(contacts: [a, b, c], relay_kind: :scripted, office => {
     set_wait(2)
     for to in [b, c] { Relay.set(to, manner) }
-    expect set_contacts([a, b, c]).status() == 200
     since = checkpoint()
     mine = proven(office.sheet[0])
     wait(10s)
@@ -2299,8 +2242,7 @@ table NoticeState | manner: Manner {
 test "saving contacts tries each kept one's refused notices at once, and does nothing else" {
   states = [each(NoticeState.all), each(NoticeState.all)]
   kept = each<List<Str>>([a, b], [b], ["B@Work.example", a])
-  in_relay_office(office => {
-    expect set_contacts([a, b]).status() == 200
+  in_office(contacts: [a, b], relay_kind: :scripted, office => {
     for i, to in [a, b] { Relay.set(to, states[i].manner) }
     claimants = [proven(office.sheet[0]), proven(office.sheet[1])]
 
@@ -2340,7 +2282,7 @@ test "saving contacts tries each kept one's refused notices at once, and does no
 
 test "a rejection that leaves a notice pending is logged with its account and code too" {
   code = each("550", "554 5.7.1")
-  in_relay_office(office => {
+  in_office(contacts: [a], relay_kind: :scripted, office => {
     Relay.set(a, Manner { to_text: "{code} Not with LINK in it" })
     since = checkpoint()
     _ = proven(office.sheet[0])
@@ -2351,7 +2293,7 @@ test "a rejection that leaves a notice pending is logged with its account and co
 }
 
 test "a right code passes with whatever spaces or dashes it was pasted with, and a wrong one doesn't" {
-  in_one_contact_office(office => {
+  in_office(contacts: [a], office => {
     sheet = office.sheet
     for pasted in [
       "{sheet[0]}\n",
@@ -2372,11 +2314,14 @@ test "a right code passes with whatever spaces or dashes it was pasted with, and
   })
 }
 
+// Two of these clerks have the names of accounts.
+fn with_four_clerks(scene: fn()) { with_server(["dee", "eve", "ann", "bo"], scene) }
+
 test "an outsider can't tell whose account is being recovered, or how far that has got" {
   set_time_limit(120s)
-  two_worlds.run(with_server, worlds => {
-    office = open_office()
-    code = print_codes()[0]
+  two_worlds.run(with_four_clerks, worlds => {
+    office = open_office(five_proof_policy)
+    code = office.sheet[0]
 
     // Cy isn't an outsider, since a colleague who is given a recovery's id is meant to use it.
     (rival, zed) = (start_recovery(), hire("zed"))
@@ -2402,9 +2347,8 @@ test "an outsider can't tell whose account is being recovered, or how far that h
 
 test "a claimant can't tell what the codes are, how many are left, or who may vouch" {
   set_time_limit(120s)
-  two_worlds.run(with_server, worlds => {
-    office = open_office()
-    _ = print_codes()
+  two_worlds.run(with_four_clerks, worlds => {
+    office = open_office(five_proof_policy)
     (mine, other) = (start_recovery(), start_recovery())
     _ = worlds.secretly(owner: office.ann, outsiders: [mine.client, anonymous()], () => {
       expect other.give_code(print_codes()[0]).status() == 200
@@ -2476,7 +2420,7 @@ fn set_up_customer(name: Str) -> Customer {
 
 test "each route keeps employees apart" {
   set_time_limit(5m)
-  access_test.run(with_server, set_up_customer, [
+  access_test.run(with_four_clerks, set_up_customer, [
     :shared("POST /recoveries"),
     :shared_input("/object/:secret", "secret"),
   ])
@@ -2484,5 +2428,5 @@ test "each route keeps employees apart" {
 
 test "no sequence of requests breaks a rule" (seed: request_search.Seed) {
   set_time_limit(120s)
-  request_search.run(with_server, seed, set_up_customer)
+  request_search.run(with_four_clerks, seed, set_up_customer)
 }
