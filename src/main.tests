@@ -1,35 +1,58 @@
-// These tests run the real server on a simulated network, disk and clock.
-import json
+// A scene runs the real server on a simulated network, disk and clock. This file starts it, and
+// tests its settings. The other scenes are in scenes/, by subject.
 import tasks
 import time
 import server/access_test { Customer }
 import server/request_search
 import server/scenarios {
-  Checkpoint, OutgoingCall, Reply, TestClient, consistently, anonymous, as_user, becomes_true,
-  checkpoint, kill, move_clock, power_loss, start, wait,
+  Checkpoint, anonymous, becomes_true, checkpoint, consistently, kill, move_clock, power_loss,
+  start, wait,
 }
 import server/two_worlds
-import ./relay { Manner, Relay }
-import ./scenes/policies { Policy, Proof, example_policy, five_proof_policy, three_people_policy }
+import ./scenes/support/inbox {
+  a, b, c, link_among, link_in, mail_to, mentions, secret_in, set_relay,
+}
+import ./scenes/support/offices {
+  Office, in_office, open_office, proven, waiting_recovery, waiting_with,
+}
+import ./scenes/support/policies {
+  Policy, Proof, example_policy, five_proof_policy, three_people_policy,
+}
+import ./scenes/support/relay { Manner, Relay }
+import ./scenes/support/requests {
+  Claimant, Reporter, anns_lost, ask_to_recover, claimant_from, clerk, close_account, hire, holding,
+  mark_found, object, print_codes, put_policy, refusal, report_as_admin, report_as_owner,
+  revoke_token, root, set_colleagues, set_contacts, set_policy, set_wait, signs_in, skipped_in,
+  start_recovery, verdict,
+}
 
 with scenarios, Relay = relay.Mailroom {}
 
-const admin_token = "an-admin-token-for-the-tests"
+pub const admin_token = "an-admin-token-for-the-tests"
 
-fn desk_token(clerk: Str) -> Text { "a-desk-token-for-{clerk}" }
+pub fn desk_token(clerk: Str) -> Text { "a-desk-token-for-{clerk}" }
 
-fn desk_setting(clerks: [Str]) -> Text {
+pub fn desk_setting(clerks: [Str]) -> Text {
   "DESK_TOKENS={clerks.map(name => "{name}:{desk_token(name)}").join(",")}"
 }
 
 // The library's relay is steered by `set_relay` and read by `mail_to`. The scripted one is that of
-// relay.tests, and is reached through `Relay`.
-type RelayKind = library | scripted
+// scenes/support/relay.tests, and is reached through `Relay`.
+pub type RelayKind = library | scripted
 
-const usual_clerks: List<Str> = ["dee", "eve"]
+pub fn mail_settings(relay_kind: RelayKind = :library) -> List<Text> {
+  address = match relay_kind {
+    :library => scenarios.mail_relay_address("smtp")
+    :scripted => Text(relay.address)
+  }
+
+  ["SMTP={address}", "MAIL_FROM=recovery@work.example", "PUBLIC_URL=https://recovery.work.example/"]
+}
+
+pub const usual_clerks: List<Str> = ["dee", "eve"]
 
 // The staff are the administrator `root`, and these clerks.
-fn with_server(clerks: [Str] = usual_clerks, relay_kind: RelayKind = :library, scene: fn()) {
+pub fn with_server(clerks: [Str] = usual_clerks, relay_kind: RelayKind = :library, scene: fn()) {
   var settings = mail_settings(relay_kind) + ["ADMIN_TOKENS=root:{admin_token}"]
   if not clerks.is_empty() { settings.push(desk_setting(clerks)) }
   scenarios.run(
@@ -40,19 +63,10 @@ fn with_server(clerks: [Str] = usual_clerks, relay_kind: RelayKind = :library, s
   )
 }
 
-fn kill_and_restart() {
+pub fn kill_and_restart() {
   kill()
   start([])
 }
-
-fn holding(name: Str, token: Str) -> TestClient {
-  as_user(name).with_header("authorization", "Bearer {token}")
-}
-
-fn root() -> TestClient { holding("root", admin_token) }
-
-// A refusal's status and code, as in "409 taken".
-fn refusal(reply: Reply) -> Text { "{reply.status()} {reply.text_at("error")}" }
 
 test "an administrator creates each account once, and its token isn't stored" {
   with_server(() => {
@@ -86,9 +100,6 @@ test "no member of staff has a name that their account couldn't have" {
   expect_refused_staff(each("ADMIN_TOKENS", "DESK_TOKENS"), name)
 }
 
-fn put_policy(policy: Policy) -> Reply { root().put("/policy", json.encode(policy)) }
-fn set_policy(policy: Policy) { expect put_policy(policy).status() == 200 }
-
 test "a policy is kept, and one that makes no sense is refused" {
   with_server(() => {
     expect root().get("/policy").int_at("proofs.size") == 0
@@ -114,17 +125,6 @@ test "a policy is kept, and one that makes no sense is refused" {
   })
 }
 
-fn hire(name: Str) -> TestClient {
-  holding(name, root().post("/accounts", json.object().put("name", name).finish()).text_at("token"))
-}
-
-fn revoke_token(name: Str) -> Reply { root().delete("/accounts/{name}/token") }
-fn close_account(name: Str) -> Reply { root().delete("/accounts/{name}") }
-
-fn set_colleagues(name: Str, colleagues: List<Text>) -> Reply {
-  root().put("/accounts/{name}/colleagues", json.object().put("colleagues", colleagues).finish())
-}
-
 test "an account's token works until it's revoked, and isn't an administrator's" {
   with_server(() => {
     ann = hire("ann")
@@ -144,59 +144,6 @@ test "colleagues are other people who have accounts" {
     expect set_colleagues("ann", ["bo"]).status() == 200
     expect ann.get("/me").json_at("colleagues") == `["bo"]`
   })
-}
-
-// Three employees, of whom Bo and Cy may vouch for Ann. `sheet` has Ann's codes.
-data Office { ann: TestClient, bo: TestClient, cy: TestClient, sheet: List<Text> }
-
-fn open_office(policy: Policy, has_codes: Bool = true) -> Office {
-  set_policy(policy)
-  (ann, bo, cy) = (hire("ann"), hire("bo"), hire("cy"))
-  expect set_colleagues("ann", ["bo", "cy"]).status() == 200
-  Office { ann, bo, cy, sheet: if has_codes { print_codes() } else { [] } }
-}
-
-// Runs a scene on a new server. `has_codes` and `contacts` are Ann's.
-fn in_office(
-  policy: Policy = example_policy.with_wait(3600),
-  clerks: [Str] = usual_clerks,
-  has_codes: Bool = true,
-  contacts: [Str] = [],
-  relay_kind: RelayKind = :library,
-  scene: fn(Office),
-) {
-  with_server(clerks, relay_kind, () => {
-    office = open_office(policy, has_codes)
-    if not contacts.is_empty() { expect set_contacts(contacts).status() == 200 }
-    scene(office)
-  })
-}
-
-// Whoever holds a recovery's token.
-data Claimant { id: Text, account: Text, client: TestClient }
-
-fn ask_to_recover(account: Str = "ann", lost: List<Text> = []) -> Reply {
-  var body = json.object().put("account", account)
-  if not lost.is_empty() { body = body.put("lost", lost) }
-  anonymous().post("/recoveries", body.finish())
-}
-
-fn start_recovery(account: Str = "ann", lost: List<Text> = []) -> Claimant {
-  claimant_from(ask_to_recover(account, lost))
-}
-
-fn claimant_from(started: Reply) -> Claimant {
-  Claimant {
-    id: started.text_at("id"),
-    account: started.text_at("account"),
-    client: holding("claimant", started.text_at("token")),
-  }
-}
-
-fn Claimant.view(self) -> Reply { @client.get("/recovery") }
-
-fn Claimant.skip(self, proof: Str) -> Reply {
-  @client.post("/recovery/skip", json.object().put("proof", proof).finish())
 }
 
 test "a claimant is asked for an available proof, and for another if they skip it" {
@@ -252,15 +199,6 @@ test "a stranger can't use up the store by skipping under one new idempotency ke
   })
 }
 
-fn print_codes(account: Str = "ann") -> List<Text> {
-  sheet = root().post("/accounts/{account}/backup-codes", "")
-  List.filled_by(sheet.int_at("codes.size"), i => sheet.text_at("codes.{i}"))
-}
-
-fn Claimant.give_code(self, code: Str, proof: Str = "code") -> Reply {
-  @client.post("/recovery/code", json.object().put("proof", proof).put("code", code).finish())
-}
-
 test "a backup code works once, however it's typed, and is never stored or logged" {
   in_office(policy: five_proof_policy, office => {
     since = checkpoint()
@@ -309,20 +247,6 @@ test "whatever fails, a code that three claimants send at once is spent on at mo
     winners = claimants.count(each => each.view().int_at("strength") > 0)
     expect winners <= 1 and office.ann.get("/me").int_at("codes_left") == 10 - winners
   })
-}
-
-fn verdict(account: Str, proof: Str, confirmed: Bool) -> Text {
-  json.object().put("account", account).put("proof", proof).put("confirmed", confirmed).finish()
-}
-
-fn Claimant.vouch(self, colleague: TestClient, proof: Str, confirmed: Bool = true) -> Reply {
-  colleague.post("/recoveries/{@id}/vouch", verdict(@account, proof, confirmed))
-}
-
-fn clerk(name: Str) -> TestClient { holding("clerk {name}", desk_token(name)) }
-
-fn Claimant.desk_check(self, staff: TestClient, proof: Str, confirmed: Bool = true) -> Reply {
-  staff.post("/recoveries/{@id}/desk-check", verdict(@account, proof, confirmed))
 }
 
 test "two proofs on one phone count once" {
@@ -423,18 +347,6 @@ test "a denial adds nothing, and another proof is requested" {
   })
 }
 
-// The names of the proofs that a claimant's view marks as skipped, as in "call video".
-fn skipped_in(view: Reply) -> Text {
-  List
-    .filled_by(view.int_at("proofs.size"), i => "proofs.{i}")
-    .filter(entry => view.json_at("{entry}.skipped") != "false")
-    .map(entry => {
-      expect view.json_at("{entry}.skipped") == "true"
-      view.text_at("{entry}.name")
-    })
-    .join(" ")
-}
-
 test "a proof is marked as skipped by a skip or a denial, whatever its status" {
   in_office(policy: five_proof_policy, office => {
     mine = start_recovery()
@@ -502,20 +414,6 @@ test "denials lock every proof by a colleague, and no others" {
   })
 }
 
-// This issues a new sheet, which voids the code of any earlier recovery.
-fn waiting_recovery(office: Office) -> Claimant { waiting_with(office, print_codes()[0]) }
-
-// Starts a recovery of Ann's account, and gives exactly enough: this code, and Bo's word.
-fn waiting_with(office: Office, code: Str) -> Claimant {
-  mine = start_recovery()
-  expect mine.give_code(code).text_at("status") == "gathering"
-  expect mine.vouch(office.bo, "vouch").status() == 204
-  expect mine.status() == "waiting"
-  mine
-}
-
-fn Claimant.status(self) -> Text { @view().text_at("status") }
-
 test "the wait begins when there's enough evidence, and then nothing more is requested" {
   in_office(policy: five_proof_policy, office => {
     mine = start_recovery()
@@ -562,12 +460,6 @@ test "the owner sees the most urgent recovery first, and who vouched for it" {
     expect all.int_at("recoveries.size") == 4 and all.text_at("recoveries.0.id") == urgent.id
   })
 }
-
-fn Claimant.cancel_as_owner(self, owner: TestClient) -> Reply {
-  owner.post("/me/recoveries/{@id}/cancel", "")
-}
-
-fn Claimant.cancel_as_admin(self) -> Reply { root().post("/recoveries/{@id}/cancel", "") }
 
 test "only the owner or an administrator can cancel, and that's final" {
   in_office(policy: five_proof_policy, office => {
@@ -650,12 +542,6 @@ test "a recovery that's under way follows a change in the strength needed" {
     set_policy(five_proof_policy)
     expect mine.view().is_time_near("ready_at", 24h)
   })
-}
-
-fn Claimant.finish(self) -> Reply { @client.post("/recovery/finish", "") }
-
-fn signs_in(reply: Reply) -> Bool {
-  holding("new", reply.text_at("token")).get("/me").status() == 200
 }
 
 test "a new token comes only after the wait, and replaces the old one" {
@@ -1001,26 +887,6 @@ test "a stranger's report of a lost sheet leaves no work for the policy that ren
   })
 }
 
-const a = "a@home.example"
-const b = "b@work.example"
-const c = "c@home.example"
-
-fn mail_settings(relay_kind: RelayKind = :library) -> List<Text> {
-  address = match relay_kind {
-    :library => scenarios.mail_relay_address("smtp")
-    :scripted => Text(relay.address)
-  }
-
-  ["SMTP={address}", "MAIL_FROM=recovery@work.example", "PUBLIC_URL=https://recovery.work.example/"]
-}
-
-fn set_contacts(contacts: [Str], account: Str = "ann", by: TestClient = root()) -> Reply {
-  by.put(
-    "/accounts/{account}/contacts",
-    json.object().put("contacts", contacts.map(it => Text(it))).finish(),
-  )
-}
-
 test "an administrator names up to three contacts, which the owner sees and a claimant doesn't" {
   in_office(policy: example_policy, contacts: [a, b], office => {
     expect office.bo.get("/me").json_at("contacts") == "[]"
@@ -1083,35 +949,6 @@ test "the server doesn't start with mail settings that are missing or make no se
     expect ended.exit_code == 2 and ended.stderr.contains(name)
   })
 }
-
-// Starts a recovery of Ann's account, and gives exactly enough: this code, and Dee's word.
-fn proven(code: Str) -> Claimant {
-  mine = start_recovery()
-  expect mine.give_code(code).status() == 200
-    and mine.desk_check(clerk("dee"), "visit").status() == 204
-  mine
-}
-
-// The notices of the first recovery in Ann's list, as in "a@home.example sent, b@work.example
-// pending". The administrator's list has to agree.
-fn Office.notices(self) -> Text {
-  list = @ann.get("/me/recoveries")
-  at = "recoveries.0.notices"
-  expect root().get("/recoveries").json_at(at) == list.json_at(at)
-  List
-    .filled_by(
-      list.int_at("{at}.size"),
-      i => "{list.text_at("{at}.{i}.address")} {list.text_at("{at}.{i}.state")}",
-    )
-    .join(", ")
-}
-
-fn set_relay(response: scenarios.PeerResponse) {
-  scenarios.set_peer("smtp", response, optional: true)
-}
-
-// Sets the example policy, with this wait.
-fn set_wait(seconds: Int) { set_policy(example_policy.with_wait(seconds)) }
 
 test "until a notice is sent, a recovery takes no proofs, gives no token, and isn't kept longer" {
   in_office(policy: example_policy, contacts: [a, b], office => {
@@ -1185,35 +1022,6 @@ test "removing the last contact begins a whole wait, and adding one doesn't move
     expect set_contacts([a]).status() == 200
     expect mine.view().body == waiting.body and office.notices() == "{a} pending"
   })
-}
-
-// The emails that the relay has been given for this address.
-fn mail_to(address: Str, since: Checkpoint = Checkpoint {}) -> List<OutgoingCall> {
-  since.outgoing_calls("MAIL {address}")
-}
-
-// The Message-ID is left out, since it's random hex at the sender's domain, and so may end in B.
-fn mentions(email: OutgoingCall, address: Str) -> Bool {
-  email.body.contains(address)
-    or email.text.replace(email.header("message-id"), "").contains(address)
-}
-
-fn Office.await_notices(self, notices: Str) { expect becomes_true(1m, () => @notices() == notices) }
-
-fn Claimant.ready_at(self) -> Moment {
-  time.parse(@view().text_at("ready_at")) else panic("ready_at is a time")
-}
-
-// The path of an email's link.
-fn link_in(email: OutgoingCall) -> Text { link_among(email.body) }
-
-fn link_among(text: Str) -> Text {
-  link = text.words().first_where(word => word.starts_with("https://")) else panic("it has no link")
-  link.strip_prefix("https://recovery.work.example") else panic("it's to another site")
-}
-
-fn secret_in(email: OutgoingCall) -> Text {
-  link_in(email).strip_prefix("/object/") else panic("it's to another page")
 }
 
 test "each contact gets their own notice once there's enough evidence, and then the wait begins" {
@@ -1366,17 +1174,6 @@ test "a notice gives the wait that this recovery gets, whatever the policy now s
     expect mail_to(c)[0].body.contains("The wait was 1 hour, and ended at 2027-03-01 10:00:00 UTC")
   })
 }
-
-// Returns a recovery of Ann's account once A and B have been sent its notices.
-fn Office.notified(self, code: Int = 0) -> Claimant {
-  mine = proven(@sheet[code])
-  expect becomes_true(1m, () => mail_to(a).size == code + 1 and mail_to(b).size == code + 1)
-  wait(100ms)
-  expect mine.status() == "waiting"
-  mine
-}
-
-fn object(link: Str) -> Reply { anonymous().post(link, "", :form) }
 
 test "a link's button cancels its own recovery without a token, and opening it cancels nothing" {
   in_office(policy: example_policy, contacts: [a, b], office => {
@@ -1597,39 +1394,6 @@ test "a closed account's notices are dropped, and so are those of a completed re
     expect mail_to(a).count(email => email.body.contains("/object/")) == 1
   })
 }
-
-fn lost_devices(devices: List<Text>) -> Text { json.object().put("devices", devices).finish() }
-
-fn Claimant.report_lost(self, devices: List<Text>) -> Reply {
-  @client.post("/recovery/lost", lost_devices(devices))
-}
-
-fn report_as_owner(owner: TestClient, devices: List<Text>) -> Reply {
-  owner.post("/me/lost", lost_devices(devices))
-}
-
-fn report_as_admin(devices: List<Text>, account: Str = "ann") -> Reply {
-  root().post("/accounts/{account}/lost", lost_devices(devices))
-}
-
-type Reporter = owner | claimant | administrator
-
-// Reports a device of Ann's. A claimant starts a recovery of their own to do it.
-fn Reporter.reports(self, device: Text, ann: TestClient) -> Reply {
-  match self {
-    :owner => report_as_owner(ann, [device])
-    :claimant => start_recovery().report_lost([device])
-    :administrator => report_as_admin([device])
-  }
-}
-
-fn mark_found(device: Str, account: Str = "ann") -> Reply {
-  root().delete("/accounts/{account}/lost/{device}")
-}
-
-fn Claimant.take_back(self, device: Str) -> Reply { @client.delete("/recovery/lost/{device}") }
-
-fn anns_lost() -> Text { root().get("/accounts/ann").json_at("lost") }
 
 test "a claimant takes back a loss that they started with, and its proofs can be given again" {
   in_office(office => {
