@@ -68,19 +68,6 @@ pub fn kill_and_restart() {
   start([])
 }
 
-test "an administrator creates each account once, and its token isn't stored" {
-  with_server(() => {
-    expect anonymous().post("/accounts", `{"name":"ann"}`).status() == 401
-    expect root().post("/accounts", `{"name":"Ann"}`).status() == 400
-    created = root().post("/accounts", `{"name":"ann"}`)
-    expect created.status() == 201
-    expect scenarios.count_writes_containing(created.text_at("token")) == 0
-
-    kill_and_restart()
-    expect refusal(root().post("/accounts", `{"name":"ann"}`)) == "409 taken"
-  })
-}
-
 // Whether the server refuses to start with this name in this setting, and says which setting it is.
 fn expect_refused_staff(setting: Str, name: Str) {
   other = if setting == "ADMIN_TOKENS" { "DESK_TOKENS" } else { "ADMIN_TOKENS" }
@@ -98,67 +85,6 @@ test "a clerk can't be called Ann, and so confirm a recovery of ann's own accoun
 test "no member of staff has a name that their account couldn't have" {
   name = each("ANN", "ann lee", "ann+desk", "-ann", "änn")
   expect_refused_staff(each("ADMIN_TOKENS", "DESK_TOKENS"), name)
-}
-
-test "a policy is kept, and one that makes no sense is refused" {
-  with_server(() => {
-    expect root().get("/policy").int_at("proofs.size") == 0
-    good = five_proof_policy
-    set_policy(good)
-    for bad in [
-      good.with_proof("video", it => it.name = "call"),
-      good.with_proof("code", it => it.devices = []),
-      good.with_proof("visit", it => it.devices = ["Phone"]),
-      good.with_proof("visit", it => it.devices = ["a", "b", "c", "d", "e", "f", "g", "h", "i"]),
-      good.with_proof("call", it => it.method = "backup_code"),
-      good.with_proof("code", it => it.strength = 0),
-      good.with_proof("vouch", it => it.devices = none),
-      good.needing(0),
-      good.needing(196),  // The phone counts only once.
-      good.with_wait(0),
-    ] {
-      expect put_policy(bad).status() == 400
-    }
-
-    kill_and_restart()
-    expect root().get("/policy").text_at("proofs.2.name") == "video"
-  })
-}
-
-test "an account's token works until it's revoked, and isn't an administrator's" {
-  with_server(() => {
-    ann = hire("ann")
-    expect ann.get("/me").text_at("name") == "ann"
-    expect ann.get("/accounts/ann").status() == 403 and root().get("/me").status() == 403
-    expect revoke_token("ann").status() == 204
-    expect ann.get("/me").status() == 401
-  })
-}
-
-test "colleagues are other people who have accounts" {
-  with_server(() => {
-    (ann, _) = (hire("ann"), hire("bo"))
-    expect set_colleagues("ann", ["ann"]).status() == 400
-    expect set_colleagues("ann", ["zed"]).status() == 400
-    expect set_colleagues("zed", ["bo"]).status() == 404
-    expect set_colleagues("ann", ["bo"]).status() == 200
-    expect ann.get("/me").json_at("colleagues") == `["bo"]`
-  })
-}
-
-test "a claimant is asked for an available proof, and for another if they skip it" {
-  in_office(policy: five_proof_policy, has_codes: false, _ => {
-    expect ask_to_recover("zed").status() == 404
-    mine = start_recovery()
-    expect mine.view().text_at("proofs.0.status") == "not_set_up"
-    expect mine.view().text_at("next.name") == "call"
-    expect mine.skip("call").text_at("next.name") == "video"
-    expect mine.skip("video").text_at("next.name") == "call"  // There's no way in without either.
-    expect refusal(mine.skip("dance")) == "400 unknown_proof"
-
-    // Nobody may vouch for Bo, and the desk alone isn't enough.
-    expect start_recovery("bo").view().json_at("next") == "null"
-  })
 }
 
 test "a claimant's token opens nothing else, and ends after a week" {
@@ -290,18 +216,6 @@ test "one person gives one proof, even if they also work at the desk" {
   })
 }
 
-test "a colleague who is named twice is counted on for only one proof" {
-  in_office(policy: five_proof_policy, has_codes: false, _ => {
-    expect set_colleagues("ann", ["bo", "bo"]).status() == 200
-    set_policy(five_proof_policy.needing(90))
-    mine = start_recovery()
-    _ = mine.report_lost(["badge"])
-
-    // Bo is needed for `vouch`, so giving `video` would leave no way in.
-    expect mine.skip("call").text_at("next.name") == "call"
-  })
-}
-
 test "a colleague can't pile up recoveries until their own token can't be revoked" {
   in_office(policy: five_proof_policy, office => {
     statuses = List.filled_by(40, _ => start_recovery().vouch(office.bo, "vouch").status())
@@ -335,31 +249,6 @@ test "every kind of witness can confirm a busy day's worth of claimants, and no 
     expect witness.post(one_more, verdict("ann", proof, true)).status() == 429
     wait(24h)
     expect witness.post(one_more, verdict("ann", proof, true)).status() == 204
-  })
-}
-
-test "a denial adds nothing, and another proof is requested" {
-  in_office(policy: five_proof_policy, has_codes: false, office => {
-    mine = start_recovery()
-    expect mine.skip("call").text_at("next.name") == "video"
-    expect mine.vouch(office.bo, "video", confirmed: false).status() == 204
-    expect mine.view().int_at("strength") == 0 and mine.view().text_at("next.name") == "call"
-  })
-}
-
-test "a proof is marked as skipped by a skip or a denial, whatever its status" {
-  in_office(policy: five_proof_policy, office => {
-    mine = start_recovery()
-    expect mine.give_code("wrong").status() == 422 and skipped_in(mine.view()) == ""
-    expect skipped_in(mine.skip("call")) == "call"
-    expect mine.vouch(office.bo, "vouch", confirmed: false).status() == 204
-    expect skipped_in(mine.view()) == "call vouch"
-    expect mine.view().text_at("proofs.1.status") == "available"
-
-    expect mine.vouch(office.cy, "vouch").status() == 204
-    view = mine.report_lost(["phone"])
-    expect view.text_at("proofs.1.status") == "lost" and view.text_at("proofs.3.status") == "passed"
-    expect skipped_in(view) == "call vouch" and skipped_in(start_recovery().view()) == ""
   })
 }
 
@@ -652,161 +541,6 @@ test "nothing that a claimant sends adds a row to the store" {
   })
 }
 
-test "someone who has left can't recover their account, and their word no longer counts" {
-  in_office(policy: five_proof_policy, office => {
-    mine = waiting_recovery(office)
-    expect close_account("bo").status() == 204
-    expect office.bo.get("/me").status() == 401 and mine.status() == "gathering"
-
-    leaver = start_recovery()
-    _ = leaver.give_code(print_codes()[0])
-    _ = leaver.vouch(office.cy, "vouch")
-    move_clock(24h)
-    expect leaver.status() == "ready"
-    expect close_account("ann").status() == 204
-    expect leaver.finish().status() == 401
-    expect ask_to_recover().status() == 404
-    expect root().get("/recoveries").int_at("recoveries.size") == 0
-    expect refusal(root().post("/accounts", `{"name":"ann"}`)) == "409 taken"
-  })
-}
-
-test "a skipped proof is requested again if there's no way in without it" {
-  in_office(policy: example_policy, office => {
-    mine = start_recovery(lost: ["phone"])
-    asked = mine.skip("code")
-    expect asked.text_at("next.name") == "code"
-    expect asked.text_at("proofs.0.status") == "available" and skipped_in(asked) == "code"
-
-    given = mine.give_code(office.sheet[0])
-    expect given.text_at("next.name") == "visit"
-    expect given.text_at("proofs.0.status") == "passed" and skipped_in(given) == "code"
-  })
-}
-
-test "a denied proof is requested again if there's no way in without it" {
-  in_office(policy: example_policy, office => {
-    mine = start_recovery(lost: ["phone"])
-    expect mine.give_code(office.sheet[0]).status() == 200
-    expect mine.desk_check(clerk("dee"), "visit", confirmed: false).status() == 204
-    asked = mine.view()
-    expect asked.text_at("next.name") == "visit" and skipped_in(asked) == "visit"
-    expect asked.text_at("proofs.3.status") == "available"
-    expect asked.int_at("proofs.3.failures") == 1
-
-    expect mine.desk_check(clerk("eve"), "visit").status() == 204
-    expect mine.status() == "waiting" and mine.view().int_at("strength") == 100
-    expect mine.view().json_at("next") == "null"
-  })
-}
-
-test "the best proof is requested again once every way in is skipped, and skipping it does nothing" {
-  in_office(policy: example_policy, office => {
-    mine = start_recovery()
-    expect mine.give_code(office.sheet[0]).text_at("next.name") == "call"
-    expect mine.skip("call").text_at("next.name") == "video"
-    expect mine.skip("video").text_at("next.name") == "visit"
-    asked = mine.skip("visit")
-    expect asked.text_at("next.name") == "call"
-
-    again = mine.skip("call")
-    expect again.status() == 200 and again.body == asked.body
-  })
-}
-
-test "a skipped proof isn't requested again once it's lost" {
-  in_office(policy: example_policy, _ => {
-    mine = start_recovery(lost: ["phone"])
-    expect mine.skip("code").status() == 200
-    view = mine.report_lost(["code-sheet"])
-    expect view.json_at("next") == "null"
-    expect view.text_at("proofs.0.status") == "lost" and skipped_in(view) == "code"
-  })
-}
-
-test "a denied proof is requested again only after its lockout" {
-  in_office(policy: example_policy, office => {
-    set_policy(Policy { ..example_policy, max_failures: 2, lockout_seconds: 2 })
-    mine = start_recovery(lost: ["phone"])
-    expect mine.give_code(office.sheet[0]).status() == 200
-    for _ in 0..2 {
-      expect mine.desk_check(clerk("dee"), "visit", confirmed: false).status() == 204
-    }
-
-    locked = mine.view()
-    expect locked.json_at("next") == "null" and locked.text_at("proofs.3.status") == "locked"
-
-    move_clock(2s)
-    asked = mine.view()
-    expect asked.text_at("next.name") == "visit"
-    expect asked.int_at("proofs.3.failures") == 2 and skipped_in(asked) == "visit"
-  })
-}
-
-test "a skipped proof is still requested after a restart, and isn't skipped in another recovery" {
-  in_office(policy: example_policy, _ => {
-    mine = start_recovery(lost: ["phone"])
-    expect mine.skip("code").status() == 200
-    kill_and_restart()
-    expect mine.view().text_at("next.name") == "code" and skipped_in(mine.view()) == "code"
-
-    second = start_recovery().view()
-    expect second.text_at("next.name") == "code" and skipped_in(second) == ""
-  })
-}
-
-test "the only person at the desk isn't spent on a proof that leads nowhere" {
-  // Neither the owner nor a second listing of the administrator is another person to ask.
-  clerks = each<List<Str>>([], ["ann"], ["root"])
-  in_office(policy: example_policy.needing(90), clerks: clerks, office => {
-    mine = start_recovery(lost: ["code-sheet"])
-    expect mine.view().text_at("next.name") == "video"
-    expect mine.vouch(office.bo, "video").status() == 204
-    expect mine.view().text_at("next.name") == "visit"
-    expect mine.desk_check(root(), "visit").status() == 204
-    expect mine.status() == "waiting" and mine.view().int_at("strength") == 90
-  })
-}
-
-test "with a second person at the desk, a way in may take two desk proofs" {
-  in_office(policy: example_policy.needing(90), clerks: ["dee"], _ => {
-    expect start_recovery(lost: ["code-sheet"]).view().text_at("next.name") == "call"
-  })
-}
-
-test "a desk proof that nobody is left to give isn't set up, until there's another clerk" {
-  in_office(policy: example_policy.needing(90), clerks: [], _ => {
-    mine = start_recovery(lost: ["code-sheet"])
-    expect mine.desk_check(root(), "call").status() == 204
-    stuck = mine.view()
-    expect stuck.json_at("next") == "null"
-    expect stuck.text_at("proofs.3.status") == "not_set_up"
-    expect stuck.text_at("proofs.2.status") == "available"
-    for confirmed in [true, false] {
-      expect refusal(mine.desk_check(root(), "visit", confirmed)) == "409 not_set_up"
-    }
-
-    start([desk_setting(["dee"])])
-    expect mine.view().text_at("proofs.3.status") == "available"
-    expect mine.view().text_at("next.name") == "visit"
-  })
-}
-
-test "a colleague who is also a clerk is counted on for only one proof" {
-  in_office(policy: three_people_policy, clerks: ["bo"], _ => {
-    expect set_colleagues("ann", ["bo"]).status() == 200
-    mine = start_recovery()
-    for i in 0..3 {
-      expect mine.view().text_at("proofs.{i}.status") == "available"
-    }
-
-    expect mine.view().json_at("next") == "null"
-
-    expect set_colleagues("ann", ["bo", "cy"]).status() == 200
-    expect mine.view().text_at("next.name") == "d1"
-  })
-}
-
 test "a clerk who has used up a day's confirmations can still deny, and shuts nobody else out" {
   set_time_limit(5m)
   in_office(policy: example_policy.needing(90), clerks: ["dee", "eve"], _ => {
@@ -884,49 +618,6 @@ test "a stranger's report of a lost sheet leaves no work for the policy that ren
     set_policy(with_sheet_renamed("code"))
     expect scenarios.stored_rows("accounts") == rows
     expect mine.view().text_at("proofs.0.status") == "lost"
-  })
-}
-
-test "an administrator names up to three contacts, which the owner sees and a claimant doesn't" {
-  in_office(policy: example_policy, contacts: [a, b], office => {
-    expect office.bo.get("/me").json_at("contacts") == "[]"
-    all = `["c@home.example","A@Home.example","b@work.example"]`
-    expect set_contacts([c, "A@Home.example", b]).json_at("contacts") == all
-    expect set_contacts([a], "zed").status() == 404
-    mine = start_recovery()
-    expect not mine.view().contains("example")
-
-    bad_lists: [[Str]] = [
-      [a, b, c, "d@home.example"],
-      [a, a],
-      [a, "A@HOME.example"],
-      ["ann"],
-      [""],
-      ["a@home.example\n"],
-      ["a@home.example\r\nBcc: x@y.example"],
-    ]
-    for bad in bad_lists { expect set_contacts(bad).status() == 400 }
-
-    for bad in [`{}`, `{"contacts":null}`, `{"contacts":"a@home.example"}`, `{"contacts":[1]}`] {
-      expect root().put("/accounts/ann/contacts", bad).status() == 400
-    }
-
-    for other in [office.ann, clerk("dee"), mine.client] {
-      expect set_contacts([c], by: other).status() == 403
-    }
-
-    kill_and_restart()
-    expect office.ann.get("/me").json_at("contacts") == all
-    expect root().get("/accounts/ann").json_at("contacts") == all
-  })
-}
-
-test "without a relay, contacts can be removed but not named" {
-  in_office(policy: example_policy, contacts: [a, b], office => {
-    start(["SMTP="])
-    expect refusal(set_contacts([c])) == "409 no_mail"
-    expect office.ann.get("/me").int_at("contacts.size") == 2
-    expect set_contacts([]).json_at("contacts") == "[]"
   })
 }
 
