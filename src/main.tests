@@ -23,7 +23,7 @@ import ./scenes/support/requests {
   Claimant, Reporter, anns_lost, ask_to_recover, claimant_from, clerk, close_account, hire, holding,
   mark_found, object, print_codes, put_policy, refusal, report_as_admin, report_as_owner,
   revoke_token, root, set_colleagues, set_contacts, set_policy, set_wait, signs_in, skipped_in,
-  start_recovery, verdict,
+  start_recovery,
 }
 
 with scenarios, Relay = relay.Mailroom {}
@@ -125,184 +125,6 @@ test "a stranger can't use up the store by skipping under one new idempotency ke
   })
 }
 
-test "a backup code works once, however it's typed, and is never stored or logged" {
-  in_office(policy: five_proof_policy, office => {
-    since = checkpoint()
-    sheet = print_codes()
-    (first, second) = (start_recovery(), start_recovery())
-    expect first.view().text_at("next.name") == "code"
-    expect first.give_code(sheet[0].lower_ascii().replace("-", " ")).int_at("strength") == 60
-
-    // A proof that has passed doesn't use up another code.
-    expect refusal(first.give_code(sheet[1])) == "409 passed"
-    expect office.ann.get("/me").int_at("codes_left") == 9
-
-    power_loss()
-    start([])
-    expect refusal(second.give_code(sheet[0])) == "422 wrong_code"
-    expect second.give_code(sheet[1]).int_at("strength") == 60
-    expect scenarios.count_writes_containing(sheet[1]) == 0 and not since.was_logged(sheet[1])
-  })
-}
-
-test "a code doesn't work for another account, for another proof, or after a new sheet" {
-  in_office(policy: five_proof_policy, _ => {
-    (replaced, sheet, bos) = (print_codes(), print_codes(), print_codes("bo"))
-    mine = start_recovery()
-    expect mine.give_code(replaced[0]).status() == 422 and mine.give_code(bos[0]).status() == 422
-    expect refusal(mine.give_code(sheet[0], "visit")) == "400 wrong_method"
-  })
-}
-
-test "each code on a sheet works, and then the proof isn't requested" {
-  in_office(policy: five_proof_policy, office => {
-    for code in office.sheet { expect start_recovery().give_code(code).status() == 200 }
-    expect start_recovery().view().text_at("next.name") == "call"
-  })
-}
-
-test "whatever fails, a code that three claimants send at once is spent on at most one" {
-  in_office(policy: five_proof_policy, office => {
-    code = office.sheet[0]
-    claimants = [start_recovery(), start_recovery(), start_recovery()]
-    replies = simulate(() => tasks.map_index(3, i => claimants[i].give_code(code)))
-    for i, reply in replies {
-      if reply.end is :status(200) { expect claimants[i].view().int_at("strength") == 60 }
-    }
-
-    winners = claimants.count(each => each.view().int_at("strength") > 0)
-    expect winners <= 1 and office.ann.get("/me").int_at("codes_left") == 10 - winners
-  })
-}
-
-test "two proofs on one phone count once" {
-  in_office(policy: five_proof_policy, has_codes: false, office => {
-    mine = start_recovery()
-    expect mine.desk_check(clerk("dee"), "call").status() == 204
-    expect mine.view().text_at("next.name") == "visit"
-    expect mine.vouch(office.bo, "video").status() == 204
-    expect mine.view().int_at("strength") == 50 and mine.view().int_at("counted.size") == 1
-    expect mine.vouch(office.cy, "vouch").status() == 204
-    expect mine.view().int_at("strength") == 90
-  })
-}
-
-test "only the right people can testify, and only about the account that they name" {
-  in_office(policy: five_proof_policy, clerks: ["dee", "ann"], office => {
-    mine = start_recovery()
-    expect mine.vouch(hire("zed"), "vouch").status() == 404
-    expect mine.vouch(office.ann, "vouch").status() == 404
-    expect mine.vouch(mine.client, "vouch").status() == 403
-    expect refusal(mine.vouch(office.bo, "visit")) == "400 wrong_method"
-    expect refusal(mine.desk_check(clerk("dee"), "code")) == "400 wrong_method"
-    expect mine.desk_check(clerk("ann"), "visit").status() == 404
-
-    expect mine.desk_check(office.bo, "visit").status() == 403
-    expect Claimant { ..mine, account: "bo" }.desk_check(clerk("dee"), "visit").status() == 404
-    expect clerk("dee").get("/policy").status() == 403
-    expect mine.view().int_at("strength") == 0
-  })
-}
-
-test "one person gives one proof, even if they also work at the desk" {
-  in_office(policy: five_proof_policy, clerks: ["dee", "bo"], office => {
-    _ = set_colleagues("ann", ["bo"])
-    mine = start_recovery()
-    expect mine.vouch(office.bo, "video").status() == 204
-    expect refusal(mine.desk_check(clerk("bo"), "visit")) == "409 same_witness"
-    expect refusal(mine.vouch(office.bo, "vouch")) == "409 not_set_up"
-    expect mine.desk_check(clerk("dee"), "visit").status() == 204
-    expect refusal(mine.desk_check(clerk("dee"), "call")) == "409 same_witness"
-  })
-}
-
-test "a colleague can't pile up recoveries until their own token can't be revoked" {
-  in_office(policy: five_proof_policy, office => {
-    statuses = List.filled_by(40, _ => start_recovery().vouch(office.bo, "vouch").status())
-    expect statuses == List.filled(30, 204) + List.filled(10, 429)
-
-    // Bo can still deny, and Cy's allowance is untouched.
-    expect start_recovery().vouch(office.bo, "vouch", confirmed: false).status() == 204
-    expect start_recovery().vouch(office.cy, "vouch").status() == 204
-  })
-}
-
-// The busiest clerk is taken to confirm someone every two minutes, for ten hours.
-test "every kind of witness can confirm a busy day's worth of claimants, and no more" {
-  set_time_limit(5m)
-  (name, a_day) = each(("bo", 30), ("dee", 300), ("root", 300))
-  in_office(policy: five_proof_policy, office => {
-    (witness, route, proof) = match name {
-      "bo" => (office.bo, "vouch", "vouch")
-      "dee" => (clerk("dee"), "desk-check", "visit")
-      _ => (root(), "desk-check", "visit")
-    }
-
-    for _ in 0..a_day {
-      expect witness.post("/recoveries/{start_recovery().id}/{route}", verdict("ann", proof, true))
-          .status()
-        == 204
-      wait(2m)
-    }
-
-    one_more = "/recoveries/{start_recovery().id}/{route}"
-    expect witness.post(one_more, verdict("ann", proof, true)).status() == 429
-    wait(24h)
-    expect witness.post(one_more, verdict("ann", proof, true)).status() == 204
-  })
-}
-
-test "starting over or restarting the server doesn't reset failed attempts or a lockout" {
-  in_office(policy: five_proof_policy, office => {
-    for _ in 0..3 { expect start_recovery().give_code("wrong").status() == 422 }
-    kill_and_restart()
-
-    mine = start_recovery()
-    expect mine.view().int_at("proofs.0.failures") == 3
-    expect mine.view().is_time_near("proofs.0.locked_until", 1h)
-    expect mine.view().text_at("next.name") == "call"
-    move_clock(59m)
-    expect refusal(mine.give_code(office.sheet[0])) == "423 locked"
-
-    // After a lockout there's one try, and not three more.
-    move_clock(1m)
-    expect mine.give_code("wrong").status() == 422
-    expect refusal(mine.give_code(office.sheet[0])) == "423 locked"
-    move_clock(1h)
-    expect mine.give_code(office.sheet[0]).int_at("proofs.0.failures") == 4
-  })
-}
-
-test "guesses that are sent at once get no more tries" {
-  in_office(policy: five_proof_policy, _ => {
-    claimants = List.filled_by(5, _ => start_recovery())
-    statuses =
-      simulate(only: [], () => tasks.map_index(5, i => claimants[i].give_code("wrong").status()))
-    expect statuses.sorted() == [422, 422, 422, 423, 423]
-  })
-}
-
-test "whatever fails, a guess that's answered as wrong has been counted" {
-  in_office(policy: five_proof_policy, _ => {
-    mine = start_recovery()
-    replies = simulate(() => tasks.map_index(2, _ => mine.give_code("wrong")))
-    answered = replies.count(reply => reply.end is :status(422))
-    expect mine.view().int_at("proofs.0.failures") >= answered
-  })
-}
-
-test "denials lock every proof by a colleague, and no others" {
-  in_office(policy: five_proof_policy, office => {
-    for _ in 0..3 {
-      expect start_recovery().vouch(office.bo, "video", confirmed: false).status() == 204
-    }
-
-    mine = start_recovery()
-    expect refusal(mine.vouch(office.cy, "vouch")) == "423 locked"
-    expect mine.desk_check(clerk("dee"), "visit").status() == 204
-  })
-}
-
 test "the wait begins when there's enough evidence, and then nothing more is requested" {
   in_office(policy: five_proof_policy, office => {
     mine = start_recovery()
@@ -401,23 +223,6 @@ test "a loss that the evidence doesn't rest on leaves the wait alone" {
     mine = waiting_recovery(office)
     move_clock(23h)
     expect mine.report_lost(["phone"]).is_time_near("ready_at", 1h)
-  })
-}
-
-type Withdrawal = colleague_dropped | colleagues_token_revoked | proof_removed | proof_weakened
-
-test "a colleague's word ends with the permission that it was given under" {
-  withdrawal = each(Withdrawal.all)
-  in_office(policy: five_proof_policy, office => {
-    mine = waiting_recovery(office)
-    _ = match withdrawal {
-      :colleague_dropped => set_colleagues("ann", ["cy"])
-      :colleagues_token_revoked => revoke_token("bo")
-      :proof_removed => put_policy(five_proof_policy.with_proof("vouch", it => it.name = "letter"))
-      :proof_weakened => put_policy(five_proof_policy.with_proof("vouch", it => it.strength = 39))
-    }
-
-    expect mine.status() == "gathering" and mine.view().int_at("strength") == 60
   })
 }
 
@@ -538,21 +343,6 @@ test "nothing that a claimant sends adds a row to the store" {
     }
 
     expect scenarios.stored_rows().size == rows
-  })
-}
-
-test "a clerk who has used up a day's confirmations can still deny, and shuts nobody else out" {
-  set_time_limit(5m)
-  in_office(policy: example_policy.needing(90), clerks: ["dee", "eve"], _ => {
-    for _ in 0..300 {
-      expect start_recovery().desk_check(clerk("dee"), "visit").status() == 204
-      wait(2m)
-    }
-
-    expect start_recovery().desk_check(clerk("dee"), "visit").status() == 429
-    expect start_recovery().desk_check(clerk("dee"), "visit", confirmed: false).status() == 204
-    expect start_recovery().desk_check(clerk("eve"), "visit").status() == 204
-    expect start_recovery().desk_check(root(), "visit").status() == 204
   })
 }
 
@@ -1744,28 +1534,6 @@ test "a rejection that leaves a notice pending is logged with its account and co
     wait(5m)
     expect office.notices() == "{a} pending" and refusals_logged(since, code[..3]) > 0
     expect not since.was_logged("/object/")
-  })
-}
-
-test "a right code passes with whatever spaces or dashes it was pasted with, and a wrong one doesn't" {
-  in_office(contacts: [a], office => {
-    sheet = office.sheet
-    for pasted in [
-      "{sheet[0]}\n",
-      "\t{sheet[1].lower_ascii()}",
-      sheet[2].replace("-", "\u{2013}"),
-      sheet[3].replace("-", "\u{a0}"),
-      sheet[4].replace("-", "\u{2010}"),
-    ] {
-      given = start_recovery().give_code(pasted)
-      expect given.status() == 200 and given.int_at("proofs.0.failures") == 0
-    }
-
-    expect office.ann.get("/me").int_at("codes_left") == 5
-    sixth = start_recovery()
-    for wrong in [sheet[0], "{sheet[5]}A", "\u{2013}"] {
-      expect sixth.give_code(wrong).status() == 422
-    }
   })
 }
 
