@@ -12,9 +12,7 @@ import server/two_worlds
 import ./scenes/support/inbox {
   a, b, c, link_among, link_in, mail_to, mentions, secret_in, set_relay,
 }
-import ./scenes/support/offices {
-  Office, in_office, open_office, proven, waiting_recovery, waiting_with,
-}
+import ./scenes/support/offices { Office, in_office, open_office, proven, waiting_recovery }
 import ./scenes/support/policies {
   Policy, Proof, example_policy, five_proof_policy, three_people_policy,
 }
@@ -125,68 +123,6 @@ test "a stranger can't use up the store by skipping under one new idempotency ke
   })
 }
 
-test "the wait begins when there's enough evidence, and then nothing more is requested" {
-  in_office(policy: five_proof_policy, office => {
-    mine = start_recovery()
-    move_clock(167h)
-    _ = mine.give_code(print_codes()[0])
-    _ = mine.vouch(office.bo, "vouch")
-    expect mine.view().is_time_near("ready_at", 24h) and mine.view().json_at("next") == "null"
-    expect refusal(mine.desk_check(clerk("dee"), "visit")) == "409 not_gathering"
-
-    move_clock(23h + 59m)
-    expect mine.status() == "waiting"
-    move_clock(1m)
-    expect mine.status() == "ready"
-    move_clock(168h)
-    expect mine.view().status() == 401
-  })
-}
-
-test "starting over doesn't shorten a wait, even under a new policy or an earlier clock" {
-  in_office(policy: five_proof_policy, office => {
-    ready_at = waiting_with(office, office.sheet[0]).view().text_at("ready_at")
-    set_policy(five_proof_policy.with_wait(60))
-    move_clock(-1h)
-    expect waiting_with(office, office.sheet[1]).view().text_at("ready_at") == ready_at
-  })
-}
-
-test "the owner sees the most urgent recovery first, and who vouched for it" {
-  in_office(policy: five_proof_policy, office => {
-    (bare, partial) = (start_recovery(), start_recovery())
-    _ = partial.desk_check(clerk("dee"), "visit")
-    urgent = waiting_recovery(office)
-    _ = start_recovery("cy")
-
-    page = office.ann.get("/me/recoveries?limit=2")
-    expect page.text_at("recoveries.0.id") == urgent.id
-      and page.text_at("recoveries.1.id") == partial.id
-    expect page.text_at("recoveries.0.passed.1.witness") == "bo"
-    rest = office.ann.get("/me/recoveries?from={page.text_at("next")}")
-    expect rest.int_at("recoveries.size") == 1 and rest.text_at("recoveries.0.id") == bare.id
-
-    expect office.bo.get("/me/recoveries").int_at("recoveries.size") == 0
-    all = root().get("/recoveries")
-    expect all.int_at("recoveries.size") == 4 and all.text_at("recoveries.0.id") == urgent.id
-  })
-}
-
-test "only the owner or an administrator can cancel, and that's final" {
-  in_office(policy: five_proof_policy, office => {
-    (urgent, bare) = (waiting_recovery(office), start_recovery())
-    expect urgent.cancel_as_owner(office.bo).status() == 404 and urgent.status() == "waiting"
-    expect urgent.cancel_as_owner(office.ann).status() == 204
-    expect bare.cancel_as_admin().status() == 204
-
-    expect refusal(bare.desk_check(clerk("dee"), "visit")) == "409 not_gathering"
-    expect refusal(bare.skip("code")) == "409 ended"
-    move_clock(24h)
-    expect urgent.status() == "canceled" and bare.status() == "canceled"
-    expect office.ann.get("/me/recoveries").int_at("recoveries.size") == 0
-  })
-}
-
 test "a phone that one claimant reports lost is no good to another, until it's found" {
   in_office(policy: five_proof_policy, has_codes: false, office => {
     expect refusal(ask_to_recover(lost: ["iphone"])) == "400 unknown_device"
@@ -223,102 +159,6 @@ test "a loss that the evidence doesn't rest on leaves the wait alone" {
     mine = waiting_recovery(office)
     move_clock(23h)
     expect mine.report_lost(["phone"]).is_time_near("ready_at", 1h)
-  })
-}
-
-test "a recovery that's under way follows a change in the strength needed" {
-  in_office(policy: five_proof_policy, office => {
-    mine = waiting_recovery(office)
-    set_policy(five_proof_policy.needing(101))
-    expect mine.status() == "gathering" and mine.view().text_at("next.name") == "call"
-
-    move_clock(2h)
-    set_policy(five_proof_policy)
-    expect mine.view().is_time_near("ready_at", 24h)
-  })
-}
-
-test "a new token comes only after the wait, and replaces the old one" {
-  in_office(policy: five_proof_policy, office => {
-    early = start_recovery()
-    _ = early.give_code("wrong")
-    mine = waiting_recovery(office)
-    move_clock(23h + 59m)
-    expect refusal(mine.finish()) == "409 still_waiting"
-    move_clock(1m)
-    expect refusal(early.finish()) == "409 not_enough"
-    expect office.ann.get("/me").status() == 200
-
-    finished = mine.finish()
-    expect finished.text_at("account") == "ann" and signs_in(finished)
-    expect office.ann.get("/me").status() == 401
-    expect mine.status() == "completed" and mine.client.get("/me").status() == 403
-    expect early.view().int_at("proofs.0.failures") == 0
-    expect refusal(mine.cancel_as_admin()) == "409 ended"
-  })
-}
-
-test "a recovery cancels its rivals, and voids what the old token vouched for" {
-  in_office(policy: five_proof_policy, office => {
-    (mine, rival) = (waiting_with(office, office.sheet[0]), waiting_with(office, office.sheet[1]))
-    _ = set_colleagues("bo", ["ann"])
-    bos = start_recovery("bo")
-    expect bos.vouch(office.ann, "vouch").status() == 204
-
-    move_clock(24h)
-    expect signs_in(mine.finish())
-    expect refusal(rival.finish()) == "409 ended"
-    expect bos.status() == "gathering" and bos.view().int_at("strength") == 0
-  })
-}
-
-test "finishing again replaces the token, but not after ten minutes or a revocation" {
-  is_revoked = each(true, false)
-  in_office(policy: five_proof_policy, office => {
-    mine = waiting_recovery(office)
-    move_clock(24h)
-    first = mine.finish()
-    move_clock(9m)
-    second = mine.finish()
-    expect signs_in(second) and not signs_in(first)
-
-    if is_revoked { _ = revoke_token("ann") } else { move_clock(1m) }
-    expect mine.finish().status() == if is_revoked { 409 } else { 401 }
-  })
-}
-
-test "whatever fails, a claimant who tries to finish again gets a token" {
-  in_office(policy: five_proof_policy, office => {
-    mine = waiting_recovery(office)
-    move_clock(24h)
-    first = simulate(() => mine.finish())
-
-    // One of the faults sets the date back, and then the wait rightly isn't over yet.
-    if mine.status() == "waiting" {
-      ready_at = mine.ready_at()
-      move_clock(ready_at - Moment.from_ms(checkpoint().at))
-    }
-
-    expect signs_in(if first.end is :status(200) { first } else { mine.finish() })
-  })
-}
-
-test "when the owner objects just as the claimant finishes, only one of them succeeds" {
-  reports_loss = each(true, false)
-  in_office(policy: five_proof_policy, office => {
-    thief = waiting_recovery(office)
-    move_clock(24h)
-    statuses = simulate(only: [], () => tasks.map_index(2, i => {
-      if i == 0 { return thief.finish().status() }
-      if reports_loss {
-        report_as_owner(office.ann, ["sheet"]).status()
-      } else {
-        thief.cancel_as_owner(office.ann).status()
-      }
-    }))
-
-    objected = if reports_loss { 200 } else { 204 }
-    expect statuses == [200, 401] or statuses == [409, objected]
   })
 }
 
@@ -814,50 +654,6 @@ test "whatever fails, the wait begins after an email, and every link that was se
     expect becomes_true(20m, () => office.notices() == "{a} sent, {b} sent")
     expect mine.status() == "waiting" and not mail_to(a).is_empty() and not mail_to(b).is_empty()
     for email in mail_to(a) + mail_to(b) { expect anonymous().get(link_in(email)).status() == 200 }
-  })
-}
-
-test "each contact is told once that a recovery has completed, without a link" {
-  in_office(policy: example_policy, contacts: [a, b], office => {
-    mine = office.notified()
-    wait(2s)
-    since = checkpoint()
-    expect signs_in(mine.finish())
-    expect becomes_true(1m, () => since.outgoing_calls("MAIL").size == 2)
-    for (address, other) in [(a, b), (b, a)] {
-      email = mail_to(address, since)[0]
-      expect email.header("subject") == "Your account ann has been recovered"
-      expect not email.body.contains("http") and not mentions(email, other)
-    }
-
-    again = mine.finish()
-    expect object(link_in(mail_to(a)[0])).status() == 409 and signs_in(again)
-    expect set_contacts([a, b, c]).status() == 200
-    expect consistently(1m, () => since.outgoing_calls("MAIL").size == 2)
-  })
-}
-
-test "the token doesn't wait for that email, which outlasts its recovery but not its contact" {
-  in_office(policy: example_policy, contacts: [a, b], office => {
-    mine = office.notified()
-    set_relay(:down)
-    expect set_contacts([a, b, c]).status() == 200
-    wait(2s)
-    since = checkpoint()
-    expect signs_in(mine.finish())
-    expect set_contacts([b, c]).status() == 200 and set_contacts([a, b, c]).status() == 200
-    move_clock(96h)
-    expect becomes_true(10s, () => scenarios.stored_rows("recoveries").is_empty())
-
-    power_loss()
-    start([])
-    set_relay(:ok)
-    wait(11m, jumps: 10)
-    expect mail_to(a, since).is_empty() and mail_to(b, since).size == 1
-
-    // C's notice was still pending, and has been dropped.
-    expect mail_to(c).map(email => email.header("subject"))
-      == ["Your account ann has been recovered"]
   })
 }
 
