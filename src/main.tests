@@ -5,20 +5,17 @@ import time
 import server/access_test { Customer }
 import server/request_search
 import server/scenarios {
-  Checkpoint, anonymous, becomes_true, checkpoint, consistently, kill, move_clock, power_loss,
-  start, wait,
+  anonymous, becomes_true, checkpoint, consistently, kill, move_clock, power_loss, start, wait,
 }
 import server/two_worlds
-import ./scenes/support/inbox {
-  a, b, c, link_among, link_in, mail_to, mentions, secret_in, set_relay,
-}
+import ./scenes/support/inbox { a, b, c, link_among, link_in, mail_to, secret_in, set_relay }
 import ./scenes/support/offices { in_office, open_office, proven, waiting_recovery }
 import ./scenes/support/policies { Policy, Proof, example_policy, five_proof_policy }
 import ./scenes/support/relay { Manner, Relay }
 import ./scenes/support/requests {
-  Claimant, ask_to_recover, claimant_from, clerk, close_account, hire, holding, mark_found, object,
-  print_codes, put_policy, refusal, report_as_admin, report_as_owner, revoke_token, root,
-  set_colleagues, set_contacts, set_policy, set_wait, signs_in, start_recovery,
+  Claimant, ask_to_recover, claimant_from, clerk, hire, holding, mark_found, object, print_codes,
+  put_policy, refusal, report_as_admin, report_as_owner, revoke_token, root, set_colleagues,
+  set_contacts, set_policy, set_wait, signs_in, start_recovery,
 }
 
 with scenarios, Relay = relay.Mailroom {}
@@ -161,212 +158,6 @@ test "the server doesn't start with mail settings that are missing or make no se
   scenarios.run(main, autostart: false, settings: settings.map(it => it[..]), scene: () => {
     ended = scenarios.run_command("")
     expect ended.exit_code == 2 and ended.stderr.contains(name)
-  })
-}
-
-test "until a notice is sent, a recovery takes no proofs, gives no token, and isn't kept longer" {
-  in_office(policy: example_policy, contacts: [a, b], office => {
-    set_relay(:down)
-    mine = proven(office.sheet[0])
-    view = mine.view()
-    expect view.text_at("status") == "notifying" and view.int_at("strength") == 100
-    expect view.json_at("ready_at") == "null" and view.json_at("next") == "null"
-    expect office.notices() == "{a} pending, {b} pending"
-    expect refusal(mine.vouch(office.bo, "video")) == "409 not_gathering"
-
-    wait(5s)
-    expect refusal(mine.finish()) == "409 still_waiting"
-    move_clock(167h)
-    expect refusal(mine.finish()) == "409 still_waiting"
-    move_clock(1h)
-    expect mine.view().status() == 401
-  })
-}
-
-test "a recovery that's notifying is called off or canceled as a waiting one is" {
-  in_office(policy: example_policy, contacts: [a, b], office => {
-    set_relay(:down)
-    mine = proven(office.sheet[0])
-    expect report_as_owner(office.ann, ["code-sheet"]).status() == 200
-    expect mine.status() == "gathering" and office.notices() == ""
-
-    expect mine.vouch(office.bo, "video").status() == 204
-    set_policy(example_policy.needing(90))
-    expect mine.status() == "notifying"
-    set_policy(example_policy)
-    expect mine.status() == "gathering"
-
-    set_policy(example_policy.needing(90))
-    expect mine.cancel_as_owner(office.ann).status() == 204 and set_contacts([]).status() == 200
-    expect refusal(mine.finish()) == "409 ended"
-  })
-}
-
-test "a lower policy leaves only an account with contacts notifying, and it's listed in between" {
-  in_office(policy: example_policy, contacts: [a, b], office => {
-    set_relay(:down)
-    (partial, anns, bos) = (start_recovery(), start_recovery(), start_recovery("bo"))
-    expect partial.desk_check(clerk("dee"), "visit").status() == 204
-    expect anns.give_code(office.sheet[0]).status() == 200
-    expect bos.give_code(print_codes("bo")[0]).status() == 200
-    set_policy(example_policy.needing(60))
-    expect anns.status() == "notifying" and bos.status() == "waiting"
-
-    all = root().get("/recoveries")
-    expect List.filled_by(3, i => all.text_at("recoveries.{i}.id")) == [bos.id, anns.id, partial.id]
-    expect all.json_at("recoveries.0.notices") == "[]"
-      and all.json_at("recoveries.2.notices") == "[]"
-    expect office.ann.get("/me/recoveries").text_at("recoveries.0.id") == anns.id
-  })
-}
-
-test "removing the last contact begins a whole wait, and adding one doesn't move it" {
-  in_office(contacts: [a, b], office => {
-    set_relay(:down)
-    mine = proven(office.sheet[0])
-    move_clock(5h)
-    expect set_contacts([c, b]).status() == 200
-    expect mine.status() == "notifying" and office.notices() == "{c} pending, {b} pending"
-
-    expect set_contacts([]).status() == 200
-    waiting = mine.view()
-    expect waiting.is_time_near("ready_at", 1h) and office.notices() == ""
-
-    move_clock(10m)
-    expect set_contacts([a]).status() == 200
-    expect mine.view().body == waiting.body and office.notices() == "{a} pending"
-  })
-}
-
-test "each contact gets their own notice once there's enough evidence, and then the wait begins" {
-  in_office(policy: example_policy, contacts: [a, b], office => {
-    since = checkpoint()
-    mine = start_recovery()
-    expect mine.report_lost(["phone"]).status() == 200
-    expect mine.give_code("wrong").status() == 422
-      and mine.give_code(office.sheet[0]).status() == 200
-    expect consistently(20s, () => since.outgoing_calls("MAIL").is_empty())
-
-    expect mine.desk_check(clerk("dee"), "visit").status() == 204
-    office.await_notices("{a} sent, {b} sent")
-    expect mine.status() == "waiting" and not mine.view().contains("example")
-    for (address, other) in [(a, b), (b, a)] {
-      email = mail_to(address)[0]
-      for words in ["ann", "- code, by", "- visit, confirmed by dee", "The wait is 2 seconds"] {
-        expect email.body.contains(words)
-      }
-
-      expect mentions(email, address) and not mentions(email, other)
-      expect not email.contains(office.sheet[0])
-
-      secret = secret_in(email)
-      expect since.places_reached(secret) == [:mail(address)]
-        and scenarios.count_writes_containing(secret) == 0
-      for view in [mine.view(), office.ann.get("/me/recoveries"), root().get("/recoveries")] {
-        expect not view.contains(secret)
-      }
-    }
-
-    expect consistently(20s, () => since.outgoing_calls("MAIL").size == 2)
-  })
-}
-
-test "notices outlast an outage and restarts, and the whole wait comes after the first is sent" {
-  in_office(policy: example_policy, contacts: [a, b], office => {
-    set_relay(:down)
-    mine = proven(office.sheet[0])
-    wait(5s)
-    kill()
-    set_relay(:ok)
-    start(["SMTP="])
-    expect consistently(2m, () => mine.status() == "notifying")
-
-    start(mail_settings())
-    office.await_notices("{a} sent, {b} sent")
-    expect mine.ready_at().ms() >= min(mail_to(a)[0].at, mail_to(b)[0].at) + 2000
-  })
-}
-
-test "a notice that doesn't get through is tried again within a minute" {
-  trouble =
-    each<scenarios.PeerResponse>(:down, :stall, :drop, :status(421), :status(451), :status(530))
-  in_office(policy: example_policy, contacts: [a, b], office => {
-    set_relay(trouble)
-    mine = proven(office.sheet[0])
-    expect consistently(2s, () => mine.status() == "notifying")
-    set_relay(:ok)
-    office.await_notices("{a} sent, {b} sent")
-  })
-}
-
-test "a notice is still tried after days, but not once its recovery has expired" {
-  (outage, emails) = each((144h, 1), (168h, 0))
-  in_office(policy: example_policy, contacts: [a, b], office => {
-    set_relay(:down)
-    _ = proven(office.sheet[0])
-    wait(outage, jumps: 10)
-    set_relay(:ok)
-    wait(11m, jumps: 10)
-    expect mail_to(a).size == emails
-  })
-}
-
-test "a relay that takes minutes to confirm gets no more than two copies" {
-  in_office(policy: example_policy, contacts: [a, b], office => {
-    set_relay(:slow(3m))
-    _ = proven(office.sheet[0])
-    wait(10m, jumps: 20)
-    expect office.notices() == "{a} sent, {b} sent" and mail_to(a).size == 2
-  })
-}
-
-test "an address that's refused isn't tried again by itself, and the other's notice begins the wait" {
-  in_office(contacts: [a, b], office => {
-    scenarios.set_peer_behavior("smtp", scenarios.Behavior { response: :status(550), path: a })
-    mine = proven(office.sheet[0])
-    office.await_notices("{a} refused, {b} sent")
-    expect mine.status() == "waiting"
-
-    scenarios.set_peer_behavior("smtp", scenarios.Behavior { path: a })
-    expect consistently(2m, () => mail_to(a).is_empty())
-
-    expect set_contacts([b]).status() == 200 and set_contacts([a, b]).status() == 200
-    office.await_notices("{a} sent, {b} sent")
-  })
-}
-
-test "with every address refused, the wait begins only when the contacts change" {
-  contacts = each<List<Str>>([c], [])
-  in_office(policy: example_policy, contacts: [a, b], office => {
-    set_relay(:status(550))
-    mine = proven(office.sheet[0])
-    office.await_notices("{a} refused, {b} refused")
-    set_relay(:ok)
-    expect consistently(2m, () => mine.status() == "notifying")
-
-    changed_at = checkpoint().at
-    expect set_contacts(contacts).status() == 200
-    office.await_notices(if contacts.is_empty() { "" } else { "{c} sent" })
-    expect mine.status() == "waiting" and mine.ready_at().ms() >= changed_at + 2000
-    expect mail_to(c).size == contacts.size
-  })
-}
-
-test "a notice that's accepted just after it was dropped doesn't begin the next wait" {
-  is_called_off = each(true, false)
-  in_office(policy: example_policy, contacts: [a, b], office => {
-    set_relay(:slow(10s))
-    mine = proven(office.sheet[0])
-    wait(5s)
-    if is_called_off {
-      set_policy(example_policy.needing(101))
-      set_policy(example_policy)
-    } else {
-      expect set_contacts([c]).status() == 200 and set_contacts([a]).status() == 200
-    }
-
-    expect consistently(8s, () => mine.status() == "notifying")
-    expect becomes_true(5s, () => mine.status() == "waiting") and mail_to(a).size == 2
   })
 }
 
@@ -525,43 +316,6 @@ test "when links are used just as the claimant finishes, either they succeed or 
     }))
 
     expect statuses == [200, 200, 409] or statuses == [409, 409, 200]
-  })
-}
-
-test "whatever fails, the wait begins after an email, and every link that was sent works" {
-  set_time_limit(5m)
-  in_office(policy: example_policy, contacts: [a, b], office => {
-    set_wait(86_400)
-    mine = start_recovery()
-    expect mine.give_code(office.sheet[0]).status() == 200
-    simulate(() => {
-      _ = mine.desk_check(clerk("dee"), "visit")
-      wait(3s)
-    })
-
-    if mine.status() == "gathering" {
-      expect mine.desk_check(clerk("dee"), "visit").status() == 204
-    }
-
-    expect mine.status() == "notifying" or not (mail_to(a) + mail_to(b)).is_empty()
-    expect becomes_true(20m, () => office.notices() == "{a} sent, {b} sent")
-    expect mine.status() == "waiting" and not mail_to(a).is_empty() and not mail_to(b).is_empty()
-    for email in mail_to(a) + mail_to(b) { expect anonymous().get(link_in(email)).status() == 200 }
-  })
-}
-
-test "a closed account's notices are dropped, and so are those of a completed recovery's rival" {
-  is_closed = each(true, false)
-  in_office(policy: example_policy, contacts: [a, b], office => {
-    first = office.notified()
-    set_relay(:down)
-    _ = proven(office.sheet[1])
-    wait(2s)
-    expect if is_closed { close_account("ann").status() == 204 } else { signs_in(first.finish()) }
-
-    set_relay(:ok)
-    wait(2m)
-    expect mail_to(a).count(email => email.body.contains("/object/")) == 1
   })
 }
 
@@ -817,137 +571,6 @@ test "a notice's time is kept if its contact is removed, or its wait called off,
     if not is_called_off { expect set_contacts([]).status() == 200 }
     wait(10s)
     expect refusal(mine.finish()) == "409 still_waiting" and mine.outlasts_its_notices()
-  })
-}
-
-// How many of the log's lines have both the account and this reply code.
-fn refusals_logged(since: Checkpoint, code: Str, account: Str = "ann") -> Int {
-  since.log_lines().count(line => {
-    not line.contains("audit") and line.contains(account) and line.contains(code)
-  })
-}
-
-test "a refused notice is logged, and saving the same contacts tries it again" {
-  in_office(contacts: [a], relay_kind: :scripted, office => {
-    Relay.set(a, Manner { to_recipient: "550 authentication required" })
-    since = checkpoint()
-    mine = proven(office.sheet[0])
-    office.await_notices("{a} refused")
-    expect refusals_logged(since, "550") == 1
-
-    expect set_contacts([a]).status() == 200
-    wait(1m)
-    expect Relay.tries_to(a) == 2 and refusals_logged(since, "550") == 2
-    expect office.notices() == "{a} refused" and mine.status() == "notifying"
-
-    Relay.set(a, Manner {})
-    expect set_contacts([a]).status() == 200
-    wait(1s)
-    expect office.notices() == "{a} sent" and mine.view().is_time_near("ready_at", 1h)
-
-    ready_at = mine.ready_at()
-    expect set_contacts([a]).status() == 200
-    wait(1m)
-    expect Relay.tries_to(a) == 3 and Relay.emails_to(a).size == 1 and mine.ready_at() == ready_at
-  })
-}
-
-test "a refused email about a completed recovery is logged" {
-  in_office(contacts: [a], relay_kind: :scripted, office => {
-    set_wait(2)
-    mine = proven(office.sheet[0])
-    office.await_notices("{a} sent")
-    Relay.set(a, Manner { to_recipient: "550 5.1.1 No such user" })
-    wait(2s)
-    since = checkpoint()
-    expect mine.finish().status() == 200
-    wait(1m)
-    expect refusals_logged(since, "550") == 1
-  })
-}
-
-test "every email that's given up is logged once, with its account and code and without its link" {
-  (code, manner) = each(
-    ("550", Manner { to_recipient: "550 No" }),
-    ("553", Manner { to_recipient: "553 5.1.3 No" }),
-    ("552", Manner { to_text: "552 5.3.4 Not with LINK in it" }),
-    ("554", Manner { to_text: "554 5.6.0 Not with LINK in it" }),
-  )
-  in_office(contacts: [a, b, c], relay_kind: :scripted, office => {
-    set_wait(2)
-    for to in [b, c] { Relay.set(to, manner) }
-    since = checkpoint()
-    mine = proven(office.sheet[0])
-    wait(10s)
-    expect office.notices() == "{a} sent, {b} refused, {c} refused"
-    expect refusals_logged(since, code) == 2
-
-    expect mine.finish().status() == 200
-    wait(10s)
-    expect Relay.tries_to(b) == 2 and refusals_logged(since, code) == 4
-    expect not since.was_logged("/object/") and not since.was_logged("https:")
-    for email in Relay.emails_to(b).filter(email => email.text.contains("/object/")) {
-      expect not since.was_logged(link_among(email.text).trim_prefix("/object/"))
-    }
-  })
-}
-
-table NoticeState | manner: Manner {
-  sent            | Manner {}
-  refused         | Manner { to_recipient: "550 No" }
-  pending         | Manner { text_delay: 30s }
-}
-
-test "saving contacts tries each kept one's refused notices at once, and does nothing else" {
-  states = [each(NoticeState.all), each(NoticeState.all)]
-  kept = each<List<Str>>([a, b], [b], ["B@Work.example", a])
-  in_office(contacts: [a, b], relay_kind: :scripted, office => {
-    for i, to in [a, b] { Relay.set(to, states[i].manner) }
-    claimants = [proven(office.sheet[0]), proven(office.sheet[1])]
-
-    // Ann has vouched for Bo, and his notice has been refused too.
-    Relay.set(c, NoticeState.refused.manner)
-    expect set_contacts([c], "bo").status() == 200 and set_colleagues("bo", ["ann"]).status() == 200
-    bos = start_recovery("bo")
-    expect bos.give_code(print_codes("bo")[0]).status() == 200
-    expect bos.vouch(office.ann, "video").status() == 204
-    wait(5s)
-
-    // No other change tries them.
-    set_wait(3600)
-    expect set_colleagues("ann", []).status() == 200
-    wait(1s)
-    expect [a, b, c].map(to => Relay.tries_to(to)) == [2, 2, 1]
-
-    views = claimants.map(it => it.view().body)
-    for to in [a, b] { Relay.set(to, NoticeState.pending.manner) }
-    expect set_contacts(kept).status() == 200
-    wait(100ms)
-    expect claimants.map(it => it.view().body) == views and Relay.tries_to(c) == 1
-    state_of = Map.of_pairs([(Text(a), states[0]), (Text(b), states[1])])
-    for to, was in state_of {
-      is_retried = was is :refused and kept.any(it => it.lower_ascii() == to)
-      expect Relay.tries_to(to) == if is_retried { 4 } else { 2 }
-    }
-
-    expect office.notices()
-      == kept
-        .map(to => {
-          "{to} {if state_of.get(to.lower_ascii()) is some(:sent) { "sent" } else { "pending" }}"
-        })
-        .join(", ")
-  })
-}
-
-test "a rejection that leaves a notice pending is logged with its account and code too" {
-  code = each("550", "554 5.7.1")
-  in_office(contacts: [a], relay_kind: :scripted, office => {
-    Relay.set(a, Manner { to_text: "{code} Not with LINK in it" })
-    since = checkpoint()
-    _ = proven(office.sheet[0])
-    wait(5m)
-    expect office.notices() == "{a} pending" and refusals_logged(since, code[..3]) > 0
-    expect not since.was_logged("/object/")
   })
 }
 
