@@ -1,17 +1,7 @@
 // A scene runs the real server on a simulated network, disk and clock. This file starts it, and
 // tests its settings. The other scenes are in scenes/, by subject.
-import server/access_test { Customer }
-import server/request_search
-import server/scenarios { anonymous, becomes_true, kill, move_clock, start, wait }
-import server/two_worlds
-import ./scenes/support/inbox { link_in, mail_to }
-import ./scenes/support/offices { in_office, open_office, waiting_recovery }
-import ./scenes/support/policies { Policy, Proof, five_proof_policy }
+import server/scenarios { kill, start }
 import ./scenes/support/relay
-import ./scenes/support/requests {
-  Claimant, ask_to_recover, claimant_from, clerk, hire, holding, mark_found, object, print_codes,
-  put_policy, report_as_admin, report_as_owner, root, set_colleagues, set_contacts, start_recovery,
-}
 
 with scenarios
 
@@ -55,14 +45,17 @@ pub fn kill_and_restart() {
   start([])
 }
 
-// Whether the server refuses to start with this name in this setting, and says which setting it is.
+// The server refuses to start with these settings, and says which is at fault.
+fn expect_refused(settings: [Text], at_fault: Str) {
+  scenarios.run(main, autostart: false, settings: settings.map(it => it[..]), scene: () => {
+    ended = scenarios.run_command("")
+    expect ended.exit_code == 2 and ended.stderr.contains(at_fault)
+  })
+}
+
 fn expect_refused_staff(setting: Str, name: Str) {
   other = if setting == "ADMIN_TOKENS" { "DESK_TOKENS" } else { "ADMIN_TOKENS" }
-  settings = ["{setting}={name}:{desk_token("x")}", "{other}=root:{admin_token}"]
-  scenarios.run(main, autostart: false, settings: [settings[0], settings[1]], scene: () => {
-    ended = scenarios.run_command("")
-    expect ended.exit_code == 2 and ended.stderr.contains(setting)
-  })
+  expect_refused(["{setting}={name}:{desk_token("x")}", "{other}=root:{admin_token}"], setting)
 }
 
 test "a clerk can't be called Ann, and so confirm a recovery of ann's own account" {
@@ -72,68 +65,6 @@ test "a clerk can't be called Ann, and so confirm a recovery of ann's own accoun
 test "no member of staff has a name that their account couldn't have" {
   name = each("ANN", "ann lee", "ann+desk", "-ann", "änn")
   expect_refused_staff(each("ADMIN_TOKENS", "DESK_TOKENS"), name)
-}
-
-test "a claimant's token opens nothing else, and ends after a week" {
-  in_office(policy: five_proof_policy, office => {
-    mine = start_recovery()
-    for path in ["/me", "/policy", "/accounts/ann"] { expect mine.client.get(path).status() == 403 }
-    expect office.ann.get("/recovery").status() == 403
-
-    move_clock(167h)
-    expect mine.view().status() == 200
-    move_clock(1h)
-    expect mine.view().status() == 401
-    expect becomes_true(10s, () => scenarios.stored_rows("recoveries").is_empty())
-  })
-}
-
-test "one address can start 60 recoveries an hour" {
-  in_office(policy: five_proof_policy, _ => {
-    for _ in 0..60 { _ = start_recovery() }
-    expect ask_to_recover().status() == 429
-  })
-}
-
-test "a stranger can't use up the store by skipping under one new idempotency key after another" {
-  in_office(policy: five_proof_policy, _ => {
-    stranger = start_recovery()
-    rows = scenarios.stored_rows().size
-    for i in 0..20 {
-      keyed = Claimant {
-        ..stranger,
-        client: stranger.client.with_header("idempotency-key", "k{i}"),
-      }
-
-      expect keyed.skip("call").status() == 200
-    }
-
-    expect scenarios.stored_rows().size == rows
-  })
-}
-
-type ClaimantStep = skip | lose | take_back | guess | finish
-
-test "nothing that a claimant sends adds a row to the store" {
-  step = each(ClaimantStep.all)
-  in_office(policy: five_proof_policy, office => {
-    mine = if step is :finish { waiting_recovery(office) } else { start_recovery() }
-    move_clock(24h)
-    keyed = Claimant { ..mine, client: mine.client.with_header("idempotency-key", "new") }
-    rows = scenarios.stored_rows().size
-    match step {
-      :skip => expect keyed.skip("call").status() == 200
-      :lose => expect keyed.report_lost(["phone"]).status() == 200
-      :take_back => {
-        expect mine.report_lost(["phone"]).status() == 200
-        expect keyed.take_back("phone").status() == 200
-      }
-      :guess => expect keyed.give_code("wrong").status() == 422
-      :finish => expect keyed.finish().status() == 200
-    }
-
-    expect scenarios.stored_rows().size == rows
-  })
 }
 
 test "the server doesn't start with mail settings that are missing or make no sense" {
@@ -149,126 +80,5 @@ test "the server doesn't start with mail settings that are missing or make no se
   )
   (name, _) = bad.cut('=')
   good = ["ADMIN_TOKENS=root:{admin_token}"] + mail_settings()
-  settings = good.filter(it => not it.starts_with("{name}=")) + [Text(bad)]
-  scenarios.run(main, autostart: false, settings: settings.map(it => it[..]), scene: () => {
-    ended = scenarios.run_command("")
-    expect ended.exit_code == 2 and ended.stderr.contains(name)
-  })
-}
-
-// Two of these clerks have the names of accounts.
-fn with_four_clerks(scene: fn()) { with_server(["dee", "eve", "ann", "bo"], scene) }
-
-test "an outsider can't tell whose account is being recovered, or how far that has got" {
-  set_time_limit(120s)
-  two_worlds.run(with_four_clerks, worlds => {
-    office = open_office(five_proof_policy)
-    code = office.sheet[0]
-
-    // Cy isn't an outsider, since a colleague who is given a recovery's id is meant to use it.
-    (rival, zed) = (start_recovery(), hire("zed"))
-    _ = worlds.secretly_either(
-      office.ann,
-      [rival.client, zed, anonymous()],
-      () => {
-        started = ask_to_recover()
-        expect claimant_from(started).vouch(office.bo, "vouch").status() == 204
-        started
-      },
-      () => ask_to_recover("cy"),
-    )
-
-    expect rival.give_code(code).status() == 200 and rival.finish().status() == 409
-    for (client, refused) in [(zed, 403), (anonymous(), 401)] {
-      without_token = Claimant { ..rival, client }
-      expect without_token.give_code(code).status() == refused
-      expect without_token.finish().status() == refused
-    }
-  })
-}
-
-test "a claimant can't tell what the codes are, how many are left, or who may vouch" {
-  set_time_limit(120s)
-  two_worlds.run(with_four_clerks, worlds => {
-    office = open_office(five_proof_policy)
-    (mine, other) = (start_recovery(), start_recovery())
-    _ = worlds.secretly(owner: office.ann, outsiders: [mine.client, anonymous()], () => {
-      expect other.give_code(print_codes()[0]).status() == 200
-      set_colleagues("ann", ["bo"])
-    })
-
-    expect mine.give_code("wrong").status() == 422 and mine.finish().status() == 409
-  })
-}
-
-// The access test puts a proof of its own in place of these, and a policy is refused unless that
-// one is enough. So `strength_needed` has to be low.
-const any_two_proofs = Policy {
-  ..five_proof_policy,
-  strength_needed: 2,
-  wait_seconds: 1,
-  proofs: five_proof_policy.proofs.map(proof => Proof { ..proof, strength: 1 }),
-}
-
-// For the next two tests, which find each route by themselves. It goes through each step, so that
-// they have a working request to copy. Those that only work once come last, or the others couldn't
-// try them first.
-fn set_up_customer(name: Str) -> Customer {
-  _ = put_policy(any_two_proofs)
-  friend = "{name}-friend"
-  (owner, _) = (hire(name), hire(friend))
-  _ = set_colleagues(friend, [copy name])
-
-  mine = start_recovery(name)
-  _ = mine.skip("video")
-  _ = mine.report_lost(["phone"])
-  _ = mark_found("phone", name)
-  _ = report_as_admin(["phone"], name)
-  _ = report_as_owner(owner, ["phone"])
-
-  friends = start_recovery(friend)
-  _ = friends.vouch(owner, "vouch")
-  _ = friends.give_code(print_codes(friend)[0])
-  wait(1s)
-  recovered = holding(friend, friends.finish().text_at("token"))
-
-  _ = set_contacts(["{name}@home.example"], name)
-  thief = start_recovery(name)
-  _ = thief.give_code(print_codes(name)[0])
-  _ = thief.desk_check(clerk("bo"), "visit")
-  wait(1s)
-  link = link_in(mail_to("{name}@home.example").last() else panic("no notice was sent"))
-  _ = (anonymous().get(link), object(link))
-
-  _ = mine.desk_check(clerk("eve"), "visit")
-  _ = mine.report_lost(["sheet"])
-  _ = mine.take_back("sheet")
-  Customer {
-    people: [owner, mine.client, recovered],
-    staff: [root(), clerk("dee")],
-    staff_only: [
-      "/policy", "/accounts/*", "GET /recoveries", "/recoveries/:id/cancel",
-      "/recoveries/:id/desk-check",
-    ],
-    // These list what's allowed, so that they cover any route that's added later.
-    refused: [
-      (mine.client, "/* except /recovery/* /recoveries /healthz /object/*"),
-      (owner, "/recovery/*"),
-      (clerk("dee"), "/* except /recoveries/:id/desk-check /recoveries /healthz /object/*"),
-      (clerk("dee"), "GET /recoveries"),
-    ],
-  }
-}
-
-test "each route keeps employees apart" {
-  set_time_limit(5m)
-  access_test.run(with_four_clerks, set_up_customer, [
-    :shared("POST /recoveries"),
-    :shared_input("/object/:secret", "secret"),
-  ])
-}
-
-test "no sequence of requests breaks a rule" (seed: request_search.Seed) {
-  set_time_limit(120s)
-  request_search.run(with_four_clerks, seed, set_up_customer)
+  expect_refused(good.filter(it => not it.starts_with("{name}=")) + [Text(bad)], name)
 }
