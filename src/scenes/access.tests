@@ -4,12 +4,13 @@ import server/request_search
 import server/scenarios { anonymous, becomes_true, move_clock, wait }
 import server/two_worlds
 import /src/main { with_server }
-import ./support/inbox { link_in, mail_to }
+import ./support/inbox { a, link_in, mail_to }
 import ./support/offices { in_office, open_office, waiting_recovery }
 import ./support/policies { Policy, Proof, five_proof_policy }
 import ./support/requests {
   Claimant, ask_to_recover, claimant_from, clerk, hire, holding, mark_found, object, print_codes,
-  put_policy, report_as_admin, report_as_owner, root, set_colleagues, set_contacts, start_recovery,
+  put_policy, refusal, report_as_admin, report_as_owner, root, set_colleagues, set_contacts,
+  start_recovery,
 }
 
 with scenarios
@@ -191,4 +192,30 @@ test "each route keeps employees apart" {
 test "no sequence of requests breaks a rule" (seed: request_search.Seed) {
   set_time_limit(120s)
   request_search.run(with_four_clerks, seed, set_up_customer)
+}
+
+test "a request that's repeated under its idempotency key gets no second token or sheet" {
+  in_office(contacts: [a], office => {
+    (stranger, body) = (anonymous().with_header("idempotency-key", "k1"), `{"account":"ann"}`)
+    started = stranger.post("/recoveries", body)
+    expect started.status() == 201
+    expect refusal(stranger.post("/recoveries", body)) == "409 already_done"
+    expect root().get("/recoveries").int_at("recoveries.size") == 1
+
+    (mine, admin) = (claimant_from(started), root().with_header("idempotency-key", "k2"))
+    sheet = admin.post("/accounts/ann/backup-codes", "")
+    expect mine.give_code(sheet.text_at("codes.0")).status() == 200
+    expect refusal(admin.post("/accounts/ann/backup-codes", "")) == "409 already_done"
+    expect mine.view().int_at("strength") == 60 and office.ann.get("/me").int_at("codes_left") == 9
+  })
+}
+
+test "a list has 1 to 200 recoveries on a page, and the health check takes no token" {
+  in_office(contacts: [a], _ => {
+    for (limit, status) in [(0, 400), (1, 200), (200, 200), (201, 400)] {
+      expect root().get("/recoveries?limit={limit}").status() == status
+    }
+
+    expect anonymous().get("/healthz").status() == 200
+  })
 }

@@ -5,8 +5,8 @@ import ./support/inbox { a, b, c }
 import ./support/offices { in_office, waiting_recovery }
 import ./support/policies { example_policy, five_proof_policy }
 import ./support/requests {
-  ask_to_recover, clerk, close_account, hire, print_codes, put_policy, refusal, revoke_token, root,
-  set_colleagues, set_contacts, set_policy, start_recovery,
+  ask_to_recover, claimant_from, clerk, close_account, hire, print_codes, put_policy, refusal,
+  revoke_token, root, set_colleagues, set_contacts, set_policy, set_wait, start_recovery,
 }
 
 with scenarios
@@ -83,6 +83,7 @@ test "without a relay, contacts can be removed but not named" {
   in_office(policy: example_policy, contacts: [a, b], office => {
     start(["SMTP="])
     expect refusal(set_contacts([c])) == "409 no_mail"
+    expect set_contacts([c], "zed").status() == 404 and set_contacts(["ann"]).status() == 400
     expect office.ann.get("/me").int_at("contacts.size") == 2
     expect set_contacts([]).json_at("contacts") == "[]"
   })
@@ -129,5 +130,22 @@ test "a policy is kept, and one that makes no sense is refused" {
 
     kill_and_restart()
     expect root().get("/policy").text_at("proofs.2.name") == "video"
+  })
+}
+
+test "a recovery that starts before there's a policy gets nowhere until one is set" {
+  with_server(() => {
+    _ = (hire("ann"), print_codes())
+    started = ask_to_recover()
+    expect started.status() == 201 and started.text_at("status") == "gathering"
+    expect started.json_at("proofs") == "[]" and started.json_at("next") == "null"
+    mine = claimant_from(started)
+    expect refusal(mine.finish()) == "409 not_enough"
+    expect refusal(ask_to_recover(lost: ["phone"])) == "400 unknown_device"
+
+    set_wait(3600)
+    expect mine.view().text_at("next.name") == "code"
+    shown = root().get("/policy")
+    expect shown.int_at("max_failures") == 5 and shown.int_at("lockout_seconds") == 3600
   })
 }

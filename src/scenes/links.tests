@@ -8,8 +8,8 @@ import ./support/offices { in_office, proven }
 import ./support/policies { example_policy }
 import ./support/relay { Manner, Relay }
 import ./support/requests {
-  holding, mark_found, object, refusal, report_as_owner, revoke_token, set_contacts, set_wait,
-  signs_in,
+  close_account, holding, mark_found, object, refusal, report_as_owner, revoke_token, root,
+  set_contacts, set_wait, signs_in,
 }
 
 with scenarios, Relay = relay.Mailroom {}
@@ -226,5 +226,22 @@ test "every link ends with its contact or its recovery, and is then removed from
     expect becomes_true(10s, () => scenarios.stored_rows("recoveries").is_empty())
     move_clock(scenarios.day * 7)
     expect becomes_true(10s, () => scenarios.stored_rows("later_links").is_empty())
+  })
+}
+
+test "a closed account's link is unknown, and so is its recovery" {
+  in_office(contacts: [a], office => {
+    mine = proven(office.sheet[0])
+    office.await_notices("{a} sent")
+    expect close_account("ann").status() == 204
+
+    link = link_in(mail_to(a)[0])
+    for reply in [anonymous().get(link), object(link), mine.cancel_as_admin()] {
+      expect reply.status() == 404
+    }
+
+    expect close_account("ann").status() == 204
+    account = root().get("/accounts/ann")
+    expect account.json_at("is_closed") == "true" and account.json_at("has_token") == "false"
   })
 }

@@ -7,7 +7,7 @@ import ./support/offices { in_office, waiting_recovery }
 import ./support/policies { five_proof_policy }
 import ./support/requests {
   Claimant, Reporter, anns_lost, ask_to_recover, clerk, mark_found, print_codes, refusal,
-  report_as_owner, root, signs_in, skipped_in, start_recovery,
+  report_as_admin, report_as_owner, root, signs_in, skipped_in, start_recovery,
 }
 
 with scenarios
@@ -243,5 +243,16 @@ test "whatever fails, a report and its loss are taken back together or not at al
     expect not (is_still_lost and first.end is :status(200))
     expect mine.take_back("phone").status() == if is_still_lost { 200 } else { 404 }
     expect anns_lost() == "[]"
+  })
+}
+
+test "a report with an unknown device among its devices, or with none, changes nothing" {
+  in_office(contacts: [a], _ => {
+    mine = start_recovery()
+    expect mine.desk_check(clerk("dee"), "call").status() == 204
+    expect refusal(mine.report_lost(["phone", "wallet"])) == "400 unknown_device"
+    expect refusal(report_as_admin(["phone", "wallet"])) == "400 unknown_device"
+    expect report_as_admin([]).status() == 200
+    expect anns_lost() == "[]" and mine.view().int_at("strength") == 50
   })
 }

@@ -6,8 +6,8 @@ import ./support/inbox { a, mail_to, set_relay }
 import ./support/offices { Office, in_office, proven }
 import ./support/policies { Policy, example_policy, three_people_policy }
 import ./support/requests {
-  clerk, mark_found, print_codes, refusal, report_as_owner, set_colleagues, set_policy,
-  start_recovery,
+  clerk, mark_found, print_codes, refusal, report_as_admin, report_as_owner, set_colleagues,
+  set_policy, start_recovery,
 }
 
 with scenarios
@@ -154,5 +154,19 @@ test "a new sheet calls off the notices that needed an old code" {
     expect thief.status() == "gathering" and office.notices() == ""
     set_relay(:ok)
     expect consistently(2m, () => mail_to(a).is_empty())
+  })
+}
+
+test "a new sheet is lost too until the old one is marked as replaced, and then only it works" {
+  in_office(contacts: [a], office => {
+    expect report_as_admin(["code-sheet"]).status() == 200
+    (old_code, new_code) = (office.sheet[0], print_codes()[0])
+    mine = start_recovery()
+    for code in [new_code, old_code] { expect refusal(mine.give_code(code)) == "409 lost" }
+
+    expect mark_found("code-sheet").status() == 204
+    expect mine.give_code(old_code).status() == 422 and mine.give_code(new_code).status() == 200
+    expect office.ann.get("/me").int_at("codes_left") == 9
+    expect mine.view().int_at("proofs.0.failures") == 1
   })
 }

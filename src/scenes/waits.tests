@@ -1,8 +1,11 @@
 // The wait, and how the owner sees a recovery and cancels it.
-import server/scenarios { move_clock }
-import ./support/offices { in_office, waiting_recovery, waiting_with }
-import ./support/policies { five_proof_policy }
-import ./support/requests { clerk, print_codes, refusal, root, set_policy, start_recovery }
+import server/scenarios { kill, move_clock, start, wait }
+import ./support/inbox { a, c, mail_to }
+import ./support/offices { in_office, proven, waiting_recovery, waiting_with }
+import ./support/policies { example_policy, five_proof_policy }
+import ./support/requests {
+  clerk, print_codes, refusal, root, set_contacts, set_policy, start_recovery,
+}
 
 with scenarios
 
@@ -77,5 +80,23 @@ test "only the owner or an administrator can cancel, and that's final" {
     move_clock(24h)
     expect urgent.status() == "canceled" and bare.status() == "canceled"
     expect office.ann.get("/me/recoveries").int_at("recoveries.size") == 0
+  })
+}
+
+test "a wait runs while the service is down, and a contact who's added late gets no more time" {
+  in_office(policy: example_policy, contacts: [a], office => {
+    mine = proven(office.sheet[0])
+    office.await_notices("{a} sent")
+    expect mine.status() == "waiting"
+    ready_at = mine.ready_at()
+    kill()
+    wait(3s)
+    start([])
+    expect mine.status() == "ready"
+
+    expect set_contacts([c]).status() == 200
+    office.await_notices("{c} sent")
+    expect mail_to(c)[0].body.contains("The wait was 2 seconds")
+    expect mine.ready_at() == ready_at and mine.finish().status() == 200
   })
 }

@@ -1,10 +1,11 @@
 // Colleagues and staff who say who a claimant is, and how many claimants each may confirm.
 import server/scenarios { wait }
-import ./support/offices { in_office, waiting_recovery }
+import ./support/inbox { a }
+import ./support/offices { in_office, proven, waiting_recovery }
 import ./support/policies { example_policy, five_proof_policy }
 import ./support/requests {
-  Claimant, clerk, hire, put_policy, refusal, revoke_token, root, set_colleagues, start_recovery,
-  verdict,
+  Claimant, clerk, close_account, hire, put_policy, refusal, revoke_token, root, set_colleagues,
+  start_recovery, verdict,
 }
 
 with scenarios
@@ -115,5 +116,13 @@ test "a clerk who has used up a day's confirmations can still deny, and shuts no
     expect start_recovery().desk_check(clerk("dee"), "visit", confirmed: false).status() == 204
     expect start_recovery().desk_check(clerk("eve"), "visit").status() == 204
     expect start_recovery().desk_check(root(), "visit").status() == 204
+  })
+}
+
+test "closing a clerk's account doesn't end their desk token" {
+  in_office(contacts: [a], office => {
+    _ = hire("dee")
+    expect close_account("dee").status() == 204
+    expect proven(office.sheet[0]).view().int_at("strength") == 100
   })
 }
