@@ -1,4 +1,5 @@
 // The stored data. steps.stet and notices.stet change it, and change_rules.stet judges each change.
+part steps/recoveries, steps/proofs
 part steps, notices, terms, change_rules
 
 import error

@@ -1,205 +1,6 @@
 // The steps of a recovery, as changes to the State. A step that fails is rolled back.
 part of state
 
-pub fn State.recovery(self, id: Str, now: Moment) -> Recovery {
-  recovery = error.found(@recoveries.get(id))
-  if not @is_live(recovery, now) { fail error.not_found() }
-  recovery
-}
-
-// A recovery that isn't live is treated as if it had already been removed.
-pub fn State.is_live(self, recovery: Recovery, now: Moment) -> Bool {
-  not @account(recovery.account).is_closed and now < recovery.expires
-}
-
-pub fn State.open_recovery(self, id: Str, now: Moment) -> Recovery {
-  recovery = @recovery(id, now)
-  if not recovery.is_open() { fail ended() }
-
-  recovery
-}
-
-fn State.proof_named(self, name: Str) -> Proof {
-  @policy.proofs.first_where(proof => proof.name == name)
-    else fail error.bad_request("There's no such proof.", code: "unknown_proof")
-}
-
-pub fn State.start_recovery(
-  edit self,
-  id: Str,
-  name: Str,
-  token_hash: Str,
-  now: Moment,
-  lost: [Name] = [],
-) {
-  claim if succeeds {
-    @lists_as_lost(name, lost) and @has_added_reports(old self, id, lost)
-  }
-
-  @mark_lost(name, lost, now)
-  if @account(name).is_closed { fail error.not_found() }
-  @recoveries.insert(id, Recovery {
-    account: name,
-    token_hash,
-    started: now,
-    expires: now + lifetime,
-  })
-
-  @add_reports(id, lost)
-}
-
-// Nobody is left who could take back its reports, so those losses become firm.
-pub fn State.remove_recovery(edit self, id: Str) {
-  recovery = @recoveries.get(id) else return
-  if not recovery.reports.is_empty() {
-    _ = @accounts.update(recovery.account, account => {
-      standing = recovery.reports.filter(report => account.report_of(report.device) == report)
-      account.make_firm(standing.map(report => report.device))
-    })
-  }
-
-  @recoveries.remove(id)
-}
-
-pub fn State.skip(edit self, id: Str, proof_name: Str, now: Moment) {
-  claim if succeeds { is_within_reach(old self, self, id) }
-  claim if succeeds { @has_marked_skipped(old self, id, proof_name) }
-
-  var recovery = @open_recovery(id, now)
-  recovery.skipped.push_unique(@proof_named(proof_name).name)
-  @recoveries.put(id, recovery)
-}
-
-// Returns the proof, or fails with the reason that it can't be given now. It needn't be the one
-// that's requested, which may have changed while the claimant walked to the desk.
-fn State.proof_to_give(
-  self,
-  staff: Staff,
-  recovery: Recovery,
-  name: Str,
-  method: Method,
-  now: Moment,
-) -> Proof {
-  if recovery.stage is not :gathering {
-    fail error.conflict("This recovery takes no more proofs.", code: "not_gathering")
-  }
-
-  proof = @proof_named(name)
-  if proof.method != method {
-    fail error.bad_request("That proof is given in another way.", code: "wrong_method")
-  }
-
-  match guidance.availability(self, staff, recovery, proof, now) {
-    :available => proof
-    :passed => fail error.conflict("That proof has already passed.", code: "passed")
-    :lost => fail error.conflict("That proof relies on a lost device.", code: "lost")
-    :locked =>
-      fail error.new(423, "Too many attempts have failed. Try again later.", code: "locked")
-    :not_set_up =>
-      fail error.conflict("This account has no way to give that proof.", code: "not_set_up")
-  }
-}
-
-// Returns whether the code was right. A wrong one isn't a failure, since its count has to be saved.
-pub fn State.try_code(
-  edit self,
-  staff: Staff,
-  id: Str,
-  proof_name: Str,
-  code: Hash,
-  now: Moment,
-) -> Bool {
-  claim if succeeds { is_within_reach(old self, self, id) }
-
-  // A code is tried exactly when its proof can be given, and a right one passes it.
-  claim succeeds == (old self).takes_proof(staff, id, proof_name, :backup_code, now)
-  claim if succeeds and result { @has_added(old self, id, proof_name, :code(code)) }
-
-  // During a lockout, even the right code is refused.
-  claim if (old self).is_locked_out(id, :backup_code, now) { fails }
-  claim if succeeds { result == (old self).is_unused_code(id, code) }
-
-  // A wrong code is counted, and uses up none of the real ones.
-  claim if succeeds and not result { @has_counted_failure(old self, id, :backup_code, now) }
-
-  claim every other: Text {
-    if other != code {
-      @is_unused_code(id, other) == (old self).is_unused_code(id, other)
-    }
-  }
-
-  var recovery = @recovery(id, now), account = @account(recovery.account)
-  proof = @proof_to_give(staff, recovery, proof_name, :backup_code, now)
-  is_right = account.spend_code(code)
-  if is_right {
-    recovery.evidence.push(Evidence { proof, source: :code(code) })
-  } else {
-    account.count_failure(proof.method, @policy, now)
-  }
-
-  @accounts.put(recovery.account, account)
-  @advance(id, recovery, now)
-  is_right
-}
-
-pub fn State.testify(
-  edit self,
-  staff: Staff,
-  id: Str,
-  witness: Witness,
-  verdict: Verdict,
-  now: Moment,
-) {
-  // A verdict is taken exactly when its proof can be given, by this person, for this account.
-  claim succeeds
-    == ((old self).takes_proof(staff, id, verdict.proof, method_of(:witness(witness)), now)
-      and (old self).recoveries.row(id) is some(was)
-      and was.account == verdict.account
-      and may_confirm(old self, witness, was.account)
-      and not guidance.has_testified(was, witness.person()))
-
-  claim if succeeds and verdict.confirmed {
-    @has_added(old self, id, verdict.proof, :witness(witness))
-  }
-
-  // During a lockout no verdict is taken, and otherwise a denial is counted.
-  claim if (old self).is_locked_out(id, method_of(:witness(witness)), now) { fails }
-  claim if succeeds and not verdict.confirmed {
-    @has_counted_failure(old self, id, method_of(:witness(witness)), now)
-      and @has_marked_skipped(old self, id, verdict.proof)
-  }
-
-  var recovery = @recovery(id, now)
-  if recovery.account != verdict.account or not @may_testify(witness, recovery.account) {
-    fail error.not_found()
-  }
-
-  proof = @proof_to_give(staff, recovery, verdict.proof, witness.method(), now)
-  if recovery.has_witness(witness.person()) {
-    fail error.conflict("One person can give only one proof.", code: "same_witness")
-  }
-
-  if verdict.confirmed {
-    recovery.evidence.push(Evidence { proof, source: :witness(witness) })
-  } else {
-    recovery.skipped.push_unique(proof.name)
-    _ = @accounts.update(
-      recovery.account,
-      account => account.count_failure(proof.method, @policy, now),
-    )
-  }
-
-  @advance(id, recovery, now)
-}
-
-fn State.may_testify(self, witness: Witness, account: Str) -> Bool {
-  witness.person() != account and match witness {
-    :desk(_) => true
-    :colleague(name, token) => @account(account).colleagues.any(colleague => colleague == name)
-      and @account(name).token?.hash == token
-  }
-}
-
 // Saves a recovery whose evidence or contacts may have changed. If the evidence is enough, each
 // contact is to be sent a notice, and with no contacts the wait begins. If not, that's called off.
 fn State.advance(edit self, id: Str, take recovery: Recovery, now: Moment) {
@@ -225,84 +26,6 @@ fn State.begin_wait(edit self, edit recovery: Recovery, now: Moment) {
   recovery.wait_seconds = (until - now).seconds()
   @accounts.put(recovery.account, account)
 }
-
-// It's still in time once the wait is over, for as long as the token hasn't been collected.
-pub fn State.cancel(edit self, id: Str, now: Moment) {
-  claim succeeds == ((old self).live_recovery(id, now) is some(was) and was.stage is not :completed)
-  claim if succeeds { @recoveries.row(id)?.stage == some(:canceled) }
-
-  var recovery = @recovery(id, now)
-  if recovery.stage is :completed { fail ended() }
-  recovery.stage = :canceled
-  @recoveries.put(id, recovery)
-}
-
-// Gives the account a new token, in place of whichever it had.
-pub fn State.finish(edit self, id: Str, token_hash: Str, now: Moment) {
-  claim if succeeds { is_within_reach(old self, self, id) }
-
-  // A wait that's over gives the token, if the evidence still stands.
-  claim if (old self).live_recovery(id, now) is some(was)
-      and was.stage is :waiting(until)
-      and now >= until
-      and (old self).accounts.row(was.account) is some(owner)
-      and has_enough_evidence(old self, owner, was) {
-    succeeds and @accounts.row(was.account)?.token?.hash == token_hash
-  }
-
-  // The evidence is enough with each device counted once, and with none of those that were lost.
-  claim if succeeds and (old self).recoveries.row(id) is some(was) and was.stage is not :completed {
-    proofs = weighing.counted(was.passed())
-    weighing.are_independent(proofs)
-      and proofs.sum(proof => proof.strength) >= (old self).policy.strength_needed
-      and (old self).accounts.row(was.account) is some(owner)
-      and every proof in proofs {
-        every device in owner.lost { not proof.devices.has(device) }
-      }
-  }
-
-  var recovery = @recovery(id, now), account = @account(recovery.account)
-  if @why_not_finish(id, recovery, now) is some(refusal) { fail refusal }
-
-  account.token = Token { hash: token_hash, recovery: id }
-  if recovery.stage is not :completed {
-    account.failures = Map()
-    recovery.stage = :completed
-    recovery.expires = now + retry_window
-  }
-
-  @accounts.put(recovery.account, account)
-  @recoveries.put(id, recovery)
-  @cancel_rivals(recovery.account)
-  @reassess_around(recovery.account, now)
-}
-
-// Evidence that others had gathered mustn't take the account straight back.
-fn State.cancel_rivals(edit self, name: Str) {
-  claim @has_only_canceled_since(old self, name)
-
-  for other in @recoveries.all_with_key(it => it.rests_on, name).keys() {
-    _ = @recoveries.update(other, rival => {
-      if rival.account == name and rival.is_open() { rival.stage = :canceled }
-    })
-  }
-}
-
-fn State.why_not_finish(self, id: Str, recovery: Recovery, now: Moment) -> error.Error? {
-  is_enough = weighing.strength(recovery.passed()) >= @policy.strength_needed
-    and recovery.evidence.all(item => @still_counts(item, recovery.account))
-  match recovery.stage {
-    :waiting(until) if is_enough and now >= until => none
-    :notifying | :waiting(_) if is_enough =>
-      error.conflict("The waiting period isn't over.", code: "still_waiting")
-    :gathering | :notifying | :waiting(_) =>
-      error.conflict("More evidence is needed.", code: "not_enough")
-    :completed if @account(recovery.account).token?.recovery == id => none
-    :completed | :canceled => ended()
-  }
-}
-
-fn ended() -> error.Error { error.conflict("This recovery has ended.", code: "ended") }
 
 // The owner's or an administrator's report, which can't be taken back.
 pub fn State.report_lost(edit self, name: Str, devices: [Name], now: Moment) {

@@ -2,78 +2,6 @@
 // steps, so that one slip can't be in both.
 part of state
 
-pub spec fn State.live_recovery(self, id: Str, now: Moment) -> Recovery? {
-  recovery = try @recoveries.row(id)
-  account = try @accounts.row(recovery.account)
-  if now < recovery.expires and not account.is_closed { recovery } else { none }
-}
-
-// The failed attempts at a method, on the account that this recovery is for.
-pub spec fn State.failures_of(self, recovery: Recovery, method: Method) -> Failures {
-  account = @accounts.row(recovery.account) else return Failures {}
-  account.failures.get(method) else Failures {}
-}
-
-spec fn State.is_locked_out(self, id: Str, method: Method, now: Moment) -> Bool {
-  @recoveries.row(id) is some(recovery) and now < @failures_of(recovery, method).locked_until
-}
-
-// There's one more failed attempt than `before`, and a whole lockout if that reaches the limit.
-spec fn State.has_counted_failure(
-  self,
-  before: State,
-  id: Str,
-  method: Method,
-  now: Moment,
-) -> Bool {
-  recovery = before.recoveries.row(id) else return false
-  failures = @failures_of(recovery, method)
-  failures.count == before.failures_of(recovery, method).count + 1
-    and (failures.count < before.policy.max_failures
-      or failures.locked_until >= now + Duration.from_seconds(before.policy.lockout_seconds))
-    and @recoveries.row(id)?.evidence == recovery.evidence
-}
-
-spec fn State.is_unused_code(self, id: Str, code: Hash) -> Bool {
-  @recoveries.row(id) is some(recovery)
-    and @accounts.row(recovery.account) is some(account)
-    and account.unused_codes.has(code)
-}
-
-// The recovery takes proofs, and the one with this name and method can be given now.
-spec fn State.takes_proof(
-  self,
-  staff: Staff,
-  id: Str,
-  name: Str,
-  method: Method,
-  now: Moment,
-) -> Bool {
-  @live_recovery(id, now) is some(recovery)
-    and recovery.stage is :gathering
-    and any proof in @policy.proofs {
-      proof.name == name
-        and proof.method == method
-        and guidance.can_be_given(self, staff, recovery, proof, now)
-    }
-}
-
-// The evidence is what it was `before`, and one more item.
-spec fn State.has_added(self, before: State, id: Str, name: Str, source: Source) -> Bool {
-  (some(was), some(recovery)) = (before.recoveries.row(id), @recoveries.row(id)) else return false
-  recovery.evidence.last() is some(item)
-    and recovery.evidence == was.evidence + [item]
-    and item.proof.name == name
-    and item.source == source
-}
-
-spec fn State.has_marked_skipped(self, before: State, id: Str, name: Str) -> Bool {
-  (some(was), some(recovery)) = (before.recoveries.row(id), @recoveries.row(id)) else return false
-  every other: Text {
-    recovery.skipped.has(other) == (other == name or was.skipped.has(other))
-  }
-}
-
 spec fn State.lists_as_lost(self, name: Str, devices: [Name]) -> Bool {
   @accounts.row(name) is some(account) and every device in devices { account.lost.has(device) }
 }
@@ -269,19 +197,6 @@ spec fn State.has_only_dropped_codes_since(self, earlier: State, name: Str, ids:
           and identical(recovery, Recovery { ..was, evidence: recovery.evidence })
           and has_gained_nothing(was, recovery)
           and every item in was.evidence { item.source is :code(_) or recovery.evidence.has(item) })
-      (was, recovery) => was is none and recovery is none
-    }
-  }
-}
-
-// Nothing has changed, except that some of this account's open recoveries have been canceled.
-spec fn State.has_only_canceled_since(self, earlier: State, name: Str) -> Bool {
-  identical(@policy, earlier.policy) and identical(@accounts, earlier.accounts) and every id: Text {
-    match (earlier.recoveries.row(id), @recoveries.row(id)) {
-      (some(was), some(recovery)) => identical(recovery, was)
-        or (was.account == name
-          and was.is_open()
-          and identical(recovery, Recovery { ..was, stage: :canceled }))
       (was, recovery) => was is none and recovery is none
     }
   }
