@@ -1,5 +1,5 @@
 // The stored data. steps.stet and notices.stet change it, and change_rules.stet judges each change.
-part steps/recoveries, steps/proofs
+part steps/recoveries, steps/proofs, steps/losses, steps/sheets
 part steps, notices, terms, change_rules
 
 import error

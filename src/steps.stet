@@ -27,203 +27,6 @@ fn State.begin_wait(edit self, edit recovery: Recovery, now: Moment) {
   @accounts.put(recovery.account, account)
 }
 
-// The owner's or an administrator's report, which can't be taken back.
-pub fn State.report_lost(edit self, name: Str, devices: [Name], now: Moment) {
-  claim succeeds == (old self).takes_report(name, devices)
-  claim if succeeds {
-    @lists_as_lost(name, devices) and every device in devices { @is_beyond_claimants(name, device) }
-  }
-
-  @mark_lost(name, devices, now)
-  _ = @accounts.update(name, account => account.make_firm(devices))
-}
-
-pub fn State.report_as_claimant(edit self, id: Str, devices: [Name], now: Moment) {
-  claim if succeeds { is_within_reach(old self, self, id) }
-  claim succeeds
-    == ((old self).live_recovery(id, now) is some(was)
-      and was.is_open()
-      and (old self).takes_report(was.account, devices))
-
-  claim if succeeds and (old self).recoveries.row(id) is some(was) {
-    @lists_as_lost(was.account, devices) and @has_added_reports(old self, id, devices)
-  }
-
-  name = @open_recovery(id, now).account
-  @mark_lost(name, devices, now)
-  @add_reports(id, devices)
-}
-
-fn State.add_reports(edit self, id: Str, devices: [Name]) {
-  claim identical(@policy, old @policy) and identical(@accounts, old @accounts)
-  claim @recoveries.differs_only_at(old @recoveries, id)
-  claim (old self).recoveries.row(id) is some(was)
-    and @recoveries.row(id) is some(recovery)
-    and @accounts.row(was.account) is some(account)
-    and identical(recovery, Recovery { ..was, reports: recovery.reports })
-    and (every report in recovery.reports { was.reports.has(report) or devices.has(report.device) })
-    and every device in devices {
-      if account.losses.get(device) is some(loss) {
-        recovery.reports.has(Report { device, loss: loss.number })
-      }
-    }
-
-  var recovery = @recoveries.get(id) else panic("the caller has found or added it")
-  account = @account(recovery.account)
-  for device in devices {
-    if account.report_of(device) is some(report) { recovery.reports.push_unique(report) }
-  }
-
-  @recoveries.put(id, recovery)
-}
-
-// What every report does, whoever makes it.
-fn State.mark_lost(edit self, name: Str, devices: [Name], now: Moment) {
-  claim every id: Text {
-    if succeeds and (old self).recoveries.row(id)?.account == name {
-      is_within_reach(old self, self, id)
-    }
-  }
-
-  // A report is recorded, and is refused only for an unknown account or device.
-  claim if succeeds { @lists_as_lost(name, devices) }
-  claim succeeds == (old self).takes_report(name, devices)
-  claim if succeeds { @has_numbered(old self, name, devices) }
-  claim if succeeds and (old self).accounts.row(name) is some(was) {
-    @accounts.row(name) is some(account)
-      and account.next_loss >= was.next_loss
-      and every device in account.lost { is_same_or_new_loss(was, account, device) }
-  }
-
-  // It voids the evidence that relied on those devices, and calls off any wait that needed it.
-  claim if succeeds {
-    @is_as_sound_as(old self) and @brings_back_no_sheet_of(old self)
-  }
-
-  // Anyone can send one, so one that has no news mustn't go through the account's recoveries.
-  claim if (old self).lists_as_lost(name, devices) { State.reassess never called }
-
-  var account = error.found(@accounts.get(name))
-  sheet_devices = @policy.sheet_devices()
-  has_news = devices.any(device => not account.lost.has(device))
-  spec was = account
-  for device in devices {
-    invariant every other: Name {
-      if account.lost.has(other) and account.losses.get(other) is none {
-        was.lost.has(other) and was.losses.get(other) is none
-      }
-    }
-
-    // A misspelled name would otherwise leave the real device trusted.
-    if not @policy.proofs.any(proof => proof.devices.has(device)) {
-      fail error.bad_request("No proof relies on that device.", code: "unknown_device")
-    }
-
-    account.lose(device)
-
-    // If this were left to `set_policy`, a stranger's reports could make it run out of time.
-    if sheet_devices.has(device) { account.sheet_lost_as.push_unique(device) }
-  }
-
-  if not has_news { return }
-
-  @accounts.put(name, account)
-  @reassess_around(name, now)
-}
-
-// Only this recovery's report goes. If the loss went with it, a thief could undo the owner's report
-// by making one too.
-pub fn State.take_back(edit self, id: Str, device: Name, now: Moment) {
-  claim if succeeds { is_within_reach(old self, self, id) }
-
-  // It takes an open recovery's own report of the present loss, and a refusal changes nothing.
-  claim succeeds
-    == ((old self).live_recovery(id, now) is some(was)
-      and was.is_open()
-      and (old self).has_reported(id, device))
-
-  claim if fails { identical(self, old self) }
-  claim if succeeds {
-    not @has_reported(id, device)
-      and @has_only_withdrawn(old self, id, device)
-      and identical(@policy, old @policy)
-  }
-
-  // The device is found exactly when nobody else's report of it stands.
-  claim if succeeds and (old self).recoveries.row(id) is some(was) {
-    if (old self).is_reported_by_another(was.account, device, id) {
-      identical(@accounts, old @accounts)
-    } else {
-      @has_only_found(old self, was.account, device)
-    }
-  }
-
-  // Whatever had been done with a lost device counts for nothing afterwards, in any recovery.
-  claim every other: Text {
-    if (old self).is_sound(other)
-        and @live_recovery(other, now) is some(recovery)
-        and recovery.is_open()
-        and (old self).lists_as_lost(recovery.account, [device]) {
-      every item in recovery.evidence { not item.proof.devices.has(device) }
-    }
-  }
-
-  var recovery = @open_recovery(id, now)
-  name = recovery.account
-  account = @account(name)
-  loss = error.found(account.losses.get(device))
-  report = Report { device, loss: loss.number }
-  if not account.lost.has(device) or not recovery.reports.has(report) { fail error.not_found() }
-
-  recovery.reports.retain(other => other != report)
-  @recoveries.put(id, recovery)
-  others = @recoveries.count_by(it => it.report, (name, device, loss.number))
-  spec rivals = @recoveries.rows_with(it => it.report, (name, device, loss.number))
-  prove if others != 0 { rivals.has(rivals.keys()[0]) }
-  prove if others != 0 { (old self).is_reported_by_another(name, device, id) }
-  if others == 0 and not loss.is_firm { @mark_found(name, device) }
-}
-
-pub fn State.mark_found(edit self, name: Str, device: Name) {
-  claim succeeds == ((old self).accounts.row(name) is some(was) and was.lost.has(device))
-  claim if succeeds { @has_only_found(old self, name, device) }
-
-  var account = error.found(@accounts.get(name))
-  if not account.lost.has(device) { fail error.not_found() }
-  account.lost.retain(lost => lost != device)
-  account.sheet_lost_as.retain(lost => lost != device)
-  _ = account.losses.swap_remove(device)
-  @accounts.put(name, account)
-}
-
-pub fn State.issue_codes(edit self, name: Str, take codes: List<Hash>, now: Moment) {
-  var account = error.found(@accounts.get(name))
-  if codes.any(code => account.unused_codes.has(code)) { panic("new codes are random") }
-  account.unused_codes = codes
-  account.sheet_lost_as = []
-  @accounts.put(name, account)
-
-  // Whoever has the old sheet may have given one of its codes already.
-  ids = @recoveries.all_with_key(it => it.rests_on, name).keys()
-  @void_codes(name, ids)
-  @reassess(ids, now)
-}
-
-// Some of these recoveries may be for other accounts, which this one's owner has vouched for.
-fn State.void_codes(edit self, name: Str, ids: [Text]) {
-  claim @has_only_dropped_codes_since(old self, name, ids)
-  claim every id in ids { not @holds_code(id, name) }
-
-  for done, id in ids {
-    invariant @has_only_dropped_codes_since(old self, name, ids)
-    invariant every i in 0..done { not @holds_code(ids[i], name) }
-
-    _ = @recoveries.update(id, recovery => if recovery.account == name {
-      recovery.evidence.retain(item => item.source is not :code(_))
-    })
-  }
-}
-
 pub fn State.set_policy(edit self, take policy: Policy, now: Moment) {
   claim @brings_back_no_sheet_of(old self)
 
@@ -252,23 +55,6 @@ pub fn State.set_policy(edit self, take policy: Policy, now: Moment) {
   }
 
   @reassess(ids, now)
-}
-
-// Call this before the policy stops saying that the device stands for the sheet of codes. It's for
-// losses that were reported before the sheet was issued, before the device stood for it, or under
-// a release that had no `sheet_lost_as`.
-fn State.keep_sheets_lost(edit self, device: Name) {
-  claim @has_only_kept_sheets_lost_since(old self) and @has_kept_sheets_lost(device)
-
-  names = @accounts.all_with_key(it => it.lost_by_name, device).keys()
-  for done, name in names {
-    invariant @has_only_kept_sheets_lost_since(old self)
-    invariant every i in 0..done {
-      if @accounts.row(names[i]) is some(account) { account.sheet_lost_as.has(device) }
-    }
-
-    _ = @accounts.update(name, account => account.sheet_lost_as.push_unique(device))
-  }
 }
 
 pub fn State.set_colleagues(edit self, name: Name, take colleagues: Colleagues, now: Moment) {

@@ -1,11 +1,5 @@
 // Draws a history of policies, reports, finds and sheets, and tries Ann's and Bo's codes after each
 // event. What should happen is worked out from the events alone, and not from the stored rows.
-import error
-import ./account { Account, Hash, Report }
-import ./guidance
-import ./policy { Method, Policy, Proof }
-import ./roles { Staff }
-import ./state { State }
 
 const now = Moment.epoch()
 const staff = Staff { names: Set.of(["root"]) }
