@@ -1,6 +1,7 @@
 // The stored data. steps.stet and notices.stet change it, and change_rules.stet judges each change.
-part steps/recoveries, steps/proofs, steps/losses, steps/sheets
-part steps, notices, terms, change_rules
+part steps/recoveries, steps/proofs, steps/waits, steps/losses, steps/sheets
+part steps/policy, steps/accounts
+part notices, terms, change_rules
 
 import error
 import server/saved_state { Tx }
