@@ -1,7 +1,11 @@
-// The stored data. steps.stet and notices.stet change it, and change_rules.stet judges each change.
+// The stored data. The steps change it, and change_rules.stet judges each change. A step that fails
+// is rolled back.
+//
+// Each file of steps ends with the spec functions that its claims use. Those read the rows
+// themselves, and call none of the steps, so that one slip can't be in both.
 part steps/recoveries, steps/proofs, steps/waits, steps/losses, steps/sheets
-part steps/policy, steps/accounts
-part notices, terms, change_rules
+part steps/policy, steps/accounts, steps/notices, steps/promises, steps/links, steps/old_data
+part change_rules
 
 import error
 import server/saved_state { Tx }
