@@ -7,15 +7,15 @@ import server/http
 import server/jobs
 import server/saved_state
 import ./access
-import ./admin
-import ./claimant
-import ./losses
+import ./routes/admin
+import ./routes/claimant
+import ./routes/losses
 import ./mailer { Mailer }
-import ./objections
-import ./owner
+import ./routes/objections
+import ./routes/owner
 import ./privacy
 import ./state { database }
-import ./witness
+import ./routes/witness
 
 fn add_routes(edit router: http.Router<Text>, sender: Mailer?) {
   from sender

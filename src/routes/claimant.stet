@@ -8,11 +8,11 @@ import server/rate
 import server/rules
 import server/saved_state
 import server/verbs { Verbs }
-import ./access { Claimant }
-import ./codes
-import ./name { Name }
-import ./state { State, database }
-import ./views { ClaimantView }
+import ../access { Claimant }
+import ../codes
+import ../name { Name }
+import ../state { State, database }
+import ../views { ClaimantView }
 
 pub fn add_routes(edit router: http.Router<Text>) {
   router.write("POST /recoveries", start)

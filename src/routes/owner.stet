@@ -2,9 +2,9 @@
 import error
 import server/http { Request, Response }
 import server/verbs { Verbs }
-import ./access { Employee }
-import ./state { database }
-import ./views { AccountView, PageWanted, RecoveryPage }
+import ../access { Employee }
+import ../state { database }
+import ../views { AccountView, PageWanted, RecoveryPage }
 
 pub fn add_routes(edit router: http.Router<Text>) {
   router.read("GET /me", show_account)

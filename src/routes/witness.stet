@@ -3,9 +3,9 @@
 import server/http { Request, Response }
 import server/rate
 import server/verbs { Verbs }
-import ./access { Desk, Employee }
-import ./recovery { Verdict }
-import ./state { database }
+import ../access { Desk, Employee }
+import ../recovery { Verdict }
+import ../state { database }
 
 pub fn add_routes(edit router: http.Router<Text>) {
   router.write("POST /recoveries/:id/vouch", vouch)

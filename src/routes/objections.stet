@@ -4,8 +4,8 @@ import server/http { Anyone, Response }
 import server/page
 import server/rules
 import server/verbs { Verbs }
-import ./recovery { Recovery, link_hash }
-import ./state { database }
+import ../recovery { Recovery, link_hash }
+import ../state { database }
 
 pub fn add_routes(edit router: http.Router<Text>) {
   // The secret is all that's checked, and another site doesn't have it. Checking the origin too

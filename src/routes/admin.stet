@@ -5,17 +5,17 @@ import json { Json }
 import server/auth
 import server/http { Request, Response }
 import server/verbs { Verbs }
-import ./access { Admin }
-import ./account { Account, Colleagues, Token }
-import ./codes
-import ./contacts
-import ./mailer
-import ./name { Name }
-import ./outbox
-import ./policy { Policy }
-import ./state { database }
-import ./views { AccountView, PageWanted, RecoveryPage }
-import ./weighing
+import ../access { Admin }
+import ../account { Account, Colleagues, Token }
+import ../codes
+import ../contacts
+import ../mailer
+import ../name { Name }
+import ../outbox
+import ../policy { Policy }
+import ../state { database }
+import ../views { AccountView, PageWanted, RecoveryPage }
+import ../weighing
 
 pub fn add_routes(edit router: http.Router<Text>) {
   router.read("GET /policy", show_policy)
