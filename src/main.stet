@@ -4,22 +4,20 @@ import settings
 import system
 import server/config
 import server/http
-import server/jobs
 import server/saved_state
 import ./access
+import ./background
 import ./routes/admin
 import ./routes/claimant
 import ./routes/losses
-import ./mailer { Mailer }
+import ./mailer
 import ./routes/objections
 import ./routes/owner
 import ./privacy
 import ./state { database }
 import ./routes/witness
 
-fn add_routes(edit router: http.Router<Text>, sender: Mailer?) {
-  from sender
-
+fn add_routes(edit router: http.Router<Text>) {
   admin.add_routes(edit router)
   owner.add_routes(edit router)
   claimant.add_routes(edit router)
@@ -27,33 +25,6 @@ fn add_routes(edit router: http.Router<Text>, sender: Mailer?) {
   losses.add_routes(edit router)
   objections.add_routes(edit router)
   router.health("/healthz", () => true)
-  router.background(() => {
-    jobs.when_due(
-      database,
-      state => state.recoveries.times(it => it.expires),
-      (state, _, id) => state.remove_recovery(id),
-    )
-  })
-
-  router.background(() => {
-    jobs.when_due(
-      database,
-      state => state.later_links.times(it => it.review_at),
-      (state, tx, hash) => state.review_link(hash, tx.now),
-    )
-  })
-
-  router.background(() => {
-    jobs.when_due(
-      database,
-      state => state.recoveries.times(it => it.crowded),
-      (state, tx, id) => state.move_later_links(id, tx.now),
-    )
-  })
-
-  // Without a relay, mail stays in its queues.
-  router.background(() => if sender is some(it) { it.send_notices() })
-  router.background(() => if sender is some(it) { it.send_completions() })
 }
 
 fn main() {
@@ -75,7 +46,10 @@ fn main() {
         http_config,
         request => access.sign_in(tokens, request),
         http.coded_errors,
-        router => add_routes(edit router, sender),
+        router => {
+          add_routes(edit router)
+          background.add_jobs(edit router, sender)
+        },
         store: database.upkeep(),
       )
     })
