@@ -28,7 +28,7 @@ pub State is saved_state.Stored {
     kept_accounts_stay = tx.keeps_rule("an account is never removed", accounts_stay)
     proved require kept_accounts_stay
 
-    closed_for_good = all_account_edits(before, after, (was, account) => {
+    closed_for_good = all_account_edits(before, after, (_, was, account) => {
       not was.is_closed
         or (account.is_closed and (account.token is none or account.token == was.token))
     })
@@ -36,10 +36,9 @@ pub State is saved_state.Stored {
     kept_closed_for_good = tx.keeps_rule("a closed account is never reopened", closed_for_good)
     proved require kept_closed_for_good
 
-    tokens_are_earned = accounts.all_changes(before.accounts, (name, was, row) => {
-      (some(earlier), some(later)) = (was, row) else return true
-      later.token is not some(token)
-        or earlier.token == token
+    tokens_are_earned = all_account_edits(before, after, (name, was, account) => {
+      account.token is not some(token)
+        or was.token == token
         or is_earned(before, after, name, token, tx.now)
     })
 
@@ -55,19 +54,16 @@ pub State is saved_state.Stored {
       tx.keeps_rule("a code counts only in the change that spends it", codes_are_spent)
     proved require kept_codes_are_spent
 
-    no_new_codes = all_account_edits(before, after, (was, account) => {
+    no_new_codes = all_account_edits(before, after, (_, was, account) => {
       account.unused_codes.all(code => was.unused_codes.has(code))
     })
 
     tx.guard_rule("only an administrator adds a code", by_admin or no_new_codes)
 
-    losses_stay = accounts.all_changes(before.accounts, (name, was, row) => {
-      (some(earlier), some(later)) = (was, row) else return true
-      found = earlier.lost.filter(device => not later.lost.has(device))
+    losses_stay = all_account_edits(before, after, (name, was, account) => {
+      found = was.lost.filter(device => not account.lost.has(device))
       found.all(device => own is some(id) and is_taken_back(before, after, id, name, device))
-        and earlier.sheet_lost_as.all(
-          device => later.sheet_lost_as.has(device) or found.has(device)
-        )
+        and was.sheet_lost_as.all(device => account.sheet_lost_as.has(device) or found.has(device))
     })
 
     tx.guard_rule(
@@ -76,7 +72,7 @@ pub State is saved_state.Stored {
     )
 
     // The rule above goes by the reports and the losses' numbers, so these two keep them true.
-    losses_are_numbered = all_account_edits(before, after, (was, account) => {
+    losses_are_numbered = all_account_edits(before, after, (_, was, account) => {
       account.next_loss >= was.next_loss
         and account.lost.all(device => is_same_or_new_loss(was, account, device))
     })
@@ -99,7 +95,7 @@ pub State is saved_state.Stored {
     )
     proved require kept_reports_stand
 
-    failures_stay = all_account_edits(before, after, (was, account) => {
+    failures_stay = all_account_edits(before, after, (_, was, account) => {
       keeps_failures(was, account) or is_just_recovered(before, after, account)
     })
 
@@ -109,10 +105,8 @@ pub State is saved_state.Stored {
     )
     proved require kept_failures_stay
 
-    waits_are_whole = recoveries.all_changes(before.recoveries, (_, was, row) => {
-      row is not some(recovery)
-        or was?.stage == recovery.stage
-        or has_whole_wait(before, after, recovery, tx.now)
+    waits_are_whole = all_new_stages(before, after, (_, recovery) => {
+      has_whole_wait(before, after, recovery, tx.now)
     })
 
     kept_waits_are_whole = tx.keeps_rule(
@@ -121,10 +115,8 @@ pub State is saved_state.Stored {
     )
     proved require kept_waits_are_whole
 
-    owners_are_told = recoveries.all_changes(before.recoveries, (_, was, row) => {
-      row is not some(recovery)
-        or was?.stage == recovery.stage
-        or recovery.stage is not :waiting(_)
+    owners_are_told = all_new_stages(before, after, (was, recovery) => {
+      recovery.stage is not :waiting(_)
         or has_no_contacts(after, recovery)
         or (was is some(earlier) and has_just_sent_notice(after, earlier, recovery))
     })
@@ -133,25 +125,21 @@ pub State is saved_state.Stored {
       tx.keeps_rule("with contacts, a wait begins only as a notice is sent to one", owners_are_told)
     proved require kept_owners_are_told
 
-    notices_are_dropped = recoveries.all_changes(before.recoveries, (_, was, row) => {
-      row is not some(recovery)
-        or recovery.stage is not :gathering
-        or was?.stage == recovery.stage
-        or recovery.notices.is_empty()
+    notices_are_dropped = all_new_stages(before, after, (_, recovery) => {
+      recovery.stage is not :gathering or recovery.notices.is_empty()
     })
 
     kept_notices_are_dropped =
       tx.keeps_rule("a wait that's called off leaves no notices for the next", notices_are_dropped)
     proved require kept_notices_are_dropped
 
-    links_stay = recoveries.all_changes(before.recoveries, (_, was, row) => {
-      (some(earlier), some(later)) = (was, row) else return true
-      if later.links == earlier.links { return true }
+    links_stay = all_recovery_edits(before, after, (was, recovery) => {
+      if recovery.links == was.links { return true }
 
-      kept = Set.of(later.links)  // An earlier release may have stored many thousands.
-      earlier.links.all(link => {
+      kept = Set.of(recovery.links)  // An earlier release may have stored many thousands.
+      was.links.all(link => {
         kept.has(link)
-          or not is_contact(after, later, link.to)
+          or not is_contact(after, recovery, link.to)
           or (later_links.get(link.hash) is some(moved)
             and kept.has(Link { hash: moved.first, to: link.to }))
       })
@@ -169,22 +157,20 @@ pub State is saved_state.Stored {
     proved require kept_links_stay
 
     waits_are_kept =
-      all_account_edits(before, after, (was, account) => account.wait_ends >= was.wait_ends)
+      all_account_edits(before, after, (_, was, account) => account.wait_ends >= was.wait_ends)
     kept_waits_are_kept = tx.keeps_rule("an account remembers its latest wait", waits_are_kept)
     proved require kept_waits_are_kept
 
-    ends_are_final = recoveries.all_changes(before.recoveries, (_, was, row) => {
-      (some(earlier), some(later)) = (was, row) else return true
-      earlier.is_open() or later.stage == earlier.stage
+    ends_are_final = all_recovery_edits(before, after, (was, recovery) => {
+      was.is_open() or recovery.stage == was.stage
     })
 
     kept_ends_are_final = tx.keeps_rule("a recovery that has ended stays that way", ends_are_final)
     proved require kept_ends_are_final
 
     // Otherwise, evidence that was gathered for one person could be handed to another.
-    recoveries_stay_put = recoveries.all_changes(before.recoveries, (_, was, row) => {
-      (some(earlier), some(later)) = (was, row) else return true
-      later.account == earlier.account and later.token_hash == earlier.token_hash
+    recoveries_stay_put = all_recovery_edits(before, after, (was, recovery) => {
+      recovery.account == was.account and recovery.token_hash == was.token_hash
     })
 
     kept_recoveries_stay_put =
@@ -244,7 +230,7 @@ pub State is saved_state.Stored {
       item.source is not :code(_) or (own is some(own_id) and own_id == id)
     })
 
-    collects_own_token = all_account_edits(before, after, (was, account) => {
+    collects_own_token = all_account_edits(before, after, (_, was, account) => {
       account.token is not some(token)
         or was.token == token
         or (own is some(id) and token.recovery == some(id))
@@ -275,7 +261,7 @@ pub State is saved_state.Stored {
     tx.guard_rule(
       "only an administrator changes an account's contacts",
       by_admin
-        or all_account_edits(before, after, (was, account) => was.contacts == account.contacts),
+        or all_account_edits(before, after, (_, was, account) => was.contacts == account.contacts),
     )
 
     // Nothing lost counts, a wait lasts only while the evidence is enough, a lost sheet stays lost,
@@ -289,14 +275,38 @@ pub State is saved_state.Stored {
   }
 }
 
+// This leaves out an account that was added or removed.
 fn all_account_edits(
   before: State,
   after: State,
-  is_allowed: fn(Account, Account) -> Bool,
+  is_allowed: fn(Str, Account, Account) -> Bool,
 ) -> Bool {
-  after.accounts.all_changes(before.accounts, (_, was, row) => {
+  after.accounts.all_changes(before.accounts, (name, was, row) => {
+    (some(earlier), some(later)) = (was, row) else return true
+    is_allowed(name, earlier, later)
+  })
+}
+
+// This leaves out a recovery that was added or removed.
+fn all_recovery_edits(
+  before: State,
+  after: State,
+  is_allowed: fn(Recovery, Recovery) -> Bool,
+) -> Bool {
+  after.recoveries.all_changes(before.recoveries, (_, was, row) => {
     (some(earlier), some(later)) = (was, row) else return true
     is_allowed(earlier, later)
+  })
+}
+
+// This tests each recovery whose stage has changed, and each that was added.
+fn all_new_stages(
+  before: State,
+  after: State,
+  is_allowed: fn(Recovery?, Recovery) -> Bool,
+) -> Bool {
+  after.recoveries.all_changes(before.recoveries, (_, was, row) => {
+    row is not some(later) or was?.stage == later.stage or is_allowed(was, later)
   })
 }
 
