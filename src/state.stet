@@ -5,7 +5,8 @@
 // themselves, and call none of the steps, so that one slip can't be in both.
 part steps/recoveries, steps/proofs, steps/waits, steps/losses, steps/sheets
 part steps/policy, steps/accounts, steps/notices, steps/promises, steps/links, steps/old_data
-part change_rules
+part change_rules, rules/accounts, rules/evidence, rules/losses, rules/waits, rules/links
+part rules/recoveries, rules/callers
 
 import error
 import server/saved_state { Tx }
