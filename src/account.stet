@@ -1,4 +1,6 @@
 // An employee's account: what belongs to it, whichever recoveries come and go.
+part lost_devices
+
 import server/store
 import ./contacts { Contacts }
 import ./name { Name }
@@ -29,7 +31,7 @@ pub data Account {
   colleagues: Colleagues = [],  // Those who may vouch for the owner.
   is_closed: Bool = false,
   unused_codes: List<Hash> = [],
-  lost: List<Name> = [],
+  lost: List<Name> = [],  // lost_devices.stet edits this, `sheet_lost_as` and `losses`.
   // The lost devices that have stood for the present sheet of codes, whatever the policy now calls
   // it. One that the policy's code proof still relies on needn't be here yet.
   sheet_lost_as: List<Name> = [],
@@ -40,33 +42,6 @@ pub data Account {
   contacts: Contacts = Map(),
   losses: Map<Name, Loss> = Map(),  // One for each of `lost`, unless an earlier release stored it.
   next_loss: Int = 0,
-}
-
-pub fn Account.lose(edit self, device: Name) {
-  if @lost.has(device) { return }
-
-  @lost.push(device)
-  @losses[device] = Loss { number: @next_loss }
-  @next_loss += 1
-}
-
-pub fn Account.make_firm(edit self, devices: [Name]) {
-  claim identical(self, Account { ..old self, losses: @losses })
-  claim every device: Name {
-    match (old @losses).get(device) {
-      some(was) if devices.has(device) => @losses.get(device) == Loss { ..was, is_firm: true }
-      was => @losses.get(device) == was
-    }
-  }
-
-  for device in devices {
-    if @losses.get(device) is some(loss) { @losses[device] = Loss { ..loss, is_firm: true } }
-  }
-}
-
-// Returns none if the device isn't lost, or if an earlier release stored its loss.
-pub fn Account.report_of(self, device: Name) -> Report? {
-  Report { device, loss: (try @losses.get(device)).number }
 }
 
 // Returns whether the code is one of the unused ones, which it then no longer is.
@@ -80,11 +55,6 @@ pub fn Account.spend_code(edit self, code: Hash) -> Bool {
   was_unused = @unused_codes.has(code)
   @unused_codes.retain(unused => unused != code)
   was_unused
-}
-
-pub fn Account.has_lost_device_for(self, proof: Proof) -> Bool {
-  proof.devices.any(device => @lost.has(device))
-    or (proof.method is :backup_code and not @sheet_lost_as.is_empty())
 }
 
 pub fn Account.failures_at(self, method: Method) -> Failures {

@@ -148,7 +148,7 @@ test "a claimant can't end a loss unless theirs is its only report" {
     :rival_reported => before.start_recovery("s", "ann", "s", start, ["sheet"])
     :found_since => {
       before.mark_found("ann", "sheet")
-      before.edit_ann(it => it.lose("sheet"))
+      before.edit_ann(it => it.lose("sheet", is_sheet: false))
     }
     :earlier_release => before.edit_ann(it => it.losses = Map())
     :canceled => before.cancel("r", start)
@@ -172,7 +172,7 @@ test "a loss can't be made out to be one that a claimant could take back" {
 
   expect broken_rule(before, state => state.edit_ann(it => it.next_loss = 0)).contains("new number")
   expect broken_rule(before, state => state.edit_ann(it => {
-    it.lose("phone")
+    it.lose("phone", is_sheet: false)
     it.losses["phone"] = Loss { number: 0 }
   })).contains("new number")
 

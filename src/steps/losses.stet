@@ -94,10 +94,8 @@ fn State.mark_lost(edit self, name: Str, devices: [Name], now: Moment) {
       fail error.bad_request("No proof relies on that device.", code: "unknown_device")
     }
 
-    account.lose(device)
-
-    // If this were left to `set_policy`, a stranger's reports could make it run out of time.
-    if sheet_devices.has(device) { account.sheet_lost_as.push_unique(device) }
+    // If the sheet were left to `set_policy`, a stranger's reports could make that run out of time.
+    account.lose(device, is_sheet: sheet_devices.has(device))
   }
 
   if not has_news { return }
@@ -165,9 +163,7 @@ pub fn State.mark_found(edit self, name: Str, device: Name) {
 
   var account = error.found(@accounts.get(name))
   if not account.lost.has(device) { fail error.not_found() }
-  account.lost.retain(lost => lost != device)
-  account.sheet_lost_as.retain(lost => lost != device)
-  _ = account.losses.swap_remove(device)
+  account.find(device)
   @accounts.put(name, account)
 }
 

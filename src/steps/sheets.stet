@@ -4,8 +4,7 @@ part of state
 pub fn State.issue_codes(edit self, name: Str, take codes: List<Hash>, now: Moment) {
   var account = error.found(@accounts.get(name))
   if codes.any(code => account.unused_codes.has(code)) { panic("new codes are random") }
-  account.unused_codes = codes
-  account.sheet_lost_as = []
+  account.replace_sheet(codes)
   @accounts.put(name, account)
 
   // Whoever has the old sheet may have given one of its codes already.
@@ -42,7 +41,7 @@ fn State.keep_sheets_lost(edit self, device: Name) {
       if @accounts.row(names[i]) is some(account) { account.sheet_lost_as.has(device) }
     }
 
-    _ = @accounts.update(name, account => account.sheet_lost_as.push_unique(device))
+    _ = @accounts.update(name, account => account.keep_sheet_lost_as(device))
   }
 }
 
