@@ -40,7 +40,7 @@ pub data Account {
   // The latest end of any wait, including those of recoveries that were canceled or abandoned.
   wait_ends: Moment = Moment.epoch(),
   contacts: Contacts = Map(),
-  losses: Map<Name, Loss> = Map(),  // One for each of `lost`, unless an earlier release stored it.
+  losses: Map<Name, Loss> = Map(),  // One for each of `lost`, unless it's a legacy loss.
   next_loss: Int = 0,
 }
 

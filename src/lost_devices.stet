@@ -4,6 +4,12 @@
 // - `sheet_lost_as` lists the device too if it has stood for the present sheet of codes.
 part of account
 
+// A legacy loss is one that an earlier release stored, in `lost` and not in `losses`. Nobody knows
+// who reported it, so no claimant can have a report of it, and only an administrator can end it.
+pub spec fn Account.has_legacy_loss(self, device: Name) -> Bool {
+  @lost.has(device) and @losses.get(device) is none
+}
+
 // The other two fields name no device that isn't lost.
 spec fn Account.has_losses_in_step(self) -> Bool {
   every device: Name {
@@ -55,7 +61,7 @@ pub fn Account.replace_sheet(edit self, take codes: List<Hash>) {
   @sheet_lost_as = []
 }
 
-// Returns none if the device isn't lost, or if an earlier release stored its loss.
+// Returns none if the device isn't lost, or if its loss is a legacy one.
 pub fn Account.report_of(self, device: Name) -> Report? {
   Report { device, loss: (try @losses.get(device)).number }
 }

@@ -1,5 +1,4 @@
-// The routes that report devices as lost or found. A loss belongs to the account, whoever reports
-// it, so it holds for every recovery.
+// The routes that report devices as lost or found.
 import json { Json }
 import server/http { Request, Response }
 import server/saved_state
@@ -18,15 +17,15 @@ pub fn add_routes(edit router: http.Router<Text>) {
   router.write("DELETE /accounts/:name/lost/:device", mark_found)
 }
 
-data Loss is Json { devices: List<Name> }
+data LostDevices is Json { devices: List<Name> }
 
 // This uses `change` for the same reason as a claimant's `skip`.
-fn report_as_claimant(by: Claimant, request: Request, loss: Loss) -> ClaimantView {
+fn report_as_claimant(by: Claimant, request: Request, sent: LostDevices) -> ClaimantView {
   // The search for the next proof can be slow, and other writers mustn't wait for it.
   claim before views.for_claimant(_, _, _, _) { saved_state.Database.change returned _ }
 
   database.change(by.caller, (state, tx) => {
-    state.report_as_claimant(access.callers_recovery(tx), loss.devices, tx.now)
+    state.report_as_claimant(access.callers_recovery(tx), sent.devices, tx.now)
   })
 
   claimant.show(by, request)
@@ -44,18 +43,18 @@ fn take_back(by: Claimant, request: Request, device: Name) -> ClaimantView {
   claimant.show(by, request)
 }
 
-fn report_as_owner(owner: Employee, request: Request, loss: Loss) -> Response {
-  report(request, owner.caller, owner.name, loss)
+fn report_as_owner(owner: Employee, request: Request, sent: LostDevices) -> Response {
+  report(request, owner.caller, owner.name, sent)
 }
 
-fn report_as_admin(admin: Admin, request: Request, name: Name, loss: Loss) -> Response {
-  report(request, admin.caller, name, loss)
+fn report_as_admin(admin: Admin, request: Request, name: Name, sent: LostDevices) -> Response {
+  report(request, admin.caller, name, sent)
 }
 
-fn report(request: Request, caller: http.SignedIn<Text>, name: Str, loss: Loss) -> Response {
+fn report(request: Request, caller: http.SignedIn<Text>, name: Str, sent: LostDevices) -> Response {
   database.write(request, caller, (state, tx) => {
     tx.allow_when_full()
-    state.report_lost(name, loss.devices, tx.now)
+    state.report_lost(name, sent.devices, tx.now)
     http.json_of(200, views.of_account(name, state.account(name)))
   })
 }

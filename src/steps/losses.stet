@@ -84,9 +84,7 @@ fn State.mark_lost(edit self, name: Str, devices: [Name], now: Moment) {
   spec was = account
   for device in devices {
     invariant every other: Name {
-      if account.lost.has(other) and account.losses.get(other) is none {
-        was.lost.has(other) and was.losses.get(other) is none
-      }
+      if account.has_legacy_loss(other) { was.has_legacy_loss(other) }
     }
 
     // A misspelled name would otherwise leave the real device trusted.
@@ -151,9 +149,13 @@ pub fn State.take_back(edit self, id: Str, device: Name, now: Moment) {
   recovery.reports.retain(other => other != report)
   @recoveries.put(id, recovery)
   others = @recoveries.count_by(it => it.report, (name, device, loss.number))
+
+  // The count is of rows in an index, but the claims speak of another recovery that has a report.
+  // These steps show the prover such a recovery, which is the first of those rows.
   spec rivals = @recoveries.rows_with(it => it.report, (name, device, loss.number))
   prove if others != 0 { rivals.has(rivals.keys()[0]) }
   prove if others != 0 { (old self).is_reported_by_another(name, device, id) }
+
   if others == 0 and not loss.is_firm { @mark_found(name, device) }
 }
 
@@ -186,9 +188,10 @@ spec fn State.has_reported(self, id: Str, device: Name) -> Bool {
     and recovery.reports.has(Report { device, loss: loss.number })
 }
 
-// The loss is firm, or an earlier release stored it.
+// No taking back can end this loss.
 spec fn State.is_beyond_claimants(self, name: Str, device: Name) -> Bool {
-  @accounts.row(name) is some(account) and account.losses.get(device)?.is_firm != some(false)
+  account = @accounts.row(name) else return false
+  account.losses.get(device)?.is_firm == some(true) or account.has_legacy_loss(device)
 }
 
 spec fn State.is_reported_by_another(self, name: Str, device: Name, id: Str) -> Bool {
@@ -197,24 +200,21 @@ spec fn State.is_reported_by_another(self, name: Str, device: Name, id: Str) -> 
   }
 }
 
-// Each of these losses has a number, unless an earlier release stored it.
+// Each of these losses has a number, unless it was already there as a legacy loss.
 spec fn State.has_numbered(self, before: State, name: Str, devices: [Name]) -> Bool {
   (some(was), some(account)) = (before.accounts.row(name), @accounts.row(name)) else return false
   every device in devices {
-    account.losses.get(device) is not none
-      or (was.lost.has(device) and was.losses.get(device) is none)
+    account.losses.get(device) is not none or was.has_legacy_loss(device)
   }
 }
 
-// The recovery has a report of each of these devices, unless an earlier release stored its loss.
-// It has gained no other.
+// The recovery has a report of each of these devices, unless its loss is a legacy one. It has
+// gained no other.
 spec fn State.has_added_reports(self, before: State, id: Str, devices: [Name]) -> Bool {
   recovery = @recoveries.row(id) else return false
   (every device in devices {
     @has_reported(id, device)
-      or (before.accounts.row(recovery.account) is some(was)
-        and was.lost.has(device)
-        and was.losses.get(device) is none)
+      or (before.accounts.row(recovery.account) is some(was) and was.has_legacy_loss(device))
   })
     and every report in recovery.reports {
       devices.has(report.device)
