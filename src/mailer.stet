@@ -67,43 +67,55 @@ pub fn Mailer.send_notices(self) {
     job => @send_notice(job.value, job.earlier_tries),
     (state, tx, notice, delivery) => {
       tx.allow_when_full()
-      state.record_delivery(notice, delivery, tx.now)
+      if delivery is some(answer) { state.record_delivery(notice, answer, tx.now) }
     },
     retries(),
   )
 }
 
-// Each try has a new secret, so that only hashes are stored. Returns `:pending` for a notice that
-// has been dropped.
-fn Mailer.send_notice(self, notice: NoticeId, earlier_tries: Int) -> Delivery {
+// Mailboxes hide a second email that has the same key as the first. Each try at a notice has a new
+// link, and may give a new time, so none of them has a key.
+const no_key = ""
+
+// Each try has a new secret, so that only hashes are stored. Returns none if the notice has been
+// dropped, and fails if it's to be tried again.
+fn Mailer.send_notice(self, notice: NoticeId, earlier_tries: Int) -> Delivery? {
   // A notice counts as sent only on the relay's word.
-  claim if succeeds and result is :sent { mail.try_send_smtp_if returned :done(_) }
+  claim if succeeds and result is some(:sent) { mail.try_send_smtp_if returned :done(_) }
 
   secret = codec.hex(Random.bytes(16))
 
   // A change's time is in whole milliseconds, and mustn't seem to be before this.
   now = Clock.now().round_down(1ms)
-  draft = @write_notice(database.state(), notice, secret, now) else return :pending
+  draft = try @write_notice(database.state(), notice, secret, now)
   promise = Promise { link: link_hash(secret), until: draft.until }
 
   // The promise and the link are saved at the last moment before the relay has the whole email. So
   // they hold however the try ends, an outage piles up no links, and a notice that was just dropped
   // or is out of date isn't sent.
-  verdict = @try_send(draft.account, "", draft.email, earlier_tries, confirm: () => {
-    database.change(rules.no_caller(), (state, tx) => {
-      tx.allow_when_full()
-      state.make_promise(notice, promise, tx.now) and state.add_link(notice, promise.link, tx.now)
-    })
+  @try_send(
+    draft.account,
+    no_key,
+    draft.email,
+    earlier_tries,
+    confirm: () => save_promise_and_link(notice, promise),
+    if_not_taken: () => withdraw_promise(notice, promise),
+  )
+}
+
+// Returns false if the email mustn't be sent after all.
+fn save_promise_and_link(notice: NoticeId, promise: Promise) -> Bool {
+  database.change(rules.no_caller(), (state, tx) => {
+    tx.allow_when_full()
+    state.make_promise(notice, promise, tx.now) and state.add_link(notice, promise.link, tx.now)
   })
+}
 
-  if verdict is :retry(_) | :busy(_) | :give_up(_, _) {
-    database.change(rules.no_caller(), (state, tx) => {
-      tx.allow_when_full()
-      state.withdraw_promise(notice, promise)
-    })
-  }
-
-  outcome(verdict, draft.account)
+fn withdraw_promise(notice: NoticeId, promise: Promise) {
+  database.change(rules.no_caller(), (state, tx) => {
+    tx.allow_when_full()
+    state.withdraw_promise(notice, promise)
+  })
 }
 
 // `until` is the end of the wait, as the email gives it.
@@ -125,15 +137,14 @@ pub fn Mailer.send_completions(self) {
 fn Mailer.send_completion(self, job: jobs.Job<Completion>) {
   address = address_for(job.value) else return
   email = @email(address, letters.completion(job.value.account, job.value.at))
-  verdict = @try_send(
+  _ = @try_send(
     job.value.account,
     job.idempotency_key,
     email,
     job.earlier_tries,
     confirm: () => { address_for(job.value) is not none },
+    if_not_taken: () => {},
   )
-
-  _ = outcome(verdict, job.value.account)
 }
 
 // Returns none once the contact has been removed.
@@ -151,6 +162,9 @@ fn Mailer.email(self, to: Str, letter: Letter) -> smtp.Mail {
   }
 }
 
+// Makes one try, and returns `:sent` or `:refused`, or fails if the email is to be tried again.
+// `confirm` can call it off just before the relay has all of it. `if_not_taken` is called if the
+// relay surely didn't take it, which a lost answer leaves in doubt.
 fn Mailer.try_send(
   self,
   account: Str,
@@ -158,15 +172,27 @@ fn Mailer.try_send(
   take email: smtp.Mail,
   earlier_tries: Int,
   confirm: fn() -> Bool fails error.Error,
-) -> error.Verdict<Text> {
-  verdict = mail.try_send_smtp_if(@relay, key, email, time_limits(earlier_tries), confirm: confirm)
-
-  // `why` has the reply's codes but not its words, which may quote the link.
-  if verdict is :give_up(why, _) {
-    logging.warn("the relay refused an email", [("account", "{account}"), ("reason", "{why}")])
+  if_not_taken: fn() fails error.Error,
+) -> Delivery {
+  match mail.try_send_smtp_if(@relay, key, email, time_limits(earlier_tries), confirm: confirm) {
+    :done(_) => :sent
+    :give_up(why, _) => {
+      // `why` has the reply's codes but not its words, which may quote the link.
+      logging.warn("the relay refused an email", [("account", "{account}"), ("reason", "{why}")])
+      if_not_taken()
+      :refused
+    }
+    :retry(why) | :busy(why) => {
+      if_not_taken()
+      fail try_again(account, why)
+    }
+    :outcome_unknown(why) => fail try_again(account, why)
   }
+}
 
-  verdict
+// The library's own error can ask for five minutes' wait, which is too long for a first retry.
+fn try_again(account: Str, why: error.Error) -> error.Error {
+  error.other("the relay didn't accept an email about {account}: {why}")
 }
 
 // The first try ends in time for a second within a minute. Later ones wait longer, or a relay
@@ -175,17 +201,5 @@ fn time_limits(earlier_tries: Int) -> mail.Options {
   mail.Options {
     command_timeout: 20s,
     timeout: if earlier_tries == 0 { 50s } else { mail.try_timeout },
-  }
-}
-
-// Fails if the email is to be tried again.
-fn outcome(verdict: error.Verdict<Text>, account: Str) -> Delivery {
-  match verdict {
-    :done(_) => :sent
-    :give_up(_, _) => :refused
-
-    // The library's own error can ask for five minutes' wait, which is too long for a first retry.
-    :retry(why) | :busy(why) | :outcome_unknown(why) =>
-      fail error.other("the relay didn't accept an email about {account}: {why}")
   }
 }
