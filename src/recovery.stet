@@ -116,6 +116,20 @@ pub fn Recovery.address_notices(edit self, contacts: [Mailbox]) {
   if @notices.any(notice => notice.batch == batch) { @next_batch += 1 }
 }
 
+// Puts a new, pending notice in place of each that was refused.
+pub fn Recovery.retry_refused_notices(edit self) {
+  if not @notices.any(notice => notice.delivery is :refused) { return }
+
+  batch = @next_batch
+  @notices = @notices.map(notice => if notice.delivery is :refused {
+    Notice { to: notice.to, batch }
+  } else {
+    notice
+  })
+
+  @next_batch += 1
+}
+
 pub fn Recovery.passed(self) -> List<Proof> { @evidence.map(item => item.proof) }
 
 pub fn Recovery.has_skipped(self, proof: Proof) -> Bool { @skipped.has(proof.name) }

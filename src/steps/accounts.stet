@@ -18,10 +18,10 @@ pub fn State.set_contacts(edit self, name: Str, take contacts: Contacts, now: Mo
 
   var account = error.found(@accounts.get(name))
   @drop_links(name, kept: contacts)
-  @drop_refused_notices(name)
   account.contacts = contacts
   @accounts.put(name, account)
   @reassess_around(name, now)
+  @retry_refused_notices(name)
 }
 
 pub fn State.revoke_token(edit self, name: Str, now: Moment) {

@@ -22,32 +22,40 @@ pub fn State.record_delivery(edit self, notice: NoticeId, delivery: Delivery, no
   @recoveries.put(notice.recovery, recovery)
 }
 
-// Reassessing then gives each of those contacts a new notice, which is tried at once.
-fn State.drop_refused_notices(edit self, name: Str) {
-  claim @has_only_dropped_refusals_since(old self, name)
+fn State.retry_refused_notices(edit self, name: Str) {
+  claim @has_only_retried_refusals_since(old self, name)
 
   for id in @recoveries.all_with_key(it => it.rests_on, name).keys() {
-    invariant @has_only_dropped_refusals_since(old self, name)
+    invariant @has_only_retried_refusals_since(old self, name)
 
     _ = @recoveries.update(id, recovery => if recovery.account == name {
-      recovery.notices.retain(notice => notice.delivery is not :refused)
+      recovery.retry_refused_notices()
     })
   }
 }
 
-// Nothing has changed, except that this account's recoveries have lost notices that were refused.
-spec fn State.has_only_dropped_refusals_since(self, earlier: State, name: Str) -> Bool {
+// Nothing has changed, except that this account's recoveries have pending notices in place of some
+// that were refused.
+spec fn State.has_only_retried_refusals_since(self, earlier: State, name: Str) -> Bool {
   identical(@policy, earlier.policy) and identical(@accounts, earlier.accounts) and every id: Text {
     match (earlier.recoveries.row(id), @recoveries.row(id)) {
-      (some(was), some(recovery)) => identical(recovery, Recovery {
-        ..was,
-        notices: recovery.notices,
-      })
-        and (every notice in recovery.notices { was.notices.has(notice) })
-        and every notice in was.notices {
-          recovery.notices.has(notice) or (was.account == name and notice.delivery is :refused)
-        }
+      (some(was), some(recovery)) => identical(recovery, was)
+        or (was.account == name
+          and identical(recovery, Recovery {
+            ..was,
+            notices: recovery.notices,
+            next_batch: recovery.next_batch,
+          })
+          and recovery.notices.size == was.notices.size
+          and every i in 0..was.notices.size {
+            is_same_or_retried(was.notices[i], recovery.notices[i])
+          })
       (was, recovery) => was is none and recovery is none
     }
   }
+}
+
+spec fn is_same_or_retried(was: Notice, notice: Notice) -> Bool {
+  notice == was
+    or (was.delivery is :refused and notice.delivery is :pending and notice.to == was.to)
 }
