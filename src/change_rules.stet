@@ -9,7 +9,7 @@ pub State is saved_state.Stored {
   keeps_jobs = true
 
   fn add_to_change(before: State, edit after: State, edit tx: Tx) {
-    outbox.add_jobs(before, after, edit tx)
+    outbox.update_queues(before, after, edit tx)
   }
 
   // A token can be revoked while a request that used it is still running.

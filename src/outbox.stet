@@ -2,7 +2,9 @@
 import json { Json }
 import server/jobs
 import server/saved_state { Tx }
+import server/store
 import ./contacts { Contacts, Mailbox }
+import ./recovery { Recovery }
 import ./state { State }
 
 pub data NoticeId { recovery: Text, to: Mailbox, batch: Int }
@@ -27,35 +29,56 @@ pub Completions is jobs.Queue {
 }
 
 // Every change ends with this, so no step can leave mail that nothing will send.
-pub fn add_jobs(before: State, after: State, edit tx: Tx) {
-  _ = after.recoveries.all_changes(before.recoveries, (id, was, row) => {
-    recovery = row else return true
-    for notice in recovery.notices {
-      if notice.batch >= (was?.next_batch else 0) {
-        Notices {}.add(edit tx, recovery.account, NoticeId {
-          recovery: id,
-          to: notice.to,
-          batch: notice.batch,
-        })
-      }
-    }
-
+pub fn update_queues(before: State, after: State, edit tx: Tx) {
+  for_each_saved_row(before.recoveries, after.recoveries, (id, was, recovery) => {
+    queue_new_notices(edit tx, id, was, recovery)
     if recovery.stage is :completed and was?.stage != some(:completed) {
-      for to in after.account(recovery.account).contacts.keys() {
-        Completions {}.add(edit tx, owner_of(recovery.account, to), Completion {
-          account: recovery.account,
-          to,
-          at: tx.now,
-        })
-      }
+      queue_completions(edit tx, recovery.account, after.account(recovery.account).contacts)
     }
+  })
 
+  for_each_saved_row(before.accounts, after.accounts, (name, was, account) => {
+    if was is some(earlier) {
+      drop_completions(edit tx, name, earlier.contacts, account.contacts)
+    }
+  })
+}
+
+// Visits each row that the change added or edited, along with what it was before. The store only
+// shows those to a test, so this gives it one that always passes.
+fn for_each_saved_row<Row: Copy + Owned + Equal, By: store.Indexes<Text, Row>>(
+  before: store.Table<Text, Row, store.InMemory, By>,
+  after: store.Table<Text, Row, store.InMemory, By>,
+  visit: fn(Str, Row?, Row),
+) {
+  _ = after.all_changes(before, (key, was, row) => {
+    if row is some(saved) { visit(key, was, saved) }
     true
   })
 }
 
-pub fn drop_completions(edit tx: Tx, account: Str, was: Contacts, kept: Contacts) {
-  for to in was.keys() {
+// A recovery numbers its batches in order. So a notice is new if its batch hadn't been given out
+// before this change, and any other has had its job already.
+fn queue_new_notices(edit tx: Tx, id: Str, was: Recovery?, recovery: Recovery) {
+  first_new_batch = was?.next_batch else 0
+  for notice in recovery.notices {
+    if notice.batch < first_new_batch { continue }
+
+    job = NoticeId { recovery: id, to: notice.to, batch: notice.batch }
+    Notices {}.add(edit tx, recovery.account, job)
+  }
+}
+
+fn queue_completions(edit tx: Tx, account: Str, contacts: Contacts) {
+  for to, _ in contacts {
+    Completions {}.add(edit tx, owner_of(account, to), Completion { account, to, at: tx.now })
+  }
+}
+
+// A removed contact's jobs are dropped, or adding it again would bring them back. Its notices are
+// dropped from their recoveries, which their jobs look at.
+fn drop_completions(edit tx: Tx, account: Str, was: Contacts, kept: Contacts) {
+  for to, _ in was {
     if not kept.has(to) { Completions {}.remove_for(edit tx, owner_of(account, to)) }
   }
 }

@@ -11,7 +11,6 @@ import ../codes
 import ../contacts
 import ../mailer
 import ../name { Name }
-import ../outbox
 import ../policy { Policy }
 import ../state { database }
 import ../views { AccountView, PageWanted, RecoveryPage }
@@ -88,17 +87,12 @@ fn set_contacts(admin: Admin, request: Request, name: Name, new: NewContacts) ->
   wanted = contacts.from_addresses(new.contacts)
   can_send = wanted.is_empty() or mailer.is_set_up()
   database.write(request, admin.caller, (state, tx) => {
-    outbox.drop_completions(
-      edit tx,
-      name,
-      error.found(state.accounts.get(name)).contacts,
-      kept: wanted,
-    )
-    state.set_contacts(name, wanted, tx.now)
+    if not state.accounts.has(name) { fail error.not_found() }
     if not can_send {
       fail error.conflict("No mail relay is set up.", code: "no_mail")
     }
 
+    state.set_contacts(name, wanted, tx.now)
     http.json_of(200, views.of_account(name, state.account(name)))
   })
 }

@@ -30,34 +30,26 @@ inline fn claimant_rules(before: State, after: State, edit tx: Tx) {
 }
 
 inline fn administrator_rules(before: State, after: State, edit tx: Tx) {
-  by_admin = tx.role == roles.admin
+  if tx.role == roles.admin { return }
 
-  tx.guard_rule(
-    "only an administrator changes the policy",
-    by_admin or after.policy == before.policy,
-  )
+  tx.guard_rule("only an administrator changes the policy", after.policy == before.policy)
 
   // Whoever could name a colleague, or make an account to be one, could vouch for themselves.
   same_people = after.accounts.all_changes(before.accounts, (_, was, row) => {
     was?.colleagues == row?.colleagues
   })
 
-  tx.guard_rule(
-    "only an administrator makes an account, or names its colleagues",
-    by_admin or same_people,
-  )
+  tx.guard_rule("only an administrator makes an account, or names its colleagues", same_people)
 
-  tx.guard_rule(
-    "only an administrator changes an account's contacts",
-    by_admin
-      or all_account_edits(before, after, (_, was, account) => was.contacts == account.contacts),
-  )
+  same_contacts =
+    all_account_edits(before, after, (_, was, account) => was.contacts == account.contacts)
+  tx.guard_rule("only an administrator changes an account's contacts", same_contacts)
 
   no_new_codes = all_account_edits(before, after, (_, was, account) => {
     account.unused_codes.all(code => was.unused_codes.has(code))
   })
 
-  tx.guard_rule("only an administrator adds a code", by_admin or no_new_codes)
+  tx.guard_rule("only an administrator adds a code", no_new_codes)
 }
 
 fn recovery_claimed_by(user_id: Str, role: Int) -> Text? {
