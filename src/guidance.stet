@@ -53,7 +53,6 @@ fn can_check(recovery: Recovery, clerk: Str) -> Bool {
 
 // The account's list may name someone twice, but they can still give only one proof.
 fn spare_colleagues(state: State, recovery: Recovery) -> Size {
-  claim if result > 0 { has_spare_colleague(state, recovery) }
   claim result == colleagues_left(state, recovery)
 
   Set.of(state.account(recovery.account).colleagues)
@@ -62,7 +61,6 @@ fn spare_colleagues(state: State, recovery: Recovery) -> Size {
 }
 
 fn spare_staff(staff: Staff, recovery: Recovery) -> Size {
-  claim if result > 0 { has_spare_staff(staff, recovery) }
   claim result == staff_left(staff, recovery)
 
   staff.names.keys().count(name => can_check(recovery, name))
@@ -81,37 +79,11 @@ fn spare_people(state: State, staff: Staff, recovery: Recovery) -> Spare {
   Spare { colleagues, staff: clerks, people: colleagues + clerks - both }
 }
 
-spec fn has_spare_staff(staff: Staff, recovery: Recovery) -> Bool {
-  any name in staff.names.keys() { name != recovery.account and not recovery.has_witness(name) }
-}
-
-spec fn has_spare_colleague(state: State, recovery: Recovery) -> Bool {
-  any name in state.account(recovery.account).colleagues {
-    state.accounts.row(name)?.token is not none and not recovery.has_witness(name)
-  }
-}
-
 // A skipped or denied proof would still be accepted, so it's passed over only while there's a way
 // in without any of those.
 pub fn next_proof(state: State, staff: Staff, recovery: Recovery, now: Moment) -> Proof? {
-  // However much was skipped, a proof that has passed, or is lost or locked, is never requested.
-  claim if result is some(proof) {
-    account = state.account(recovery.account)
-    state.policy.proofs.has(proof)
-      and not recovery.passed().has(proof)
-      and now >= account.failures_at(proof.method).locked_until
-      and every device in proof.devices { not account.lost.has(device) }
-  }
-
-  // Nor is one that there's no code, no colleague or nobody at the desk for.
-  claim if result is some(proof) {
-    account = state.account(recovery.account)
-    match proof.method {
-      :backup_code => account.unused_codes.size > 0
-      :colleague => has_spare_colleague(state, recovery)
-      :desk => has_spare_staff(staff, recovery)
-    }
-  }
+  // However much was skipped, only a proof that would be accepted now is requested.
+  claim if result is some(proof) { can_be_given(state, staff, recovery, proof, now) }
 
   // Whoever has a way in is asked for a proof, and what they're asked for is part of a way in.
   claim if result is none and recovery.stage is :gathering {
