@@ -1,6 +1,7 @@
 // What callers are shown. These are separate types so that a stored hash is never sent.
 import json { Json }
 import server/http
+import server/store
 import ./account { Account }
 import ./guidance { Availability }
 import ./name { Name }
@@ -125,7 +126,7 @@ data PassedProof { proof: Text, witness: Text? }
 data NoticeView { address: Text, state: Delivery }
 
 // Returns none for a recovery that's only waiting to be removed.
-pub fn summary(state: State, id: Str, recovery: Recovery, now: Moment) -> RecoverySummary? {
+fn summary(state: State, id: Str, recovery: Recovery, now: Moment) -> RecoverySummary? {
   if not state.is_live(recovery, now) { return none }
   RecoverySummary {
     id,
@@ -150,3 +151,14 @@ pub data PageWanted is http.Query { from: Text = "", limit: PageSize = 50 }
 
 pub data RecoveryPage { recoveries: List<RecoverySummary>, next: Text? }
 pub RecoveryPage is Json { writes_null = true }
+
+// `rows` are recoveries in the order of one of their indexes.
+pub fn page_of<Key: store.SavedKey>(
+  state: State,
+  take rows: store.Iter<Text, Recovery, store.InMemory, store.ByIndex<Key>>,
+  wanted: PageWanted,
+  now: Moment,
+) -> RecoveryPage {
+  page = rows.page(wanted.from, wanted.limit, (id, recovery) => summary(state, id, recovery, now))
+  RecoveryPage { recoveries: page.items, next: page.next }
+}

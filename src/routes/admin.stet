@@ -122,12 +122,7 @@ fn list_recoveries(_: Admin, request: Request, wanted: PageWanted) -> RecoveryPa
   now = Clock.now()
   database.read(request, state => {
     rows = state.recoveries.all_by(it => it.open)
-    page = rows.page(
-      wanted.from,
-      wanted.limit,
-      (id, recovery) => views.summary(state, id, recovery, now),
-    )
-    RecoveryPage { recoveries: page.items, next: page.next }
+    views.page_of(state, rows, wanted, now)
   })
 }
 

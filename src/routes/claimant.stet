@@ -42,24 +42,31 @@ fn start(_: Anyone<Starts>, request: Request, sent: Start) -> Response {
     .with_token("token", token)
 }
 
-pub fn show(claimant: Claimant, request: Request) -> ClaimantView {
+fn show(claimant: Claimant, request: Request) -> ClaimantView {
   now = Clock.now()
   database.read(request, state => views.for_claimant(state, access.staff(), claimant.recovery, now))
 }
 
-data Skip is Json { proof: Name }
-
-// This uses `change`, since `write` would store a reply for each idempotency key, and anyone can
-// become a claimant. It does no harm to repeat it.
-fn skip(claimant: Claimant, request: Request, sent: Skip) -> ClaimantView {
+// For a step that does no harm if it's repeated. This uses `change`, since `write` would store a
+// reply for each idempotency key, and anyone can become a claimant.
+pub inline fn change_and_show(
+  claimant: Claimant,
+  request: Request,
+  step: saved_state.Edit<State>,
+) -> ClaimantView {
   // The search for the next proof can be slow, and other writers mustn't wait for it.
   claim before views.for_claimant(_, _, _, _) { saved_state.Database.change returned _ }
 
-  database.change(claimant.caller, (state, tx) => {
+  database.change(claimant.caller, step)
+  show(claimant, request)
+}
+
+data Skip is Json { proof: Name }
+
+fn skip(claimant: Claimant, request: Request, sent: Skip) -> ClaimantView {
+  change_and_show(claimant, request, (state, tx) => {
     state.skip(access.callers_recovery(tx), sent.proof, tx.now)
   })
-
-  show(claimant, request)
 }
 
 data Code is Json { proof: Name, code: Text }

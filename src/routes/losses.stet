@@ -1,7 +1,6 @@
 // The routes that report devices as lost or found.
 import json { Json }
 import server/http { Request, Response }
-import server/saved_state
 import server/verbs { Verbs }
 import ../access { Admin, Claimant, Employee }
 import ./claimant
@@ -19,28 +18,16 @@ pub fn add_routes(edit router: http.Router<Text>) {
 
 data LostDevices is Json { devices: List<Name> }
 
-// This uses `change` for the same reason as a claimant's `skip`.
 fn report_as_claimant(by: Claimant, request: Request, sent: LostDevices) -> ClaimantView {
-  // The search for the next proof can be slow, and other writers mustn't wait for it.
-  claim before views.for_claimant(_, _, _, _) { saved_state.Database.change returned _ }
-
-  database.change(by.caller, (state, tx) => {
+  claimant.change_and_show(by, request, (state, tx) => {
     state.report_as_claimant(access.callers_recovery(tx), sent.devices, tx.now)
   })
-
-  claimant.show(by, request)
 }
 
-// This uses `change` for the same reason as a claimant's `skip`.
 fn take_back(by: Claimant, request: Request, device: Name) -> ClaimantView {
-  // The search for the next proof can be slow, and other writers mustn't wait for it.
-  claim before views.for_claimant(_, _, _, _) { saved_state.Database.change returned _ }
-
-  database.change(by.caller, (state, tx) => {
+  claimant.change_and_show(by, request, (state, tx) => {
     state.take_back(access.callers_recovery(tx), device, tx.now)
   })
-
-  claimant.show(by, request)
 }
 
 fn report_as_owner(owner: Employee, request: Request, sent: LostDevices) -> Response {

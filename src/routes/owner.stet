@@ -20,12 +20,7 @@ fn list_recoveries(owner: Employee, request: Request, wanted: PageWanted) -> Rec
   now = Clock.now()
   database.read(request, state => {
     rows = state.recoveries.all_by(it => it.open_by_account).under(owner.name)
-    page = rows.page(
-      wanted.from,
-      wanted.limit,
-      (id, recovery) => views.summary(state, id, recovery, now),
-    )
-    RecoveryPage { recoveries: page.items, next: page.next }
+    views.page_of(state, rows, wanted, now)
   })
 }
 
