@@ -4,11 +4,12 @@
 # `slow/many_tries.py tmp/main`.
 #
 # The clock can't be hurried, so each round calls off the wait, and the next has new notices.
-import contextlib, json, queue, re, socket, socketserver, subprocess, sys, tempfile, threading
-import urllib.request
+import pathlib, queue, re, socket, subprocess, sys, tempfile
+
+sys.path.insert(0, str(pathlib.Path(__file__).resolve().parent.parent / "test"))
+from harness import ADMIN, Relay, caller
 
 ROUNDS = 13_000
-ADMIN = "an-admin-token-for-the-tests"
 CONTACTS = {
     "a@home.example": "250 ok",
     "b@home.example": "554 5.7.1 Message rejected as spam",
@@ -17,41 +18,9 @@ CONTACTS = {
 texts = queue.Queue()
 
 
-class Relay(socketserver.StreamRequestHandler):
-    def say(self, line):
-        self.wfile.write(line.encode() + b"\r\n")
-
-    def handle(self):
-        with contextlib.suppress(ConnectionError):
-            self.converse()
-
-    def converse(self):
-        self.say("220 relay.example")
-        for line in self.rfile:
-            if line.startswith(b"RCPT"):
-                to = re.search("<(.*)>", line.decode())[1]
-            if line != b"DATA\r\n":
-                self.say("250 ok")
-                continue
-
-            self.say("354 go on")
-            text = ""
-            while (line := self.rfile.readline()) != b".\r\n":
-                if not line:
-                    return
-                text += line.decode()
-            texts.put((to, re.search(r"/object/\w+", text)[0]))
-            if CONTACTS[to] is None:
-                return
-            self.say(CONTACTS[to])
-
-
-# Any status but a 2xx raises an error.
-def call(method, path, body=None, token=ADMIN):
-    headers = {"authorization": "Bearer " + token, "content-type": "application/json"}
-    data = None if method == "GET" else json.dumps(body or {}).encode()
-    request = urllib.request.Request(f"http://127.0.0.1:{port}{path}", data, headers, method=method)
-    return urllib.request.urlopen(request).read().decode()
+def take_email(to, text):
+    texts.put((to, re.search(r"/object/\w+", text)[0]))
+    return CONTACTS[to]
 
 
 def need(strength):
@@ -60,18 +29,17 @@ def need(strength):
     call("PUT", "/policy", {"strength_needed": strength, "wait_seconds": 7776000, "proofs": proofs})
 
 
-socketserver.ThreadingTCPServer.daemon_threads = True
-relay = socketserver.ThreadingTCPServer(("127.0.0.1", 0), Relay)
-threading.Thread(target=relay.serve_forever, daemon=True).start()
+relay = Relay(on_recipient=lambda to: "250 ok", on_text=take_email)
 with socket.create_server(("127.0.0.1", 0)) as free:
     port = free.getsockname()[1]
+call = caller(f"http://127.0.0.1:{port}")
 
 folder = tempfile.TemporaryDirectory()
 env = {
     "PORT": str(port),
     "DATA": folder.name,
     "ADMIN_TOKENS": "root:" + ADMIN,
-    "SMTP": f"127.0.0.1:{relay.server_address[1]}",
+    "SMTP": f"127.0.0.1:{relay.port}",
     "MAIL_FROM": "recovery@work.example",
     "PUBLIC_URL": "https://recovery.work.example",
 }
@@ -79,11 +47,11 @@ server = subprocess.Popen([sys.argv[1]], env=env, stdout=subprocess.PIPE, stderr
 try:
     assert server.stdout.readline(), "the server didn't start"
     need(2)
-    ann = json.loads(call("POST", "/accounts", {"name": "ann"}))["token"]
+    ann = call("POST", "/accounts", {"name": "ann"})["token"]
     call("PUT", "/accounts/ann/contacts", {"contacts": list(CONTACTS)})
-    claim = json.loads(call("POST", "/recoveries", {"account": "ann"}))
+    claimant = call("POST", "/recoveries", {"account": "ann"})
     verdict = {"account": "ann", "proof": "visit", "confirmed": True}
-    call("POST", f"/recoveries/{claim['id']}/desk-check", verdict)
+    call("POST", f"/recoveries/{claimant['id']}/desk-check", verdict)
 
     links = {to: [] for to in CONTACTS}
     for _ in range(ROUNDS):
@@ -100,8 +68,8 @@ try:
     call("POST", "/accounts/ann/backup-codes")
     call("PUT", "/accounts/ann/contacts", {"contacts": ["a@home.example", "c@home.example"]})
     assert "has been canceled" in call("POST", links["c@home.example"][-1])
-    assert json.loads(call("GET", "/recovery", token=claim["token"]))["status"] == "canceled"
-    call("POST", f"/me/recoveries/{claim['id']}/cancel", token=ann)
+    assert call("GET", "/recovery", token=claimant["token"])["status"] == "canceled"
+    call("POST", f"/me/recoveries/{claimant['id']}/cancel", token=ann)
     print("passed")
 finally:
     server.kill()
