@@ -31,7 +31,11 @@ pub fn Account.lose(edit self, device: Name, is_sheet: Bool) {
 }
 
 // From now on this lost device stops the present sheet, whatever the policy says.
-pub fn Account.keep_sheet_lost_as(edit self, device: Name) { @sheet_lost_as.push_unique(device) }
+pub fn Account.keep_sheet_lost_as(edit self, device: Name) {
+  claim if (old self).has_losses_in_step() and @lost.has(device) { @has_losses_in_step() }
+
+  @sheet_lost_as.push_unique(device)
+}
 
 pub fn Account.make_firm(edit self, devices: [Name]) {
   claim identical(self, Account { ..old self, losses: @losses })
@@ -57,6 +61,8 @@ pub fn Account.find(edit self, device: Name) {
 
 // The devices stay lost, but they stood for the old sheet.
 pub fn Account.replace_sheet(edit self, take codes: List<Hash>) {
+  claim if (old self).has_losses_in_step() { @has_losses_in_step() }
+
   @unused_codes = codes
   @sheet_lost_as = []
 }

@@ -82,7 +82,12 @@ fn State.mark_lost(edit self, name: Str, devices: [Name], now: Moment) {
   sheet_devices = @policy.sheet_devices()
   has_news = devices.any(device => not account.lost.has(device))
   spec was = account
-  for device in devices {
+  for done, device in devices {
+    // The prover can do without these two, but only by a long search.
+    invariant every i in 0..done { account.lost.has(devices[i]) }
+    invariant account.next_loss >= was.next_loss
+      and every other in account.lost { is_same_or_new_loss(was, account, other) }
+
     invariant every other: Name {
       if account.has_legacy_loss(other) { was.has_legacy_loss(other) }
     }
