@@ -25,69 +25,55 @@ None.
    failed, and can do nothing else.
 
 ## Other rules
+These are the ones that neither SPEC.md nor README.md gives.
+
 Proofs
 - The next proof is the one that adds the most, among those that can still lead to enough. On a tie
   it's the first in the policy. Any other available proof is accepted too, even a skipped one.
 - A skip goes by the proof's name, so it outlasts a change to that proof in the policy.
-- One person gives at most one proof in a recovery, and none for their own account. People are told
-  apart by name, so desk staff should have the same name as their account. The choice of the next
-  proof counts the colleagues and staff who are left, each once even if they're listed twice or are
-  both. It ignores their daily limits. Someone who is both may give either kind of proof, even if
-  the way in needed them for the other.
+- The choice of the next proof counts each person once, even if they're listed twice, and ignores
+  their daily limits. Someone who is both a colleague and staff may give either kind of proof, even
+  if the way in needed them for the other. Someone whose proof was voided may give another.
 - In any 24 hours a colleague may send 30 confirmations, and each clerk or administrator 300,
   counting any that are refused. More get 429. Denials aren't limited, and a restart clears the count.
 - A policy has at most one backup-code proof, which has to name a device for its sheet. A policy
   whose proofs can't reach `strength_needed` is refused. Waits and lockouts are 1 second to 90 days.
-- Only an administrator issues backup codes. Only the letters A to Z, in either case, and the digits
-  0 to 9 count in a code, and every other character is ignored. A code stays spent whatever becomes
-  of its recovery.
-- A new sheet leaves failed attempts and lockouts as they are, and the codes that it voids aren't
-  counted as failures.
-- A proof that has passed is void for good if its device is reported lost, if the policy removes it
-  or changes it in any way, or if the colleague who gave it is no longer named or their token ends.
-  A desk check outlasts its clerk's token, so cancel the recoveries that a dishonest clerk confirmed.
-- A colleague's word counts until their token ends, even after they report their own phone lost.
+- Only the letters A to Z, in either case, and the digits 0 to 9 count in a code, and every other
+  character is ignored.
+- A proof that has passed is void for good if the policy removes it or changes it in any way, or if
+  the colleague who gave it is no longer named or their token ends. Their word still counts after
+  they report their own phone lost.
+- A desk check outlasts its clerk's token, so cancel the recoveries that a dishonest clerk confirmed.
 - Sharing a device doesn't carry along a chain. If A needs the phone, C the laptop and B both, then
   A and C count together, and B counts with neither.
-- Anyone's report of a loss is believed, even a claimant's who has proved nothing, and for the whole
-  account. So a stranger can disable its proofs that rely on devices, and void the owner's evidence.
-  By taking the report back they can do that again and again, and leave nothing in `lost`.
-- A report by the owner or an administrator can't be taken back. Nor can that of a recovery that has
-  ended or expired, so a claimant who starts over can't undo what their earlier recovery reported.
-- A recovery that reports a device twice has one report to take back. An administrator's find ends
-  every report of that device, so none of them can be used to take back a later loss.
-- A loss that an earlier release stored gets 404 even if the claimant has reported it again.
-- A new sheet that's issued while its device is still listed as lost is `lost` too, and a rename
-  doesn't free it. It takes a find, a taking back or another sheet, like any other.
-- A policy that takes a device off the code proof updates each account whose loss of it isn't yet
-  tied to its sheet, such as one that an earlier release stored. With over some 50,000 of those it
-  runs out of time, gets 422 and changes nothing.
-- A report of a device that no proof relies on is refused. A device stays lost after a recovery.
-
-Failed attempts
 - A wrong code or a denial is a failed attempt, counted for the account and the method. From
   `max_failures` on, each one locks that method for `lockout_seconds`. A stranger can lock the codes,
   and keep them locked by one wrong code after each lockout.
-- A denial also skips that proof in its recovery. A wrong code doesn't.
+
+Losses
+- A claimant's report is believed even if they have proved nothing. So a stranger can disable an
+  account's proofs that rely on devices, and void the owner's evidence. By taking the report back
+  they can do that again and again, and leave nothing in `lost`.
+- A report outlasts its recovery, even one that completes. So a claimant who starts over can't undo
+  what their earlier recovery reported.
+- A recovery that reports a device twice has one report to take back. An administrator's find ends
+  every report of that device, so none of them can be used to take back a later loss.
+- Reporting a phone lost doesn't end the account's token, or a stranger could take away the owner's
+  right to cancel.
 
 Recoveries
-- The owner of an account without contacts is told nothing. Something has to poll their list of
-  recoveries or the administrator's, or the wait protects them only if they look.
 - Account names aren't secret. Starting a recovery tells anyone whether an account exists, and which
   of its proofs are available.
-- An account can have many at once, each with its own evidence. One address may start 60 an hour.
+- An account can have many at once, each with its own evidence.
 - Requests with a claimant's token ignore `Idempotency-Key`, so that a stranger can't fill the store
   with keys.
-- Once there's enough evidence, no more proofs are taken. The wait begins at once if the account has
-  no contacts, and otherwise the recovery is `notifying` until the relay accepts a notice. If the
-  evidence stops being enough, either is called off, and the next wait is a whole one, with new
-  notices. A change of `wait_seconds` or of the contacts doesn't move a wait that has begun.
-- The owner can cancel until the token is collected, even after the wait. Reporting a phone lost
-  doesn't end the account's token, or a stranger could take away the owner's right to cancel.
+- Once there's enough evidence, no more proofs are taken. If the evidence stops being enough, the
+  notices or the wait are called off, and the next wait is a whole one, with new notices. A change of
+  `wait_seconds` or of the contacts doesn't move a wait that has begun.
 - A recovery is removed a week after it starts, or a week after its wait ends. Being `notifying`
   doesn't put that off.
-- Completing one ends the old token, resets the failed attempts, and cancels the account's other
-  recoveries that have any evidence.
+- Completing one resets the failed attempts, and cancels the account's other recoveries that have
+  any evidence.
 - For ten minutes after that, finishing again gives another token in place of the last, in case a
   reply was lost. The recovery is then removed.
 - A closed account's recoveries end at once, and its name can't be used again.
@@ -97,24 +83,18 @@ Mail
   international domain, if the part before the @ is ASCII. A list can't have both, and respelling
   one keeps its notices and links.
 - An added contact gets a notice of each recovery that's `notifying`, `waiting` or `ready`. A removed
-  one gets no more mail, and its links stop working even if it's added again. Removing the last one
-  begins the wait of a recovery that's `notifying`.
+  one gets no more mail, and its links stop working even if it's added again.
 - Pending mail is tried again after a second, and then at doubling intervals of up to ten minutes.
   A notice is tried until its recovery ends or is called off, and the email about a completed
   recovery for as long as it takes.
-- An email is `refused` if the reply says that its address or its text is bad, as a plain 550 to its
-  address does, whatever the words. Codes that may only mean a missing login or a spent quota, such
-  as `554 5.7.1` or a plain 550 to its text, leave it `pending`.
-- Saving the contacts doesn't hurry a notice that's `pending`, or send a refused email about a
-  completed recovery again.
+- An email is `refused` if the reply says that its address or its text is bad, whatever the words.
+  Codes that may only mean a missing login or a spent quota, such as `554 5.7.1` or a plain 550 to
+  its text, leave it `pending`.
 - If the relay's answer is lost, or the service stops just then, the email is sent again. Each copy
   of a notice has its own link, and all of them work, even one whose text the relay turned down.
-- A recovery to which an earlier release gave many thousands of links is tidied at the first start,
-  which holds up other changes for about a second for each such recovery.
 - If the wait gets shorter before the relay has a notice's whole text, that try is dropped, and the
   next gives the new time. After that the notice's time is kept unless the relay turns it down, even
   if the answer is lost, the contact is removed, or the wait is called off and begins again.
-- A link lasts only as long as its recovery. Once that has completed, it gets 409 for ten minutes and
-  404 afterwards. Both pages say to call the help desk.
-- A link's `GET` shows whether its recovery is already canceled. Links have no rate limit, or a
-  stranger could use it up and keep the owner from objecting.
+- A link's page shows whether its recovery is already canceled. Once that has completed or is gone,
+  the page says to call the help desk.
+- Links have no rate limit, or a stranger could use it up and keep the owner from objecting.
