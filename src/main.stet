@@ -7,15 +7,15 @@ import server/http
 import server/saved_state
 import ./access
 import ./background
+import ./mailer
+import ./privacy
 import ./routes/admin
 import ./routes/claimant
 import ./routes/losses
-import ./mailer
 import ./routes/objections
 import ./routes/owner
-import ./privacy
-import ./state { database }
 import ./routes/witness
+import ./state { database }
 
 fn add_routes(edit router: http.Router<Text>) {
   admin.add_routes(edit router)

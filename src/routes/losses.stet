@@ -3,10 +3,10 @@ import json { Json }
 import server/http { Request, Response }
 import server/verbs { Verbs }
 import ../access { Admin, Claimant, Employee }
-import ./claimant
 import ../name { Name }
 import ../state { database }
 import ../views { ClaimantView }
+import ./claimant
 
 pub fn add_routes(edit router: http.Router<Text>) {
   router.write("POST /recovery/lost", report_as_claimant)
