@@ -63,7 +63,7 @@ test "finishing again replaces the token, but not after ten minutes or a revocat
 }
 
 test "whatever fails, a claimant who tries to finish again gets a token" {
-  in_office(policy: five_proof_policy, office => {
+  in_office(policy: five_proof_policy, has_codes: false, office => {
     mine = waiting_recovery(office)
     move_clock(24h)
     first = simulate(() => mine.finish())
